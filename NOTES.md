@@ -1,0 +1,26 @@
+# Notes
+
+## Open questions
+- **Where do "few" and "small" end?** The brief doesn't say, and a small rice field is a large bean patch. So the curator draws both lines for each crop. Plot size is the average for each household that grows the variety.
+- **May the curator see who a household is?** The brief limits only officers. We chose the safer answer: the curator sees a household's name only if it has also offered seed.
+- **Can one name mean two varieties?** Within a crop, a name is taken to mean the same in every village. An officer who knows better has to write it differently, as in "Kalo (upland)".
+- **What if two officers interview the same household?** It counts twice. Warning the second officer would tell them whom the first has interviewed, so the curator has to share out the villages.
+
+## Who may do what
+- A **visitor** can sign in or ask for a new password, and nothing else. Nobody joins without an invitation.
+- A **field officer** sees the survey's crops and villages. They record interviews, and read, correct and withdraw their own.
+- A **curator** sets up crops and villages, links and separates names, sees the results, records collected seed, and invites and disables people. A curator may interview too, and is then an officer like any other.
+
+## Rules that must always hold
+1. No household is recorded without its agreement.
+2. An officer sees only the households that they interviewed, and can tell nothing about the others.
+3. Only the officer who interviewed a household can correct or withdraw it.
+4. A curator sees the name of someone else's household only if it offered seed, and never sees the officer's notes.
+5. Only a curator links or separates names, changes the crops and villages, or records collected seed.
+6. A household counts once for a variety, however many of its names it reported, and its areas are added together.
+7. Linking and separating never change what a household said, so separating names restores the original counts.
+8. Every variety that someone grows is in exactly one of the four boxes.
+9. A variety that few households grow on small plots is never listed behind one from another box.
+10. A crop or a village can't be removed while an interview or a seed sample refers to it.
+
+## Other rules
