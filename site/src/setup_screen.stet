@@ -1,0 +1,19 @@
+// Where a curator says what the survey covers.
+import ../../src/villages
+import ./layout { CuratorShell }
+import ./village_setup { VillageSetup }
+
+view SetupScreen() at "/setup" in CuratorShell {
+  live village_list = await Server.villages.list()
+
+  <title>"Set-up"</title>
+  <header>
+    <hgroup>
+      <h1>"Set-up"</h1>
+      <p>"Officers choose from these when they record an interview."</p>
+    </hgroup>
+  </header>
+  <div class="columns">
+    <VillageSetup listed={@village_list}/>
+  </div>
+}
