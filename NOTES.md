@@ -24,3 +24,6 @@
 10. A crop or a village can't be removed while an interview or a seed sample refers to it.
 
 ## Other rules
+- A variety that's exactly on a line counts as "many", or as "large".
+- Each area is rounded to a whole square meter, and to at least one, before it's added up.
+- Names that differ only in capitals or spacing are the same name. Accents make a different one.

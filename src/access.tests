@@ -4,6 +4,7 @@ import server/two_worlds
 import ./account { signed_in }
 import ./main { play }
 import ./people { invited }
+import ./villages
 
 // This finds each export by itself, and fails if an officer can see or change what's another's, or
 // use what's only for curators.
@@ -41,6 +42,7 @@ fn set_up_users(name: Str) -> Customer {
   ((officer, _), (signed_out, _)) = (invited(name), invited("old-{name}"))
   expect signed_out.post("/_calls/sign_out", "").status() == 204
   (curator, (leaver, leaver_id)) = (signed_in("curator"), invited("left-{name}", :curator))
+  _ = curator.send(Server.villages.add("Village {name.size}"))
   Customer {
     people: [copy officer],
     staff: [copy curator],

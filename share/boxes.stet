@@ -1,0 +1,43 @@
+// The four boxes, and the two lines that divide them.
+import ./area { Area }
+
+// These are in the order to collect them. Few growers is the greater danger, since one family's
+// decision can then end a variety.
+pub table Cell | advice: Str     | meaning: Str {
+  few_small    | "Collect first" | "Few households, small plots"
+  few_large    | "Collect next"  | "Few households, large plots"
+  many_small   | "Keep watch"    | "Many households, small plots"
+  many_large   | "Safe for now"  | "Many households, large plots"
+}
+
+pub fn Cell.is_rare(self) -> Bool { self is :few_small | :few_large }
+
+pub type ManyHouseholds = Int where 2 <= it <= 100_000, "Enter a number from 2 to 100,000."
+
+// A variety that's exactly on a line counts as many, or as large.
+pub data Lines { many_households: ManyHouseholds = 5, large_plot: Area = Area { amount: 0.1 } }
+
+// `square_meters` is the land of all of these households together.
+pub fn Lines.cell_for(self, households: Int, square_meters: Int) -> Cell {
+  require households > 0 and square_meters >= 0
+  claim (result is :few_small | :few_large) == (households < @many_households)
+  claim (result is :few_small | :many_small)
+    == (square_meters < households * @large_plot.square_meters())
+
+  cell_where(
+    are_many: households >= @many_households,
+    are_large: square_meters / households >= @large_plot.square_meters(),
+  )
+}
+
+table cell_where(are_many: Bool, are_large: Bool) -> Cell {
+  false | false => :few_small
+  false | true  => :few_large
+  true  | false => :many_small
+  true  | true  => :many_large
+}
+
+expect Lines {}.cell_for(4, 3_999) == :few_small
+expect Lines {}.cell_for(4, 4_000) == :few_large
+expect Lines {}.cell_for(5, 4_999) == :many_small
+expect Lines {}.cell_for(5, 5_000) == :many_large
