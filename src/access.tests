@@ -5,6 +5,7 @@ import ./account { signed_in }
 import ./main { play }
 import ./people { invited }
 import ./villages
+import ./crops
 
 // This finds each export by itself, and fails if an officer can see or change what's another's, or
 // use what's only for curators.
@@ -12,7 +13,7 @@ test "each route keeps users apart" with scenarios {
   set_time_limit(5m)
   access_test.run(play, set_up_users, [
     :shared("/_calls/reset/*"),
-    :shared_reply("/_calls/villages/list"),
+    :shared_reply("/_calls/crops/list /_calls/villages/list"),
   ])
 }
 
@@ -34,7 +35,7 @@ test "only a curator can tell what someone's email address is" with scenarios {
 // Whatever isn't listed after `except` is refused, including a route that's added later.
 const only_for_curators = """
   /_calls/* except /_calls/account/* /_calls/reset/* /_calls/session /_calls/sign_out
-  /_calls/villages/list
+  /_calls/crops/list /_calls/villages/list
   """
 
 // This is called for each of two officers, on one server.
@@ -43,6 +44,7 @@ fn set_up_users(name: Str) -> Customer {
   expect signed_out.post("/_calls/sign_out", "").status() == 204
   (curator, (leaver, leaver_id)) = (signed_in("curator"), invited("left-{name}", :curator))
   _ = curator.send(Server.villages.add("Village {name.size}"))
+  _ = curator.send(Server.crops.add("Crop {name.size}"))
   Customer {
     people: [copy officer],
     staff: [copy curator],

@@ -1,15 +1,22 @@
 // The villages that the survey covers.
-import calls
+import calls { Edit, Seen }
 import server/backend { Staff, Tx, User }
 import ../share/naming { Name, key_of }
 import ./state { State }
 
 pub data Village { key id: Text, name: Name }
 
-export query list(_: User, db: State) -> List<Village> {
+pub fn find(db: State, id: Str) -> Village {
+  name = db.villages.get(id) else fail calls.not_found("That village is no longer in the survey.")
+  Village { id, name }
+}
+
+pub fn all(db: State) -> List<Village> {
   listed = db.villages.all().map(row => Village { id: row.key(), name: row.value() })
   listed.sorted_by(village => key_of(village.name))
 }
+
+export query list(_: User, db: State) -> List<Village> { all(db) }
 
 export mutation add(_: Staff, edit db: State, edit tx: Tx, name: Name) -> Text {
   id = tx.new_id()
@@ -18,10 +25,21 @@ export mutation add(_: Staff, edit db: State, edit tx: Tx, name: Name) -> Text {
   id
 }
 
+export mutation rename(_: Staff, edit db: State, id: Text, name: Edit<Name>) -> Name {
+  new_name = name.over(find(db, id).name)
+  check_name_is_free(db, id, new_name)
+  db.villages.put(id, new_name)
+  new_name
+}
+
+// `State.invariants` refuses this while anything refers to the village.
+export mutation remove(_: Staff, edit db: State, seen: Seen<Village>) {
+  seen.check_unchanged(find(db, seen.value.id))
+  db.villages.remove(seen.value.id)
+}
+
 fn check_name_is_free(db: State, id: Str, name: Str) {
-  for row in db.villages.all() {
-    if row.key() != id and key_of(row.value()) == key_of(name) {
-      fail calls.invalid("That village is already in the survey.", field: "name")
-    }
+  if all(db).any(village => village.id != id and key_of(village.name) == key_of(name)) {
+    fail calls.invalid("That village is already in the survey.", field: "name")
   }
 }

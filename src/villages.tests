@@ -15,3 +15,17 @@ test "a curator adds villages, but not the same one twice" with scenarios, test_
     expect tab.texts(css("#villages li > div")) == ["Begnas", "Jungu"]
   })
 }
+
+test "a curator renames a village and removes it" with scenarios, test_tabs {
+  play(() => {
+    curator = signed_in("curator")
+    _ = curator.send(Server.villages.add("Jugu"))
+    tab = curator.open_tab("/setup")
+    tab.click("Rename Jugu")
+    tab.type("Village's name", "Jungu")
+    tab.click("Save")
+    tab.click("Remove Jungu")
+    tab.click("Remove")
+    expect tab.is_visible("Add the villages that officers will visit.")
+  })
+}

@@ -1,0 +1,55 @@
+// The pieces that several forms have.
+import editing { Draft }
+import icons { Icon }
+import widgets/dialog
+import ../../share/area { Area, Unit }
+import ../../share/naming { Name }
+import ./layout { Field }
+
+pub view AreaFields(label: Str, edit land: Draft<Area>) {
+  <div class="pair">
+    <Field label={label} inputmode="decimal" value={edit @land.amount} required/>
+    <label>
+      "Unit"
+      <select value={edit @land.unit}>
+        for unit in Unit.all { <option value={unit.name}>{unit.label}</option> }
+      </select>
+    </label>
+  </div>
+}
+
+// Adds something that needs only a name.
+pub view NewNameForm(kind: Str, on.add: Name) {
+  fn add(name: Name) { await on.add(name) }
+
+  <form
+    class="row"
+    on.submit={
+      await add(form)
+      form.reset()
+    }
+  >
+    <div><input name="name" aria-label="New {kind}" placeholder="New {kind}" required/></div>
+    <button>"Add {kind}"</button>
+  </form>
+}
+
+// Asks first, and then sends `on.remove`.
+pub view RemoveButton(name: Str, detail: Str = "", on.remove) {
+  <button
+    class="ghost icon"
+    aria-label="Remove {name}"
+    on.click={
+      if await dialog.confirm(
+        "Remove {name}?",
+        detail: detail,
+        accept: "Remove",
+        is_destructive: true,
+      ) {
+        await on.remove()
+      }
+    }
+  >
+    <Icon name={icons.trash_2}/>
+  </button>
+}

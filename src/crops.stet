@@ -1,0 +1,48 @@
+// The crops that the survey covers, each with the lines between its four boxes.
+import calls { Edit, Seen }
+import server/backend { Staff, Tx, User }
+import ../share/boxes { Lines }
+import ../share/naming { Name, key_of }
+import ./state { State }
+
+pub data Details { name: Name, lines: Lines }
+pub data Crop { key id: Text, name: Name, lines: Lines }
+
+pub fn find(db: State, id: Str) -> Crop {
+  saved = db.crops.get(id) else fail calls.not_found("That crop is no longer in the survey.")
+  Crop { id, name: saved.name, lines: saved.lines }
+}
+
+pub fn all(db: State) -> List<Crop> {
+  listed = db.crops.all().keys().map(id => find(db, id))
+  listed.sorted_by(crop => key_of(crop.name))
+}
+
+export query list(_: User, db: State) -> List<Crop> { all(db) }
+
+export mutation add(_: Staff, edit db: State, edit tx: Tx, name: Name) -> Text {
+  id = tx.new_id()
+  check_name_is_free(db, id, name)
+  db.crops.insert(id, state.Crop { name, lines: Lines {} })
+  id
+}
+
+export mutation update(_: Staff, edit db: State, id: Text, change: Edit<Details>) -> Details {
+  crop = find(db, id)
+  details = change.over(Details { name: crop.name, lines: crop.lines })
+  check_name_is_free(db, id, details.name)
+  db.crops.put(id, state.Crop { name: details.name, lines: details.lines })
+  details
+}
+
+// `State.invariants` refuses this while anything refers to the crop.
+export mutation remove(_: Staff, edit db: State, seen: Seen<Crop>) {
+  seen.check_unchanged(find(db, seen.value.id))
+  db.crops.remove(seen.value.id)
+}
+
+fn check_name_is_free(db: State, id: Str, name: Str) {
+  if all(db).any(crop => crop.id != id and key_of(crop.name) == key_of(name)) {
+    fail calls.invalid("That crop is already in the survey.", field: "name")
+  }
+}
