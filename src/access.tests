@@ -1,9 +1,14 @@
+import calls { Edit, Seen }
 import server/access_test { Customer }
-import server/scenarios { anonymous }
+import server/scenarios { TestClient, anonymous }
 import server/two_worlds
+import ../share/boxes { Lines }
+import ../share/interview { Interview }
 import ./account { signed_in }
+import ./households
 import ./main { play }
 import ./people { invited }
+import ./team { Team, answers_of }
 import ./villages
 import ./crops
 
@@ -14,6 +19,8 @@ test "each route keeps users apart" with scenarios {
   access_test.run(play, set_up_users, [
     :shared("/_calls/reset/*"),
     :shared_reply("/_calls/crops/list /_calls/villages/list"),
+    :shared_input("/_calls/households/*", "village_id"),
+    :shared_input("/_calls/households/*", "crop_id"),
   ])
 }
 
@@ -32,10 +39,24 @@ test "only a curator can tell what someone's email address is" with scenarios {
   })
 }
 
+test "an officer can't tell that another has interviewed a household" with scenarios {
+  set_time_limit(5m)
+  two_worlds.run(play, worlds => {
+    us = Team()
+    recording = Server.households.record(us.gurungs())
+    _ = worlds.secretly(
+      owner: us.ann,
+      outsiders: [us.bo, anonymous()],
+      () => us.ann.post_call(recording),
+    )
+    _ = us.bo.send(recording)
+  })
+}
+
 // Whatever isn't listed after `except` is refused, including a route that's added later.
 const only_for_curators = """
   /_calls/* except /_calls/account/* /_calls/reset/* /_calls/session /_calls/sign_out
-  /_calls/crops/list /_calls/villages/list
+  /_calls/crops/list /_calls/villages/list /_calls/households/*
   """
 
 // This is called for each of two officers, on one server.
@@ -43,8 +64,13 @@ fn set_up_users(name: Str) -> Customer {
   ((officer, _), (signed_out, _)) = (invited(name), invited("old-{name}"))
   expect signed_out.post("/_calls/sign_out", "").status() == 204
   (curator, (leaver, leaver_id)) = (signed_in("curator"), invited("left-{name}", :curator))
-  _ = curator.send(Server.villages.add("Village {name.size}"))
-  _ = curator.send(Server.crops.add("Crop {name.size}"))
+  use_setup(curator, name.size)
+  crop_id = curator.send(Server.crops.add("Crop {name.size}"))
+  village_id = curator.send(Server.villages.add("Village {name.size}"))
+  answers =
+    answers_of("{name} family", village_id, crop_id, [("{name} red", 50), ("{name} tall", 70)])
+  use_households(officer, answers)
+  use_households(leaver, answers)
   Customer {
     people: [copy officer],
     staff: [copy curator],
@@ -52,4 +78,29 @@ fn set_up_users(name: Str) -> Customer {
     refused: [(signed_out, "/_calls/account/me"), (officer, only_for_curators)],
     leavers: [(leaver, curator.new_call(Server.people.set_disabled(leaver_id, true)))],
   }
+}
+
+// These send the calls that the test can't make up, since they have to match what's saved.
+fn use_setup(curator: TestClient, number: Int) {
+  (first, second) = ("Spare {number}", "Other {number}")
+  village_id = curator.send(Server.villages.add(first))
+  _ = curator.send(Server.villages.rename(village_id, Edit.of(first, second)))
+  curator.send(Server.villages.remove(Seen.of(villages.Village { id: village_id, name: second })))
+
+  crop = crops.Crop { id: curator.send(Server.crops.add(first)), name: second, lines: Lines {} }
+  details = crops.Details { name: first, lines: Lines {} }
+  _ = curator.send(Server.crops.update(crop.id, Edit.of(details, crops.Details {
+    ..details,
+    name: second,
+  })))
+
+  curator.send(Server.crops.remove(Seen.of(crop)))
+}
+
+fn use_households(officer: TestClient, answers: Interview) {
+  spare = Interview { ..answers, notes: "A spare" }
+  id = officer.send(Server.households.record(spare))
+  _ = officer.send(Server.households.correct(id, Edit.of(spare, answers)))
+  officer.send(Server.households.withdraw(Seen.of(households.Household { id, answers })))
+  _ = officer.send(Server.households.record(answers))
 }

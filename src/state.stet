@@ -1,19 +1,39 @@
 // What the server saves, and the rules that it follows. Rows are held in memory, and each change is
 // synced to a log on disk before the reply is sent.
 import server/members
+import server/private_rows { Private }
 import server/saved_state
 import server/store
 import ../share/boxes { Lines }
+import ../share/interview { Interview }
 import ../share/naming { Name }
 import ./roles { Role }
 
 pub data Crop { name: Name, lines: Lines }
+
+pub data HouseholdIndexes {
+  officer: store.Index<Text>,
+  village: store.Index<Text>,
+  crop: store.Index<Text>,
+}
+
+pub HouseholdIndexes is store.Indexes<Text, Private<Interview>> {
+  fn add_keys(edit self, _id: Text, stored: Private<Interview>) {
+    @officer.add(stored.owner)
+    @village.add(stored.read_for_index(@village).village_id)
+    for plot in stored.read_for_index(@crop).plots { @crop.add(plot.crop_id) }
+  }
+}
 
 pub type State {
   // By user id. Show these to others, and not email addresses.
   pub names: store.Table<Text, Name> = store.Table(),
   pub villages: store.Table<Text, Name> = store.Table(),  // by id
   pub crops: store.Table<Text, Crop> = store.Table(),     // by id
+
+  // By id. Each row's owner is the officer who held the interview.
+  pub households: store.Table<Text, Private<Interview>, store.InMemory, HouseholdIndexes> =
+    store.Table(),
 }
 
 pub State is store.Tables
@@ -38,7 +58,7 @@ pub State is saved_state.Stored {
   // This runs after every change, whichever mutation, job or sign-up made it. If a rule is broken,
   // nothing is saved, and `stet prove` shows that no mutation breaks a `keeps_rule`.
   fn rules(before: State, after: State, edit tx: saved_state.Tx) {
-    State { names, villages, crops } = after
+    State { names, villages, crops, households } = after
     is_curator = tx.role >= Role.curator.rank()
 
     only_own_name = names.all_changes(before.names, (member_id, _, _) => member_id == tx.user_id)
@@ -48,5 +68,46 @@ pub State is saved_state.Stored {
       and crops.all_changes(before.crops, (_, _, _) => false)
     kept_setup = tx.keeps_rule("only a curator changes the set-up", is_curator or same_setup)
     proved require kept_setup
+
+    only_own_households = households.all_old_rows(before.households, row => row.owner == tx.user_id)
+      and households.all_new_values(before.households, row => row.owner, id => id == tx.user_id)
+    kept_households = tx.keeps_rule("only its own officer changes a household", only_own_households)
+    proved require kept_households
+  }
+
+  // These are also tested on all of the rows when a new release starts.
+  fn invariants(before: State, after: State, edit checks: saved_state.Checks) {
+    fits_survey = after.households.all_changes(before.households, (_, _, row) => {
+      after.has_setup_for(row else return true)
+    })
+
+    checks.guard_rule("an interview's village and crops exist", fits_survey)
+
+    checks.guard_rule(
+      "a village that's in use stays",
+      after.villages.all_changes(
+        before.villages,
+        (id, _, row) => row is not none or not after.uses_village(id),
+      ),
+      message: "That village can't be removed, since the survey has records from it.",
+    )
+    checks.guard_rule(
+      "a crop that's in use stays",
+      after.crops.all_changes(
+        before.crops,
+        (id, _, row) => row is not none or not after.uses_crop(id),
+      ),
+      message: "That crop can't be removed, since the survey has records of it.",
+    )
   }
 }
+
+// This looks inside any officer's row, but gives away nothing that's in it.
+pub fn State.has_setup_for(self, stored: Private<Interview>) -> Bool {
+  answers = stored.read(private_rows.read_as(stored.owner)) else return false
+  @villages.has(answers.village_id) and answers.plots.all(plot => @crops.has(plot.crop_id))
+}
+
+fn State.uses_village(self, id: Str) -> Bool { @households.count_by(it => it.village, id) > 0 }
+
+fn State.uses_crop(self, id: Str) -> Bool { @households.count_by(it => it.crop, id) > 0 }

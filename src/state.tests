@@ -1,10 +1,22 @@
 // These tests break each rule in `State.rules` on purpose. The mutations never do, so nothing else
 // would notice if a rule were weakened or removed.
+import ./team { answers_of }
 
+// Ann has interviewed a household in Begnas, which grows rice.
 fn sample_state() -> State {
   var sample = State {}
   sample.villages.insert("begnas", "Begnas")
+  sample.crops.insert("rice", Crop { name: "Rice", lines: Lines {} })
+  sample.households.insert("gurung", household_of("ann"))
   sample
+}
+
+fn household_of(
+  officer: Str,
+  village_id: Str = "begnas",
+  crop_id: Str = "rice",
+) -> Private<Interview> {
+  Private(officer, answers_of("Gurung", village_id, crop_id, [("Anadi", 300)]))
 }
 
 // Returns whether the rules let `user_id` make this edit. Only "curator" is a curator.
@@ -25,4 +37,29 @@ test "only a curator can set someone else's name" {
 test "only a curator changes the villages" {
   expect is_allowed("curator", db => db.villages.put("jungu", "Jungu"))
   expect not is_allowed("ann", db => db.villages.put(each("begnas", "jungu"), "Jungu"))
+}
+
+test "only a curator changes the crops" {
+  crop = Crop { name: "Rice", lines: Lines { many_households: 9 } }
+  expect is_allowed("curator", db => db.crops.put("rice", crop))
+  expect not is_allowed("ann", db => db.crops.put(each("rice", "beans"), crop))
+}
+
+test "only its own officer changes a household" {
+  expect is_allowed("ann", db => db.households.remove("gurung"))
+  other = each("bo", "curator")
+  expect is_allowed(other, db => db.households.put("thapa", household_of(other)))
+  expect not is_allowed(other, db => db.households.remove("gurung"))
+  expect not is_allowed(other, db => db.households.put("gurung", household_of(other)))
+  expect not is_allowed(other, db => db.households.put("thapa", household_of("ann")))
+}
+
+test "an interview's village and crops exist" {
+  expect not is_allowed(
+    "ann",
+    db => db.households.put("thapa", household_of("ann", village_id: "x")),
+  )
+  expect not is_allowed("ann", db => db.households.put("thapa", household_of("ann", crop_id: "x")))
+  expect not is_allowed("curator", db => db.villages.remove("begnas"))
+  expect not is_allowed("curator", db => db.crops.remove("rice"))
 }

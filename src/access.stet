@@ -1,0 +1,27 @@
+// Who may see what of a household. Interviews are saved as private rows, so queries and mutations
+// can only read them through this file.
+import calls
+import server/backend { User }
+import server/private_rows { Private }
+import ../share/interview { Interview }
+import ./state { State }
+
+// Returns none if someone else held the interview, even for a curator.
+pub fn own(user: User, stored: Private<Interview>) -> read Interview? {
+  from stored
+  claim (result is not none) == (stored.owner == user.id)
+
+  stored.read(private_rows.read_as(user.id))
+}
+
+// The refusal is the same whether the household is someone else's or doesn't exist.
+pub fn own_interview(db: State, user: User, id: Str) -> Interview {
+  if db.households.get(id) is some(stored) and own(user, stored) is some(found) { return found }
+  fail calls.not_found("That isn't one of your households. It may have been withdrawn.")
+}
+
+// By the household's id.
+pub fn own_interviews(db: State, user: User) -> Map<Text, Interview> {
+  ids = db.households.all_with_key(it => it.officer, user.id).keys()
+  Map.of(ids, id => (id, own_interview(db, user, id)))
+}

@@ -1,0 +1,95 @@
+// An officer's own interviews. No answer or refusal here depends on anyone else's.
+import calls { Edit, Seen }
+import codec
+import server/backend { After, Tx, User }
+import server/private_rows { Private }
+import ../share/interview { Interview, max_plots }
+import ../share/naming { key_of }
+import ./access
+import ./dates
+import ./state { State }
+
+pub data Household { key id: Text, answers: Interview }
+
+// Gives the latest interviews first.
+export query mine(user: User, db: State) -> List<Household> {
+  var listed = access.own_interviews(db, user).map((id, answers) => Household { id, answers })
+  listed.sort_by(household => (household.answers.date, key_of(household.answers.household)))
+  listed.reversed()
+}
+
+export query one(user: User, db: State, id: Text) -> Household {
+  Household { id, answers: access.own_interview(db, user, id) }
+}
+
+// The id is random, since one from a counter would tell how busy the other officers have been.
+// allow(mass-assignment): every answer is the officer's to set.
+export mutation record(_: User, answers: Interview) -> After<Household, Text> {
+  After(Household { id: codec.hex(Random.bytes(16)), answers })
+}
+
+Household is backend.Change {
+  fn save(self, user: User, edit db: State, edit tx: Tx) -> Text {
+    check_fits_survey(db, @answers, tx.now)
+    check_is_no_repeat(db, user, self)
+    db.households.insert(@id, Private(tx.user_id, @answers))
+    @id
+  }
+}
+
+// allow(mass-assignment): every answer is the officer's to set.
+export mutation correct(
+  user: User,
+  edit db: State,
+  edit tx: Tx,
+  id: Text,
+  change: Edit<Interview>,
+) -> Interview {
+  answers = change.over(access.own_interview(db, user, id))
+  check_fits_survey(db, answers, tx.now)
+  check_is_no_repeat(db, user, Household { id, answers })
+  db.households.put(id, Private(tx.user_id, answers))
+  answers
+}
+
+// For a household that takes back its agreement.
+// allow(mass-assignment): what's sent is only compared.
+export mutation withdraw(user: User, edit db: State, seen: Seen<Household>) {
+  id = seen.value.id
+  seen.check_unchanged(Household { id, answers: access.own_interview(db, user, id) })
+  db.households.remove(id)
+}
+
+fn check_fits_survey(db: State, answers: Interview, now: Moment) {
+  dates.check_has_come(answers.date, now)
+  if not db.villages.has(answers.village_id) {
+    fail calls.invalid("That village isn't in the survey.", field: "village_id")
+  }
+
+  if not (1 <= answers.plots.size <= max_plots) {
+    fail calls.invalid("Record from 1 to {max_plots} varieties.")
+  }
+
+  var plot_ids = Set<Int>()
+  for i, plot in answers.plots {
+    if not plot_ids.add(plot.id) { fail calls.invalid("The same plot was sent twice.") }
+    if not db.crops.has(plot.crop_id) {
+      fail calls.invalid("That crop isn't in the survey.", field: "plots[{i}].crop_id")
+    }
+  }
+}
+
+// A household that's recorded twice would count twice.
+fn check_is_no_repeat(db: State, user: User, household: Household) {
+  (village_id, name_key) = (household.answers.village_id, key_of(household.answers.household))
+  for id, other in access.own_interviews(db, user) {
+    if id != household.id
+        and other.village_id == village_id
+        and key_of(other.household) == name_key {
+      fail calls.invalid(
+        "You've already recorded that name in this village. Correct that interview, or add something to tell the two households apart.",
+        field: "household",
+      )
+    }
+  }
+}

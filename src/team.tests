@@ -1,0 +1,51 @@
+// A small survey for the scenes to start from.
+import calls { ExportCall }
+import time
+import server/scenarios { TestClient }
+import ../share/area { Area, Thousandths }
+import ../share/interview { Interview, Plot }
+import ./account { signed_in }
+import ./crops
+import ./people { invited }
+import ./villages
+
+// A curator, two officers, and the ids of two crops and two villages.
+pub data Team {
+  curator: TestClient,
+  ann: TestClient,
+  bo: TestClient,
+  rice: Text,
+  beans: Text,
+  begnas: Text,
+  jungu: Text,
+}
+
+pub fn Team.new() -> Team {
+  curator = signed_in("curator")
+  Team {
+    ann: invited("ann").0,
+    bo: invited("bo").0,
+    rice: curator.send(Server.crops.add("Rice")),
+    beans: curator.send(Server.crops.add("Beans")),
+    begnas: curator.send(Server.villages.add("Begnas")),
+    jungu: curator.send(Server.villages.add("Jungu")),
+    curator,
+  }
+}
+
+pub fn day(text: Str) -> time.Date { time.Date.parse(text) else panic("that's a date") }
+
+// `grown` has each local name with its square meters.
+pub fn answers_of(household: Str, village_id: Str, crop_id: Str, grown: [(Str, Int)]) -> Interview {
+  var plots = List<Plot>()
+  for id, (name, square_meters) in grown {
+    land = Area { amount: Thousandths.units(square_meters * 1_000), unit: :square_meters }
+    plots.push(Plot { id, crop_id, name, area: land })
+  }
+
+  date = day("2027-02-20")
+  Interview { has_agreed: true, offers_seed: false, household, village_id, date, plots }
+}
+
+// The Gurungs of Begnas, who grow one rice.
+pub fn Team.gurungs(self) -> Interview { answers_of("Gurung", @begnas, @rice, [("Anadi", 300)]) }
