@@ -14,3 +14,11 @@
 .sign-in-again[open] { display: grid; gap: 1rem }
 .sign-in-again > .row { order: -1 }
 .sign-in-again::backdrop { background: var(--background) }
+
+/* Forms */
+.interview { max-width: 52rem }
+.interview blockquote { font-family: var(--font-heading); font-size: 1.1em }
+.plot { --gap: .6rem; padding-top: .75rem; border-top: 1px solid var(--border) }
+.field-grid { display: grid; gap: 1rem; grid-template-columns: repeat(auto-fit, minmax(14rem, 1fr)) }
+.pair { display: grid; gap: .5rem; grid-template-columns: 1fr 9.5rem; align-items: start }
+.pair input { width: 100%; min-width: 0 }

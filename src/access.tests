@@ -72,10 +72,10 @@ fn set_up_users(name: Str) -> Customer {
   use_households(officer, answers)
   use_households(leaver, answers)
   Customer {
-    people: [copy officer],
+    people: [officer],
     staff: [copy curator],
-    staff_only: ["/_calls/people/*"],
-    refused: [(signed_out, "/_calls/account/me"), (officer, only_for_curators)],
+    staff_only: [only_for_curators],
+    refused: [(signed_out, "/_calls/account/me")],
     leavers: [(leaver, curator.new_call(Server.people.set_disabled(leaver_id, true)))],
   }
 }

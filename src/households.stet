@@ -3,8 +3,8 @@ import calls { Edit, Seen }
 import codec
 import server/backend { After, Tx, User }
 import server/private_rows { Private }
-import ../share/interview { Interview, max_plots }
-import ../share/naming { key_of }
+import ../share/interview { Interview, Plot, max_plots }
+import ../share/naming { key_of, tidy }
 import ./access
 import ./dates
 import ./state { State }
@@ -20,6 +20,20 @@ export query mine(user: User, db: State) -> List<Household> {
 
 export query one(user: User, db: State, id: Text) -> Household {
   Household { id, answers: access.own_interview(db, user, id) }
+}
+
+pub data CropName { crop_id: Text, name: Text }
+
+// The local names that this officer has written before, so that they can spell them the same way.
+export query earlier_names(user: User, db: State) -> List<CropName> {
+  var names = Map<(Text, Text), CropName>()
+  for _, answers in access.own_interviews(db, user) {
+    for Plot { crop_id, name, .. } in answers.plots {
+      names[(crop_id, key_of(name))] = CropName { crop_id, name: tidy(name) }
+    }
+  }
+
+  names.values().sorted_by(earlier => key_of(earlier.name))
 }
 
 // The id is random, since one from a counter would tell how busy the other officers have been.

@@ -1,5 +1,6 @@
 // A small survey for the scenes to start from.
 import calls { ExportCall }
+import test_tabs { BrowserTab, css }
 import time
 import server/scenarios { TestClient }
 import ../share/area { Area, Thousandths }
@@ -49,3 +50,10 @@ pub fn answers_of(household: Str, village_id: Str, crop_id: Str, grown: [(Str, I
 
 // The Gurungs of Begnas, who grow one rice.
 pub fn Team.gurungs(self) -> Interview { answers_of("Gurung", @begnas, @rice, [("Anadi", 300)]) }
+
+// Reads each row of the table that's `within` an element, as in "Anadi | 3 | 250 m²".
+pub fn rows_of(tab: BrowserTab, within: Str = "main") -> List<Text> {
+  width = tab.count(css("{within} thead th"))
+  cells = tab.texts(css("{within} tbody tr > *"))
+  cells.chunks(max(1, width)).map(row => row.join(" | "))
+}

@@ -4,6 +4,8 @@ import calls { CallError }
 import ./layout { Layout }
 import ./account_screen
 import ./home_screen
+import ./households_screen
+import ./interview_screens
 import ./people_screen
 import ./reset_screens
 import ./setup_screen

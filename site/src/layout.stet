@@ -1,5 +1,6 @@
 // What the screens share.
 import avatar { Avatar }
+import drafts
 import icons { Icon }
 import router
 import widgets/dialog
@@ -32,6 +33,7 @@ pub view Shell(children: view()) in Layout {
     <header>
       <a class="brand" href="/"><Icon name={icons.wheat}/>"Varieties Slipping Away"</a>
       <nav>
+        <NavLink section="households"><Icon name={icons.clipboard_list}/>"Interviews"</NavLink>
         if @me.role is :curator {
           <NavLink section="setup"><Icon name={icons.settings}/>"Set-up"</NavLink>
           <NavLink section="people"><Icon name={icons.users}/>"People"</NavLink>
@@ -47,7 +49,10 @@ pub view Shell(children: view()) in Layout {
         </button>
       </div>
     </header>
-    <main class="flow">children()</main>
+    <main class="flow">
+      children()
+      <drafts.UnsavedDrafts/>
+    </main>
   </div>
   <dialog.ConfirmDialog/>
   <toasts.ToastList/>
@@ -77,3 +82,5 @@ pub view Field(label: Str, hint: Str = "", ...input) {
     </label>
   </div>
 }
+
+pub view Stat(label: Str, value: Str) { <div><dt>{label}</dt><dd>{value}</dd></div> }

@@ -1,0 +1,111 @@
+// Recording an interview, and correcting or withdrawing one.
+import calls
+import drafts
+import editing { Draft }
+import locale
+import router
+import widgets/dialog
+import widgets/toasts
+import ../../share/interview { Interview }
+import ../../src/crops
+import ../../src/households
+import ../../src/villages
+import ./interview_fields { Choices, InterviewFields }
+import ./layout { Shell }
+
+view NewInterviewScreen() at "/households/new" in Shell {
+  live crop_list = await Server.crops.list()
+  live village_list = await Server.villages.list()
+  live names = await Server.households.earlier_names()
+  live choices = Choices { crops: @crop_list, villages: @village_list, earlier_names: @names }
+
+  <title>"New interview"</title>
+  <h1>"New interview"</h1>
+  if @choices.crops.is_empty() or @choices.villages.is_empty() {
+    <p class="empty">"A curator has to add the survey's crops and villages first."</p>
+  } else {
+    <NewInterviewForm choices={@choices}/>
+  }
+}
+
+view NewInterviewForm(choices: Choices) {
+  var today = locale.local_date(Clock.now())
+  var draft = Draft<Interview>.blank().preset((edit new) => {
+    if @today is some(date) { new.date.set(date) }
+    new.plots.add().id.set(0)
+  })
+
+  <form
+    class="interview"
+    edits={edit @draft}
+    key={1}
+    on.submit={
+      _ = await Server.households.record(form)
+      form.reset()
+      finish("The interview has been saved.")
+    }
+  >
+    <InterviewFields answers={edit @draft} choices={choices}/>
+    <drafts.Autosave name="new interview"/>
+    <footer>
+      <button
+        type="button"
+        on.click={
+          form.reset()
+          router.push("/households")
+        }
+      >
+        "Cancel"
+      </button>
+      <button class="primary">"Save interview"</button>
+    </footer>
+  </form>
+}
+
+view InterviewScreen(id: Text) at "/households/{id}" in Shell {
+  live household = await Server.households.one(id)
+  live crop_list = await Server.crops.list()
+  live village_list = await Server.villages.list()
+  live names = await Server.households.earlier_names()
+  live choices = Choices { crops: @crop_list, villages: @village_list, earlier_names: @names }
+  live decision = calls.deciding_on(@household)
+  var draft = Draft.of(@household.answers)
+
+  fn withdraw() {
+    is_sure = await dialog.confirm(
+      "Withdraw {@household.answers.household}?",
+      detail: "Their answers will be removed from the survey and from every count. This can't be undone.",
+      accept: "Withdraw",
+      is_destructive: true,
+    )
+    if not is_sure { return }
+    await Server.households.withdraw(@decision.seen)
+    finish("The household has been withdrawn.")
+  }
+
+  <title>{@household.answers.household}</title>
+  <header class="interview">
+    <h1>{@household.answers.household}</h1>
+    <button class="ghost danger" on.click={await withdraw()}>"Withdraw from the survey"</button>
+  </header>
+  <form
+    class="interview"
+    edits={edit @draft}
+    key={id}
+    on.submit={
+      await Server.households.correct(id, form)
+      finish("Your corrections have been saved.")
+    }
+  >
+    <InterviewFields answers={edit @draft} choices={@choices}/>
+    <footer>
+      <button type="button" on.click={router.push("/households")}>"Cancel"</button>
+      <button class="primary">"Save corrections"</button>
+    </footer>
+  </form>
+}
+
+fn finish(message: Str) {
+  toasts.show(message, kind: :success)
+  router.push("/households")
+}

@@ -1,0 +1,107 @@
+// An officer's day, through the page.
+import test_tabs { BrowserTab, css }
+import server/scenarios { wait }
+import ./households
+import ./main { play }
+import ./team { Team, answers_of, rows_of }
+
+fn fill_in(tab: BrowserTab) {
+  tab.click("The household agrees to take part")
+  tab.type("Household", "Gurung")
+  tab.type("Village", "Begnas")
+  tab.type("Crop", "Rice")
+  tab.type("Local name", "Anadi")
+  tab.type("Area", "0.25")
+  tab.type("Unit", "Acres")
+}
+
+test "an officer records an interview, and finds it among their own" with scenarios, test_tabs {
+  play(() => {
+    us = Team()
+    _ = us.bo.send(Server.households.record(us.gurungs()))
+    tab = us.ann.open_tab("/")
+    expect tab.is_visible("The households that you interview will be listed here.")
+    for name in ["Rai", "Thapa"] {
+      _ = us.ann.send(Server.households.record(answers_of(name, us.jungu, us.rice, [("Ekle", 90)])))
+    }
+
+    tab.click("New interview")
+    fill_in(tab)
+    tab.click("They offer seed, and the curator may see their name")
+    tab.click("Add another variety")
+    tab.type(css("[aria-label='Variety 2'] [role=combobox]"), "ek")
+    tab.click("Ekle")
+    tab.type(css("[aria-label='Variety 2'] [inputmode=decimal]"), "2")
+    tab.click("Save interview")
+    expect tab.texts(css(".stats dd")) == ["3", "2", "1"]
+    expect rows_of(tab) == [
+      "Gurung | Begnas | Anadi (0.25 ac), Ekle (2 ac) | Yes | Mar 1, 2027",
+      "Thapa | Jungu | Ekle (90 m²) | No | Feb 20, 2027",
+      "Rai | Jungu | Ekle (90 m²) | No | Feb 20, 2027",
+    ]
+  })
+}
+
+test "the form waits for agreement, and explains each mistake" with scenarios, test_tabs {
+  play(() => {
+    tab = Team().ann.open_tab("/households/new")
+    expect not tab.is_visible("Household")
+    tab.click("Save interview")
+    expect tab.is_visible("A household can only be recorded with its agreement.")
+
+    fill_in(tab)
+    tab.type("Area", "0")
+    tab.type("Local name", " ")
+    tab.click("Save interview")
+    expect tab.is_visible("Enter an area above 0, and up to 100,000.")
+    expect tab.is_visible("Enter a name of up to 80 characters.")
+
+    tab.type("Area", "1")
+    tab.type("Local name", "Anadi")
+    tab.type("Date", "2027-03-09")
+    tab.click("Save interview")
+    expect tab.is_visible("That day hasn't come yet.") and tab.value("Household") == "Gurung"
+  })
+}
+
+test "an interview outlasts a lost signal and a reload, and is saved once"
+    with scenarios, test_tabs {
+  play(() => {
+    us = Team()
+    tab = us.ann.open_tab("/households/new")
+    fill_in(tab)
+    tab.set_network(:offline)
+    tab.click("Save interview")
+    wait(1m)
+    tab.set_network(:ok)
+    tab.reload()
+    expect tab.value("Local name") == "Anadi"
+
+    tab.set_network(:lost_reply(1))
+    tab.click("Save interview")
+    wait(45s)
+    expect tab.address() == "/households" and us.ann.send(Server.households.mine()).size == 1
+  })
+}
+
+test "corrections from two devices are both kept, and then the household withdraws"
+    with scenarios, test_tabs {
+  play(() => {
+    us = Team()
+    address = "/households/{us.ann.send(Server.households.record(us.gurungs()))}"
+    expect us.bo.open_tab(address).has_text(css("h1"), "That isn't one of your households.")
+
+    (laptop, phone) = (us.ann.open_tab(address), us.ann.open_tab(address, browser: "phone"))
+    laptop.type("Area", "450")
+    phone.type("Village", "Jungu")
+    laptop.click("Save corrections")
+    phone.click("Save corrections")  // The first press shows what has changed.
+    phone.click("Save corrections")
+    expect rows_of(phone) == ["Gurung | Jungu | Anadi (450 m²) | No | Feb 20, 2027"]
+
+    phone.click("Gurung")
+    phone.click("Withdraw from the survey")
+    phone.click("Withdraw")
+    expect phone.is_visible("The households that you interview will be listed here.")
+  })
+}
