@@ -30,3 +30,5 @@
 - An interview has from 1 to 60 plots, and can't be dated a day that hasn't begun anywhere yet.
 - An officer can't record two households with the same name in one village.
 - A household that withdraws is removed, and stops counting at once.
+- The order to collect is few and small, few and large, many and small, and then many and large. Within a box, fewer households come first, and then less land.
+- A name is shown in its commonest spelling.

@@ -53,6 +53,21 @@ test "an officer can't tell that another has interviewed a household" with scena
   })
 }
 
+test "a curator can't tell the name or the notes of a household that offers no seed"
+    with scenarios {
+  set_time_limit(5m)
+  two_worlds.run(play, worlds => {
+    us = Team()
+    others = Interview { ..us.gurungs(), household: "Thapa", notes: "By the well" }
+    _ = worlds.secretly_either(
+      owner: us.ann,
+      outsiders: [us.curator],
+      () => us.ann.post_call(Server.households.record(us.gurungs())),
+      () => us.ann.post_call(Server.households.record(others)),
+    )
+  })
+}
+
 // Whatever isn't listed after `except` is refused, including a route that's added later.
 const only_for_curators = """
   /_calls/* except /_calls/account/* /_calls/reset/* /_calls/session /_calls/sign_out

@@ -7,6 +7,7 @@ import ./crops
 import ./households
 import ./people
 import ./reset
+import ./results
 import ./state { database }
 import ./villages
 
@@ -24,6 +25,7 @@ pub fn add(edit router: backend.Router) {
   households.add_routes(edit router)
   people.add_routes(edit router)
   reset.add_routes(edit router)
+  results.add_routes(edit router)
   villages.add_routes(edit router)
   backend.add_sign_out(edit router, database)
   router.background(() => account_mail.send_links(database))

@@ -9,6 +9,7 @@ import ./account { signed_in }
 import ./crops
 import ./people { invited }
 import ./villages
+import ./households
 
 // A curator, two officers, and the ids of two crops and two villages.
 pub data Team {
@@ -50,6 +51,32 @@ pub fn answers_of(household: Str, village_id: Str, crop_id: Str, grown: [(Str, I
 
 // The Gurungs of Begnas, who grow one rice.
 pub fn Team.gurungs(self) -> Interview { answers_of("Gurung", @begnas, @rice, [("Anadi", 300)]) }
+
+// Six households. The Gurungs report both Anadi and Aanadi, and the Thapas have two plots of Anadi.
+// Kalo is the name of a rice and of a bean. Only the Gurungs offer seed.
+pub fn Team.after_survey() -> Team {
+  us = Team()
+  var gurung = answers_of("Gurung", us.begnas, us.rice, [
+    ("Anadi", 300), ("Aanadi", 200), ("Mansuli", 1_000), ("Kalo", 20),
+  ])
+  gurung.offers_seed = true
+  gurung.plots[0].description = "Sticky, for festivals"
+  gurung.plots[3].crop_id = us.beans
+  by_ann = [
+    gurung,
+    answers_of("Thapa", us.begnas, us.rice, [("anadi ", 100), ("Anadi", 100), ("Mansuli", 2_000)]),
+    answers_of("Poudel", us.begnas, us.rice, [("Ekle", 3_000), ("Mansuli", 3_000)]),
+  ]
+  by_bo = [
+    answers_of("Jirel", us.jungu, us.rice, [("Anadi", 500), ("Mansuli", 4_000)]),
+    answers_of("Sherpa", us.jungu, us.rice, [("Aanadi", 150), ("Mansuli", 5_000)]),
+    answers_of("Tamang", us.jungu, us.rice, [("Aanadi", 100), ("Kalo", 150)]),
+  ]
+
+  for answers in by_ann { _ = us.ann.send(Server.households.record(answers)) }
+  for answers in by_bo { _ = us.bo.send(Server.households.record(answers)) }
+  us
+}
 
 // Reads each row of the table that's `within` an element, as in "Anadi | 3 | 250 m²".
 pub fn rows_of(tab: BrowserTab, within: Str = "main") -> List<Text> {

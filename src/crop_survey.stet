@@ -1,0 +1,77 @@
+// All that a curator may know about one crop. Every result is worked out afresh from this, so no
+// count is ever saved.
+import server/backend { Staff }
+import ../share/interview { Plot }
+import ../share/naming { key_of, tidy }
+import ./access { Report }
+import ./counting { Farm, Planting, Tally, tally }
+import ./crops { Crop }
+import ./grouping { Grouping }
+import ./state { State }
+import ./villages { Village }
+
+pub data CropSurvey {
+  crop: Crop,
+  villages: List<Village>,
+  reports: List<Report>,
+  names: Grouping,
+  spellings: Map<Text, Text>,  // How to show each local name, by its key.
+}
+
+pub fn CropSurvey.new(db: State, curator: Staff, crop_id: Str) -> CropSurvey {
+  reports = access.reports(db, curator, crop_id)
+  CropSurvey {
+    crop: crops.find(db, crop_id),
+    villages: villages.all(db),
+    names: Grouping(),
+    spellings: usual_spellings(reports),
+    reports,
+  }
+}
+
+// Finds the commonest spelling of each name. A tie goes to the one that sorts first.
+fn usual_spellings(reports: [Report]) -> Map<Text, Text> {
+  var uses = Map<Text, Int>()
+  for report in reports {
+    for plot in report.plots { uses.get_or_insert(tidy(plot.name), 0) += 1 }
+  }
+
+  var spellings = Map<Text, Text>()
+  for (_, spelling) in uses.map((spelling, count) => (-count, spelling)).sorted() {
+    _ = spellings.get_or_insert(key_of(spelling), spelling)
+  }
+
+  spellings
+}
+
+pub fn CropSurvey.spelling(self, name_key: Str) -> Text { @spellings.get(name_key) else name_key }
+
+pub fn CropSurvey.tallies(self, names: Grouping) -> Map<Text, Tally> {
+  tally(@reports.map(farm_of), names)
+}
+
+pub data VillageShare { key id: Text, name: Text, grown: Tally }
+
+// Gives each variety's villages, beginning with the one where the most households grow it.
+pub fn CropSurvey.village_shares(self, names: Grouping) -> Map<Text, List<VillageShare>> {
+  var farms = Map<Text, List<Farm>>()
+  for report in @reports {
+    farms.get_or_insert(report.village_id, []).push(farm_of(report))
+  }
+
+  var shares = Map<Text, List<VillageShare>>()
+  for Village { id, name } in @villages {
+    for variety, grown in tally(farms.get(id) else continue, names) {
+      shares.get_or_insert(variety, []).push(VillageShare { id, name, grown })
+    }
+  }
+
+  for _, edit listed in shares { listed.sort_by(share => -share.grown.households) }
+  shares
+}
+
+fn farm_of(report: Report) -> Farm { Farm { plantings: report.plots.map(planting_of) } }
+
+fn planting_of(plot: Plot) -> Planting {
+  Planting { name: key_of(plot.name), square_meters: plot.area.square_meters() }
+}

@@ -1,0 +1,67 @@
+// Puts each variety in its box, and in the order to collect them.
+import server/backend { Staff }
+import ../share/boxes { Cell }
+import ./counting { Tally }
+import ./crop_survey { CropSurvey, VillageShare }
+import ./crops { Crop }
+import ./grouping { Grouping }
+import ./state { State }
+
+pub data Variety {
+  crop: Crop,
+  name_key: Text,
+  name: Text,
+  other_names: List<Text>,
+  grown: Tally,
+  cell: Cell,
+  villages: List<VillageShare>,
+}
+
+// Gives the varieties that there would be if the names were grouped in this way.
+pub fn of_crop(survey: CropSurvey, names: Grouping) -> List<Variety> {
+  var other_names = Map<Text, List<Text>>()
+  for name_key in survey.spellings.keys().sorted() {
+    main = names.variety_of(name_key)
+    if main != name_key {
+      other_names.get_or_insert(main, []).push(survey.spelling(name_key))
+    }
+  }
+
+  shares = survey.village_shares(names)
+  found = survey.tallies(names).map((name_key, grown) => Variety {
+    crop: survey.crop,
+    name_key,
+    name: survey.spelling(name_key),
+    other_names: other_names.get(name_key) else [],
+    grown,
+    cell: survey.crop.lines.cell_for(grown.households, grown.square_meters),
+    villages: shares.get(name_key) else [],
+  })
+
+  in_collecting_order(found)
+}
+
+pub fn of_all_crops(db: State, curator: Staff) -> List<Variety> {
+  var found = List<Variety>()
+  for crop in crops.all(db) {
+    survey = CropSurvey(db, curator, crop.id)
+    found.append(of_crop(survey, survey.names))
+  }
+
+  in_collecting_order(found)
+}
+
+fn in_collecting_order(found: [Variety]) -> List<Variety> {
+  claim is_permutation(result, found)
+
+  // A variety that few grow on small plots never waits behind one from another box.
+  claim every later in 0..result.size {
+    every earlier in 0..later {
+      if result[later].cell is :few_small { result[earlier].cell is :few_small }
+    }
+  }
+
+  found.sorted_by(
+    it => (Int(it.cell), it.grown.households, it.grown.square_meters, it.name_key[..])
+  )
+}
