@@ -32,3 +32,5 @@
 - A household that withdraws is removed, and stops counting at once.
 - The order to collect is few and small, few and large, many and small, and then many and large. Within a box, fewer households come first, and then less land.
 - A name is shown in its commonest spelling.
+- A link joins two names of one crop, along with any that either is linked to already. Separating removes that one link, and keeps the rest.
+- A link stays even if no household reports one of its names any more.

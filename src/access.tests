@@ -6,6 +6,7 @@ import ../share/boxes { Lines }
 import ../share/interview { Interview }
 import ./account { signed_in }
 import ./households
+import ./links { seen_proposal }
 import ./main { play }
 import ./people { invited }
 import ./team { Team, answers_of }
@@ -86,6 +87,7 @@ fn set_up_users(name: Str) -> Customer {
     answers_of("{name} family", village_id, crop_id, [("{name} red", 50), ("{name} tall", 70)])
   use_households(officer, answers)
   use_households(leaver, answers)
+  use_links(curator, crop_id, "{name} red", "{name} tall")
   Customer {
     people: [officer],
     staff: [copy curator],
@@ -118,4 +120,10 @@ fn use_households(officer: TestClient, answers: Interview) {
   _ = officer.send(Server.households.correct(id, Edit.of(spare, answers)))
   officer.send(Server.households.withdraw(Seen.of(households.Household { id, answers })))
   _ = officer.send(Server.households.record(answers))
+}
+
+fn use_links(curator: TestClient, crop_id: Str, name: Str, same_as: Str) {
+  linking = Server.links.link(seen_proposal(curator, crop_id, name, same_as), "")
+  curator.send(Server.links.separate(crop_id, curator.send(linking)))
+  _ = curator.send(linking)
 }

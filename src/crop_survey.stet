@@ -20,12 +20,20 @@ pub data CropSurvey {
 
 pub fn CropSurvey.new(db: State, curator: Staff, crop_id: Str) -> CropSurvey {
   reports = access.reports(db, curator, crop_id)
+  var names = Grouping(), spellings = usual_spellings(reports)
+  for link in db.links.all().under(crop_id).values() {
+    names.join(key_of(link.name), key_of(link.same_as))
+
+    // A link outlasts the households that reported its names.
+    for name in [link.name, link.same_as] { _ = spellings.get_or_insert(key_of(name), tidy(name)) }
+  }
+
   CropSurvey {
     crop: crops.find(db, crop_id),
     villages: villages.all(db),
-    names: Grouping(),
-    spellings: usual_spellings(reports),
     reports,
+    names,
+    spellings,
   }
 }
 

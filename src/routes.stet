@@ -5,6 +5,7 @@ import ./account
 import ./account_mail
 import ./crops
 import ./households
+import ./links
 import ./people
 import ./reset
 import ./results
@@ -23,6 +24,7 @@ pub fn add(edit router: backend.Router) {
   account.add_routes(edit router)
   crops.add_routes(edit router)
   households.add_routes(edit router)
+  links.add_routes(edit router)
   people.add_routes(edit router)
   reset.add_routes(edit router)
   results.add_routes(edit router)

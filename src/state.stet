@@ -5,11 +5,14 @@ import server/private_rows { Private }
 import server/saved_state
 import server/store
 import ../share/boxes { Lines }
-import ../share/interview { Interview }
+import ../share/interview { Interview, Remark }
 import ../share/naming { Name }
 import ./roles { Role }
 
 pub data Crop { name: Name, lines: Lines }
+
+// A curator's finding that `name` is another name for `same_as`.
+pub data Link { name: Name, same_as: Name, reason: Remark, curator_id: Text, at: Moment }
 
 pub data HouseholdIndexes {
   officer: store.Index<Text>,
@@ -34,6 +37,9 @@ pub type State {
   // By id. Each row's owner is the officer who held the interview.
   pub households: store.Table<Text, Private<Interview>, store.InMemory, HouseholdIndexes> =
     store.Table(),
+
+  // By crop and id, so each crop's are in the order that they were made.
+  pub links: store.Table<(Text, Text), Link> = store.Table(),
 }
 
 pub State is store.Tables
@@ -58,7 +64,7 @@ pub State is saved_state.Stored {
   // This runs after every change, whichever mutation, job or sign-up made it. If a rule is broken,
   // nothing is saved, and `stet prove` shows that no mutation breaks a `keeps_rule`.
   fn rules(before: State, after: State, edit tx: saved_state.Tx) {
-    State { names, villages, crops, households } = after
+    State { names, villages, crops, households, links } = after
     is_curator = tx.role >= Role.curator.rank()
 
     only_own_name = names.all_changes(before.names, (member_id, _, _) => member_id == tx.user_id)
@@ -73,6 +79,15 @@ pub State is saved_state.Stored {
       and households.all_new_values(before.households, row => row.owner, id => id == tx.user_id)
     kept_households = tx.keeps_rule("only its own officer changes a household", only_own_households)
     proved require kept_households
+
+    same_links = links.all_changes(before.links, (_, _, _) => false)
+    kept_links = tx.keeps_rule("only a curator links or separates names", is_curator or same_links)
+    proved require kept_links
+
+    same_households = households.all_changes(before.households, (_, _, _) => false)
+    kept_answers =
+      tx.keeps_rule("linking and separating change no interview", same_links or same_households)
+    proved require kept_answers
   }
 
   // These are also tested on all of the rows when a new release starts.
@@ -110,4 +125,6 @@ pub fn State.has_setup_for(self, stored: Private<Interview>) -> Bool {
 
 fn State.uses_village(self, id: Str) -> Bool { @households.count_by(it => it.village, id) > 0 }
 
-fn State.uses_crop(self, id: Str) -> Bool { @households.count_by(it => it.crop, id) > 0 }
+fn State.uses_crop(self, id: Str) -> Bool {
+  @households.count_by(it => it.crop, id) > 0 or @links.count_under(id) > 0
+}

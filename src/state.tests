@@ -8,7 +8,12 @@ fn sample_state() -> State {
   sample.villages.insert("begnas", "Begnas")
   sample.crops.insert("rice", Crop { name: "Rice", lines: Lines {} })
   sample.households.insert("gurung", household_of("ann"))
+  sample.links.insert(("rice", "1"), sample_link())
   sample
+}
+
+fn sample_link() -> Link {
+  Link { name: "Aanadi", same_as: "Anadi", reason: "", curator_id: "curator", at: Moment.epoch() }
 }
 
 fn household_of(
@@ -62,4 +67,18 @@ test "an interview's village and crops exist" {
   expect not is_allowed("ann", db => db.households.put("thapa", household_of("ann", crop_id: "x")))
   expect not is_allowed("curator", db => db.villages.remove("begnas"))
   expect not is_allowed("curator", db => db.crops.remove("rice"))
+}
+
+test "only a curator links or separates names" {
+  user_id = each("ann", "curator")
+  expect is_allowed(user_id, db => db.links.put(("rice", "2"), sample_link()))
+    == (user_id == "curator")
+  expect is_allowed(user_id, db => db.links.remove(("rice", "1"))) == (user_id == "curator")
+}
+
+test "linking and separating change no interview" {
+  expect not is_allowed("curator", db => {
+    db.links.remove(("rice", "1"))
+    db.households.put("thapa", household_of("curator"))
+  })
 }

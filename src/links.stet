@@ -1,0 +1,75 @@
+// Linking local names, and separating them again. A link is a row of its own, and changes no
+// interview, so removing it leaves the survey as if it had never been made.
+import calls { Seen }
+import server/backend { Staff, Tx }
+import ../share/interview { Remark }
+import ../share/naming { Name, key_of }
+import ./crop_survey { CropSurvey }
+import ./state { Link, State }
+import ./varieties { Variety }
+
+// Says that `name` is another name for `same_as`.
+pub data Pair { crop_id: Text, name: Name, same_as: Name }
+
+// What a curator decides on. Either name may bring others with it, so `name_keys` has them all.
+pub data Proposal { pair: Pair, name_keys: List<Text> }
+
+pub data Preview { proposal: Proposal, apart: List<Variety>, together: Variety }
+
+// Shows what linking would do, and saves nothing.
+export query preview(curator: Staff, db: State, pair: Pair) -> Preview {
+  survey = CropSurvey(db, curator, pair.crop_id)
+  proposal = propose(survey, pair)
+  var joined = copy survey.names
+  joined.join(key_of(pair.name), key_of(pair.same_as))
+
+  apart = varieties.of_crop(survey, survey.names).filter(it => proposal.name_keys.has(it.name_key))
+  together = varieties.of_crop(survey, joined)
+      .first_where(it => proposal.name_keys.has(it.name_key))
+    else fail calls.invalid("No household reports either name any more.")
+  Preview { proposal, apart, together }
+}
+
+export mutation link(
+  curator: Staff,
+  edit db: State,
+  edit tx: Tx,
+  seen: Seen<Proposal>,
+  reason: Remark,
+) -> Text {
+  pair = seen.value.pair
+  seen.check_unchanged(propose(CropSurvey(db, curator, pair.crop_id), pair))
+  id = tx.new_id()
+  made = Link { name: pair.name, same_as: pair.same_as, reason, curator_id: curator.id, at: tx.now }
+  db.links.insert((pair.crop_id, id), made)
+  id
+}
+
+// A link is never edited, so its id says just what the curator saw.
+export mutation separate(_: Staff, edit db: State, crop_id: Text, id: Text) {
+  if not db.links.has((crop_id, id)) {
+    fail calls.not_found("Those names have already been separated.")
+  }
+
+  db.links.remove((crop_id, id))
+}
+
+fn propose(survey: CropSurvey, pair: Pair) -> Proposal {
+  (first, second) = (known_variety(survey, pair.name), known_variety(survey, pair.same_as))
+
+  // If two names were linked by two routes, removing a link wouldn't separate them.
+  if first == second {
+    fail calls.invalid("{pair.name} and {pair.same_as} are already counted as one variety.")
+  }
+
+  name_keys = survey.spellings.keys().filter(it => [first, second].has(survey.names.variety_of(it)))
+  Proposal { pair, name_keys: name_keys.sorted() }
+}
+
+fn known_variety(survey: CropSurvey, name: Str) -> Text {
+  if not survey.spellings.has(key_of(name)) {
+    fail calls.invalid("No household reports the name {name} for {survey.crop.name}.")
+  }
+
+  survey.names.variety_of(key_of(name))
+}
