@@ -22,3 +22,16 @@
 .field-grid { display: grid; gap: 1rem; grid-template-columns: repeat(auto-fit, minmax(14rem, 1fr)) }
 .pair { display: grid; gap: .5rem; grid-template-columns: 1fr 9.5rem; align-items: start }
 .pair input { width: 100%; min-width: 0 }
+
+/* Each box has one color, wherever it's shown. */
+.cell-few_small { --cell: light-dark(#a8321c, #f59a85) }
+.cell-few_large { --cell: light-dark(#8a5a00, #eec16a) }
+.cell-many_small { --cell: light-dark(#2b6387, #8fc4e6) }
+.cell-many_large { --cell: light-dark(#3f6a26, #a5d185) }
+[class*="cell-"] { --cell-tint: color-mix(in oklab, var(--cell) 10%, var(--card)) }
+.cell-badge { color: var(--cell); background: var(--cell-tint); border: 1px solid color-mix(in oklab, var(--cell) 30%, transparent) }
+
+/* Linking names */
+.scrolling { max-height: 19rem; overflow-y: auto }
+.link-dialog { width: 42rem }
+.summary { display: grid; gap: .3rem; align-content: start; padding: .9rem 1rem; border-radius: var(--radius); background: var(--cell-tint) }

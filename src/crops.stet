@@ -18,6 +18,11 @@ pub fn all(db: State) -> List<Crop> {
   listed.sorted_by(crop => key_of(crop.name))
 }
 
+// For a screen that has a tab for each crop, where none may have been chosen yet.
+pub fn chosen_or_first(db: State, id: Str) -> Crop? {
+  if db.crops.has(id) { find(db, id) } else { copy all(db).first() }
+}
+
 export query list(_: User, db: State) -> List<Crop> { all(db) }
 
 export mutation add(_: Staff, edit db: State, edit tx: Tx, name: Name) -> Text {

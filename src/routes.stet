@@ -6,6 +6,7 @@ import ./account_mail
 import ./crops
 import ./households
 import ./links
+import ./local_names
 import ./people
 import ./reset
 import ./results
@@ -25,6 +26,7 @@ pub fn add(edit router: backend.Router) {
   crops.add_routes(edit router)
   households.add_routes(edit router)
   links.add_routes(edit router)
+  local_names.add_routes(edit router)
   people.add_routes(edit router)
   reset.add_routes(edit router)
   results.add_routes(edit router)

@@ -6,6 +6,7 @@ import ./account_screen
 import ./home_screen
 import ./households_screen
 import ./interview_screens
+import ./names_screen
 import ./people_screen
 import ./reset_screens
 import ./setup_screen

@@ -33,6 +33,9 @@ pub view Shell(children: view()) in Layout {
     <header>
       <a class="brand" href="/"><Icon name={icons.wheat}/>"Varieties Slipping Away"</a>
       <nav>
+        if @me.role is :curator {
+          <NavLink section="names"><Icon name={icons.link}/>"Names"</NavLink>
+        }
         <NavLink section="households"><Icon name={icons.clipboard_list}/>"Interviews"</NavLink>
         if @me.role is :curator {
           <NavLink section="setup"><Icon name={icons.settings}/>"Set-up"</NavLink>

@@ -1,0 +1,117 @@
+// Compares two names, and shows what linking them would do before it's done.
+import calls
+import icons { Icon }
+import text_search
+import widgets/combobox
+import widgets/dialog
+import widgets/toasts
+import ../../share/area { land_text }
+import ../../src/links { Pair, Preview }
+import ../../src/local_names { NameBook }
+import ../../src/varieties { Variety }
+import ./layout { Field }
+import ./result_parts { CellBadge }
+
+pub view LinkDialog(book: NameBook, first: Text, second: Text, on.close) {
+  var name = first
+  var same_as = second
+  live variety = book.names.first_where(it => it.name == @name)?.counted_as else ""
+  live others = book.names.filter(it => it.counted_as != @variety).map(it => it.name)
+  live matches = @others.filter(other => text_search.contains(other, @same_as))
+
+  <dialog.Dialog aria-label="Link two names" class="link-dialog" on.close={on.close()}>
+    <div class="stack">
+      <div class="row">
+        <h2>"{@name} is another name for…"</h2>
+        <button class="ghost icon end" aria-label="Close" on.click={on.close()}>
+          <Icon name={icons.x}/>
+        </button>
+      </div>
+      <div class="pair">
+        <combobox.Combobox
+          aria-label="The other name"
+          placeholder="Type to find a name"
+          autofocus
+          text={@same_as}
+          options={@matches[..min(50, @matches.size)]}
+          on.input={@same_as = value}
+          on.pick={@same_as = value}
+        >
+          view row(other) { {other} }
+        </combobox.Combobox>
+        <button
+          disabled={not @others.has(@same_as)}
+          on.click={(@name, @same_as) = (@same_as, @name)}
+        >
+          <Icon name={icons.arrow_left_right}/>"Swap"
+        </button>
+      </div>
+      if @others.has(@same_as) {
+        pair = Pair { crop_id: book.crop.id, name: @name, same_as: @same_as }
+        <Comparison book={book} pair={pair} key={(@name, @same_as)} on.linked={on.close()}/>
+      } else if book.names.any(it => it.name == @same_as) {
+        <p class="alert">"{@name} and {@same_as} are already counted as one variety."</p>
+      }
+    </div>
+  </dialog.Dialog>
+}
+
+view Comparison(book: NameBook, pair: Pair, on.linked) {
+  live preview = Server.links.preview(pair)
+
+  if @preview is some(preview) {
+    <div class="field-grid">
+      for variety in preview.apart key variety.name_key {
+        described =
+          book.names.filter(it => it.counted_as == variety.name).flat_map(it => it.descriptions)
+        <Summary title={variety.name} variety={variety} remark={described.join("; ")}/>
+      }
+    </div>
+    <Summary
+      title="Together, as {preview.together.name}"
+      variety={preview.together}
+      remark={overlap_text(preview)}
+    />
+    <LinkForm preview={preview} on.linked={await on.linked()}/>
+  }
+}
+
+fn overlap_text(preview: Preview) -> Text {
+  overlap = preview.apart.sum(it => it.grown.households) - preview.together.grown.households
+  match overlap {
+    0 => "No household reported both."
+    1 => "1 household reported both. It counts once, with its areas added."
+    else => "{overlap} households reported both. Each counts once, with its areas added."
+  }
+}
+
+view Summary(title: Str, variety: Variety, remark: Str) {
+  <div class="summary cell-{variety.cell.name}">
+    <div class="row"><h3>{title}</h3><CellBadge cell={variety.cell}/></div>
+    if not variety.other_names.is_empty() { <p>"Also called {variety.other_names.join(", ")}"</p> }
+    <p>
+      "{variety.grown.households.with_noun("household", "households")} on {land_text(variety.grown.square_meters)}"
+      " in {variety.villages.map(it => it.name).join(", ")}"
+    </p>
+    if not remark.is_empty() { <p class="muted">{remark}</p> }
+  </div>
+}
+
+view LinkForm(preview: Preview, on.linked) {
+  live decision = calls.deciding_on(preview.proposal)
+
+  <form
+    on.submit={
+      _ = await Server.links.link(@decision.seen, form)
+      toasts.show("The names have been linked.", kind: :success)
+      await on.linked()
+    }
+  >
+    <Field
+      label="How do you know?"
+      name="reason"
+      placeholder="Optional, as in: grown side by side"
+    />
+    <footer><button class="primary">"Link these names"</button></footer>
+  </form>
+}

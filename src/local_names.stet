@@ -1,0 +1,81 @@
+// A crop's local names and its links, with the evidence that a curator judges them by.
+import server/backend { Staff }
+import ../share/naming { key_of }
+import ./account
+import ./counting { Tally }
+import ./crop_survey { CropSurvey }
+import ./crops { Crop }
+import ./grouping { Grouping }
+import ./state { State }
+
+// The figures are this name's own, as if it weren't linked.
+pub data LocalName {
+  key name: Text,
+  counted_as: Text,
+  grown: Tally,
+  villages: List<Text>,
+  descriptions: List<Text>,
+}
+
+pub data ShownLink {
+  key id: Text,
+  name: Text,
+  same_as: Text,
+  reason: Text,
+  curator: Text,
+  at: Moment,
+}
+
+pub data NameBook { crop: Crop, names: List<LocalName>, links: List<ShownLink> }
+
+const max_descriptions = 3
+
+// This is none while the survey has no crops.
+export query book(curator: Staff, db: State, crop_id: Text) -> NameBook? {
+  crop = try crops.chosen_or_first(db, crop_id)
+  survey = CropSurvey(db, curator, crop.id)
+  NameBook { names: names_in(survey), links: links_in(db, survey), crop }
+}
+
+pub fn names_in(survey: CropSurvey) -> List<LocalName> {
+  (tallies, shares) = (survey.tallies(Grouping()), survey.village_shares(Grouping()))
+  descriptions = descriptions_in(survey)
+  survey.spellings.keys().sorted().map(name_key => LocalName {
+    name: survey.spelling(name_key),
+    counted_as: survey.spelling(survey.names.variety_of(name_key)),
+    grown: tallies.get(name_key) else Tally {},
+    villages: shares.get(name_key)?.map(share => share.name) else [],
+    descriptions: descriptions.get(name_key) else [],
+  })
+}
+
+// Gives a few different descriptions of each name.
+fn descriptions_in(survey: CropSurvey) -> Map<Text, List<Text>> {
+  var found = Map<Text, List<Text>>()
+  for report in survey.reports {
+    for plot in report.plots {
+      if plot.description.is_blank() { continue }
+      edit kept = found.get_or_insert(key_of(plot.name), [])
+      if kept.size < max_descriptions and not kept.has(plot.description) {
+        kept.push(plot.description)
+      }
+    }
+  }
+
+  found
+}
+
+// Gives the newest first.
+pub fn links_in(db: State, survey: CropSurvey) -> List<ShownLink> {
+  db.links.all().under(survey.crop.id).reversed().map(row => {
+    link = row.value()
+    ShownLink {
+      id: row.key().1,
+      name: survey.spelling(key_of(link.name)),
+      same_as: survey.spelling(key_of(link.same_as)),
+      reason: link.reason,
+      curator: account.name_of(db, link.curator_id),
+      at: link.at,
+    }
+  })
+}

@@ -1,0 +1,63 @@
+// Linking and separating, through the page.
+import test_tabs { BrowserTab, css, role }
+import server/scenarios { becomes_true }
+import ./links { link_rice }
+import ./main { play }
+import ./team { Team, rows_of }
+
+fn compare(tab: BrowserTab, name: Str, same_as: Str) {
+  tab.click("Link {name}")
+  tab.type("The other name", same_as)
+  tab.click(role(:option, name: same_as))
+}
+
+test "a curator sees what a link would do, makes it and undoes it" with scenarios, test_tabs {
+  play(() => {
+    tab = Team.after_survey().curator.open_tab("/names")
+    expect rows_of(tab) == ["Kalo |  | 1 | Begnas |  | Link…"]
+    tab.click("Rice")
+    original = rows_of(tab)
+
+    compare(tab, "Anadi", "Aanadi")
+    tab.click("Swap")
+    expect tab.texts(css(".summary h3")) == ["Aanadi", "Anadi", "Together, as Anadi"]
+    expect tab.texts(css(".summary .badge")) == ["Collect first", "Collect first", "Keep watch"]
+    expect tab.texts(css(".summary p")) == [
+      "3 households on 450 m² in Jungu, Begnas",
+      "3 households on 1,000 m² in Begnas, Jungu",
+      "Sticky, for festivals",
+      "Also called Aanadi",
+      "5 households on 1,450 m² in Jungu, Begnas",
+      "1 household reported both. It counts once, with its areas added.",
+    ]
+
+    tab.type("How do you know?", "Same grain")
+    tab.click("Link these names")
+    expect not tab.is_visible("Swap")
+    expect tab.texts(css("#links li div > *"))
+      == ["Aanadi is Anadi", "“Same grain”", "Seed bank, Mar 1, 2027"]
+    expect rows_of(tab)[..2] == [
+      "Aanadi | Anadi | 3 | Jungu, Begnas |  | Link…",
+      "Anadi |  | 3 | Begnas, Jungu | Sticky, for festivals | Link…",
+    ]
+
+    tab.click("Separate Aanadi from Anadi")
+    tab.click("Separate them")
+    expect tab.is_visible("No names have been linked.") and rows_of(tab) == original
+  })
+}
+
+test "an open dialog says when another curator has made the link" with scenarios, test_tabs {
+  play(() => {
+    us = Team.after_survey()
+    tab = us.curator.open_tab("/names?crop={us.rice}")
+    compare(tab, "Aanadi", "Anadi")
+    _ = link_rice(us, "Anadi", "Aanadi")
+    expect becomes_true(
+      15s,
+      () => tab.is_visible("Aanadi and Anadi are already counted as one variety."),
+    )
+    expect not tab.is_visible("Link these names")
+    expect us.ann.open_tab("/names").is_visible("That screen is only for curators.")
+  })
+}
