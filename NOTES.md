@@ -34,3 +34,4 @@
 - A name is shown in its commonest spelling.
 - A link joins two names of one crop, along with any that either is linked to already. Separating removes that one link, and keeps the rest.
 - A link stays even if no household reports one of its names any more.
+- Names that are spelled alike are only suggested. A pair that's marked "Not the same" isn't suggested again, but can still be linked by hand.

@@ -6,7 +6,9 @@ import ./counting { Tally }
 import ./crop_survey { CropSurvey }
 import ./crops { Crop }
 import ./grouping { Grouping }
+import ./links { Pair }
 import ./state { State }
+import ./suggestions
 
 // The figures are this name's own, as if it weren't linked.
 pub data LocalName {
@@ -26,7 +28,12 @@ pub data ShownLink {
   at: Moment,
 }
 
-pub data NameBook { crop: Crop, names: List<LocalName>, links: List<ShownLink> }
+pub data NameBook {
+  crop: Crop,
+  names: List<LocalName>,
+  links: List<ShownLink>,
+  suggested: List<Pair>,
+}
 
 const max_descriptions = 3
 
@@ -34,7 +41,9 @@ const max_descriptions = 3
 export query book(curator: Staff, db: State, crop_id: Text) -> NameBook? {
   crop = try crops.chosen_or_first(db, crop_id)
   survey = CropSurvey(db, curator, crop.id)
-  NameBook { names: names_in(survey), links: links_in(db, survey), crop }
+  names = names_in(survey)
+  suggested = suggestions.among(db, crop.id, names)
+  NameBook { crop, names, links: links_in(db, survey), suggested }
 }
 
 pub fn names_in(survey: CropSurvey) -> List<LocalName> {

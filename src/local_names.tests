@@ -61,3 +61,21 @@ test "an open dialog says when another curator has made the link" with scenarios
     expect us.ann.open_tab("/names").is_visible("That screen is only for curators.")
   })
 }
+
+test "similar spellings are suggested until they're linked or dismissed" with scenarios, test_tabs {
+  play(() => {
+    us = Team.after_survey()
+    tab = us.curator.open_tab("/names?crop={us.rice}")
+    expect tab.texts(css("#suggestions li div")) == ["Aanadi and Anadi"]
+    are_same = each(true, false)
+    if are_same {
+      tab.click("Compare Aanadi and Anadi")
+      tab.click("Link these names")
+    } else {
+      tab.click("Not the same: Aanadi and Anadi")
+    }
+
+    expect tab.is_visible("There are no similar spellings to look at.")
+    expect tab.is_visible("Aanadi is Anadi") == are_same
+  })
+}

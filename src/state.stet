@@ -40,6 +40,9 @@ pub type State {
 
   // By crop and id, so each crop's are in the order that they were made.
   pub links: store.Table<(Text, Text), Link> = store.Table(),
+
+  // When a curator said that two similar names are different varieties, by crop and their keys.
+  pub dismissed: store.Table<(Text, Text, Text), Moment> = store.Table(),
 }
 
 pub State is store.Tables
@@ -64,7 +67,7 @@ pub State is saved_state.Stored {
   // This runs after every change, whichever mutation, job or sign-up made it. If a rule is broken,
   // nothing is saved, and `stet prove` shows that no mutation breaks a `keeps_rule`.
   fn rules(before: State, after: State, edit tx: saved_state.Tx) {
-    State { names, villages, crops, households, links } = after
+    State { names, villages, crops, households, links, dismissed } = after
     is_curator = tx.role >= Role.curator.rank()
 
     only_own_name = names.all_changes(before.names, (member_id, _, _) => member_id == tx.user_id)
@@ -81,6 +84,7 @@ pub State is saved_state.Stored {
     proved require kept_households
 
     same_links = links.all_changes(before.links, (_, _, _) => false)
+      and dismissed.all_changes(before.dismissed, (_, _, _) => false)
     kept_links = tx.keeps_rule("only a curator links or separates names", is_curator or same_links)
     proved require kept_links
 

@@ -2,7 +2,9 @@
 import fields
 import extra/data_table { DataTable, column }
 import ../../src/crops
+import ../../src/links { Pair }
 import ../../src/local_names { LocalName, NameBook }
+import ../../src/suggestions
 import ./layout { CuratorShell }
 import ./link_dialog { LinkDialog }
 import ./link_list { LinkList }
@@ -31,6 +33,17 @@ view CropNames(book: NameBook) {
   var comparing: (Text, Text)? = none
 
   <div class="columns">
+    <section id="suggestions" class="card stack">
+      <h2>"Spelled alike"</h2>
+      if book.suggested.is_empty() {
+        <p class="muted">"There are no similar spellings to look at."</p>
+      }
+      <ul class="list scrolling">
+        for pair in book.suggested key (pair.name, pair.same_as) {
+          <Suggestion pair={pair} on.compare={@comparing = (pair.name, pair.same_as)}/>
+        }
+      </ul>
+    </section>
     <section id="links" class="card stack">
       <h2>"Linked"</h2>
       <LinkList crop_id={book.crop.id} listed={book.links}/>
@@ -41,6 +54,22 @@ view CropNames(book: NameBook) {
   if @comparing is some((first, second)) {
     <LinkDialog book={book} first={first} second={second} on.close={@comparing = none}/>
   }
+}
+
+view Suggestion(pair: Pair, on.compare) {
+  both = "{pair.name} and {pair.same_as}"
+
+  <li>
+    <div>{both}</div>
+    <button
+      class="ghost small"
+      aria-label="Not the same: {both}"
+      on.click={await Server.suggestions.dismiss(pair)}
+    >
+      "Not the same"
+    </button>
+    <button class="small" aria-label="Compare {both}" on.click={on.compare()}>"Compare"</button>
+  </li>
 }
 
 data Row { name: Text, counted_as: Text, households: Int, villages: Text, described: Text }
