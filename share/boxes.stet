@@ -12,6 +12,14 @@ pub table Cell | advice: Str     | meaning: Str {
 
 pub fn Cell.is_rare(self) -> Bool { self is :few_small | :few_large }
 
+// How many households grow something, and all of their land under it.
+pub data Tally { households: Int = 0, square_meters: Int = 0 }
+
+// This is rounded down, so it's under a crop's line just when the exact average is.
+pub fn Tally.average_plot(self) -> Int {
+  if @households == 0 { 0 } else { @square_meters / @households }
+}
+
 pub type ManyHouseholds = Int where 2 <= it <= 100_000, "Enter a number from 2 to 100,000."
 
 // A variety that's exactly on a line counts as many, or as large.

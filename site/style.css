@@ -35,3 +35,25 @@
 .scrolling { max-height: 19rem; overflow-y: auto }
 .link-dialog { width: 42rem }
 .summary { display: grid; gap: .3rem; align-content: start; padding: .9rem 1rem; border-radius: var(--radius); background: var(--cell-tint) }
+
+/* The four boxes */
+.boxes { display: grid; grid-template-columns: auto 1fr 1fr; gap: .6rem }
+.axis { color: var(--muted-foreground); font-size: .85rem; font-weight: 500; text-align: center }
+.axis.first { grid-column: 2 }
+.axis.down { writing-mode: vertical-rl; rotate: 180deg }
+.box { min-height: 14rem; min-width: 0; padding: 1rem 1.25rem; border-radius: var(--radius); border-top: 4px solid var(--cell); background: var(--cell-tint) }
+.box header { display: flex; justify-content: space-between; margin-bottom: .6rem }
+.box h2, .box-count { color: var(--cell) }
+.box-count { font: 600 2rem/1 var(--font-heading) }
+.box .list, .box li { border-color: color-mix(in oklab, var(--cell) 18%, transparent) }
+.figures { display: grid; justify-items: end; gap: .25rem; white-space: nowrap }
+.dots { display: flex; align-items: center; gap: 2px; height: .5rem; color: var(--cell) }
+.dots i { width: .45rem; height: .45rem; border-radius: 50%; background: currentColor }
+.variety-name small { display: block; color: var(--muted-foreground); font-weight: 400 }
+
+@media (max-width: 50rem) {
+  .boxes { grid-template-columns: 1fr }
+  .axis.across { display: none }
+  .axis.down { writing-mode: horizontal-tb; rotate: none }
+  .box { min-height: 0 }
+}

@@ -1,4 +1,5 @@
 // Counts households and land. Every such figure in the app comes from `tally`.
+import ../share/boxes { Tally }
 import ./grouping { Grouping }
 
 // `name` is a local name's key.
@@ -6,13 +7,6 @@ pub data Planting { name: Text, square_meters: Size }
 
 // What one household grows of one crop.
 pub data Farm { plantings: List<Planting> }
-
-pub data Tally { households: Int = 0, square_meters: Int = 0 }
-
-// This is rounded down, so it's under a crop's line just when the exact average is.
-pub fn Tally.average_plot(self) -> Int {
-  if @households == 0 { 0 } else { @square_meters / @households }
-}
 
 spec fn grows(plantings: [Planting], names: Grouping, variety: Str) -> Bool {
   plantings.any(planting => names.variety_of(planting.name) == variety)

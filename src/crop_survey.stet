@@ -1,10 +1,11 @@
 // All that a curator may know about one crop. Every result is worked out afresh from this, so no
 // count is ever saved.
 import server/backend { Staff }
+import ../share/boxes { Tally }
 import ../share/interview { Plot }
 import ../share/naming { key_of, tidy }
 import ./access { Report }
-import ./counting { Farm, Planting, Tally, tally }
+import ./counting { Farm, Planting, tally }
 import ./crops { Crop }
 import ./grouping { Grouping }
 import ./state { State }

@@ -1,8 +1,8 @@
 // A crop's local names and its links, with the evidence that a curator judges them by.
 import server/backend { Staff }
+import ../share/boxes { Tally }
 import ../share/naming { key_of }
 import ./account
-import ./counting { Tally }
 import ./crop_survey { CropSurvey }
 import ./crops { Crop }
 import ./grouping { Grouping }

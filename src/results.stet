@@ -1,5 +1,7 @@
 // What the curator's screens show of the survey as a whole.
 import server/backend { Staff }
+import ./crop_survey { CropSurvey }
+import ./crops { Crop }
 import ./state { State }
 import ./varieties { Variety }
 
@@ -7,4 +9,17 @@ pub data Overview { households: Int, varieties: List<Variety> }
 
 export query overview(curator: Staff, db: State) -> Overview {
   Overview { households: db.households.size(), varieties: varieties.of_all_crops(db, curator) }
+}
+
+pub data CropResults { crop: Crop, households: Int, varieties: List<Variety> }
+
+// This is none while the survey has no crops.
+export query of_crop(curator: Staff, db: State, crop_id: Text) -> CropResults? {
+  crop = try crops.chosen_or_first(db, crop_id)
+  survey = CropSurvey(db, curator, crop.id)
+  CropResults {
+    crop,
+    households: survey.reports.size,
+    varieties: varieties.of_crop(survey, survey.names),
+  }
 }

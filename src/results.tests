@@ -1,4 +1,6 @@
-import server/scenarios
+import test_tabs { css }
+import server/scenarios { becomes_true }
+import ./links { link_rice }
 import ./main { play }
 import ./team { Team }
 
@@ -18,6 +20,38 @@ test "each variety is counted across officers, and the rarest come first" with s
       "Rice Anadi 3 1000 few_small",
       "Rice Ekle 1 3000 few_large",
       "Rice Mansuli 5 15000 many_large",
+    ]
+  })
+}
+
+test "the boxes show each variety's figures, and follow the links and the lines"
+    with scenarios, test_tabs {
+  play(() => {
+    us = Team.after_survey()
+    tab = us.curator.open_tab("/boxes")
+    expect tab.is_visible("1 household reported 1 variety.")
+    tab.click("Rice")
+    expect tab.is_visible("6 households reported 5 varieties.")
+    expect tab.texts(css(".box-count")) == ["3", "1", "0", "1"]
+    expect tab.texts(css(".cell-few_small .variety-name")) == ["Kalo", "Aanadi", "Anadi"]
+    expect tab.texts(css(".cell-few_small .figures small"))
+      == ["1 household · 150 m²", "3 households · 150 m²", "3 households · 333 m²"]
+    expect tab.count(css(".cell-few_small .dots i")) == 7
+
+    _ = link_rice(us, "Aanadi", "Anadi")
+    expect becomes_true(15s, () => tab.texts(css(".box-count")) == ["1", "1", "1", "1"])
+    expect tab.texts(css(".cell-many_small .variety-name")) == ["Anadi also Aanadi"]
+
+    tab.click("Move the lines")
+    tab.type("Many households is at least", "6")
+    tab.type("A large plot is at least", "0.029")
+    tab.click("Save")
+    expect tab.texts(css(".box-count")) == ["1", "3", "0", "0"]
+    expect tab.texts(css(".axis")) == [
+      "Plots under 0.029 ha",
+      "Plots of 0.029 ha or more",
+      "Under 6 households",
+      "6 households or more",
     ]
   })
 }

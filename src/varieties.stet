@@ -1,7 +1,6 @@
 // Puts each variety in its box, and in the order to collect them.
 import server/backend { Staff }
-import ../share/boxes { Cell }
-import ./counting { Tally }
+import ../share/boxes { Cell, Tally }
 import ./crop_survey { CropSurvey, VillageShare }
 import ./crops { Crop }
 import ./grouping { Grouping }

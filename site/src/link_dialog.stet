@@ -10,7 +10,7 @@ import ../../src/links { Pair, Preview }
 import ../../src/local_names { NameBook }
 import ../../src/varieties { Variety }
 import ./layout { Field }
-import ./result_parts { CellBadge }
+import ./result_parts { CellBadge, households_text }
 
 pub view LinkDialog(book: NameBook, first: Text, second: Text, on.close) {
   var name = first
@@ -90,7 +90,7 @@ view Summary(title: Str, variety: Variety, remark: Str) {
     <div class="row"><h3>{title}</h3><CellBadge cell={variety.cell}/></div>
     if not variety.other_names.is_empty() { <p>"Also called {variety.other_names.join(", ")}"</p> }
     <p>
-      "{variety.grown.households.with_noun("household", "households")} on {land_text(variety.grown.square_meters)}"
+      "{households_text(variety.grown.households)} on {land_text(variety.grown.square_meters)}"
       " in {variety.villages.map(it => it.name).join(", ")}"
     </p>
     if not remark.is_empty() { <p class="muted">{remark}</p> }

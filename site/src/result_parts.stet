@@ -2,6 +2,18 @@
 import widgets/tabs
 import ../../share/boxes { Cell }
 import ../../src/crops { Crop }
+import ../../src/varieties { Variety }
+
+pub fn households_text(count: Int) -> Text { count.with_noun("household", "households") }
+
+pub view VarietyName(variety: Variety) {
+  <div class="variety-name">
+    <strong>{variety.name}</strong>
+    if not variety.other_names.is_empty() {
+      <small>" also {variety.other_names.join(", ")}"</small>
+    }
+  </div>
+}
 
 pub view CellBadge(cell: Cell) {
   <span class="badge cell-badge cell-{cell.name}">{cell.advice}</span>

@@ -1,0 +1,87 @@
+// One crop's varieties, in their four boxes.
+import icons { Icon }
+import ../../share/area { land_text }
+import ../../share/boxes { Cell }
+import ../../src/crops
+import ../../src/results { CropResults }
+import ../../src/varieties { Variety }
+import ./crop_setup { CropDialog }
+import ./layout { CuratorShell }
+import ./result_parts { CropTabs, NoCropsYet, VarietyName, households_text }
+
+const max_dots = 20
+
+view BoxesScreen(edit crop: Text = "") at "/boxes" in CuratorShell {
+  live crop_list = await Server.crops.list()
+  live found = await Server.results.of_crop(@crop)
+  var is_moving_lines = false
+
+  <title>"The four boxes"</title>
+  <header>
+    <hgroup>
+      <h1>"The four boxes"</h1>
+      <p>"Each variety is placed by how many households grow it, and by their average plot."</p>
+    </hgroup>
+    <button disabled={@found is none} on.click={@is_moving_lines = true}>
+      <Icon name={icons.sliders_horizontal}/>"Move the lines"
+    </button>
+  </header>
+  if @found is some(found) {
+    <CropTabs listed={@crop_list} selected={found.crop} on.select={@crop = value.id}>
+      <Boxes found={found}/>
+    </CropTabs>
+    if @is_moving_lines {
+      <CropDialog crop={found.crop} on.close={@is_moving_lines = false}/>
+    }
+  } else {
+    <NoCropsYet/>
+  }
+}
+
+view Boxes(found: CropResults) {
+  (many, large) = (found.crop.lines.many_households, found.crop.lines.large_plot.label())
+
+  <p class="muted">
+    "{households_text(found.households)} reported {found.varieties.size.with_noun("variety", "varieties")}."
+  </p>
+  <div class="boxes">
+    <p class="axis across first">"Plots under {large}"</p>
+    <p class="axis across">"Plots of {large} or more"</p>
+    <p class="axis down">"Under {many} households"</p>
+    <OneBox cell={:few_small} found={found}/>
+    <OneBox cell={:few_large} found={found}/>
+    <p class="axis down">"{many} households or more"</p>
+    <OneBox cell={:many_small} found={found}/>
+    <OneBox cell={:many_large} found={found}/>
+  </div>
+}
+
+view OneBox(cell: Cell, found: CropResults) {
+  live inside = found.varieties.filter(variety => variety.cell == cell)
+
+  <div class="box cell-{cell.name}" role="group" aria-label={cell.meaning}>
+    <header>
+      <hgroup><h2>{cell.advice}</h2><p>{cell.meaning}</p></hgroup>
+      <span class="box-count">"{@inside.size}"</span>
+    </header>
+    if @inside.is_empty() { <p class="muted">"No variety is in this box."</p> }
+    <ul class="list">
+      for variety in @inside key variety.name_key { <BoxRow variety={variety}/> }
+    </ul>
+  </div>
+}
+
+view BoxRow(variety: Variety) {
+  grown = variety.grown
+
+  <li>
+    <VarietyName variety={variety}/>
+    <span class="figures">
+      <span class="dots" aria-hidden="true">
+        for dot in 0..min(grown.households, max_dots) key dot { <i></i> }
+        if grown.households > max_dots { "+" }
+      </span>
+      <small>"{households_text(grown.households)} · {land_text(grown.average_plot())}"</small>
+    </span>
+  </li>
+}
