@@ -49,6 +49,7 @@
 .figures { display: grid; justify-items: end; gap: .25rem; white-space: nowrap }
 .dots { display: flex; align-items: center; gap: 2px; height: .5rem; color: var(--cell) }
 .dots i { width: .45rem; height: .45rem; border-radius: 50%; background: currentColor }
+.variety-name a { color: inherit; font-weight: 600; text-decoration-color: var(--muted-foreground) }
 .variety-name small { display: block; color: var(--muted-foreground); font-weight: 400 }
 
 @media (max-width: 50rem) {

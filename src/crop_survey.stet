@@ -55,6 +55,9 @@ fn usual_spellings(reports: [Report]) -> Map<Text, Text> {
 
 pub fn CropSurvey.spelling(self, name_key: Str) -> Text { @spellings.get(name_key) else name_key }
 
+// Returns the key of the variety that a name is counted as, however it's written.
+pub fn CropSurvey.variety_called(self, name: Str) -> Text { @names.variety_of(key_of(name)) }
+
 pub fn CropSurvey.tallies(self, names: Grouping) -> Map<Text, Tally> {
   tally(@reports.map(farm_of), names)
 }

@@ -71,5 +71,5 @@ fn known_variety(survey: CropSurvey, name: Str) -> Text {
     fail calls.invalid("No household reports the name {name} for {survey.crop.name}.")
   }
 
-  survey.names.variety_of(key_of(name))
+  survey.variety_called(name)
 }

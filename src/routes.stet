@@ -12,6 +12,7 @@ import ./reset
 import ./results
 import ./state { database }
 import ./suggestions
+import ./variety_details
 import ./villages
 
 // To keep one user from filling the server, add `calls_per_tenant` (`stet doc OVERLOAD`).
@@ -32,6 +33,7 @@ pub fn add(edit router: backend.Router) {
   reset.add_routes(edit router)
   results.add_routes(edit router)
   suggestions.add_routes(edit router)
+  variety_details.add_routes(edit router)
   villages.add_routes(edit router)
   backend.add_sign_out(edit router, database)
   router.background(() => account_mail.send_links(database))

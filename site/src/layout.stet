@@ -87,4 +87,10 @@ pub view Field(label: Str, hint: Str = "", ...input) {
   </div>
 }
 
-pub view Stat(label: Str, value: Str) { <div><dt>{label}</dt><dd>{value}</dd></div> }
+pub view Stat(label: Str, value: Str, remark: Str = "") {
+  <div>
+    <dt>{label}</dt>
+    <dd>{value}</dd>
+    if not remark.is_empty() { <dd>{remark}</dd> }
+  </div>
+}

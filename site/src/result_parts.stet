@@ -8,7 +8,7 @@ pub fn households_text(count: Int) -> Text { count.with_noun("household", "house
 
 pub view VarietyName(variety: Variety) {
   <div class="variety-name">
-    <strong>{variety.name}</strong>
+    <a href="/boxes/{variety.crop.id}/variety?name={variety.name}">{variety.name}</a>
     if not variety.other_names.is_empty() {
       <small>" also {variety.other_names.join(", ")}"</small>
     }

@@ -1,0 +1,120 @@
+// One variety: why it's in its box, where it still grows, and what it's called.
+import fields
+import extra/data_table { column }
+import ../../share/area { land_text }
+import ../../src/local_names { LocalName }
+import ../../src/variety_details { Contacts, VarietyDetails }
+import ./layout { CuratorShell, Stat }
+import ./link_list { LinkList }
+import ./result_parts { CellBadge, households_text }
+
+// The name isn't in the path, since it may be any text, even "..".
+view VarietyScreen(crop_id: Text, name: Text = "") at "/boxes/{crop_id}/variety" in CuratorShell {
+  live details = await Server.variety_details.by_name(crop_id, name)
+  live variety = @details.variety
+
+  <title>{@variety.name}</title>
+  <header>
+    <hgroup>
+      <h1>{@variety.name}</h1>
+      <p class="row">
+        <CellBadge cell={@variety.cell}/>
+        <span>
+          "{@variety.cell.meaning} · " <a href="/boxes?crop={crop_id}">{@variety.crop.name}</a>
+        </span>
+      </p>
+    </hgroup>
+  </header>
+  <Figures details={@details}/>
+  <h2>"Where it still grows"</h2>
+  <VillageTable details={@details}/>
+  <div class="columns">
+    <section id="names" class="card stack">
+      <h2>"What it's called"</h2>
+      <ul class="list">
+        for local in @details.names { <NameRow local={local}/> }
+      </ul>
+      if @details.names.sum(local => local.grown.households) > @variety.grown.households {
+        <p class="muted">
+          "A household that gave several of these names counts once for the variety."
+        </p>
+      }
+    </section>
+    <section class="card stack">
+      <h2>"Links"</h2>
+      <LinkList crop_id={crop_id} listed={@details.links}/>
+      <a href="/names?crop={crop_id}">"Link another name"</a>
+    </section>
+  </div>
+}
+
+view Figures(details: VarietyDetails) {
+  (grown, lines) = (details.variety.grown, details.variety.crop.lines)
+
+  <dl class="stats">
+    <Stat
+      label="Households"
+      value="{grown.households} of {details.crop_households}"
+      remark="Many is {lines.many_households} or more"
+    />
+    <Stat
+      label="Average plot"
+      value={land_text(grown.average_plot())}
+      remark="Large is {land_text(lines.large_plot.square_meters())} or more"
+    />
+    <Stat label="All its land" value={land_text(grown.square_meters)}/>
+    <Stat label="Villages" value="{details.variety.villages.size}"/>
+  </dl>
+}
+
+data Row { village: Text, households: Int, land: Int, seed_donors: Text, officers: Text }
+
+Row is fields.Fields
+
+fn rows_of(details: VarietyDetails) -> List<Row> {
+  details.variety.villages.map(share => {
+    contacts = details.contacts.get(share.id) else Contacts {}
+    Row {
+      village: share.name,
+      households: share.grown.households,
+      land: share.grown.square_meters,
+      seed_donors: contacts.seed_donors.sorted().join(", "),
+      officers: contacts.officers.sorted().join(", "),
+    }
+  })
+}
+
+view VillageTable(details: VarietyDetails) {
+  live columns = [
+    column("village", "Village"),
+    column("households", "Households"),
+    column("land", "Land"),
+    column("seed_donors", "Seed offered by", sortable: false, cell_class: "wrap"),
+    column("officers", "Officer to ask", sortable: false, cell_class: "wrap"),
+  ]
+  live rows = rows_of(details)
+  live table = data_table.table(@rows, row => row.village, @columns, is_paged: false)
+
+  <data_table.Table table={@table} label="Where it still grows" style.max-height="70vh">
+    view cell(row, field) {
+      match field {
+        "village" => <strong>{row.village}</strong>
+        "land" => "{land_text(row.land)}"
+        "seed_donors" if row.seed_donors.is_empty() => <span class="muted">"Nobody yet"</span>
+        else => "{@table.cell_text(row, field)}"
+      }
+    }
+  </data_table.Table>
+}
+
+view NameRow(local: LocalName) {
+  <li>
+    <div>
+      <strong>{local.name}</strong>
+      for description in local.descriptions { <small>"“{description}”"</small> }
+    </div>
+    <span class="muted">
+      "{households_text(local.grown.households)} on {land_text(local.grown.square_meters)}"
+    </span>
+  </li>
+}

@@ -1,0 +1,50 @@
+// All that a curator needs to go and collect one variety.
+import calls
+import server/backend { Staff }
+import ./account
+import ./crop_survey { CropSurvey }
+import ./local_names { LocalName, ShownLink }
+import ./state { State }
+import ./varieties { Variety }
+
+// Whom to ask in one village: the officers who found the variety, and the households that offer
+// seed.
+pub data Contacts { officers: List<Text> = [], seed_donors: List<Text> = [] }
+
+pub data VarietyDetails {
+  variety: Variety,
+  crop_households: Int,
+  contacts: Map<Text, Contacts>,  // by village id
+  names: List<LocalName>,
+  links: List<ShownLink>,
+}
+
+// Any of a variety's names finds it, so its address still works after a link or a separation.
+export query by_name(curator: Staff, db: State, crop_id: Text, name: Text) -> VarietyDetails {
+  survey = CropSurvey(db, curator, crop_id)
+  name_key = survey.variety_called(name)
+  variety = varieties.of_crop(survey, survey.names).first_where(it => it.name_key == name_key)
+    else fail calls.not_found("No household reports that variety.")
+
+  VarietyDetails {
+    variety,
+    crop_households: survey.reports.size,
+    contacts: contacts_for(db, survey, name_key),
+    names: local_names.names_in(survey).filter(it => it.counted_as == variety.name),
+    links: local_names.links_in(db, survey)
+      .filter(it => survey.variety_called(it.name) == name_key),
+  }
+}
+
+fn contacts_for(db: State, survey: CropSurvey, name_key: Str) -> Map<Text, Contacts> {
+  var found = Map<Text, Contacts>()
+  for report in survey.reports {
+    if not report.plots.any(plot => survey.variety_called(plot.name) == name_key) { continue }
+    edit contacts = found.get_or_insert(report.village_id, Contacts {})
+    officer = account.name_of(db, report.officer_id)
+    if not contacts.officers.has(officer) { contacts.officers.push(officer) }
+    if report.seed_donor is some(donor) { contacts.seed_donors.push(donor) }
+  }
+
+  found
+}

@@ -1,0 +1,34 @@
+import test_tabs { css }
+import server/scenarios
+import ./links { link_rice }
+import ./main { play }
+import ./team { Team, rows_of }
+
+test "a variety's screen says where it grows, and names only those who offer seed"
+    with scenarios, test_tabs {
+  play(() => {
+    us = Team.after_survey()
+    _ = link_rice(us, "Aanadi", "Anadi")
+    _ = link_rice(us, "Kalo", "Ekle")
+    tab = us.curator.open_tab("/boxes/{us.rice}/variety?name=Aanadi")
+    expect tab.texts(css("h1")) == ["Anadi"] and tab.is_visible("Keep watch")
+    expect tab.texts(css(".stats dd"))
+      == ["5 of 6", "Many is 5 or more", "290 m²", "Large is 1,000 m² or more", "1,450 m²", "2"]
+    expect rows_of(tab)
+      == ["Jungu | 3 | 750 m² | Nobody yet | bo", "Begnas | 2 | 700 m² | Gurung | ann"]
+    expect tab.texts(css("#names li > span"))
+      == ["3 households on 450 m²", "3 households on 1,000 m²"]
+    expect not tab.received_text().contains("Thapa") and not tab.is_visible("Kalo is Ekle")
+
+    tab.click("Separate Aanadi from Anadi")
+    tab.click("Separate them")
+    expect tab.texts(css("h1")) == ["Aanadi"] and tab.is_visible("Collect first")
+    expect rows_of(tab)
+      == ["Jungu | 2 | 250 m² | Nobody yet | bo", "Begnas | 1 | 200 m² | Gurung | ann"]
+
+    // The Gurungs live in Begnas too, but don't grow this one.
+    tab.click("Rice")
+    tab.click("Ekle")
+    expect rows_of(tab)[0] == "Begnas | 1 | 3,000 m² | Nobody yet | ann"
+  })
+}
