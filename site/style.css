@@ -7,6 +7,7 @@
 .brand { font-family: var(--font-heading); line-height: 1.15; white-space: normal }
 .account { flex-wrap: nowrap; color: inherit; text-decoration: none; line-height: 1.25 }
 .account small { display: block; color: var(--muted-foreground) }
+.steps { display: grid; gap: .6rem }
 .columns { align-items: start }
 
 .signed-out { visibility: hidden }

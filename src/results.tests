@@ -1,8 +1,9 @@
 import test_tabs { css }
-import server/scenarios { becomes_true }
+import server/scenarios { becomes_true, wait }
+import ./account { signed_in }
 import ./links { link_rice }
 import ./main { play }
-import ./team { Team }
+import ./team { Team, rows_of }
 
 // Gives a line for each variety, with its households, square meters and box.
 pub fn counts(us: Team) -> List<Text> {
@@ -53,5 +54,35 @@ test "the boxes show each variety's figures, and follow the links and the lines"
       "Under 6 households",
       "6 households or more",
     ]
+  })
+}
+
+test "the curator starts at the rare varieties, with their villages, and can download them"
+    with scenarios, test_tabs {
+  play(() => {
+    tab = Team.after_survey().curator.open_tab("/")
+    expect tab.texts(css(".stats dd")) == ["4", "6", "6"]
+    expect rows_of(tab) == [
+      "1 | Kalo | Beans | Collect first | 1 | 20 m² | Begnas (1)",
+      "2 | Kalo | Rice | Collect first | 1 | 150 m² | Jungu (1)",
+      "3 | Aanadi | Rice | Collect first | 3 | 150 m² | Jungu (2), Begnas (1)",
+      "4 | Anadi | Rice | Collect first | 3 | 333 m² | Begnas (2), Jungu (1)",
+      "5 | Ekle | Rice | Collect next | 1 | 3,000 m² | Begnas (1)",
+    ]
+
+    tab.type(css("input[type=search]"), "Aanadi")
+    wait(1s)
+    tab.click("Download")
+    expect tab.downloads()[0].text().lines()[1..]
+      == [`3,Aanadi,Rice,Collect first,3,150,"Jungu (2), Begnas (1)"`]
+  })
+}
+
+test "a new survey says how to begin" with scenarios, test_tabs {
+  play(() => {
+    tab = signed_in("curator").open_tab("/")
+    expect tab.is_visible("Start the survey")
+    tab.click(each("Boxes", "Names"))
+    expect tab.is_visible("Add the first one")
   })
 }

@@ -4,6 +4,7 @@ import calls { CallError }
 import ./layout { Layout }
 import ./account_screen
 import ./boxes_screen
+import ./collect_screen
 import ./home_screen
 import ./households_screen
 import ./interview_screens

@@ -1,7 +1,12 @@
 // The first screen, which sends each person on to their own work.
 import router
+import ../../src/account
 import ./layout { Shell }
 
 view HomeScreen() at "/" in Shell {
-  task go_on { router.replace("/households") }
+  live me = await Server.account.me()
+
+  task go_on {
+    if @me.role is :curator { router.replace("/collect") } else { router.replace("/households") }
+  }
 }

@@ -34,6 +34,7 @@ pub view Shell(children: view()) in Layout {
       <a class="brand" href="/"><Icon name={icons.wheat}/>"Varieties Slipping Away"</a>
       <nav>
         if @me.role is :curator {
+          <NavLink section="collect"><Icon name={icons.sprout}/>"Collect"</NavLink>
           <NavLink section="boxes"><Icon name={icons.layout_grid}/>"Boxes"</NavLink>
           <NavLink section="names"><Icon name={icons.link}/>"Names"</NavLink>
         }

@@ -1,0 +1,127 @@
+// The curator's first screen: the rare varieties of every crop, in the order to collect them.
+import browser
+import csv
+import fields
+import icons { Icon }
+import extra/data_table { DataTable, column }
+import ../../share/area { land_text }
+import ../../src/results
+import ../../src/varieties { Variety }
+import ./layout { CuratorShell, Stat }
+import ./result_parts { CellBadge, VarietyName }
+
+view CollectScreen() at "/collect" in CuratorShell {
+  live overview = await Server.results.overview()
+
+  <title>"To collect"</title>
+  <hgroup>
+    <h1>"To collect"</h1>
+    <p>"The varieties that few households still grow, with the most at risk first."</p>
+  </hgroup>
+  if @overview.households == 0 {
+    <FirstSteps/>
+  } else {
+    wanted = @overview.varieties.filter(variety => variety.cell.is_rare())
+    <dl class="stats">
+      <Stat label="To collect first" value="{wanted.count(it => it.cell is :few_small)}"/>
+      <Stat label="Varieties found" value="{@overview.varieties.size}"/>
+      <Stat label="Households interviewed" value={@overview.households.with_commas()}/>
+    </dl>
+    <WantedTable wanted={wanted}/>
+  }
+}
+
+view FirstSteps() {
+  <section class="card stack">
+    <h2>"Start the survey"</h2>
+    <ol class="steps">
+      <li><a href="/setup">"Add the crops and villages"</a> " that it covers."</li>
+      <li>
+        <a href="/people">"Invite your field officers"</a> ", who will interview the households."
+      </li>
+      <li>
+        <a href="/names">"Link the local names"</a> " that mean the same variety, as they come in."
+      </li>
+    </ol>
+    <p class="muted">
+      "The rare varieties will then be listed here, with the villages that have them."
+    </p>
+  </section>
+}
+
+data Row {
+  id: Text,
+  rank: Int,
+  names: Text,
+  crop: Text,
+  advice: Text,
+  households: Int,
+  average_plot: Int,
+  villages: Text,
+}
+
+Row is fields.Fields
+
+fn Row.new(rank: Int, variety: Variety) -> Row {
+  Row {
+    id: "{variety.crop.id} {variety.name_key}",
+    rank,
+    names: ([variety.name] + variety.other_names).join(" / "),
+    crop: variety.crop.name,
+    advice: variety.cell.advice,
+    households: variety.grown.households,
+    average_plot: variety.grown.average_plot(),
+    villages: variety.villages.map(it => "{it.name} ({it.grown.households})").join(", "),
+  }
+}
+
+view WantedTable(wanted: [Variety]) {
+  live columns = [
+    column("rank", "#", cell_class: "wide-only", searchable: false),
+    column("names", "Variety", cell_class: "card-top wrap"),
+    column("crop", "Crop", filter: true),
+    column("advice", "Box", filter: true),
+    column("households", "Households"),
+    column("average_plot", "Average plot"),
+    column("villages", "Still grown in", sortable: false, cell_class: "wrap"),
+  ]
+  live rows = List.filled_by(wanted.size, i => Row(i + 1, wanted[i]))
+  live table = data_table.table(@rows, row => row.id, @columns)
+
+  <DataTable table={@table} label="To collect" empty="No rare variety is waiting to be collected.">
+    view cell(row, field) {
+      variety = wanted.get(row.rank - 1) else return
+      match field {
+        "names" => <VarietyName variety={variety}/>
+        "advice" => <CellBadge cell={variety.cell}/>
+        "average_plot" => "{land_text(row.average_plot)}"
+        else => "{@table.cell_text(row, field)}"
+      }
+    }
+    view buttons() {
+      <button class="ghost" on.click={download(@table.matching_rows())}>
+        <Icon name={icons.download}/>"Download"
+      </button>
+    }
+  </DataTable>
+}
+
+fn download(rows: [Row]) {
+  var sheet = csv.Writer.for_people(',', [:general, :words, :words])
+  sheet.write_row(["Rank", "Variety", "Crop", "Box", "Households", "Average plot (m²)", "Villages"])
+  for row in rows {
+    sheet.write_row([
+      "{row.rank}",
+      row.names,
+      row.crop,
+      row.advice,
+      "{row.households}",
+      "{row.average_plot}",
+      row.villages,
+    ])
+  }
+
+  // Without the mark at the start, Excel garbles accents.
+  text = "\u{feff}{sheet.take_text()}"
+  Files.download(File([text], "to-collect.csv"))
+}
