@@ -9,6 +9,7 @@ import ./households
 import ./links { seen_proposal }
 import ./main { play }
 import ./people { invited }
+import ./samples { sample_of }
 import ./team { Team, answers_of }
 import ./villages
 import ./crops
@@ -88,6 +89,9 @@ fn set_up_users(name: Str) -> Customer {
   use_households(officer, answers)
   use_households(leaver, answers)
   use_links(curator, crop_id, "{name} red", "{name} tall")
+  sampling = Server.samples.record(crop_id, sample_of("{name} red", village_id))
+  curator.send(Server.samples.remove(crop_id, curator.send(sampling)))
+  _ = curator.send(sampling)
   Customer {
     people: [officer],
     staff: [copy curator],

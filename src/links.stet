@@ -55,7 +55,8 @@ export mutation separate(_: Staff, edit db: State, crop_id: Text, id: Text) {
 }
 
 fn propose(survey: CropSurvey, pair: Pair) -> Proposal {
-  (first, second) = (known_variety(survey, pair.name), known_variety(survey, pair.same_as))
+  for name in [pair.name, pair.same_as] { survey.check_has_name(name) }
+  (first, second) = (survey.variety_called(pair.name), survey.variety_called(pair.same_as))
 
   // If two names were linked by two routes, removing a link wouldn't separate them.
   if first == second {
@@ -64,12 +65,4 @@ fn propose(survey: CropSurvey, pair: Pair) -> Proposal {
 
   name_keys = survey.spellings.keys().filter(it => [first, second].has(survey.names.variety_of(it)))
   Proposal { pair, name_keys: name_keys.sorted() }
-}
-
-fn known_variety(survey: CropSurvey, name: Str) -> Text {
-  if not survey.spellings.has(key_of(name)) {
-    fail calls.invalid("No household reports the name {name} for {survey.crop.name}.")
-  }
-
-  survey.variety_called(name)
 }

@@ -61,7 +61,7 @@ test "the curator starts at the rare varieties, with their villages, and can dow
     with scenarios, test_tabs {
   play(() => {
     tab = Team.after_survey().curator.open_tab("/")
-    expect tab.texts(css(".stats dd")) == ["4", "6", "6"]
+    expect tab.texts(css(".stats dd")) == ["4", "0 of 5", "6", "6"]
     expect rows_of(tab) == [
       "1 | Kalo | Beans | Collect first | 1 | 20 m² | Begnas (1)",
       "2 | Kalo | Rice | Collect first | 1 | 150 m² | Jungu (1)",

@@ -10,6 +10,7 @@ import ./local_names
 import ./people
 import ./reset
 import ./results
+import ./samples
 import ./state { database }
 import ./suggestions
 import ./variety_details
@@ -32,6 +33,7 @@ pub fn add(edit router: backend.Router) {
   people.add_routes(edit router)
   reset.add_routes(edit router)
   results.add_routes(edit router)
+  samples.add_routes(edit router)
   suggestions.add_routes(edit router)
   variety_details.add_routes(edit router)
   villages.add_routes(edit router)

@@ -1,5 +1,6 @@
 // What the server saves, and the rules that it follows. Rows are held in memory, and each change is
 // synced to a log on disk before the reply is sent.
+import time
 import server/members
 import server/private_rows { Private }
 import server/saved_state
@@ -13,6 +14,9 @@ pub data Crop { name: Name, lines: Lines }
 
 // A curator's finding that `name` is another name for `same_as`.
 pub data Link { name: Name, same_as: Name, reason: Remark, curator_id: Text, at: Moment }
+
+// Seed that's in the bank. `label` is how the bank finds it, such as an accession number.
+pub data Sample { name: Name, village_id: Text, date: time.Date, label: Remark }
 
 pub data HouseholdIndexes {
   officer: store.Index<Text>,
@@ -43,6 +47,7 @@ pub type State {
 
   // When a curator said that two similar names are different varieties, by crop and their keys.
   pub dismissed: store.Table<(Text, Text, Text), Moment> = store.Table(),
+  pub samples: store.Table<(Text, Text), Sample> = store.Table(),  // by crop and id
 }
 
 pub State is store.Tables
@@ -67,7 +72,7 @@ pub State is saved_state.Stored {
   // This runs after every change, whichever mutation, job or sign-up made it. If a rule is broken,
   // nothing is saved, and `stet prove` shows that no mutation breaks a `keeps_rule`.
   fn rules(before: State, after: State, edit tx: saved_state.Tx) {
-    State { names, villages, crops, households, links, dismissed } = after
+    State { names, villages, crops, households, links, dismissed, samples } = after
     is_curator = tx.role >= Role.curator.rank()
 
     only_own_name = names.all_changes(before.names, (member_id, _, _) => member_id == tx.user_id)
@@ -92,6 +97,10 @@ pub State is saved_state.Stored {
     kept_answers =
       tx.keeps_rule("linking and separating change no interview", same_links or same_households)
     proved require kept_answers
+
+    same_samples = samples.all_changes(before.samples, (_, _, _) => false)
+    kept_samples = tx.keeps_rule("only a curator records seed", is_curator or same_samples)
+    proved require kept_samples
   }
 
   // These are also tested on all of the rows when a new release starts.
@@ -127,8 +136,13 @@ pub fn State.has_setup_for(self, stored: Private<Interview>) -> Bool {
   @villages.has(answers.village_id) and answers.plots.all(plot => @crops.has(plot.crop_id))
 }
 
-fn State.uses_village(self, id: Str) -> Bool { @households.count_by(it => it.village, id) > 0 }
+fn State.uses_village(self, id: Str) -> Bool {
+  @households.count_by(it => it.village, id) > 0
+    or @samples.all().values().any(it => it.village_id == id)
+}
 
 fn State.uses_crop(self, id: Str) -> Bool {
-  @households.count_by(it => it.crop, id) > 0 or @links.count_under(id) > 0
+  @households.count_by(it => it.crop, id) > 0
+    or @links.count_under(id) > 0
+    or @samples.count_under(id) > 0
 }

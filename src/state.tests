@@ -1,11 +1,13 @@
 // These tests break each rule in `State.rules` on purpose. The mutations never do, so nothing else
 // would notice if a rule were weakened or removed.
-import ./team { answers_of }
+import ./team { answers_of, day }
 
 // Ann has interviewed a household in Begnas, which grows rice.
 fn sample_state() -> State {
   var sample = State {}
   sample.villages.insert("begnas", "Begnas")
+  sample.villages.insert("jungu", "Jugu")
+  sample.crops.insert("beans", Crop { name: "Beans", lines: Lines {} })
   sample.crops.insert("rice", Crop { name: "Rice", lines: Lines {} })
   sample.households.insert("gurung", household_of("ann"))
   sample.links.insert(("rice", "1"), sample_link())
@@ -81,4 +83,18 @@ test "linking and separating change no interview" {
     db.links.remove(("rice", "1"))
     db.households.put("thapa", household_of("curator"))
   })
+}
+
+test "only a curator records seed, and its crop and village then stay" {
+  sample = Sample { name: "Kalo", village_id: "jungu", date: day("2027-02-25"), label: "" }
+  expect is_allowed("curator", db => db.samples.put(("beans", "1"), sample))
+  expect not is_allowed("ann", db => db.samples.put(("beans", "1"), sample))
+
+  (has_sample, removes_crop) = (each(true, false), each(true, false))
+  may_remove = is_allowed("curator", db => {
+    if has_sample { db.samples.put(("beans", "1"), sample) }
+    if removes_crop { db.crops.remove("beans") } else { db.villages.remove("jungu") }
+  })
+
+  expect may_remove != has_sample
 }

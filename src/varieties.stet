@@ -1,6 +1,7 @@
 // Puts each variety in its box, and in the order to collect them.
 import server/backend { Staff }
 import ../share/boxes { Cell, Tally }
+import ../share/naming { key_of }
 import ./crop_survey { CropSurvey, VillageShare }
 import ./crops { Crop }
 import ./grouping { Grouping }
@@ -14,6 +15,7 @@ pub data Variety {
   grown: Tally,
   cell: Cell,
   villages: List<VillageShare>,
+  is_collected: Bool,
 }
 
 // Gives the varieties that there would be if the names were grouped in this way.
@@ -26,6 +28,7 @@ pub fn of_crop(survey: CropSurvey, names: Grouping) -> List<Variety> {
     }
   }
 
+  collected = Set.of(survey.sampled_names.map(name => names.variety_of(key_of(name))))
   shares = survey.village_shares(names)
   found = survey.tallies(names).map((name_key, grown) => Variety {
     crop: survey.crop,
@@ -35,6 +38,7 @@ pub fn of_crop(survey: CropSurvey, names: Grouping) -> List<Variety> {
     grown,
     cell: survey.crop.lines.cell_for(grown.households, grown.square_meters),
     villages: shares.get(name_key) else [],
+    is_collected: collected.has(name_key),
   })
 
   in_collecting_order(found)

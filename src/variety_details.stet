@@ -4,6 +4,7 @@ import server/backend { Staff }
 import ./account
 import ./crop_survey { CropSurvey }
 import ./local_names { LocalName, ShownLink }
+import ./samples { ShownSample }
 import ./state { State }
 import ./varieties { Variety }
 
@@ -17,6 +18,7 @@ pub data VarietyDetails {
   contacts: Map<Text, Contacts>,  // by village id
   names: List<LocalName>,
   links: List<ShownLink>,
+  samples: List<ShownSample>,
 }
 
 // Any of a variety's names finds it, so its address still works after a link or a separation.
@@ -33,6 +35,8 @@ export query by_name(curator: Staff, db: State, crop_id: Text, name: Text) -> Va
     names: local_names.names_in(survey).filter(it => it.counted_as == variety.name),
     links: local_names.links_in(db, survey)
       .filter(it => survey.variety_called(it.name) == name_key),
+    samples: samples.all(db)
+      .filter(it => it.crop_id == crop_id and survey.variety_called(it.name) == name_key),
   }
 }
 

@@ -76,6 +76,7 @@ view BoxRow(variety: Variety) {
 
   <li>
     <VarietyName variety={variety}/>
+    if variety.is_collected { <span class="badge success">"Collected"</span> }
     <span class="figures">
       <span class="dots" aria-hidden="true">
         for dot in 0..min(grown.households, max_dots) key dot { <i></i> }

@@ -6,12 +6,15 @@ import icons { Icon }
 import extra/data_table { DataTable, column }
 import ../../share/area { land_text }
 import ../../src/results
+import ../../src/samples
 import ../../src/varieties { Variety }
 import ./layout { CuratorShell, Stat }
-import ./result_parts { CellBadge, VarietyName }
+import ./result_parts { CellBadge, VarietyName, is_wanted }
+import ./sample_parts { SampleList }
 
 view CollectScreen() at "/collect" in CuratorShell {
   live overview = await Server.results.overview()
+  live collected = await Server.samples.list()
 
   <title>"To collect"</title>
   <hgroup>
@@ -21,14 +24,17 @@ view CollectScreen() at "/collect" in CuratorShell {
   if @overview.households == 0 {
     <FirstSteps/>
   } else {
-    wanted = @overview.varieties.filter(variety => variety.cell.is_rare())
+    wanted = @overview.varieties.filter(is_wanted)
+    rare = @overview.varieties.count(variety => variety.cell.is_rare())
     <dl class="stats">
       <Stat label="To collect first" value="{wanted.count(it => it.cell is :few_small)}"/>
+      <Stat label="Rare ones collected" value="{rare - wanted.size} of {rare}"/>
       <Stat label="Varieties found" value="{@overview.varieties.size}"/>
       <Stat label="Households interviewed" value={@overview.households.with_commas()}/>
     </dl>
     <WantedTable wanted={wanted}/>
   }
+  <SampleList listed={@collected}/>
 }
 
 view FirstSteps() {

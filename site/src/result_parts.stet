@@ -6,6 +6,8 @@ import ../../src/varieties { Variety }
 
 pub fn households_text(count: Int) -> Text { count.with_noun("household", "households") }
 
+pub fn is_wanted(variety: Variety) -> Bool { variety.cell.is_rare() and not variety.is_collected }
+
 pub view VarietyName(variety: Variety) {
   <div class="variety-name">
     <a href="/boxes/{variety.crop.id}/variety?name={variety.name}">{variety.name}</a>

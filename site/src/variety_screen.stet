@@ -7,11 +7,13 @@ import ../../src/variety_details { Contacts, VarietyDetails }
 import ./layout { CuratorShell, Stat }
 import ./link_list { LinkList }
 import ./result_parts { CellBadge, households_text }
+import ./sample_parts { SampleDialog, SampleList }
 
 // The name isn't in the path, since it may be any text, even "..".
 view VarietyScreen(crop_id: Text, name: Text = "") at "/boxes/{crop_id}/variety" in CuratorShell {
   live details = await Server.variety_details.by_name(crop_id, name)
   live variety = @details.variety
+  var is_recording = false
 
   <title>{@variety.name}</title>
   <header>
@@ -24,8 +26,13 @@ view VarietyScreen(crop_id: Text, name: Text = "") at "/boxes/{crop_id}/variety"
         </span>
       </p>
     </hgroup>
+    <button class="primary" on.click={@is_recording = true}>"Record collected seed"</button>
   </header>
+  if @is_recording {
+    <SampleDialog variety={@variety} on.close={@is_recording = false}/>
+  }
   <Figures details={@details}/>
+  <SampleList listed={@details.samples}/>
   <h2>"Where it still grows"</h2>
   <VillageTable details={@details}/>
   <div class="columns">

@@ -1,0 +1,63 @@
+// Recording collected seed, and listing it.
+import locale
+import widgets/dialog
+import ../../src/samples { ShownSample }
+import ../../src/varieties { Variety }
+import ./form_parts { RemoveButton }
+import ./layout { Field }
+
+pub view SampleList(listed: [ShownSample]) {
+  if listed.is_empty() { return }
+  <section id="samples" class="card stack">
+    <h2>"In the seed bank"</h2>
+    <ul class="list scrolling">
+      for sample in listed {
+        <li>
+          <div>
+            <strong>{sample.name}</strong>
+            <small>"{sample.crop} from {sample.village}, {locale.date(sample.date)}"</small>
+          </div>
+          <span class="muted">{sample.label}</span>
+          <RemoveButton
+            name="the {sample.name} sample from {sample.village}"
+            detail="A rare variety that has no other sample goes back on the list to collect."
+            on.remove={await Server.samples.remove(sample.crop_id, sample.id)}
+          />
+        </li>
+      }
+    </ul>
+  </section>
+}
+
+pub view SampleDialog(variety: Variety, on.close) {
+  var today = locale.local_date(Clock.now())
+
+  <dialog.Dialog aria-label="Collected seed" on.close={on.close()}>
+    <form
+      on.submit={
+        _ = await Server.samples.record(variety.crop.id, form)
+        on.close()
+      }
+    >
+      <h2>"Collected seed"</h2>
+      <label>
+        "What the farmer called it"
+        <select name="name">
+          for name in [variety.name] + variety.other_names { <option value={name}>{name}</option> }
+        </select>
+      </label>
+      <label>
+        "Collected in"
+        <select name="village_id">
+          for village in variety.villages { <option value={village.id}>{village.name}</option> }
+        </select>
+      </label>
+      <Field label="Collected on" name="date" type="date" value={@today} required/>
+      <Field label="Accession number" name="label" placeholder="Optional"/>
+      <footer>
+        <button type="button" on.click={on.close()}>"Cancel"</button>
+        <button class="primary">"Save"</button>
+      </footer>
+    </form>
+  </dialog.Dialog>
+}

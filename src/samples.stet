@@ -1,0 +1,70 @@
+// The seed that has been collected. A sample is kept under the local name that it was collected by,
+// so it goes with that name when names are linked or separated.
+import calls
+import time
+import server/backend { Staff, Tx }
+import ../share/interview { Remark }
+import ../share/naming { Name }
+import ./crop_survey { CropSurvey }
+import ./crops
+import ./dates
+import ./state { Sample, State }
+import ./villages
+
+pub data NewSample { name: Name, village_id: Text, date: time.Date, label: Remark = "" }
+
+pub data ShownSample {
+  key id: Text,
+  crop_id: Text,
+  crop: Text,
+  name: Text,
+  village: Text,
+  date: time.Date,
+  label: Text,
+}
+
+// Gives the latest first.
+pub fn all(db: State) -> List<ShownSample> {
+  var listed = List<ShownSample>()
+  for row in db.samples.all() {
+    ((crop_id, id), sample) = (row.key(), row.value())
+    listed.push(ShownSample {
+      id,
+      crop_id,
+      crop: crops.find(db, crop_id).name,
+      name: sample.name,
+      village: villages.find(db, sample.village_id).name,
+      date: sample.date,
+      label: sample.label,
+    })
+  }
+
+  listed.sorted_by(sample => sample.date).reversed()
+}
+
+export query list(_: Staff, db: State) -> List<ShownSample> { all(db) }
+
+export mutation record(
+  curator: Staff,
+  edit db: State,
+  edit tx: Tx,
+  crop_id: Text,
+  sample: NewSample,
+) -> Text {
+  NewSample { name, village_id, date, label } = sample
+  CropSurvey(db, curator, crop_id).check_has_name(name)
+  _ = villages.find(db, village_id)
+  dates.check_has_come(date, tx.now)
+  id = tx.new_id()
+  db.samples.insert((crop_id, id), Sample { name, village_id, date, label })
+  id
+}
+
+// For a mistake, or for seed that didn't sprout. A sample is never edited, so its id is enough.
+export mutation remove(_: Staff, edit db: State, crop_id: Text, id: Text) {
+  if not db.samples.has((crop_id, id)) {
+    fail calls.not_found("That sample has already been removed.")
+  }
+
+  db.samples.remove((crop_id, id))
+}

@@ -1,0 +1,64 @@
+import test_tabs { css }
+import server/scenarios
+import ./links { link_rice }
+import ./main { play }
+import ./results
+import ./team { Team, day }
+
+pub fn sample_of(name: Str, village_id: Str) -> NewSample {
+  NewSample { name, village_id, date: day("2027-02-25") }
+}
+
+fn collected(us: Team) -> List<Text> {
+  found = us.curator.send(Server.results.overview()).varieties
+  found.filter(it => it.is_collected).map(it => "{it.crop.name} {it.name}")
+}
+
+test "collected seed takes a variety off the list, until the sample is removed"
+    with scenarios, test_tabs {
+  play(() => {
+    tab = Team.after_survey().curator.open_tab("/")
+    tab.click("Anadi")
+    tab.click("Record collected seed")
+    tab.type("Collected in", "Jungu")
+    tab.type("Accession number", "NGRC-104")
+    tab.click("Save")
+    expect tab.is_visible("NGRC-104")
+
+    tab.click("Collect")
+    expect tab.texts(css("tbody .variety-name")) == ["Kalo", "Kalo", "Aanadi", "Ekle"]
+    expect tab.texts(css(".stats dd")) == ["3", "1 of 5", "6", "6"]
+    expect tab.texts(css("#samples small")) == ["Rice from Jungu, Mar 1, 2027"]
+    tab.click("Remove the Anadi sample from Jungu")
+    tab.click("Remove")
+    expect tab.texts(css("tbody .variety-name")).has("Anadi")
+  })
+}
+
+test "a sample stays with its own name and crop when names are separated" with scenarios {
+  play(() => {
+    us = Team.after_survey()
+    id = link_rice(us, "Kalo", "Ekle")
+    _ = us.curator.send(Server.samples.record(us.rice, sample_of("Kalo", us.jungu)))
+    expect collected(us) == ["Rice Ekle"]
+    us.curator.send(Server.links.separate(us.rice, id))
+    expect collected(us) == ["Rice Kalo"]
+  })
+}
+
+test "a sample needs a known name and village, and a day that has come" with scenarios {
+  play(() => {
+    us = Team.after_survey()
+    good = sample_of("Kalo", us.jungu)
+    mistakes: List<(NewSample, Text)> = [
+      (NewSample { ..good, name: "Seto" }, "No household reports the name Seto for Rice."),
+      (NewSample { ..good, village_id: "nowhere" }, "That village is no longer in the survey."),
+      (NewSample { ..good, date: day("2027-04-01") }, "That day hasn't come yet."),
+    ]
+    for (bad, reason) in mistakes {
+      expect us.curator.send(Server.samples.record(us.rice, bad)) fails e and e.message == reason
+    }
+
+    expect us.ann.send(Server.samples.record(us.rice, good)) fails e and e.kind is :forbidden
+  })
+}
