@@ -8,6 +8,7 @@
 .account { flex-wrap: nowrap; color: inherit; text-decoration: none; line-height: 1.25 }
 .account small { display: block; color: var(--muted-foreground) }
 .steps { display: grid; gap: .6rem }
+.stops { display: grid; gap: 1rem; align-items: start; grid-template-columns: repeat(auto-fill, minmax(min(100%, 22rem), 1fr)) }
 .columns { align-items: start }
 
 .signed-out { visibility: hidden }

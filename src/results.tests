@@ -3,6 +3,7 @@ import server/scenarios { becomes_true, wait }
 import ./account { signed_in }
 import ./links { link_rice }
 import ./main { play }
+import ./samples { sample_of }
 import ./team { Team, rows_of }
 
 // Gives a line for each variety, with its households, square meters and box.
@@ -84,5 +85,21 @@ test "a new survey says how to begin" with scenarios, test_tabs {
     expect tab.is_visible("Start the survey")
     tab.click(each("Boxes", "Names"))
     expect tab.is_visible("Add the first one")
+  })
+}
+
+test "each village lists the rare varieties that it has" with scenarios, test_tabs {
+  play(() => {
+    us = Team.after_survey()
+    tab = us.curator.open_tab("/villages")
+    expect tab.texts(css(".stops h2")) == ["Begnas", "Jungu"]
+    expect tab.texts(css(".stops .end")) == ["4 to collect", "3 to collect"]
+    expect tab.texts(css("[aria-label=Jungu] a")) == ["Kalo", "Aanadi", "Anadi"]
+    expect tab.texts(css("[aria-label=Jungu] small"))
+      == ["Rice · 1 household · only here", "Rice · 2 households", "Rice · 1 household"]
+
+    // Both then have three, but one of those in Begnas is less urgent.
+    _ = us.curator.send(Server.samples.record(us.beans, sample_of("Kalo", us.begnas)))
+    expect becomes_true(15s, () => tab.texts(css(".stops h2")) == ["Jungu", "Begnas"])
   })
 }

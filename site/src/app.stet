@@ -14,6 +14,7 @@ import ./reset_screens
 import ./setup_screen
 import ./sign_in { SignInForm }
 import ./variety_screen
+import ./villages_screen
 
 // This takes a screen's place if there's no such address, or if a query that the screen awaits is
 // refused.

@@ -36,6 +36,7 @@ pub view Shell(children: view()) in Layout {
         if @me.role is :curator {
           <NavLink section="collect"><Icon name={icons.sprout}/>"Collect"</NavLink>
           <NavLink section="boxes"><Icon name={icons.layout_grid}/>"Boxes"</NavLink>
+          <NavLink section="villages"><Icon name={icons.map_pin}/>"Villages"</NavLink>
           <NavLink section="names"><Icon name={icons.link}/>"Names"</NavLink>
         }
         <NavLink section="households"><Icon name={icons.clipboard_list}/>"Interviews"</NavLink>

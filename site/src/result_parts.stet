@@ -8,9 +8,13 @@ pub fn households_text(count: Int) -> Text { count.with_noun("household", "house
 
 pub fn is_wanted(variety: Variety) -> Bool { variety.cell.is_rare() and not variety.is_collected }
 
+pub view VarietyLink(variety: Variety) {
+  <a href="/boxes/{variety.crop.id}/variety?name={variety.name}">{variety.name}</a>
+}
+
 pub view VarietyName(variety: Variety) {
   <div class="variety-name">
-    <a href="/boxes/{variety.crop.id}/variety?name={variety.name}">{variety.name}</a>
+    <VarietyLink variety={variety}/>
     if not variety.other_names.is_empty() {
       <small>" also {variety.other_names.join(", ")}"</small>
     }
