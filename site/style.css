@@ -60,3 +60,10 @@
   .axis.down { writing-mode: horizontal-tb; rotate: none }
   .box { min-height: 0 }
 }
+
+/* The visitor's screen */
+.welcome { display: grid; gap: 2rem 5rem; grid-template-columns: repeat(auto-fit, minmax(min(100%, 20rem), 1fr)); align-items: center; align-content: center; max-width: 66rem; min-height: 100dvh; margin-inline: auto; padding: 1.5rem }
+.welcome h1 { font-size: clamp(1.9rem, 4vw, 2.6rem) }
+.emblem { width: 3rem; height: 3rem; color: var(--primary-text) }
+.legend { display: grid; grid-template-columns: 1fr 1fr; gap: .5rem }
+.legend .box { min-height: 0; padding: .8rem 1rem }

@@ -12,16 +12,16 @@ import ./names_screen
 import ./people_screen
 import ./reset_screens
 import ./setup_screen
-import ./sign_in { SignInForm }
 import ./variety_screen
 import ./villages_screen
+import ./welcome { Welcome }
 
 // This takes a screen's place if there's no such address, or if a query that the screen awaits is
 // refused.
 view ErrorPage(error: CallError) at else in Layout {
   // If a session has just ended, the layout is already offering a sign-in.
   if error.kind is :signed_out and not Server.session_ended {
-    <main class="flow narrow"><SignInForm/></main>
+    <Welcome/>
   } else {
     <main class="flow narrow">
       <h1>
