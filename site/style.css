@@ -7,6 +7,10 @@
 .brand { font-family: var(--font-heading); line-height: 1.15; white-space: normal }
 .account { flex-wrap: nowrap; color: inherit; text-decoration: none; line-height: 1.25 }
 .account small { display: block; color: var(--muted-foreground) }
+.stats { margin-bottom: .75rem }
+.list small { white-space: normal }
+.one-line { flex-wrap: nowrap }
+.one-line input { flex: 1; min-width: 0 }
 .steps { display: grid; gap: .6rem }
 .stops { display: grid; gap: 1rem; align-items: start; grid-template-columns: repeat(auto-fill, minmax(min(100%, 22rem), 1fr)) }
 .columns { align-items: start }
@@ -37,6 +41,7 @@
 .scrolling { max-height: 19rem; overflow-y: auto }
 .link-dialog { width: 42rem }
 .summary { display: grid; gap: .3rem; align-content: start; padding: .9rem 1rem; border-radius: var(--radius); background: var(--cell-tint) }
+.summary p, .axis { margin: 0 }
 
 /* The four boxes */
 .boxes { display: grid; grid-template-columns: auto 1fr 1fr; gap: .6rem }
@@ -50,7 +55,7 @@
 .box .list, .box li { border-color: color-mix(in oklab, var(--cell) 18%, transparent) }
 .figures { display: grid; justify-items: end; gap: .25rem; white-space: nowrap }
 .dots { display: flex; align-items: center; gap: 2px; height: .5rem; color: var(--cell) }
-.dots i { width: .45rem; height: .45rem; border-radius: 50%; background: currentColor }
+.dots i { width: 7px; height: 7px; border-radius: 50%; background: currentColor }
 .variety-name a { color: inherit; font-weight: 600; text-decoration-color: var(--muted-foreground) }
 .variety-name small { display: block; color: var(--muted-foreground); font-weight: 400 }
 
@@ -67,3 +72,7 @@
 .emblem { width: 3rem; height: 3rem; color: var(--primary-text) }
 .legend { display: grid; grid-template-columns: 1fr 1fr; gap: .5rem }
 .legend .box { min-height: 0; padding: .8rem 1rem }
+
+@media (max-width: 50rem) {
+  .legend { display: none }
+}

@@ -37,7 +37,7 @@ test "the boxes show each variety's figures, and follow the links and the lines"
     expect tab.texts(css(".box-count")) == ["3", "1", "0", "1"]
     expect tab.texts(css(".cell-few_small .variety-name")) == ["Kalo", "Aanadi", "Anadi"]
     expect tab.texts(css(".cell-few_small .figures small"))
-      == ["1 household · 150 m²", "3 households · 150 m²", "3 households · 333 m²"]
+      == ["1 household · avg. 150 m²", "3 households · avg. 150 m²", "3 households · avg. 333 m²"]
     expect tab.count(css(".cell-few_small .dots i")) == 7
 
     _ = link_rice(us, "Aanadi", "Anadi")
@@ -50,8 +50,8 @@ test "the boxes show each variety's figures, and follow the links and the lines"
     tab.click("Save")
     expect tab.texts(css(".box-count")) == ["1", "3", "0", "0"]
     expect tab.texts(css(".axis")) == [
-      "Plots under 0.029 ha",
-      "Plots of 0.029 ha or more",
+      "Plots under 290 m²",
+      "Plots of 290 m² or more",
       "Under 6 households",
       "6 households or more",
     ]

@@ -39,7 +39,8 @@ view BoxesScreen(edit crop: Text = "") at "/boxes" in CuratorShell {
 }
 
 view Boxes(found: CropResults) {
-  (many, large) = (found.crop.lines.many_households, found.crop.lines.large_plot.label())
+  lines = found.crop.lines
+  (many, large) = (lines.many_households, land_text(lines.large_plot.square_meters()))
 
   <p class="muted">
     "{households_text(found.households)} reported {found.varieties.size.with_noun("variety", "varieties")}."
@@ -82,7 +83,7 @@ view BoxRow(variety: Variety) {
         for dot in 0..min(grown.households, max_dots) key dot { <i></i> }
         if grown.households > max_dots { "+" }
       </span>
-      <small>"{households_text(grown.households)} · {land_text(grown.average_plot())}"</small>
+      <small>"{households_text(grown.households)} · avg. {land_text(grown.average_plot())}"</small>
     </span>
   </li>
 }

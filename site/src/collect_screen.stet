@@ -17,10 +17,12 @@ view CollectScreen() at "/collect" in CuratorShell {
   live collected = await Server.samples.list()
 
   <title>"To collect"</title>
-  <hgroup>
-    <h1>"To collect"</h1>
-    <p>"The varieties that few households still grow, with the most at risk first."</p>
-  </hgroup>
+  <header>
+    <hgroup>
+      <h1>"To collect"</h1>
+      <p>"The varieties that few households still grow, with the most at risk first."</p>
+    </hgroup>
+  </header>
   if @overview.households == 0 {
     <FirstSteps/>
   } else {

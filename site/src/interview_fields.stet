@@ -13,7 +13,7 @@ import ./layout { Field }
 pub data Choices { crops: List<Crop>, villages: List<Village>, earlier_names: List<CropName> }
 
 pub view InterviewFields(edit answers: Draft<Interview>, choices: Choices) {
-  <section class="card stack">
+  <div class="card stack">
     <h2>"1. Ask for their agreement"</h2>
     <blockquote>
       "We're asking which varieties you grow and on how much land, so that the seed bank can save the rare ones. The seed bank sees your answers and your village, but not your name unless you offer seed. You may say no, or withdraw later."
@@ -24,12 +24,12 @@ pub view InterviewFields(edit answers: Draft<Interview>, choices: Choices) {
         "The household agrees to take part"
       </label>
     </div>
-  </section>
+  </div>
 
   // Nothing about a household can be typed until it has agreed.
   if @answers.has_agreed.value() == true {
     <HouseholdFields answers={edit @answers} choices={choices}/>
-    <section class="card stack">
+    <div class="card stack">
       <h2>"3. What do they grow?"</h2>
       <p class="muted">
         "Write each name as the farmer says it. The curator links the names later."
@@ -49,7 +49,7 @@ pub view InterviewFields(edit answers: Draft<Interview>, choices: Choices) {
       >
         <Icon name={icons.plus}/>"Add another variety"
       </button>
-    </section>
+    </div>
   }
 }
 
@@ -66,7 +66,7 @@ fn add_plot(edit answers: Draft<Interview>) {
 }
 
 view HouseholdFields(edit answers: Draft<Interview>, choices: Choices) {
-  <section class="card stack">
+  <div class="card stack">
     <h2>"2. Who are they?"</h2>
     <div class="field-grid">
       <Field label="Household" value={edit @answers.household} required autocomplete="off"/>
@@ -88,7 +88,7 @@ view HouseholdFields(edit answers: Draft<Interview>, choices: Choices) {
       <input type="checkbox" checked={edit @answers.offers_seed}/>
       "They offer seed, and the curator may see their name"
     </label>
-  </section>
+  </div>
 }
 
 view PlotFields(edit plot: Draft<Plot>, number: Int, choices: Choices, on.remove) {

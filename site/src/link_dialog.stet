@@ -21,13 +21,13 @@ pub view LinkDialog(book: NameBook, first: Text, second: Text, on.close) {
 
   <dialog.Dialog aria-label="Link two names" class="link-dialog" on.close={on.close()}>
     <div class="stack">
-      <div class="row">
+      <div class="row one-line">
         <h2>"{@name} is another name for…"</h2>
         <button class="ghost icon end" aria-label="Close" on.click={on.close()}>
           <Icon name={icons.x}/>
         </button>
       </div>
-      <div class="pair">
+      <div class="row one-line">
         <combobox.Combobox
           aria-label="The other name"
           placeholder="Type to find a name"

@@ -15,10 +15,12 @@ view NamesScreen(edit crop: Text = "") at "/names" in CuratorShell {
   live book = await Server.local_names.book(@crop)
 
   <title>"Local names"</title>
-  <hgroup>
-    <h1>"Local names"</h1>
-    <p>"Link the names that mean the same variety. You can always separate them again."</p>
-  </hgroup>
+  <header>
+    <hgroup>
+      <h1>"Local names"</h1>
+      <p>"Link the names that mean the same variety. You can always separate them again."</p>
+    </hgroup>
+  </header>
   if @book is some(book) {
     <CropTabs listed={@crop_list} selected={book.crop} on.select={@crop = value.id}>
       <CropNames book={book} key={book.crop.id}/>

@@ -52,7 +52,7 @@ view PersonRow(person: Person) {
     <div>{person.name}<small>"{person.role.label} · {person.email}"</small></div>
     if person.is_invited { <span class="badge">"Invited"</span> }
     if person.is_disabled { <span class="badge warning">"Disabled"</span> }
-    if person.may_change { <PersonButtons person={person}/> }
+    if person.may_change { <span class="row end"><PersonButtons person={person}/></span> }
   </li>
 }
 
@@ -61,14 +61,14 @@ view PersonButtons(person: Person) {
   verb = if person.is_disabled { "Enable" } else { "Disable" }
 
   <button
-    class="ghost small"
+    class="small"
     aria-label="Make {person.email} {other_role.name}"
     on.click={await Server.people.set_role(person.id, other_role)}
   >
     "Make {other_role.name}"
   </button>
   <button
-    class="ghost small"
+    class="small"
     aria-label="{verb} {person.email}"
     on.click={await Server.people.set_disabled(person.id, not person.is_disabled)}
   >
@@ -76,7 +76,7 @@ view PersonButtons(person: Person) {
   </button>
   if person.is_invited {
     <button
-      class="ghost small"
+      class="small"
       aria-label="Delete {person.email}"
       on.click={await Server.people.withdraw(person.id)}
     >

@@ -96,7 +96,7 @@ view VillageTable(details: VarietyDetails) {
     column("village", "Village"),
     column("households", "Households"),
     column("land", "Land"),
-    column("seed_donors", "Seed offered by", sortable: false, cell_class: "wrap"),
+    column("seed_donors", "Seed offered by", sortable: false, width: 320, cell_class: "wrap"),
     column("officers", "Officer to ask", sortable: false, cell_class: "wrap"),
   ]
   live rows = rows_of(details)

@@ -28,10 +28,12 @@ view VillagesScreen() at "/villages" in CuratorShell {
   live stops = stops_for(@overview.varieties.filter(is_wanted))
 
   <title>"Where to go"</title>
-  <hgroup>
-    <h1>"Where to go"</h1>
-    <p>"The villages that still have varieties to collect, with the most urgent visit first."</p>
-  </hgroup>
+  <header>
+    <hgroup>
+      <h1>"Where to go"</h1>
+      <p>"The villages that still have varieties to collect, with the most urgent visit first."</p>
+    </hgroup>
+  </header>
   if @stops.is_empty() { <p class="empty">"No village has a rare variety that's waiting to be collected."</p> }
   <div class="stops">
     for stop in @stops { <StopCard stop={stop}/> }

@@ -11,7 +11,7 @@ pub view Welcome() {
       <p class="muted">
         "A farm survey that finds the crop varieties which few households still grow, whatever each village calls them, so that their seed is collected in time."
       </p>
-      <div class="legend wide-only">
+      <div class="legend">
         for cell in Cell.all {
           <div class="box cell-{cell.name}"><h2>{cell.advice}</h2><small>{cell.meaning}</small></div>
         }
