@@ -56,7 +56,10 @@ test "the form waits for agreement, and explains each mistake" with scenarios, t
     expect tab.is_visible("Enter an area above 0, and up to 100,000.")
     expect tab.is_visible("Enter a name of up to 80 characters.")
 
+    tab.type("Area", "300")
+    expect tab.is_visible("300 ac is a very large plot. Is the unit right?")
     tab.type("Area", "1")
+    expect tab.count(css(".alert.warning")) == 0
     tab.type("Local name", "Anadi")
     tab.type("Date", "2027-03-09")
     tab.click("Save interview")

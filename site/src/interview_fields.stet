@@ -10,6 +10,9 @@ import ../../src/villages { Village }
 import ./form_parts { AreaFields }
 import ./layout { Field }
 
+// Square meters that are entered as hectares would hide a rare variety among the large plots.
+const surprising_square_meters = 100_000
+
 pub data Choices { crops: List<Crop>, villages: List<Village>, earlier_names: List<CropName> }
 
 pub view InterviewFields(edit answers: Draft<Interview>, choices: Choices) {
@@ -137,6 +140,9 @@ view PlotFields(edit plot: Draft<Plot>, number: Int, choices: Choices, on.remove
       </div>
       <AreaFields label="Area" land={edit @plot.area}/>
     </div>
+    if @plot.area.value() is some(land) and land.square_meters() > surprising_square_meters {
+      <p class="alert warning">"{land.label()} is a very large plot. Is the unit right?"</p>
+    }
     <Field
       label="How they describe it, for the curator"
       placeholder="Grain, height, taste, uses. No people's names."
