@@ -36,4 +36,4 @@
 - A link stays even if no household reports one of its names any more.
 - Names that are spelled alike are only suggested. A pair that's marked "Not the same" isn't suggested again, but can still be linked by hand.
 - The list to collect has the varieties in the two "few households" boxes, until a sample of one is recorded.
-- A sample belongs to the local name that it was collected under, and goes with that name if it's separated.
+- A sample belongs to the local name that it was collected under, which someone in that village must have reported. It goes with that name if it's separated.

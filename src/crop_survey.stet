@@ -1,6 +1,5 @@
 // All that a curator may know about one crop. Every result is worked out afresh from this, so no
 // count is ever saved.
-import calls
 import server/backend { Staff }
 import ../share/boxes { Tally }
 import ../share/interview { Plot }
@@ -57,12 +56,6 @@ fn usual_spellings(reports: [Report]) -> Map<Text, Text> {
 }
 
 pub fn CropSurvey.spelling(self, name_key: Str) -> Text { @spellings.get(name_key) else name_key }
-
-pub fn CropSurvey.check_has_name(self, name: Str) {
-  if not @spellings.has(key_of(name)) {
-    fail calls.invalid("No household reports the name {name} for {@crop.name}.")
-  }
-}
 
 // Returns the key of the variety that a name is counted as, however it's written.
 pub fn CropSurvey.variety_called(self, name: Str) -> Text { @names.variety_of(key_of(name)) }

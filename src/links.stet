@@ -55,7 +55,12 @@ export mutation separate(_: Staff, edit db: State, crop_id: Text, id: Text) {
 }
 
 fn propose(survey: CropSurvey, pair: Pair) -> Proposal {
-  for name in [pair.name, pair.same_as] { survey.check_has_name(name) }
+  for name in [pair.name, pair.same_as] {
+    if not survey.spellings.has(key_of(name)) {
+      fail calls.invalid("No household reports the name {name} for {survey.crop.name}.")
+    }
+  }
+
   (first, second) = (survey.variety_called(pair.name), survey.variety_called(pair.same_as))
 
   // If two names were linked by two routes, removing a link wouldn't separate them.

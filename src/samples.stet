@@ -4,10 +4,11 @@ import calls
 import time
 import server/backend { Staff, Tx }
 import ../share/interview { Remark }
-import ../share/naming { Name }
+import ../share/naming { Name, key_of }
 import ./crop_survey { CropSurvey }
 import ./crops
 import ./dates
+import ./grouping { Grouping }
 import ./state { Sample, State }
 import ./villages
 
@@ -52,8 +53,7 @@ export mutation record(
   sample: NewSample,
 ) -> Text {
   NewSample { name, village_id, date, label } = sample
-  CropSurvey(db, curator, crop_id).check_has_name(name)
-  _ = villages.find(db, village_id)
+  check_is_grown_in(CropSurvey(db, curator, crop_id), name, villages.find(db, village_id))
   dates.check_has_come(date, tx.now)
   id = tx.new_id()
   db.samples.insert((crop_id, id), Sample { name, village_id, date, label })
@@ -67,4 +67,13 @@ export mutation remove(_: Staff, edit db: State, crop_id: Text, id: Text) {
   }
 
   db.samples.remove((crop_id, id))
+}
+
+// If a sample had another village's name for the variety, separating the two names would mark the
+// wrong one as collected.
+fn check_is_grown_in(survey: CropSurvey, name: Str, village: villages.Village) {
+  shares = survey.village_shares(Grouping())
+  if shares.get(key_of(name))?.any(share => share.id == village.id) != true {
+    fail calls.invalid("No household in {village.name} reports the name {name}.")
+  }
 }

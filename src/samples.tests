@@ -35,11 +35,15 @@ test "collected seed takes a variety off the list, until the sample is removed"
   })
 }
 
-test "a sample stays with its own name and crop when names are separated" with scenarios {
+test "a sample stays with its own name and crop when names are separated"
+    with scenarios, test_tabs {
   play(() => {
     us = Team.after_survey()
     id = link_rice(us, "Kalo", "Ekle")
-    _ = us.curator.send(Server.samples.record(us.rice, sample_of("Kalo", us.jungu)))
+    tab = us.curator.open_tab("/boxes/{us.rice}/variety?name=Ekle")
+    tab.click("Record collected seed")
+    tab.type("Collected in", "Jungu")  // It's only called Kalo there.
+    tab.click("Save")
     expect collected(us) == ["Rice Ekle"]
     us.curator.send(Server.links.separate(us.rice, id))
     expect collected(us) == ["Rice Kalo"]
@@ -51,7 +55,8 @@ test "a sample needs a known name and village, and a day that has come" with sce
     us = Team.after_survey()
     good = sample_of("Kalo", us.jungu)
     mistakes: List<(NewSample, Text)> = [
-      (NewSample { ..good, name: "Seto" }, "No household reports the name Seto for Rice."),
+      (NewSample { ..good, name: "Seto" }, "No household in Jungu reports the name Seto."),
+      (NewSample { ..good, name: "Ekle" }, "No household in Jungu reports the name Ekle."),
       (NewSample { ..good, village_id: "nowhere" }, "That village is no longer in the survey."),
       (NewSample { ..good, date: day("2027-04-01") }, "That day hasn't come yet."),
     ]

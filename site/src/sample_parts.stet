@@ -1,6 +1,7 @@
 // Recording collected seed, and listing it.
 import locale
 import widgets/dialog
+import ../../src/local_names { LocalName }
 import ../../src/samples { ShownSample }
 import ../../src/varieties { Variety }
 import ./form_parts { RemoveButton }
@@ -29,7 +30,9 @@ pub view SampleList(listed: [ShownSample]) {
   </section>
 }
 
-pub view SampleDialog(variety: Variety, on.close) {
+pub view SampleDialog(variety: Variety, names: [LocalName], on.close) {
+  var village_id = variety.villages.first()?.id else ""
+  live village_name = variety.villages.first_where(it => it.id == @village_id)?.name else ""
   var today = locale.local_date(Clock.now())
 
   <dialog.Dialog aria-label="Collected seed" on.close={on.close()}>
@@ -41,15 +44,17 @@ pub view SampleDialog(variety: Variety, on.close) {
     >
       <h2>"Collected seed"</h2>
       <label>
-        "What the farmer called it"
-        <select name="name">
-          for name in [variety.name] + variety.other_names { <option value={name}>{name}</option> }
+        "Collected in"
+        <select name="village_id" on.change={@village_id = value}>
+          for village in variety.villages { <option value={village.id}>{village.name}</option> }
         </select>
       </label>
       <label>
-        "Collected in"
-        <select name="village_id">
-          for village in variety.villages { <option value={village.id}>{village.name}</option> }
+        "Its name there"
+        <select name="name" key={@village_id}>
+          for local in names if local.villages.has(@village_name) {
+            <option value={local.name}>{local.name}</option>
+          }
         </select>
       </label>
       <Field label="Collected on" name="date" type="date" value={@today} required/>
