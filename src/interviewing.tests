@@ -32,6 +32,8 @@ test "an officer records an interview, and finds it among their own" with scenar
     tab.type(css("[aria-label='Variety 2'] [role=combobox]"), "ek")
     tab.click("Ekle")
     tab.type(css("[aria-label='Variety 2'] [inputmode=decimal]"), "2")
+    tab.click("Add another variety")
+    tab.click("Remove variety 3")
     tab.click("Save interview")
     expect tab.texts(css(".stats dd")) == ["3", "2", "1"]
     expect rows_of(tab) == [

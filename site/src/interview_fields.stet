@@ -37,12 +37,13 @@ pub view InterviewFields(edit answers: Draft<Interview>, choices: Choices) {
       <p class="muted">
         "Write each name as the farmer says it. The curator links the names later."
       </p>
-      for i, _plot in @answers.plots {
+      for i, plot in @answers.plots {
         <PlotFields
           plot={edit @answers.plots[i]}
           number={i + 1}
           choices={choices}
-          on.remove={_ = @answers.plots.remove(i)}
+          on.name={set_name(edit @answers, plot.id.value(), value)}
+          on.remove={@answers.plots.retain(other => other.id.value() != plot.id.value())}
         />
       }
       <button
@@ -66,6 +67,12 @@ fn add_plot(edit answers: Draft<Interview>) {
   }
 
   answers.plots.push(plot)
+}
+
+fn set_name(edit answers: Draft<Interview>, plot_id: Int?, name: Str) {
+  for edit plot in answers.plots {
+    if plot.id.value() == plot_id { editing.enter(edit plot.name, name) }
+  }
 }
 
 view HouseholdFields(edit answers: Draft<Interview>, choices: Choices) {
@@ -94,7 +101,7 @@ view HouseholdFields(edit answers: Draft<Interview>, choices: Choices) {
   </div>
 }
 
-view PlotFields(edit plot: Draft<Plot>, number: Int, choices: Choices, on.remove) {
+view PlotFields(edit plot: Draft<Plot>, number: Int, choices: Choices, on.name: Text, on.remove) {
   live typed = @plot.name.text()
   live earlier_names = choices.earlier_names
     .filter(it => it.crop_id == @plot.crop_id.text() and text_search.contains(it.name, @typed))
@@ -131,8 +138,8 @@ view PlotFields(edit plot: Draft<Plot>, number: Int, choices: Choices, on.remove
             options={@earlier_names[..min(8, @earlier_names.size)]}
             no_options=""
             form-part={edit @plot.name}
-            on.input={editing.enter(edit @plot.name, value)}
-            on.pick={editing.enter(edit @plot.name, value)}
+            on.input={on.name(value)}
+            on.pick={on.name(value)}
           >
             view row(name) { {name} }
           </combobox.Combobox>

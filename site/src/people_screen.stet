@@ -52,7 +52,9 @@ view PersonRow(person: Person) {
     <div>{person.name}<small>"{person.role.label} · {person.email}"</small></div>
     if person.is_invited { <span class="badge">"Invited"</span> }
     if person.is_disabled { <span class="badge warning">"Disabled"</span> }
-    if person.may_change { <span class="row end"><PersonButtons person={person}/></span> }
+    if person.may_change {
+      <span class="row end"><PersonButtons person={person}/></span>
+    }
   </li>
 }
 

@@ -38,6 +38,7 @@ pub view SampleDialog(variety: Variety, names: [LocalName], on.close) {
   <dialog.Dialog aria-label="Collected seed" on.close={on.close()}>
     <form
       on.submit={
+        // allow(unchecked-edit): this adds a sample, and replaces nothing.
         _ = await Server.samples.record(variety.crop.id, form)
         on.close()
       }

@@ -34,7 +34,9 @@ view VillagesScreen() at "/villages" in CuratorShell {
       <p>"The villages that still have varieties to collect, with the most urgent visit first."</p>
     </hgroup>
   </header>
-  if @stops.is_empty() { <p class="empty">"No village has a rare variety that's waiting to be collected."</p> }
+  if @stops.is_empty() {
+    <p class="empty">"No village has a rare variety that's waiting to be collected."</p>
+  }
   <div class="stops">
     for stop in @stops { <StopCard stop={stop}/> }
   </div>

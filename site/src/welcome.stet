@@ -13,7 +13,9 @@ pub view Welcome() {
       </p>
       <div class="legend">
         for cell in Cell.all {
-          <div class="box cell-{cell.name}"><h2>{cell.advice}</h2><small>{cell.meaning}</small></div>
+          <div class="box cell-{cell.name}">
+            <h2>{cell.advice}</h2><small>{cell.meaning}</small>
+          </div>
         }
       </div>
     </div>
