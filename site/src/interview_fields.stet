@@ -38,6 +38,7 @@ pub view InterviewFields(edit answers: Draft<Interview>, choices: Choices) {
         "Write each name as the farmer says it. The curator links the names later."
       </p>
       for i, plot in @answers.plots {
+        // allow(old-index): both handlers find the plot by its id.
         <PlotFields
           plot={edit @answers.plots[i]}
           number={i + 1}
