@@ -14,7 +14,8 @@ pub data Pair { crop_id: Text, name: Name, same_as: Name }
 // What a curator decides on. Either name may bring others with it, so `name_keys` has them all.
 pub data Proposal { pair: Pair, name_keys: List<Text> }
 
-pub data Preview { proposal: Proposal, apart: List<Variety>, together: Variety }
+// `together` is none if every household that reported these names has withdrawn.
+pub data Preview { proposal: Proposal, apart: List<Variety>, together: Variety? }
 
 // Shows what linking would do, and saves nothing.
 export query preview(curator: Staff, db: State, pair: Pair) -> Preview {
@@ -24,9 +25,8 @@ export query preview(curator: Staff, db: State, pair: Pair) -> Preview {
   joined.join(key_of(pair.name), key_of(pair.same_as))
 
   apart = varieties.of_crop(survey, survey.names).filter(it => proposal.name_keys.has(it.name_key))
-  together = varieties.of_crop(survey, joined)
-      .first_where(it => proposal.name_keys.has(it.name_key))
-    else fail calls.invalid("No household reports either name any more.")
+  together =
+    varieties.of_crop(survey, joined).first_where(it => proposal.name_keys.has(it.name_key))
   Preview { proposal, apart, together }
 }
 

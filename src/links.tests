@@ -108,3 +108,17 @@ test "a link is saved once, even if the server crashes or its disk fails" with s
     expect counts(us) == original
   })
 }
+
+test "names can still be linked after their only household has withdrawn" with scenarios {
+  play(() => {
+    us = Team()
+    answers = answers_of("Rai", us.jungu, us.rice, [("A", 1), ("B", 1), ("C", 1), ("D", 1)])
+    id = us.ann.send(Server.households.record(answers))
+    _ = (link_rice(us, "A", "B"), link_rice(us, "C", "D"))
+    us.ann.send(Server.households.withdraw(Seen.of(us.ann.send(Server.households.one(id)))))
+    _ = link_rice(us, "A", "C")
+    expect counts(us).is_empty()
+    _ = us.ann.send(Server.households.record(answers))
+    expect counts(us) == ["Rice D 1 4 few_small"]
+  })
+}

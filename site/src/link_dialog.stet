@@ -67,17 +67,17 @@ view Comparison(book: NameBook, pair: Pair, on.linked) {
         <Summary title={variety.name} variety={variety} remark={described.join("; ")}/>
       }
     </div>
-    <Summary
-      title="Together, as {preview.together.name}"
-      variety={preview.together}
-      remark={overlap_text(preview)}
-    />
+    if preview.together is some(together) {
+      <Summary title="Together, as {together.name}" variety={together} remark={overlap_text(preview.apart, together)}/>
+    } else {
+      <p class="alert">"No household reports either name any more."</p>
+    }
     <LinkForm preview={preview} on.linked={await on.linked()}/>
   }
 }
 
-fn overlap_text(preview: Preview) -> Text {
-  overlap = preview.apart.sum(it => it.grown.households) - preview.together.grown.households
+fn overlap_text(apart: [Variety], together: Variety) -> Text {
+  overlap = apart.sum(it => it.grown.households) - together.grown.households
   match overlap {
     0 => "No household reported both."
     1 => "1 household reported both. It counts once, with its areas added."
