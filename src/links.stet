@@ -26,7 +26,7 @@ export query preview(curator: Staff, db: State, pair: Pair) -> Preview {
 
   apart = varieties.of_crop(survey, survey.names).filter(it => proposal.name_keys.has(it.name_key))
   together =
-    varieties.of_crop(survey, joined).first_where(it => proposal.name_keys.has(it.name_key))
+    copy varieties.of_crop(survey, joined).first_where(it => proposal.name_keys.has(it.name_key))
   Preview { proposal, apart, together }
 }
 

@@ -68,7 +68,11 @@ view Comparison(book: NameBook, pair: Pair, on.linked) {
       }
     </div>
     if preview.together is some(together) {
-      <Summary title="Together, as {together.name}" variety={together} remark={overlap_text(preview.apart, together)}/>
+      <Summary
+        title="Together, as {together.name}"
+        variety={together}
+        remark={overlap_text(preview.apart, together)}
+      />
     } else {
       <p class="alert">"No household reports either name any more."</p>
     }
