@@ -65,7 +65,9 @@ test "an open dialog says when another curator has made the link" with scenarios
 test "similar spellings are suggested until they're linked or dismissed" with scenarios, test_tabs {
   play(() => {
     us = Team.after_survey()
-    tab = us.curator.open_tab("/names?crop={us.rice}")
+    tab = us.curator.open_tab("/")
+    expect not tab.is_visible("Review Beans")
+    tab.click("Review Rice")
     expect tab.texts(css("#suggestions li div")) == ["Aanadi and Anadi"]
     are_same = each(true, false)
     if are_same {
@@ -77,5 +79,7 @@ test "similar spellings are suggested until they're linked or dismissed" with sc
 
     expect tab.is_visible("There are no similar spellings to look at.")
     expect tab.is_visible("Aanadi is Anadi") == are_same
+    tab.click("Collect")
+    expect not tab.is_visible("Review Rice")
   })
 }

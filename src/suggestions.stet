@@ -21,6 +21,17 @@ pub fn among(db: State, crop_id: Str, names: [LocalName]) -> List<Pair> {
   suggested
 }
 
+// Until these crops' names have been looked at, a variety may seem rarer than it is.
+export query crops_to_review(curator: Staff, db: State) -> List<crops.Crop> {
+  var waiting = List<crops.Crop>()
+  for crop in crops.all(db) {
+    names = local_names.names_in(CropSurvey(db, curator, crop.id))
+    if not among(db, crop.id, names).is_empty() { waiting.push(crop) }
+  }
+
+  waiting
+}
+
 export mutation dismiss(_: Staff, edit db: State, edit tx: Tx, pair: Pair) {
   _ = crops.find(db, pair.crop_id)
   db.dismissed.put(dismissal_key(pair), tx.now)

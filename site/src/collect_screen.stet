@@ -7,6 +7,7 @@ import extra/data_table { DataTable, column }
 import ../../share/area { land_text }
 import ../../src/results
 import ../../src/samples
+import ../../src/suggestions
 import ../../src/varieties { Variety }
 import ./layout { CuratorShell, Stat }
 import ./result_parts { CellBadge, VarietyName, is_wanted }
@@ -15,6 +16,7 @@ import ./sample_parts { SampleList }
 view CollectScreen() at "/collect" in CuratorShell {
   live overview = await Server.results.overview()
   live collected = await Server.samples.list()
+  live to_review = await Server.suggestions.crops_to_review()
 
   <title>"To collect"</title>
   <header>
@@ -34,6 +36,12 @@ view CollectScreen() at "/collect" in CuratorShell {
       <Stat label="Varieties found" value="{@overview.varieties.size}"/>
       <Stat label="Households interviewed" value={@overview.households.with_commas()}/>
     </dl>
+    if not @to_review.is_empty() {
+      <p class="alert row">
+        "Some names are spelled alike, so a variety may look rarer than it is."
+        for crop in @to_review { <a href="/names?crop={crop.id}">"Review {crop.name}"</a> }
+      </p>
+    }
     <WantedTable wanted={wanted}/>
   }
   <SampleList listed={@collected}/>
