@@ -67,3 +67,18 @@ test "a sample needs a known name and village, and a day that has come" with sce
     expect us.ann.send(Server.samples.record(us.rice, good)) fails e and e.kind is :forbidden
   })
 }
+
+test "a bean and a rice that share a name share no figures or samples" with scenarios, test_tabs {
+  play(() => {
+    us = Team.after_survey()
+    _ = us.curator.send(Server.samples.record(us.rice, sample_of("Kalo", us.jungu)))
+    tab = us.curator.open_tab("/boxes?crop={us.rice}")
+    expect tab.count(css(".box .badge")) == 1
+    expect tab.has_text(css(".cell-few_small li:first-child"), "Collected")
+
+    tab.click("Beans")
+    expect not tab.is_visible("Collected")
+    tab.click("Kalo")
+    expect tab.is_visible("1 of 1") and not tab.is_visible("In the seed bank")
+  })
+}
