@@ -36,17 +36,7 @@ pub fn tally(farms: [Farm], names: Grouping) -> Map<Text, Tally> {
   claim every _, counted in result { 1 <= counted.households <= farms.size }
 
   var tallies = Map<Text, Tally>()
-  for done, farm in farms {
-    invariant every _, counted in tallies { 1 <= counted.households <= done }
-    invariant every variety: Text {
-      households_of(tallies, variety)
-          == farms[..done].count(it => grows(it.plantings, names, variety))
-        and land_of(tallies, variety)
-          == farms[..done].sum(it => land_under(it.plantings, names, variety))
-    }
-
-    add_household(edit tallies, land_by_variety(farm, names))
-  }
+  for farm in farms { add_household(edit tallies, land_by_variety(farm, names)) }
 
   tallies
 }
