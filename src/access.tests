@@ -6,7 +6,7 @@ import ../share/boxes { Lines }
 import ../share/interview { Interview }
 import ./account { signed_in }
 import ./households
-import ./links { seen_proposal }
+import ./links { link_rice, seen_proposal }
 import ./main { play }
 import ./people { invited }
 import ./samples { sample_of }
@@ -60,13 +60,15 @@ test "a curator can't tell the name or the notes of a household that offers no s
   set_time_limit(5m)
   two_worlds.run(play, worlds => {
     us = Team()
-    others = Interview { ..us.gurungs(), household: "Thapa", notes: "By the well" }
+    gurungs = answers_of("Gurung", us.begnas, us.rice, [("Anadi", 300), ("Aanadi", 200)])
+    others = Interview { ..gurungs, household: "Thapa", notes: "By the well" }
     _ = worlds.secretly_either(
       owner: us.ann,
       outsiders: [us.curator],
-      () => us.ann.post_call(Server.households.record(us.gurungs())),
+      () => us.ann.post_call(Server.households.record(gurungs)),
       () => us.ann.post_call(Server.households.record(others)),
     )
+    _ = link_rice(us, "Aanadi", "Anadi")
   })
 }
 
