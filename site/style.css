@@ -11,6 +11,7 @@
 .list small { white-space: normal }
 .one-line { flex-wrap: nowrap }
 .one-line input { flex: 1; min-width: 0 }
+.person { min-width: 13rem }
 .steps { display: grid; gap: .6rem }
 .stops { display: grid; gap: 1rem; align-items: start; grid-template-columns: repeat(auto-fill, minmax(min(100%, 22rem), 1fr)) }
 .columns { align-items: start }

@@ -49,7 +49,7 @@ view InvitationForm() {
 view PersonRow(person: Person) {
   <li tabindex="-1">
     <Avatar name={person.name}/>
-    <div>{person.name}<small>"{person.role.label} · {person.email}"</small></div>
+    <div class="person">{person.name}<small>"{person.role.label} · {person.email}"</small></div>
     if person.is_invited { <span class="badge">"Invited"</span> }
     if person.is_disabled { <span class="badge warning">"Disabled"</span> }
     if person.may_change {
