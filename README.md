@@ -14,12 +14,13 @@ That needs Node 22.15 or later. Open http://127.0.0.1:8081 and sign in with thos
 - Given a variety's households and land, it gets the box that its crop's lines call for.
 - Sorting the varieties loses none, and puts none from another box ahead of one that few households grow on small plots.
 - Only a curator changes links, crops, villages or seed samples, and only its own officer changes a household.
-- Only three functions can open a saved interview. The one for officers opens just the caller's own. The one for curators fills in a household's name only if it offered seed. The third checks that its village and crops exist.
+- Only three functions can open a saved interview. The one for officers opens just the caller's own. The one for curators makes a report, which has a seed donor just when the household offered seed. The third checks that its village and crops exist. That these two give away nothing else is only tested.
 
 ## What's only tested
 `stet test --scripts` runs the real page and server, with lost replies, crashes and people acting at once.
 - No reply tells an officer anything of another's households, or tells a curator the name or notes of a household that offered no seed.
 - The results of generated surveys match a plain model after each interview, withdrawal, link and separation.
+- A survey of 3,000 households is counted correctly by the built server. That script needs Python 3.9 or later.
 - All that the page shows, including which varieties it lists to collect and the order of the villages.
 - A household has agreed, and its village and crops exist. Both are also checked on every save.
 
