@@ -20,6 +20,8 @@ pub data Variety {
 
 // Gives the varieties that there would be if the names were grouped in this way.
 pub fn of_crop(survey: CropSurvey, names: Grouping) -> List<Variety> {
+  claim is_in_collecting_order(result)
+
   var other_names = Map<Text, List<Text>>()
   for name_key in survey.spellings.keys().sorted() {
     main = names.variety_of(name_key)
@@ -45,6 +47,8 @@ pub fn of_crop(survey: CropSurvey, names: Grouping) -> List<Variety> {
 }
 
 pub fn of_all_crops(db: State, curator: Staff) -> List<Variety> {
+  claim if succeeds { is_in_collecting_order(result) }
+
   var found = List<Variety>()
   for crop in crops.all(db) {
     survey = CropSurvey(db, curator, crop.id)
@@ -54,8 +58,33 @@ pub fn of_all_crops(db: State, curator: Staff) -> List<Variety> {
   in_collecting_order(found)
 }
 
+// The order to collect, as NOTES.md gives it. This doesn't go by the order of Cell's cases, as the
+// sort does, so moving one of those is noticed.
+spec fn urgency(cell: Cell) -> Int {
+  match cell {
+    :few_small => 4
+    :few_large => 3
+    :many_small => 2
+    :many_large => 1
+  }
+}
+
+// Within a box, fewer households come first, and then less land.
+spec fn may_come_before(a: Variety, b: Variety) -> Bool {
+  if a.cell != b.cell { return urgency(a.cell) > urgency(b.cell) }
+  if a.grown.households != b.grown.households { return a.grown.households < b.grown.households }
+  a.grown.square_meters <= b.grown.square_meters
+}
+
+pub spec fn is_in_collecting_order(listed: [Variety]) -> Bool {
+  every later in 0..listed.size {
+    every earlier in 0..later { may_come_before(listed[earlier], listed[later]) }
+  }
+}
+
 fn in_collecting_order(found: [Variety]) -> List<Variety> {
   claim is_permutation(result, found)
+  claim is_in_collecting_order(result)
 
   // A variety that few grow on small plots never waits behind one from another box.
   claim every later in 0..result.size {
