@@ -1,5 +1,7 @@
 // Who may see what of a household. Interviews are saved as private rows, so queries and mutations
 // can only read them through this file.
+part proofs/access
+
 import calls
 import server/backend { Staff, User }
 import server/private_rows { Private }
@@ -29,13 +31,75 @@ pub fn own_interviews(db: State, user: User) -> Map<Text, Interview> {
 // What a curator may know of a household, for one crop. `seed_donor` is the household's name.
 pub data Report { officer_id: Text, village_id: Text, seed_donor: Text?, plots: List<Plot> }
 
+// For claims, which open any row and never run.
+pub spec fn answers_in(stored: Private<Interview>) -> Interview? {
+  stored.read(private_rows.read_as(stored.owner))
+}
+
+spec fn has_crop(stored: Private<Interview>, crop_id: Str) -> Bool {
+  answers_in(stored) is some(answers) and answers.plots.any(plot => plot.crop_id == crop_id)
+}
+
+spec fn saved_with_crop(db: State, crop_id: Str) -> [(Text, Private<Interview>)] {
+  db.households.entries().filter(row => has_crop(row.1, crop_id))
+}
+
+// All that a curator may learn from one saved interview. It's none if the crop isn't in it.
+pub spec fn allowed_report(stored: Private<Interview>, crop_id: Str) -> Report? {
+  answers = try answers_in(stored)
+  if not has_crop(stored, crop_id) { return none }
+  Report {
+    officer_id: stored.owner,
+    village_id: answers.village_id,
+    seed_donor: if answers.offers_seed { answers.household } else { none },
+    plots: answers.plots.filter(plot => plot.crop_id == crop_id),
+  }
+}
+
+pub spec fn saved_reports(db: State, crop_id: Str) -> [Report] {
+  db.households.entries().filter_map(row => allowed_report(row.1, crop_id))
+}
+
 // Only the server makes a Staff, and only for a curator.
 pub fn reports(db: State, _curator: Staff, crop_id: Str) -> List<Report> {
-  db.households.all_with_key(it => it.crop, crop_id).map(row => {
-    stored = row.value()
+  claim identical(result, saved_reports(db, crop_id))
+
+  rows = households_with_crop(db, crop_id)
+  found = rows.map(((_, stored)) => {
     answers = stored.read(private_rows.read_as(stored.owner)) else panic("that's its owner")
     report_of(stored.owner, answers, crop_id)
   })
+
+  prove every i, row in rows { identical(some(found[i]), allowed_report(row.1, crop_id)) }
+  proof reports_line_up(db.households.entries(), crop_id, found)
+  found
+}
+
+// The index finds just the rows that a search of the whole table would.
+fn households_with_crop(db: State, crop_id: Str) -> List<(Text, Private<Interview>)> {
+  claim identical(result, saved_with_crop(db, crop_id))
+
+  rows = db.households.all_with_key(it => it.crop, crop_id).to_list()
+  spec wanted = saved_with_crop(db, crop_id)
+  prove db.households.entries().strictly_sorted((a, b) => a.0 < b.0)
+  prove wanted.strictly_sorted((a, b) => a.0 < b.0)
+  prove rows.strictly_sorted((a, b) => a.0 < b.0)
+  prove every row in rows { has_crop(row.1, crop_id) }
+  prove every row in rows {
+    any other in db.households.entries() { identical(row, other) }
+  }
+
+  prove every row in rows {
+    any other in wanted { identical(row, other) }
+  }
+
+  prove every row in wanted { db.households.rows_with(it => it.crop, crop_id).has(row.0) }
+  prove every row in wanted {
+    any other in rows { identical(row, other) }
+  }
+
+  proof same_members_sorted(rows, wanted, (a, b) => a.0 < b.0)
+  rows
 }
 
 fn report_of(officer_id: Str, answers: Interview, crop_id: Str) -> Report {

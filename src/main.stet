@@ -15,6 +15,7 @@ import server/saved_state
 import ./access
 import ./link_proofs
 import ./people
+import ./privacy_proofs
 import ./routes
 import ./state { database }
 

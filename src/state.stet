@@ -26,6 +26,11 @@ pub data HouseholdIndexes {
 
 pub HouseholdIndexes is store.Indexes<Text, Private<Interview>> {
   fn add_keys(edit self, _id: Text, stored: Private<Interview>) {
+    claim every crop_id: Text {
+      is_grown = stored.read_for_index(@crop).plots.any(plot => plot.crop_id == crop_id)
+      @crop.has(crop_id) == ((old self).crop.has(crop_id) or is_grown)
+    }
+
     @officer.add(stored.owner)
     @village.add(stored.read_for_index(@village).village_id)
     for plot in stored.read_for_index(@crop).plots { @crop.add(plot.crop_id) }
