@@ -16,25 +16,36 @@ pub fn own(user: User, stored: Private<Interview>) -> read Interview? {
   stored.read(private_rows.read_as(user.id))
 }
 
+// For claims, which open any row and never run.
+pub spec fn answers_in(stored: Private<Interview>) -> Interview? {
+  stored.read(private_rows.read_as(stored.owner))
+}
+
+// The saved interview that has this id, if this user held it.
+pub spec fn held_by(db: State, user: User, id: Str) -> Interview? {
+  stored = try db.households.row(id)
+  if stored.owner == user.id { answers_in(stored) } else { none }
+}
+
 // The refusal is the same whether the household is someone else's or doesn't exist.
 pub fn own_interview(db: State, user: User, id: Str) -> Interview {
+  claim fails == (held_by(db, user, id) is none)
+  claim if succeeds { identical(some(result), held_by(db, user, id)) }
+
   if db.households.get(id) is some(stored) and own(user, stored) is some(found) { return found }
   fail calls.not_found("That isn't one of your households. It may have been withdrawn.")
 }
 
 // By the household's id.
 pub fn own_interviews(db: State, user: User) -> Map<Text, Interview> {
+  claim succeeds and every id: Text { identical(result.get(id), held_by(db, user, id)) }
+
   ids = db.households.all_with_key(it => it.officer, user.id).keys()
   Map.of(ids, id => (id, own_interview(db, user, id)))
 }
 
 // What a curator may know of a household, for one crop. `seed_donor` is the household's name.
 pub data Report { officer_id: Text, village_id: Text, seed_donor: Text?, plots: List<Plot> }
-
-// For claims, which open any row and never run.
-pub spec fn answers_in(stored: Private<Interview>) -> Interview? {
-  stored.read(private_rows.read_as(stored.owner))
-}
 
 spec fn has_crop(stored: Private<Interview>, crop_id: Str) -> Bool {
   answers_in(stored) is some(answers) and answers.plots.any(plot => plot.crop_id == crop_id)

@@ -5,7 +5,7 @@ import server/backend { After, Tx, User }
 import server/private_rows { Private }
 import ../share/interview { Interview, Plot, max_plots }
 import ../share/naming { key_of, tidy }
-import ./access
+import ./access { held_by }
 import ./dates
 import ./state { State }
 
@@ -13,12 +13,22 @@ pub data Household { key id: Text, answers: Interview }
 
 // Gives the latest interviews first.
 export query mine(user: User, db: State) -> List<Household> {
+  // An officer is shown all of their own households, and nobody else's.
+  claim succeeds
+    and every shown in result { identical(some(shown.answers), held_by(db, user, shown.id)) }
+  claim succeeds and every id: Text {
+    if held_by(db, user, id) is not none { result.any(shown => shown.id == id) }
+  }
+
   var listed = access.own_interviews(db, user).map((id, answers) => Household { id, answers })
   listed.sort_by(household => (household.answers.date, key_of(household.answers.household)))
   listed.reversed()
 }
 
 export query one(user: User, db: State, id: Text) -> Household {
+  claim fails == (held_by(db, user, id) is none)
+  claim if succeeds { identical(some(result.answers), held_by(db, user, id)) }
+
   Household { id, answers: access.own_interview(db, user, id) }
 }
 
@@ -26,14 +36,29 @@ pub data CropName { crop_id: Text, name: Text }
 
 // The local names that this officer has written before, so that they can spell them the same way.
 export query earlier_names(user: User, db: State) -> List<CropName> {
+  claim succeeds and every shown in result { was_written_by(db, user, shown) }
+
   var names = Map<(Text, Text), CropName>()
-  for _, answers in access.own_interviews(db, user) {
+  for id, answers in access.own_interviews(db, user) {
+    invariant every _, shown in names { was_written_by(db, user, shown) }
+
     for Plot { crop_id, name, .. } in answers.plots {
+      invariant every _, shown in names { was_written_by(db, user, shown) }
+
+      prove identical(held_by(db, user, id), some(answers))
       names[(crop_id, key_of(name))] = CropName { crop_id, name: tidy(name) }
     }
   }
 
   names.values().sorted_by(earlier => key_of(earlier.name))
+}
+
+spec fn was_written_by(db: State, user: User, shown: CropName) -> Bool {
+  any id: Text {
+    held_by(db, user, id) is some(answers) and any plot in answers.plots {
+      plot.crop_id == shown.crop_id and tidy(plot.name) == shown.name
+    }
+  }
 }
 
 // The id is random, since one from a counter would tell how busy the other officers have been.

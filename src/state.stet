@@ -26,6 +26,10 @@ pub data HouseholdIndexes {
 
 pub HouseholdIndexes is store.Indexes<Text, Private<Interview>> {
   fn add_keys(edit self, _id: Text, stored: Private<Interview>) {
+    claim every user_id: Text {
+      @officer.has(user_id) == ((old self).officer.has(user_id) or stored.owner == user_id)
+    }
+
     claim every crop_id: Text {
       is_grown = stored.read_for_index(@crop).plots.any(plot => plot.crop_id == crop_id)
       @crop.has(crop_id) == ((old self).crop.has(crop_id) or is_grown)
