@@ -8,11 +8,11 @@ pub data Planting { name: Text, square_meters: Size }
 // What one household grows of one crop.
 pub data Farm { plantings: List<Planting> }
 
-spec fn grows(plantings: [Planting], names: Grouping, variety: Str) -> Bool {
+pub spec fn grows(plantings: [Planting], names: Grouping, variety: Str) -> Bool {
   plantings.any(planting => names.variety_of(planting.name) == variety)
 }
 
-spec fn land_under(plantings: [Planting], names: Grouping, variety: Str) -> Int {
+pub spec fn land_under(plantings: [Planting], names: Grouping, variety: Str) -> Int {
   plantings.sum(it => if names.variety_of(it.name) == variety { it.square_meters } else { 0 })
 }
 

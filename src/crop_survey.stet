@@ -1,5 +1,7 @@
 // All that a curator may know about one crop. Every result is worked out afresh from this, so no
 // count is ever saved.
+part proofs/crop_survey
+
 import server/backend { Staff }
 import ../share/boxes { Tally }
 import ../share/interview { Plot }
@@ -7,6 +9,7 @@ import ../share/naming { key_of, tidy }
 import ./access { Report }
 import ./counting { Farm, Planting, tally }
 import ./crops { Crop }
+import ./figures { are_tallies_of, growers, land }
 import ./grouping { Grouping }
 import ./state { State }
 import ./villages { Village }
@@ -61,7 +64,11 @@ pub fn CropSurvey.spelling(self, name_key: Str) -> Text { @spellings.get(name_ke
 pub fn CropSurvey.variety_called(self, name: Str) -> Text { @names.variety_of(key_of(name)) }
 
 pub fn CropSurvey.tallies(self, names: Grouping) -> Map<Text, Tally> {
-  tally(@reports.map(farm_of), names)
+  claim are_tallies_of(result, @reports, names)
+
+  farms = @reports.map(farm_of)
+  proof tally_counts_reports(farms, @reports, names)
+  tally(farms, names)
 }
 
 pub data VillageShare { key id: Text, name: Text, grown: Tally }
@@ -84,7 +91,11 @@ pub fn CropSurvey.village_shares(self, names: Grouping) -> Map<Text, List<Villag
   shares
 }
 
-fn farm_of(report: Report) -> Farm { Farm { plantings: report.plots.map(planting_of) } }
+fn farm_of(report: Report) -> Farm {
+  claim is_farm_of(result.plantings, report.plots)
+
+  Farm { plantings: report.plots.map(planting_of) }
+}
 
 fn planting_of(plot: Plot) -> Planting {
   Planting { name: key_of(plot.name), square_meters: plot.area.square_meters() }

@@ -4,6 +4,7 @@ import ../share/boxes { Cell, Tally }
 import ../share/naming { key_of }
 import ./crop_survey { CropSurvey, VillageShare }
 import ./crops { Crop }
+import ./figures { box_of, growers, is_tally_of }
 import ./grouping { Grouping }
 import ./state { State }
 
@@ -18,9 +19,23 @@ pub data Variety {
   is_collected: Bool,
 }
 
+spec fn is_right(variety: Variety, survey: CropSurvey, names: Grouping) -> Bool {
+  variety.crop == survey.crop
+    and is_tally_of(variety.grown, survey.reports, names, variety.name_key)
+    and variety.cell == box_of(variety.grown, survey.crop.lines)
+    and variety.is_collected
+      == survey.sampled_names.any(name => names.variety_of(key_of(name)) == variety.name_key)
+}
+
 // Gives the varieties that there would be if the names were grouped in this way.
 pub fn of_crop(survey: CropSurvey, names: Grouping) -> List<Variety> {
   claim is_in_collecting_order(result)
+  claim every name_key: Text {
+    result.count(it => it.name_key == name_key)
+      == if growers(survey.reports, names, name_key) > 0 { 1 } else { 0 }
+  }
+
+  claim every variety in result { is_right(variety, survey, names) }
 
   var other_names = Map<Text, List<Text>>()
   for name_key in survey.spellings.keys().sorted() {
@@ -43,6 +58,13 @@ pub fn of_crop(survey: CropSurvey, names: Grouping) -> List<Variety> {
     is_collected: collected.has(name_key),
   })
 
+  prove found.all_distinct(it => it.name_key)
+  prove every name_key: Text {
+    found.any(it => it.name_key == name_key) == (growers(survey.reports, names, name_key) > 0)
+  }
+
+  prove every name_key: Text { found.count(it => it.name_key == name_key) <= 1 }
+  prove every variety in found { is_right(variety, survey, names) }
   in_collecting_order(found)
 }
 

@@ -1,0 +1,56 @@
+// What a variety's figures have to be, given the households' reports. Only claims use these, and
+// they share none of the code that does the counting.
+import ../share/boxes { Cell, Lines, Tally }
+import ../share/interview { Plot }
+import ../share/naming { key_of }
+import ./access { Report }
+import ./grouping { Grouping }
+
+spec fn is_under(plot: Plot, names: Grouping, variety: Str) -> Bool {
+  names.variety_of(key_of(plot.name)) == variety
+}
+
+pub spec fn grows(plots: [Plot], names: Grouping, variety: Str) -> Bool {
+  plots.any(plot => is_under(plot, names, variety))
+}
+
+pub spec fn land_under(plots: [Plot], names: Grouping, variety: Str) -> Int {
+  plots.sum(plot => if is_under(plot, names, variety) { plot.area.square_meters() } else { 0 })
+}
+
+pub spec fn growers(reports: [Report], names: Grouping, variety: Str) -> Int {
+  reports.count(report => grows(report.plots, names, variety))
+}
+
+pub spec fn land(reports: [Report], names: Grouping, variety: Str) -> Int {
+  reports.sum(report => land_under(report.plots, names, variety))
+}
+
+// A household counts once, however many of the variety's names it reported, and its areas are
+// added.
+pub spec fn is_tally_of(grown: Tally, reports: [Report], names: Grouping, variety: Str) -> Bool {
+  grown.households == growers(reports, names, variety)
+    and grown.square_meters == land(reports, names, variety)
+}
+
+// It has just the varieties that someone grows.
+pub spec fn are_tallies_of(tallies: Map<Text, Tally>, reports: [Report], names: Grouping) -> Bool {
+  every variety: Text {
+    match tallies.get(variety) {
+      some(grown) => grown.households > 0 and is_tally_of(grown, reports, names, variety)
+      none => growers(reports, names, variety) == 0
+    }
+  }
+}
+
+// A variety that's exactly on a line counts as many, or as large.
+pub spec fn box_of(grown: Tally, lines: Lines) -> Cell {
+  are_few = grown.households < lines.many_households
+  are_small = grown.square_meters < grown.households * lines.large_plot.square_meters()
+  match (are_few, are_small) {
+    (true, true) => :few_small
+    (true, false) => :few_large
+    (false, true) => :many_small
+    (false, false) => :many_large
+  }
+}
