@@ -9,7 +9,7 @@ import ../share/naming { key_of, tidy }
 import ./access { Report }
 import ./counting { Farm, Planting, tally }
 import ./crops { Crop }
-import ./figures { are_tallies_of, growers, land }
+import ./figures { are_shares_of, are_tallies_of, growers, has_commonest_first, in_village, land }
 import ./grouping { Grouping }
 import ./state { State }
 import ./villages { Village }
@@ -75,20 +75,116 @@ pub data VillageShare { key id: Text, name: Text, grown: Tally }
 
 // Gives each variety's villages, beginning with the one where the most households grow it.
 pub fn CropSurvey.village_shares(self, names: Grouping) -> Map<Text, List<VillageShare>> {
-  var farms = Map<Text, List<Farm>>()
-  for report in @reports {
-    farms.get_or_insert(report.village_id, []).push(farm_of(report))
+  claim every variety: Text {
+    are_shares_of(listed_under(result, variety), @villages, @reports, names, variety)
   }
 
+  claim every variety: Text { has_commonest_first(listed_under(result, variety)) }
+
+  farms = farms_by_village(@reports)
   var shares = Map<Text, List<VillageShare>>()
-  for Village { id, name } in @villages {
-    for variety, grown in tally(farms.get(id) else continue, names) {
-      shares.get_or_insert(variety, []).push(VillageShare { id, name, grown })
+  for at, village in @villages {
+    invariant every variety: Text {
+      are_shares_of(listed_under(shares, variety), @villages[..at], @reports, names, variety)
+    }
+
+    spec before = shares
+    proof tally_counts_reports(
+      listed_under(farms, village.id),
+      in_village(@reports, village.id),
+      names,
+    )
+    tallies = tally(farms.get(village.id) else [], names)
+    prove are_tallies_of(tallies, in_village(@reports, village.id), names)
+    add_village(edit shares, village, tallies)
+    prove every variety: Text {
+      are_shares_of(listed_under(shares, variety), @villages[..at + 1], @reports, names, variety)
+    } by {
+      one_more_village(
+        listed_under(before, variety),
+        listed_under(shares, variety),
+        tallies.get(variety),
+        @villages[..at + 1],
+        @reports,
+        names,
+        variety,
+      )
     }
   }
 
-  for _, edit listed in shares { listed.sort_by(share => -share.grown.households) }
+  spec unsorted = shares
+  put_commonest_first(edit shares)
+  prove every variety: Text {
+    are_shares_of(listed_under(shares, variety), @villages, @reports, names, variety)
+  } by {
+    order_is_ignored(
+      listed_under(shares, variety),
+      listed_under(unsorted, variety),
+      @villages,
+      @reports,
+      names,
+      variety,
+    )
+  }
+
   shares
+}
+
+pub spec fn listed_under<T>(lists: Map<Text, List<T>>, key: Str) -> [T] { lists.get(key) else [] }
+
+fn farms_by_village(reports: [Report]) -> Map<Text, List<Farm>> {
+  claim every id: Text {
+    are_farms_of(listed_under(result, id), in_village(reports, id))
+  }
+
+  var farms = Map<Text, List<Farm>>()
+  for at, report in reports {
+    invariant every id: Text {
+      are_farms_of(listed_under(farms, id), in_village(reports[..at], id))
+    }
+
+    farms.get_or_insert(report.village_id, []).push(farm_of(report))
+  }
+
+  farms
+}
+
+fn add_village(
+  edit shares: Map<Text, List<VillageShare>>,
+  village: Village,
+  tallies: Map<Text, Tally>,
+) {
+  claim every variety: Text {
+    has_gained(
+      listed_under(old shares, variety),
+      listed_under(shares, variety),
+      village,
+      tallies.get(variety),
+    )
+  }
+
+  for variety, grown in tallies {
+    invariant every other: Text {
+      has_gained(
+        listed_under(old shares, other),
+        listed_under(shares, other),
+        village,
+        if _rest.has(other) { none } else { tallies.get(other) },
+      )
+    }
+
+    shares.get_or_insert(variety, [])
+      .push(VillageShare { id: village.id, name: village.name, grown })
+  }
+}
+
+fn put_commonest_first(edit shares: Map<Text, List<VillageShare>>) {
+  claim every variety: Text {
+    is_permutation(listed_under(shares, variety), listed_under(old shares, variety))
+      and has_commonest_first(listed_under(shares, variety))
+  }
+
+  for _, edit listed in shares { listed.sort_by(share => -share.grown.households) }
 }
 
 fn farm_of(report: Report) -> Farm {

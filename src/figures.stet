@@ -4,7 +4,9 @@ import ../share/boxes { Cell, Lines, Tally }
 import ../share/interview { Plot }
 import ../share/naming { key_of }
 import ./access { Report }
+import ./crop_survey { VillageShare }
 import ./grouping { Grouping }
+import ./villages { Village }
 
 spec fn is_under(plot: Plot, names: Grouping, variety: Str) -> Bool {
   names.variety_of(key_of(plot.name)) == variety
@@ -53,4 +55,52 @@ pub spec fn box_of(grown: Tally, lines: Lines) -> Cell {
     (false, true) => :many_small
     (false, false) => :many_large
   }
+}
+
+pub spec fn in_village(reports: [Report], village_id: Str) -> [Report] {
+  reports.filter(report => report.village_id == village_id)
+}
+
+// There's a share for each of these villages that grows the variety, with its own households'
+// figures.
+pub spec fn are_shares_of(
+  shares: [VillageShare],
+  villages: [Village],
+  reports: [Report],
+  names: Grouping,
+  variety: Str,
+) -> Bool {
+  are_right = every share in shares {
+    villages.any(it => it.id == share.id and it.name == share.name)
+      and is_tally_of(share.grown, in_village(reports, share.id), names, variety)
+  }
+
+  are_all_there = every id: Text {
+    shares.count(it => it.id == id)
+      == if growers(in_village(reports, id), names, variety) > 0 {
+        villages.count(it => it.id == id)
+      } else {
+        0
+      }
+  }
+
+  are_right
+    and are_all_there
+    and shares.sum(it => it.grown.households)
+      == villages.sum(it => growers(in_village(reports, it.id), names, variety))
+    and shares.sum(it => it.grown.square_meters)
+      == villages.sum(it => land(in_village(reports, it.id), names, variety))
+}
+
+pub spec fn has_commonest_first(shares: [VillageShare]) -> Bool {
+  every i in 1..shares.size { shares[i - 1].grown.households >= shares[i].grown.households }
+}
+
+pub spec fn has_each_village_once(villages: [Village], reports: [Report]) -> Bool {
+  every report in reports { villages.count(it => it.id == report.village_id) == 1 }
+}
+
+pub spec fn add_up_to(shares: [VillageShare], total: Tally) -> Bool {
+  shares.sum(it => it.grown.households) == total.households
+    and shares.sum(it => it.grown.square_meters) == total.square_meters
 }

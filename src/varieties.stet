@@ -1,10 +1,17 @@
 // Puts each variety in its box, and in the order to collect them.
+part proofs/varieties
+
 import server/backend { Staff }
 import ../share/boxes { Cell, Tally }
 import ../share/naming { key_of }
+import ./access { Report }
 import ./crop_survey { CropSurvey, VillageShare }
 import ./crops { Crop }
-import ./figures { box_of, growers, is_tally_of }
+import ./figures {
+  add_up_to, are_shares_of, box_of, growers, has_commonest_first, has_each_village_once, in_village,
+  is_tally_of, land,
+}
+import ./villages { Village }
 import ./grouping { Grouping }
 import ./state { State }
 
@@ -23,6 +30,8 @@ spec fn is_right(variety: Variety, survey: CropSurvey, names: Grouping) -> Bool 
   variety.crop == survey.crop
     and is_tally_of(variety.grown, survey.reports, names, variety.name_key)
     and variety.cell == box_of(variety.grown, survey.crop.lines)
+    and are_shares_of(variety.villages, survey.villages, survey.reports, names, variety.name_key)
+    and has_commonest_first(variety.villages)
     and variety.is_collected
       == survey.sampled_names.any(name => names.variety_of(key_of(name)) == variety.name_key)
 }
@@ -36,6 +45,11 @@ pub fn of_crop(survey: CropSurvey, names: Grouping) -> List<Variety> {
   }
 
   claim every variety in result { is_right(variety, survey, names) }
+
+  // No household is lost or counted twice on the way from the villages to the total.
+  claim if has_each_village_once(survey.villages, survey.reports) {
+    every variety in result { add_up_to(variety.villages, variety.grown) }
+  }
 
   var other_names = Map<Text, List<Text>>()
   for name_key in survey.spellings.keys().sorted() {
@@ -65,6 +79,14 @@ pub fn of_crop(survey: CropSurvey, names: Grouping) -> List<Variety> {
 
   prove every name_key: Text { found.count(it => it.name_key == name_key) <= 1 }
   prove every variety in found { is_right(variety, survey, names) }
+  prove if has_each_village_once(survey.villages, survey.reports) {
+    every variety in found { add_up_to(variety.villages, variety.grown) }
+  } by {
+    prove every variety in found { add_up_to(variety.villages, variety.grown) } by {
+      villages_add_up(survey.villages, survey.reports, names, variety.name_key)
+    }
+  }
+
   in_collecting_order(found)
 }
 

@@ -48,3 +48,58 @@ proof fn tally_counts_reports(farms: [Farm], reports: [Report], names: Grouping)
     farms_have_same_figures(farms, reports, names, variety)
   }
 }
+
+// Whether a variety has gained this village's share, or is as it was if nobody there grows it.
+spec fn has_gained(
+  before: [VillageShare],
+  after: [VillageShare],
+  village: Village,
+  counted: Tally?,
+) -> Bool {
+  grown = counted else return identical(after, before)
+  identical(after, before + [VillageShare { id: village.id, name: village.name, grown }])
+}
+
+proof fn no_growers_no_land(reports: [Report], names: Grouping, variety: Str) {
+  require growers(reports, names, variety) == 0
+  claim land(reports, names, variety) == 0
+}
+
+proof fn one_more_village(
+  before: [VillageShare],
+  after: [VillageShare],
+  counted: Tally?,
+  villages: [Village],
+  reports: [Report],
+  names: Grouping,
+  variety: Str,
+) {
+  require villages.size > 0
+
+  spec village = villages[villages.size - 1]
+  spec there = in_village(reports, village.id)
+
+  require are_shares_of(before, villages[..villages.size - 1], reports, names, variety)
+  require has_gained(before, after, village, counted)
+  require if counted is some(grown) {
+    grown.households > 0 and figures.is_tally_of(grown, there, names, variety)
+  } else {
+    growers(there, names, variety) == 0
+  }
+
+  claim are_shares_of(after, villages, reports, names, variety)
+
+  if counted is none { no_growers_no_land(there, names, variety) }
+}
+
+proof fn order_is_ignored(
+  a: [VillageShare],
+  b: [VillageShare],
+  villages: [Village],
+  reports: [Report],
+  names: Grouping,
+  variety: Str,
+) {
+  require is_permutation(a, b), are_shares_of(b, villages, reports, names, variety)
+  claim are_shares_of(a, villages, reports, names, variety)
+}
