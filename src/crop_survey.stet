@@ -11,7 +11,7 @@ import ./counting { Farm, Planting, tally }
 import ./crops { Crop }
 import ./figures { are_shares_of, are_tallies_of, growers, has_commonest_first, in_village, land }
 import ./grouping { Grouping }
-import ./state { State }
+import ./state { Link, State }
 import ./villages { Village }
 
 pub data CropSurvey {
@@ -23,24 +23,118 @@ pub data CropSurvey {
   sampled_names: List<Text>,
 }
 
-pub fn CropSurvey.new(db: State, curator: Staff, crop_id: Str) -> CropSurvey {
-  reports = access.reports(db, curator, crop_id)
-  var names = Grouping(), spellings = usual_spellings(reports)
-  for link in db.links.all().under(crop_id).values() {
-    names.join(key_of(link.name), key_of(link.same_as))
+// Whether this is what's saved about the crop. It says nothing of the spellings.
+pub spec fn CropSurvey.is_read_from(self, db: State, crop_id: Str) -> Bool {
+  crops.is_saved(db, @crop)
+    and @crop.id == crop_id
+    and villages.are_all_saved(db, @villages)
+    and identical(@reports, access.saved_reports(db, crop_id))
+    and follows_saved_links(@names, db, crop_id)
+    and every name: Text { @sampled_names.has(name) == has_sample(db, crop_id, name) }
+}
 
-    // A link outlasts the households that reported its names.
-    for name in [link.name, link.same_as] { _ = spellings.get_or_insert(key_of(name), tidy(name)) }
+// The two names of each link are one variety, and only a chain of links makes two names one.
+spec fn follows_saved_links(names: Grouping, db: State, crop_id: Str) -> Bool {
+  are_joined = every key: (Text, Text) {
+    if key.0 == crop_id and db.links.row(key) is some(link) {
+      names.variety_of(key_of(link.name)) == names.variety_of(key_of(link.same_as))
+    }
   }
 
+  // If no link leads out of some group of names, no variety does either.
+  are_kept_apart = every group: Set<Text> {
+    if every key: (Text, Text) {
+      if key.0 == crop_id and db.links.row(key) is some(link) {
+        group.has(key_of(link.name)) == group.has(key_of(link.same_as))
+      }
+    } {
+      every name: Text { group.has(name) == group.has(names.variety_of(name)) }
+    }
+  }
+
+  are_joined and are_kept_apart
+}
+
+pub fn CropSurvey.new(db: State, curator: Staff, crop_id: Str) -> CropSurvey {
+  claim succeeds == (db.crops.row(crop_id) is not none)
+  claim if succeeds { result.is_read_from(db, crop_id) }
+
+  reports = access.reports(db, curator, crop_id)
+  links = links_of(db, crop_id)
   CropSurvey {
     crop: crops.find(db, crop_id),
     villages: villages.all(db),
     reports,
-    names,
-    spellings,
-    sampled_names: db.samples.all().under(crop_id).map(row => row.value().name),
+    names: grouped_by(links),
+    spellings: spellings_in(reports, links),
+    sampled_names: sampled_names_of(db, crop_id),
   }
+}
+
+fn links_of(db: State, crop_id: Str) -> List<Link> {
+  claim every link in result { is_saved_link(db, crop_id, link) }
+  claim every key: (Text, Text) {
+    if key.0 == crop_id and db.links.row(key) is some(link) {
+      any found in result { identical(found, link) }
+    }
+  }
+
+  rows = db.links.all().under(crop_id).to_list()
+  prove every row in rows {
+    row.0.0 == crop_id and identical(db.links.row(row.0), some(row.1))
+  }
+
+  rows.map(row => row.1)
+}
+
+fn sampled_names_of(db: State, crop_id: Str) -> List<Text> {
+  claim every name: Text { result.has(name) == has_sample(db, crop_id, name) }
+
+  rows = db.samples.all().under(crop_id).to_list()
+  prove every row in rows {
+    row.0.0 == crop_id and identical(db.samples.row(row.0), some(row.1))
+  }
+
+  rows.map(row => row.1.name)
+}
+
+spec fn is_saved_link(db: State, crop_id: Str, link: Link) -> Bool {
+  any key: (Text, Text) {
+    key.0 == crop_id and identical(db.links.row(key), some(link))
+  }
+}
+
+spec fn has_sample(db: State, crop_id: Str, name: Str) -> Bool {
+  any key: (Text, Text) { key.0 == crop_id and db.samples.row(key)?.name == name }
+}
+
+fn grouped_by(links: [Link]) -> Grouping {
+  claim every link in links {
+    result.variety_of(key_of(link.name)) == result.variety_of(key_of(link.same_as))
+  }
+
+  claim every group: Set<Text> {
+    if every link in links {
+      group.has(key_of(link.name)) == group.has(key_of(link.same_as))
+    } {
+      every name: Text { group.has(name) == group.has(result.variety_of(name)) }
+    }
+  }
+
+  var names = Grouping()
+  for link in links { names.join(key_of(link.name), key_of(link.same_as)) }
+  names
+}
+
+fn spellings_in(reports: [Report], links: [Link]) -> Map<Text, Text> {
+  var spellings = usual_spellings(reports)
+
+  // A link outlasts the households that reported its names.
+  for link in links {
+    for name in [link.name, link.same_as] { _ = spellings.get_or_insert(key_of(name), tidy(name)) }
+  }
+
+  spellings
 }
 
 // Finds the commonest spelling of each name. A tie goes to the one that sorts first.

@@ -8,12 +8,25 @@ import ./state { State }
 pub data Details { name: Name, lines: Lines }
 pub data Crop { key id: Text, name: Name, lines: Lines }
 
+pub spec fn is_saved(db: State, crop: Crop) -> Bool {
+  db.crops.row(crop.id) is some(saved) and crop.name == saved.name and crop.lines == saved.lines
+}
+
 pub fn find(db: State, id: Str) -> Crop {
+  claim succeeds == (db.crops.row(id) is not none)
+  claim if succeeds { result.id == id and is_saved(db, result) }
+
   saved = db.crops.get(id) else fail calls.not_found("That crop is no longer in the survey.")
   Crop { id, name: saved.name, lines: saved.lines }
 }
 
 pub fn all(db: State) -> List<Crop> {
+  claim succeeds and every crop in result { is_saved(db, crop) }
+  claim succeeds and result.all_distinct(crop => crop.id)
+  claim succeeds and every id: Text {
+    if db.crops.row(id) is not none { result.any(crop => crop.id == id) }
+  }
+
   listed = db.crops.all().keys().map(id => find(db, id))
   listed.sorted_by(crop => key_of(crop.name))
 }

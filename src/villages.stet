@@ -11,8 +11,20 @@ pub fn find(db: State, id: Str) -> Village {
   Village { id, name }
 }
 
+// It has each saved village once, and no other.
+pub spec fn are_all_saved(db: State, listed: [Village]) -> Bool {
+  (every village in listed { db.villages.row(village.id) == village.name }) and every id: Text {
+    if db.villages.row(id) is not none { listed.count(it => it.id == id) == 1 }
+  }
+}
+
 pub fn all(db: State) -> List<Village> {
-  listed = db.villages.all().map(row => Village { id: row.key(), name: row.value() })
+  claim are_all_saved(db, result)
+
+  listed = db.villages.all().to_list().map(((id, name)) => Village { id, name })
+  prove listed.all_distinct(it => it.id)
+  prove every id: Text { listed.count(it => it.id == id) <= 1 }
+  prove are_all_saved(db, listed)
   listed.sorted_by(village => key_of(village.name))
 }
 
