@@ -47,7 +47,7 @@ pub fn own_interviews(db: State, user: User) -> Map<Text, Interview> {
 // What a curator may know of a household, for one crop. `seed_donor` is the household's name.
 pub data Report { officer_id: Text, village_id: Text, seed_donor: Text?, plots: List<Plot> }
 
-spec fn has_crop(stored: Private<Interview>, crop_id: Str) -> Bool {
+pub spec fn has_crop(stored: Private<Interview>, crop_id: Str) -> Bool {
   answers_in(stored) is some(answers) and answers.plots.any(plot => plot.crop_id == crop_id)
 }
 

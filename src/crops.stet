@@ -53,9 +53,12 @@ export mutation update(_: Staff, edit db: State, id: Text, change: Edit<Details>
   details
 }
 
-// `State.invariants` refuses this while anything refers to the crop.
 export mutation remove(_: Staff, edit db: State, seen: Seen<Crop>) {
   seen.check_unchanged(find(db, seen.value.id))
+  if db.uses_crop(seen.value.id) {
+    fail calls.invalid("That crop can't be removed, since the survey has records of it.")
+  }
+
   db.crops.remove(seen.value.id)
 }
 

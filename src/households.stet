@@ -100,6 +100,8 @@ export mutation withdraw(user: User, edit db: State, seen: Seen<Household>) {
 }
 
 fn check_fits_survey(db: State, answers: Interview, now: Moment) {
+  claim if succeeds { db.covers(answers) and 1 <= answers.plots.size <= 60 }
+
   dates.check_has_come(answers.date, now)
   if not db.villages.has(answers.village_id) {
     fail calls.invalid("That village isn't in the survey.", field: "village_id")

@@ -8,6 +8,7 @@ import server/store
 import ../share/boxes { Lines }
 import ../share/interview { Interview, Remark }
 import ../share/naming { Name }
+import ./access { answers_in, has_crop }
 import ./roles { Role }
 
 pub data Crop { name: Name, lines: Lines }
@@ -28,6 +29,11 @@ pub HouseholdIndexes is store.Indexes<Text, Private<Interview>> {
   fn add_keys(edit self, _id: Text, stored: Private<Interview>) {
     claim every user_id: Text {
       @officer.has(user_id) == ((old self).officer.has(user_id) or stored.owner == user_id)
+    }
+
+    claim every village_id: Text {
+      is_home = stored.read_for_index(@village).village_id == village_id
+      @village.has(village_id) == ((old self).village.has(village_id) or is_home)
     }
 
     claim every crop_id: Text {
@@ -110,6 +116,11 @@ pub State is saved_state.Stored {
     same_samples = samples.all_changes(before.samples, (_, _, _) => false)
     kept_samples = tx.keeps_rule("only a curator records seed", is_curator or same_samples)
     proved require kept_samples
+
+    // `invariants` checks the same on every save, and on the rows that a new release starts with.
+    if not tx.skips_proof {
+      proved require if before.is_valid() { after.is_valid() }
+    }
   }
 
   // These are also tested on all of the rows when a new release starts.
@@ -120,13 +131,19 @@ pub State is saved_state.Stored {
 
     checks.guard_rule("an interview's village and crops exist", fits_survey)
 
+    samples_fit = after.samples.all_changes(before.samples, ((crop_id, _), _, row) => {
+      sample = row else return true
+      after.crops.has(crop_id) and after.villages.has(sample.village_id)
+    })
+
+    checks.guard_rule("a sample's village and crop exist", samples_fit)
+
     checks.guard_rule(
       "a village that's in use stays",
       after.villages.all_changes(
         before.villages,
         (id, _, row) => row is not none or not after.uses_village(id),
       ),
-      message: "That village can't be removed, since the survey has records from it.",
     )
     checks.guard_rule(
       "a crop that's in use stays",
@@ -134,23 +151,60 @@ pub State is saved_state.Stored {
         before.crops,
         (id, _, row) => row is not none or not after.uses_crop(id),
       ),
-      message: "That crop can't be removed, since the survey has records of it.",
     )
   }
 }
 
+// No interview or sample refers to a village or a crop that isn't there.
+pub spec fn State.is_valid(self) -> Bool {
+  interviews_fit = every id: Text {
+    if @households.row(id) is some(stored) and answers_in(stored) is some(answers) {
+      @covers(answers)
+    }
+  }
+
+  samples_fit = every key: (Text, Text) {
+    if @samples.row(key) is some(sample) {
+      @villages.row(sample.village_id) is not none and @crops.row(key.0) is not none
+    }
+  }
+
+  interviews_fit and samples_fit
+}
+
+pub spec fn State.covers(self, answers: Interview) -> Bool {
+  @villages.row(answers.village_id) is not none
+    and every plot in answers.plots { @crops.row(plot.crop_id) is not none }
+}
+
+pub proof fn new_state_is_valid() { claim State {}.is_valid() }
+
 // This looks inside any officer's row, but gives away nothing that's in it.
 pub fn State.has_setup_for(self, stored: Private<Interview>) -> Bool {
+  claim result == (answers_in(stored) is some(answers) and @covers(answers))
+
   answers = stored.read(private_rows.read_as(stored.owner)) else return false
   @villages.has(answers.village_id) and answers.plots.all(plot => @crops.has(plot.crop_id))
 }
 
-fn State.uses_village(self, id: Str) -> Bool {
+pub fn State.uses_village(self, id: Str) -> Bool {
+  claim result or every key: Text {
+    if @households.row(key) is some(stored) { answers_in(stored)?.village_id != id }
+  }
+
+  claim result or every key: (Text, Text) { @samples.row(key)?.village_id != id }
+
   @households.count_by(it => it.village, id) > 0
     or @samples.all().values().any(it => it.village_id == id)
 }
 
-fn State.uses_crop(self, id: Str) -> Bool {
+pub fn State.uses_crop(self, id: Str) -> Bool {
+  claim result or every key: Text {
+    if @households.row(key) is some(stored) { not has_crop(stored, id) }
+  }
+
+  claim result or every key: (Text, Text) { key.0 != id or @samples.row(key) is none }
+
   @households.count_by(it => it.crop, id) > 0
     or @links.count_under(id) > 0
     or @samples.count_under(id) > 0

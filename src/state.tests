@@ -98,3 +98,9 @@ test "only a curator records seed, and its crop and village then stay" {
 
   expect may_remove != has_sample
 }
+
+test "a sample's village and crop exist" {
+  (crop_id, village_id) = each(("x", "jungu"), ("beans", "x"))
+  sample = Sample { name: "Kalo", village_id, date: day("2027-02-25"), label: "" }
+  expect not is_allowed("curator", db => db.samples.put((crop_id, "1"), sample))
+}

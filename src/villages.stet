@@ -44,9 +44,12 @@ export mutation rename(_: Staff, edit db: State, id: Text, name: Edit<Name>) -> 
   new_name
 }
 
-// `State.invariants` refuses this while anything refers to the village.
 export mutation remove(_: Staff, edit db: State, seen: Seen<Village>) {
   seen.check_unchanged(find(db, seen.value.id))
+  if db.uses_village(seen.value.id) {
+    fail calls.invalid("That village can't be removed, since the survey has records from it.")
+  }
+
   db.villages.remove(seen.value.id)
 }
 
