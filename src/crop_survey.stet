@@ -58,6 +58,9 @@ spec fn follows_saved_links(names: Grouping, db: State, crop_id: Str) -> Bool {
 pub fn CropSurvey.new(db: State, curator: Staff, crop_id: Str) -> CropSurvey {
   claim succeeds == (db.crops.row(crop_id) is not none)
   claim if succeeds { result.is_read_from(db, crop_id) }
+  claim if succeeds and db.is_valid() {
+    figures.has_each_village_once(result.villages, result.reports)
+  }
 
   reports = access.reports(db, curator, crop_id)
   links = links_of(db, crop_id)

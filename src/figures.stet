@@ -99,8 +99,3 @@ pub spec fn has_commonest_first(shares: [VillageShare]) -> Bool {
 pub spec fn has_each_village_once(villages: [Village], reports: [Report]) -> Bool {
   every report in reports { villages.count(it => it.id == report.village_id) == 1 }
 }
-
-pub spec fn add_up_to(shares: [VillageShare], total: Tally) -> Bool {
-  shares.sum(it => it.grown.households) == total.households
-    and shares.sum(it => it.grown.square_meters) == total.square_meters
-}

@@ -8,7 +8,7 @@ import ./access { Report }
 import ./crop_survey { CropSurvey, VillageShare }
 import ./crops { Crop }
 import ./figures {
-  add_up_to, are_shares_of, box_of, growers, has_commonest_first, has_each_village_once, in_village,
+  are_shares_of, box_of, growers, has_commonest_first, has_each_village_once, in_village,
   is_tally_of, land,
 }
 import ./villages { Village }
@@ -26,30 +26,49 @@ pub data Variety {
   is_collected: Bool,
 }
 
-spec fn is_right(variety: Variety, survey: CropSurvey, names: Grouping) -> Bool {
-  variety.crop == survey.crop
-    and is_tally_of(variety.grown, survey.reports, names, variety.name_key)
-    and variety.cell == box_of(variety.grown, survey.crop.lines)
-    and are_shares_of(variety.villages, survey.villages, survey.reports, names, variety.name_key)
-    and has_commonest_first(variety.villages)
-    and variety.is_collected
-      == survey.sampled_names.any(name => names.variety_of(key_of(name)) == variety.name_key)
+// Its figures, box and villages are the ones that the reports call for.
+pub spec fn is_right(variety: Variety, survey: CropSurvey, names: Grouping) -> Bool {
+  Variety { crop, name_key, grown, cell, villages: shares, is_collected, .. } = variety
+  crop == survey.crop
+    and is_tally_of(grown, survey.reports, names, name_key)
+    and cell == box_of(grown, crop.lines)
+    and are_shares_of(shares, survey.villages, survey.reports, names, name_key)
+    and has_commonest_first(shares)
+    and is_collected == survey.sampled_names.any(name => names.variety_of(key_of(name)) == name_key)
+}
+
+// Of this crop, it has each variety that someone grows exactly once, and no other.
+pub spec fn is_list_for(listed: [Variety], survey: CropSurvey, names: Grouping) -> Bool {
+  has_each_once = every name_key: Text {
+    times = listed.count(it => it.crop.id == survey.crop.id and it.name_key == name_key)
+    times == if growers(survey.reports, names, name_key) > 0 { 1 } else { 0 }
+  }
+
+  has_each_once and every variety in listed {
+    if variety.crop.id == survey.crop.id { is_right(variety, survey, names) }
+  }
+}
+
+// The same, for the interviews, links and samples that are saved.
+pub spec fn is_saved_list_for(listed: [Variety], db: State, crop_id: Str) -> Bool {
+  any survey: CropSurvey {
+    survey.is_read_from(db, crop_id) and is_list_for(listed, survey, survey.names)
+  }
+}
+
+// No household is lost or counted twice between a variety's villages and its totals.
+pub spec fn villages_add_up(listed: [Variety]) -> Bool {
+  every variety in listed {
+    variety.villages.sum(it => it.grown.households) == variety.grown.households
+      and variety.villages.sum(it => it.grown.square_meters) == variety.grown.square_meters
+  }
 }
 
 // Gives the varieties that there would be if the names were grouped in this way.
 pub fn of_crop(survey: CropSurvey, names: Grouping) -> List<Variety> {
+  claim is_list_for(result, survey, names) and result.all(it => it.crop == survey.crop)
   claim is_in_collecting_order(result)
-  claim every name_key: Text {
-    result.count(it => it.name_key == name_key)
-      == if growers(survey.reports, names, name_key) > 0 { 1 } else { 0 }
-  }
-
-  claim every variety in result { is_right(variety, survey, names) }
-
-  // No household is lost or counted twice on the way from the villages to the total.
-  claim if has_each_village_once(survey.villages, survey.reports) {
-    every variety in result { add_up_to(variety.villages, variety.grown) }
-  }
+  claim if has_each_village_once(survey.villages, survey.reports) { villages_add_up(result) }
 
   var other_names = Map<Text, List<Text>>()
   for name_key in survey.spellings.keys().sorted() {
@@ -79,27 +98,59 @@ pub fn of_crop(survey: CropSurvey, names: Grouping) -> List<Variety> {
 
   prove every name_key: Text { found.count(it => it.name_key == name_key) <= 1 }
   prove every variety in found { is_right(variety, survey, names) }
-  prove if has_each_village_once(survey.villages, survey.reports) {
-    every variety in found { add_up_to(variety.villages, variety.grown) }
-  } by {
-    prove every variety in found { add_up_to(variety.villages, variety.grown) } by {
-      villages_add_up(survey.villages, survey.reports, names, variety.name_key)
-    }
+  prove every name_key: Text {
+    found.count(it => it.crop.id == survey.crop.id and it.name_key == name_key)
+      == found.count(it => it.name_key == name_key)
   }
 
+  prove is_list_for(found, survey, names)
+  proof right_varieties_add_up(found, survey, names)
   in_collecting_order(found)
 }
 
-pub fn of_all_crops(db: State, curator: Staff) -> List<Variety> {
-  claim if succeeds { is_in_collecting_order(result) }
-
-  var found = List<Variety>()
-  for crop in crops.all(db) {
-    survey = CropSurvey(db, curator, crop.id)
-    found.append(of_crop(survey, survey.names))
+pub fn of_saved_crop(db: State, curator: Staff, crop_id: Str) -> List<Variety> {
+  claim succeeds == (db.crops.row(crop_id) is not none)
+  claim if succeeds {
+    is_saved_list_for(result, db, crop_id) and result.all(it => it.crop.id == crop_id)
   }
 
-  in_collecting_order(found)
+  claim if succeeds and db.is_valid() { villages_add_up(result) }
+
+  survey = CropSurvey(db, curator, crop_id)
+  of_crop(survey, survey.names)
+}
+
+pub fn of_all_crops(db: State, curator: Staff) -> List<Variety> {
+  claim succeeds and every id: Text {
+    if db.crops.row(id) is not none { is_saved_list_for(result, db, id) }
+  }
+
+  claim succeeds and every variety in result { db.crops.row(variety.crop.id) is not none }
+  claim succeeds and is_in_collecting_order(result)
+  claim if db.is_valid() { succeeds and villages_add_up(result) }
+
+  listed = crops.all(db)
+  var found = List<Variety>()
+  for at, crop in listed {
+    invariant every i in 0..at { is_saved_list_for(found, db, listed[i].id) }
+    invariant every variety in found { listed[..at].any(it => it.id == variety.crop.id) }
+    invariant if db.is_valid() { villages_add_up(found) }
+
+    more = of_saved_crop(db, curator, crop.id)
+    prove every i in 0..at { is_saved_list_for(found + more, db, listed[i].id) } by {
+      other_crops_dont_matter(found, more, db, listed[i].id)
+    }
+
+    proof other_crops_dont_matter(more, found, db, crop.id)
+    found.append(more)
+  }
+
+  ordered = in_collecting_order(found)
+  prove every crop in listed { is_saved_list_for(ordered, db, crop.id) } by {
+    order_doesnt_matter(ordered, found, db, crop.id)
+  }
+
+  ordered
 }
 
 // The order to collect, as NOTES.md gives it. This doesn't go by the order of Cell's cases, as the

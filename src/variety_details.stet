@@ -1,6 +1,7 @@
 // All that a curator needs to go and collect one variety.
 import calls
 import server/backend { Staff }
+import ../share/naming { key_of }
 import ./account
 import ./crop_survey { CropSurvey }
 import ./local_names { LocalName, ShownLink }
@@ -23,6 +24,14 @@ pub data VarietyDetails {
 
 // Any of a variety's names finds it, so its address still works after a link or a separation.
 export query by_name(curator: Staff, db: State, crop_id: Text, name: Text) -> VarietyDetails {
+  claim if succeeds {
+    any saved: CropSurvey {
+      saved.is_read_from(db, crop_id)
+        and result.variety.name_key == saved.names.variety_of(key_of(name))
+        and varieties.is_right(result.variety, saved, saved.names)
+    }
+  }
+
   survey = CropSurvey(db, curator, crop_id)
   name_key = survey.variety_called(name)
   variety = varieties.of_crop(survey, survey.names).first_where(it => it.name_key == name_key)

@@ -1,7 +1,43 @@
 // The lemmas that varieties.stet's claims need.
 part of varieties
 
-proof fn villages_add_up(villages: [Village], reports: [Report], names: Grouping, variety: Str) {
+proof fn other_crops_dont_matter(listed: [Variety], others: [Variety], db: State, crop_id: Str) {
+  require is_saved_list_for(listed, db, crop_id), others.all(it => it.crop.id != crop_id)
+  claim is_saved_list_for(listed + others, db, crop_id)
+    and is_saved_list_for(others + listed, db, crop_id)
+
+  prove every survey: CropSurvey {
+    if survey.crop.id == crop_id and is_list_for(listed, survey, survey.names) {
+      is_list_for(listed + others, survey, survey.names)
+        and is_list_for(others + listed, survey, survey.names)
+    }
+  }
+}
+
+proof fn order_doesnt_matter(a: [Variety], b: [Variety], db: State, crop_id: Str) {
+  require is_permutation(a, b), is_saved_list_for(b, db, crop_id)
+  claim is_saved_list_for(a, db, crop_id)
+
+  prove every survey: CropSurvey {
+    if is_list_for(b, survey, survey.names) { is_list_for(a, survey, survey.names) }
+  }
+}
+
+proof fn right_varieties_add_up(listed: [Variety], survey: CropSurvey, names: Grouping) {
+  require every variety in listed { is_right(variety, survey, names) }
+  claim if has_each_village_once(survey.villages, survey.reports) { villages_add_up(listed) }
+
+  if has_each_village_once(survey.villages, survey.reports) {
+    prove every variety in listed {
+      variety.villages.sum(it => it.grown.households) == variety.grown.households
+        and variety.villages.sum(it => it.grown.square_meters) == variety.grown.square_meters
+    } by {
+      shares_add_up(survey.villages, survey.reports, names, variety.name_key)
+    }
+  }
+}
+
+proof fn shares_add_up(villages: [Village], reports: [Report], names: Grouping, variety: Str) {
   require has_each_village_once(villages, reports)
   claim villages.sum(it => growers(in_village(reports, it.id), names, variety))
     == growers(reports, names, variety)
@@ -9,7 +45,7 @@ proof fn villages_add_up(villages: [Village], reports: [Report], names: Grouping
     == land(reports, names, variety)
 
   if reports.size > 0 {
-    villages_add_up(villages, reports[..reports.size - 1], names, variety)
+    shares_add_up(villages, reports[..reports.size - 1], names, variety)
     one_more_report(villages, reports, names, variety)
   }
 }
