@@ -16,9 +16,22 @@ pub type Amount = Thousandths where 0 < it <= 100_000, "Enter an area above 0, a
 
 pub data Area { amount: Amount, unit: Unit = :hectares }
 
+// The area in billionths of a square meter, for claims. An acre is 4,046.856422 m² to six places.
+spec fn Area.billionths(self) -> Int {
+  match @unit {
+    :hectares => @amount.units * 1_000_000 * 10_000
+    :acres => @amount.units * 4_046_856_422
+    :square_meters => @amount.units * 1_000_000
+  }
+}
+
 // This rounds to the nearest square meter, but a few plants by the door still count as one.
 pub fn Area.square_meters(self) -> Int {
   claim 1 <= result <= 1_000_000_000
+
+  // It's less than half a square meter out, or else a half that's rounded up, or the least of one.
+  spec excess = result * 1_000_000_000 - @billionths()
+  claim -500_000_000 < excess and (excess <= 500_000_000 or result == 1)
 
   max(1, (@amount.units * @unit.square_millimeters() + 500_000_000) / 1_000_000_000)
 }

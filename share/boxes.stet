@@ -17,6 +17,10 @@ pub data Tally { households: Int = 0, square_meters: Int = 0 }
 
 // This is rounded down, so it's under a crop's line just when the exact average is.
 pub fn Tally.average_plot(self) -> Int {
+  claim if @households > 0 and @square_meters >= 0 {
+    result * @households <= @square_meters < (result + 1) * @households
+  }
+
   if @households == 0 { 0 } else { @square_meters / @households }
 }
 

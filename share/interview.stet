@@ -26,3 +26,5 @@ pub data Interview {
 
 // All of this is the officer's to read and to set. Who the officer is, is saved outside it.
 pub Interview is Json
+
+pub proof fn is_always_agreed_to(answers: Interview) { claim answers.has_agreed }

@@ -6,7 +6,11 @@ import ../../src/varieties { Variety }
 
 pub fn households_text(count: Int) -> Text { count.with_noun("household", "households") }
 
-pub fn is_wanted(variety: Variety) -> Bool { variety.cell.is_rare() and not variety.is_collected }
+pub fn is_wanted(variety: Variety) -> Bool {
+  claim result == (variety.cell is :few_small | :few_large and not variety.is_collected)
+
+  variety.cell.is_rare() and not variety.is_collected
+}
 
 pub view VarietyLink(variety: Variety) {
   <a href="/boxes/{variety.crop.id}/variety?name={variety.name}">{variety.name}</a>
