@@ -1,21 +1,62 @@
-// Nothing calls these functions. They're here so that their claims are proved.
+// Proves that a curator can't tell an interview's notes, or the name of a household that offers no
+// seed. Nothing calls these functions. They're here so that their claims are proved.
 import server/backend { Staff, User }
 import server/private_rows { Private }
 import ../share/interview { Interview, Remark }
 import ../share/naming { Name }
-import ./access { allowed_report }
+import ./access { Report, allowed_report, saved_reports }
+import ./crop_survey { CropSurvey }
+import ./links
+import ./local_names
+import ./results
 import ./state { State }
+import ./variety_details
 
-// Rewriting an interview's notes changes nothing in what a curator is given, and nor does renaming
-// a household that offers no seed.
-pub fn name_and_notes_change_no_report(
+// What a curator can ask about one crop, with its arguments. Add a case for each new query. The two
+// that go over every crop, `overview` and `crops_to_review`, are worked out from each one's survey.
+pub type Question =
+  | reports(crop_id: Text)
+  | survey(crop_id: Text)
+  | boxes(crop_id: Text)
+  | variety(crop_id: Text, name: Text)
+  | names(crop_id: Text)
+  | preview(links.Pair)
+
+type Reply =
+  | reports(List<Report>)
+  | survey(CropSurvey)
+  | boxes(results.CropResults?)
+  | variety(variety_details.VarietyDetails)
+  | names(local_names.NameBook?)
+  | preview(links.Preview)
+
+fn reply_to(db: State, curator: Staff, question: Question) -> Reply {
+  match question {
+    :reports(crop_id) => :reports(access.reports(db, curator, crop_id))
+    :survey(crop_id) => :survey(CropSurvey(db, curator, crop_id))
+    :boxes(crop_id) => :boxes(results.of_crop(curator, db, crop_id))
+    :variety(crop_id, name) => :variety(variety_details.by_name(curator, db, crop_id, name))
+    :names(crop_id) => :names(local_names.book(curator, db, crop_id))
+    :preview(pair) => :preview(links.preview(curator, db, pair))
+  }
+}
+
+type Outcome<T, E> = replied(T) | refused(E)
+
+fn outcome<T, E>(f: fn() -> T fails E) -> Outcome<T, E> {
+  :replied(f() catch failure { return :refused(failure) })
+}
+
+// Rewriting an interview's notes changes no reply or refusal, and nor does renaming a household
+// that offers no seed.
+pub fn name_and_notes_change_no_reply(
   edit db: State,
   officer: User,
   id: Str,
   household: Name,
   notes: Remark,
   curator: Staff,
-  crop_id: Str,
+  question: Question,
 ) -> ProofOnly<Bool> fails nothing {
   claim result
 
@@ -23,14 +64,47 @@ pub fn name_and_notes_change_no_report(
   answers = access.own(officer, stored) else return proof_only(true)
   if answers.offers_seed and household != answers.household { return proof_only(true) }
 
-  before = access.reports(db, curator, crop_id)
+  before = copy db
   spec rows = db.households.entries()
-  db.households.put(id, Private(stored.owner, Interview { ..answers, household, notes }))
-  after = access.reports(db, curator, crop_id)
-  prove db.households.entries().size == rows.size
-  prove every i in 0..rows.size { db.households.entries()[i].0 == rows[i].0 }
-  proof same_reports(rows, db.households.entries(), crop_id)
-  proof_only(identical(before, after))
+  rewritten = Private(stored.owner, Interview { ..answers, household, notes })
+  db.households.put(id, copy rewritten)
+  spec new_rows = db.households.entries()
+  prove new_rows.size == rows.size
+  prove every i in 0..rows.size { new_rows[i].0 == rows[i].0 }
+  prove every i in 0..rows.size {
+    identical(before.households.row(rows[i].0), some(rows[i].1))
+      and identical(db.households.row(rows[i].0), some(new_rows[i].1))
+  }
+
+  prove every i in 0..rows.size {
+    identical(rows[i].1, new_rows[i].1)
+      or (identical(rows[i].1, stored) and identical(new_rows[i].1, rewritten))
+  }
+
+  prove every crop_id: Text {
+    identical(allowed_report(stored, crop_id), allowed_report(rewritten, crop_id))
+  }
+
+  prove every crop_id: Text {
+    identical(saved_reports(before, crop_id), saved_reports(db, crop_id))
+  } by {
+    same_reports(rows, new_rows, crop_id)
+  }
+
+  get_same_reply(before, db, curator, question)
+}
+
+fn get_same_reply(a: State, b: State, curator: Staff, question: Question) -> ProofOnly<Bool> {
+  proved require identical(b, State { ..a, households: b.households })
+  proved require every crop_id: Text {
+    identical(saved_reports(a, crop_id), saved_reports(b, crop_id))
+  }
+
+  claim result
+
+  first = outcome(() => reply_to(a, curator, question))
+  second = outcome(() => reply_to(b, curator, question))
+  proof_only(identical(first, second))
 }
 
 proof fn same_reports(
