@@ -31,7 +31,8 @@
 - An officer can't record two households with the same name in one village.
 - A household that withdraws is removed, and stops counting at once.
 - The order to collect is few and small, few and large, many and small, and then many and large. Within a box, fewer households come first, and then less land.
-- A name is shown in its commonest spelling.
+- A variety's villages begin with the one where most households grow it. Those that tie are in alphabetical order.
+- A name is shown in its commonest spelling. Linked names are shown under the one that the latest link led to.
 - A link joins two names of one crop, along with any that either is linked to already. Separating removes that one link, and keeps the rest.
 - A link stays even if no household reports one of its names any more. Its crop can't be removed until it's separated.
 - Names that are spelled alike are only suggested. A pair that's marked "Not the same" isn't suggested again, but can still be linked by hand.

@@ -1,104 +1,270 @@
-// Plays generated surveys on the server, and compares each result with a slow, plain model that
-// shares none of its code.
-import calls { Seen }
-import server/scenarios
+// Plays generated surveys on the server, and compares each result with survey_model.tests.
+import calls { Edit, Seen }
+import server/scenarios { TestClient, kill, start }
+import ../share/area { Area, Thousandths }
+import ../share/boxes { Lines }
+import ../share/interview { Interview, Plot }
+import ./crops
 import ./households
-import ./links { link_rice }
+import ./links { seen_proposal }
 import ./main { play }
 import ./results
+import ./samples { sample_of }
+import ./survey_model {
+  Entry, Farm, Grain, Land, Limits, Measure, Model, Officer, Pairing, Patch, Place, Seed, Word,
+  Written,
+}
 import ./team { Team, answers_of }
+import ./varieties { Variety }
+import ./variety_details
+import ./villages
 
-type Rice = anadi | bayarni | ekle | gauriya
-type Meters = Int where 1 <= it <= 2_000
+data Answers { place: Place, offers_seed: Bool, first: Patch, second: Patch?, third: Patch? }
 
-type Step = interview(Rice, Meters, Rice, Meters) | withdraw(u8) | link(Rice, Rice) | separate(u8)
+fn Answers.farm(self, officer: Officer, name: Str) -> Farm {
+  patches = [some(@first), @second, @third].filter_map(it => copy it)
+  Farm { officer, name, place: @place, offers_seed: @offers_seed, patches }
+}
 
-// Both maps are by the server's ids.
-data Model { farms: Map<Text, List<(Rice, Int)>> = Map(), pairs: Map<Text, (Rice, Rice)> = Map() }
+// A u8 picks one of the rows that there are.
+type Step =
+  | interview(Officer, Answers)
+  | correct(u8, Answers)
+  | withdraw(u8)
+  | link(Pairing)
+  | separate(u8)
+  | collect(Grain, Written, Place)
+  | discard(u8)
+  | move_lines(Grain, Limits)
+  | crash
 
-fn Model.same_as(self, rice: Rice) -> List<Rice> {
-  var reached: List<Rice> = [rice]
-  for _ in Rice.all {
-    for _, (a, b) in @pairs {
-      if reached.has(a) or reached.has(b) { reached.extend([a, b]) }
-    }
+data Survey { us: Team, aru: Text, model: Model = Model {}, interviews: Int = 0 }
+
+fn Survey.new() -> Survey {
+  us = Team()
+  Survey { aru: us.curator.send(Server.villages.add(Place.aru.label)), us }
+}
+
+fn Survey.client(self, officer: Officer) -> TestClient {
+  match officer {
+    :ann => @us.ann
+    :bo => @us.bo
+    :curator => @us.curator
+  }
+}
+
+fn Survey.crop_id(self, grain: Grain) -> Text {
+  if grain is :rice { @us.rice } else { @us.beans }
+}
+
+fn Survey.village_id(self, place: Place) -> Text {
+  match place {
+    :begnas => @us.begnas
+    :jungu => @us.jungu
+    :aru => @aru
+  }
+}
+
+fn area_of(land: Land) -> Area {
+  match land {
+    :measured(it) => Area { amount: Thousandths.units(it.thousandths), unit: it.unit }
+    :meters(meters) => Area { amount: Thousandths.units(meters * 1_000), unit: :square_meters }
+  }
+}
+
+fn Survey.interview_of(self, farm: Farm) -> Interview {
+  var answers = answers_of(farm.name, @village_id(farm.place), "", [])
+  answers.offers_seed = farm.offers_seed
+  for id, Patch { grain, name, land } in farm.patches {
+    answers.plots.push(Plot {
+      id,
+      crop_id: @crop_id(grain),
+      name: name.typed(),
+      area: area_of(land),
+    })
   }
 
-  Rice.all.filter(other => reached.has(other))
+  answers
 }
 
-fn Model.results(self) -> List<Text> {
-  var lines = Set<Text>()
-  for rice in Rice.all {
-    names = @same_as(rice)
-    areas = @farms.values()
-      .map(plots => plots.filter(plot => names.has(plot.0)).sum(plot => plot.1))
-      .filter(land => land > 0)
-    if areas.is_empty() { continue }
-    number = if areas.size < 5 { "few" } else { "many" }
-    size = if areas.sum() < areas.size * 1_000 { "small" } else { "large" }
-    _ = lines.add(
-      "{names.map(it => Text(it.name)).join("=")} {areas.size} {areas.sum()} {number}_{size}"
-    )
-  }
-
-  lines.keys().sorted()
+fn pick<T>(rows: [T], n: u8) -> Int? {
+  if rows.is_empty() { none } else { Int(n) % rows.size }
 }
 
-fn served_results(us: Team) -> List<Text> {
-  lines = us.curator.send(Server.results.overview()).varieties.map(it => {
-    names = ([it.name] + it.other_names).sorted().join("=")
-    "{names} {it.grown.households} {it.grown.square_meters} {it.cell.name}"
-  })
-
-  lines.sorted()
-}
-
-fn take_step(us: Team, edit model: Model, step: Step, household: Str) {
+fn Survey.take_step(edit self, step: Step) {
+  curator = copy @us.curator
   match step {
-    :interview(a, a_land, b, b_land) => {
-      answers = answers_of(household, us.begnas, us.rice, [(a.name, a_land), (b.name, b_land)])
-      model.farms[us.ann.send(Server.households.record(answers))] = [(a, a_land), (b, b_land)]
+    :interview(officer, answers) => {
+      @interviews += 1
+      farm = answers.farm(officer, "Household {@interviews}")
+      id = @client(officer).send(Server.households.record(@interview_of(farm)))
+      @model.farms.push((id, farm))
+    }
+    :correct(n, answers) => {
+      at = pick(@model.farms, n) else return
+      (id, was) = copy @model.farms[at]
+      farm = answers.farm(was.officer, was.name)
+      change = Edit.of(@interview_of(was), @interview_of(farm))
+      _ = @client(farm.officer).send(Server.households.correct(id, change))
+      @model.farms[at] = (id, farm)
     }
     :withdraw(n) => {
-      id = pick(model.farms.keys(), n) else return
-      us.ann.send(Server.households.withdraw(Seen.of(us.ann.send(Server.households.one(id)))))
-      _ = model.farms.swap_remove(id)
+      (id, farm) = @model.farms.remove(pick(@model.farms, n) else return)
+      seen = Seen.of(households.Household { id, answers: @interview_of(farm) })
+      @client(farm.officer).send(Server.households.withdraw(seen))
     }
-    :link(a, b) => {
-      is_known = [a, b].all(rice => {
-        model.same_as(rice).size > 1 or model.farms.any((_, plots) => plots.any(it => it.0 == rice))
-      })
-
-      if is_known and not model.same_as(a).has(b) {
-        model.pairs[link_rice(us, a.name, b.name)] = (a, b)
+    :link(pairing) => {
+      Pairing { grain, name, same_as } = pairing
+      is_known = [name, same_as].all(it => @model.spelling(grain, it.word) is not none)
+      if is_known and not @model.same_as(grain, name.word).has(same_as.word) {
+        @model.pairings.push((@link(pairing), pairing))
       } else {
-        expect link_rice(us, a.name, b.name) fails e and e.kind is :invalid
+        expect @link(pairing) fails e and e.kind is :invalid
       }
     }
     :separate(n) => {
-      id = pick(model.pairs.keys(), n) else return
-      us.curator.send(Server.links.separate(us.rice, id))
-      _ = model.pairs.swap_remove(id)
+      (id, pairing) = @model.pairings.remove(pick(@model.pairings, n) else return)
+      curator.send(Server.links.separate(@crop_id(pairing.grain), id))
+    }
+    :collect(grain, name, place) => {
+      recording =
+        Server.samples.record(@crop_id(grain), sample_of(name.typed(), @village_id(place)))
+      if @model.growers(grain, [name.word]).any(farm => farm.place == place) {
+        @model.seeds.push((curator.send(recording), Seed { grain, word: name.word }))
+      } else {
+        expect curator.send(recording) fails e and e.kind is :invalid
+      }
+    }
+    :discard(n) => {
+      (id, seed) = @model.seeds.remove(pick(@model.seeds, n) else return)
+      curator.send(Server.samples.remove(@crop_id(seed.grain), id))
+    }
+    :move_lines(grain, limits) => {
+      change = Edit.of(details_of(grain, @model.limits[Int(grain)]), details_of(grain, limits))
+      _ = curator.send(Server.crops.update(@crop_id(grain), change))
+      @model.limits[Int(grain)] = limits
+    }
+    :crash => {
+      kill()
+      start([])
     }
   }
 }
 
-fn pick(ids: [Text], n: u8) -> Text? {
-  if ids.is_empty() { none } else { ids[Int(n) % ids.size] }
+fn Survey.link(self, pairing: Pairing) -> Text {
+  Pairing { grain, name, same_as } = pairing
+  seen = seen_proposal(@us.curator, @crop_id(grain), name.typed(), same_as.typed())
+  @us.curator.send(Server.links.link(seen, ""))
+}
+
+fn details_of(grain: Grain, limits: Limits) -> crops.Details {
+  crops.Details {
+    name: if grain is :rice { "Rice" } else { "Beans" },
+    lines: Lines { many_households: limits.many, large_plot: area_of(limits.large) },
+  }
+}
+
+fn entry_of(variety: Variety) -> Entry {
+  Entry {
+    grain: Grain.from_name(variety.crop.name.lower_ascii()) else panic("that's one of the crops"),
+    name: variety.name,
+    other_names: variety.other_names.sorted(),
+    households: variety.grown.households,
+    land: variety.grown.square_meters,
+    box: variety.cell.name,
+    villages: variety.villages.map(it => (it.name, it.grown.households, it.grown.square_meters)),
+    is_collected: variety.is_collected,
+  }
+}
+
+fn expect_same_list(served: [Variety], modeled: [Entry]) {
+  entries = served.map(entry_of)
+  expect entries.sorted_by(it => (Int(it.grain), it.name[..]))
+    == modeled.sorted_by(it => (Int(it.grain), it.name[..]))
+  expect entries.map(it => it.rank()) == modeled.map(it => it.rank()).sorted()
+}
+
+fn Survey.expect_same_results(self) {
+  overview = @us.curator.send(Server.results.overview())
+  expect overview.households == @model.farms.size
+  expect_same_list(overview.varieties, Grain.all.flat_map(grain => @model.entries(grain)))
+  for grain in Grain.all {
+    served = @us.curator.send(Server.results.of_crop(@crop_id(grain))) else panic("it has crops")
+    expect served.households == @model.growers(grain, Word.all).size
+    expect_same_list(served.varieties, @model.entries(grain))
+  }
+}
+
+// A variety's own screen, found by any of its names. It names only those who offer seed.
+fn Survey.expect_same_details(self, grain: Grain, word: Word) {
+  asking = Server.variety_details.by_name(@crop_id(grain), word.capitals)
+  modeled = @model.entry(grain, word) else {
+    expect @us.curator.send(asking) fails e and e.kind is :not_found
+    return
+  }
+
+  details = @us.curator.send(asking)
+  expect entry_of(details.variety) == modeled
+  words = @model.same_as(grain, word)
+  for place in Place.all {
+    donors = @model.growers(grain, words).filter(it => it.place == place and it.offers_seed)
+    named = details.contacts.get(@village_id(place))?.seed_donors else []
+    expect named.sorted() == donors.map(farm => farm.name).sorted()
+  }
+
+  // Each name also keeps the figures that it would have if it were separated.
+  own_figures = words.map(it => {
+    farms = @model.growers(grain, [it])
+    (
+      @model.spelling(grain, it) else "",
+      Int(farms.size),
+      farms.sum(farm => farm.land_under(grain, [it])),
+    )
+  })
+
+  expect details.names.map(it => (it.name, it.grown.households, it.grown.square_meters)).sorted()
+    == own_figures.sorted()
+}
+
+// An officer has all of their own interviews, just as they wrote them, and no others.
+fn Survey.expect_own_households(self, officer: Officer) {
+  served = @client(officer).send(Server.households.mine())
+  own = @model.farms.filter(it => it.1.officer == officer)
+  expect Map.of(served, it => (it.id, it.answers)) == Map.of(own, it => (it.0, @interview_of(it.1)))
+}
+
+fn patch(grain: Grain, word: Word, measure: Measure) -> Patch {
+  Patch { grain, name: Written { word }, land: :measured(measure) }
+}
+
+// Every name is reported first, so that most links can be made, and all four boxes are in use.
+fn opening() -> List<Step> {
+  var steps: List<Step> = [:move_lines(:beans, Limits { many: 2, large: :measured(:strip) })]
+  for i, word in Word.all {
+    steps.push(:interview(Officer.all[i % 2], Answers {
+      place: Place.all[i % 3],
+      offers_seed: i % 2 == 0,
+      first: patch(:rice, word, Measure.all[2 * i]),
+      second: patch(:rice, :anadi, :bed),
+      third: patch(:beans, Word.all[i / 2 + 1], Measure.all[i]),
+    }))
+  }
+
+  steps
 }
 
 test "the results match the model after every step" (steps: List<Step>) with scenarios {
   set_time_limit(5m)
   play(() => {
-    us = Team()
-    var model = Model {}
+    var survey = Survey()
+    for step in opening() + steps {
+      survey.take_step(step)
+      survey.expect_same_results()
+    }
 
-    // Every name is reported first, so that most links can be made.
-    opening = Rice.all.map(rice => Step.interview(rice, 600, :anadi, 300))
-    for i, step in opening + steps {
-      take_step(us, edit model, step, "Household {i}")
-      expect served_results(us) == model.results()
+    for officer in Officer.all { survey.expect_own_households(officer) }
+    for grain in Grain.all {
+      for word in Word.all { survey.expect_same_details(grain, word) }
     }
   })
 }

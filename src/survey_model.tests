@@ -1,0 +1,166 @@
+// A slow, plain model of the survey, written from NOTES.md. It shares none of the server's code, and
+// its areas and spellings were worked out by hand.
+import ../share/area { Unit }
+
+pub type Officer = ann | bo | curator
+pub type Grain = rice | beans
+
+pub table Place | label: Str {
+  begnas        | "Begnas"
+  jungu         | "Jungu"
+  aru           | "aru khola"
+}
+
+// The last two differ only in an accent, so they're different names.
+pub table Word | usual: Str    | capitals: Str | untidy: Str               | tidied: Str {
+  anadi        | "Anadi"       | "ANADI"       | "anadi "                  | "anadi"
+  jetho        | "Jetho Budho" | "JETHO BUDHO" | " jetho \u{a0} budho"     | "jetho budho"
+  nep          | "Nep"         | "NEP"         | "\tnep"                   | "nep"
+  nep_accented | "Nếp"         | "NẾP"         | " ne\u{302}\u{301}p "     | "ne\u{302}\u{301}p"
+}
+
+pub type Spelling = usual | capitals | untidy
+pub data Written { word: Word, spelling: Spelling = :usual }
+
+pub fn Written.typed(self) -> Text {
+  match @spelling {
+    :usual => @word.usual
+    :capitals => @word.capitals
+    :untidy => @word.untidy
+  }
+}
+
+fn Written.shown(self) -> Text { if @spelling is :untidy { @word.tidied } else { @typed() } }
+
+// With so few sizes, varieties often tie, or fall exactly on a line.
+pub table Measure | unit: Unit     | thousandths: Int | square_meters: Int {
+  pot             | :square_meters | 200              | 1
+  bed             | :square_meters | 249_500          | 250
+  strip           | :hectares      | 25               | 250
+  yard            | :square_meters | 999_400          | 999
+  terrace         | :hectares      | 100              | 1_000
+  quarter_acre    | :acres         | 250              | 1_012
+  field           | :acres         | 2_000            | 8_094
+}
+
+pub type Meters = Int where 1 <= it <= 2_000
+pub type Land = measured(Measure) | meters(Meters)
+
+fn Land.square_meters(self) -> Int {
+  match self {
+    :measured(measure) => measure.square_meters
+    :meters(meters) => meters
+  }
+}
+
+pub data Patch { grain: Grain, name: Written, land: Land }
+pub data Farm { officer: Officer, name: Text, place: Place, offers_seed: Bool, patches: List<Patch> }
+pub data Pairing { grain: Grain, name: Written, same_as: Written }
+pub data Seed { grain: Grain, word: Word }
+
+pub type Many = Int where 2 <= it <= 6
+pub data Limits { many: Many = 5, large: Land = :measured(:terrace) }
+
+// Each row has the id that the server gave it, and they're in the order that they were made.
+pub data Model {
+  farms: List<(Text, Farm)> = [],
+  pairings: List<(Text, Pairing)> = [],
+  seeds: List<(Text, Seed)> = [],
+  limits: List<Limits> = [Limits {}, Limits {}],  // by Grain
+}
+
+fn Model.links_of(self, grain: Grain) -> List<Pairing> {
+  @pairings.map(it => it.1).filter(it => it.grain == grain)
+}
+
+// The names that a chain of these links leads to.
+fn reached_from(word: Word, links: [Pairing]) -> List<Word> {
+  var reached: List<Word> = [word]
+  for _ in Word.all {
+    for link in links {
+      ends = [link.name.word, link.same_as.word]
+      if ends.any(end => reached.has(end)) { reached.extend(ends) }
+    }
+  }
+
+  Word.all.filter(other => reached.has(other))
+}
+
+// A variety goes by the name that its latest link led to.
+fn main_name(word: Word, links: [Pairing]) -> Word {
+  last = links.last() else return word
+  is_linked = reached_from(word, links).has(last.name.word)
+  main_name(if is_linked { last.same_as.word } else { word }, links[..links.size - 1])
+}
+
+pub fn Model.same_as(self, grain: Grain, word: Word) -> List<Word> {
+  reached_from(word, @links_of(grain))
+}
+
+pub fn Farm.land_under(self, grain: Grain, words: [Word]) -> Int {
+  @patches.filter(it => it.grain == grain and words.has(it.name.word)).sum(it => it.land.square_meters())
+}
+
+pub fn Model.growers(self, grain: Grain, words: [Word]) -> List<Farm> {
+  @farms.map(it => it.1).filter(farm => farm.land_under(grain, words) > 0)
+}
+
+// The commonest spelling, or else the one in the oldest link. It's none if the name is in neither.
+pub fn Model.spelling(self, grain: Grain, word: Word) -> Text? {
+  patches = @farms.flat_map(it => it.1.patches)
+  uses = patches.filter(it => it.grain == grain and it.name.word == word).map(it => it.name.shown())
+  commonest = uses.sorted().min_by(spelling => -uses.count(it => it == spelling))
+  if commonest is some(spelling) { return spelling }
+  @links_of(grain).flat_map(it => [it.name, it.same_as]).first_where(it => it.word == word)?.shown()
+}
+
+// One variety, as a curator should be shown it.
+pub data Entry {
+  grain: Grain,
+  name: Text,
+  other_names: List<Text>,
+  households: Int,
+  land: Int,
+  box: Text,
+  villages: List<(Text, Int, Int)>,  // Each one's name, households and land.
+  is_collected: Bool,
+}
+
+// It's none if nobody grows it.
+pub fn Model.entry(self, grain: Grain, word: Word) -> Entry? {
+  words = @same_as(grain, word)
+  farms = @growers(grain, words)
+  if farms.is_empty() { return none }
+
+  main = main_name(word, @links_of(grain))
+  land = farms.sum(farm => farm.land_under(grain, words))
+  limits = @limits[Int(grain)]
+  number = if farms.size < limits.many { "few" } else { "many" }
+  size = if land < farms.size * limits.large.square_meters() { "small" } else { "large" }
+  villages = Place.all.map(place => {
+    there = farms.filter(farm => farm.place == place)
+    (Text(place.label), Int(there.size), there.sum(farm => farm.land_under(grain, words)))
+  })
+
+  Entry {
+    grain,
+    name: try @spelling(grain, main),
+    other_names: words.filter(it => it != main).filter_map(it => @spelling(grain, it)).sorted(),
+    households: farms.size,
+    land,
+    box: "{number}_{size}",
+    villages: villages.filter(it => it.1 > 0).sorted_by(it => (-it.1, it.0.lower_ascii())),
+    is_collected: @seeds.any(it => it.1.grain == grain and words.has(it.1.word)),
+  }
+}
+
+// NOTES.md leaves open the order of two varieties that have the same one of these.
+pub fn Entry.rank(self) -> (Int, Int, Int) {
+  boxes = ["few_small", "few_large", "many_small", "many_large"]
+  (boxes.find(@box) else panic("that's a box"), @households, @land)
+}
+
+pub fn Model.entries(self, grain: Grain) -> List<Entry> {
+  firsts = Word.all.filter(word => @same_as(grain, word)[0] == word)
+  firsts.filter_map(word => @entry(grain, word))
+}
