@@ -1,0 +1,134 @@
+// Officers who take turns at one browser, as on an office laptop.
+import test_tabs { BrowserTab, open_tab }
+import server/scenarios { wait }
+import ./account { sign_in_by_form }
+import ./households
+import ./main { play }
+import ./team { Team }
+
+const notes_field = "Notes that only you can see"
+
+// Ann signs in, and gets half way through an interview with the Thapas.
+fn anns_half_done_interview() -> BrowserTab {
+  tab = open_tab("/")
+  sign_in_by_form(tab, "ann", "a-password")
+  tab.click("New interview")
+  tab.click("The household agrees to take part")
+  tab.type("Household", "Thapa")
+  tab.type("Village", "Jungu")
+  tab.type("Crop", "Rice")
+  tab.type("Local name", "Ekle")
+  tab.type("Area", "0.25")
+  tab.type(notes_field, "By the well")
+  wait(5s)
+  tab
+}
+
+// Back then leads to the form if it was left first, and otherwise to the list of interviews.
+fn sign_out(tab: BrowserTab, leaves_form_first: Bool) {
+  if leaves_form_first { tab.click("Interviews") }
+  tab.click("Sign out")
+}
+
+// This reads the whole screen, with what's in its fields and its notices, and the tab's title.
+fn expect_nothing_of_anns(tab: BrowserTab) {
+  wait(5s)
+  shown = "{tab.title()} {tab.screen()}"
+  expect ["Thapa", "Ekle", "By the well", "Gurung", "Anadi"]
+    .filter(it => shown.contains(it))
+    .is_empty()
+}
+
+test "the next officer sees none of a half-done interview, and the first gets it back"
+    with scenarios, test_tabs {
+  play(() => {
+    us = Team()
+    tab = anns_half_done_interview()
+    left_open = open_tab("/households/new")
+    sign_out(tab, leaves_form_first: each(false, true))
+    expect_nothing_of_anns(tab)
+    expect_nothing_of_anns(left_open)
+    tab.back()
+    expect_nothing_of_anns(tab)
+
+    tab.visit("/")
+    sign_in_by_form(tab, each("bo", "curator"), "a-password")
+    expect_nothing_of_anns(tab)
+    tab.visit("/households/new")
+    expect not tab.is_checked("The household agrees to take part")
+
+    // The other fields are only drawn once this is ticked.
+    tab.click("The household agrees to take part")
+    expect_nothing_of_anns(tab)
+    expect tab.value("Household") == "" and tab.value("Area") == ""
+    left_open.reload()
+    expect_nothing_of_anns(left_open)
+    left_open.close()
+
+    // Canceling their own interview doesn't erase hers.
+    tab.type("Household", "Rai")
+    tab.click("Cancel")
+    tab.click("Sign out")
+    sign_in_by_form(tab, "ann", "a-password")
+    tab.click("New interview")
+    expect tab.value("Household") == "Thapa" and tab.value(notes_field) == "By the well"
+    tab.click("Save interview")
+    expect us.ann.send(Server.households.mine()).map(it => it.answers.household) == ["Thapa"]
+  })
+}
+
+test "the next officer sees none of a half-done correction" with scenarios, test_tabs {
+  play(() => {
+    us = Team()
+    address = "/households/{us.ann.send(Server.households.record(us.gurungs()))}"
+    tab = open_tab("/")
+    sign_in_by_form(tab, "ann", "a-password")
+    tab.click("Gurung")
+    tab.type(notes_field, "By the well")
+    wait(5s)
+    expect tab.title() == "Gurung"
+    sign_out(tab, leaves_form_first: each(false, true))
+    sign_in_by_form(tab, "bo", "a-password")
+    expect_nothing_of_anns(tab)
+    tab.back()
+    expect_nothing_of_anns(tab)
+    tab.visit(address)
+    expect tab.is_visible("That isn't one of your households. It may have been withdrawn.")
+    expect_nothing_of_anns(tab)
+  })
+}
+
+test "an interview that couldn't be sent is never saved as the next officer's"
+    with scenarios, test_tabs {
+  play(() => {
+    us = Team()
+    tab = anns_half_done_interview()
+    tab.set_network(:offline)
+    tab.click("Save interview")
+    wait(1m)
+    tab.set_network(:ok)
+    tab.click("Sign out")
+    sign_in_by_form(tab, "bo", "a-password")
+    tab.click("New interview")
+    wait(1m)
+    expect_nothing_of_anns(tab)
+    expect us.bo.send(Server.households.mine()).is_empty()
+  })
+}
+
+test "an interview is hidden when its officer's session ends, and from whoever signs in next"
+    with scenarios, test_tabs {
+  play(() => {
+    us = Team()
+    tab = anns_half_done_interview()
+    us.ann.send(Server.account.change_password("a-password", "another-password"))
+    tab.click("Save interview")
+    expect tab.is_visible("Your session has ended.")
+    expect_nothing_of_anns(tab)
+
+    sign_in_by_form(tab, "bo", "a-password")
+    tab.click("The household agrees to take part")
+    expect_nothing_of_anns(tab)
+    expect us.bo.send(Server.households.mine()).is_empty()
+  })
+}
