@@ -2,11 +2,12 @@ import calls { Edit, Seen }
 import server/access_test { Customer }
 import server/scenarios { TestClient, anonymous }
 import server/two_worlds
+import ../share/area { Area, Unit }
 import ../share/boxes { Lines }
 import ../share/interview { Interview }
 import ./account { signed_in }
 import ./households
-import ./links { link_rice, seen_proposal }
+import ./links { Pair, Proposal, link_rice, seen_proposal }
 import ./main { play }
 import ./people { invited }
 import ./samples { sample_of }
@@ -38,6 +39,7 @@ test "only a curator can tell what someone's email address is" with scenarios {
       () => curator.post_call(Server.people.invite("Ann", "ann@example.com", :officer)),
       () => curator.post_call(Server.people.invite("Ann", "amy@example.com", :officer)),
     )
+    try_to_link(bo, curator.send(Server.crops.add("Rice")))
   })
 }
 
@@ -51,6 +53,7 @@ test "an officer can't tell that another has interviewed a household" with scena
       outsiders: [us.bo, anonymous()],
       () => us.ann.post_call(recording),
     )
+    try_to_link(us.bo, us.rice)
     _ = us.bo.send(recording)
   })
 }
@@ -70,6 +73,54 @@ test "a curator can't tell the name or the notes of a household that offers no s
     )
     _ = link_rice(us, "Aanadi", "Anadi")
   })
+}
+
+test "a curator can't tell the notes of a household that does offer seed" with scenarios {
+  set_time_limit(5m)
+  two_worlds.run(play, worlds => {
+    us = Team()
+    var gurungs = answers_of("Gurung", us.begnas, us.rice, [("Anadi", 300), ("Aanadi", 200)])
+    gurungs.offers_seed = true
+    with_notes = Interview { ..gurungs, notes: "By the well" }
+    _ = worlds.secretly_either(
+      owner: us.ann,
+      outsiders: [us.curator],
+      () => us.ann.post_call(Server.households.record(gurungs)),
+      () => us.ann.post_call(Server.households.record(with_notes)),
+    )
+    _ = link_rice(us, "Aanadi", "Anadi")
+  })
+}
+
+test "an officer can't tell whether another has corrected a household or withdrawn it"
+    with scenarios {
+  set_time_limit(5m)
+  two_worlds.run(play, worlds => {
+    us = Team()
+    answers = us.gurungs()
+    id = us.ann.send(Server.households.record(answers))
+    moved = answers_of("Thapa", us.jungu, us.rice, [("Anadi", 20)])
+    _ = worlds.secretly_either(
+      owner: us.ann,
+      outsiders: [us.bo, anonymous()],
+      () => us.ann.post_call(Server.households.correct(id, Edit.of(answers, moved))),
+      () => us.ann.post_call(Server.households.withdraw(Seen.of(households.Household {
+        id,
+        answers,
+      }))),
+    )
+    try_to_link(us.bo, us.rice)
+    _ = us.bo.send(Server.households.record(moved))
+  })
+}
+
+// If these got as far as the names, the refusal would say whether anyone has reported Anadi.
+fn try_to_link(officer: TestClient, crop_id: Str) {
+  pair = Pair { crop_id, name: "Anadi", same_as: "Ekle" }
+  for outsider in [copy officer, anonymous()] {
+    _ = outsider.post_call(Server.links.preview(pair))
+    _ = outsider.post_call(Server.links.link(Seen.of(Proposal { pair, name_keys: [] }), ""))
+  }
 }
 
 // Whatever isn't listed after `except` is refused, including a route that's added later.
@@ -118,6 +169,13 @@ fn use_setup(curator: TestClient, number: Int) {
   })))
 
   curator.send(Server.crops.remove(Seen.of(crop)))
+
+  kept_id = curator.send(Server.crops.add(first))
+  for unit in [Unit.acres, :square_meters] {
+    moved = crops.Details { name: first, lines: Lines { large_plot: Area { amount: 1, unit } } }
+    _ = curator.send(Server.crops.update(kept_id, Edit.of(details, moved)))
+    _ = curator.send(Server.crops.update(kept_id, Edit.of(moved, details)))
+  }
 }
 
 fn use_households(officer: TestClient, answers: Interview) {
