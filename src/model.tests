@@ -6,7 +6,7 @@ import ../share/boxes { Lines }
 import ../share/interview { Interview, Plot }
 import ./crops
 import ./households
-import ./links { seen_proposal }
+import ./links { Pair, Preview }
 import ./main { play }
 import ./results
 import ./samples { sample_of }
@@ -117,9 +117,12 @@ fn Survey.take_step(edit self, step: Step) {
       Pairing { grain, name, same_as } = pairing
       is_known = [name, same_as].all(it => @model.spelling(grain, it.word) is not none)
       if is_known and not @model.same_as(grain, name.word).has(same_as.word) {
-        @model.pairings.push((@link(pairing), pairing))
+        preview = @preview(pairing)
+        id = curator.send(Server.links.link(Seen.of(preview.proposal), ""))
+        @model.pairings.push((id, pairing))
+        expect preview.together.map(entry_of) == @model.entry(grain, name.word)
       } else {
-        expect @link(pairing) fails e and e.kind is :invalid
+        expect @preview(pairing) fails e and e.kind is :invalid
       }
     }
     :separate(n) => {
@@ -151,10 +154,10 @@ fn Survey.take_step(edit self, step: Step) {
   }
 }
 
-fn Survey.link(self, pairing: Pairing) -> Text {
+fn Survey.preview(self, pairing: Pairing) -> Preview {
   Pairing { grain, name, same_as } = pairing
-  seen = seen_proposal(@us.curator, @crop_id(grain), name.typed(), same_as.typed())
-  @us.curator.send(Server.links.link(seen, ""))
+  pair = Pair { crop_id: @crop_id(grain), name: name.typed(), same_as: same_as.typed() }
+  @us.curator.send(Server.links.preview(pair))
 }
 
 fn details_of(grain: Grain, limits: Limits) -> crops.Details {
