@@ -1,8 +1,9 @@
 import tasks
-import server/scenarios { anonymous, kill, start }
+import server/scenarios { anonymous, kill, start, wait }
 import ./crops
 import ./main { play }
-import ./team { Team, day }
+import ./results { counts }
+import ./team { Team, answers_of, day }
 import ./villages
 
 test "an officer sees, corrects and withdraws only their own households" with scenarios {
@@ -66,6 +67,41 @@ test "an interview that doesn't fit is refused with the reason, whether it's new
       expect us.ann.send(Server.households.correct(id, Edit.of(good, bad))) fails e
         and e.message.starts_with(reason)
     }
+  })
+}
+
+test "an interview may have 60 plots, but not 61" with scenarios {
+  play(() => {
+    us = Team()
+    grown: List<(Str, Int)> = List.filled(61, ("Anadi", 10))
+    too_many = answers_of("Gurung", us.begnas, us.rice, grown)
+    expect us.ann.send(Server.households.record(too_many)) fails e
+      and e.message == "Record from 1 to 60 varieties."
+    _ = us.ann.send(Server.households.record(answers_of("Gurung", us.begnas, us.rice, grown[1..])))
+    expect counts(us) == ["Rice Anadi 1 600 few_small"]
+  })
+}
+
+// A scene starts just after 09:00 UTC on March 1, and March 2 first begins at 10:00 UTC.
+test "an interview can be dated any day that has begun somewhere" with scenarios {
+  play(() => {
+    us = Team()
+    recording = Server.households.record(Interview { ..us.gurungs(), date: day("2027-03-02") })
+    wait(58m)
+    expect us.ann.send(recording) fails e and e.message == "That day hasn't come yet."
+    wait(2m)
+    expect us.ann.send(recording) succeeds
+  })
+}
+
+test "households in different villages may have the same name" with scenarios {
+  play(() => {
+    us = Team()
+    for village_id in [copy us.begnas, copy us.jungu] {
+      _ = us.ann.send(Server.households.record(Interview { ..us.gurungs(), village_id }))
+    }
+
+    expect counts(us) == ["Rice Anadi 2 600 few_small"]
   })
 }
 

@@ -4,6 +4,8 @@ import ./households
 import ./main { play }
 import ./people { invited }
 import ./results { counts }
+import ./local_names
+import ./suggestions
 import ./team { Team, answers_of }
 
 pub fn seen_proposal(curator: TestClient, crop_id: Str, name: Str, same_as: Str) -> Seen<Proposal> {
@@ -120,5 +122,20 @@ test "names can still be linked after their only household has withdrawn" with s
     expect counts(us).is_empty()
     _ = us.ann.send(Server.households.record(answers))
     expect counts(us) == ["Rice D 1 4 few_small"]
+  })
+}
+
+test "names that were marked as not the same can still be linked by hand" with scenarios {
+  play(() => {
+    us = Team.after_survey()
+    us.curator.send(Server.suggestions.dismiss(Pair {
+      crop_id: us.rice,
+      name: "ANADI",
+      same_as: "aanadi",
+    }))
+
+    expect us.curator.send(Server.local_names.book(us.rice))?.suggested.size == 0
+    _ = link_rice(us, "Aanadi", "Anadi")
+    expect counts(us).has("Rice Anadi 5 1450 many_small")
   })
 }
