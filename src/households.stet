@@ -69,6 +69,8 @@ export mutation record(_: User, answers: Interview) -> After<Household, Text> {
 
 Household is backend.Change {
   fn save(self, user: User, edit db: State, edit tx: Tx) -> Text {
+    claim if succeeds { has_saved(old db, db, result, some(@answers)) }
+
     check_fits_survey(db, @answers, tx.now)
     check_is_no_repeat(db, user, self)
     db.households.insert(@id, Private(tx.user_id, @answers))
@@ -84,6 +86,8 @@ export mutation correct(
   id: Text,
   change: Edit<Interview>,
 ) -> Interview {
+  claim if succeeds { has_saved(old db, db, id, some(result)) }
+
   answers = change.over(access.own_interview(db, user, id))
   check_fits_survey(db, answers, tx.now)
   check_is_no_repeat(db, user, Household { id, answers })
@@ -94,9 +98,18 @@ export mutation correct(
 // For a household that takes back its agreement.
 // allow(mass-assignment): what's sent is only compared.
 export mutation withdraw(user: User, edit db: State, seen: Seen<Household>) {
+  claim if succeeds { has_saved(old db, db, seen.value.id, none) }
+
   id = seen.value.id
   seen.check_unchanged(Household { id, answers: access.own_interview(db, user, id) })
   db.households.remove(id)
+}
+
+// This household now has just these answers, or has gone, and no other has changed.
+spec fn has_saved(before: State, after: State, id: Str, answers: Interview?) -> Bool {
+  stored = after.households.row(id)
+  after.households.differs_only_at(before.households, id)
+    and identical(if stored is some(row) { access.answers_in(row) } else { none }, answers)
 }
 
 fn check_fits_survey(db: State, answers: Interview, now: Moment) {

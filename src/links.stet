@@ -37,6 +37,15 @@ export mutation link(
   seen: Seen<Proposal>,
   reason: Remark,
 ) -> Text {
+  // It saves the two names that were asked for, and changes no other link.
+  claim if succeeds {
+    Pair { crop_id, name, same_as } = seen.value.pair
+    db.links.row((crop_id, result)) is some(saved)
+      and saved.name == name
+      and saved.same_as == same_as
+      and db.links.differs_only_at((old db).links, (crop_id, result))
+  }
+
   pair = seen.value.pair
   seen.check_unchanged(propose(CropSurvey(db, curator, pair.crop_id), pair))
   id = tx.new_id()
@@ -47,6 +56,11 @@ export mutation link(
 
 // A link is never edited, so its id says just what the curator saw.
 export mutation separate(_: Staff, edit db: State, crop_id: Text, id: Text) {
+  // Any link can be separated, and the rest are kept.
+  claim succeeds == ((old db).links.row((crop_id, id)) is not none)
+  claim db.links.row((crop_id, id)) is none
+    and db.links.differs_only_at((old db).links, (crop_id, id))
+
   if not db.links.has((crop_id, id)) {
     fail calls.not_found("Those names have already been separated.")
   }

@@ -1,5 +1,5 @@
-// A slow, plain model of the survey, written from NOTES.md. It shares none of the server's code, and
-// its areas and spellings were worked out by hand.
+// A slow, plain model of the survey, written from NOTES.md. It shares none of the server's code,
+// and its areas and spellings were worked out by hand.
 import ../share/area { Unit }
 
 pub type Officer = ann | bo | curator
@@ -12,11 +12,11 @@ pub table Place | label: Str {
 }
 
 // The last two differ only in an accent, so they're different names.
-pub table Word | usual: Str    | capitals: Str | untidy: Str               | tidied: Str {
-  anadi        | "Anadi"       | "ANADI"       | "anadi "                  | "anadi"
-  jetho        | "Jetho Budho" | "JETHO BUDHO" | " jetho \u{a0} budho"     | "jetho budho"
-  nep          | "Nep"         | "NEP"         | "\tnep"                   | "nep"
-  nep_accented | "Nếp"         | "NẾP"         | " ne\u{302}\u{301}p "     | "ne\u{302}\u{301}p"
+pub table Word | usual: Str    | capitals: Str | untidy: Str           | tidied: Str {
+  anadi        | "Anadi"       | "ANADI"       | "anadi "              | "anadi"
+  jetho        | "Jetho Budho" | "JETHO BUDHO" | " jetho \u{a0} budho" | "jetho budho"
+  nep          | "Nep"         | "NEP"         | "\tnep"               | "nep"
+  nep_accented | "Nếp"         | "NẾP"         | " ne\u{302}\u{301}p " | "ne\u{302}\u{301}p"
 }
 
 pub type Spelling = usual | capitals | untidy
@@ -30,7 +30,9 @@ pub fn Written.typed(self) -> Text {
   }
 }
 
-fn Written.shown(self) -> Text { if @spelling is :untidy { @word.tidied } else { @typed() } }
+fn Written.shown(self) -> Text {
+  if @spelling is :untidy { @word.tidied } else { @typed() }
+}
 
 // With so few sizes, varieties often tie, or fall exactly on a line.
 pub table Measure | unit: Unit     | thousandths: Int | square_meters: Int {
@@ -54,7 +56,15 @@ fn Land.square_meters(self) -> Int {
 }
 
 pub data Patch { grain: Grain, name: Written, land: Land }
-pub data Farm { officer: Officer, name: Text, place: Place, offers_seed: Bool, patches: List<Patch> }
+
+pub data Farm {
+  officer: Officer,
+  name: Text,
+  place: Place,
+  offers_seed: Bool,
+  patches: List<Patch>,
+}
+
 pub data Pairing { grain: Grain, name: Written, same_as: Written }
 pub data Seed { grain: Grain, word: Word }
 
@@ -98,7 +108,9 @@ pub fn Model.same_as(self, grain: Grain, word: Word) -> List<Word> {
 }
 
 pub fn Farm.land_under(self, grain: Grain, words: [Word]) -> Int {
-  @patches.filter(it => it.grain == grain and words.has(it.name.word)).sum(it => it.land.square_meters())
+  @patches
+    .filter(it => it.grain == grain and words.has(it.name.word))
+    .sum(it => it.land.square_meters())
 }
 
 pub fn Model.growers(self, grain: Grain, words: [Word]) -> List<Farm> {
