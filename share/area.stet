@@ -29,7 +29,7 @@ spec fn Area.billionths(self) -> Int {
 pub fn Area.square_meters(self) -> Int {
   claim 1 <= result <= 1_000_000_000
 
-  // It's less than half a square meter out, or else a half that's rounded up, or the least of one.
+  // A half is rounded up, and only the least area of one can be more than a half too large.
   spec excess = result * 1_000_000_000 - @billionths()
   claim -500_000_000 < excess and (excess <= 500_000_000 or result == 1)
 

@@ -27,4 +27,5 @@ pub data Interview {
 // All of this is the officer's to read and to set. Who the officer is, is saved outside it.
 pub Interview is Json
 
+// This stops being proved if Agreement ever loses its `where`.
 pub proof fn is_always_agreed_to(answers: Interview) { claim answers.has_agreed }

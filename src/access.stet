@@ -81,7 +81,6 @@ pub fn reports(db: State, _curator: Staff, crop_id: Str) -> List<Report> {
     report_of(stored.owner, answers, crop_id)
   })
 
-  prove every i, row in rows { identical(some(found[i]), allowed_report(row.1, crop_id)) }
   proof reports_line_up(db.households.entries(), crop_id, found)
   found
 }

@@ -227,7 +227,7 @@ pub fn CropSurvey.village_shares(self, names: Grouping) -> Map<Text, List<Villag
   shares
 }
 
-pub spec fn listed_under<T>(lists: Map<Text, List<T>>, key: Str) -> [T] { lists.get(key) else [] }
+spec fn listed_under<T>(lists: Map<Text, List<T>>, key: Str) -> [T] { lists.get(key) else [] }
 
 fn farms_by_village(reports: [Report]) -> Map<Text, List<Farm>> {
   claim every id: Text {

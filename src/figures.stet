@@ -1,5 +1,5 @@
-// What a variety's figures have to be, given the households' reports. Only claims use these, and
-// they share none of the code that does the counting.
+// What a variety's figures have to be, given the households' reports. Only claims use these. All
+// that they share with the code is a name's key, its variety and an area's square meters.
 import ../share/boxes { Cell, Lines, Tally }
 import ../share/interview { Plot }
 import ../share/naming { key_of }
@@ -61,8 +61,8 @@ pub spec fn in_village(reports: [Report], village_id: Str) -> [Report] {
   reports.filter(report => report.village_id == village_id)
 }
 
-// There's a share for each of these villages that grows the variety, with its own households'
-// figures.
+// There's one share for each of these villages that grows the variety, with its own households'
+// figures, and no other share.
 pub spec fn are_shares_of(
   shares: [VillageShare],
   villages: [Village],
@@ -96,6 +96,7 @@ pub spec fn has_commonest_first(shares: [VillageShare]) -> Bool {
   every i in 1..shares.size { shares[i - 1].grown.households >= shares[i].grown.households }
 }
 
+// A survey that's read from a valid State has this, and it's why the villages add up.
 pub spec fn has_each_village_once(villages: [Village], reports: [Report]) -> Bool {
   every report in reports { villages.count(it => it.id == report.village_id) == 1 }
 }

@@ -39,13 +39,10 @@ export query earlier_names(user: User, db: State) -> List<CropName> {
   claim succeeds and every shown in result { was_written_by(db, user, shown) }
 
   var names = Map<(Text, Text), CropName>()
-  for id, answers in access.own_interviews(db, user) {
+  for _, answers in access.own_interviews(db, user) {
     invariant every _, shown in names { was_written_by(db, user, shown) }
 
     for Plot { crop_id, name, .. } in answers.plots {
-      invariant every _, shown in names { was_written_by(db, user, shown) }
-
-      prove identical(held_by(db, user, id), some(answers))
       names[(crop_id, key_of(name))] = CropName { crop_id, name: tidy(name) }
     }
   }

@@ -69,17 +69,6 @@ pub fn name_and_notes_change_no_reply(
   rewritten = Private(stored.owner, Interview { ..answers, household, notes })
   db.households.put(id, copy rewritten)
   spec new_rows = db.households.entries()
-  prove new_rows.size == rows.size
-  prove every i in 0..rows.size { new_rows[i].0 == rows[i].0 }
-  prove every i in 0..rows.size {
-    identical(before.households.row(rows[i].0), some(rows[i].1))
-      and identical(db.households.row(rows[i].0), some(new_rows[i].1))
-  }
-
-  prove every i in 0..rows.size {
-    identical(rows[i].1, new_rows[i].1)
-      or (identical(rows[i].1, stored) and identical(new_rows[i].1, rewritten))
-  }
 
   prove every crop_id: Text {
     identical(allowed_report(stored, crop_id), allowed_report(rewritten, crop_id))

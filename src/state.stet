@@ -27,6 +27,7 @@ pub data HouseholdIndexes {
 
 pub HouseholdIndexes is store.Indexes<Text, Private<Interview>> {
   fn add_keys(edit self, _id: Text, stored: Private<Interview>) {
+    // These tell a proof which rows each index finds.
     claim every user_id: Text {
       @officer.has(user_id) == ((old self).officer.has(user_id) or stored.owner == user_id)
     }

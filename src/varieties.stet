@@ -11,9 +11,9 @@ import ./figures {
   are_shares_of, box_of, growers, has_commonest_first, has_each_village_once, in_village,
   is_tally_of, land,
 }
-import ./villages { Village }
 import ./grouping { Grouping }
 import ./state { State }
+import ./villages { Village }
 
 pub data Variety {
   crop: Crop,
@@ -108,7 +108,7 @@ pub fn of_crop(survey: CropSurvey, names: Grouping) -> List<Variety> {
   in_collecting_order(found)
 }
 
-pub fn of_saved_crop(db: State, curator: Staff, crop_id: Str) -> List<Variety> {
+fn of_saved_crop(db: State, curator: Staff, crop_id: Str) -> List<Variety> {
   claim succeeds == (db.crops.row(crop_id) is not none)
   claim if succeeds {
     is_saved_list_for(result, db, crop_id) and result.all(it => it.crop.id == crop_id)
@@ -137,9 +137,6 @@ pub fn of_all_crops(db: State, curator: Staff) -> List<Variety> {
     invariant if db.is_valid() { villages_add_up(found) }
 
     more = of_saved_crop(db, curator, crop.id)
-    prove every i in 0..at { is_saved_list_for(found + more, db, listed[i].id) } by {
-      other_crops_dont_matter(found, more, db, listed[i].id)
-    }
 
     proof other_crops_dont_matter(more, found, db, crop.id)
     found.append(more)

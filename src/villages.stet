@@ -23,8 +23,6 @@ pub fn all(db: State) -> List<Village> {
 
   listed = db.villages.all().to_list().map(((id, name)) => Village { id, name })
   prove listed.all_distinct(it => it.id)
-  prove every id: Text { listed.count(it => it.id == id) <= 1 }
-  prove are_all_saved(db, listed)
   listed.sorted_by(village => key_of(village.name))
 }
 

@@ -1,6 +1,7 @@
 // The lemmas that crop_survey.stet's claims need.
 part of crop_survey
 
+// Each plot has become a planting, with its name's key and its square meters.
 spec fn is_farm_of(plantings: [Planting], plots: [Plot]) -> Bool {
   plantings.size == plots.size and every i, plot in plots {
     plantings[i].name == key_of(plot.name)
@@ -37,6 +38,7 @@ proof fn farms_have_same_figures(farms: [Farm], reports: [Report], names: Groupi
   }
 }
 
+// What `tally` claims about farms is what figures.stet asks of their reports.
 proof fn tally_counts_reports(farms: [Farm], reports: [Report], names: Grouping) {
   require are_farms_of(farms, reports)
   claim every variety: Text {

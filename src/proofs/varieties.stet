@@ -5,22 +5,11 @@ proof fn other_crops_dont_matter(listed: [Variety], others: [Variety], db: State
   require is_saved_list_for(listed, db, crop_id), others.all(it => it.crop.id != crop_id)
   claim is_saved_list_for(listed + others, db, crop_id)
     and is_saved_list_for(others + listed, db, crop_id)
-
-  prove every survey: CropSurvey {
-    if survey.crop.id == crop_id and is_list_for(listed, survey, survey.names) {
-      is_list_for(listed + others, survey, survey.names)
-        and is_list_for(others + listed, survey, survey.names)
-    }
-  }
 }
 
 proof fn order_doesnt_matter(a: [Variety], b: [Variety], db: State, crop_id: Str) {
   require is_permutation(a, b), is_saved_list_for(b, db, crop_id)
   claim is_saved_list_for(a, db, crop_id)
-
-  prove every survey: CropSurvey {
-    if is_list_for(b, survey, survey.names) { is_list_for(a, survey, survey.names) }
-  }
 }
 
 proof fn right_varieties_add_up(listed: [Variety], survey: CropSurvey, names: Grouping) {
@@ -37,6 +26,7 @@ proof fn right_varieties_add_up(listed: [Variety], survey: CropSurvey, names: Gr
   }
 }
 
+// Each report is in just one of the villages, so it adds to just one of their figures.
 proof fn shares_add_up(villages: [Village], reports: [Report], names: Grouping, variety: Str) {
   require has_each_village_once(villages, reports)
   claim villages.sum(it => growers(in_village(reports, it.id), names, variety))
