@@ -7,31 +7,49 @@ A farm survey for a seed bank. Field officers record which varieties each househ
 That needs Node 22.15 or later. Open http://127.0.0.1:8081 and sign in with those details, as the first curator. Add crops and villages under Set-up, and invite officers under People. With no mail settings, each invitation's link is printed in the terminal.
 
 ## What's proved
-`stet prove` shows these for every input.
-- Given the households' plots and the linked names, a household counts once for a variety, and its areas are added. Reading those plots and links from the store, converting units and matching spellings are only tested.
-- A link moves all of one variety's names to the other, and moves no other name.
-- Linking two names and then separating them leaves the survey's saved data as it was, and neither ever changes an interview. That the counts are right when other things have happened in between is only tested.
-- Given a variety's households and land, it gets the box that its crop's lines call for.
-- Sorting the varieties loses none, and puts none from another box ahead of one that few households grow on small plots.
+`stet prove` shows these for every input. The proofs end at what the server's queries return, and say nothing of a call that crashes. They take Stet's store and sign-in on trust, and take as given which spellings are the same name.
+
+**The curator's lists,** of all crops and of one, from the saved interviews, links and samples:
+- Each variety that someone grows is listed exactly once, and nothing else is listed.
+- Two names are one variety just when a chain of that crop's links joins them.
+- A household counts once for a variety, and its areas are converted, rounded and added.
+- A variety is in the box that its crop's lines call for, and is marked as collected just when one of its names has a sample.
+- It has each village that grows it once, with that village's own figures, and with the most households first. They add up to its totals.
+- The four boxes come in the order to collect them. Within a box, fewer households come first, and then less land.
+- A variety's own screen is sent the same figures, box and villages.
+
+**Changes:**
+- Linking saves one link, separating removes one, and neither ever changes an interview. The counts depend only on the interviews and the links that are saved now, so separating restores them, whatever has happened in between.
+- Recording, correcting or withdrawing a household changes no other.
 - Only a curator changes links, crops, villages or seed samples, and only its own officer changes a household.
-- Only three functions can open a saved interview. The one for officers opens just the caller's own. The one for curators makes a report, which has a seed donor just when the household offered seed. The third checks that its village and crops exist. That these two give away nothing else is only tested.
+- Every interview has its household's agreement.
+- No change leaves an interview or a sample without its village or its crops. That's also checked on every save, and it's only checked for the rows that a new release starts with.
+
+**Privacy:**
+- Only three functions can open a saved interview: one for its officer, one for curators' reports, and one that says whether its village and crops exist. The table's indexes also hold its village and crops.
+- An officer's list has all of their own households and no others, and they can open just those. The names that they're offered while typing come only from their own interviews.
+- A curator's report has only the officer, the village, that crop's plots, and the household's name if it offered seed.
+- Changing an interview's notes, or the name of a household that offered no seed, makes no difference to those reports. Nor does it change what the server sends or refuses for a crop's boxes, its names, a variety's screen or a link's preview.
 
 ## What's only tested
 `stet test --scripts` runs the real page and server, with lost replies, crashes and people acting at once.
-- No reply tells an officer anything of another's households, or tells a curator the name or notes of a household that offered no seed.
-- The results of generated surveys match a plain model after each interview, withdrawal, link and separation.
+- Which spellings are the same name, which spelling and other names are shown, and which names are suggested as alike.
+- The figures in a link's preview and for each local name, the numbers of households interviewed, and whom to ask for seed.
+- That no other reply or refusal tells an officer anything of another's households, or tells a curator any notes or the name of a household that offered no seed. That includes the two queries that go over every crop. Nothing checks how long a reply takes.
+- That a valid change is accepted, and that an interview is saved only once.
+- Generated surveys match a plain model after each interview, correction, withdrawal, link, separation, sample, moved line and crash. They have two crops, three villages, three officers, every unit and several spellings.
 - A survey of 3,000 households is counted correctly by the built server. That script needs Python 3.9 or later.
-- All that the page shows, including which varieties it lists to collect and the order of the villages.
-- A household has agreed, and its village and crops exist. Both are also checked on every save.
+- All that the page shows, including the order of the villages to visit. Its rule for which varieties are still to collect is proved, but not its use of that rule.
+- An officer who shares a browser is shown nothing of the last one's half-done interview or correction.
 
 ## Good to know
-- Saving needs a connection. A new interview that's half done is kept in the officer's browser until it's saved or canceled, even through a sign-out.
+- Saving needs a connection. A new interview that's half done is kept in the officer's browser until it's saved or canceled, even through a sign-out. The next person isn't shown it, but could read it with the browser's developer tools.
 - A withdrawn household can stay in the server's files for a day, and in older backups.
 - In a small village, a curator might guess a household from what it grows.
 - Any curator can demote or disable any other.
 
 ## Reading the code
-Start at src/state.stet, which has the data and its rules, and src/access.stet, which says who sees what. The counting goes from src/crop_survey.stet through grouping and counting to varieties.stet. The screens are in site/src/, and share/ has what both sides use.
+Start at src/state.stet, which has the data and its rules, and src/access.stet, which says who sees what. The counting goes from src/crop_survey.stet through grouping and counting to varieties.stet, and src/figures.stet says what it has to come to. The lemmas are in src/proofs/. The screens are in site/src/, and share/ has what both sides use.
 
 The page uses Stet's look, data tables, dialogs, tabs, toasts, comboboxes, avatars and icons. It leaves out menus and tooltips, since every action fits in view and officers work on phones. It leaves out MultiSelect, since names are linked two at a time so that each link can be undone by itself.
 
