@@ -1,43 +1,10 @@
 """Records 3,000 households with 400 local names, links 20 pairs, and checks every count."""
 import collections
-import http.client
-import json
-import os
 import random
-import socket
-import subprocess
 import sys
-import tempfile
 import time
 
-LOGIN = {"email": "curator@example.com", "password": "a-long-password"}
-
-
-class Curator:
-    def __init__(self, port):
-        self.connection = connect(port)
-        self.headers = {"content-type": "application/json", "origin": f"http://127.0.0.1:{port}"}
-        self.call("account/sign_in", **LOGIN)
-
-    def call(self, export, **arguments):
-        self.connection.request("POST", f"/_calls/{export}", json.dumps(arguments), self.headers)
-        reply = self.connection.getresponse()
-        body = reply.read()
-        assert reply.status == 200, (export, reply.status, body)
-        if cookie := reply.getheader("set-cookie"):
-            self.headers["cookie"] = cookie.split(";")[0]
-        return json.loads(body)
-
-
-def connect(port):
-    connection = http.client.HTTPConnection("127.0.0.1", port, timeout=30)
-    for _ in range(300):
-        try:
-            connection.connect()
-            return connection
-        except ConnectionRefusedError:
-            time.sleep(0.1)
-    sys.exit("the server didn't start")
+from served import new_survey
 
 
 def record_households(curator, crop):
@@ -45,14 +12,7 @@ def record_households(curator, crop):
     draw, farms = random.Random(1), []
     for number in range(3000):
         farm = [(f"Name {draw.randrange(400)}", draw.randint(1, 2000)) for _ in range(5)]
-        plots = [
-            {"id": i, "crop_id": crop, "name": name, "area": {"amount": land, "unit": "square_meters"}}
-            for i, (name, land) in enumerate(farm)
-        ]
-        curator.call("households/record", answers={
-            "has_agreed": True, "offers_seed": False, "household": f"Household {number}",
-            "village_id": draw.choice(villages), "date": "2020-01-01", "plots": plots,
-        })
+        curator.record(f"Household {number}", draw.choice(villages), crop, farm)
         farms.append(farm)
     return farms
 
@@ -78,21 +38,5 @@ def check_survey(curator):
     assert {variety["name"]: variety["grown"] for variety in varieties} == expected
 
 
-def free_port():
-    with socket.socket() as probe:
-        probe.bind(("127.0.0.1", 0))
-        return probe.getsockname()[1]
-
-
-with tempfile.TemporaryDirectory() as folder:
-    port = free_port()
-    settings = {
-        "PORT": str(port), "DATA": os.path.join(folder, "data"),
-        "ADMIN_EMAIL": LOGIN["email"], "ADMIN_PASSWORD": LOGIN["password"],
-    }
-    server = subprocess.Popen([sys.argv[1]], env=os.environ | settings, stderr=subprocess.DEVNULL)
-    try:
-        check_survey(Curator(port))
-    finally:
-        server.kill()
-        server.wait()
+with new_survey(sys.argv[1]) as signed_in:
+    check_survey(signed_in)
