@@ -36,6 +36,6 @@
 - A name is shown in its commonest spelling. Linked names are shown under the one that the latest link led to.
 - A link joins two names of one crop, along with any that either is linked to already. Separating removes that one link, and keeps the rest.
 - A link stays even if no household reports one of its names any more. Its crop can't be removed until it's separated.
-- Names that are spelled alike are only suggested. A pair that's marked "Not the same" isn't suggested again, but can still be linked by hand.
+- Names that are spelled alike in their first 30 letters are only suggested, 100 pairs at a time and the rarest first. A pair that's marked "Not the same" isn't suggested again, but can still be linked by hand.
 - The list to collect has the varieties in the two "few households" boxes, until a sample of one is recorded.
 - A sample belongs to the local name that it was collected under, which someone in that village must have reported. It goes with that name if it's separated.

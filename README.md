@@ -38,7 +38,7 @@ That needs Node 22.15 or later. Open http://127.0.0.1:8081 and sign in with thos
 - That no other reply or refusal tells an officer anything of another's households, or tells a curator any notes or the name of a household that offered no seed. That includes the two queries that go over every crop. Nothing checks how long a reply takes.
 - That a valid change is accepted, and that an interview is saved only once.
 - Generated surveys match a plain model after each interview, correction, withdrawal, link, separation, sample, moved line and crash. They have two crops, three villages, three interviewers, every unit and several spellings.
-- A survey of 3,000 households is counted correctly by the built server. That script needs Python 3.9 or later.
+- A survey of 3,000 households is counted correctly by the built server, and 12,000 awkward names don't stop any of a curator's queries. Those scripts need Python 3.9 or later.
 - All that the page shows, including the order of the villages to visit. Its rule for which varieties are still to collect is proved, but not its use of that rule.
 - An officer who shares a browser is shown nothing of the last one's half-done interview or correction.
 

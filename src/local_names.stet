@@ -33,17 +33,21 @@ pub data NameBook {
   names: List<LocalName>,
   links: List<ShownLink>,
   suggested: List<Pair>,
+  has_more_to_suggest: Bool,
 }
 
 const max_descriptions = 3
+const max_suggestions = 100
 
 // This is none while the survey has no crops.
 export query book(curator: Staff, db: State, crop_id: Text) -> NameBook? {
   crop = try crops.chosen_or_first(db, crop_id)
   survey = CropSurvey(db, curator, crop.id)
   names = names_in(survey)
-  suggested = suggestions.among(db, crop.id, names)
-  NameBook { crop, names, links: links_in(db, survey), suggested }
+  var suggested = suggestions.among(db, crop.id, names, max_suggestions + 1)
+  has_more_to_suggest = suggested.size > max_suggestions
+  suggested.truncate(max_suggestions)
+  NameBook { crop, names, links: links_in(db, survey), suggested, has_more_to_suggest }
 }
 
 pub fn names_in(survey: CropSurvey) -> List<LocalName> {

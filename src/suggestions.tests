@@ -1,3 +1,4 @@
+import test_tabs { css }
 import server/scenarios
 import ./households
 import ./main { play }
@@ -19,5 +20,22 @@ test "thousands of names that are spelled alike don't keep the curator out" with
     record_alike_names(us, 2_400)
     expect us.curator.send(Server.suggestions.crops_to_review()).map(it => it.name) == ["Rice"]
     expect us.curator.send(Server.local_names.book(us.rice))?.names.size == 2_400
+  })
+}
+
+// Fifteen names make 105 pairs.
+test "a hundred pairs are suggested at a time, and the rest follow" with scenarios, test_tabs {
+  play(() => {
+    us = Team()
+    record_alike_names(us, 15)
+    first = us.curator.send(Server.local_names.book(us.rice)) else panic("it has crops")
+    for pair in first.suggested[..4] { us.curator.send(Server.suggestions.dismiss(pair)) }
+
+    tab = us.curator.open_tab("/names?crop={us.rice}")
+    expect tab.count(css("#suggestions li")) == 100
+    expect tab.is_visible("More will be listed as you decide on these.")
+    tab.click(css("#suggestions li:first-child button.ghost"))
+    expect tab.count(css("#suggestions li")) == 100
+    expect not tab.is_visible("More will be listed as you decide on these.")
   })
 }

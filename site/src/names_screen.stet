@@ -45,6 +45,9 @@ view CropNames(book: NameBook) {
           <Suggestion pair={pair} on.compare={@comparing = (pair.name, pair.same_as)}/>
         }
       </ul>
+      if book.has_more_to_suggest {
+        <p class="muted">"More will be listed as you decide on these."</p>
+      }
     </section>
     <section id="links" class="card stack">
       <h2>"Linked"</h2>
