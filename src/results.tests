@@ -1,10 +1,15 @@
+import calls { Edit }
 import test_tabs { css }
 import server/scenarios { becomes_true, wait }
+import ../share/area { Area }
+import ../share/boxes { Lines }
 import ./account { signed_in }
+import ./crops
+import ./households
 import ./links { link_rice }
 import ./main { play }
 import ./samples { sample_of }
-import ./team { Team, rows_of }
+import ./team { Team, answers_of, rows_of }
 
 // Gives a line for each variety, with its households, square meters and box.
 pub fn counts(us: Team) -> List<Text> {
@@ -23,6 +28,29 @@ test "each variety is counted across officers, and the rarest come first" with s
       "Rice Ekle 1 3000 few_large",
       "Rice Mansuli 5 15000 many_large",
     ]
+  })
+}
+
+test "land in acres that adds up to just the line is large" with scenarios {
+  play(() => {
+    us = Team()
+    was = crops.Details { name: "Rice", lines: Lines {} }
+    one_acre = Lines { large_plot: Area { amount: 1, unit: :acres } }
+    _ = us.curator.send(Server.crops.update(us.rice, Edit.of(was, crops.Details {
+      ..was,
+      lines: one_acre,
+    })))
+
+    // The Rais have an acre under two names. With the Thapas, they average an acre of Ekle.
+    var rais = answers_of("Rai", us.jungu, us.rice, [("Anadi", 1), ("Aanadi", 1), ("Ekle", 1)])
+    for edit plot in rais.plots { plot.area = Area { amount: 0.5, unit: :acres } }
+    var thapas = answers_of("Thapa", us.jungu, us.rice, [("Ekle", 1)])
+    thapas.plots[0].area = Area { amount: 1.5, unit: :acres }
+    for answers in [rais, thapas] { _ = us.ann.send(Server.households.record(answers)) }
+    _ = link_rice(us, "Aanadi", "Anadi")
+
+    found = us.curator.send(Server.results.overview()).varieties
+    expect found.map(it => "{it.name} {it.cell.name}") == ["Anadi few_large", "Ekle few_large"]
   })
 }
 
