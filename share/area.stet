@@ -17,7 +17,7 @@ pub type Amount = Thousandths where 0 < it <= 100_000, "Enter an area above 0, a
 pub data Area { amount: Amount, unit: Unit = :hectares }
 
 // The area in billionths of a square meter, for claims. An acre is 4,046.856422 m² to six places.
-spec fn Area.billionths(self) -> Int {
+pub spec fn Area.billionths(self) -> Int {
   match @unit {
     :hectares => @amount.units * 1_000_000 * 10_000
     :acres => @amount.units * 4_046_856_422

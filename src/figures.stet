@@ -45,10 +45,17 @@ pub spec fn are_tallies_of(tallies: Map<Text, Tally>, reports: [Report], names: 
   }
 }
 
+// The land just as the households reported it, in billionths of a square meter.
+pub spec fn exact_land(reports: [Report], names: Grouping, variety: Str) -> Int {
+  reports.sum(report => report.plots.sum(plot => {
+    if is_under(plot, names, variety) { plot.area.billionths() } else { 0 }
+  }))
+}
+
 // A variety that's exactly on a line counts as many, or as large.
-pub spec fn box_of(grown: Tally, lines: Lines) -> Cell {
-  are_few = grown.households < lines.many_households
-  are_small = grown.square_meters < grown.households * lines.large_plot.square_meters()
+pub spec fn box_of(households: Int, billionths: Int, lines: Lines) -> Cell {
+  are_few = households < lines.many_households
+  are_small = billionths < households * lines.large_plot.billionths()
   match (are_few, are_small) {
     (true, true) => :few_small
     (true, false) => :few_large

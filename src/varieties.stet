@@ -31,7 +31,8 @@ pub spec fn is_right(variety: Variety, survey: CropSurvey, names: Grouping) -> B
   Variety { crop, name_key, grown, cell, villages: shares, is_collected, .. } = variety
   crop == survey.crop
     and is_tally_of(grown, survey.reports, names, name_key)
-    and cell == box_of(grown, crop.lines)
+    and cell
+      == box_of(grown.households, figures.exact_land(survey.reports, names, name_key), crop.lines)
     and are_shares_of(shares, survey.villages, survey.reports, names, name_key)
     and has_commonest_first(shares)
     and is_collected == survey.sampled_names.any(name => names.variety_of(key_of(name)) == name_key)
