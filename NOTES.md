@@ -26,7 +26,7 @@
 
 ## Other rules
 - A variety that's exactly on a line counts as "many", or as "large".
-- Each area is rounded to a whole square meter, and to at least one, before it's added up.
+- Areas are added exactly, with 4,046.856422 m² to the acre. They're shown rounded down, but as at least 1 m².
 - Names that differ only in capitals or spacing are the same name. Accents make a different one.
 - An interview has from 1 to 60 plots, and can't be dated a day that hasn't begun anywhere yet.
 - An officer can't record two households with the same name in one village.

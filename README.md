@@ -12,7 +12,7 @@ That needs Node 22.15 or later. Open http://127.0.0.1:8081 and sign in with thos
 **The curator's lists,** of all crops and of one, from the saved interviews, links and samples:
 - Each variety that someone grows is listed exactly once, and nothing else is listed.
 - Two names are one variety just when a chain of that crop's links joins them.
-- A household counts once for a variety, and its areas are converted, rounded and added.
+- A household counts once for a variety, and its areas are converted and added, with no rounding.
 - A variety is in the box that its crop's lines call for, and is marked as collected just when one of its names has a sample.
 - It has each village that grows it once, with that village's own figures, and with the most households first. They add up to its totals.
 - The four boxes come in the order to collect them. Within a box, fewer households come first, and then less land.

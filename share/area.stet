@@ -1,4 +1,9 @@
-// Land is recorded in the farmer's own unit, and counted in whole square meters.
+// Land is recorded in the farmer's own unit, and counted in billionths of a square meter. Every
+// area is a whole number of those, so nothing is rounded until it's shown.
+pub type Land = i128
+
+pub const square_meter: Land = 1_000_000_000
+
 pub table Unit  | label: Str      | symbol: Str {
   hectares      | "Hectares"      | "ha"
   acres         | "Acres"         | "ac"
@@ -25,22 +30,23 @@ pub spec fn Area.billionths(self) -> Int {
   }
 }
 
-// This rounds to the nearest square meter, but a few plants by the door still count as one.
-pub fn Area.square_meters(self) -> Int {
-  claim 1 <= result <= 1_000_000_000
+pub fn Area.land(self) -> Land {
+  claim result == @billionths()
 
-  // A half is rounded up, and only the least area of one can be more than a half too large.
-  spec excess = result * 1_000_000_000 - @billionths()
-  claim -500_000_000 < excess and (excess <= 500_000_000 or result == 1)
-
-  max(1, (@amount.units * @unit.square_millimeters() + 500_000_000) / 1_000_000_000)
+  i128(@amount.units) * @unit.square_millimeters()
 }
 
 // The area as it was recorded.
 pub fn Area.label(self) -> Text { "{thousandths_text(@amount.units)} {@unit.symbol}" }
 
-// An area that has been counted, in whichever unit is easier to picture.
-pub fn land_text(square_meters: Int) -> Text {
+// This is only for showing. It rounds down, but a few plants by the door are still shown as one.
+pub fn whole_square_meters(land: Land) -> Int {
+  if 0 < land < square_meter { 1 } else { Int(land / square_meter) }
+}
+
+// Land that has been counted, in whichever unit is easier to picture.
+pub fn land_text(land: Land) -> Text {
+  square_meters = whole_square_meters(land)
   if square_meters < 10_000 { return "{square_meters.with_commas()} m²" }
   "{thousandths_text(square_meters / 10)} ha"
 }
@@ -52,9 +58,12 @@ fn thousandths_text(thousandths: Int) -> Text {
   if fraction.is_empty() { whole } else { "{whole}.{fraction}" }
 }
 
-expect Area { amount: 0.25 }.square_meters() == 2_500
-expect Area { amount: 1, unit: :acres }.square_meters() == 4_047
-expect Area { amount: 0.2, unit: :square_meters }.square_meters() == 1
-expect Area { amount: 100_000 }.square_meters() == 1_000_000_000
+expect Area { amount: 0.25 }.land() == 2_500 * square_meter
+expect Area { amount: 1, unit: :acres }.land() == 4_046_856_422_000
+expect Area { amount: 0.2, unit: :square_meters }.land() == square_meter / 5
+expect Area { amount: 100_000 }.land() == 1_000_000_000 * square_meter
 expect Area { amount: 1.05, unit: :acres }.label() == "1.05 ac"
-expect [9_999, 10_000, 12_509].map(land_text) == ["9,999 m²", "1 ha", "1.25 ha"]
+expect [0, 1, 2 * square_meter - 1].map(land_text) == ["0 m²", "1 m²", "1 m²"]
+
+expect [9_999, 10_000, 12_509].map(it => land_text(it * square_meter))
+  == ["9,999 m²", "1 ha", "1.25 ha"]

@@ -1,9 +1,12 @@
 // Counts households and land. Every such figure in the app comes from `tally`.
+import ../share/area { Land }
 import ../share/boxes { Tally }
 import ./grouping { Grouping }
 
+type PlotLand = Land where it >= 0
+
 // `name` is a local name's key.
-pub data Planting { name: Text, square_meters: Size }
+pub data Planting { name: Text, land: PlotLand }
 
 // What one household grows of one crop.
 pub data Farm { plantings: List<Planting> }
@@ -13,7 +16,7 @@ pub spec fn grows(plantings: [Planting], names: Grouping, variety: Str) -> Bool 
 }
 
 pub spec fn land_under(plantings: [Planting], names: Grouping, variety: Str) -> Int {
-  plantings.sum(it => if names.variety_of(it.name) == variety { it.square_meters } else { 0 })
+  plantings.sum(it => if names.variety_of(it.name) == variety { it.land } else { 0 })
 }
 
 spec fn households_of(tallies: Map<Text, Tally>, variety: Str) -> Int {
@@ -21,7 +24,7 @@ spec fn households_of(tallies: Map<Text, Tally>, variety: Str) -> Int {
 }
 
 spec fn land_of(tallies: Map<Text, Tally>, variety: Str) -> Int {
-  tallies.get(variety)?.square_meters else 0
+  tallies.get(variety)?.land else 0
 }
 
 // Gives the figures for each variety that someone grows.
@@ -41,15 +44,15 @@ pub fn tally(farms: [Farm], names: Grouping) -> Map<Text, Tally> {
   tallies
 }
 
-fn land_by_variety(farm: Farm, names: Grouping) -> Map<Text, Int> {
+fn land_by_variety(farm: Farm, names: Grouping) -> Map<Text, Land> {
   claim every variety: Text { result.has(variety) == grows(farm.plantings, names, variety) }
   claim every variety: Text {
     (result.get(variety) else 0) == land_under(farm.plantings, names, variety)
   }
 
-  var land = Map<Text, Int>()
+  var land = Map<Text, Land>()
   for planting in farm.plantings {
-    land.get_or_insert(names.variety_of(planting.name), 0) += planting.square_meters
+    land.get_or_insert(names.variety_of(planting.name), 0) += planting.land
   }
 
   land
@@ -60,36 +63,33 @@ spec fn is_added(
   before: Map<Text, Tally>,
   after: Map<Text, Tally>,
   variety: Str,
-  land: Int?,
+  land: Land?,
 ) -> Bool {
-  square_meters = land else return after.get(variety) == before.get(variety)
+  added = land else return after.get(variety) == before.get(variety)
   after.has(variety)
     and households_of(after, variety) == households_of(before, variety) + 1
-    and land_of(after, variety) == land_of(before, variety) + square_meters
+    and land_of(after, variety) == land_of(before, variety) + added
 }
 
-fn add_household(edit tallies: Map<Text, Tally>, land: Map<Text, Int>) {
+fn add_household(edit tallies: Map<Text, Tally>, land: Map<Text, Land>) {
   claim every variety: Text { is_added(old tallies, tallies, variety, land.get(variety)) }
 
-  for variety, square_meters in land {
+  for variety, added in land {
     invariant every other: Text {
       is_added(old tallies, tallies, other, if _rest.has(other) { none } else { land.get(other) })
     }
 
     edit counted = tallies.get_or_insert(variety, Tally {})
     counted.households += 1
-    counted.square_meters += square_meters
+    counted.land += added
   }
 }
 
 test "a household with two linked names counts once, with its areas added" {
-  red = Planting { name: "red", square_meters: 30 }
-  farms = [
-    Farm { plantings: [red, Planting { name: "rato", square_meters: 5 }] },
-    Farm { plantings: [red] },
-  ]
+  red = Planting { name: "red", land: 30 }
+  farms = [Farm { plantings: [red, Planting { name: "rato", land: 5 }] }, Farm { plantings: [red] }]
   var names = Grouping()
-  expect tally(farms, names).get("rato") == Tally { households: 1, square_meters: 5 }
+  expect tally(farms, names).get("rato") == Tally { households: 1, land: 5 }
   names.join("rato", "red")
-  expect tally(farms, names).values() == [Tally { households: 2, square_meters: 65 }]
+  expect tally(farms, names).values() == [Tally { households: 2, land: 65 }]
 }

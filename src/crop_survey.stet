@@ -291,5 +291,5 @@ fn farm_of(report: Report) -> Farm {
 }
 
 fn planting_of(plot: Plot) -> Planting {
-  Planting { name: key_of(plot.name), square_meters: plot.area.square_meters() }
+  Planting { name: key_of(plot.name), land: plot.area.land() }
 }

@@ -1,5 +1,5 @@
 // What a variety's figures have to be, given the households' reports. Only claims use these. All
-// that they share with the code is a name's key, its variety and an area's square meters.
+// that they share with the code is a name's key and its variety.
 import ../share/boxes { Cell, Lines, Tally }
 import ../share/interview { Plot }
 import ../share/naming { key_of }
@@ -17,7 +17,7 @@ pub spec fn grows(plots: [Plot], names: Grouping, variety: Str) -> Bool {
 }
 
 pub spec fn land_under(plots: [Plot], names: Grouping, variety: Str) -> Int {
-  plots.sum(plot => if is_under(plot, names, variety) { plot.area.square_meters() } else { 0 })
+  plots.sum(plot => if is_under(plot, names, variety) { plot.area.billionths() } else { 0 })
 }
 
 pub spec fn growers(reports: [Report], names: Grouping, variety: Str) -> Int {
@@ -32,7 +32,7 @@ pub spec fn land(reports: [Report], names: Grouping, variety: Str) -> Int {
 // added.
 pub spec fn is_tally_of(grown: Tally, reports: [Report], names: Grouping, variety: Str) -> Bool {
   grown.households == growers(reports, names, variety)
-    and grown.square_meters == land(reports, names, variety)
+    and grown.land == land(reports, names, variety)
 }
 
 // It has just the varieties that someone grows.
@@ -45,17 +45,10 @@ pub spec fn are_tallies_of(tallies: Map<Text, Tally>, reports: [Report], names: 
   }
 }
 
-// The land just as the households reported it, in billionths of a square meter.
-pub spec fn exact_land(reports: [Report], names: Grouping, variety: Str) -> Int {
-  reports.sum(report => report.plots.sum(plot => {
-    if is_under(plot, names, variety) { plot.area.billionths() } else { 0 }
-  }))
-}
-
 // A variety that's exactly on a line counts as many, or as large.
-pub spec fn box_of(households: Int, billionths: Int, lines: Lines) -> Cell {
-  are_few = households < lines.many_households
-  are_small = billionths < households * lines.large_plot.billionths()
+pub spec fn box_of(grown: Tally, lines: Lines) -> Cell {
+  are_few = grown.households < lines.many_households
+  are_small = grown.land < grown.households * lines.large_plot.billionths()
   match (are_few, are_small) {
     (true, true) => :few_small
     (true, false) => :few_large
@@ -95,7 +88,7 @@ pub spec fn are_shares_of(
     and are_all_there
     and shares.sum(it => it.grown.households)
       == villages.sum(it => growers(in_village(reports, it.id), names, variety))
-    and shares.sum(it => it.grown.square_meters)
+    and shares.sum(it => it.grown.land)
       == villages.sum(it => land(in_village(reports, it.id), names, variety))
 }
 

@@ -173,9 +173,9 @@ fn entry_of(variety: Variety) -> Entry {
     name: variety.name,
     other_names: variety.other_names.sorted(),
     households: variety.grown.households,
-    land: variety.grown.square_meters,
+    land: Int(variety.grown.land),
     box: variety.cell.name,
-    villages: variety.villages.map(it => (it.name, it.grown.households, it.grown.square_meters)),
+    villages: variety.villages.map(it => (it.name, it.grown.households, Int(it.grown.land))),
     is_collected: variety.is_collected,
   }
 }
@@ -225,7 +225,7 @@ fn Survey.expect_same_details(self, grain: Grain, word: Word) {
     )
   })
 
-  expect details.names.map(it => (it.name, it.grown.households, it.grown.square_meters)).sorted()
+  expect details.names.map(it => (it.name, it.grown.households, Int(it.grown.land))).sorted()
     == own_figures.sorted()
 }
 

@@ -1,7 +1,7 @@
 import calls { Edit }
 import test_tabs { css }
 import server/scenarios { becomes_true, wait }
-import ../share/area { Area }
+import ../share/area { Area, whole_square_meters }
 import ../share/boxes { Lines }
 import ./account { signed_in }
 import ./crops
@@ -14,7 +14,7 @@ import ./team { Team, answers_of, rows_of }
 // Gives a line for each variety, with its households, square meters and box.
 pub fn counts(us: Team) -> List<Text> {
   us.curator.send(Server.results.overview()).varieties.map(it => {
-    "{it.crop.name} {it.name} {it.grown.households} {it.grown.square_meters} {it.cell.name}"
+    "{it.crop.name} {it.name} {it.grown.households} {whole_square_meters(it.grown.land)} {it.cell.name}"
   })
 }
 
@@ -51,6 +51,19 @@ test "land in acres that adds up to just the line is large" with scenarios {
 
     found = us.curator.send(Server.results.overview()).varieties
     expect found.map(it => "{it.name} {it.cell.name}") == ["Anadi few_large", "Ekle few_large"]
+  })
+}
+
+test "the largest areas that can be entered are added up and shown" with scenarios, test_tabs {
+  play(() => {
+    us = Team()
+    var rais = answers_of("Rai", us.jungu, us.rice, List.filled(60, ("Ekle", 1)))
+    for edit plot in rais.plots { plot.area = Area { amount: 100_000 } }
+    _ = us.ann.send(Server.households.record(rais))
+    tab = us.curator.open_tab("/")
+    expect rows_of(tab) == ["1 | Ekle | Rice | Collect next | 1 | 6,000,000 ha | Jungu (1)"]
+    tab.click("Ekle")
+    expect rows_of(tab) == ["Jungu | 1 | 6,000,000 ha | Nobody yet | ann"]
   })
 }
 

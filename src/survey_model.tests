@@ -34,24 +34,27 @@ fn Written.shown(self) -> Text {
   if @spelling is :untidy { @word.tidied } else { @typed() }
 }
 
-// With so few sizes, varieties often tie, or fall exactly on a line.
-pub table Measure | unit: Unit     | thousandths: Int | square_meters: Int {
-  pot             | :square_meters | 200              | 1
-  bed             | :square_meters | 249_500          | 250
-  strip           | :hectares      | 25               | 250
-  yard            | :square_meters | 999_400          | 999
-  terrace         | :hectares      | 100              | 1_000
-  quarter_acre    | :acres         | 250              | 1_012
-  field           | :acres         | 2_000            | 8_094
+// With so few sizes, varieties often tie, or fall exactly on a line. The last column is in
+// billionths of a square meter.
+pub table Measure | unit: Unit     | thousandths: Int | billionths: Int {
+  pot             | :square_meters | 200              | 200_000_000
+  bed             | :square_meters | 249_500          | 249_500_000_000
+  strip           | :hectares      | 25               | 250_000_000_000
+  yard            | :square_meters | 999_400          | 999_400_000_000
+  terrace         | :hectares      | 100              | 1_000_000_000_000
+  quarter_acre    | :acres         | 250              | 1_011_714_105_500
+  field           | :acres         | 2_000            | 8_093_712_844_000
+  half_acre       | :acres         | 500              | 2_023_428_211_000
+  acre            | :acres         | 1_000            | 4_046_856_422_000
 }
 
 pub type Meters = Int where 1 <= it <= 2_000
 pub type Land = measured(Measure) | meters(Meters)
 
-fn Land.square_meters(self) -> Int {
+fn Land.billionths(self) -> Int {
   match self {
-    :measured(measure) => measure.square_meters
-    :meters(meters) => meters
+    :measured(measure) => measure.billionths
+    :meters(meters) => meters * 1_000_000_000
   }
 }
 
@@ -110,7 +113,7 @@ pub fn Model.same_as(self, grain: Grain, word: Word) -> List<Word> {
 pub fn Farm.land_under(self, grain: Grain, words: [Word]) -> Int {
   @patches
     .filter(it => it.grain == grain and words.has(it.name.word))
-    .sum(it => it.land.square_meters())
+    .sum(it => it.land.billionths())
 }
 
 pub fn Model.growers(self, grain: Grain, words: [Word]) -> List<Farm> {
@@ -148,7 +151,7 @@ pub fn Model.entry(self, grain: Grain, word: Word) -> Entry? {
   land = farms.sum(farm => farm.land_under(grain, words))
   limits = @limits[Int(grain)]
   number = if farms.size < limits.many { "few" } else { "many" }
-  size = if land < farms.size * limits.large.square_meters() { "small" } else { "large" }
+  size = if land < farms.size * limits.large.billionths() { "small" } else { "large" }
   villages = Place.all.map(place => {
     there = farms.filter(farm => farm.place == place)
     (Text(place.label), Int(there.size), there.sum(farm => farm.land_under(grain, words)))

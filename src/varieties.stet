@@ -31,8 +31,7 @@ pub spec fn is_right(variety: Variety, survey: CropSurvey, names: Grouping) -> B
   Variety { crop, name_key, grown, cell, villages: shares, is_collected, .. } = variety
   crop == survey.crop
     and is_tally_of(grown, survey.reports, names, name_key)
-    and cell
-      == box_of(grown.households, figures.exact_land(survey.reports, names, name_key), crop.lines)
+    and cell == box_of(grown, crop.lines)
     and are_shares_of(shares, survey.villages, survey.reports, names, name_key)
     and has_commonest_first(shares)
     and is_collected == survey.sampled_names.any(name => names.variety_of(key_of(name)) == name_key)
@@ -61,7 +60,7 @@ pub spec fn is_saved_list_for(listed: [Variety], db: State, crop_id: Str) -> Boo
 pub spec fn villages_add_up(listed: [Variety]) -> Bool {
   every variety in listed {
     variety.villages.sum(it => it.grown.households) == variety.grown.households
-      and variety.villages.sum(it => it.grown.square_meters) == variety.grown.square_meters
+      and variety.villages.sum(it => it.grown.land) == variety.grown.land
   }
 }
 
@@ -87,7 +86,7 @@ pub fn of_crop(survey: CropSurvey, names: Grouping) -> List<Variety> {
     name: survey.spelling(name_key),
     other_names: other_names.get(name_key) else [],
     grown,
-    cell: survey.crop.lines.cell_for(grown.households, grown.square_meters),
+    cell: survey.crop.lines.cell_for(grown.households, grown.land),
     villages: shares.get(name_key) else [],
     is_collected: collected.has(name_key),
   })
@@ -166,7 +165,7 @@ spec fn urgency(cell: Cell) -> Int {
 spec fn may_come_before(a: Variety, b: Variety) -> Bool {
   if a.cell != b.cell { return urgency(a.cell) > urgency(b.cell) }
   if a.grown.households != b.grown.households { return a.grown.households < b.grown.households }
-  a.grown.square_meters <= b.grown.square_meters
+  a.grown.land <= b.grown.land
 }
 
 pub spec fn is_in_collecting_order(listed: [Variety]) -> Bool {
@@ -186,7 +185,5 @@ fn in_collecting_order(found: [Variety]) -> List<Variety> {
     }
   }
 
-  found.sorted_by(
-    it => (Int(it.cell), it.grown.households, it.grown.square_meters, it.name_key[..])
-  )
+  found.sorted_by(it => (Int(it.cell), it.grown.households, it.grown.land, it.name_key[..]))
 }

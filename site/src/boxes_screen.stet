@@ -40,7 +40,7 @@ view BoxesScreen(edit crop: Text = "") at "/boxes" in CuratorShell {
 
 view Boxes(found: CropResults) {
   lines = found.crop.lines
-  (many, large) = (lines.many_households, land_text(lines.large_plot.square_meters()))
+  (many, large) = (lines.many_households, land_text(lines.large_plot.land()))
 
   <p class="muted">
     "{households_text(found.households)} reported {found.varieties.size.with_noun("variety", "varieties")}."

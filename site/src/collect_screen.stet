@@ -4,7 +4,7 @@ import csv
 import fields
 import icons { Icon }
 import extra/data_table { DataTable, column }
-import ../../share/area { land_text }
+import ../../share/area { land_text, whole_square_meters }
 import ../../src/results
 import ../../src/samples
 import ../../src/suggestions
@@ -86,7 +86,7 @@ fn Row.new(rank: Int, variety: Variety) -> Row {
     crop: variety.crop.name,
     advice: variety.cell.advice,
     households: variety.grown.households,
-    average_plot: variety.grown.average_plot(),
+    average_plot: whole_square_meters(variety.grown.average_plot()),
     villages: variety.villages.map(it => "{it.name} ({it.grown.households})").join(", "),
   }
 }
@@ -110,7 +110,7 @@ view WantedTable(wanted: [Variety]) {
       match field {
         "names" => <VarietyName variety={variety}/>
         "advice" => <CellBadge cell={variety.cell}/>
-        "average_plot" => "{land_text(row.average_plot)}"
+        "average_plot" => "{land_text(variety.grown.average_plot())}"
         else => "{@table.cell_text(row, field)}"
       }
     }

@@ -3,6 +3,7 @@ import editing { Draft }
 import icons { Icon }
 import text_search
 import widgets/combobox
+import ../../share/area { square_meter }
 import ../../share/interview { Interview, Plot, max_plots }
 import ../../src/crops { Crop }
 import ../../src/households { CropName }
@@ -11,7 +12,7 @@ import ./form_parts { AreaFields }
 import ./layout { Field }
 
 // Square meters that are entered as hectares would hide a rare variety among the large plots.
-const surprising_square_meters = 100_000
+const surprising_land = 100_000 * square_meter
 
 pub data Choices { crops: List<Crop>, villages: List<Village>, earlier_names: List<CropName> }
 
@@ -148,8 +149,8 @@ view PlotFields(edit plot: Draft<Plot>, number: Int, choices: Choices, on.name: 
       </div>
       <AreaFields label="Area" land={edit @plot.area}/>
     </div>
-    if @plot.area.value() is some(land) and land.square_meters() > surprising_square_meters {
-      <p class="alert warning">"{land.label()} is a very large plot. Is the unit right?"</p>
+    if @plot.area.value() is some(size) and size.land() > surprising_land {
+      <p class="alert warning">"{size.label()} is a very large plot. Is the unit right?"</p>
     }
     <Field
       label="How they describe it, for the curator"

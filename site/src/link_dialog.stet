@@ -94,7 +94,7 @@ view Summary(title: Str, variety: Variety, remark: Str) {
     <div class="row"><h3>{title}</h3><CellBadge cell={variety.cell}/></div>
     if not variety.other_names.is_empty() { <p>"Also called {variety.other_names.join(", ")}"</p> }
     <p>
-      "{households_text(variety.grown.households)} on {land_text(variety.grown.square_meters)}"
+      "{households_text(variety.grown.households)} on {land_text(variety.grown.land)}"
       " in {variety.villages.map(it => it.name).join(", ")}"
     </p>
     if not remark.is_empty() { <p class="muted">{remark}</p> }

@@ -1,7 +1,7 @@
 // One variety: why it's in its box, where it still grows, and what it's called.
 import fields
 import extra/data_table { column }
-import ../../share/area { land_text }
+import ../../share/area { land_text, square_meter, whole_square_meters }
 import ../../src/local_names { LocalName }
 import ../../src/variety_details { Contacts, VarietyDetails }
 import ./layout { CuratorShell, Stat }
@@ -67,14 +67,14 @@ view Figures(details: VarietyDetails) {
     <Stat
       label="Average plot"
       value={land_text(grown.average_plot())}
-      remark="Large is {land_text(lines.large_plot.square_meters())} or more"
+      remark="Large is {land_text(lines.large_plot.land())} or more"
     />
-    <Stat label="All its land" value={land_text(grown.square_meters)}/>
+    <Stat label="All its land" value={land_text(grown.land)}/>
     <Stat label="Villages" value="{details.variety.villages.size}"/>
   </dl>
 }
 
-data Row { village: Text, households: Int, land: Int, seed_donors: Text, officers: Text }
+data Row { village: Text, households: Int, square_meters: Int, seed_donors: Text, officers: Text }
 
 Row is fields.Fields
 
@@ -84,7 +84,7 @@ fn rows_of(details: VarietyDetails) -> List<Row> {
     Row {
       village: share.name,
       households: share.grown.households,
-      land: share.grown.square_meters,
+      square_meters: whole_square_meters(share.grown.land),
       seed_donors: contacts.seed_donors.sorted().join(", "),
       officers: contacts.officers.sorted().join(", "),
     }
@@ -95,7 +95,7 @@ view VillageTable(details: VarietyDetails) {
   live columns = [
     column("village", "Village"),
     column("households", "Households"),
-    column("land", "Land"),
+    column("square_meters", "Land"),
     column("seed_donors", "Seed offered by", sortable: false, width: 320, cell_class: "wrap"),
     column("officers", "Officer to ask", sortable: false, cell_class: "wrap"),
   ]
@@ -106,7 +106,7 @@ view VillageTable(details: VarietyDetails) {
     view cell(row, field) {
       match field {
         "village" => <strong>{row.village}</strong>
-        "land" => "{land_text(row.land)}"
+        "square_meters" => "{land_text(row.square_meters * square_meter)}"
         "seed_donors" if row.seed_donors.is_empty() => <span class="muted">"Nobody yet"</span>
         else => "{@table.cell_text(row, field)}"
       }
@@ -121,7 +121,7 @@ view NameRow(local: LocalName) {
       for description in local.descriptions { <small>"“{description}”"</small> }
     </div>
     <span class="muted">
-      "{households_text(local.grown.households)} on {land_text(local.grown.square_meters)}"
+      "{households_text(local.grown.households)} on {land_text(local.grown.land)}"
     </span>
   </li>
 }

@@ -1,11 +1,10 @@
 // The lemmas that crop_survey.stet's claims need.
 part of crop_survey
 
-// Each plot has become a planting, with its name's key and its square meters.
+// Each plot has become a planting, with its name's key and its land.
 spec fn is_farm_of(plantings: [Planting], plots: [Plot]) -> Bool {
   plantings.size == plots.size and every i, plot in plots {
-    plantings[i].name == key_of(plot.name)
-      and plantings[i].square_meters == plot.area.square_meters()
+    plantings[i].name == key_of(plot.name) and plantings[i].land == plot.area.billionths()
   }
 }
 

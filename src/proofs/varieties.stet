@@ -19,7 +19,7 @@ proof fn right_varieties_add_up(listed: [Variety], survey: CropSurvey, names: Gr
   if has_each_village_once(survey.villages, survey.reports) {
     prove every variety in listed {
       variety.villages.sum(it => it.grown.households) == variety.grown.households
-        and variety.villages.sum(it => it.grown.square_meters) == variety.grown.square_meters
+        and variety.villages.sum(it => it.grown.land) == variety.grown.land
     } by {
       shares_add_up(survey.villages, survey.reports, names, variety.name_key)
     }

@@ -34,7 +34,8 @@ def check_survey(curator):
     started = time.monotonic()
     varieties = curator.call("results/overview")["varieties"]
     print(f"counted {len(farms)} households in {time.monotonic() - started:.2f} s")
-    expected = {name: {"households": households[name], "square_meters": land[name]} for name in land}
+    # Land is sent as text, in billionths of a square meter.
+    expected = {name: {"households": households[name], "land": str(land[name] * 10**9)} for name in land}
     assert {variety["name"]: variety["grown"] for variety in varieties} == expected
 
 
