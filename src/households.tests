@@ -94,6 +94,27 @@ test "an interview can be dated any day that has begun somewhere" with scenarios
   })
 }
 
+// Khmer and Thai keyboards put U+200B between words, and pasted text often has U+200E around it.
+test "names that differ only in invisible characters are the same name" with scenarios {
+  play(() => {
+    us = Team()
+    _ = us.ann.send(Server.households.record(us.gurungs()))
+    pasted = answers_of("\u{200e}Gurung", us.begnas, us.rice, [("Anadi", 1), ("Ana\u{200b}di", 2)])
+    _ = us.bo.send(Server.households.record(pasted))
+    expect counts(us) == ["Rice Anadi 2 303 few_small"]
+    expect us.ann.send(Server.households.record(pasted)) fails e
+      and e.message.starts_with("You've already recorded that name")
+  })
+}
+
+test "a name with nothing to see is refused" with scenarios {
+  play(() => {
+    us = Team()
+    body = Server.households.record(us.gurungs()).body.replace(each("Gurung", "Anadi"), "\u{200b}")
+    expect us.ann.post("/_calls/households/record", body).status() == 400
+  })
+}
+
 test "households in different villages may have the same name" with scenarios {
   play(() => {
     us = Team()
