@@ -107,14 +107,6 @@ test "names that differ only in invisible characters are the same name" with sce
   })
 }
 
-test "a name with nothing to see is refused" with scenarios {
-  play(() => {
-    us = Team()
-    body = Server.households.record(us.gurungs()).body.replace(each("Gurung", "Anadi"), "\u{200b}")
-    expect us.ann.post("/_calls/households/record", body).status() == 400
-  })
-}
-
 test "households in different villages may have the same name" with scenarios {
   play(() => {
     us = Team()

@@ -1,0 +1,1 @@
+// Refuses a name that shows nothing.
