@@ -27,7 +27,8 @@
 ## Other rules
 - A variety that's exactly on a line counts as "many", or as "large".
 - Areas are added exactly, with 4,046.856422 m² to the acre. They're shown rounded down, but as at least 1 m².
-- Names that differ only in capitals or spacing are the same name. Accents make a different one.
+- Names that differ only in capitals, extra spaces, or invisible marks for line breaks and direction are the same name. An accent, a missing space or Turkish ı for I makes a different one, which may be suggested as alike.
+- A name has to have something in it that can be seen.
 - An interview has from 1 to 60 plots, and can't be dated a day that hasn't begun anywhere yet.
 - An officer can't record two households with the same name in one village.
 - A household that withdraws is removed, and stops counting at once.

@@ -20,9 +20,25 @@ pub fn tidy(name: Str) -> Text {
   tidied
 }
 
-// Two spellings are the same name if they have the same key. Capitals and spacing make no
-// difference, but accents do, since in many languages they make another word.
-pub fn key_of(name: Str) -> Text { unicode.name_key(tidy(name)) }
+// Two spellings are the same name if they have the same key. Capitals, extra spaces and invisible
+// marks make no difference, but accents do, since in many languages they make another word.
+pub fn key_of(name: Str) -> Text {
+  var seen = ""
+  for letter in name.chars {
+    if not is_layout_mark(letter) { seen.push_char(letter) }
+  }
+
+  unicode.name_key(tidy(seen))
+}
+
+// These only say which way text runs, or where a line may break. The two joiners aren't among them,
+// since they change how letters are written.
+fn is_layout_mark(letter: Char) -> Bool {
+  is_break = letter is '\u{ad}' | '\u{200b}' | '\u{2060}' | '\u{feff}'
+  is_direction = letter is '\u{61c}' | '\u{200e}' | '\u{200f}' | '\u{202a}'..='\u{202e}'
+    | '\u{2066}'..='\u{2069}'
+  is_break or is_direction
+}
 
 expect tidy(" Jetho \u{a0} Budho\n") == "Jetho Budho"
 expect key_of("JETHO  budho ") == key_of("Jetho Budho")

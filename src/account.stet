@@ -4,6 +4,7 @@ import server/backend { Password, Session, User }
 import ../share/naming { Name }
 import ./roles { Role }
 import ./state { database, State }
+import ./visible_names
 
 pub data Me { name: Name, role: Role }
 
@@ -15,6 +16,7 @@ export query me(user: User, db: State) -> Me {
 
 export mutation rename(user: User, edit db: State, name: Edit<Name>) -> Name {
   new_name = name.over(name_of(db, user.id))
+  visible_names.check(new_name, "name")
   db.names.put(user.id, new_name)
   new_name
 }

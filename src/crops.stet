@@ -4,6 +4,7 @@ import server/backend { Staff, Tx, User }
 import ../share/boxes { Lines }
 import ../share/naming { Name, key_of }
 import ./state { State }
+import ./visible_names
 
 pub data Details { name: Name, lines: Lines }
 pub data Crop { key id: Text, name: Name, lines: Lines }
@@ -40,7 +41,7 @@ export query list(_: User, db: State) -> List<Crop> { all(db) }
 
 export mutation add(_: Staff, edit db: State, edit tx: Tx, name: Name) -> Text {
   id = tx.new_id()
-  check_name_is_free(db, id, name)
+  check_name(db, id, name)
   db.crops.insert(id, state.Crop { name, lines: Lines {} })
   id
 }
@@ -48,7 +49,7 @@ export mutation add(_: Staff, edit db: State, edit tx: Tx, name: Name) -> Text {
 export mutation update(_: Staff, edit db: State, id: Text, change: Edit<Details>) -> Details {
   crop = find(db, id)
   details = change.over(Details { name: crop.name, lines: crop.lines })
-  check_name_is_free(db, id, details.name)
+  check_name(db, id, details.name)
   db.crops.put(id, state.Crop { name: details.name, lines: details.lines })
   details
 }
@@ -62,7 +63,8 @@ export mutation remove(_: Staff, edit db: State, seen: Seen<Crop>) {
   db.crops.remove(seen.value.id)
 }
 
-fn check_name_is_free(db: State, id: Str, name: Str) {
+fn check_name(db: State, id: Str, name: Str) {
+  visible_names.check(name, "name")
   if all(db).any(crop => crop.id != id and key_of(crop.name) == key_of(name)) {
     fail calls.invalid("That crop is already in the survey.", field: "name")
   }

@@ -8,6 +8,7 @@ import ../share/naming { key_of, tidy }
 import ./access { held_by }
 import ./dates
 import ./state { State }
+import ./visible_names
 
 pub data Household { key id: Text, answers: Interview }
 
@@ -112,6 +113,7 @@ spec fn has_saved(before: State, after: State, id: Str, answers: Interview?) -> 
 fn check_fits_survey(db: State, answers: Interview, now: Moment) {
   claim if succeeds { db.covers(answers) and 1 <= answers.plots.size <= 60 }
 
+  visible_names.check(answers.household, "household")
   dates.check_has_come(answers.date, now)
   if not db.villages.has(answers.village_id) {
     fail calls.invalid("That village isn't in the survey.", field: "village_id")
@@ -124,6 +126,7 @@ fn check_fits_survey(db: State, answers: Interview, now: Moment) {
   var plot_ids = Set<Int>()
   for i, plot in answers.plots {
     if not plot_ids.add(plot.id) { fail calls.invalid("The same plot was sent twice.") }
+    visible_names.check(plot.name, "plots[{i}].name")
     if not db.crops.has(plot.crop_id) {
       fail calls.invalid("That crop isn't in the survey.", field: "plots[{i}].crop_id")
     }

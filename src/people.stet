@@ -11,6 +11,7 @@ import ./account
 import ./account_mail
 import ./roles { Role }
 import ./state { database, State }
+import ./visible_names
 
 // If the role went to whoever joined first, a stranger could take over a new server. If no curator
 // can sign in, a new ADMIN_EMAIL adds another, who can then disable the old ones.
@@ -50,6 +51,7 @@ export query list(staff: Staff) -> List<Person> {
 // Checking the mail settings needs a port, which a transaction can't use. So this returns `After`,
 // and Invitation's `save` is the transaction.
 export mutation invite(_: Staff, name: Name, email: Text, role: Role) -> After<Invitation, ()> {
+  visible_names.check(name, "name")
   account_mail.check_can_send()
   After(Invitation { name, email, role })
 }

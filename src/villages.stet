@@ -3,6 +3,7 @@ import calls { Edit, Seen }
 import server/backend { Staff, Tx, User }
 import ../share/naming { Name, key_of }
 import ./state { State }
+import ./visible_names
 
 pub data Village { key id: Text, name: Name }
 
@@ -30,14 +31,14 @@ export query list(_: User, db: State) -> List<Village> { all(db) }
 
 export mutation add(_: Staff, edit db: State, edit tx: Tx, name: Name) -> Text {
   id = tx.new_id()
-  check_name_is_free(db, id, name)
+  check_name(db, id, name)
   db.villages.insert(id, name)
   id
 }
 
 export mutation rename(_: Staff, edit db: State, id: Text, name: Edit<Name>) -> Name {
   new_name = name.over(find(db, id).name)
-  check_name_is_free(db, id, new_name)
+  check_name(db, id, new_name)
   db.villages.put(id, new_name)
   new_name
 }
@@ -51,7 +52,8 @@ export mutation remove(_: Staff, edit db: State, seen: Seen<Village>) {
   db.villages.remove(seen.value.id)
 }
 
-fn check_name_is_free(db: State, id: Str, name: Str) {
+fn check_name(db: State, id: Str, name: Str) {
+  visible_names.check(name, "name")
   if all(db).any(village => village.id != id and key_of(village.name) == key_of(name)) {
     fail calls.invalid("That village is already in the survey.", field: "name")
   }
