@@ -1,5 +1,5 @@
 // Officers who take turns at one browser, as on an office laptop.
-import test_tabs { BrowserTab, open_tab }
+import test_tabs { BrowserTab, TabStorageArea, open_tab }
 import server/scenarios { wait }
 import ./account { sign_in_by_form }
 import ./households
@@ -130,5 +130,23 @@ test "an interview is hidden when its officer's session ends, and from whoever s
     tab.click("The household agrees to take part")
     expect_nothing_of_anns(tab)
     expect us.bo.send(Server.households.mine()).is_empty()
+  })
+}
+
+// What the browser's developer tools would show of the account that's signed in. A test can't open
+// another account's storage as those tools can, so it looks once Ann is back.
+fn stored_text(tab: BrowserTab) -> Text {
+  areas = TabStorageArea.all
+  areas.flat_map(area => tab.stored_keys(area).filter_map(key => tab.stored(area, key))).join(" ")
+}
+
+test "signing out leaves no half-done interview in the browser" with scenarios, test_tabs {
+  play(() => {
+    _ = Team()
+    tab = anns_half_done_interview()
+    expect stored_text(tab).contains("Thapa")
+    tab.click("Sign out")
+    sign_in_by_form(tab, "ann", "a-password")
+    expect not stored_text(tab).contains("Thapa")
   })
 }
