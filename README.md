@@ -40,10 +40,10 @@ That needs Node 22.15 or later. Open http://127.0.0.1:8081 and sign in with thos
 - Generated surveys match a plain model after each interview, correction, withdrawal, link, separation, sample, moved line and crash. They have two crops, three villages, three interviewers, every unit and several spellings.
 - A survey of 3,000 households is counted correctly by the built server, and 12,000 awkward names don't stop any of a curator's queries. Those scripts need Python 3.9 or later.
 - All that the page shows, including the order of the villages to visit. Its rule for which varieties are still to collect is proved, but not its use of that rule.
-- An officer who shares a browser is shown nothing of the last one's half-done interview or correction.
+- An officer who shares a browser is shown nothing of the last one's half-done interview or correction, and signing out erases the interview.
 
 ## Good to know
-- Saving needs a connection. A new interview that's half done is kept in the officer's browser until it's saved or canceled, even through a sign-out. The next person isn't shown it, but could read it with the browser's developer tools.
+- Saving needs a connection. A new interview that's half done is kept in the officer's browser until it's saved or canceled, or they sign out. So on a shared device, sign out.
 - A withdrawn household can stay in the server's files for a day, and in older backups.
 - In a small village, a curator might guess a household from what it grows.
 - Any curator can demote or disable any other.

@@ -30,6 +30,8 @@ fn sign_out(tab: BrowserTab, leaves_form_first: Bool) {
   tab.click("Sign out")
 }
 
+const erase_button = "Erase it and sign out"
+
 // This reads the whole screen, with what's in its fields and its notices, and the tab's title.
 fn expect_nothing_of_anns(tab: BrowserTab) {
   wait(5s)
@@ -39,13 +41,13 @@ fn expect_nothing_of_anns(tab: BrowserTab) {
     .is_empty()
 }
 
-test "the next officer sees none of a half-done interview, and the first gets it back"
-    with scenarios, test_tabs {
+test "the next officer sees none of a half-done interview" with scenarios, test_tabs {
   play(() => {
-    us = Team()
+    _ = Team()
     tab = anns_half_done_interview()
     left_open = open_tab("/households/new")
     sign_out(tab, leaves_form_first: each(false, true))
+    tab.click(erase_button)
     expect_nothing_of_anns(tab)
     expect_nothing_of_anns(left_open)
     tab.back()
@@ -63,17 +65,40 @@ test "the next officer sees none of a half-done interview, and the first gets it
     expect tab.value("Household") == "" and tab.value("Area") == ""
     left_open.reload()
     expect_nothing_of_anns(left_open)
-    left_open.close()
+  })
+}
 
-    // Canceling their own interview doesn't erase hers.
-    tab.type("Household", "Rai")
-    tab.click("Cancel")
+test "an officer is warned before signing out erases an interview, and can save it instead"
+    with scenarios, test_tabs {
+  play(() => {
+    us = Team()
+    tab = anns_half_done_interview()
+    tab.click("Interviews")
+    if each(false, true) { tab.reload() }
     tab.click("Sign out")
-    sign_in_by_form(tab, "ann", "a-password")
+    tab.click("Cancel")
     tab.click("New interview")
     expect tab.value("Household") == "Thapa" and tab.value(notes_field) == "By the well"
     tab.click("Save interview")
     expect us.ann.send(Server.households.mine()).map(it => it.answers.household) == ["Thapa"]
+
+    // With nothing typed, there's nothing to ask about.
+    tab.click("New interview")
+    tab.click("Sign out")
+    expect tab.is_visible("Sign in")
+  })
+}
+
+test "an interview is kept if its officer's session ends and they sign in again"
+    with scenarios, test_tabs {
+  play(() => {
+    us = Team()
+    tab = anns_half_done_interview()
+    us.ann.send(Server.account.change_password("a-password", "another-password"))
+    tab.click("Save interview")
+    sign_in_by_form(tab, "ann", "another-password")
+    tab.click("Save interview")
+    expect tab.address() == "/households" and tab.is_visible("Thapa")
   })
 }
 
@@ -108,6 +133,7 @@ test "an interview that couldn't be sent is never saved as the next officer's"
     wait(1m)
     tab.set_network(:ok)
     tab.click("Sign out")
+    tab.click(erase_button)
     sign_in_by_form(tab, "bo", "a-password")
     tab.click("New interview")
     wait(1m)
@@ -146,6 +172,7 @@ test "signing out leaves no half-done interview in the browser" with scenarios, 
     tab = anns_half_done_interview()
     expect stored_text(tab).contains("Thapa")
     tab.click("Sign out")
+    tab.click(erase_button)
     sign_in_by_form(tab, "ann", "a-password")
     expect not stored_text(tab).contains("Thapa")
   })

@@ -1,6 +1,7 @@
 // The page. Each screen is a view with an address. To add one, write it in a file of its own and
 // import that file here.
 import calls { CallError }
+import site
 import ./layout { Layout }
 import ./account_screen
 import ./boxes_screen
@@ -15,6 +16,9 @@ import ./setup_screen
 import ./variety_screen
 import ./villages_screen
 import ./welcome { Welcome }
+
+// Officers share devices, and the next one could read whatever is left in the browser.
+const config = site.Config { erase_unsent_at_sign_out: true }
 
 // This takes a screen's place if there's no such address, or if a query that the screen awaits is
 // refused.

@@ -50,7 +50,7 @@ pub view Shell(children: view()) in Layout {
           <Avatar name={@me.name}/>
           <span class="wide-only">{@me.name}<small>{@me.role.label}</small></span>
         </a>
-        <button class="ghost icon end" aria-label="Sign out" on.click={Server.sign_out("/")}>
+        <button class="ghost icon end" aria-label="Sign out" on.click={await sign_out()}>
           <Icon name={icons.log_out}/>
         </button>
       </div>
@@ -62,6 +62,20 @@ pub view Shell(children: view()) in Layout {
   </div>
   <dialog.ConfirmDialog/>
   <toasts.ToastList/>
+}
+
+fn sign_out() {
+  if not drafts.all.is_empty() {
+    is_sure = await dialog.confirm(
+      "Sign out with an unsaved interview?",
+      detail: "It will be erased from this device. To save it first, go to New interview.",
+      accept: "Erase it and sign out",
+      is_destructive: true,
+    )
+    if not is_sure { return }
+  }
+
+  Server.sign_out("/")
 }
 
 // Goes around the curators' screens. This is only a courtesy, since the server refuses their calls.
