@@ -1,9 +1,10 @@
 // Linking and separating, through the page.
 import test_tabs { BrowserTab, css, role }
 import server/scenarios { becomes_true }
+import ./households
 import ./links { link_rice }
 import ./main { play }
-import ./team { Team, rows_of }
+import ./team { Team, answers_of, rows_of }
 
 fn compare(tab: BrowserTab, name: Str, same_as: Str) {
   tab.click("Link {name}")
@@ -59,6 +60,24 @@ test "an open dialog says when another curator has made the link" with scenarios
     )
     expect not tab.is_visible("Link these names")
     expect us.ann.open_tab("/names").is_visible("That screen is only for curators.")
+  })
+}
+
+test "an open dialog keeps its names when their commonest spelling changes"
+    with scenarios, test_tabs {
+  play(() => {
+    us = Team.after_survey()
+    tab = us.curator.open_tab("/names?crop={us.rice}")
+    compare(tab, "Aanadi", "Anadi")
+    tab.type("How do you know?", "Same grain")
+    spelling = each("ANADI", "AANADI")
+    answers = answers_of("Rai", us.jungu, us.rice, List.filled(4, (spelling, 1)))
+    _ = us.bo.send(Server.households.record(answers))
+    expect becomes_true(15s, () => tab.texts(css(".summary h3")).has(spelling))
+    expect tab.value("How do you know?") == "Same grain"
+
+    tab.type("The other name", "aanadi")
+    expect tab.is_visible("Aanadi and aanadi are already counted as one variety.")
   })
 }
 
