@@ -6,6 +6,7 @@ import widgets/combobox
 import widgets/dialog
 import widgets/toasts
 import ../../share/area { land_text }
+import ../../share/naming { Name, key_of }
 import ../../src/links { Pair, Preview }
 import ../../src/local_names { NameBook }
 import ../../src/varieties { Variety }
@@ -15,7 +16,9 @@ import ./result_parts { CellBadge, households_text }
 pub view LinkDialog(book: NameBook, first: Text, second: Text, on.close) {
   var name = first
   var same_as = second
-  live variety = book.names.first_where(it => it.name == @name)?.counted_as else ""
+  live variety = variety_called(book, @name)
+  live other_variety = variety_called(book, @same_as)
+  live may_link = @variety is not none and @other_variety is not none and @variety != @other_variety
   live others = book.names.filter(it => it.counted_as != @variety).map(it => it.name)
   live matches = @others.filter(other => text_search.contains(other, @same_as))
 
@@ -40,20 +43,26 @@ pub view LinkDialog(book: NameBook, first: Text, second: Text, on.close) {
           view row(other) { {other} }
         </combobox.Combobox>
         <button
-          disabled={not @others.has(@same_as)}
+          disabled={not @may_link}
           on.click={(@name, @same_as) = (@same_as, @name)}
         >
           <Icon name={icons.arrow_left_right}/>"Swap"
         </button>
       </div>
-      if @others.has(@same_as) {
-        pair = Pair { crop_id: book.crop.id, name: @name, same_as: @same_as }
+      if @may_link and Name.of(@name) is some(one) and Name.of(@same_as) is some(other) {
+        pair = Pair { crop_id: book.crop.id, name: one, same_as: other }
         <Comparison book={book} pair={pair} key={(@name, @same_as)} on.linked={on.close()}/>
-      } else if book.names.any(it => it.name == @same_as) {
+      } else if @variety is not none and @variety == @other_variety {
         <p class="alert">"{@name} and {@same_as} are already counted as one variety."</p>
       }
     </div>
   </dialog.Dialog>
+}
+
+// This goes by the name's key, since its commonest spelling can change while the dialog is open.
+fn variety_called(book: NameBook, name: Str) -> Text? {
+  name_key = key_of(name)
+  book.names.first_where(it => key_of(it.name) == name_key)?.counted_as
 }
 
 view Comparison(book: NameBook, pair: Pair, on.linked) {
