@@ -21,6 +21,7 @@ import ./state { database }
 
 // No other code can look inside a saved interview.
 claim never uses private_rows.read_as except [access.own, access.reports, state.State.has_setup_for]
+claim never uses private_rows.Private.read_for_index except [state.HouseholdIndexes.add_keys]
 
 fn main() {
   system.private_file_modes()  // so that this machine's other users can't read what it saves

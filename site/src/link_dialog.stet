@@ -42,10 +42,7 @@ pub view LinkDialog(book: NameBook, first: Text, second: Text, on.close) {
         >
           view row(other) { {other} }
         </combobox.Combobox>
-        <button
-          disabled={not @may_link}
-          on.click={(@name, @same_as) = (@same_as, @name)}
-        >
+        <button disabled={not @may_link} on.click={(@name, @same_as) = (@same_as, @name)}>
           <Icon name={icons.arrow_left_right}/>"Swap"
         </button>
       </div>
