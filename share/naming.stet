@@ -22,13 +22,15 @@ pub fn tidy(name: Str) -> Text {
 
 // Two spellings are the same name if they have the same key. Capitals, extra spaces and invisible
 // marks make no difference, but accents do, since in many languages they make another word.
-pub fn key_of(name: Str) -> Text {
+pub fn key_of(name: Str) -> Text { unicode.name_key(tidy(without_layout_marks(name))) }
+
+fn without_layout_marks(name: Str) -> Text {
   var seen = ""
   for letter in name.chars {
     if not is_layout_mark(letter) { seen.push_char(letter) }
   }
 
-  unicode.name_key(tidy(seen))
+  seen
 }
 
 // These only say which way text runs, or where a line may break. The two joiners aren't among them,
