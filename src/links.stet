@@ -46,6 +46,13 @@ export mutation link(
       and db.links.differs_only_at((old db).links, (crop_id, result))
   }
 
+  // If two names were linked by two routes, removing this link wouldn't separate them.
+  claim if succeeds {
+    any saved: CropSurvey {
+      saved.is_read_from(old db, seen.value.pair.crop_id) and are_apart(saved, seen.value.pair)
+    }
+  }
+
   pair = seen.value.pair
   seen.check_unchanged(propose(CropSurvey(db, curator, pair.crop_id), pair))
   id = tx.new_id()
@@ -68,7 +75,13 @@ export mutation separate(_: Staff, edit db: State, crop_id: Text, id: Text) {
   db.links.remove((crop_id, id))
 }
 
+spec fn are_apart(survey: CropSurvey, pair: Pair) -> Bool {
+  survey.names.variety_of(key_of(pair.name)) != survey.names.variety_of(key_of(pair.same_as))
+}
+
 fn propose(survey: CropSurvey, pair: Pair) -> Proposal {
+  claim if succeeds { are_apart(survey, pair) }
+
   for name in [pair.name, pair.same_as] {
     if not survey.spellings.has(key_of(name)) {
       fail calls.invalid("No household reports the name {name} for {survey.crop.name}.")
@@ -76,8 +89,6 @@ fn propose(survey: CropSurvey, pair: Pair) -> Proposal {
   }
 
   (first, second) = (survey.variety_called(pair.name), survey.variety_called(pair.same_as))
-
-  // If two names were linked by two routes, removing a link wouldn't separate them.
   if first == second {
     fail calls.invalid("{pair.name} and {pair.same_as} are already counted as one variety.")
   }

@@ -26,6 +26,8 @@ pub data ShownSample {
 
 // Gives the latest first.
 pub fn all(db: State) -> List<ShownSample> {
+  claim if db.is_valid() { succeeds }
+
   var listed = List<ShownSample>()
   for row in db.samples.all() {
     ((crop_id, id), sample) = (row.key(), row.value())

@@ -4,6 +4,7 @@ import server/backend { Staff }
 import ../share/naming { key_of }
 import ./account
 import ./crop_survey { CropSurvey }
+import ./figures
 import ./local_names { LocalName, ShownLink }
 import ./samples { ShownSample }
 import ./state { State }
@@ -29,6 +30,14 @@ export query by_name(curator: Staff, db: State, crop_id: Text, name: Text) -> Va
       saved.is_read_from(db, crop_id)
         and result.variety.name_key == saved.names.variety_of(key_of(name))
         and varieties.is_right(result.variety, saved, saved.names)
+    }
+  }
+
+  // It's only refused if nobody grows the variety.
+  claim if fails and db.is_valid() and db.crops.row(crop_id) is not none {
+    any saved: CropSurvey {
+      saved.is_read_from(db, crop_id)
+        and figures.growers(saved.reports, saved.names, saved.names.variety_of(key_of(name))) == 0
     }
   }
 
