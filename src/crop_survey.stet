@@ -155,7 +155,9 @@ fn usual_spellings(reports: [Report]) -> Map<Text, Text> {
   spellings
 }
 
-pub fn CropSurvey.spelling(self, name_key: Str) -> Text { @spellings.get(name_key) else name_key }
+pub fn CropSurvey.spelling(self, name_key: Str) -> Text {
+  @spellings.get(name_key) else panic("every reported or linked name has a spelling")
+}
 
 // Returns the key of the variety that a name is counted as, however it's written.
 pub fn CropSurvey.variety_called(self, name: Str) -> Text { @names.variety_of(key_of(name)) }
