@@ -1,6 +1,9 @@
 # Notes
 
 ## Open questions
+- **Who withdraws a household once its officer has left?** Households are told that they may withdraw later, but only their own officer can do it, so a disabled officer's households stay and count for good. So do any false interviews. A curator could be allowed to hand an officer's households to another, or to remove them unread, but either would loosen rule 2 or 3.
+- **Should there be a limit on what one officer records?** The brief gives none, so there's none. A script could send enough to stop the curator's screens, which took between 2,000 and 3,000 interviews of the largest kind. With the question above unanswered, only that officer could remove them.
+- **Should a sample follow a correction?** It keeps the name that it was collected under. If the officer then corrects that name, the sample still marks the old name as collected, even if that's now only another village's variety. The curator has to remove it and record it again.
 - **Where do "few" and "small" end?** The brief doesn't say, and a small rice field is a large bean patch. So the curator draws both lines for each crop. Plot size is the average for each household that grows the variety.
 - **May the curator see who a household is?** The brief limits only officers. We chose the safer answer: the curator sees a household's name only if it has also offered seed.
 - **Can one name mean two varieties?** Within a crop, a name is taken to mean the same in every village. An officer who knows better has to write it differently, as in "Kalo (upland)".
@@ -35,6 +38,7 @@
 - The order to collect is few and small, few and large, many and small, and then many and large. Within a box, fewer households come first, and then less land.
 - A variety's villages begin with the one where most households grow it. Those that tie are in alphabetical order.
 - A name is shown in its commonest spelling. Linked names are shown under the one that the latest link led to.
+- A name is shown with at most three of the descriptions that households gave.
 - A link joins two names of one crop, along with any that either is linked to already. Separating removes that one link, and keeps the rest.
 - A link stays even if no household reports one of its names any more. Its crop can't be removed until it's separated.
 - Names that are spelled alike in their first 30 letters are only suggested, 100 pairs at a time and the rarest first. A pair that's marked "Not the same" isn't suggested again, but can still be linked by hand.

@@ -16,17 +16,17 @@ That needs Node 22.15 or later. Open http://127.0.0.1:8081 and sign in with thos
 - A variety is in the box that its crop's lines call for, and is marked as collected just when one of its names has a sample.
 - It has each village that grows it once, with that village's own figures, and with the most households first. They add up to its totals.
 - The four boxes come in the order to collect them. Within a box, fewer households come first, and then less land.
-- A variety's own screen is sent the same figures, box and villages.
+- A variety's own screen is sent the same figures, box and villages, and is only refused if its crop has gone or nobody grows it.
 
 **Changes:**
-- Linking saves one link, separating removes one, and neither ever changes an interview. The counts depend only on the interviews and the links that are saved now, so separating restores them, whatever has happened in between.
+- Linking saves one link, between two names that weren't one variety yet. Separating removes one, and neither ever changes an interview. The counts depend only on the interviews and the links that are saved now, so separating restores them, whatever has happened in between.
 - Recording, correcting or withdrawing a household changes no other.
 - Only a curator changes links, crops, villages or seed samples, and only its own officer changes a household.
 - Every interview has its household's agreement.
 - No change leaves an interview or a sample without its village or its crops. That's also checked on every save, and it's only checked for the rows that a new release starts with.
 
 **Privacy:**
-- Only three functions can open a saved interview: one for its officer, one for curators' reports, and one that says whether its village and crops exist. The table's indexes also hold its village and crops.
+- Only three functions can open a saved interview: one for its officer, one for curators' reports, and one that says whether its village and crops exist. The code that fills the table's indexes can too, and they hold its village and crops. Other code could only compare a whole interview with a guess.
 - An officer's list has all of their own households and no others, and they can open just those. The names that they're offered while typing come only from their own interviews.
 - A curator's report has only the officer, the village, that crop's plots, and the household's name if it offered seed.
 - Changing an interview's notes, or the name of a household that offered no seed, makes no difference to those reports. Nor does it change what the server sends or refuses for a crop's boxes, its names, a variety's screen or a link's preview.
@@ -36,7 +36,7 @@ That needs Node 22.15 or later. Open http://127.0.0.1:8081 and sign in with thos
 - Which spellings are the same name, which spelling and other names are shown, and which names are suggested as alike.
 - The figures in a link's preview and for each local name, the numbers of households interviewed, and whom to ask for seed.
 - That no other reply or refusal tells an officer anything of another's households, or tells a curator any notes or the name of a household that offered no seed. That includes the two queries that go over every crop. Nothing checks how long a reply takes.
-- That a valid change is accepted, and that an interview is saved only once.
+- That a valid change is accepted, that a correction saves what was typed, and that an interview is saved only once.
 - Generated surveys match a plain model after each interview, correction, withdrawal, link, separation, sample, moved line and crash. They have two crops, three villages, three interviewers, every unit and several spellings.
 - A survey of 3,000 households is counted correctly by the built server, and 12,000 awkward names don't stop any of a curator's queries. Those scripts need Python 3.9 or later.
 - All that the page shows, including the order of the villages to visit. Its rule for which varieties are still to collect is proved, but not its use of that rule.
@@ -44,7 +44,7 @@ That needs Node 22.15 or later. Open http://127.0.0.1:8081 and sign in with thos
 
 ## Good to know
 - Saving needs a connection. A new interview that's half done is kept in the officer's browser until it's saved or canceled, or they sign out. So on a shared device, sign out.
-- A withdrawn household can stay in the server's files for a day, and in older backups.
+- A withdrawn household can stay in the server's files for a day, or for two if it had just been corrected, and in older backups.
 - In a small village, a curator might guess a household from what it grows.
 - Any curator can demote or disable any other.
 
