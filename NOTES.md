@@ -8,7 +8,7 @@
 - **May the curator see who a household is?** The brief limits only officers. We chose the safer answer: the curator sees a household's name only if it has also offered seed.
 - **Can one name mean two varieties?** Within a crop, a name is taken to mean the same in every village. An officer who knows better has to write it differently, as in "Kalo (upland)".
 - **What if two officers interview the same household?** It counts twice. Warning the second officer would tell them whom the first has interviewed, so the curator has to share out the villages.
-- **Is it right that signing out erases a half-done interview?** Otherwise the next officer at a shared device could dig it out of the browser, so we chose the safer answer, and the page asks first. It's also lost, with no question, if the session ends and the page is then reloaded. If nobody shares a device, turn off `erase_unsent_at_sign_out` in site/src/app.stet.
+- **Is it right that signing out erases a half-done interview?** Otherwise the next officer at a shared device could dig it out of the browser, so we chose the safer answer, and the page asks first. It's also lost, with no question, if the session ends and the page is then reloaded, or if someone else signs in. If nobody shares a device, turn off `erase_unsent_at_sign_out` in site/src/app.stet.
 
 ## Who may do what
 - A **visitor** can sign in or ask for a new password, and nothing else. Nobody joins without an invitation.
