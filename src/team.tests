@@ -52,6 +52,26 @@ pub fn answers_of(household: Str, village_id: Str, crop_id: Str, grown: [(Str, I
 // The Gurungs of Begnas, who grow one rice.
 pub fn Team.gurungs(self) -> Interview { answers_of("Gurung", @begnas, @rice, [("Anadi", 300)]) }
 
+// Ann's Gurungs in Begnas and Bo's Rais in Jungu each grow the rice Kalo, on 200 m² and 100 m².
+pub fn Team.with_kalo() -> Team {
+  us = Team()
+  us.record_rice(us.ann, "Gurung", us.begnas, "Kalo", 200)
+  us.record_rice(us.bo, "Rai", us.jungu, "Kalo", 100)
+  us
+}
+
+pub fn Team.record_rice(
+  self,
+  officer: TestClient,
+  household: Str,
+  village_id: Str,
+  name: Str,
+  square_meters: Int,
+) {
+  answers = answers_of(household, village_id, @rice, [(name, square_meters)])
+  _ = officer.send(Server.households.record(answers))
+}
+
 // Six households. The Gurungs report both Anadi and Aanadi, and the Thapas have two plots of Anadi.
 // Kalo is the name of a rice and of a bean. Only the Gurungs offer seed.
 pub fn Team.after_survey() -> Team {
