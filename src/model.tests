@@ -4,10 +4,12 @@ import server/scenarios { TestClient, kill, start }
 import ../share/area { Area, Thousandths }
 import ../share/boxes { Lines }
 import ../share/interview { Interview, Plot }
+import ./account { signed_in }
 import ./crops
 import ./households
 import ./links { Pair, Preview }
 import ./main { play }
+import ./people { id_of }
 import ./results
 import ./samples { sample_of }
 import ./survey_model {
@@ -31,6 +33,7 @@ type Step =
   | interview(Officer, Answers)
   | correct(u8, Answers)
   | withdraw(u8)
+  | leave_or_return(Officer)
   | link(Pairing)
   | separate(u8)
   | collect(Grain, Written, Place)
@@ -38,7 +41,7 @@ type Step =
   | move_lines(Grain, Limits)
   | crash
 
-data Survey { us: Team, aru: Text, model: Model = Model {}, interviews: Int = 0 }
+data Survey { us: Team, aru: Text, model: Model = Model {} }
 
 fn Survey.new() -> Survey {
   us = Team()
@@ -95,24 +98,28 @@ fn Survey.take_step(edit self, step: Step) {
   curator = copy @us.curator
   match step {
     :interview(officer, answers) => {
-      @interviews += 1
-      farm = answers.farm(officer, "Household {@interviews}")
+      @set_disabled(officer, false)
+      farm = answers.farm(officer, @model.free_name(officer, answers.place))
       id = @client(officer).send(Server.households.record(@interview_of(farm)))
       @model.farms.push((id, farm))
     }
     :correct(n, answers) => {
       at = pick(@model.farms, n) else return
       (id, was) = copy @model.farms[at]
-      farm = answers.farm(was.officer, was.name)
+      @set_disabled(was.officer, false)
+      name = if answers.place == was.place {
+        copy was.name
+      } else {
+        @model.free_name(was.officer, answers.place)
+      }
+
+      farm = answers.farm(was.officer, name)
       change = Edit.of(@interview_of(was), @interview_of(farm))
       _ = @client(farm.officer).send(Server.households.correct(id, change))
       @model.farms[at] = (id, farm)
     }
-    :withdraw(n) => {
-      (id, farm) = @model.farms.remove(pick(@model.farms, n) else return)
-      seen = Seen.of(households.Household { id, answers: @interview_of(farm) })
-      @client(farm.officer).send(Server.households.withdraw(seen))
-    }
+    :withdraw(n) => @withdraw(pick(@model.farms, n) else return)
+    :leave_or_return(officer) => @set_disabled(officer, not @model.disabled.has(officer))
     :link(pairing) => {
       Pairing { grain, name, same_as } = pairing
       is_known = [name, same_as].all(it => @model.spelling(grain, it.word) is not none)
@@ -151,6 +158,31 @@ fn Survey.take_step(edit self, step: Step) {
       kill()
       start([])
     }
+  }
+}
+
+// The curator can't disable themselves. Someone who's enabled again has to sign in afresh.
+fn Survey.set_disabled(edit self, officer: Officer, is_disabled: Bool) {
+  if officer is :curator or @model.disabled.has(officer) == is_disabled { return }
+  @us.curator.send(Server.people.set_disabled(id_of(@us.curator, officer.name), is_disabled))
+  if is_disabled {
+    @model.disabled.push(officer)
+  } else {
+    @model.disabled.retain(other => other != officer)
+    if officer is :ann { @us.ann = signed_in("ann") } else { @us.bo = signed_in("bo") }
+  }
+}
+
+// Every household can withdraw, through its officer or else through a curator.
+fn Survey.withdraw(edit self, at: Int) {
+  (id, farm) = @model.farms.remove(at)
+  if @model.disabled.has(farm.officer) {
+    (officer_id, village_id) = (id_of(@us.curator, farm.officer.name), @village_id(farm.place))
+    body = "\{\"officer_id\":\"{officer_id}\",\"village_id\":\"{village_id}\",\"household\":\"{farm.name}\"}"
+    expect @us.curator.post("/_calls/leavers/withdraw_household", body).status() == 200
+  } else {
+    seen = Seen.of(households.Household { id, answers: @interview_of(farm) })
+    @client(farm.officer).send(Server.households.withdraw(seen))
   }
 }
 
@@ -230,7 +262,8 @@ fn Survey.expect_same_details(self, grain: Grain, word: Word) {
 }
 
 // An officer has all of their own interviews, just as they wrote them, and no others.
-fn Survey.expect_own_households(self, officer: Officer) {
+fn Survey.expect_own_households(edit self, officer: Officer) {
+  @set_disabled(officer, false)
   served = @client(officer).send(Server.households.mine())
   own = @model.farms.filter(it => it.1.officer == officer)
   expect Map.of(served, it => (it.id, it.answers)) == Map.of(own, it => (it.0, @interview_of(it.1)))
@@ -269,5 +302,20 @@ test "the results match the model after every step" (steps: List<Step>) with sce
     for grain in Grain.all {
       for word in Word.all { survey.expect_same_details(grain, word) }
     }
+  })
+}
+
+test "every household can withdraw, whoever has left, and no other goes with it" (
+  leavers: List<Officer>,
+  order: List<u8>,
+) with scenarios {
+  set_time_limit(5m)
+  play(() => {
+    var survey = Survey()
+    for step in opening() + opening() { survey.take_step(step) }
+    for officer in leavers { survey.set_disabled(officer, true) }
+    for n in order { survey.take_step(:withdraw(n)) }
+    survey.expect_same_results()
+    for officer in Officer.all { survey.expect_own_households(officer) }
   })
 }

@@ -80,6 +80,15 @@ pub data Model {
   pairings: List<(Text, Pairing)> = [],
   seeds: List<(Text, Seed)> = [],
   limits: List<Limits> = [Limits {}, Limits {}],  // by Grain
+  disabled: List<Officer> = [],
+}
+
+// The first name that's free for this officer there. So other officers and villages often have it.
+pub fn Model.free_name(self, officer: Officer, place: Place) -> Text {
+  taken = @farms.map(it => it.1).filter(it => it.officer == officer and it.place == place)
+  var number = 1
+  while taken.any(farm => farm.name == "Household {number}") { number += 1 }
+  "Household {number}"
 }
 
 fn Model.links_of(self, grain: Grain) -> List<Pairing> {
