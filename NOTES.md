@@ -1,8 +1,7 @@
 # Notes
 
 ## Open questions
-- **Who withdraws a household once its officer has left?** Households are told that they may withdraw later, but only their own officer can do it, so a disabled officer's households stay and count for good. So do any false interviews. A curator could be allowed to hand an officer's households to another, or to remove them unread, but either would loosen rule 2 or 3.
-- **Should there be a limit on what one officer records?** The brief gives none, so there's none. A script could send enough to stop the curator's screens, which took between 2,000 and 3,000 interviews of the largest kind. With the question above unanswered, only that officer could remove them.
+- **Should there be a limit on what one officer records?** The brief gives none, so there's none. A script could send enough to stop the curator's screens, which took between 2,000 and 3,000 interviews of the largest kind.
 - **Should a sample follow a correction?** It keeps the name that it was collected under. If the officer then corrects that name, the sample still marks the old name as collected, even if that's now only another village's variety. The curator has to remove it and record it again.
 - **Where do "few" and "small" end?** The brief doesn't say, and a small rice field is a large bean patch. So the curator draws both lines for each crop. Plot size is the average for each household that grows the variety.
 - **May the curator see who a household is?** The brief limits only officers. We chose the safer answer: the curator sees a household's name only if it has also offered seed.
@@ -13,13 +12,13 @@
 ## Who may do what
 - A **visitor** can sign in or ask for a new password, and nothing else. Nobody joins without an invitation.
 - A **field officer** sees the survey's crops and villages. They record interviews, and read, correct and withdraw their own.
-- A **curator** sets up crops and villages, links and separates names, sees the results, records collected seed, and invites and disables people. A curator may interview too, and is then an officer like any other.
+- A **curator** sets up crops and villages, links and separates names, sees the results, records collected seed, and invites and disables people. They can remove a disabled person's interviews, unread. A curator may interview too, and is then an officer like any other.
 
 ## Rules that must always hold
 1. No household is recorded without its agreement.
 2. An officer sees only the households that they interviewed, and can tell nothing about the others.
-3. Only the officer who interviewed a household can correct or withdraw it.
-4. A curator sees the name of someone else's household only if it offered seed, and never sees the officer's notes.
+3. Only the officer who interviewed a household can read or correct its interview. Besides them, only a curator can remove it, and only while that officer is disabled. No other interview changes.
+4. A curator sees the name of someone else's household only if it offered seed, and never sees the officer's notes. Withdrawing a disabled person's household does tell them whether the name that they typed was there.
 5. Only a curator links or separates names, changes the crops and villages, or records collected seed.
 6. A household counts once for a variety, however many of its names it reported, and its areas are added together.
 7. Linking and separating never change what a household said, so separating names restores the original counts.
@@ -35,6 +34,8 @@
 - An interview has from 1 to 60 plots, and can't be dated a day that hasn't begun anywhere yet.
 - An officer can't record two households with the same name in one village.
 - A household that withdraws is removed, and stops counting at once.
+- To withdraw a disabled person's household, a curator gives its village and its name. Each of that person's interviews with that name there is removed. If there's none, the curator is told just that.
+- Whether someone is disabled is decided when the removal is saved. Links and samples stay, enabling them again brings nothing back, and a household is never handed to another officer.
 - The order to collect is few and small, few and large, many and small, and then many and large. Within a box, fewer households come first, and then less land.
 - A variety's villages begin with the one where most households grow it. Those that tie are in alphabetical order.
 - A name is shown in its commonest spelling. Linked names are shown under the one that the latest link led to.

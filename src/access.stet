@@ -3,9 +3,11 @@
 part proofs/access
 
 import calls
-import server/backend { Staff, User }
+import server/backend { Staff, Tx, User }
+import server/members { Members }
 import server/private_rows { Private }
 import ../share/interview { Interview, Plot }
+import ../share/naming { key_of }
 import ./state { State }
 
 // Returns none if someone else held the interview, even for a curator.
@@ -42,6 +44,40 @@ pub fn own_interviews(db: State, user: User) -> Map<Text, Interview> {
 
   ids = db.households.all_with_key(it => it.officer, user.id).keys()
   Map.of(ids, id => (id, own_interview(db, user, id)))
+}
+
+pub fn is_disabled(accounts: Members, user_id: Str) -> Bool {
+  accounts.get(user_id)?.disabled == true
+}
+
+// A curator may only remove someone's interviews while that person is disabled.
+pub fn check_has_left(accounts: Members, officer_id: Str) {
+  if not is_disabled(accounts, officer_id) {
+    fail calls.invalid("That person isn't disabled, so only they can withdraw their households.")
+  }
+}
+
+// Gives the ids of a disabled person's households that have this name in this village. There may be
+// several, since saved names that differ only in invisible marks were once told apart.
+//
+// This tells a curator whether a name is there, so it takes a Tx, which no query has.
+pub fn leavers_households_called(
+  db: State,
+  tx: Tx,
+  _curator: Staff,
+  officer_id: Str,
+  village_id: Str,
+  household: Str,
+) -> List<Text> {
+  check_has_left(tx.members, officer_id)
+  name_key = key_of(household)
+
+  // They're opened one at a time, since all of them together may not fit in a request's memory.
+  db.households.all_with_key(it => it.officer, officer_id).keys().filter(id => {
+    stored = db.households.get(id) else panic("the index has just saved rows")
+    answers = stored.read(private_rows.read_as(officer_id)) else panic("that's its owner")
+    answers.village_id == village_id and key_of(answers.household) == name_key
+  })
 }
 
 // What a curator may know of a household, for one crop. `seed_donor` is the household's name.

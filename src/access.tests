@@ -7,9 +7,10 @@ import ../share/boxes { Lines }
 import ../share/interview { Interview }
 import ./account { signed_in }
 import ./households
+import ./leavers
 import ./links { Pair, Proposal, link_rice, seen_proposal }
 import ./main { play }
-import ./people { invited }
+import ./people { id_of, invited }
 import ./samples { sample_of }
 import ./team { Team, answers_of }
 import ./villages
@@ -40,6 +41,7 @@ test "only a curator can tell what someone's email address is" with scenarios {
       () => curator.post_call(Server.people.invite("Ann", "amy@example.com", :officer)),
     )
     try_to_link(bo, curator.send(Server.crops.add("Rice")))
+    try_to_withdraw([bo, anonymous()], id_of(curator, "curator"), "nowhere")
   })
 }
 
@@ -54,6 +56,7 @@ test "an officer can't tell that another has interviewed a household" with scena
       () => us.ann.post_call(recording),
     )
     try_to_link(us.bo, us.rice)
+    try_to_withdraw([us.bo, anonymous()], id_of(us.curator, "ann"), us.begnas)
     _ = us.bo.send(recording)
   })
 }
@@ -71,6 +74,8 @@ test "a curator can't tell the name or the notes of a household that offers no s
       () => us.ann.post_call(Server.households.record(gurungs)),
       () => us.ann.post_call(Server.households.record(others)),
     )
+    try_to_withdraw([us.curator], id_of(us.curator, "ann"), us.begnas)
+    clear_up_after_bo(us)
     _ = link_rice(us, "Aanadi", "Anadi")
   })
 }
@@ -88,6 +93,8 @@ test "a curator can't tell the notes of a household that does offer seed" with s
       () => us.ann.post_call(Server.households.record(gurungs)),
       () => us.ann.post_call(Server.households.record(with_notes)),
     )
+    try_to_withdraw([us.curator], id_of(us.curator, "ann"), us.begnas)
+    clear_up_after_bo(us)
     _ = link_rice(us, "Aanadi", "Anadi")
   })
 }
@@ -110,6 +117,7 @@ test "an officer can't tell whether another has corrected a household or withdra
       }))),
     )
     try_to_link(us.bo, us.rice)
+    try_to_withdraw([us.bo, anonymous()], id_of(us.curator, "ann"), us.jungu)
     _ = us.bo.send(Server.households.record(moved))
   })
 }
@@ -121,6 +129,27 @@ fn try_to_link(officer: TestClient, crop_id: Str) {
     _ = outsider.post_call(Server.links.preview(pair))
     _ = outsider.post_call(Server.links.link(Seen.of(Proposal { pair, name_keys: [] }), ""))
   }
+}
+
+// That officer isn't disabled, so no refusal may say whether they have either household.
+fn try_to_withdraw(outsiders: [TestClient], officer_id: Str, village_id: Str) {
+  for outsider in outsiders {
+    for name in ["Gurung", "Thapa"] {
+      _ = outsider.post_call(Server.leavers.withdraw_household(officer_id, village_id, name))
+    }
+  }
+}
+
+// Bo leaves, with households that have the same names as Ann's might.
+fn clear_up_after_bo(us: Team) {
+  for name in ["Gurung", "Thapa"] { us.record_rice(us.bo, name, us.begnas, "Anadi", 10) }
+  bo_id = id_of(us.curator, "bo")
+  us.curator.send(Server.people.set_disabled(bo_id, true))
+  us.curator.send(Server.leavers.withdraw_household(bo_id, us.begnas, "Gurung"))
+
+  // Or else two_worlds would try to withdraw Bo's invitation, and find no call that works.
+  us.curator.send(Server.people.invite("Di", "di@example.com", :officer))
+  us.curator.send(Server.people.withdraw(id_of(us.curator, "di")))
 }
 
 // Whatever isn't listed after `except` is refused, including a route that's added later.

@@ -20,7 +20,13 @@ import ./routes
 import ./state { database }
 
 // No other code can look inside a saved interview.
-claim never uses private_rows.read_as except [access.own, access.reports, state.State.has_setup_for]
+claim never uses private_rows.read_as except [
+  access.own,
+  access.reports,
+  access.leavers_households_called,
+  state.State.has_setup_for,
+]
+
 claim never uses private_rows.Private.read_for_index except [state.HouseholdIndexes.add_keys]
 
 fn main() {

@@ -7,6 +7,7 @@ import ../share/interview { Interview, Plot }
 import ./account { signed_in }
 import ./crops
 import ./households
+import ./leavers
 import ./links { Pair, Preview }
 import ./main { play }
 import ./people { id_of }
@@ -178,8 +179,7 @@ fn Survey.withdraw(edit self, at: Int) {
   (id, farm) = @model.farms.remove(at)
   if @model.disabled.has(farm.officer) {
     (officer_id, village_id) = (id_of(@us.curator, farm.officer.name), @village_id(farm.place))
-    body = "\{\"officer_id\":\"{officer_id}\",\"village_id\":\"{village_id}\",\"household\":\"{farm.name}\"}"
-    expect @us.curator.post("/_calls/leavers/withdraw_household", body).status() == 200
+    @us.curator.send(Server.leavers.withdraw_household(officer_id, village_id, farm.name))
   } else {
     seen = Seen.of(households.Household { id, answers: @interview_of(farm) })
     @client(farm.officer).send(Server.households.withdraw(seen))

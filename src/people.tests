@@ -1,13 +1,10 @@
 import test_tabs { open_tab }
 import server/scenarios { TestClient, anonymous, checkpoint }
 import ./account { mailed_code, signed_in }
-import ./households
 import ./main { play }
 import ./people
 import ./reset
-import ./results { counts }
 import ./roles { Role }
-import ./team { Team }
 
 // Returns someone whom the curator has invited, and their account's id.
 pub fn invited(name: Str, role: Role = :officer) -> (TestClient, Text) {
@@ -47,25 +44,5 @@ test "a curator can disable another, even the first, but not themselves" with sc
     ann.send(Server.people.set_disabled(id_of(ann, "curator"), true))
     expect first.send(Server.people.list()) fails e and e.kind is :signed_out
     expect ann.send(Server.people.set_disabled(ann_id, true)) fails e and e.kind is :forbidden
-  })
-}
-
-test "a curator withdraws a household whose officer has left" with scenarios, test_tabs {
-  play(() => {
-    us = Team.with_kalo()
-    us.record_rice(us.bo, "Gurung", us.begnas, "Kalo", 50)
-    us.record_rice(us.ann, "Gurung", us.jungu, "Kalo", 30)
-    expect counts(us) == ["Rice Kalo 4 380 few_small"]
-
-    tab = us.curator.open_tab("/people")
-    expect not tab.is_visible("Withdraw a household")
-    tab.click("Disable ann@example.com")
-    tab.click("Withdraw a household of ann@example.com")
-    tab.type("Village", "Begnas")
-    tab.type("The household's name", " gurung ")
-    tab.click("Withdraw")
-    expect tab.is_visible("The household has been withdrawn.")
-    expect counts(us) == ["Rice Kalo 3 180 few_small"]
-    expect us.bo.send(Server.households.mine()).size == 2
   })
 }

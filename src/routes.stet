@@ -5,6 +5,7 @@ import ./account
 import ./account_mail
 import ./crops
 import ./households
+import ./leavers
 import ./links
 import ./local_names
 import ./people
@@ -28,6 +29,7 @@ pub fn add(edit router: backend.Router) {
   account.add_routes(edit router)
   crops.add_routes(edit router)
   households.add_routes(edit router)
+  leavers.add_routes(edit router)
   links.add_routes(edit router)
   local_names.add_routes(edit router)
   people.add_routes(edit router)

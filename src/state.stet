@@ -99,10 +99,23 @@ pub State is saved_state.Stored {
     kept_setup = tx.keeps_rule("only a curator changes the set-up", is_curator or same_setup)
     proved require kept_setup
 
-    only_own_households = households.all_old_rows(before.households, row => row.owner == tx.user_id)
-      and households.all_new_values(before.households, row => row.owner, id => id == tx.user_id)
-    kept_households = tx.keeps_rule("only its own officer changes a household", only_own_households)
+    only_own_answers = households.all_changes(before.households, (_, was, now) => {
+      now is none or (now?.owner == tx.user_id and (was is none or was?.owner == tx.user_id))
+    })
+
+    kept_households =
+      tx.keeps_rule("only its own officer records or corrects a household", only_own_answers)
     proved require kept_households
+
+    only_own_or_leavers = households.all_old_rows(before.households, row => {
+      row.owner == tx.user_id or (is_curator and access.is_disabled(tx.members, row.owner))
+    })
+
+    kept_removals = tx.keeps_rule(
+      "only a curator removes another's household, and only while they're disabled",
+      only_own_or_leavers,
+    )
+    proved require kept_removals
 
     same_links = links.all_changes(before.links, (_, _, _) => false)
       and dismissed.all_changes(before.dismissed, (_, _, _) => false)

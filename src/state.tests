@@ -104,3 +104,30 @@ test "a sample's village and crop exist" {
   sample = Sample { name: "Kalo", village_id, date: day("2027-02-25"), label: "" }
   expect not is_allowed("curator", db => db.samples.put((crop_id, "1"), sample))
 }
+
+test "once someone is disabled, a curator can remove their household, and that's all" {
+  (user_id, is_disabled) = (each("curator", "bo"), each(true, false))
+  role: Role = if user_id == "curator" { :curator } else { :officer }
+  var tx = saved_state.fake_tx(user_id, Moment.epoch(), role.rank())
+  leaver = members.add_account(edit tx, "di@example.com", members.no_password(), database).id
+  if is_disabled {
+    members.disable(edit tx, leaver, members.allowed_by_app(), database)
+  }
+
+  var before = sample_state()
+  before.households.insert("rai", household_of(leaver))
+
+  var after = copy before
+  change = each("remove", "remove Ann's", "correct", "take over", "hand on", "add")
+  match change {
+    "remove" => after.households.remove("rai")
+    "remove Ann's" => after.households.remove("gurung")
+    "correct" => after.households.put("rai", household_of(leaver, village_id: "jungu"))
+    "take over" => after.households.put("rai", household_of(user_id))
+    "hand on" => after.households.put("rai", household_of("ann"))
+    else => after.households.put("thapa", household_of(leaver))
+  }
+
+  saved_state.run_rules(before, after, edit tx)
+  expect (tx.broken_rule is none) == (change == "remove" and role is :curator and is_disabled)
+}

@@ -3,10 +3,13 @@ import avatar { Avatar }
 import widgets/toasts
 import ../../src/people { Person }
 import ../../src/roles { Role }
+import ../../src/villages { Village }
 import ./layout { CuratorShell, Field }
+import ./leaver_parts { LeaverButtons }
 
 view PeopleScreen() at "/people" in CuratorShell {
   live everyone = await Server.people.list()
+  live village_list = await Server.villages.list()
 
   <title>"People"</title>
   <header>
@@ -16,7 +19,9 @@ view PeopleScreen() at "/people" in CuratorShell {
     <section class="card stack wide">
       <h2>"The team"</h2>
       <ul class="list">
-        for person in @everyone { <PersonRow person={person}/> }
+        for person in @everyone {
+          <PersonRow person={person} village_list={@village_list}/>
+        }
       </ul>
     </section>
     <InvitationForm/>
@@ -46,7 +51,7 @@ view InvitationForm() {
   </form>
 }
 
-view PersonRow(person: Person) {
+view PersonRow(person: Person, village_list: [Village]) {
   <li tabindex="-1">
     <Avatar name={person.name}/>
     <div class="person">{person.name}<small>"{person.role.label} · {person.email}"</small></div>
@@ -55,6 +60,7 @@ view PersonRow(person: Person) {
     if person.may_change {
       <span class="row end"><PersonButtons person={person}/></span>
     }
+    <LeaverButtons person={person} village_list={village_list}/>
   </li>
 }
 
