@@ -35,6 +35,7 @@
 - An officer can't record two households with the same name in one village.
 - A household that withdraws is removed, and stops counting at once.
 - To withdraw a disabled person's household, a curator gives its village and its name. Each of that person's interviews with that name there is removed. If there's none, the curator is told just that.
+- Before removing all of a disabled person's interviews, a curator is shown how many there are. If that number has changed since, nothing is removed.
 - Whether someone is disabled is decided when the removal is saved. Links and samples stay, enabling them again brings nothing back, and a household is never handed to another officer.
 - The order to collect is few and small, few and large, many and small, and then many and large. Within a box, fewer households come first, and then less land.
 - A variety's villages begin with the one where most households grow it. Those that tie are in alphabetical order.

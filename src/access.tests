@@ -13,6 +13,7 @@ import ./main { play }
 import ./people { id_of, invited }
 import ./samples { sample_of }
 import ./team { Team, answers_of }
+import ./variety_details
 import ./villages
 import ./crops
 
@@ -137,6 +138,12 @@ fn try_to_withdraw(outsiders: [TestClient], officer_id: Str, village_id: Str) {
     for name in ["Gurung", "Thapa"] {
       _ = outsider.post_call(Server.leavers.withdraw_household(officer_id, village_id, name))
     }
+
+    _ = outsider.post_call(Server.leavers.find(officer_id))
+    _ = outsider.post_call(Server.leavers.remove_all(Seen.of(leavers.Leaver {
+      id: officer_id,
+      interviews: 1,
+    })))
   }
 }
 
@@ -146,6 +153,7 @@ fn clear_up_after_bo(us: Team) {
   bo_id = id_of(us.curator, "bo")
   us.curator.send(Server.people.set_disabled(bo_id, true))
   us.curator.send(Server.leavers.withdraw_household(bo_id, us.begnas, "Gurung"))
+  us.curator.send(Server.leavers.remove_all(Seen.of(us.curator.send(Server.leavers.find(bo_id)))))
 
   // Or else two_worlds would try to withdraw Bo's invitation, and find no call that works.
   us.curator.send(Server.people.invite("Di", "di@example.com", :officer))
@@ -174,6 +182,7 @@ fn set_up_users(name: Str) -> Customer {
   sampling = Server.samples.record(crop_id, sample_of("{name} red", village_id))
   curator.send(Server.samples.remove(crop_id, curator.send(sampling)))
   _ = curator.send(sampling)
+  _ = curator.send(Server.variety_details.by_name(crop_id, "{name} red"))
   Customer {
     people: [officer],
     staff: [copy curator],

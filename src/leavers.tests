@@ -1,10 +1,14 @@
 import tasks
 import test_tabs { css }
-import server/scenarios { anonymous, becomes_true }
+import server/scenarios { anonymous, becomes_true, wait }
+import ./account { signed_in }
 import ./households
+import ./links { link_rice }
+import ./local_names
 import ./main { play }
 import ./people { id_of, invited }
 import ./results { counts }
+import ./samples { sample_of }
 import ./team { Team }
 
 const no_such_household = "They have no household of that name in that village."
@@ -92,7 +96,12 @@ test "only a curator removes the interviews of someone who has left" with scenar
   play(() => {
     us = Team.with_kalo()
     ann_id = disable_ann(us)
-    for call in [Server.leavers.withdraw_household(ann_id, us.begnas, "Gurung")] {
+    expect us.bo.send(Server.leavers.find(ann_id)) fails e and e.kind is :forbidden
+    removals = [
+      Server.leavers.withdraw_household(ann_id, us.begnas, "Gurung"),
+      Server.leavers.remove_all(Seen.of(Leaver { id: ann_id, interviews: 1 })),
+    ]
+    for call in removals {
       expect us.bo.send(call) fails e and e.kind is :forbidden
       expect anonymous().send(call) fails e and e.kind is :signed_out
     }
@@ -109,5 +118,80 @@ test "of two curators who withdraw the same household at once, one succeeds" wit
     replies = tasks.map_index(2, i => curators[i].post_call(withdrawing))
     expect replies.count(reply => reply.status() == 200) == 1
     expect counts(us) == ["Rice Kalo 1 100 few_small"]
+  })
+}
+
+test "a curator is shown how many interviews someone has, and removes them for good"
+    with scenarios, test_tabs {
+  play(() => {
+    us = Team.with_kalo()
+    us.record_rice(us.ann, "Magar", us.begnas, "Seto", 40)
+    _ = link_rice(us, "Seto", "Kalo")
+    _ = us.curator.send(Server.samples.record(us.rice, sample_of("Seto", us.begnas)))
+    _ = disable_ann(us)
+
+    tab = us.curator.open_tab("/people")
+    tab.click("Remove all the interviews of ann@example.com")
+    tab.click("Cancel")
+    expect counts(us) == ["Rice Kalo 3 340 few_small"]
+    tab.click("Remove all the interviews of ann@example.com")
+    expect tab.is_visible("Remove ann's 2 interviews?")
+    tab.click("Remove them all")
+    expect counts(us) == ["Rice Kalo 1 100 few_small"]
+    expect us.curator.send(Server.local_names.book(us.rice))?.links.size == 1
+    expect us.curator.send(Server.samples.list()).size == 1
+
+    tab.click("Remove all the interviews of ann@example.com")
+    expect tab.is_visible("ann has no interviews.")
+    tab.click("Enable ann@example.com")
+    expect signed_in("ann").send(Server.households.mine()).is_empty()
+  })
+}
+
+test "removing them all is refused once their officer is enabled, whatever number is sent"
+    with scenarios, test_tabs {
+  play(() => {
+    us = Team.with_kalo()
+    ((cy, _), ann_id) = (invited("cy", :curator), disable_ann(us))
+    tab = us.curator.open_tab("/people")
+    tab.click("Remove all the interviews of ann@example.com")
+    tab.set_network(:late_request(5s))
+    tab.click("Remove them all")
+    cy.send(Server.people.set_disabled(ann_id, false))
+    wait(6s)
+    expect tab.is_visible(has_not_left)
+
+    expect cy.send(Server.leavers.find(ann_id)) fails e and e.message == has_not_left
+    guess = Seen.of(Leaver { id: ann_id, interviews: 7 })
+    expect cy.send(Server.leavers.remove_all(guess)) fails e and e.message == has_not_left
+    expect counts(us) == ["Rice Kalo 2 300 few_small"]
+  })
+}
+
+test "removing them all is refused if there are more than the curator was shown" with scenarios {
+  play(() => {
+    us = Team.with_kalo()
+    shown = us.curator.send(Server.leavers.find(disable_ann(us)))
+    us.curator.send(Server.people.set_disabled(shown.id, false))
+    us.record_rice(signed_in("ann"), "Magar", us.begnas, "Kalo", 40)
+    _ = disable_ann(us)
+    expect us.curator.send(Server.leavers.remove_all(Seen.of(shown))) fails e
+      and e.code == "changed_elsewhere"
+    expect counts(us) == ["Rice Kalo 3 340 few_small"]
+  })
+}
+
+test "if one curator enables someone as another removes their interviews, all go or none do"
+    with scenarios {
+  play(() => {
+    us = Team.with_kalo()
+    us.record_rice(us.ann, "Magar", us.begnas, "Kalo", 40)
+    curators = [copy us.curator, invited("cy", :curator).0]
+    shown = us.curator.send(Server.leavers.find(disable_ann(us)))
+    sent = [Server.leavers.remove_all(Seen.of(shown)), Server.people.set_disabled(shown.id, false)]
+    first = each(0, 1)
+    replies = tasks.map_index(2, i => curators[i].post_call(sent[(first + i) % 2]))
+    was_removed = replies[first].status() == 200
+    expect signed_in("ann").send(Server.households.mine()).size == if was_removed { 0 } else { 2 }
   })
 }

@@ -35,6 +35,7 @@ type Step =
   | correct(u8, Answers)
   | withdraw(u8)
   | leave_or_return(Officer)
+  | remove_all(Officer)
   | link(Pairing)
   | separate(u8)
   | collect(Grain, Written, Place)
@@ -121,6 +122,18 @@ fn Survey.take_step(edit self, step: Step) {
     }
     :withdraw(n) => @withdraw(pick(@model.farms, n) else return)
     :leave_or_return(officer) => @set_disabled(officer, not @model.disabled.has(officer))
+    :remove_all(officer) => {
+      theirs = @model.farms.count(it => it.1.officer == officer)
+      leaver = leavers.Leaver { id: id_of(curator, officer.name), interviews: theirs }
+      if @model.disabled.has(officer) {
+        expect curator.send(Server.leavers.find(leaver.id)) == leaver
+        curator.send(Server.leavers.remove_all(Seen.of(leaver)))
+        @model.farms.retain(it => it.1.officer != officer)
+      } else {
+        expect curator.send(Server.leavers.remove_all(Seen.of(leaver))) fails e
+          and e.kind is :invalid
+      }
+    }
     :link(pairing) => {
       Pairing { grain, name, same_as } = pairing
       is_known = [name, same_as].all(it => @model.spelling(grain, it.word) is not none)

@@ -1,4 +1,5 @@
 // Removing the interviews of someone who's disabled, without showing any of them.
+import calls { Seen }
 import widgets/dialog
 import widgets/toasts
 import ../../src/leavers
@@ -18,6 +19,13 @@ pub view LeaverButtons(person: Person, village_list: [Village]) {
       >
         "Withdraw a household"
       </button>
+      <button
+        class="small"
+        aria-label="Remove all the interviews of {person.email}"
+        on.click={await remove_all(person)}
+      >
+        "Remove all their interviews"
+      </button>
     </span>
   }
 
@@ -25,6 +33,24 @@ pub view LeaverButtons(person: Person, village_list: [Village]) {
   if @is_withdrawing {
     <WithdrawDialog person={person} village_list={village_list} on.close={@is_withdrawing = false}/>
   }
+}
+
+fn remove_all(person: Person) {
+  leaver = await Server.leavers.find(person.id)
+  if leaver.interviews == 0 {
+    toasts.show("{person.name} has no interviews.")
+    return
+  }
+
+  is_sure = await dialog.confirm(
+    "Remove {person.name}'s {leaver.interviews.with_noun("interview", "interviews")}?",
+    detail: "Those households will be removed from the survey and from every count. Links and samples stay. This can't be undone, even by enabling {person.name} again.",
+    accept: "Remove them all",
+    is_destructive: true,
+  )
+  if not is_sure { return }
+  await Server.leavers.remove_all(Seen.of(leaver))
+  toasts.show("{person.name}'s interviews have been removed.", kind: :success)
 }
 
 view WithdrawDialog(person: Person, village_list: [Village], on.close) {
