@@ -3,6 +3,7 @@ import contextlib
 import http.client
 import json
 import os
+import re
 import socket
 import subprocess
 import sys
@@ -12,11 +13,12 @@ import time
 LOGIN = {"email": "curator@example.com", "password": "a-long-password"}
 
 
-class Curator:
-    def __init__(self, port):
+class Client:
+    def __init__(self, port, log_path, email):
+        self.port, self.log_path = port, log_path
         self.connection = connect(port)
         self.headers = {"content-type": "application/json", "origin": f"http://127.0.0.1:{port}"}
-        self.call("account/sign_in", **LOGIN)
+        self.call("account/sign_in", email=email, password=LOGIN["password"])
 
     def call(self, export, **arguments):
         self.connection.request("POST", f"/_calls/{export}", json.dumps(arguments), self.headers)
@@ -27,10 +29,24 @@ class Curator:
             self.headers["cookie"] = cookie.split(";")[0]
         return json.loads(body)
 
-    def record(self, household, village, crop, grown):
+    def invite_officer(self, email):
+        """Returns them signed in. It takes the first link in the log, so it only works once."""
+        self.call("people/invite", name="Officer", email=email, role="officer")
+        for _ in range(300):
+            with open(self.log_path) as log:
+                if link := re.search(r'/reset#([^"]+)"', log.read()):
+                    self.call("reset/set_password", code=link[1], password=LOGIN["password"])
+                    return Client(self.port, self.log_path, email)
+            time.sleep(0.1)
+        sys.exit("the invitation wasn't sent")
+
+    def record(self, household, village, crop, grown, description=""):
         """`grown` has each local name with its square meters."""
         plots = [
-            {"id": i, "crop_id": crop, "name": name, "area": {"amount": land, "unit": "square_meters"}}
+            {
+                "id": i, "crop_id": crop, "name": name, "description": description,
+                "area": {"amount": land, "unit": "square_meters"},
+            }
             for i, (name, land) in enumerate(grown)
         ]
         self.call("households/record", answers={
@@ -59,14 +75,15 @@ def free_port():
 @contextlib.contextmanager
 def new_survey(program):
     with tempfile.TemporaryDirectory() as folder:
-        port = free_port()
+        port, log_path = free_port(), os.path.join(folder, "log")
         settings = {
-            "PORT": str(port), "DATA": os.path.join(folder, "data"),
+            "PORT": str(port), "DATA": os.path.join(folder, "data"), "SMTP": "log",
             "ADMIN_EMAIL": LOGIN["email"], "ADMIN_PASSWORD": LOGIN["password"],
         }
-        server = subprocess.Popen([program], env=os.environ | settings, stderr=subprocess.DEVNULL)
+        with open(log_path, "w") as log:
+            server = subprocess.Popen([program], env=os.environ | settings, stderr=log)
         try:
-            yield Curator(port)
+            yield Client(port, log_path, LOGIN["email"])
         finally:
             server.kill()
             server.wait()
