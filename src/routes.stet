@@ -29,7 +29,6 @@ pub fn add(edit router: backend.Router) {
   account.add_routes(edit router)
   crops.add_routes(edit router)
   households.add_routes(edit router)
-  leavers.add_routes(edit router)
   links.add_routes(edit router)
   local_names.add_routes(edit router)
   people.add_routes(edit router)
@@ -39,6 +38,11 @@ pub fn add(edit router: backend.Router) {
   suggestions.add_routes(edit router)
   variety_details.add_routes(edit router)
   villages.add_routes(edit router)
+
+  // An officer can record until their own interviews fill a request's usual 256 MiB, and removing
+  // them all in one change takes more than that.
+  router.with(http.Options { memory: 1 << 30, cpu: 60s }, group => leavers.add_routes(edit group))
+
   backend.add_sign_out(edit router, database)
   router.background(() => account_mail.send_links(database))
 }
