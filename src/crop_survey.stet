@@ -108,7 +108,12 @@ spec fn is_saved_link(db: State, crop_id: Str, link: Link) -> Bool {
 }
 
 spec fn has_sample(db: State, crop_id: Str, name: Str) -> Bool {
-  any key: (Text, Text) { key.0 == crop_id and db.samples.row(key)?.name == name }
+  any key: (Text, Text) {
+    key.0 == crop_id
+      and db.samples.row(key) is some(sample)
+      and sample.name == name
+      and not figures.is_in_doubt(sample, access.saved_reports(db, crop_id))
+  }
 }
 
 fn grouped_by(links: [Link]) -> Grouping {

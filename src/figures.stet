@@ -6,6 +6,7 @@ import ../share/naming { key_of }
 import ./access { Report }
 import ./crop_survey { VillageShare }
 import ./grouping { Grouping }
+import ./state { Sample }
 import ./villages { Village }
 
 spec fn is_under(plot: Plot, names: Grouping, variety: Str) -> Bool {
@@ -59,6 +60,14 @@ pub spec fn box_of(grown: Tally, lines: Lines) -> Cell {
 
 pub spec fn in_village(reports: [Report], village_id: Str) -> [Report] {
   reports.filter(report => report.village_id == village_id)
+}
+
+// No interview in its village reports its own name. Links don't come into it.
+pub spec fn is_in_doubt(sample: Sample, reports: [Report]) -> Bool {
+  not reports.any(report => {
+    report.village_id == sample.village_id
+      and report.plots.any(plot => key_of(plot.name) == key_of(sample.name))
+  })
 }
 
 // There's one share for each of these villages that grows the variety, with its own households'

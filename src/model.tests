@@ -153,8 +153,8 @@ fn Survey.take_step(edit self, step: Step) {
     :collect(grain, name, place) => {
       recording =
         Server.samples.record(@crop_id(grain), sample_of(name.typed(), @village_id(place)))
-      if @model.growers(grain, [name.word]).any(farm => farm.place == place) {
-        @model.seeds.push((curator.send(recording), Seed { grain, word: name.word }))
+      if @model.is_reported(grain, name.word, place) {
+        @model.seeds.push((curator.send(recording), Seed { grain, word: name.word, place }))
       } else {
         expect curator.send(recording) fails e and e.kind is :invalid
       }
@@ -330,5 +330,25 @@ test "every household can withdraw, whoever has left, and no other goes with it"
     for n in order { survey.take_step(:withdraw(n)) }
     survey.expect_same_results()
     for officer in Officer.all { survey.expect_own_households(officer) }
+  })
+}
+
+// Few of the surveys above have a sample whose village then stops reporting its name.
+test "the results match the model when a sampled household changes its answers or withdraws" (
+  n: u8,
+  correction: Answers?,
+  steps: List<Step>,
+) with scenarios {
+  set_time_limit(5m)
+  play(() => {
+    var survey = Survey()
+    for step in opening() { survey.take_step(step) }
+    (_, farm) = copy survey.model.farms[Int(n) % survey.model.farms.size]
+    for it in farm.patches { survey.take_step(:collect(it.grain, it.name, farm.place)) }
+    change: Step = if correction is some(answers) { :correct(n, answers) } else { :withdraw(n) }
+    for step in [change] + steps {
+      survey.take_step(step)
+      survey.expect_same_results()
+    }
   })
 }

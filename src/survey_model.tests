@@ -69,7 +69,7 @@ pub data Farm {
 }
 
 pub data Pairing { grain: Grain, name: Written, same_as: Written }
-pub data Seed { grain: Grain, word: Word }
+pub data Seed { grain: Grain, word: Word, place: Place }
 
 pub type Many = Int where 2 <= it <= 6
 pub data Limits { many: Many = 5, large: Land = :measured(:terrace) }
@@ -129,6 +129,12 @@ pub fn Model.growers(self, grain: Grain, words: [Word]) -> List<Farm> {
   @farms.map(it => it.1).filter(farm => farm.land_under(grain, words) > 0)
 }
 
+pub fn Model.is_reported(self, grain: Grain, word: Word, place: Place) -> Bool {
+  @growers(grain, [word]).any(farm => farm.place == place)
+}
+
+pub fn Model.doubts(self, seed: Seed) -> Bool { not @is_reported(seed.grain, seed.word, seed.place) }
+
 // The commonest spelling, or else the one in the oldest link. It's none if the name is in neither.
 pub fn Model.spelling(self, grain: Grain, word: Word) -> Text? {
   patches = @farms.flat_map(it => it.1.patches)
@@ -174,7 +180,7 @@ pub fn Model.entry(self, grain: Grain, word: Word) -> Entry? {
     land,
     box: "{number}_{size}",
     villages: villages.filter(it => it.1 > 0).sorted_by(it => (-it.1, it.0.lower_ascii())),
-    is_collected: @seeds.any(it => it.1.grain == grain and words.has(it.1.word)),
+    is_collected: @seeds.any(it => it.1.grain == grain and words.has(it.1.word) and not @doubts(it.1)),
   }
 }
 
