@@ -2,7 +2,6 @@
 
 ## Open questions
 - **Should there be a limit on what one officer records?** The brief gives none, so there's none. A script could send enough to stop the curator's screens, which took between 2,000 and 3,000 interviews of the largest kind.
-- **Should a sample follow a correction?** It keeps the name that it was collected under. If the officer then corrects that name, the sample still marks the old name as collected, even if that's now only another village's variety. The curator has to remove it and record it again.
 - **Where do "few" and "small" end?** The brief doesn't say, and a small rice field is a large bean patch. So the curator draws both lines for each crop. Plot size is the average for each household that grows the variety.
 - **May the curator see who a household is?** The brief limits only officers. We chose the safer answer: the curator sees a household's name only if it has also offered seed.
 - **Can one name mean two varieties?** Within a crop, a name is taken to mean the same in every village. An officer who knows better has to write it differently, as in "Kalo (upland)".
@@ -25,6 +24,7 @@
 8. Every variety that someone grows is in exactly one of the four boxes.
 9. A variety that few households grow on small plots is never listed behind one from another box.
 10. A crop or a village can't be removed while an interview or a seed sample refers to it.
+11. A variety is marked as collected just when one of its names has a sample that isn't in doubt.
 
 ## Other rules
 - A variety that's exactly on a line counts as "many", or as "large".
@@ -44,5 +44,6 @@
 - A link joins two names of one crop, along with any that either is linked to already. Separating removes that one link, and keeps the rest.
 - A link stays even if no household reports one of its names any more. Its crop can't be removed until it's separated.
 - Names that are spelled alike in their first 30 letters are only suggested, 100 pairs at a time and the rarest first. A pair that's marked "Not the same" isn't suggested again, but can still be linked by hand.
-- The list to collect has the varieties in the two "few households" boxes, until a sample of one is recorded.
+- The list to collect has the varieties in the two "few households" boxes, apart from those that are marked as collected.
 - A sample belongs to the local name that it was collected under, which someone in that village must have reported. It goes with that name if it's separated.
+- A sample is in doubt while no interview in its village reports its own local name for its crop, whatever the cause. A linked name doesn't lift the doubt, but a new report of its own does.

@@ -9,6 +9,7 @@ import ../share/naming { key_of, tidy }
 import ./access { Report }
 import ./counting { Farm, Planting, tally }
 import ./crops { Crop }
+import ./doubt { CheckedSample }
 import ./figures { are_shares_of, are_tallies_of, growers, has_commonest_first, in_village, land }
 import ./grouping { Grouping }
 import ./state { Link, State }
@@ -20,7 +21,7 @@ pub data CropSurvey {
   reports: List<Report>,
   names: Grouping,
   spellings: Map<Text, Text>,  // How to show each local name, by its key.
-  sampled_names: List<Text>,
+  samples: List<CheckedSample>,
 }
 
 // Whether this is what's saved about the crop. It says nothing of the spellings.
@@ -30,7 +31,7 @@ pub spec fn CropSurvey.is_read_from(self, db: State, crop_id: Str) -> Bool {
     and villages.are_all_saved(db, @villages)
     and identical(@reports, access.saved_reports(db, crop_id))
     and follows_saved_links(@names, db, crop_id)
-    and every name: Text { @sampled_names.has(name) == has_sample(db, crop_id, name) }
+    and doubt.are_samples_of(@samples, db, crop_id, @reports)
 }
 
 // The two names of each link are one variety, and only a chain of links makes two names one.
@@ -64,13 +65,14 @@ pub fn CropSurvey.new(db: State, curator: Staff, crop_id: Str) -> CropSurvey {
 
   reports = access.reports(db, curator, crop_id)
   links = links_of(db, crop_id)
+  samples = doubt.samples_of(db, crop_id, reports)
   CropSurvey {
     crop: crops.find(db, crop_id),
     villages: villages.all(db),
     reports,
     names: grouped_by(links),
     spellings: spellings_in(reports, links),
-    sampled_names: sampled_names_of(db, crop_id),
+    samples,
   }
 }
 
@@ -90,29 +92,9 @@ fn links_of(db: State, crop_id: Str) -> List<Link> {
   rows.map(row => row.1)
 }
 
-fn sampled_names_of(db: State, crop_id: Str) -> List<Text> {
-  claim every name: Text { result.has(name) == has_sample(db, crop_id, name) }
-
-  rows = db.samples.all().under(crop_id).to_list()
-  prove every row in rows {
-    row.0.0 == crop_id and identical(db.samples.row(row.0), some(row.1))
-  }
-
-  rows.map(row => row.1.name)
-}
-
 spec fn is_saved_link(db: State, crop_id: Str, link: Link) -> Bool {
   any key: (Text, Text) {
     key.0 == crop_id and identical(db.links.row(key), some(link))
-  }
-}
-
-spec fn has_sample(db: State, crop_id: Str, name: Str) -> Bool {
-  any key: (Text, Text) {
-    key.0 == crop_id
-      and db.samples.row(key) is some(sample)
-      and sample.name == name
-      and not figures.is_in_doubt(sample, access.saved_reports(db, crop_id))
   }
 }
 

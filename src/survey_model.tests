@@ -133,7 +133,9 @@ pub fn Model.is_reported(self, grain: Grain, word: Word, place: Place) -> Bool {
   @growers(grain, [word]).any(farm => farm.place == place)
 }
 
-pub fn Model.doubts(self, seed: Seed) -> Bool { not @is_reported(seed.grain, seed.word, seed.place) }
+pub fn Model.doubts(self, seed: Seed) -> Bool {
+  not @is_reported(seed.grain, seed.word, seed.place)
+}
 
 // The commonest spelling, or else the one in the oldest link. It's none if the name is in neither.
 pub fn Model.spelling(self, grain: Grain, word: Word) -> Text? {
@@ -180,7 +182,9 @@ pub fn Model.entry(self, grain: Grain, word: Word) -> Entry? {
     land,
     box: "{number}_{size}",
     villages: villages.filter(it => it.1 > 0).sorted_by(it => (-it.1, it.0.lower_ascii())),
-    is_collected: @seeds.any(it => it.1.grain == grain and words.has(it.1.word) and not @doubts(it.1)),
+    is_collected: @seeds.any(
+      it => it.1.grain == grain and words.has(it.1.word) and not @doubts(it.1)
+    ),
   }
 }
 

@@ -34,7 +34,9 @@ pub spec fn is_right(variety: Variety, survey: CropSurvey, names: Grouping) -> B
     and cell == box_of(grown, crop.lines)
     and are_shares_of(shares, survey.villages, survey.reports, names, name_key)
     and has_commonest_first(shares)
-    and is_collected == survey.sampled_names.any(name => names.variety_of(key_of(name)) == name_key)
+    and is_collected == survey.samples.any(it => {
+      not it.is_in_doubt and names.variety_of(key_of(it.sample.name)) == name_key
+    })
 }
 
 // Of this crop, it has each variety that someone grows exactly once, and no other.
@@ -78,7 +80,8 @@ pub fn of_crop(survey: CropSurvey, names: Grouping) -> List<Variety> {
     }
   }
 
-  collected = Set.of(survey.sampled_names.map(name => names.variety_of(key_of(name))))
+  trusted = survey.samples.filter(it => not it.is_in_doubt)
+  collected = Set.of(trusted.map(it => names.variety_of(key_of(it.sample.name))))
   shares = survey.village_shares(names)
   found = survey.tallies(names).map((name_key, grown) => Variety {
     crop: survey.crop,

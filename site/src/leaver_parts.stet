@@ -49,6 +49,7 @@ fn remove_all(person: Person) {
     is_destructive: true,
   )
   if not is_sure { return }
+
   // allow(unchecked-edit): no refresh changes `leaver`, so it's just what the question showed.
   await Server.leavers.remove_all(Seen.of(leaver))
   toasts.show("{person.name}'s interviews have been removed.", kind: :success)
