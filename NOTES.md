@@ -47,3 +47,4 @@
 - The list to collect has the varieties in the two "few households" boxes, apart from those that are marked as collected.
 - A sample belongs to the local name that it was collected under, which someone in that village must have reported. It goes with that name if it's separated.
 - A sample is in doubt while no interview in its village reports its own local name for its crop, whatever the cause. A linked name doesn't lift the doubt, but a new report of its own does.
+- A sample in doubt is labelled wherever it's shown, and Collect lists them all at its top.

@@ -1,4 +1,5 @@
 import calls { Edit, Seen }
+import test_tabs { BrowserTab, css }
 import server/scenarios
 import ../share/area { whole_square_meters }
 import ../share/interview { Interview }
@@ -9,7 +10,7 @@ import ./main { play }
 import ./people { id_of }
 import ./results
 import ./samples { NewSample, sample_of }
-import ./team { Team }
+import ./team { Team, rows_of }
 
 // A curator has recorded a sample of Kalo from Begnas, labelled A1.
 fn with_a1() -> Team {
@@ -86,5 +87,57 @@ test "a linked name doesn't lift the doubt, but a new report of the name does" w
     expect to_collect(us) == ["Kalo 2 300"]
     us.record_rice(us.bo, "Thapa", us.begnas, "KALO", 10)
     expect to_collect(us).is_empty()
+  })
+}
+
+// Reads the name, source, label and any badge of each sample in one of the page's lists.
+fn samples_in(tab: BrowserTab, list: Str) -> Text {
+  parts = tab.texts(css("{list} li strong, {list} li small, {list} li > span"))
+  parts.filter(it => not it.is_empty()).join(" | ")
+}
+
+test "a sample in doubt is labelled wherever it's shown, and collects nothing on any screen"
+    with scenarios, test_tabs {
+  play(() => {
+    us = with_a1()
+    us.record_rice(us.bo, "Jirel", us.jungu, "Ekle", 5)
+    _ = us.curator.send(Server.samples.record(us.rice, sample_of("Ekle", us.jungu)))
+    tab = us.curator.open_tab("/")
+    expect not tab.is_visible("Samples in doubt") and not tab.is_visible("In doubt")
+
+    correct_gurungs_rice(us, "Seto")
+    tab.reload()
+    a1 = "Kalo | Rice from Begnas, Feb 25, 2027 | A1 | In doubt"
+    expect samples_in(tab, "#doubts") == a1
+    expect samples_in(tab, "#samples") == "Ekle | Rice from Jungu, Feb 25, 2027 | {a1}"
+    expect tab.texts(css(".stats dd")) == ["2", "1 of 3", "3", "3"]
+    expect rows_of(tab) == [
+      "1 | Kalo | Rice | Collect first | 1 | 100 m² | Jungu (1)",
+      "2 | Seto | Rice | Collect first | 1 | 200 m² | Begnas (1)",
+    ]
+    tab.click("Download")
+    expect tab.downloads()[0].text().lines()[1..]
+      == ["1,Kalo,Rice,Collect first,1,100,Jungu (1)", "2,Seto,Rice,Collect first,1,200,Begnas (1)"]
+
+    tab.click("Villages")
+    expect tab.texts(css("[aria-label=Jungu] a")) == ["Kalo"]
+    tab.visit("/boxes?crop={us.rice}")
+    expect tab.texts(css(".box li:has(.badge) .variety-name")) == ["Ekle"]
+    tab.click("Kalo")
+    expect samples_in(tab, "#samples") == a1
+  })
+}
+
+test "a sample in doubt is listed even when no interview is left, and can be removed"
+    with scenarios, test_tabs {
+  play(() => {
+    us = with_a1()
+    withdraw_gurungs(us)
+    us.bo.send(Server.households.withdraw(Seen.of(us.bo.send(Server.households.mine())[0])))
+    tab = us.curator.open_tab("/")
+    expect tab.is_visible("Start the survey") and tab.count(css("#doubts li")) == 1
+    tab.click(css("#doubts [aria-label='Remove the Kalo sample from Begnas']"))
+    tab.click("Remove")
+    expect not tab.is_visible("Samples in doubt") and not tab.is_visible("In the seed bank")
   })
 }

@@ -4,6 +4,7 @@ import server/scenarios { TestClient, kill, start }
 import ../share/area { Area, Thousandths }
 import ../share/boxes { Lines }
 import ../share/interview { Interview, Plot }
+import ../share/naming { key_of }
 import ./account { signed_in }
 import ./crops
 import ./households
@@ -241,6 +242,15 @@ fn Survey.expect_same_results(self) {
     expect served.households == @model.growers(grain, Word.all).size
     expect_same_list(served.varieties, @model.entries(grain))
   }
+
+  @expect_same_samples(@us.curator.send(Server.samples.list()), @model.seeds)
+}
+
+fn Survey.expect_same_samples(self, served: [samples.ShownSample], seeds: [(Text, Seed)]) {
+  expect served.map(it => (it.id, key_of(it.name), it.village, it.is_in_doubt)).sorted()
+    == seeds
+      .map(((id, it)) => (id, key_of(it.word.usual), Text(it.place.label), @model.doubts(it)))
+      .sorted()
 }
 
 // A variety's own screen, found by any of its names. It names only those who offer seed.
@@ -254,6 +264,8 @@ fn Survey.expect_same_details(self, grain: Grain, word: Word) {
   details = @us.curator.send(asking)
   expect entry_of(details.variety) == modeled
   words = @model.same_as(grain, word)
+  seeds = @model.seeds.filter(it => it.1.grain == grain and words.has(it.1.word))
+  @expect_same_samples(details.samples, seeds)
   for place in Place.all {
     donors = @model.growers(grain, words).filter(it => it.place == place and it.offers_seed)
     named = details.contacts.get(@village_id(place))?.seed_donors else []
@@ -350,5 +362,7 @@ test "the results match the model when a sampled household changes its answers o
       survey.take_step(step)
       survey.expect_same_results()
     }
+
+    for it in farm.patches { survey.expect_same_details(it.grain, it.name.word) }
   })
 }

@@ -12,8 +12,9 @@ import ./results
 import ./state { State }
 import ./variety_details
 
-// What a curator can ask about one crop, with its arguments. Add a case for each new query. The two
-// that go over every crop, `overview` and `crops_to_review`, are worked out from each one's survey.
+// What a curator can ask about one crop, with its arguments. Add a case for each new query. Those
+// that go over every crop, which are `overview`, `crops_to_review` and `samples.list`, are worked
+// out from each one's reports.
 pub type Question =
   | reports(crop_id: Text)
   | survey(crop_id: Text)

@@ -5,9 +5,11 @@ import time
 import server/backend { Staff, Tx }
 import ../share/interview { Remark }
 import ../share/naming { Name, key_of }
+import ./access
 import ./crop_survey { CropSurvey }
 import ./crops
 import ./dates
+import ./doubt { CheckedSample }
 import ./grouping { Grouping }
 import ./state { Sample, State }
 import ./villages
@@ -22,30 +24,43 @@ pub data ShownSample {
   village: Text,
   date: time.Date,
   label: Text,
+  is_in_doubt: Bool,
 }
 
-// Gives the latest first.
-pub fn all(db: State) -> List<ShownSample> {
-  claim if db.is_valid() { succeeds }
-
-  var listed = List<ShownSample>()
-  for row in db.samples.all() {
-    ((crop_id, id), sample) = (row.key(), row.value())
-    listed.push(ShownSample {
-      id,
-      crop_id,
-      crop: crops.find(db, crop_id).name,
-      name: sample.name,
-      village: villages.find(db, sample.village_id).name,
-      date: sample.date,
-      label: sample.label,
-    })
+fn show(db: State, crop_id: Str, checked: CheckedSample) -> ShownSample {
+  CheckedSample { id, sample, is_in_doubt } = checked
+  ShownSample {
+    id,
+    crop_id,
+    crop: crops.find(db, crop_id).name,
+    name: sample.name,
+    village: villages.find(db, sample.village_id).name,
+    date: sample.date,
+    label: sample.label,
+    is_in_doubt,
   }
+}
 
+fn latest_first(listed: [ShownSample]) -> List<ShownSample> {
   listed.sorted_by(sample => sample.date).reversed()
 }
 
-export query list(_: Staff, db: State) -> List<ShownSample> { all(db) }
+pub fn of_survey(db: State, survey: CropSurvey) -> List<ShownSample> {
+  latest_first(survey.samples.map(checked => show(db, survey.crop.id, checked)))
+}
+
+export query list(curator: Staff, db: State) -> List<ShownSample> {
+  claim if db.is_valid() { succeeds }
+
+  var listed = List<ShownSample>()
+  for crop_id in db.crops.all().keys() {
+    if db.samples.count_under(crop_id) == 0 { continue }  // Its interviews needn't be read.
+    found = doubt.samples_of(db, crop_id, access.reports(db, curator, crop_id))
+    listed.append(found.map(checked => show(db, crop_id, checked)))
+  }
+
+  latest_first(listed)
+}
 
 export mutation record(
   curator: Staff,

@@ -53,8 +53,7 @@ export query by_name(curator: Staff, db: State, crop_id: Text, name: Text) -> Va
     names: local_names.names_in(survey).filter(it => it.counted_as == variety.name),
     links: local_names.links_in(db, survey)
       .filter(it => survey.variety_called(it.name) == name_key),
-    samples: samples.all(db)
-      .filter(it => it.crop_id == crop_id and survey.variety_called(it.name) == name_key),
+    samples: samples.of_survey(db, survey).filter(it => survey.variety_called(it.name) == name_key),
   }
 }
 

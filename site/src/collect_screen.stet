@@ -9,6 +9,7 @@ import ../../src/results
 import ../../src/samples
 import ../../src/suggestions
 import ../../src/varieties { Variety }
+import ./doubt_list { DoubtList }
 import ./layout { CuratorShell, Stat }
 import ./result_parts { CellBadge, VarietyName, is_wanted }
 import ./sample_parts { SampleList }
@@ -25,6 +26,7 @@ view CollectScreen() at "/collect" in CuratorShell {
       <p>"The varieties that few households still grow, with the most at risk first."</p>
     </hgroup>
   </header>
+  <DoubtList listed={@collected.filter(sample => sample.is_in_doubt)}/>
   if @overview.households == 0 {
     <FirstSteps/>
   } else {

@@ -12,22 +12,31 @@ pub view SampleList(listed: [ShownSample]) {
   <section id="samples" class="card stack">
     <h2>"In the seed bank"</h2>
     <ul class="list scrolling">
-      for sample in listed {
-        <li>
-          <div>
-            <strong>{sample.name}</strong>
-            <small>"{sample.crop} from {sample.village}, {locale.date(sample.date)}"</small>
-          </div>
-          <span class="muted">{sample.label}</span>
-          <RemoveButton
-            name="the {sample.name} sample from {sample.village}"
-            detail="A rare variety that has no other sample goes back on the list to collect."
-            on.remove={await Server.samples.remove(sample.crop_id, sample.id)}
-          />
-        </li>
-      }
+      for sample in listed { <SampleRow sample={sample}/> }
     </ul>
   </section>
+}
+
+pub view SampleRow(sample: ShownSample) {
+  <li>
+    <div>
+      <strong>{sample.name}</strong>
+      <small>"{sample.crop} from {sample.village}, {locale.date(sample.date)}"</small>
+    </div>
+    <span class="muted">{sample.label}</span>
+    if sample.is_in_doubt { <span class="badge warning">"In doubt"</span> }
+    <RemoveButton
+      name="the {sample.name} sample from {sample.village}"
+      detail={
+        if sample.is_in_doubt {
+          "It's in doubt, so the list to collect won't change."
+        } else {
+          "A rare variety goes back on the list to collect, unless it has another sample that isn't in doubt."
+        }
+      }
+      on.remove={await Server.samples.remove(sample.crop_id, sample.id)}
+    />
+  </li>
 }
 
 pub view SampleDialog(variety: Variety, names: [LocalName], on.close) {
