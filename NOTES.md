@@ -18,7 +18,7 @@
 2. An officer sees only the households that they interviewed, and can tell nothing about the others.
 3. Only the officer who interviewed a household can read or correct its interview. Besides them, only a curator can remove it, and only while that officer is disabled. No other interview changes.
 4. A curator sees the name of someone else's household only if it offered seed, and never sees the officer's notes. Withdrawing a disabled person's household does tell them whether the name that they typed was there.
-5. Only a curator links or separates names, changes the crops and villages, or records collected seed.
+5. Only a curator links or separates names, changes the crops and villages, or records or changes a seed sample.
 6. A household counts once for a variety, however many of its names it reported, and its areas are added together.
 7. Linking and separating never change what a household said, so separating names restores the original counts.
 8. Every variety that someone grows is in exactly one of the four boxes.
@@ -46,5 +46,6 @@
 - Names that are spelled alike in their first 30 letters are only suggested, 100 pairs at a time and the rarest first. A pair that's marked "Not the same" isn't suggested again, but can still be linked by hand.
 - The list to collect has the varieties in the two "few households" boxes, apart from those that are marked as collected.
 - A sample belongs to the local name that it was collected under, which someone in that village must have reported. It goes with that name if it's separated.
-- A sample is in doubt while no interview in its village reports its own local name for its crop, whatever the cause. A linked name doesn't lift the doubt, but a new report of its own does.
+- A sample is in doubt while no interview in its village reports its own local name for its crop, whatever the cause, unless a curator has confirmed it. A linked name doesn't lift the doubt, but a new report of its own does.
 - A sample in doubt is labelled wherever it's shown, and Collect lists them all at its top.
+- A curator can confirm a sample only while it's in doubt. It then counts under its name for good, and can only be removed.

@@ -11,7 +11,7 @@ import ./leavers
 import ./links { Pair, Proposal, link_rice, seen_proposal }
 import ./main { play }
 import ./people { id_of, invited }
-import ./samples { sample_of }
+import ./samples { sample_of, seen_sample }
 import ./team { Team, answers_of }
 import ./variety_details
 import ./villages
@@ -171,6 +171,7 @@ fn set_up_users(name: Str) -> Customer {
   ((officer, _), (signed_out, _)) = (invited(name), invited("old-{name}"))
   expect signed_out.post("/_calls/sign_out", "").status() == 204
   (curator, (leaver, leaver_id)) = (signed_in("curator"), invited("left-{name}", :curator))
+  gone = invited("gone-{name}")
   use_setup(curator, name.size)
   crop_id = curator.send(Server.crops.add("Crop {name.size}"))
   village_id = curator.send(Server.villages.add("Village {name.size}"))
@@ -183,6 +184,7 @@ fn set_up_users(name: Str) -> Customer {
   curator.send(Server.samples.remove(crop_id, curator.send(sampling)))
   _ = curator.send(sampling)
   _ = curator.send(Server.variety_details.by_name(crop_id, "{name} red"))
+  use_removals_and_doubts(curator, gone, "gone-{name}", crop_id, village_id)
   Customer {
     people: [officer],
     staff: [copy curator],
@@ -228,4 +230,26 @@ fn use_links(curator: TestClient, crop_id: Str, name: Str, same_as: Str) {
   linking = Server.links.link(seen_proposal(curator, crop_id, name, same_as), "")
   curator.send(Server.links.separate(crop_id, curator.send(linking)))
   _ = curator.send(linking)
+}
+
+// Withdrawing this officer's household leaves its samples in doubt.
+fn use_removals_and_doubts(
+  curator: TestClient,
+  gone: (TestClient, Text),
+  name: Str,
+  crop_id: Str,
+  village_id: Str,
+) {
+  (officer, id) = gone
+  for household in ["{name} first", "{name} second"] {
+    answers = answers_of(household, village_id, crop_id, [("{household} rice", 10)])
+    _ = officer.send(Server.households.record(answers))
+  }
+
+  sample_id =
+    curator.send(Server.samples.record(crop_id, sample_of("{name} first rice", village_id)))
+  curator.send(Server.people.set_disabled(id, true))
+  curator.send(Server.leavers.withdraw_household(id, village_id, "{name} first"))
+  curator.send(Server.leavers.remove_all(Seen.of(curator.send(Server.leavers.find(id)))))
+  curator.send(Server.samples.confirm(seen_sample(curator, sample_id)))
 }

@@ -33,7 +33,7 @@ pub fn samples_of(db: State, crop_id: Str, reports: [Report]) -> List<CheckedSam
   rows.map(((key, sample)) => CheckedSample {
     id: key.1,
     sample,
-    is_in_doubt: missing.has(source_of(sample)),
+    is_in_doubt: not sample.is_confirmed and missing.has(source_of(sample)),
   })
 }
 

@@ -1,6 +1,6 @@
-import calls { Edit, Seen }
+import calls { Edit, ExportCall, Seen }
 import test_tabs { BrowserTab, css }
-import server/scenarios
+import server/scenarios { anonymous, kill, start }
 import ../share/area { whole_square_meters }
 import ../share/interview { Interview }
 import ./households
@@ -9,7 +9,7 @@ import ./links { link_rice }
 import ./main { play }
 import ./people { id_of }
 import ./results
-import ./samples { NewSample, sample_of }
+import ./samples { NewSample, ShownSample, sample_of }
 import ./team { Team, rows_of }
 
 // A curator has recorded a sample of Kalo from Begnas, labelled A1.
@@ -34,6 +34,12 @@ fn correct_gurungs_rice(us: Team, name: Str) {
 fn withdraw_gurungs(us: Team) {
   us.ann.send(Server.households.withdraw(Seen.of(us.ann.send(Server.households.mine())[0])))
 }
+
+// A1, as a curator is shown it now.
+fn a1_of(us: Team) -> Seen<ShownSample> { Seen.of(us.curator.send(Server.samples.list())[0]) }
+
+// The ways to settle a doubt.
+fn settlements(seen: Seen<ShownSample>) -> List<ExportCall<()>> { [Server.samples.confirm(seen)] }
 
 // Gives each variety that isn't collected, with its households and square meters.
 fn to_collect(us: Team) -> List<Text> {
@@ -139,5 +145,54 @@ test "a sample in doubt is listed even when no interview is left, and can be rem
     tab.click(css("#doubts [aria-label='Remove the Kalo sample from Begnas']"))
     tab.click("Remove")
     expect not tab.is_visible("Samples in doubt") and not tab.is_visible("In the seed bank")
+  })
+}
+
+test "a confirmed sample counts for good" with scenarios, test_tabs {
+  play(() => {
+    us = with_a1()
+    withdraw_gurungs(us)
+    doubted = a1_of(us)
+    expect doubted.value.is_in_doubt and to_collect(us) == ["Kalo 1 100"]
+
+    tab = us.curator.open_tab("/")
+    tab.click("Confirm the Kalo sample from Begnas")
+    tab.click("Confirm it")
+    expect tab.is_visible("The sample has been confirmed.")
+      and not tab.is_visible("Samples in doubt")
+    expect samples_in(tab, "#samples") == "Kalo | Rice from Begnas, Feb 25, 2027 | A1"
+    kill()
+    start([])
+    expect to_collect(us).is_empty()
+
+    us.record_rice(us.bo, "Thapa", us.begnas, "Seto", 10)
+    for call in settlements(doubted) + settlements(a1_of(us)) {
+      expect us.curator.send(call) fails e and e.message == "That sample isn't in doubt."
+    }
+
+    us.curator.send(Server.samples.remove(us.rice, doubted.value.id))
+    expect to_collect(us) == ["Seto 1 10", "Kalo 1 100"]
+  })
+}
+
+test "only a curator settles a doubt, and only while there is one" with scenarios {
+  play(() => {
+    us = with_a1()
+    correct_gurungs_rice(us, "Seto")
+    doubted = a1_of(us)
+    for call in settlements(doubted) {
+      expect us.ann.send(call) fails e and e.kind is :forbidden
+      expect anonymous().send(call) fails e and e.kind is :signed_out
+    }
+
+    us.record_rice(us.bo, "Thapa", us.begnas, "Kalo", 10)
+    for call in settlements(doubted) {
+      expect us.curator.send(call) fails e and e.message == "That sample isn't in doubt."
+    }
+
+    us.curator.send(Server.samples.remove(us.rice, doubted.value.id))
+    for call in settlements(doubted) {
+      expect us.curator.send(call) fails e and e.message == "That sample has been removed."
+    }
   })
 }

@@ -62,9 +62,9 @@ pub spec fn in_village(reports: [Report], village_id: Str) -> [Report] {
   reports.filter(report => report.village_id == village_id)
 }
 
-// No interview in its village reports its own name. Links don't come into it.
+// It's unconfirmed, and no interview in its village reports its own name. Links don't come into it.
 pub spec fn is_in_doubt(sample: Sample, reports: [Report]) -> Bool {
-  not reports.any(report => {
+  not sample.is_confirmed and not reports.any(report => {
     report.village_id == sample.village_id
       and report.plots.any(plot => key_of(plot.name) == key_of(sample.name))
   })

@@ -13,7 +13,7 @@ import ./links { Pair, Preview }
 import ./main { play }
 import ./people { id_of }
 import ./results
-import ./samples { sample_of }
+import ./samples { sample_of, seen_sample }
 import ./survey_model {
   Entry, Farm, Grain, Land, Limits, Measure, Model, Officer, Pairing, Patch, Place, Seed, Word,
   Written,
@@ -40,6 +40,7 @@ type Step =
   | link(Pairing)
   | separate(u8)
   | collect(Grain, Written, Place)
+  | confirm(u8)
   | discard(u8)
   | move_lines(Grain, Limits)
   | crash
@@ -158,6 +159,16 @@ fn Survey.take_step(edit self, step: Step) {
         @model.seeds.push((curator.send(recording), Seed { grain, word: name.word, place }))
       } else {
         expect curator.send(recording) fails e and e.kind is :invalid
+      }
+    }
+    :confirm(n) => {
+      at = pick(@model.seeds, n) else return
+      confirming = Server.samples.confirm(seen_sample(curator, @model.seeds[at].0))
+      if @model.doubts(@model.seeds[at].1) {
+        curator.send(confirming)
+        @model.seeds[at].1.is_confirmed = true
+      } else {
+        expect curator.send(confirming) fails e and e.kind is :invalid
       }
     }
     :discard(n) => {

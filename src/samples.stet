@@ -1,6 +1,6 @@
 // The seed that has been collected. A sample is kept under the local name that it was collected by,
 // so it goes with that name when names are linked or separated.
-import calls
+import calls { Seen }
 import time
 import server/backend { Staff, Tx }
 import ../share/interview { Remark }
@@ -77,7 +77,23 @@ export mutation record(
   id
 }
 
-// For a mistake, or for seed that didn't sprout. A sample is never edited, so its id is enough.
+// Says that a sample in doubt is what its name says, so that it counts under that name for good.
+// allow(mass-assignment): what's sent is only compared.
+export mutation confirm(curator: Staff, edit db: State, seen: Seen<ShownSample>) {
+  (crop_id, id) = (seen.value.crop_id, seen.value.id)
+  sample = find_in_doubt(db, CropSurvey(db, curator, crop_id), seen)
+  db.samples.put((crop_id, id), Sample { ..sample, is_confirmed: true })
+}
+
+fn find_in_doubt(db: State, survey: CropSurvey, seen: Seen<ShownSample>) -> Sample {
+  checked = survey.samples.first_where(it => it.id == seen.value.id)
+    else fail calls.not_found("That sample has been removed.")
+  if not checked.is_in_doubt { fail calls.invalid("That sample isn't in doubt.") }
+  seen.check_unchanged(show(db, survey.crop.id, checked))
+  checked.sample
+}
+
+// For a mistake, or for seed that didn't sprout. An id always means the same seed, so it's enough.
 export mutation remove(_: Staff, edit db: State, crop_id: Text, id: Text) {
   if not db.samples.has((crop_id, id)) {
     fail calls.not_found("That sample has already been removed.")

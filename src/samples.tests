@@ -1,5 +1,5 @@
 import test_tabs { css }
-import server/scenarios
+import server/scenarios { TestClient }
 import ./links { link_rice }
 import ./main { play }
 import ./results
@@ -7,6 +7,11 @@ import ./team { Team, day }
 
 pub fn sample_of(name: Str, village_id: Str) -> NewSample {
   NewSample { name, village_id, date: day("2027-02-25") }
+}
+
+pub fn seen_sample(curator: TestClient, id: Str) -> Seen<ShownSample> {
+  listed = curator.send(Server.samples.list())
+  Seen.of(listed.first_where(it => it.id == id) else panic("it isn't listed"))
 }
 
 fn collected(us: Team) -> List<Text> {

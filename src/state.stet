@@ -17,7 +17,13 @@ pub data Crop { name: Name, lines: Lines }
 pub data Link { name: Name, same_as: Name, reason: Remark, curator_id: Text, at: Moment }
 
 // Seed that's in the bank. `label` is how the bank finds it, such as an accession number.
-pub data Sample { name: Name, village_id: Text, date: time.Date, label: Remark }
+pub data Sample {
+  name: Name,
+  village_id: Text,
+  date: time.Date,
+  label: Remark,
+  is_confirmed: Bool = false,  // A curator has vouched for its name, so it's never in doubt.
+}
 
 pub data HouseholdIndexes {
   officer: store.Index<Text>,
@@ -130,6 +136,13 @@ pub State is saved_state.Stored {
     same_samples = samples.all_changes(before.samples, (_, _, _) => false)
     kept_samples = tx.keeps_rule("only a curator records seed", is_curator or same_samples)
     proved require kept_samples
+
+    stay_confirmed = samples.all_changes(before.samples, (_, was, now) => {
+      was?.is_confirmed != true or now is none or now == was
+    })
+
+    kept_confirmations = tx.keeps_rule("a confirmed sample can only be removed", stay_confirmed)
+    proved require kept_confirmations
 
     // `invariants` checks the same on every save, and on the rows that a new release starts with.
     if not tx.skips_proof {

@@ -131,3 +131,25 @@ test "once someone is disabled, a curator can remove their household, and that's
   saved_state.run_rules(before, after, edit tx)
   expect (tx.broken_rule is none) == (change == "remove" and role is :curator and is_disabled)
 }
+
+test "a confirmed sample can only be removed" {
+  sample = Sample { name: "Kalo", village_id: "jungu", date: day("2027-02-25"), label: "" }
+  confirmed = Sample { ..sample, is_confirmed: true }
+  expect may_change_sample(sample, confirmed) and may_change_sample(confirmed, none)
+  expect not may_change_sample(confirmed, each(sample, Sample { ..confirmed, name: "Seto" }))
+}
+
+// Returns whether the rules let a curator replace a sample, or remove it if `now` is none.
+fn may_change_sample(was: Sample, now: Sample?) -> Bool {
+  var before = sample_state()
+  before.samples.put(("rice", "1"), was)
+  var after = copy before, tx = saved_state.fake_tx("curator", Moment.epoch(), Role.curator.rank())
+  if now is some(sample) {
+    after.samples.put(("rice", "1"), sample)
+  } else {
+    after.samples.remove(("rice", "1"))
+  }
+
+  saved_state.run_rules(before, after, edit tx)
+  tx.broken_rule is none
+}

@@ -69,7 +69,7 @@ pub data Farm {
 }
 
 pub data Pairing { grain: Grain, name: Written, same_as: Written }
-pub data Seed { grain: Grain, word: Word, place: Place }
+pub data Seed { grain: Grain, word: Word, place: Place, is_confirmed: Bool = false }
 
 pub type Many = Int where 2 <= it <= 6
 pub data Limits { many: Many = 5, large: Land = :measured(:terrace) }
@@ -134,7 +134,7 @@ pub fn Model.is_reported(self, grain: Grain, word: Word, place: Place) -> Bool {
 }
 
 pub fn Model.doubts(self, seed: Seed) -> Bool {
-  not @is_reported(seed.grain, seed.word, seed.place)
+  not seed.is_confirmed and not @is_reported(seed.grain, seed.word, seed.place)
 }
 
 // The commonest spelling, or else the one in the oldest link. It's none if the name is in neither.

@@ -1,4 +1,7 @@
 // The samples that are in doubt, for a curator to settle.
+import calls
+import widgets/dialog
+import widgets/toasts
 import ../../src/samples { ShownSample }
 import ./sample_parts { SampleRow }
 
@@ -12,7 +15,29 @@ pub view DoubtList(listed: [ShownSample]) {
       </p>
     </hgroup>
     <ul class="list scrolling">
-      for sample in listed { <SampleRow sample={sample}/> }
+      for sample in listed { <DoubtRow sample={sample}/> }
     </ul>
   </section>
+}
+
+view DoubtRow(sample: ShownSample) {
+  live decision = calls.deciding_on(sample)
+  live title = "the {sample.name} sample from {sample.village}"
+
+  fn confirm() {
+    is_sure = await dialog.confirm(
+      "Confirm {@title}?",
+      detail: "It will count as {sample.name} for good, whatever the interviews say.",
+      accept: "Confirm it",
+    )
+    if not is_sure { return }
+    await Server.samples.confirm(@decision.seen)
+    toasts.show("The sample has been confirmed.", kind: :success)
+  }
+
+  <SampleRow sample={sample}>
+    <button class="small" aria-label="Confirm {@title}" on.click={await confirm()}>
+      "Confirm"
+    </button>
+  </SampleRow>
 }

@@ -17,7 +17,8 @@ pub view SampleList(listed: [ShownSample]) {
   </section>
 }
 
-pub view SampleRow(sample: ShownSample) {
+// `children` is any other buttons.
+pub view SampleRow(sample: ShownSample, children: view()) {
   <li>
     <div>
       <strong>{sample.name}</strong>
@@ -25,6 +26,7 @@ pub view SampleRow(sample: ShownSample) {
     </div>
     <span class="muted">{sample.label}</span>
     if sample.is_in_doubt { <span class="badge warning">"In doubt"</span> }
+    children()
     <RemoveButton
       name="the {sample.name} sample from {sample.village}"
       detail={
