@@ -45,7 +45,8 @@
 - A link stays even if no household reports one of its names any more. Its crop can't be removed until it's separated.
 - Names that are spelled alike in their first 30 letters are only suggested, 100 pairs at a time and the rarest first. A pair that's marked "Not the same" isn't suggested again, but can still be linked by hand.
 - The list to collect has the varieties in the two "few households" boxes, apart from those that are marked as collected.
-- A sample belongs to the local name that it was collected under, which someone in that village must have reported. It goes with that name if it's separated.
+- A sample belongs to one local name, which someone in its village must report when it's recorded. It goes with that name if it's separated.
 - A sample is in doubt while no interview in its village reports its own local name for its crop, whatever the cause, unless a curator has confirmed it. A linked name doesn't lift the doubt, but a new report of its own does.
 - A sample in doubt is labelled wherever it's shown, and Collect lists them all at its top.
 - A curator can confirm a sample only while it's in doubt. It then counts under its name for good, and can only be removed.
+- A curator can move a sample only while it's in doubt, to another name of its crop that its village reports. It keeps its village, date and label, and can fall into doubt again.

@@ -77,6 +77,7 @@ test "a curator can't tell the name or the notes of a household that offers no s
     )
     try_to_withdraw([us.curator], id_of(us.curator, "ann"), us.begnas)
     clear_up_after_bo(us)
+    collect_anadi(us)
     _ = link_rice(us, "Aanadi", "Anadi")
   })
 }
@@ -96,6 +97,7 @@ test "a curator can't tell the notes of a household that does offer seed" with s
     )
     try_to_withdraw([us.curator], id_of(us.curator, "ann"), us.begnas)
     clear_up_after_bo(us)
+    collect_anadi(us)
     _ = link_rice(us, "Aanadi", "Anadi")
   })
 }
@@ -158,6 +160,12 @@ fn clear_up_after_bo(us: Team) {
   // Or else two_worlds would try to withdraw Bo's invitation, and find no call that works.
   us.curator.send(Server.people.invite("Di", "di@example.com", :officer))
   us.curator.send(Server.people.withdraw(id_of(us.curator, "di")))
+}
+
+fn collect_anadi(us: Team) {
+  _ = us.curator.send(Server.samples.record(us.rice, sample_of("Anadi", us.begnas)))
+  _ = us.curator.send(Server.samples.names_in_village(us.rice, us.begnas))
+  _ = us.curator.send(Server.variety_details.by_name(us.rice, "Anadi"))
 }
 
 // Whatever isn't listed after `except` is refused, including a route that's added later.
@@ -232,7 +240,7 @@ fn use_links(curator: TestClient, crop_id: Str, name: Str, same_as: Str) {
   _ = curator.send(linking)
 }
 
-// Withdrawing this officer's household leaves its samples in doubt.
+// Each removal of this officer's interviews leaves a sample in doubt.
 fn use_removals_and_doubts(
   curator: TestClient,
   gone: (TestClient, Text),
@@ -250,6 +258,7 @@ fn use_removals_and_doubts(
     curator.send(Server.samples.record(crop_id, sample_of("{name} first rice", village_id)))
   curator.send(Server.people.set_disabled(id, true))
   curator.send(Server.leavers.withdraw_household(id, village_id, "{name} first"))
+  curator.send(Server.samples.move(seen_sample(curator, sample_id), "{name} second rice"))
   curator.send(Server.leavers.remove_all(Seen.of(curator.send(Server.leavers.find(id)))))
   curator.send(Server.samples.confirm(seen_sample(curator, sample_id)))
 }

@@ -1,13 +1,14 @@
 import calls { Edit, ExportCall, Seen }
+import tasks
 import test_tabs { BrowserTab, css }
 import server/scenarios { anonymous, kill, start }
 import ../share/area { whole_square_meters }
-import ../share/interview { Interview }
+import ../share/interview { Interview, Plot }
 import ./households
 import ./leavers
 import ./links { link_rice }
 import ./main { play }
-import ./people { id_of }
+import ./people { id_of, invited }
 import ./results
 import ./samples { NewSample, ShownSample, sample_of }
 import ./team { Team, rows_of }
@@ -39,7 +40,9 @@ fn withdraw_gurungs(us: Team) {
 fn a1_of(us: Team) -> Seen<ShownSample> { Seen.of(us.curator.send(Server.samples.list())[0]) }
 
 // The ways to settle a doubt.
-fn settlements(seen: Seen<ShownSample>) -> List<ExportCall<()>> { [Server.samples.confirm(seen)] }
+fn settlements(seen: Seen<ShownSample>) -> List<ExportCall<()>> {
+  [Server.samples.confirm(seen), Server.samples.move(seen, "Seto")]
+}
 
 // Gives each variety that isn't collected, with its households and square meters.
 fn to_collect(us: Team) -> List<Text> {
@@ -194,5 +197,71 @@ test "only a curator settles a doubt, and only while there is one" with scenario
     for call in settlements(doubted) {
       expect us.curator.send(call) fails e and e.message == "That sample has been removed."
     }
+  })
+}
+
+test "a sample in doubt moves to another of its village's names, and can fall into doubt again"
+    with scenarios, test_tabs {
+  play(() => {
+    us = with_a1()
+    correct_gurungs_rice(us, "Seto")
+    us.record_rice(us.bo, "Jirel", us.jungu, "Rato", 500)
+    for name in ["Rato", "Kalo"] {
+      expect us.curator.send(Server.samples.move(a1_of(us), name)) fails e
+        and e.message == "No household in Begnas reports the name {name}."
+    }
+
+    tab = us.curator.open_tab("/")
+    tab.click("Move the Kalo sample from Begnas")
+    expect tab.texts(css("dialog option")) == ["Choose…", "Seto"]
+    tab.type(css("dialog select"), "Seto")
+    tab.click("Move it")
+    expect tab.is_visible("The sample has been moved to Seto.")
+      and not tab.is_visible("Samples in doubt")
+    expect samples_in(tab, "#samples") == "Seto | Rice from Begnas, Feb 25, 2027 | A1"
+    expect to_collect(us) == ["Kalo 1 100", "Rato 1 500"]
+
+    withdraw_gurungs(us)
+    tab.reload()
+    tab.click("Move the Seto sample from Begnas")
+    expect tab.is_visible("Begnas reports no Rice now, so there's no name to move it to.")
+    expect tab.is_disabled("Move it")
+  })
+}
+
+test "a sample can't be moved to a name that its village only reports for another crop"
+    with scenarios {
+  play(() => {
+    us = with_a1()
+    correct_gurungs(us, answers => {
+      answers.plots[0] = Plot { ..answers.plots[0], crop_id: us.beans, name: "Seto" }
+    })
+
+    expect us.curator.send(Server.samples.move(a1_of(us), "Seto")) fails e and e.kind is :invalid
+  })
+}
+
+test "a curator can't settle a sample under a name that they weren't shown" with scenarios {
+  play(() => {
+    us = with_a1()
+    correct_gurungs_rice(us, "Rato")
+    as_kalo = a1_of(us)
+    us.curator.send(Server.samples.move(as_kalo, "Rato"))
+    correct_gurungs_rice(us, "Seto")
+    for call in settlements(as_kalo) {
+      expect us.curator.send(call) fails e and e.code == "changed_elsewhere"
+    }
+  })
+}
+
+test "of two curators who move and confirm a sample at once, one succeeds" with scenarios {
+  play(() => {
+    us = with_a1()
+    correct_gurungs_rice(us, "Seto")
+    (curators, sent) = ([copy us.curator, invited("cy", :curator).0], settlements(a1_of(us)))
+    replies = tasks.map_index(2, i => curators[i].post_call(sent[i]))
+    expect replies.count(reply => reply.status() == 200) == 1
+    expect to_collect(us)
+      == if replies[0].status() == 200 { ["Seto 1 200"] } else { ["Kalo 1 100"] }
   })
 }

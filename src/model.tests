@@ -40,6 +40,7 @@ type Step =
   | link(Pairing)
   | separate(u8)
   | collect(Grain, Written, Place)
+  | move(u8, Written)
   | confirm(u8)
   | discard(u8)
   | move_lines(Grain, Limits)
@@ -159,6 +160,22 @@ fn Survey.take_step(edit self, step: Step) {
         @model.seeds.push((curator.send(recording), Seed { grain, word: name.word, place }))
       } else {
         expect curator.send(recording) fails e and e.kind is :invalid
+      }
+    }
+    :move(n, name) => {
+      at = pick(@model.seeds, n) else return
+      (id, seed) = copy @model.seeds[at]
+      reported = Word.all.filter(word => @model.is_reported(seed.grain, word, seed.place))
+      offered =
+        curator.send(Server.samples.names_in_village(@crop_id(seed.grain), @village_id(seed.place)))
+      expect offered.sorted() == reported.filter_map(it => @model.spelling(seed.grain, it)).sorted()
+
+      moving = Server.samples.move(seen_sample(curator, id), name.typed())
+      if @model.doubts(seed) and reported.has(name.word) {
+        curator.send(moving)
+        @model.seeds[at].1.word = name.word
+      } else {
+        expect curator.send(moving) fails e and e.kind is :invalid
       }
     }
     :confirm(n) => {

@@ -9,6 +9,7 @@ import ./crop_survey { CropSurvey }
 import ./links
 import ./local_names
 import ./results
+import ./samples
 import ./state { State }
 import ./variety_details
 
@@ -22,6 +23,7 @@ pub type Question =
   | variety(crop_id: Text, name: Text)
   | names(crop_id: Text)
   | preview(links.Pair)
+  | village_names(crop_id: Text, village_id: Text)
 
 type Reply =
   | reports(List<Report>)
@@ -30,6 +32,7 @@ type Reply =
   | variety(variety_details.VarietyDetails)
   | names(local_names.NameBook?)
   | preview(links.Preview)
+  | village_names(List<Text>)
 
 fn reply_to(db: State, curator: Staff, question: Question) -> Reply {
   match question {
@@ -39,6 +42,8 @@ fn reply_to(db: State, curator: Staff, question: Question) -> Reply {
     :variety(crop_id, name) => :variety(variety_details.by_name(curator, db, crop_id, name))
     :names(crop_id) => :names(local_names.book(curator, db, crop_id))
     :preview(pair) => :preview(links.preview(curator, db, pair))
+    :village_names(crop_id, village_id) =>
+      :village_names(samples.names_in_village(curator, db, crop_id, village_id))
   }
 }
 

@@ -1,5 +1,5 @@
-// The seed that has been collected. A sample is kept under the local name that it was collected by,
-// so it goes with that name when names are linked or separated.
+// The seed that has been collected. A sample is kept under one local name, so it goes with that
+// name when names are linked or separated.
 import calls { Seen }
 import time
 import server/backend { Staff, Tx }
@@ -10,7 +10,6 @@ import ./crop_survey { CropSurvey }
 import ./crops
 import ./dates
 import ./doubt { CheckedSample }
-import ./grouping { Grouping }
 import ./state { Sample, State }
 import ./villages
 
@@ -21,6 +20,7 @@ pub data ShownSample {
   crop_id: Text,
   crop: Text,
   name: Text,
+  village_id: Text,
   village: Text,
   date: time.Date,
   label: Text,
@@ -34,6 +34,7 @@ fn show(db: State, crop_id: Str, checked: CheckedSample) -> ShownSample {
     crop_id,
     crop: crops.find(db, crop_id).name,
     name: sample.name,
+    village_id: sample.village_id,
     village: villages.find(db, sample.village_id).name,
     date: sample.date,
     label: sample.label,
@@ -77,6 +78,28 @@ export mutation record(
   id
 }
 
+// The names that a sample from this village can be moved to, in alphabetical order.
+export query names_in_village(
+  curator: Staff,
+  db: State,
+  crop_id: Text,
+  village_id: Text,
+) -> List<Text> {
+  survey = CropSurvey(db, curator, crop_id)
+  name_keys = Set.of(names_reported_in(survey, village_id))
+  survey.spellings.keys().filter(it => name_keys.has(it)).sorted().map(it => survey.spelling(it))
+}
+
+// Gives a sample in doubt another of its village's names.
+// allow(mass-assignment): `seen` is only compared.
+export mutation move(curator: Staff, edit db: State, seen: Seen<ShownSample>, name: Name) {
+  (crop_id, id) = (seen.value.crop_id, seen.value.id)
+  survey = CropSurvey(db, curator, crop_id)
+  sample = find_in_doubt(db, survey, seen)
+  check_is_grown_in(survey, name, villages.find(db, sample.village_id))
+  db.samples.put((crop_id, id), Sample { ..sample, name })
+}
+
 // Says that a sample in doubt is what its name says, so that it counts under that name for good.
 // allow(mass-assignment): what's sent is only compared.
 export mutation confirm(curator: Staff, edit db: State, seen: Seen<ShownSample>) {
@@ -105,8 +128,14 @@ export mutation remove(_: Staff, edit db: State, crop_id: Text, id: Text) {
 // If a sample had another village's name for the variety, separating the two names would mark the
 // wrong one as collected.
 fn check_is_grown_in(survey: CropSurvey, name: Str, village: villages.Village) {
-  shares = survey.village_shares(Grouping())
-  if shares.get(key_of(name))?.any(share => share.id == village.id) != true {
+  if not names_reported_in(survey, village.id).has(key_of(name)) {
     fail calls.invalid("No household in {village.name} reports the name {name}.")
   }
+}
+
+// Gives the key of each plot's name.
+fn names_reported_in(survey: CropSurvey, village_id: Str) -> List<Text> {
+  survey.reports.flat_map(report => {
+    if report.village_id == village_id { report.plots.map(plot => key_of(plot.name)) } else { [] }
+  })
 }

@@ -137,6 +137,16 @@ pub State is saved_state.Stored {
     kept_samples = tx.keeps_rule("only a curator records seed", is_curator or same_samples)
     proved require kept_samples
 
+    only_names_move = samples.all_changes(before.samples, (_, was, now) => {
+      (some(old_sample), some(sample)) = (was, now) else return true
+      old_sample.village_id == sample.village_id
+        and old_sample.date == sample.date
+        and old_sample.label == sample.label
+    })
+
+    kept_sources = tx.keeps_rule("a sample keeps its village, date and label", only_names_move)
+    proved require kept_sources
+
     stay_confirmed = samples.all_changes(before.samples, (_, was, now) => {
       was?.is_confirmed != true or now is none or now == was
     })

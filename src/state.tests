@@ -153,3 +153,16 @@ fn may_change_sample(was: Sample, now: Sample?) -> Bool {
   saved_state.run_rules(before, after, edit tx)
   tx.broken_rule is none
 }
+
+test "a sample keeps its village, date and label" {
+  sample = Sample { name: "Kalo", village_id: "jungu", date: day("2027-02-25"), label: "" }
+  expect may_change_sample(sample, Sample { ..sample, name: "Seto" })
+  expect not may_change_sample(
+    sample,
+    each(
+      Sample { ..sample, village_id: "begnas" },
+      Sample { ..sample, date: day("2027-02-26") },
+      Sample { ..sample, label: "A1" },
+    ),
+  )
+}
