@@ -12,7 +12,7 @@
 .one-line { flex-wrap: nowrap }
 .one-line input { flex: 1; min-width: 0 }
 .person { min-width: 13rem }
-.leaver { flex-basis: 100%; justify-content: end }
+.leaver { flex: 1 100%; flex-wrap: wrap; min-width: 0; justify-content: end }
 .steps { display: grid; gap: .6rem }
 .stops { display: grid; gap: 1rem; align-items: start; grid-template-columns: repeat(auto-fill, minmax(min(100%, 22rem), 1fr)) }
 .columns { align-items: start }

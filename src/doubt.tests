@@ -101,7 +101,7 @@ test "a linked name doesn't lift the doubt, but a new report of the name does" w
 
 // Reads the name, source, label and any badge of each sample in one of the page's lists.
 fn samples_in(tab: BrowserTab, list: Str) -> Text {
-  parts = tab.texts(css("{list} li strong, {list} li small, {list} li > span"))
+  parts = tab.texts(css("{list} li strong, {list} li small, {list} li .muted, {list} li .badge"))
   parts.filter(it => not it.is_empty()).join(" | ")
 }
 

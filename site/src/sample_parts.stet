@@ -26,18 +26,20 @@ pub view SampleRow(sample: ShownSample, children: view()) {
     </div>
     <span class="muted">{sample.label}</span>
     if sample.is_in_doubt { <span class="badge warning">"In doubt"</span> }
-    children()
-    <RemoveButton
-      name="the {sample.name} sample from {sample.village}"
-      detail={
-        if sample.is_in_doubt {
-          "It's in doubt, so the list to collect won't change."
-        } else {
-          "A rare variety goes back on the list to collect, unless it has another sample that isn't in doubt."
+    <span class="row end">
+      children()
+      <RemoveButton
+        name="the {sample.name} sample from {sample.village}"
+        detail={
+          if sample.is_in_doubt {
+            "It's in doubt, so the list to collect won't change."
+          } else {
+            "A rare variety goes back on the list to collect, unless it has another sample that isn't in doubt."
+          }
         }
-      }
-      on.remove={await Server.samples.remove(sample.crop_id, sample.id)}
-    />
+        on.remove={await Server.samples.remove(sample.crop_id, sample.id)}
+      />
+    </span>
   </li>
 }
 
