@@ -57,6 +57,21 @@ pub fn check_has_left(accounts: Members, officer_id: Str) {
   }
 }
 
+// The saved interview that has this id is that officer's, with that village and household's name.
+pub spec fn is_called(
+  db: State,
+  id: Str,
+  officer_id: Str,
+  village_id: Str,
+  household: Str,
+) -> Bool {
+  db.households.row(id) is some(stored)
+    and stored.owner == officer_id
+    and answers_in(stored) is some(answers)
+    and answers.village_id == village_id
+    and key_of(answers.household) == key_of(household)
+}
+
 // Gives the ids of a disabled person's households that have this name in this village. There may be
 // several, since saved names that differ only in invisible marks were once told apart.
 //
@@ -69,6 +84,13 @@ pub fn leavers_households_called(
   village_id: Str,
   household: Str,
 ) -> List<Text> {
+  claim succeeds == (tx.members.get(officer_id)?.disabled == true)
+  claim if succeeds {
+    every id: Text {
+      result.has(id) == is_called(db, id, officer_id, village_id, household)
+    }
+  }
+
   check_has_left(tx.members, officer_id)
   name_key = key_of(household)
 

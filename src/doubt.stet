@@ -44,6 +44,10 @@ fn source_of(sample: Sample) -> Source { (sample.village_id, key_of(sample.name)
 
 // This goes through the reports only once, however many samples there are.
 fn unreported(take sources: Set<Source>, reports: [Report]) -> Set<Source> {
+  claim every source: Source {
+    result.has(source) == ((old sources).has(source) and not is_reported(source, reports))
+  }
+
   for report in reports {
     if sources.is_empty() { break }
     for plot in report.plots {
@@ -52,4 +56,25 @@ fn unreported(take sources: Set<Source>, reports: [Report]) -> Set<Source> {
   }
 
   sources
+}
+
+spec fn is_reported(source: Source, reports: [Report]) -> Bool {
+  reports.any(
+    report => report.village_id == source.0
+      and report.plots.any(plot => key_of(plot.name) == source.1)
+  )
+}
+
+// Unless a curator confirms it, a sample only counts while a household in its own village grows
+// that crop under that name. So seed from one village never takes another's variety off the list.
+pub proof fn only_a_saved_interview_vouches(db: State, crop_id: Str, sample: Sample) {
+  require not sample.is_confirmed
+  claim figures.is_in_doubt(sample, access.saved_reports(db, crop_id)) != any id: Text {
+    db.households.row(id) is some(stored)
+      and access.answers_in(stored) is some(answers)
+      and answers.village_id == sample.village_id
+      and answers.plots.any(
+        plot => plot.crop_id == crop_id and key_of(plot.name) == key_of(sample.name)
+      )
+  }
 }

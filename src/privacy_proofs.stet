@@ -99,6 +99,7 @@ fn get_same_reply(a: State, b: State, curator: Staff, question: Question) -> Pro
 
   first = outcome(() => reply_to(a, curator, question))
   second = outcome(() => reply_to(b, curator, question))
+  prove identical(first, second) by { cases question }
   proof_only(identical(first, second))
 }
 

@@ -10,6 +10,7 @@ import ./crop_survey { CropSurvey }
 import ./crops
 import ./dates
 import ./doubt { CheckedSample }
+import ./figures
 import ./state { Sample, State }
 import ./villages
 
@@ -25,6 +26,16 @@ pub data ShownSample {
   date: time.Date,
   label: Text,
   is_in_doubt: Bool,
+}
+
+pub spec fn is_shown_rightly(db: State, shown: ShownSample) -> Bool {
+  db.samples.row((shown.crop_id, shown.id)) is some(sample)
+    and shown.name == sample.name
+    and shown.is_in_doubt == is_doubted(db, shown.crop_id, sample)
+}
+
+spec fn is_doubted(db: State, crop_id: Str, sample: Sample) -> Bool {
+  figures.is_in_doubt(sample, access.saved_reports(db, crop_id))
 }
 
 fn show(db: State, crop_id: Str, checked: CheckedSample) -> ShownSample {
@@ -43,18 +54,46 @@ fn show(db: State, crop_id: Str, checked: CheckedSample) -> ShownSample {
 }
 
 fn latest_first(listed: [ShownSample]) -> List<ShownSample> {
+  claim is_permutation(result, listed)
+
   listed.sorted_by(sample => sample.date).reversed()
 }
 
-pub fn of_survey(db: State, survey: CropSurvey) -> List<ShownSample> {
-  latest_first(survey.samples.map(checked => show(db, survey.crop.id, checked)))
+pub fn of_variety(db: State, survey: CropSurvey, name_key: Str) -> List<ShownSample> {
+  proved require survey.is_read_from(db, survey.crop.id)
+  claim if db.is_valid() { succeeds }
+  claim if succeeds {
+    every shown in result { is_shown_rightly(db, shown) }
+  }
+
+  found = survey.samples.filter(it => survey.variety_called(it.sample.name) == name_key)
+  latest_first(found.map(checked => show(db, survey.crop.id, checked)))
 }
 
 export query list(curator: Staff, db: State) -> List<ShownSample> {
   claim if db.is_valid() { succeeds }
 
+  // It has every sample, and says rightly which are in doubt.
+  claim if succeeds {
+    every shown in result { is_shown_rightly(db, shown) }
+  }
+
+  claim if succeeds and db.is_valid() {
+    every key: (Text, Text) {
+      if db.samples.row(key) is not none { result.any(it => (it.crop_id, it.id) == key) }
+    }
+  }
+
   var listed = List<ShownSample>()
-  for crop_id in db.crops.all().keys() {
+  crop_ids = db.crops.all().keys()
+  for at, crop_id in crop_ids {
+    invariant every shown in listed { is_shown_rightly(db, shown) }
+    invariant every key: (Text, Text) {
+      if db.samples.row(key) is not none and crop_ids[..at].has(key.0) {
+        listed.any(it => (it.crop_id, it.id) == key)
+      }
+    }
+
     if db.samples.count_under(crop_id) == 0 { continue }  // Its interviews needn't be read.
     found = doubt.samples_of(db, crop_id, access.reports(db, curator, crop_id))
     listed.append(found.map(checked => show(db, crop_id, checked)))
@@ -93,6 +132,11 @@ export query names_in_village(
 // Gives a sample in doubt another of its village's names.
 // allow(mass-assignment): `seen` is only compared.
 export mutation move(curator: Staff, edit db: State, seen: Seen<ShownSample>, name: Name) {
+  claim if succeeds {
+    (old db).samples.row((seen.value.crop_id, seen.value.id)) is some(was)
+      and has_settled(old db, db, seen.value, was, Sample { ..was, name })
+  }
+
   (crop_id, id) = (seen.value.crop_id, seen.value.id)
   survey = CropSurvey(db, curator, crop_id)
   sample = find_in_doubt(db, survey, seen)
@@ -103,9 +147,29 @@ export mutation move(curator: Staff, edit db: State, seen: Seen<ShownSample>, na
 // Says that a sample in doubt is what its name says, so that it counts under that name for good.
 // allow(mass-assignment): what's sent is only compared.
 export mutation confirm(curator: Staff, edit db: State, seen: Seen<ShownSample>) {
+  claim if succeeds {
+    (old db).samples.row((seen.value.crop_id, seen.value.id)) is some(was)
+      and has_settled(old db, db, seen.value, was, Sample { ..was, is_confirmed: true })
+  }
+
   (crop_id, id) = (seen.value.crop_id, seen.value.id)
   sample = find_in_doubt(db, CropSurvey(db, curator, crop_id), seen)
   db.samples.put((crop_id, id), Sample { ..sample, is_confirmed: true })
+}
+
+// That sample was in doubt, and has been replaced by one that isn't. No other has changed.
+spec fn has_settled(
+  before: State,
+  after: State,
+  shown: ShownSample,
+  was: Sample,
+  now: Sample,
+) -> Bool {
+  key = (shown.crop_id, shown.id)
+  is_doubted(before, shown.crop_id, was)
+    and not is_doubted(after, shown.crop_id, now)
+    and identical(after.samples.row(key), some(now))
+    and after.samples.differs_only_at(before.samples, key)
 }
 
 fn find_in_doubt(db: State, survey: CropSurvey, seen: Seen<ShownSample>) -> Sample {

@@ -33,6 +33,10 @@ export query by_name(curator: Staff, db: State, crop_id: Text, name: Text) -> Va
     }
   }
 
+  claim if succeeds {
+    every shown in result.samples { samples.is_shown_rightly(db, shown) }
+  }
+
   // It's only refused if nobody grows the variety.
   claim if fails and db.is_valid() and db.crops.row(crop_id) is not none {
     any saved: CropSurvey {
@@ -53,7 +57,7 @@ export query by_name(curator: Staff, db: State, crop_id: Text, name: Text) -> Va
     names: local_names.names_in(survey).filter(it => it.counted_as == variety.name),
     links: local_names.links_in(db, survey)
       .filter(it => survey.variety_called(it.name) == name_key),
-    samples: samples.of_survey(db, survey).filter(it => survey.variety_called(it.name) == name_key),
+    samples: samples.of_variety(db, survey, name_key),
   }
 }
 
