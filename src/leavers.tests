@@ -195,3 +195,20 @@ test "if one curator enables someone as another removes their interviews, all go
     expect signed_in("ann").send(Server.households.mine()).size == if was_removed { 0 } else { 2 }
   })
 }
+
+// test/false_interviews.sh has results that really are too large.
+test "a curator whose results won't load can still get to People and remove the interviews"
+    with scenarios, test_tabs {
+  play(() => {
+    us = Team.with_kalo()
+    _ = disable_ann(us)
+    tab = us.curator.open_tab("/account")
+    tab.set_network(:lost_request(1_000), only: "results/overview")
+    tab.visit(each("/", "/collect"))
+    expect becomes_true(2m, () => tab.is_visible("Back to the survey"))
+    tab.click("People")
+    tab.click("Remove all the interviews of ann@example.com")
+    tab.click("Remove them all")
+    expect counts(us) == ["Rice Kalo 1 100 few_small"]
+  })
+}

@@ -28,12 +28,18 @@ def problems_with(curator, name_at):
         grown = [(name, 10) for name in names[number::INTERVIEWS]]
         curator.record(f"Household {number}", village, crop, grown)
 
+    for name in names[-20:]:
+        sample = {"name": name, "village_id": village, "date": "2020-01-01", "label": ""}
+        curator.call("samples/record", crop_id=crop, sample=sample)
+
     queries = {
         "results/overview": {},
         "results/of_crop": {"crop_id": crop},
         "suggestions/crops_to_review": {},
         "local_names/book": {"crop_id": crop},
         "variety_details/by_name": {"crop_id": crop, "name": names[0]},
+        "samples/list": {},
+        "samples/names_in_village": {"crop_id": crop, "village_id": village},
         "links/preview": {"pair": {"crop_id": crop, "name": names[0], "same_as": names[1]}},
     }
     for export, arguments in queries.items():
