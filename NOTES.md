@@ -1,12 +1,7 @@
 # Notes
 
 ## Open questions
-- **Should there be a limit on what one officer records?** The brief gives none, so there's none. A script could send enough to stop the curator's screens, which took between 2,000 and 3,000 interviews of the largest kind.
-- **Where do "few" and "small" end?** The brief doesn't say, and a small rice field is a large bean patch. So the curator draws both lines for each crop. Plot size is the average for each household that grows the variety.
-- **May the curator see who a household is?** The brief limits only officers. We chose the safer answer: the curator sees a household's name only if it has also offered seed.
-- **Can one name mean two varieties?** Within a crop, a name is taken to mean the same in every village. An officer who knows better has to write it differently, as in "Kalo (upland)".
-- **What if two officers interview the same household?** It counts twice. Warning the second officer would tell them whom the first has interviewed, so the curator has to share out the villages.
-- **Is it right that signing out erases a half-done interview?** Otherwise the next officer at a shared device could dig it out of the browser, so we chose the safer answer, and the page asks first. It's also lost, with no question, if the session ends and the page is then reloaded, or if someone else signs in. If nobody shares a device, turn off `erase_unsent_at_sign_out` in site/src/app.stet.
+There are none.
 
 ## Who may do what
 - A **visitor** can sign in or ask for a new password, and nothing else. Nobody joins without an invitation.
@@ -27,12 +22,16 @@
 11. A variety is marked as collected just when one of its names has a sample that isn't in doubt.
 
 ## Other rules
+- The curator draws both of each crop's lines, between few and many and between small and large. Plot size is the average for each household that grows the variety.
 - A variety that's exactly on a line counts as "many", or as "large".
 - Areas are added exactly, with 4,046.856422 m² to the acre. They're shown rounded down, but as at least 1 m².
+- Within a crop, one name is one variety in every village. An officer who knows better has to write it differently, as in "Kalo (upland)".
 - Names that differ only in capitals, extra spaces, or invisible marks for line breaks and direction are the same name. An accent, a missing space or Turkish ı for I makes a different one, which may be suggested as alike.
 - A name has to have something in it that can be seen.
 - An interview has from 1 to 60 plots, and can't be dated a day that hasn't begun anywhere yet.
-- An officer can't record two households with the same name in one village.
+- There's no limit on what one officer records.
+- An officer can't record two households with the same name in one village. A household that two officers interview counts twice, and neither is warned.
+- Signing out erases a half-done interview, after asking. It's also lost, with no question, if the session ends and the page is then reloaded, or if someone else signs in.
 - A household that withdraws is removed, and stops counting at once.
 - To withdraw a disabled person's household, a curator gives its village and its name. Each of that person's interviews with that name there is removed. If there's none, the curator is told just that.
 - Before removing all of a disabled person's interviews, a curator is shown how many there are. If that number has changed since, nothing is removed.
