@@ -66,7 +66,7 @@ spec fn is_reported(source: Source, reports: [Report]) -> Bool {
 }
 
 // Unless a curator confirms it, a sample only counts while a household in its own village grows
-// that crop under that name. So seed from one village never takes another's variety off the list.
+// that crop under that name.
 pub proof fn only_a_saved_interview_vouches(db: State, crop_id: Str, sample: Sample) {
   require not sample.is_confirmed
   claim figures.is_in_doubt(sample, access.saved_reports(db, crop_id)) != any id: Text {
