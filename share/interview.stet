@@ -5,8 +5,9 @@ import ./area { Area }
 import ./naming { Name }
 
 pub const max_plots = 60
+pub const max_visits = 30
 
-// There's no such thing as an Interview without agreement, so none can be sent or saved.
+// There's no such thing as a visit without agreement, so none can be sent or saved.
 pub type Agreement = Bool where it, "A household can only be recorded with its agreement."
 
 pub type Remark = Text where it.char_count() <= 500, "Keep this to 500 characters."
@@ -14,9 +15,19 @@ pub type Remark = Text where it.char_count() <= 500, "Keep this to 500 character
 // Land under one local name. `description` is how the farmer describes the variety.
 pub data Plot { key id: Int, crop_id: Text, name: Name, area: Area, description: Remark = "" }
 
-pub data Interview {
+// What's asked afresh each time that an officer comes.
+pub data Visit {
   has_agreed: Agreement,
   offers_seed: Bool,  // This is a second agreement, which lets a curator see the household's name.
+  date: time.Date,
+  plots: List<Plot>,
+  notes: Remark = "",
+}
+
+// One visit, along with whose it was.
+pub data Interview {
+  has_agreed: Agreement,
+  offers_seed: Bool,
   household: Name,
   village_id: Text,
   date: time.Date,
@@ -27,5 +38,10 @@ pub data Interview {
 // All of this is the officer's to read and to set. Who the officer is, is saved outside it.
 pub Interview is Json
 
+pub fn Interview.visit(self) -> Visit {
+  Interview { has_agreed, offers_seed, date, plots, notes, .. } = self
+  Visit { has_agreed, offers_seed, date, plots, notes }
+}
+
 // This stops being proved if Agreement ever loses its `where`.
-pub proof fn is_always_agreed_to(answers: Interview) { claim answers.has_agreed }
+pub proof fn is_always_agreed_to(visit: Visit) { claim visit.has_agreed }

@@ -1,4 +1,4 @@
-// Who may see what of a household. Interviews are saved as private rows, so queries and mutations
+// Who may see what of a household. Its visits are saved as a private row, so queries and mutations
 // can only read them through this file.
 part proofs/access
 
@@ -6,12 +6,13 @@ import calls
 import server/backend { Staff, Tx, User }
 import server/members { Members }
 import server/private_rows { Private }
-import ../share/interview { Interview, Plot }
+import ../share/interview { Plot }
 import ../share/naming { key_of }
+import ./history { History }
 import ./state { State }
 
-// Returns none if someone else held the interview, even for a curator.
-pub fn own(user: User, stored: Private<Interview>) -> read Interview? {
+// Returns none if the household is someone else's, even for a curator.
+pub fn own(user: User, stored: Private<History>) -> read History? {
   from stored
   claim (result is not none) == (stored.owner == user.id)
 
@@ -19,18 +20,18 @@ pub fn own(user: User, stored: Private<Interview>) -> read Interview? {
 }
 
 // For claims, which open any row and never run.
-pub spec fn answers_in(stored: Private<Interview>) -> Interview? {
+pub spec fn history_in(stored: Private<History>) -> History? {
   stored.read(private_rows.read_as(stored.owner))
 }
 
-// The saved interview that has this id, if this user held it.
-pub spec fn held_by(db: State, user: User, id: Str) -> Interview? {
+// The saved household that has this id, if it's this user's.
+pub spec fn held_by(db: State, user: User, id: Str) -> History? {
   stored = try db.households.row(id)
-  if stored.owner == user.id { answers_in(stored) } else { none }
+  if stored.owner == user.id { history_in(stored) } else { none }
 }
 
 // The refusal is the same whether the household is someone else's or doesn't exist.
-pub fn own_interview(db: State, user: User, id: Str) -> Interview {
+pub fn own_household(db: State, user: User, id: Str) -> History {
   claim fails == (held_by(db, user, id) is none)
   claim if succeeds { identical(some(result), held_by(db, user, id)) }
 
@@ -39,11 +40,11 @@ pub fn own_interview(db: State, user: User, id: Str) -> Interview {
 }
 
 // By the household's id.
-pub fn own_interviews(db: State, user: User) -> Map<Text, Interview> {
+pub fn own_households(db: State, user: User) -> Map<Text, History> {
   claim succeeds and every id: Text { identical(result.get(id), held_by(db, user, id)) }
 
   ids = db.households.all_with_key(it => it.officer, user.id).keys()
-  Map.of(ids, id => (id, own_interview(db, user, id)))
+  Map.of(ids, id => (id, own_household(db, user, id)))
 }
 
 pub fn is_disabled(accounts: Members, user_id: Str) -> Bool {
@@ -57,7 +58,7 @@ pub fn check_has_left(accounts: Members, officer_id: Str) {
   }
 }
 
-// The saved interview that has this id is that officer's, with that village and household's name.
+// The saved household that has this id is that officer's, with that village and name.
 pub spec fn is_called(
   db: State,
   id: Str,
@@ -67,9 +68,9 @@ pub spec fn is_called(
 ) -> Bool {
   db.households.row(id) is some(stored)
     and stored.owner == officer_id
-    and answers_in(stored) is some(answers)
-    and answers.village_id == village_id
-    and key_of(answers.household) == key_of(household)
+    and history_in(stored) is some(saved)
+    and saved.village_id == village_id
+    and key_of(saved.household) == key_of(household)
 }
 
 // Gives the ids of a disabled person's households that have this name in this village. There may be
@@ -97,31 +98,31 @@ pub fn leavers_households_called(
   // They're opened one at a time, since all of them together may not fit in a request's memory.
   db.households.all_with_key(it => it.officer, officer_id).keys().filter(id => {
     stored = db.households.get(id) else panic("the index has just saved rows")
-    answers = stored.read(private_rows.read_as(officer_id)) else panic("that's its owner")
-    answers.village_id == village_id and key_of(answers.household) == name_key
+    saved = stored.read(private_rows.read_as(officer_id)) else panic("that's its owner")
+    saved.village_id == village_id and key_of(saved.household) == name_key
   })
 }
 
 // What a curator may know of a household, for one crop. `seed_donor` is the household's name.
 pub data Report { officer_id: Text, village_id: Text, seed_donor: Text?, plots: List<Plot> }
 
-pub spec fn has_crop(stored: Private<Interview>, crop_id: Str) -> Bool {
-  answers_in(stored) is some(answers) and answers.plots.any(plot => plot.crop_id == crop_id)
+pub spec fn has_crop(stored: Private<History>, crop_id: Str) -> Bool {
+  history_in(stored) is some(saved) and saved.has_crop(crop_id)
 }
 
-spec fn saved_with_crop(db: State, crop_id: Str) -> [(Text, Private<Interview>)] {
+spec fn saved_with_crop(db: State, crop_id: Str) -> [(Text, Private<History>)] {
   db.households.entries().filter(row => has_crop(row.1, crop_id))
 }
 
-// All that a curator may learn from one saved interview. It's none if the crop isn't in it.
-pub spec fn allowed_report(stored: Private<Interview>, crop_id: Str) -> Report? {
-  answers = try answers_in(stored)
+// All that a curator may learn of one saved household. It's none if no visit has the crop.
+pub spec fn allowed_report(stored: Private<History>, crop_id: Str) -> Report? {
+  saved = try history_in(stored)
   if not has_crop(stored, crop_id) { return none }
   Report {
     officer_id: stored.owner,
-    village_id: answers.village_id,
-    seed_donor: if answers.offers_seed { answers.household } else { none },
-    plots: answers.plots.filter(plot => plot.crop_id == crop_id),
+    village_id: saved.village_id,
+    seed_donor: if saved.latest().offers_seed { saved.household } else { none },
+    plots: saved.latest().plots.filter(plot => plot.crop_id == crop_id),
   }
 }
 
@@ -135,8 +136,8 @@ pub fn reports(db: State, _curator: Staff, crop_id: Str) -> List<Report> {
 
   rows = households_with_crop(db, crop_id)
   found = rows.map(((_, stored)) => {
-    answers = stored.read(private_rows.read_as(stored.owner)) else panic("that's its owner")
-    report_of(stored.owner, answers, crop_id)
+    saved = stored.read(private_rows.read_as(stored.owner)) else panic("that's its owner")
+    report_of(stored.owner, saved, crop_id)
   })
 
   proof reports_line_up(db.households.entries(), crop_id, found)
@@ -144,7 +145,7 @@ pub fn reports(db: State, _curator: Staff, crop_id: Str) -> List<Report> {
 }
 
 // The index finds just the rows that a search of the whole table would.
-fn households_with_crop(db: State, crop_id: Str) -> List<(Text, Private<Interview>)> {
+fn households_with_crop(db: State, crop_id: Str) -> List<(Text, Private<History>)> {
   claim identical(result, saved_with_crop(db, crop_id))
 
   rows = db.households.all_with_key(it => it.crop, crop_id).to_list()
@@ -170,13 +171,13 @@ fn households_with_crop(db: State, crop_id: Str) -> List<(Text, Private<Intervie
   rows
 }
 
-fn report_of(officer_id: Str, answers: Interview, crop_id: Str) -> Report {
-  claim (result.seed_donor is not none) == answers.offers_seed
+fn report_of(officer_id: Str, saved: History, crop_id: Str) -> Report {
+  claim (result.seed_donor is not none) == saved.latest().offers_seed
 
   Report {
     officer_id,
-    village_id: answers.village_id,
-    seed_donor: if answers.offers_seed { answers.household } else { none },
-    plots: answers.plots.filter(plot => plot.crop_id == crop_id),
+    village_id: saved.village_id,
+    seed_donor: if saved.latest().offers_seed { saved.household } else { none },
+    plots: saved.latest().plots.filter(plot => plot.crop_id == crop_id),
   }
 }

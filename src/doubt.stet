@@ -71,10 +71,9 @@ pub proof fn only_a_saved_interview_vouches(db: State, crop_id: Str, sample: Sam
   require not sample.is_confirmed
   claim figures.is_in_doubt(sample, access.saved_reports(db, crop_id)) != any id: Text {
     db.households.row(id) is some(stored)
-      and access.answers_in(stored) is some(answers)
-      and answers.village_id == sample.village_id
-      and answers.plots.any(
-        plot => plot.crop_id == crop_id and key_of(plot.name) == key_of(sample.name)
-      )
+      and access.history_in(stored) is some(saved)
+      and saved.village_id == sample.village_id
+      and saved.latest().plots
+        .any(plot => plot.crop_id == crop_id and key_of(plot.name) == key_of(sample.name))
   }
 }

@@ -1,11 +1,12 @@
-// Proves that a curator can't tell an interview's notes, or the name of a household that offers no
-// seed. Nothing calls these functions. They're here so that their claims are proved.
+// Proves that a curator can't tell a visit's notes, or the name of a household whose latest visit
+// offered no seed. Nothing calls these functions. They're here so that their claims are proved.
 import server/backend { Staff, User }
 import server/private_rows { Private }
-import ../share/interview { Interview, Remark }
+import ../share/interview { Remark }
 import ../share/naming { Name }
 import ./access { Report, allowed_report, saved_reports }
 import ./crop_survey { CropSurvey }
+import ./history { History }
 import ./links
 import ./local_names
 import ./results
@@ -53,13 +54,14 @@ fn outcome<T, E>(f: fn() -> T fails E) -> Outcome<T, E> {
   :replied(f() catch failure { return :refused(failure) })
 }
 
-// Rewriting an interview's notes changes no reply or refusal, and nor does renaming a household
-// that offers no seed.
+// Rewriting any visit's notes changes no reply or refusal, and nor does renaming a household whose
+// latest visit offered no seed.
 pub fn name_and_notes_change_no_reply(
   edit db: State,
   officer: User,
   id: Str,
   household: Name,
+  at: Size,
   notes: Remark,
   curator: Staff,
   question: Question,
@@ -67,12 +69,14 @@ pub fn name_and_notes_change_no_reply(
   claim result
 
   stored = db.households.get(id) else return proof_only(true)
-  answers = access.own(officer, stored) else return proof_only(true)
-  if answers.offers_seed and household != answers.household { return proof_only(true) }
+  saved = access.own(officer, stored) else return proof_only(true)
+  if saved.latest().offers_seed and household != saved.household { return proof_only(true) }
+  var visits = copy saved.visits
+  if at < visits.size { visits[at].notes = notes }
 
   before = copy db
   spec rows = db.households.entries()
-  rewritten = Private(stored.owner, Interview { ..answers, household, notes })
+  rewritten = Private(stored.owner, History { ..saved, household, visits })
   db.households.put(id, copy rewritten)
   spec new_rows = db.households.entries()
 
@@ -103,11 +107,7 @@ fn get_same_reply(a: State, b: State, curator: Staff, question: Question) -> Pro
   proof_only(identical(first, second))
 }
 
-proof fn same_reports(
-  a: [(Text, Private<Interview>)],
-  b: [(Text, Private<Interview>)],
-  crop_id: Str,
-) {
+proof fn same_reports(a: [(Text, Private<History>)], b: [(Text, Private<History>)], crop_id: Str) {
   require a.size == b.size
   require every i in 0..a.size {
     identical(allowed_report(a[i].1, crop_id), allowed_report(b[i].1, crop_id))

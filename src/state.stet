@@ -6,9 +6,10 @@ import server/private_rows { Private }
 import server/saved_state
 import server/store
 import ../share/boxes { Lines }
-import ../share/interview { Interview, Remark }
+import ../share/interview { Remark, Visit }
 import ../share/naming { Name }
-import ./access { answers_in, has_crop }
+import ./access { history_in, has_crop }
+import ./history { History }
 import ./roles { Role }
 
 pub data Crop { name: Name, lines: Lines }
@@ -31,8 +32,8 @@ pub data HouseholdIndexes {
   crop: store.Index<Text>,
 }
 
-pub HouseholdIndexes is store.Indexes<Text, Private<Interview>> {
-  fn add_keys(edit self, _id: Text, stored: Private<Interview>) {
+pub HouseholdIndexes is store.Indexes<Text, Private<History>> {
+  fn add_keys(edit self, _id: Text, stored: Private<History>) {
     // These tell a proof which rows each index finds.
     claim every user_id: Text {
       @officer.has(user_id) == ((old self).officer.has(user_id) or stored.owner == user_id)
@@ -44,13 +45,15 @@ pub HouseholdIndexes is store.Indexes<Text, Private<Interview>> {
     }
 
     claim every crop_id: Text {
-      is_grown = stored.read_for_index(@crop).plots.any(plot => plot.crop_id == crop_id)
+      is_grown = stored.read_for_index(@crop).has_crop(crop_id)
       @crop.has(crop_id) == ((old self).crop.has(crop_id) or is_grown)
     }
 
     @officer.add(stored.owner)
     @village.add(stored.read_for_index(@village).village_id)
-    for plot in stored.read_for_index(@crop).plots { @crop.add(plot.crop_id) }
+    for visit in stored.read_for_index(@crop).visits {
+      for plot in visit.plots { @crop.add(plot.crop_id) }
+    }
   }
 }
 
@@ -60,8 +63,8 @@ pub type State {
   pub villages: store.Table<Text, Name> = store.Table(),  // by id
   pub crops: store.Table<Text, Crop> = store.Table(),     // by id
 
-  // By id. Each row's owner is the officer who held the interview.
-  pub households: store.Table<Text, Private<Interview>, store.InMemory, HouseholdIndexes> =
+  // By id. Each row's owner is the officer who visits that household.
+  pub households: store.Table<Text, Private<History>, store.InMemory, HouseholdIndexes> =
     store.Table(),
 
   // By crop and id, so each crop's are in the order that they were made.
@@ -195,9 +198,7 @@ pub State is saved_state.Stored {
 // No interview or sample refers to a village or a crop that isn't there.
 pub spec fn State.is_valid(self) -> Bool {
   interviews_fit = every id: Text {
-    if @households.row(id) is some(stored) and answers_in(stored) is some(answers) {
-      @covers(answers)
-    }
+    if @households.row(id) is some(stored) and history_in(stored) is some(saved) { @covers(saved) }
   }
 
   samples_fit = every key: (Text, Text) {
@@ -209,24 +210,29 @@ pub spec fn State.is_valid(self) -> Bool {
   interviews_fit and samples_fit
 }
 
-pub spec fn State.covers(self, answers: Interview) -> Bool {
-  @villages.row(answers.village_id) is not none
-    and every plot in answers.plots { @crops.row(plot.crop_id) is not none }
+pub spec fn State.covers(self, saved: History) -> Bool {
+  @villages.row(saved.village_id) is not none
+    and every visit in saved.visits { @has_crops_of(visit) }
+}
+
+pub spec fn State.has_crops_of(self, visit: Visit) -> Bool {
+  every plot in visit.plots { @crops.row(plot.crop_id) is not none }
 }
 
 pub proof fn new_state_is_valid() { claim State {}.is_valid() }
 
 // This looks inside any officer's row, but gives away nothing that's in it.
-pub fn State.has_setup_for(self, stored: Private<Interview>) -> Bool {
-  claim result == (answers_in(stored) is some(answers) and @covers(answers))
+pub fn State.has_setup_for(self, stored: Private<History>) -> Bool {
+  claim result == (history_in(stored) is some(saved) and @covers(saved))
 
-  answers = stored.read(private_rows.read_as(stored.owner)) else return false
-  @villages.has(answers.village_id) and answers.plots.all(plot => @crops.has(plot.crop_id))
+  saved = stored.read(private_rows.read_as(stored.owner)) else return false
+  @villages.has(saved.village_id)
+    and saved.visits.all(visit => visit.plots.all(plot => @crops.has(plot.crop_id)))
 }
 
 pub fn State.uses_village(self, id: Str) -> Bool {
   claim result or every key: Text {
-    if @households.row(key) is some(stored) { answers_in(stored)?.village_id != id }
+    if @households.row(key) is some(stored) { history_in(stored)?.village_id != id }
   }
 
   claim result or every key: (Text, Text) { @samples.row(key)?.village_id != id }

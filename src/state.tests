@@ -22,8 +22,8 @@ fn household_of(
   officer: Str,
   village_id: Str = "begnas",
   crop_id: Str = "rice",
-) -> Private<Interview> {
-  Private(officer, answers_of("Gurung", village_id, crop_id, [("Anadi", 300)]))
+) -> Private<History> {
+  Private(officer, History(answers_of("Gurung", village_id, crop_id, [("Anadi", 300)])))
 }
 
 // Returns whether the rules let `user_id` make this edit. Only "curator" is a curator.

@@ -2,7 +2,7 @@
 part of access
 
 // Reporting on the rows that have the crop is the same as trying to report on every row.
-proof fn reports_line_up(rows: [(Text, Private<Interview>)], crop_id: Str, found: [Report]) {
+proof fn reports_line_up(rows: [(Text, Private<History>)], crop_id: Str, found: [Report]) {
   spec kept = rows.filter(row => has_crop(row.1, crop_id))
 
   require found.size == kept.size

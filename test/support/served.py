@@ -7,6 +7,7 @@ import re
 import socket
 import subprocess
 import sys
+import tarfile
 import tempfile
 import time
 
@@ -73,8 +74,12 @@ def free_port():
 
 
 @contextlib.contextmanager
-def new_survey(program):
+def new_survey(program, saved=None):
+    """`saved` is an archive of a data folder to start from."""
     with tempfile.TemporaryDirectory() as folder:
+        if saved:
+            with tarfile.open(saved) as archive:
+                archive.extractall(folder)
         port, log_path = free_port(), os.path.join(folder, "log")
         settings = {
             "PORT": str(port), "DATA": os.path.join(folder, "data"), "SMTP": "log",
