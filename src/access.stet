@@ -6,7 +6,7 @@ import calls
 import server/backend { Staff, Tx, User }
 import server/members { Members }
 import server/private_rows { Private }
-import ../share/interview { Plot }
+import ../share/interview { Plot, Visit }
 import ../share/naming { key_of }
 import ./history { History }
 import ./state { State }
@@ -103,7 +103,8 @@ pub fn leavers_households_called(
   })
 }
 
-// What a curator may know of a household, for one crop. `seed_donor` is the household's name.
+// What a curator may know of a household, for one crop. `seed_donor` is the household's name, and
+// `plots` are those of its latest visit.
 pub data Report { officer_id: Text, village_id: Text, seed_donor: Text?, plots: List<Plot> }
 
 pub spec fn has_crop(stored: Private<History>, crop_id: Str) -> Bool {
@@ -118,11 +119,13 @@ spec fn saved_with_crop(db: State, crop_id: Str) -> [(Text, Private<History>)] {
 pub spec fn allowed_report(stored: Private<History>, crop_id: Str) -> Report? {
   saved = try history_in(stored)
   if not has_crop(stored, crop_id) { return none }
+  latest = saved.visits[saved.visits.size - 1]
+  plots = latest.plots.filter(plot => plot.crop_id == crop_id)
   Report {
     officer_id: stored.owner,
     village_id: saved.village_id,
-    seed_donor: if saved.latest().offers_seed { saved.household } else { none },
-    plots: saved.latest().plots.filter(plot => plot.crop_id == crop_id),
+    seed_donor: if latest.offers_seed and plots.size > 0 { saved.household } else { none },
+    plots,
   }
 }
 
@@ -172,12 +175,18 @@ fn households_with_crop(db: State, crop_id: Str) -> List<(Text, Private<History>
 }
 
 fn report_of(officer_id: Str, saved: History, crop_id: Str) -> Report {
-  claim (result.seed_donor is not none) == saved.latest().offers_seed
+  claim (result.seed_donor is not none) == (saved.latest().offers_seed and result.plots.size > 0)
 
+  plots = plots_of(saved.latest(), crop_id)
+  is_donor = saved.latest().offers_seed and not plots.is_empty()
   Report {
     officer_id,
     village_id: saved.village_id,
-    seed_donor: if saved.latest().offers_seed { saved.household } else { none },
-    plots: saved.latest().plots.filter(plot => plot.crop_id == crop_id),
+    seed_donor: if is_donor { saved.household } else { none },
+    plots,
   }
+}
+
+fn plots_of(visit: Visit, crop_id: Str) -> List<Plot> {
+  visit.plots.filter(plot => plot.crop_id == crop_id)
 }

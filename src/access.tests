@@ -4,7 +4,7 @@ import server/scenarios { TestClient, anonymous }
 import server/two_worlds
 import ../share/area { Area, Unit }
 import ../share/boxes { Lines }
-import ../share/interview { Interview }
+import ../share/interview { Interview, Visit }
 import ./account { signed_in }
 import ./households
 import ./leavers
@@ -12,7 +12,7 @@ import ./links { Pair, Proposal, link_rice, seen_proposal }
 import ./main { play }
 import ./people { id_of, invited }
 import ./samples { sample_of, seen_sample }
-import ./team { Team, answers_of }
+import ./team { Team, answers_of, day, seen_household }
 import ./variety_details
 import ./villages
 import ./crops
@@ -113,10 +113,11 @@ test "an officer can't tell whether another has corrected a household or withdra
     _ = worlds.secretly_either(
       owner: us.ann,
       outsiders: [us.bo, anonymous()],
-      () => us.ann.post_call(Server.households.correct(id, Edit.of(answers, moved))),
+      () => us.ann.post_call(Server.households.correct(id, 1, Edit.of(answers, moved))),
       () => us.ann.post_call(Server.households.withdraw(Seen.of(households.Household {
         id,
         answers,
+        visits: 1,
       }))),
     )
     try_to_link(us.bo, us.rice)
@@ -229,9 +230,14 @@ fn use_setup(curator: TestClient, number: Int) {
 fn use_households(officer: TestClient, answers: Interview) {
   spare = Interview { ..answers, notes: "A spare" }
   id = officer.send(Server.households.record(spare))
-  _ = officer.send(Server.households.correct(id, Edit.of(spare, answers)))
-  officer.send(Server.households.withdraw(Seen.of(households.Household { id, answers })))
-  _ = officer.send(Server.households.record(answers))
+  _ = officer.send(Server.households.correct(id, 1, Edit.of(spare, answers)))
+  later = Visit { ..answers.visit(), date: day("2027-02-21") }
+  officer.send(Server.households.revisit(id, later))
+  officer.send(Server.households.remove_latest_visit(seen_household(officer, id)))
+  officer.send(Server.households.withdraw(seen_household(officer, id)))
+  kept_id = officer.send(Server.households.record(answers))
+  officer.send(Server.households.revisit(kept_id, later))
+  _ = officer.send(Server.households.one_visit(kept_id, 1))
 }
 
 fn use_links(curator: TestClient, crop_id: Str, name: Str, same_as: Str) {

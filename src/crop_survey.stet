@@ -149,6 +149,9 @@ pub fn CropSurvey.spelling(self, name_key: Str) -> Text {
 // Returns the key of the variety that a name is counted as, however it's written.
 pub fn CropSurvey.variety_called(self, name: Str) -> Text { @names.variety_of(key_of(name)) }
 
+// How many households grow the crop now.
+pub fn CropSurvey.households(self) -> Int { @reports.count(report => not report.plots.is_empty()) }
+
 pub fn CropSurvey.tallies(self, names: Grouping) -> Map<Text, Tally> {
   claim are_tallies_of(result, @reports, names)
 

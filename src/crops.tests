@@ -43,7 +43,11 @@ test "once its households have withdrawn, a sample or a link still keeps a crop"
     id = us.ann.send(Server.households.record(answers))
     sample_id = us.curator.send(Server.samples.record(us.rice, sample_of("Ekle", us.begnas)))
     link_id = link_rice(us, "Anadi", "Ekle")
-    us.ann.send(Server.households.withdraw(Seen.of(households.Household { id, answers })))
+    us.ann.send(Server.households.withdraw(Seen.of(households.Household {
+      id,
+      answers,
+      visits: 1,
+    })))
 
     rice = Seen.of(us.curator.send(Server.crops.list())[1])
     begnas = Seen.of(us.curator.send(Server.villages.list())[0])

@@ -25,7 +25,7 @@ fn correct_gurungs(us: Team, correct: fn(edit Interview)) {
   gurungs = copy us.ann.send(Server.households.mine())[0]
   var answers = copy gurungs.answers
   correct(edit answers)
-  _ = us.ann.send(Server.households.correct(gurungs.id, Edit.of(gurungs.answers, answers)))
+  _ = us.ann.send(Server.households.correct(gurungs.id, 1, Edit.of(gurungs.answers, answers)))
 }
 
 fn correct_gurungs_rice(us: Team, name: Str) {

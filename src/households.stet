@@ -1,9 +1,10 @@
-// An officer's own interviews. No answer or refusal here depends on anyone else's.
+// An officer's own households, and their visits to them. No answer or refusal here depends on
+// anyone else's.
 import calls { Edit, Seen }
 import codec
 import server/backend { After, Tx, User }
 import server/private_rows { Private }
-import ../share/interview { Interview, Plot, max_plots }
+import ../share/interview { Interview, Plot, Visit, max_plots, max_visits }
 import ../share/naming { key_of, tidy }
 import ./access { held_by }
 import ./dates
@@ -12,10 +13,10 @@ import ./state { State }
 import ./visible_names
 
 // `answers` are from its latest visit.
-pub data Household { key id: Text, answers: Interview }
+pub data Household { key id: Text, answers: Interview, visits: Int }
 
 fn Household.new(id: Str, saved: History) -> Household {
-  Household { id, answers: saved.interview_at(saved.visits.size - 1) }
+  Household { id, answers: saved.interview_at(saved.visits.size - 1), visits: saved.visits.size }
 }
 
 // It's one of this officer's households, as it's saved.
@@ -24,9 +25,10 @@ spec fn is_own(db: State, user: User, shown: Household) -> Bool {
     and shown.answers.household == saved.household
     and shown.answers.village_id == saved.village_id
     and identical(some(shown.answers.visit()), saved.visits.last())
+    and shown.visits == saved.visits.size
 }
 
-// Gives the latest interviews first.
+// Gives the latest visited first.
 export query mine(user: User, db: State) -> List<Household> {
   // An officer is shown all of their own households, and nobody else's.
   claim succeeds and every shown in result { is_own(db, user, shown) }
@@ -44,6 +46,34 @@ export query one(user: User, db: State, id: Text) -> Household {
   claim if succeeds { result.id == id and is_own(db, user, result) }
 
   Household(id, access.own_household(db, user, id))
+}
+
+// Gives the first visit first.
+export query visits_to(user: User, db: State, id: Text) -> List<Visit> {
+  claim fails == (held_by(db, user, id) is none)
+  claim if succeeds {
+    held_by(db, user, id) is some(saved) and identical(result, saved.visits)
+  }
+
+  access.own_household(db, user, id).visits
+}
+
+// A household's first visit is number 1.
+export query one_visit(user: User, db: State, id: Text, number: Int) -> Interview {
+  claim succeeds == (held_by(db, user, id) is some(saved) and 1 <= number <= saved.visits.size)
+  claim if succeeds {
+    held_by(db, user, id) is some(saved) and identical(result, saved.interview_at(number - 1))
+  }
+
+  find_visit(access.own_household(db, user, id), number)
+}
+
+fn find_visit(saved: History, number: Int) -> Interview {
+  if not (1 <= number <= saved.visits.size) {
+    fail calls.not_found("There's no such visit. It may have been removed.")
+  }
+
+  saved.interview_at(number - 1)
 }
 
 pub data CropName { crop_id: Text, name: Text }
@@ -76,39 +106,109 @@ spec fn was_written_by(db: State, user: User, shown: CropName) -> Bool {
 
 // The id is random, since one from a counter would tell how busy the other officers have been.
 // allow(mass-assignment): every answer is the officer's to set.
-export mutation record(_: User, answers: Interview) -> After<Household, Text> {
-  After(Household { id: codec.hex(Random.bytes(16)), answers })
+export mutation record(_: User, answers: Interview) -> After<NewHousehold, Text> {
+  After(NewHousehold { id: codec.hex(Random.bytes(16)), answers })
 }
 
-Household is backend.Change {
+data NewHousehold { id: Text, answers: Interview }
+
+NewHousehold is backend.Change {
   fn save(self, user: User, edit db: State, edit tx: Tx) -> Text {
     claim if succeeds { has_saved(old db, db, result, some(History(@answers))) }
 
-    check_fits_survey(db, @answers, tx.now)
-    check_is_no_repeat(db, user, self)
+    check_name_and_village(db, @answers)
+    check_visit(db, @answers.visit(), tx.now, is_first: true)
+    check_is_no_repeat(db, user, @id, @answers)
     db.households.insert(@id, Private(tx.user_id, History(@answers)))
     @id
   }
 }
 
 // allow(mass-assignment): every answer is the officer's to set.
+export mutation revisit(user: User, edit db: State, edit tx: Tx, id: Text, visit: Visit) {
+  // The earlier visits stay just as they were.
+  claim if succeeds {
+    held_by(old db, user, id) is some(was)
+      and has_visits(old db, db, id, was.household, was.village_id, was.visits + [visit])
+  }
+
+  saved = access.own_household(db, user, id)
+  if saved.visits.size == max_visits {
+    fail calls.invalid("A household can have at most {max_visits} visits.")
+  }
+
+  check_visit(db, visit, tx.now, is_first: false)
+  visits = saved.visits + [visit]
+  check_are_in_order(visits)
+  db.households.put(id, Private(tx.user_id, History { ..saved, visits }))
+}
+
+// The name and village are the household's, so a change to those covers all its visits.
+// allow(mass-assignment): every answer is the officer's to set.
 export mutation correct(
   user: User,
   edit db: State,
   edit tx: Tx,
   id: Text,
+  number: Int,
   change: Edit<Interview>,
 ) -> Interview {
-  claim if succeeds { has_saved(old db, db, id, some(History(result))) }
+  claim if succeeds {
+    held_by(old db, user, id) is some(was)
+      and has_visits(
+        old db,
+        db,
+        id,
+        result.household,
+        result.village_id,
+        was.visits[..number - 1] + [result.visit()] + was.visits[number..],
+      )
+  }
 
-  answers = change.over(access.own_household(db, user, id).interview_at(0))
-  check_fits_survey(db, answers, tx.now)
-  check_is_no_repeat(db, user, Household { id, answers })
-  db.households.put(id, Private(tx.user_id, History(answers)))
+  saved = access.own_household(db, user, id)
+  answers = change.over(find_visit(saved, number))
+  check_name_and_village(db, answers)
+  check_visit(db, answers.visit(), tx.now, is_first: number == 1)
+  var visits = saved.visits
+  visits[number - 1] = answers.visit()
+  check_are_in_order(visits)
+  check_is_no_repeat(db, user, id, answers)
+  corrected = History { household: answers.household, village_id: answers.village_id, visits }
+  db.households.put(id, Private(tx.user_id, corrected))
   answers
 }
 
-// For a household that takes back its agreement.
+// allow(mass-assignment): what's sent is only compared.
+export mutation remove_latest_visit(
+  user: User,
+  edit db: State,
+  edit tx: Tx,
+  seen: Seen<Household>,
+) {
+  claim if succeeds {
+    held_by(old db, user, seen.value.id) is some(was)
+      and has_visits(
+        old db,
+        db,
+        seen.value.id,
+        was.household,
+        was.village_id,
+        was.visits[..was.visits.size - 1],
+      )
+  }
+
+  id = seen.value.id
+  saved = access.own_household(db, user, id)
+  seen.check_unchanged(Household(id, saved))
+  if saved.visits.size == 1 {
+    fail calls.invalid("A household's only visit can't be removed. Withdraw the household instead.")
+  }
+
+  visits = saved.visits[..saved.visits.size - 1]
+  db.households.put(id, Private(tx.user_id, History { ..saved, visits }))
+}
+
+// For a household that takes back its agreement. All its visits go with it.
 // allow(mass-assignment): what's sent is only compared.
 export mutation withdraw(user: User, edit db: State, seen: Seen<Household>) {
   claim if succeeds { has_saved(old db, db, seen.value.id, none) }
@@ -125,23 +225,46 @@ spec fn has_saved(before: State, after: State, id: Str, saved: History?) -> Bool
     and identical(if stored is some(row) { access.history_in(row) } else { none }, saved)
 }
 
-fn check_fits_survey(db: State, answers: Interview, now: Moment) {
-  claim if succeeds {
-    db.covers(History(answers)) and 1 <= answers.plots.size <= 60
-  }
+// The same, for a household that stays.
+spec fn has_visits(
+  before: State,
+  after: State,
+  id: Str,
+  household: Str,
+  village_id: Str,
+  visits: [Visit],
+) -> Bool {
+  after.households.differs_only_at(before.households, id)
+    and after.households.row(id) is some(stored)
+    and access.history_in(stored) is some(saved)
+    and saved.household == household
+    and saved.village_id == village_id
+    and identical(saved.visits[..], visits)
+}
+
+fn check_name_and_village(db: State, answers: Interview) {
+  claim if succeeds { db.villages.row(answers.village_id) is not none }
 
   visible_names.check(answers.household, "household")
-  dates.check_has_come(answers.date, now)
   if not db.villages.has(answers.village_id) {
     fail calls.invalid("That village isn't in the survey.", field: "village_id")
   }
+}
 
-  if not (1 <= answers.plots.size <= max_plots) {
-    fail calls.invalid("Record from 1 to {max_plots} varieties.")
+// A return visit may have no plots, since a household may stop farming.
+fn check_visit(db: State, visit: Visit, now: Moment, is_first: Bool) {
+  claim if succeeds {
+    db.has_crops_of(visit) and Int(is_first) <= visit.plots.size <= 60
+  }
+
+  dates.check_has_come(visit.date, now)
+  fewest = if is_first { 1 } else { 0 }
+  if not (fewest <= visit.plots.size <= max_plots) {
+    fail calls.invalid("Record from {fewest} to {max_plots} varieties.")
   }
 
   var plot_ids = Set<Int>()
-  for i, plot in answers.plots {
+  for i, plot in visit.plots {
     if not plot_ids.add(plot.id) { fail calls.invalid("The same plot was sent twice.") }
     visible_names.check(plot.name, "plots[{i}].name")
     if not db.crops.has(plot.crop_id) {
@@ -150,15 +273,19 @@ fn check_fits_survey(db: State, answers: Interview, now: Moment) {
   }
 }
 
+fn check_are_in_order(visits: [Visit]) {
+  if not history.are_in_order(visits) {
+    fail calls.invalid("Each visit has to be dated later than the one before.", field: "date")
+  }
+}
+
 // A household that's recorded twice would count twice.
-fn check_is_no_repeat(db: State, user: User, household: Household) {
-  (village_id, name_key) = (household.answers.village_id, key_of(household.answers.household))
-  for id, other in access.own_households(db, user) {
-    if id != household.id
-        and other.village_id == village_id
-        and key_of(other.household) == name_key {
+fn check_is_no_repeat(db: State, user: User, id: Str, answers: Interview) {
+  (village_id, name_key) = (answers.village_id, key_of(answers.household))
+  for other_id, other in access.own_households(db, user) {
+    if other_id != id and other.village_id == village_id and key_of(other.household) == name_key {
       fail calls.invalid(
-        "You've already recorded that name in this village. Correct that interview, or add something to tell the two households apart.",
+        "You've already recorded that name in this village. Visit that household again, or add something to tell the two households apart.",
         field: "household",
       )
     }

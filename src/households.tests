@@ -15,12 +15,12 @@ test "an officer sees, corrects and withdraws only their own households" with sc
     for other in [copy us.bo, copy us.curator] {
       expect other.send(Server.households.mine()).is_empty()
       expect other.send(Server.households.one(id)) fails e and e.kind is :not_found
-      expect other.send(Server.households.correct(id, change)) fails e and e.kind is :not_found
+      expect other.send(Server.households.correct(id, 1, change)) fails e and e.kind is :not_found
       expect other.send(Server.households.withdraw(Seen.of(seen))) fails e and e.kind is :not_found
     }
 
     expect anonymous().send(Server.households.one(id)) fails e and e.kind is :signed_out
-    expect us.ann.send(Server.households.correct(id, change)).notes == "By the well"
+    expect us.ann.send(Server.households.correct(id, 1, change)).notes == "By the well"
 
     // A screen from before that correction can't withdraw the household unread.
     expect us.ann.send(Server.households.withdraw(Seen.of(seen))) fails e
@@ -64,7 +64,7 @@ test "an interview that doesn't fit is refused with the reason, whether it's new
 
     for (bad, reason) in mistakes {
       expect us.ann.send(Server.households.record(bad)) fails e and e.message.starts_with(reason)
-      expect us.ann.send(Server.households.correct(id, Edit.of(good, bad))) fails e
+      expect us.ann.send(Server.households.correct(id, 1, Edit.of(good, bad))) fails e
         and e.message.starts_with(reason)
     }
   })

@@ -120,7 +120,7 @@ fn Survey.take_step(edit self, step: Step) {
 
       farm = answers.farm(was.officer, name)
       change = Edit.of(@interview_of(was), @interview_of(farm))
-      _ = @client(farm.officer).send(Server.households.correct(id, change))
+      _ = @client(farm.officer).send(Server.households.correct(id, 1, change))
       @model.farms[at] = (id, farm)
     }
     :withdraw(n) => @withdraw(pick(@model.farms, n) else return)
@@ -223,7 +223,7 @@ fn Survey.withdraw(edit self, at: Int) {
     (officer_id, village_id) = (id_of(@us.curator, farm.officer.name), @village_id(farm.place))
     @us.curator.send(Server.leavers.withdraw_household(officer_id, village_id, farm.name))
   } else {
-    seen = Seen.of(households.Household { id, answers: @interview_of(farm) })
+    seen = Seen.of(households.Household { id, answers: @interview_of(farm), visits: 1 })
     @client(farm.officer).send(Server.households.withdraw(seen))
   }
 }

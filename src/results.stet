@@ -35,7 +35,7 @@ export query of_crop(curator: Staff, db: State, crop_id: Text) -> CropResults? {
   survey = CropSurvey(db, curator, crop.id)
   CropResults {
     crop,
-    households: survey.reports.size,
+    households: survey.households(),
     varieties: varieties.of_crop(survey, survey.names),
   }
 }

@@ -1,15 +1,15 @@
 // A small survey for the scenes to start from.
-import calls { ExportCall }
+import calls { Edit, ExportCall, Seen }
 import test_tabs { BrowserTab, css }
 import time
 import server/scenarios { TestClient }
 import ../share/area { Area, Thousandths }
-import ../share/interview { Interview, Plot }
+import ../share/interview { Interview, Plot, Visit }
 import ./account { signed_in }
 import ./crops
 import ./people { invited }
 import ./villages
-import ./households
+import ./households { Household }
 
 // A curator, two officers, and the ids of two crops and two villages.
 pub data Team {
@@ -96,6 +96,45 @@ pub fn Team.after_survey() -> Team {
   for answers in by_ann { _ = us.ann.send(Server.households.record(answers)) }
   for answers in by_bo { _ = us.bo.send(Server.households.record(answers)) }
   us
+}
+
+pub fn seen_household(officer: TestClient, id: Str) -> Seen<Household> {
+  Seen.of(officer.send(Server.households.one(id)))
+}
+
+// Like `with_kalo`, but on 2025-11-01, and the Gurungs offer seed. It also gives the ids of the
+// Gurungs and the Rais.
+pub fn first_visits() -> (Team, Text, Text) {
+  us = Team()
+  gurungs = Interview { ..us.first_visit("Gurung", us.begnas, [("Kalo", 200)]), offers_seed: true }
+  gurung = us.ann.send(Server.households.record(gurungs))
+  rai = us.bo.send(Server.households.record(us.first_visit("Rai", us.jungu, [("Kalo", 100)])))
+  (us, gurung, rai)
+}
+
+pub fn Team.first_visit(self, household: Str, village_id: Str, grown: [(Str, Int)]) -> Interview {
+  Interview { ..answers_of(household, village_id, @rice, grown), date: day("2025-11-01") }
+}
+
+pub fn Team.return_visit(self, grown: [(Str, Int)], date: Str = "2026-11-01") -> Visit {
+  Visit { ..answers_of("Anyone", "", @rice, grown).visit(), date: day(date) }
+}
+
+pub fn Team.revisit(
+  self,
+  officer: TestClient,
+  id: Str,
+  grown: [(Str, Int)],
+  date: Str = "2026-11-01",
+) {
+  officer.send(Server.households.revisit(id, @return_visit(grown, date: date)))
+}
+
+pub fn correct_visit(officer: TestClient, id: Str, number: Int, correct: fn(edit Interview)) {
+  saved = officer.send(Server.households.one_visit(id, number))
+  var answers = copy saved
+  correct(edit answers)
+  _ = officer.send(Server.households.correct(id, number, Edit.of(saved, answers)))
 }
 
 // Reads each row of the table that's `within` an element, as in "Anadi | 3 | 250 m²".

@@ -52,7 +52,7 @@ export query by_name(curator: Staff, db: State, crop_id: Text, name: Text) -> Va
 
   VarietyDetails {
     variety,
-    crop_households: survey.reports.size,
+    crop_households: survey.households(),
     contacts: contacts_for(db, survey, name_key),
     names: local_names.names_in(survey).filter(it => it.counted_as == variety.name),
     links: local_names.links_in(db, survey)

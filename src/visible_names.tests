@@ -31,7 +31,7 @@ test "a name with nothing to see is refused, wherever it's entered" with scenari
       answers = answers_of(household, us.jungu, us.rice, [(name, 1)])
       replies.push(us.bo.post_call(Server.households.record(answers)).status())
       replies.push(
-        us.ann.post_call(Server.households.correct(id, Edit.of(us.gurungs(), answers))).status()
+        us.ann.post_call(Server.households.correct(id, 1, Edit.of(us.gurungs(), answers))).status()
       )
     }
 

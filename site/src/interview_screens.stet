@@ -93,7 +93,7 @@ view InterviewScreen(id: Text) at "/households/{id}" in Shell {
     edits={edit @draft}
     key={id}
     on.submit={
-      await Server.households.correct(id, form)
+      await Server.households.correct(id, @household.visits, form)
       finish("Your corrections have been saved.")
     }
   >
