@@ -8,6 +8,7 @@ import server/members { Members }
 import server/private_rows { Private }
 import ../share/interview { Plot, Visit }
 import ../share/naming { key_of }
+import ./figures
 import ./history { History }
 import ./state { State }
 
@@ -103,9 +104,21 @@ pub fn leavers_households_called(
   })
 }
 
-// What a curator may know of a household, for one crop. `seed_donor` is the household's name, and
-// `plots` are those of its latest visit.
-pub data Report { officer_id: Text, village_id: Text, seed_donor: Text?, plots: List<Plot> }
+// What a curator may know of a household, for one crop.
+pub data Report {
+  officer_id: Text,
+  village_id: Text,
+  seed_donor: Text?,  // The household's name.
+  plots: List<Plot>,  // At its latest visit.
+  earlier_plots: List<Plot>,  // At all the visits before that.
+}
+
+// Gives the key of each plot's name, from every visit.
+pub fn Report.name_keys(self) -> List<Text> {
+  claim every name_key: Text { result.has(name_key) == figures.has_name(self, name_key) }
+
+  @plots.map(plot => key_of(plot.name)) + @earlier_plots.map(plot => key_of(plot.name))
+}
 
 pub spec fn has_crop(stored: Private<History>, crop_id: Str) -> Bool {
   history_in(stored) is some(saved) and saved.has_crop(crop_id)
@@ -126,6 +139,8 @@ pub spec fn allowed_report(stored: Private<History>, crop_id: Str) -> Report? {
     village_id: saved.village_id,
     seed_donor: if latest.offers_seed and plots.size > 0 { saved.household } else { none },
     plots,
+    earlier_plots: saved.visits[..saved.visits.size - 1]
+      .flat_map(visit => visit.plots.filter(plot => plot.crop_id == crop_id)),
   }
 }
 
@@ -184,6 +199,7 @@ fn report_of(officer_id: Str, saved: History, crop_id: Str) -> Report {
     village_id: saved.village_id,
     seed_donor: if is_donor { saved.household } else { none },
     plots,
+    earlier_plots: saved.visits[..saved.visits.size - 1].flat_map(visit => plots_of(visit, crop_id)),
   }
 }
 

@@ -117,7 +117,10 @@ fn grouped_by(links: [Link]) -> Grouping {
 }
 
 fn spellings_in(reports: [Report], links: [Link]) -> Map<Text, Text> {
-  var spellings = usual_spellings(reports)
+  // Earlier visits only spell the names that have gone, so being revisited gives no more say.
+  var spellings = Map<Text, Text>()
+  add_usual_spellings(edit spellings, reports, report => report.plots)
+  add_usual_spellings(edit spellings, reports, report => report.earlier_plots)
 
   // A link outlasts the households that reported its names.
   for link in links {
@@ -127,19 +130,16 @@ fn spellings_in(reports: [Report], links: [Link]) -> Map<Text, Text> {
   spellings
 }
 
-// Finds the commonest spelling of each name. A tie goes to the one that sorts first.
-fn usual_spellings(reports: [Report]) -> Map<Text, Text> {
+// Adds the commonest spelling of each name that has none yet. A tie goes to the one that sorts first.
+fn add_usual_spellings(edit spellings: Map<Text, Text>, reports: [Report], plots_in: fn(Report) -> [Plot]) {
   var uses = Map<Text, Int>()
   for report in reports {
-    for plot in report.plots { uses.get_or_insert(tidy(plot.name), 0) += 1 }
+    for plot in plots_in(report) { uses.get_or_insert(tidy(plot.name), 0) += 1 }
   }
 
-  var spellings = Map<Text, Text>()
   for (_, spelling) in uses.map((spelling, count) => (-count, spelling)).sorted() {
     _ = spellings.get_or_insert(key_of(spelling), spelling)
   }
-
-  spellings
 }
 
 pub fn CropSurvey.spelling(self, name_key: Str) -> Text {

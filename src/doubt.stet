@@ -50,30 +50,28 @@ fn unreported(take sources: Set<Source>, reports: [Report]) -> Set<Source> {
 
   for report in reports {
     if sources.is_empty() { break }
-    for plot in report.plots {
-      _ = sources.swap_remove((report.village_id, key_of(plot.name)))
-    }
+    for name_key in report.name_keys() { _ = sources.swap_remove((report.village_id, name_key)) }
   }
 
   sources
 }
 
 spec fn is_reported(source: Source, reports: [Report]) -> Bool {
-  reports.any(
-    report => report.village_id == source.0
-      and report.plots.any(plot => key_of(plot.name) == source.1)
-  )
+  reports.any(report => report.village_id == source.0 and figures.has_name(report, source.1))
 }
 
-// Unless a curator confirms it, a sample only counts while a household in its own village grows
-// that crop under that name.
+// Unless a curator confirms it, a sample only counts while some visit in its own village has that
+// crop under that name.
 pub proof fn only_a_saved_interview_vouches(db: State, crop_id: Str, sample: Sample) {
   require not sample.is_confirmed
   claim figures.is_in_doubt(sample, access.saved_reports(db, crop_id)) != any id: Text {
     db.households.row(id) is some(stored)
       and access.history_in(stored) is some(saved)
       and saved.village_id == sample.village_id
-      and saved.latest().plots
-        .any(plot => plot.crop_id == crop_id and key_of(plot.name) == key_of(sample.name))
+      and any visit in saved.visits {
+        visit.plots.any(
+          plot => plot.crop_id == crop_id and key_of(plot.name) == key_of(sample.name)
+        )
+      }
   }
 }

@@ -11,7 +11,7 @@ import ./main { play }
 import ./people { id_of, invited }
 import ./results
 import ./samples { NewSample, ShownSample, sample_of }
-import ./team { Team, rows_of }
+import ./team { Team, correct_visit, first_visits, rows_of }
 
 // A curator has recorded a sample of Kalo from Begnas, labelled A1.
 fn with_a1() -> Team {
@@ -263,5 +263,21 @@ test "of two curators who move and confirm a sample at once, one succeeds" with 
     expect replies.count(reply => reply.status() == 200) == 1
     expect to_collect(us)
       == if replies[0].status() == 200 { ["Seto 1 200"] } else { ["Kalo 1 100"] }
+  })
+}
+
+test "giving a variety up leaves its sample in no doubt, but correcting that visit doesn't"
+    with scenarios {
+  play(() => {
+    (us, gurung, _) = first_visits()
+    _ = us.curator.send(Server.samples.record(us.rice, sample_of("Kalo", us.begnas)))
+    us.revisit(us.ann, gurung, [])
+    expect not a1_of(us).value.is_in_doubt and to_collect(us).is_empty()
+
+    correct_visit(us.ann, gurung, 1, it => { it.plots[0].name = "Seto" })
+    expect a1_of(us).value.is_in_doubt and to_collect(us) == ["Kalo 1 100"]
+    expect us.curator.send(Server.samples.names_in_village(us.rice, us.begnas)) == ["Seto"]
+    us.curator.send(Server.samples.move(a1_of(us), "Seto"))
+    expect not a1_of(us).value.is_in_doubt
   })
 }

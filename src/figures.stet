@@ -62,11 +62,16 @@ pub spec fn in_village(reports: [Report], village_id: Str) -> [Report] {
   reports.filter(report => report.village_id == village_id)
 }
 
-// It's unconfirmed, and no interview in its village reports its own name. Links don't come into it.
+// Whether any of the household's visits has this local name.
+pub spec fn has_name(report: Report, name_key: Str) -> Bool {
+  report.plots.any(plot => key_of(plot.name) == name_key)
+    or report.earlier_plots.any(plot => key_of(plot.name) == name_key)
+}
+
+// It's unconfirmed, and no visit in its village has its own name. Links don't come into it.
 pub spec fn is_in_doubt(sample: Sample, reports: [Report]) -> Bool {
   not sample.is_confirmed and not reports.any(report => {
-    report.village_id == sample.village_id
-      and report.plots.any(plot => key_of(plot.name) == key_of(sample.name))
+    report.village_id == sample.village_id and has_name(report, key_of(sample.name))
   })
 }
 

@@ -1,6 +1,7 @@
 // A crop's local names and its links, with the evidence that a curator judges them by.
 import server/backend { Staff }
 import ../share/boxes { Tally }
+import ../share/interview { Plot }
 import ../share/naming { key_of }
 import ./account
 import ./crop_survey { CropSurvey }
@@ -62,20 +63,22 @@ pub fn names_in(survey: CropSurvey) -> List<LocalName> {
   })
 }
 
-// Gives a few different descriptions of each name.
+// Gives a few different descriptions of each name, beginning with those from the latest visits.
 fn descriptions_in(survey: CropSurvey) -> Map<Text, List<Text>> {
   var found = Map<Text, List<Text>>()
-  for report in survey.reports {
-    for plot in report.plots {
-      if plot.description.is_blank() { continue }
-      edit kept = found.get_or_insert(key_of(plot.name), [])
-      if kept.size < max_descriptions and not kept.has(plot.description) {
-        kept.push(plot.description)
-      }
+  for report in survey.reports { add_descriptions(edit found, report.plots) }
+  for report in survey.reports { add_descriptions(edit found, report.earlier_plots) }
+  found
+}
+
+fn add_descriptions(edit found: Map<Text, List<Text>>, plots: [Plot]) {
+  for plot in plots {
+    if plot.description.is_blank() { continue }
+    edit kept = found.get_or_insert(key_of(plot.name), [])
+    if kept.size < max_descriptions and not kept.has(plot.description) {
+      kept.push(plot.description)
     }
   }
-
-  found
 }
 
 // Gives the newest first.

@@ -4,7 +4,7 @@ import server/scenarios { becomes_true }
 import ./households
 import ./links { link_rice }
 import ./main { play }
-import ./team { Team, answers_of, rows_of }
+import ./team { Team, answers_of, correct_visit, first_visits, rows_of }
 
 fn compare(tab: BrowserTab, name: Str, same_as: Str) {
   tab.click("Link {name}")
@@ -100,5 +100,17 @@ test "similar spellings are suggested until they're linked or dismissed" with sc
     expect tab.is_visible("Aanadi is Anadi") == are_same
     tab.click("Collect")
     expect not tab.is_visible("Review Rice")
+  })
+}
+
+test "a name keeps its spelling and description from earlier visits, but the latest come first"
+    with scenarios, test_tabs {
+  play(() => {
+    (us, gurung, _) = first_visits()
+    us.revisit(us.ann, gurung, [("KALO", 1), ("KALO", 1), ("seto", 1)], date: "2026-05-01")
+    correct_visit(us.ann, gurung, 2, it => { it.plots[2].description = "White" })
+    us.revisit(us.ann, gurung, [])
+    expect rows_of(us.curator.open_tab("/names?crop={us.rice}"))
+      == ["Kalo |  | 1 | Jungu |  | Link…", "seto |  | 0 |  | White | Link…"]
   })
 }

@@ -197,9 +197,10 @@ fn check_is_grown_in(survey: CropSurvey, name: Str, village: villages.Village) {
   }
 }
 
-// Gives the key of each plot's name.
+// Gives the key of each plot's name. Earlier visits count, since giving a variety up doesn't change
+// what's in the bag.
 fn names_reported_in(survey: CropSurvey, village_id: Str) -> List<Text> {
   survey.reports.flat_map(report => {
-    if report.village_id == village_id { report.plots.map(plot => key_of(plot.name)) } else { [] }
+    if report.village_id == village_id { report.name_keys() } else { [] }
   })
 }

@@ -3,7 +3,7 @@ import server/scenarios { TestClient }
 import ./links { link_rice }
 import ./main { play }
 import ./results
-import ./team { Team, day }
+import ./team { Team, day, first_visits }
 
 pub fn sample_of(name: Str, village_id: Str) -> NewSample {
   NewSample { name, village_id, date: day("2027-02-25") }
@@ -85,5 +85,24 @@ test "a bean and a rice that share a name share no figures or samples" with scen
     expect not tab.is_visible("Collected")
     tab.click("Kalo")
     expect tab.is_visible("1 of 1") and not tab.is_visible("In the seed bank")
+  })
+}
+
+test "seed can be recorded from a village that has given the variety up" with scenarios, test_tabs {
+  play(() => {
+    (us, gurung, _) = first_visits()
+    us.revisit(us.ann, gurung, [("Seto", 10), ("Rato", 10)])
+    _ = link_rice(us, "Seto", "Kalo")
+    us.revisit(us.ann, gurung, [("Rato", 10)], date: "2026-12-01")
+    tab = us.curator.open_tab("/boxes/{us.rice}/variety?name=Kalo")
+    tab.click("Record collected seed")
+    expect tab.texts(css("[name=village_id] option")) == ["Jungu", "Begnas"]
+    expect tab.texts(css("[name=name] option")) == ["Kalo"]
+    tab.type("Collected in", "Begnas")
+    expect tab.texts(css("[name=name] option")) == ["Kalo", "Seto"]
+    tab.type("Its name there", "Seto")
+    tab.click("Save")
+    expect tab.texts(css("#samples small")) == ["Rice from Begnas, Mar 1, 2027"]
+    expect collected(us) == ["Rice Kalo"]
   })
 }

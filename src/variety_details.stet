@@ -2,6 +2,7 @@
 import calls
 import server/backend { Staff }
 import ../share/naming { key_of }
+import ./access { Report }
 import ./account
 import ./crop_survey { CropSurvey }
 import ./figures
@@ -14,6 +15,9 @@ import ./varieties { Variety }
 // seed.
 pub data Contacts { officers: List<Text> = [], seed_donors: List<Text> = [] }
 
+// A village that a sample can come from, with the names that any visit there has for the variety.
+pub data SeedSource { key id: Text, village: Text, names: List<Text> }
+
 pub data VarietyDetails {
   variety: Variety,
   crop_households: Int,
@@ -21,6 +25,7 @@ pub data VarietyDetails {
   names: List<LocalName>,
   links: List<ShownLink>,
   samples: List<ShownSample>,
+  sources: List<SeedSource>,
 }
 
 // Any of a variety's names finds it, so its address still works after a link or a separation.
@@ -58,13 +63,14 @@ export query by_name(curator: Staff, db: State, crop_id: Text, name: Text) -> Va
     links: local_names.links_in(db, survey)
       .filter(it => survey.variety_called(it.name) == name_key),
     samples: samples.of_variety(db, survey, name_key),
+    sources: sources_of(survey, name_key),
   }
 }
 
 fn contacts_for(db: State, survey: CropSurvey, name_key: Str) -> Map<Text, Contacts> {
   var found = Map<Text, Contacts>()
   for report in survey.reports {
-    if not report.plots.any(plot => survey.variety_called(plot.name) == name_key) { continue }
+    if not grows_now(survey, report, name_key) { continue }
     edit contacts = found.get_or_insert(report.village_id, Contacts {})
     officer = account.name_of(db, report.officer_id)
     if not contacts.officers.has(officer) { contacts.officers.push(officer) }
@@ -72,4 +78,26 @@ fn contacts_for(db: State, survey: CropSurvey, name_key: Str) -> Map<Text, Conta
   }
 
   found
+}
+
+// Begins with the village where the most households still grow it.
+fn sources_of(survey: CropSurvey, name_key: Str) -> List<SeedSource> {
+  var heard = Map<Text, Set<Text>>(), growers = Map<Text, Int>()  // by village id
+  for report in survey.reports {
+    if grows_now(survey, report, name_key) { growers.get_or_insert(report.village_id, 0) += 1 }
+    for local in report.name_keys() {
+      if survey.names.variety_of(local) == name_key {
+        _ = heard.get_or_insert(report.village_id, Set<Text>()).add(local)
+      }
+    }
+  }
+
+  survey.villages.sorted_by(village => -(growers.get(village.id) else 0)).filter_map(village => {
+    names = (try heard.get(village.id)).keys().sorted().map(it => survey.spelling(it))
+    SeedSource { id: village.id, village: village.name, names }
+  })
+}
+
+fn grows_now(survey: CropSurvey, report: Report, name_key: Str) -> Bool {
+  report.plots.any(plot => survey.variety_called(plot.name) == name_key)
 }

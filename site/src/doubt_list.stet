@@ -12,7 +12,7 @@ pub view DoubtList(listed: [ShownSample]) {
     <hgroup>
       <h2>"Samples in doubt"</h2>
       <p>
-        "No interview in the sample's village reports its name any more, so it marks nothing as collected."
+        "No visit in the sample's village reports its name any more, so it marks nothing as collected."
       </p>
     </hgroup>
     <ul class="list scrolling">

@@ -1,9 +1,8 @@
 // Recording collected seed, and listing it.
 import locale
 import widgets/dialog
-import ../../src/local_names { LocalName }
 import ../../src/samples { ShownSample }
-import ../../src/varieties { Variety }
+import ../../src/variety_details { SeedSource }
 import ./form_parts { RemoveButton }
 import ./layout { Field }
 
@@ -43,16 +42,16 @@ pub view SampleRow(sample: ShownSample, children: view()) {
   </li>
 }
 
-pub view SampleDialog(variety: Variety, names: [LocalName], on.close) {
-  var village_id = variety.villages.first()?.id else ""
-  live village_name = variety.villages.first_where(it => it.id == @village_id)?.name else ""
+pub view SampleDialog(crop_id: Text, sources: [SeedSource], on.close) {
+  var village_id = sources.first()?.id else ""
+  live names = sources.first_where(it => it.id == @village_id)?.names else []
   var today = locale.local_date(Clock.now())
 
   <dialog.Dialog aria-label="Collected seed" on.close={on.close()}>
     <form
       on.submit={
         // allow(unchecked-edit): this adds a sample, and replaces nothing.
-        _ = await Server.samples.record(variety.crop.id, form)
+        _ = await Server.samples.record(crop_id, form)
         on.close()
       }
     >
@@ -60,15 +59,13 @@ pub view SampleDialog(variety: Variety, names: [LocalName], on.close) {
       <label>
         "Collected in"
         <select name="village_id" on.change={@village_id = value}>
-          for village in variety.villages { <option value={village.id}>{village.name}</option> }
+          for source in sources { <option value={source.id}>{source.village}</option> }
         </select>
       </label>
       <label>
         "Its name there"
         <select name="name" key={@village_id}>
-          for local in names if local.villages.has(@village_name) {
-            <option value={local.name}>{local.name}</option>
-          }
+          for name in @names { <option value={name}>{name}</option> }
         </select>
       </label>
       <Field label="Collected on" name="date" type="date" value={@today} required/>

@@ -29,7 +29,7 @@ view VarietyScreen(crop_id: Text, name: Text = "") at "/boxes/{crop_id}/variety"
     <button class="primary" on.click={@is_recording = true}>"Record collected seed"</button>
   </header>
   if @is_recording {
-    <SampleDialog variety={@variety} names={@details.names} on.close={@is_recording = false}/>
+    <SampleDialog crop_id={crop_id} sources={@details.sources} on.close={@is_recording = false}/>
   }
   <Figures details={@details}/>
   <SampleList listed={@details.samples}/>
