@@ -3,7 +3,7 @@ import test_tabs { BrowserTab, css }
 import server/scenarios { wait }
 import ./households
 import ./main { play }
-import ./team { Team, answers_of, rows_of }
+import ./team { Team, answers_of, first_visits, rows_of }
 
 fn fill_in(tab: BrowserTab) {
   tab.click("The household agrees to take part")
@@ -37,9 +37,9 @@ test "an officer records an interview, and finds it among their own" with scenar
     tab.click("Save interview")
     expect tab.texts(css(".stats dd")) == ["3", "2", "1"]
     expect rows_of(tab) == [
-      "Gurung | Begnas | Anadi (0.25 ac), Ekle (2 ac) | Yes | Mar 1, 2027",
-      "Thapa | Jungu | Ekle (90 m²) | No | Feb 20, 2027",
-      "Rai | Jungu | Ekle (90 m²) | No | Feb 20, 2027",
+      "Gurung | Begnas | Anadi (0.25 ac), Ekle (2 ac) | Yes | Mar 1, 2027 | 1",
+      "Thapa | Jungu | Ekle (90 m²) | No | Feb 20, 2027 | 1",
+      "Rai | Jungu | Ekle (90 m²) | No | Feb 20, 2027 | 1",
     ]
   })
 }
@@ -93,8 +93,11 @@ test "corrections from two devices are both kept, and then the household withdra
     with scenarios, test_tabs {
   play(() => {
     us = Team()
-    address = "/households/{us.ann.send(Server.households.record(us.gurungs()))}"
-    expect us.bo.open_tab(address).has_text(css("h1"), "That isn't one of your households.")
+    household = "/households/{us.ann.send(Server.households.record(us.gurungs()))}"
+    address = "{household}/visits/1"
+    for path in [copy household, copy address] {
+      expect us.bo.open_tab(path).has_text(css("h1"), "That isn't one of your households.")
+    }
 
     (laptop, phone) = (us.ann.open_tab(address), us.ann.open_tab(address, browser: "phone"))
     laptop.type("Area", "450")
@@ -102,11 +105,49 @@ test "corrections from two devices are both kept, and then the household withdra
     laptop.click("Save corrections")
     phone.click("Save corrections")  // The first press shows what has changed.
     phone.click("Save corrections")
-    expect rows_of(phone) == ["Gurung | Jungu | Anadi (450 m²) | No | Feb 20, 2027"]
+    expect rows_of(phone) == ["Gurung | Jungu | Anadi (450 m²) | No | Feb 20, 2027 | 1"]
 
     phone.click("Gurung")
     phone.click("Withdraw from the survey")
     phone.click("Withdraw")
     expect phone.is_visible("The households that you interview will be listed here.")
+  })
+}
+
+test "an officer sees every visit, corrects the first and removes the latest"
+    with scenarios, test_tabs {
+  play(() => {
+    (us, gurung, _) = first_visits()
+    us.revisit(us.ann, gurung, [("Kalo", 50), ("Seto", 80)], date: "2026-05-01")
+    us.revisit(us.ann, gurung, [])
+    tab = us.ann.open_tab("/")
+    expect rows_of(tab) == ["Gurung | Begnas | None | No | Nov 1, 2026 | 3"]
+    expect tab.texts(css(".stats dd")) == ["1", "1", "0"]
+
+    tab.click("Gurung")
+    tab.click("Correct the visit of Nov 1, 2025")
+    tab.type("Date", "2026-05-01")
+    tab.click("Save corrections")
+    expect tab.is_visible("Each visit has to be dated later than the one before.")
+    tab.type("Date", "2025-11-02")
+    tab.type("Household", "Ghale")
+    tab.type("Notes that only you can see", "By the well")
+    tab.click("Save corrections")
+    tab.click("Ghale")
+    expect tab.is_visible("Begnas · 3 visits")
+    expect rows_of(tab) == [
+      "Nov 1, 2026 | None | No |  | Correct",
+      "May 1, 2026 | Kalo (50 m²), Seto (80 m²) | No |  | Correct",
+      "Nov 2, 2025 | Kalo (200 m²) | Yes | By the well | Correct",
+    ]
+
+    for date in ["Nov 1, 2026", "May 1, 2026"] {
+      tab.click("Remove the latest visit")
+      expect tab.is_visible("Remove the visit of {date}?")
+      tab.click("Remove it")
+    }
+
+    expect rows_of(tab) == ["Nov 2, 2025 | Kalo (200 m²) | Yes | By the well | Correct"]
+    expect not tab.is_visible("Remove the latest visit")
   })
 }

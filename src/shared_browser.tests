@@ -105,10 +105,11 @@ test "an interview is kept if its officer's session ends and they sign in again"
 test "the next officer sees none of a half-done correction" with scenarios, test_tabs {
   play(() => {
     us = Team()
-    address = "/households/{us.ann.send(Server.households.record(us.gurungs()))}"
+    address = "/households/{us.ann.send(Server.households.record(us.gurungs()))}/visits/1"
     tab = open_tab("/")
     sign_in_by_form(tab, "ann", "a-password")
     tab.click("Gurung")
+    tab.click("Correct the visit of Feb 20, 2027")
     tab.type(notes_field, "By the well")
     wait(5s)
     expect tab.title() == "Gurung"

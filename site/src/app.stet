@@ -7,6 +7,7 @@ import ./account_screen
 import ./boxes_screen
 import ./collect_screen
 import ./home_screen
+import ./household_screen
 import ./households_screen
 import ./interview_screens
 import ./names_screen

@@ -4,6 +4,7 @@ import icons { Icon }
 import locale
 import time
 import extra/data_table { DataTable, column }
+import ../../share/interview { Plot }
 import ../../src/households { Household }
 import ../../src/villages { Village }
 import ./layout { Shell, Stat }
@@ -15,6 +16,7 @@ data Row {
   date: time.Date,
   names: Text,
   offers_seed: Bool,
+  visits: Int,
 }
 
 Row is fields.Fields
@@ -26,9 +28,19 @@ fn Row.new(listed: Household, places: [Village]) -> Row {
     household: answers.household,
     village: places.first_where(place => place.id == answers.village_id)?.name else "Unknown",
     date: answers.date,
-    names: answers.plots.map(plot => "{plot.name} ({plot.area.label()})").join(", "),
+    names: plots_text(answers.plots),
     offers_seed: answers.offers_seed,
+    visits: listed.visits,
   }
+}
+
+pub fn plots_text(plots: [Plot]) -> Text {
+  if plots.is_empty() { return "None" }
+  plots.map(plot => "{plot.name} ({plot.area.label()})").join(", ")
+}
+
+pub view OfferBadge(offers_seed: Bool) {
+  if offers_seed { <span class="badge success">"Yes"</span> } else { "No" }
 }
 
 view HouseholdsScreen() at "/households" in Shell {
@@ -59,7 +71,8 @@ view HouseholdTable(rows: List<Row>) {
     column("village", "Village", filter: true),
     column("names", "Varieties", sortable: false, cell_class: "wrap"),
     column("offers_seed", "Offers seed"),
-    column("date", "Interviewed"),
+    column("date", "Latest visit"),
+    column("visits", "Visits"),
   ]
   live table = data_table.table(rows, row => row.id, @columns)
 
@@ -67,11 +80,7 @@ view HouseholdTable(rows: List<Row>) {
     view cell(row, field) {
       match field {
         "household" => <a class="row-link" href="/households/{row.id}">{row.household}</a>
-        "offers_seed" => if row.offers_seed {
-          <span class="badge success">"Yes"</span>
-        } else {
-          "No"
-        }
+        "offers_seed" => <OfferBadge offers_seed={row.offers_seed}/>
         "date" => "{locale.date(row.date)}"
         else => "{@table.cell_text(row, field)}"
       }

@@ -1,10 +1,8 @@
-// Recording an interview, and correcting or withdrawing one.
-import calls
+// Recording an interview, and correcting any visit.
 import drafts
 import editing { Draft }
 import locale
 import router
-import widgets/dialog
 import widgets/toasts
 import ../../share/interview { Interview }
 import ../../src/crops
@@ -62,44 +60,35 @@ view NewInterviewForm(choices: Choices) {
   </form>
 }
 
-view InterviewScreen(id: Text) at "/households/{id}" in Shell {
-  live household = await Server.households.one(id)
+view CorrectionScreen(id: Text, number: Int) at "/households/{id}/visits/{number}" in Shell {
+  live answers = await Server.households.one_visit(id, number)
   live crop_list = await Server.crops.list()
   live village_list = await Server.villages.list()
   live names = await Server.households.earlier_names()
   live choices = Choices { crops: @crop_list, villages: @village_list, earlier_names: @names }
-  live decision = calls.deciding_on(@household)
-  var draft = Draft.of(@household.answers)
+  var draft = Draft.of(@answers)
 
-  fn withdraw() {
-    is_sure = await dialog.confirm(
-      "Withdraw {@household.answers.household}?",
-      detail: "Their answers will be removed from the survey and from every count. This can't be undone.",
-      accept: "Withdraw",
-      is_destructive: true,
-    )
-    if not is_sure { return }
-    await Server.households.withdraw(@decision.seen)
-    finish("The household has been withdrawn.")
-  }
-
-  <title>{@household.answers.household}</title>
+  <title>{@answers.household}</title>
   <header class="interview">
-    <h1>{@household.answers.household}</h1>
-    <button class="ghost danger" on.click={await withdraw()}>"Withdraw from the survey"</button>
+    <hgroup>
+      <h1>{@answers.household}</h1>
+      <p>
+        "Correcting the visit of {locale.date(@answers.date)}. A change to the name or village covers all their visits."
+      </p>
+    </hgroup>
   </header>
   <form
     class="interview"
     edits={edit @draft}
-    key={id}
+    key={(id, number)}
     on.submit={
-      await Server.households.correct(id, @household.visits, form)
+      await Server.households.correct(id, number, form)
       finish("Your corrections have been saved.")
     }
   >
     <InterviewFields answers={edit @draft} choices={@choices}/>
     <footer>
-      <button type="button" on.click={router.push("/households")}>"Cancel"</button>
+      <button type="button" on.click={router.push("/households/{id}")}>"Cancel"</button>
       <button class="primary">"Save corrections"</button>
     </footer>
   </form>
