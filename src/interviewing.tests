@@ -151,3 +151,70 @@ test "an officer sees every visit, corrects the first and removes the latest"
     expect not tab.is_visible("Remove the latest visit")
   })
 }
+
+test "a return visit starts with today's date and the latest plots, and asks the rest afresh"
+    with scenarios, test_tabs {
+  play(() => {
+    (us, gurung, _) = first_visits()
+    var latest = us.return_visit([("Kalo", 50), ("Seto", 80)])
+    (latest.offers_seed, latest.notes) = (true, "By the well")
+    us.ann.send(Server.households.revisit(gurung, latest))
+    tab = us.ann.open_tab("/households/{gurung}")
+    tab.click("Visit again")
+    tab.click("Save visit")
+    expect tab.is_visible("A household can only be recorded with its agreement.")
+    expect not tab.is_visible("Variety 1")
+
+    tab.click("The household agrees to take part")
+    expect tab.value("Date") == "2027-03-01" and tab.value("Notes that only you can see") == ""
+    expect not tab.is_checked("They offer seed, and the curator may see their name")
+    tab.click("Remove variety 1")
+    expect tab.value("Local name") == "Seto" and tab.value("Area") == "80.000"
+    has_stopped = each(false, true)
+    if has_stopped { tab.click("Remove variety 1") } else { tab.type("Area", "90") }
+
+    tab.type("Date", "2026-11-01")
+    tab.click("Save visit")
+    expect tab.is_visible("Each visit has to be dated later than the one before.")
+    tab.type("Date", "2027-03-01")
+    tab.click("Save visit")
+    grown = if has_stopped { "None" } else { "Seto (90 m²)" }
+    expect rows_of(tab) == ["Gurung | Begnas | {grown} | No | Mar 1, 2027 | 3"]
+    expect tab.count(css(".alert")) == 0
+    expect us.ann.send(Server.households.visits_to(gurung))[1] == latest
+  })
+}
+
+test "a return visit outlasts a lost signal and a reload, and is saved once"
+    with scenarios, test_tabs {
+  play(() => {
+    (us, gurung, _) = first_visits()
+    tab = us.ann.open_tab("/households/{gurung}/again")
+    tab.click("The household agrees to take part")
+    tab.type("Area", "50")
+    tab.set_network(:offline)
+    tab.click("Save visit")
+    wait(1m)
+    tab.set_network(:ok)
+    tab.reload()
+    expect tab.value("Local name") == "Kalo" and tab.value("Area") == "50"
+
+    tab.set_network(:lost_reply(1))
+    tab.click("Save visit")
+    wait(45s)
+    expect rows_of(tab) == ["Gurung | Begnas | Kalo (50 m²) | No | Mar 1, 2027 | 2"]
+  })
+}
+
+test "a household with 30 visits isn't offered another" with scenarios, test_tabs {
+  play(() => {
+    (us, gurung, _) = first_visits()
+    for date in 1..=29 {
+      us.revisit(us.ann, gurung, [], date: "2026-11-{date.zero_pad(2)}")
+    }
+
+    tab = us.ann.open_tab("/households/{gurung}")
+    expect tab.is_visible("A household can have at most 30 visits.")
+      and not tab.is_visible("Visit again")
+  })
+}

@@ -4,7 +4,7 @@ import server/scenarios { wait }
 import ./account { sign_in_by_form }
 import ./households
 import ./main { play }
-import ./team { Team }
+import ./team { Team, rows_of }
 
 const notes_field = "Notes that only you can see"
 
@@ -176,5 +176,70 @@ test "signing out leaves no half-done interview in the browser" with scenarios, 
     tab.click(erase_button)
     sign_in_by_form(tab, "ann", "a-password")
     expect not stored_text(tab).contains("Thapa")
+  })
+}
+
+// Ann signs in, gets half way through a return visit to the Gurungs, and goes to her list.
+fn anns_half_done_visit(us: Team) -> (BrowserTab, Text) {
+  id = us.ann.send(Server.households.record(us.gurungs()))
+  tab = open_tab("/")
+  sign_in_by_form(tab, "ann", "a-password")
+  tab.click("Gurung")
+  tab.click("Visit again")
+  tab.click("The household agrees to take part")
+  tab.type(notes_field, "By the well")
+  wait(5s)
+  tab.click("Interviews")
+  (tab, "/households/{id}/again")
+}
+
+test "an officer is warned before signing out erases a return visit, and can save it instead"
+    with scenarios, test_tabs {
+  play(() => {
+    (tab, _) = anns_half_done_visit(Team())
+    if each(false, true) { tab.reload() }
+    tab.click("Sign out")
+    tab.click("Cancel")
+    expect tab.screen().contains("A visit to Gurung in Begnas hasn't been saved.")
+    tab.click("Go back to it")
+    expect tab.value(notes_field) == "By the well"
+    tab.click("Save visit")
+    expect rows_of(tab) == ["Gurung | Begnas | Anadi (300 m²) | No | Mar 1, 2027 | 2"]
+    tab.click("Sign out")
+    expect tab.is_visible("Sign in")
+  })
+}
+
+test "signing out erases a half-done return visit, and the next officer sees none of it"
+    with scenarios, test_tabs {
+  play(() => {
+    (tab, address) = anns_half_done_visit(Team())
+    expect stored_text(tab).contains("By the well")
+    tab.click("Sign out")
+    tab.click(erase_button)
+    if each(false, true) {
+      sign_in_by_form(tab, "ann", "a-password")
+      expect not stored_text(tab).contains("By the well")
+    } else {
+      sign_in_by_form(tab, "bo", "a-password")
+      expect_nothing_of_anns(tab)
+      tab.visit(address)
+      expect tab.is_visible("That isn't one of your households. It may have been withdrawn.")
+      expect_nothing_of_anns(tab)
+    }
+  })
+}
+
+test "withdrawing a household erases a half-done visit to it" with scenarios, test_tabs {
+  play(() => {
+    (tab, _) = anns_half_done_visit(Team())
+    if each(false, true) { tab.reload() }
+    tab.click("Gurung")
+    tab.click("Withdraw from the survey")
+    tab.click("Withdraw")
+    wait(5s)
+    expect not stored_text(tab).contains("By the well") and not stored_text(tab).contains("Anadi")
+    tab.click("Sign out")
+    expect tab.is_visible("Sign in")
   })
 }

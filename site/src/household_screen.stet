@@ -1,16 +1,18 @@
 // One of the user's households, with every visit to it.
 import calls
+import drafts
 import fields
+import icons { Icon }
 import locale
 import router
 import time
 import extra/data_table { column }
 import widgets/dialog
 import widgets/toasts
-import ../../share/interview { Visit }
+import ../../share/interview { Visit, max_visits }
 import ../../src/households
 import ../../src/villages
-import ./households_screen { OfferBadge, plots_text }
+import ./households_screen { OfferBadge, half_done_visits, plots_text }
 import ./layout { Shell }
 
 view HouseholdScreen(id: Text) at "/households/{id}" in Shell {
@@ -29,6 +31,7 @@ view HouseholdScreen(id: Text) at "/households/{id}" in Shell {
     )
     if not is_sure { return }
     await Server.households.withdraw(@decision.seen)
+    for draft in half_done_visits(id) { drafts.discard(draft) }
     toasts.show("The household has been withdrawn.", kind: :success)
     router.push("/households")
   }
@@ -54,6 +57,13 @@ view HouseholdScreen(id: Text) at "/households/{id}" in Shell {
         " · {@household.visits.with_noun("visit", "visits")}"
       </p>
     </hgroup>
+    if @household.visits < max_visits {
+      <a class="button primary" href="/households/{id}/again">
+        <Icon name={icons.calendar_plus}/>"Visit again"
+      </a>
+    } else {
+      <p class="muted">"A household can have at most {max_visits} visits."</p>
+    }
   </header>
   <VisitTable id={id} visits={@visits}/>
   <div class="row">

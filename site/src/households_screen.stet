@@ -1,4 +1,5 @@
 // The households that the user has interviewed.
+import drafts
 import fields
 import icons { Icon }
 import locale
@@ -39,6 +40,11 @@ pub fn plots_text(plots: [Plot]) -> Text {
   plots.map(plot => "{plot.name} ({plot.area.label()})").join(", ")
 }
 
+// Those that this browser is keeping for one household.
+pub fn half_done_visits(id: Str) -> List<drafts.Summary> {
+  drafts.all.filter(draft => draft.path == "/households/{id}/again")
+}
+
 pub view OfferBadge(offers_seed: Bool) {
   if offers_seed { <span class="badge success">"Yes"</span> } else { "No" }
 }
@@ -53,6 +59,12 @@ view HouseholdsScreen() at "/households" in Shell {
     <hgroup><h1>"Your households"</h1><p>"No other officer can see these."</p></hgroup>
     <a class="button primary" href="/households/new"><Icon name={icons.plus}/>"New interview"</a>
   </header>
+  for row in @rows if not half_done_visits(row.id).is_empty() key row.id {
+    <p class="alert row">
+      "A visit to {row.household} in {row.village} hasn't been saved."
+      <a href="/households/{row.id}/again">"Go back to it"</a>
+    </p>
+  }
   if @rows.is_empty() {
     <p class="empty">"The households that you interview will be listed here."</p>
   } else {

@@ -4,7 +4,7 @@ import icons { Icon }
 import text_search
 import widgets/combobox
 import ../../share/area { square_meter }
-import ../../share/interview { Interview, Plot, max_plots }
+import ../../share/interview { Agreement, Interview, Plot, Remark, Visit, max_plots }
 import ../../src/crops { Crop }
 import ../../src/households { CropName }
 import ../../src/villages { Village }
@@ -17,6 +17,33 @@ const surprising_land = 100_000 * square_meter
 pub data Choices { crops: List<Crop>, villages: List<Village>, earlier_names: List<CropName> }
 
 pub view InterviewFields(edit answers: Draft<Interview>, choices: Choices) {
+  <AgreementFields has_agreed={edit @answers.has_agreed}/>
+
+  // Nothing about a household can be typed until it has agreed.
+  if @answers.has_agreed.value() == true {
+    <HouseholdFields answers={edit @answers} choices={choices}/>
+    <PlotList plots={edit @answers.plots} choices={choices}/>
+  }
+}
+
+// The same, for a household whose name and village are known.
+pub view ReturnVisitFields(edit visit: Draft<Visit>, choices: Choices) {
+  <AgreementFields has_agreed={edit @visit.has_agreed}/>
+  if @visit.has_agreed.value() == true {
+    <div class="card stack">
+      <h2>"2. This visit"</h2>
+      <div class="field-grid">
+        <Field label="Date" type="date" value={edit @visit.date} required/>
+      </div>
+      <NotesAndOffer notes={edit @visit.notes} offers_seed={edit @visit.offers_seed}/>
+    </div>
+    <PlotList plots={edit @visit.plots} choices={choices}>
+      " These are from the latest visit. Remove any that they've given up, even if that's all of them."
+    </PlotList>
+  }
+}
+
+view AgreementFields(edit has_agreed: Draft<Agreement>) {
   <div class="card stack">
     <h2>"1. Ask for their agreement"</h2>
     <blockquote>
@@ -24,55 +51,50 @@ pub view InterviewFields(edit answers: Draft<Interview>, choices: Choices) {
     </blockquote>
     <div>
       <label>
-        <input type="checkbox" checked={edit @answers.has_agreed}/>
+        <input type="checkbox" checked={edit @has_agreed}/>
         "The household agrees to take part"
       </label>
     </div>
   </div>
+}
 
-  // Nothing about a household can be typed until it has agreed.
-  if @answers.has_agreed.value() == true {
-    <HouseholdFields answers={edit @answers} choices={choices}/>
-    <div class="card stack">
-      <h2>"3. What do they grow?"</h2>
-      <p class="muted">
-        "Write each name as the farmer says it. The curator links the names later."
-      </p>
-      for i, plot in @answers.plots {
-        // allow(old-index): both handlers find the plot by its id.
-        <PlotFields
-          plot={edit @answers.plots[i]}
-          number={i + 1}
-          choices={choices}
-          on.name={set_name(edit @answers, plot.id.value(), value)}
-          on.remove={@answers.plots.retain(other => other.id.value() != plot.id.value())}
-        />
-      }
-      <button
-        type="button"
-        disabled={@answers.plots.size >= max_plots}
-        on.click={add_plot(edit @answers)}
-      >
-        <Icon name={icons.plus}/>"Add another variety"
-      </button>
-    </div>
-  }
+// `children` is any more advice.
+view PlotList(edit plots: Draft<List<Plot>>, choices: Choices, children: view()) {
+  <div class="card stack">
+    <h2>"3. What do they grow?"</h2>
+    <p class="muted">
+      "Write each name as the farmer says it. The curator links the names later." children()
+    </p>
+    for i, plot in @plots {
+      // allow(old-index): both handlers find the plot by its id.
+      <PlotFields
+        plot={edit @plots[i]}
+        number={i + 1}
+        choices={choices}
+        on.name={set_name(edit @plots, plot.id.value(), value)}
+        on.remove={@plots.retain(other => other.id.value() != plot.id.value())}
+      />
+    }
+    <button type="button" disabled={@plots.size >= max_plots} on.click={add_plot(edit @plots)}>
+      <Icon name={icons.plus}/>"Add another variety"
+    </button>
+  </div>
 }
 
 // The next plot is usually of the same crop, and measured in the same unit.
-fn add_plot(edit answers: Draft<Interview>) {
+fn add_plot(edit plots: Draft<List<Plot>>) {
   var plot = Draft<Plot>.blank()
   plot.id.set(Random.below(1 << 50))
-  if answers.plots.last() is some(previous) {
+  if plots.last() is some(previous) {
     if previous.crop_id.value() is some(crop_id) { plot.crop_id.set(crop_id) }
     if previous.area.unit.value() is some(unit) { plot.area.unit.set(unit) }
   }
 
-  answers.plots.push(plot)
+  plots.push(plot)
 }
 
-fn set_name(edit answers: Draft<Interview>, plot_id: Int?, name: Str) {
-  for edit plot in answers.plots {
+fn set_name(edit plots: Draft<List<Plot>>, plot_id: Int?, name: Str) {
+  for edit plot in plots {
     if plot.id.value() == plot_id { editing.enter(edit plot.name, name) }
   }
 }
@@ -93,14 +115,18 @@ view HouseholdFields(edit answers: Draft<Interview>, choices: Choices) {
       </div>
       <Field label="Date" type="date" value={edit @answers.date} required/>
     </div>
-    <div>
-      <label>"Notes that only you can see" <textarea value={edit @answers.notes}></textarea></label>
-    </div>
-    <label>
-      <input type="checkbox" checked={edit @answers.offers_seed}/>
-      "They offer seed, and the curator may see their name"
-    </label>
+    <NotesAndOffer notes={edit @answers.notes} offers_seed={edit @answers.offers_seed}/>
   </div>
+}
+
+view NotesAndOffer(edit notes: Draft<Remark>, edit offers_seed: Draft<Bool>) {
+  <div>
+    <label>"Notes that only you can see" <textarea value={edit @notes}></textarea></label>
+  </div>
+  <label>
+    <input type="checkbox" checked={edit @offers_seed}/>
+    "They offer seed, and the curator may see their name"
+  </label>
 }
 
 view PlotFields(edit plot: Draft<Plot>, number: Int, choices: Choices, on.name: Text, on.remove) {

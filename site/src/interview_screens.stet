@@ -1,14 +1,14 @@
-// Recording an interview, and correcting any visit.
+// Recording an interview or a return visit, and correcting any visit.
 import drafts
 import editing { Draft }
 import locale
 import router
 import widgets/toasts
-import ../../share/interview { Interview }
+import ../../share/interview { Interview, Visit }
 import ../../src/crops
 import ../../src/households
 import ../../src/villages
-import ./interview_fields { Choices, InterviewFields }
+import ./interview_fields { Choices, InterviewFields, ReturnVisitFields }
 import ./layout { Shell }
 
 view NewInterviewScreen() at "/households/new" in Shell {
@@ -56,6 +56,53 @@ view NewInterviewForm(choices: Choices) {
         "Cancel"
       </button>
       <button class="primary">"Save interview"</button>
+    </footer>
+  </form>
+}
+
+view ReturnVisitScreen(id: Text) at "/households/{id}/again" in Shell {
+  live household = await Server.households.one(id)
+  live crop_list = await Server.crops.list()
+  live village_list = await Server.villages.list()
+  live names = await Server.households.earlier_names()
+  live choices = Choices { crops: @crop_list, villages: @village_list, earlier_names: @names }
+  live latest = @household.answers
+  var today = locale.local_date(Clock.now())
+  var draft = Draft<Visit>.blank().preset((edit new) => {
+    if @today is some(date) { new.date.set(date) }
+    new.plots.set(@latest.plots)
+  })
+
+  <title>"Visit {@latest.household} again"</title>
+  <header class="interview">
+    <hgroup>
+      <h1>"Visit {@latest.household} again"</h1>
+      <p>"The latest visit was on {locale.date(@latest.date)}."</p>
+    </hgroup>
+  </header>
+  <form
+    class="interview"
+    edits={edit @draft}
+    key={id}
+    on.submit={
+      await Server.households.revisit(id, form)
+      form.reset()
+      finish("The visit has been saved.")
+    }
+  >
+    <ReturnVisitFields visit={edit @draft} choices={@choices}/>
+    <drafts.Autosave name="return visit"/>
+    <footer>
+      <button
+        type="button"
+        on.click={
+          form.reset()
+          router.push("/households/{id}")
+        }
+      >
+        "Cancel"
+      </button>
+      <button class="primary">"Save visit"</button>
     </footer>
   </form>
 }

@@ -67,8 +67,8 @@ pub view Shell(children: view()) in Layout {
 fn sign_out() {
   if not drafts.all.is_empty() {
     is_sure = await dialog.confirm(
-      "Sign out with an unsaved interview?",
-      detail: "It will be erased from this device. To save it first, go to New interview.",
+      "Sign out with an unsaved interview or visit?",
+      detail: "It will be erased from this device. To save it first, go to New interview, or to Interviews for a return visit.",
       accept: "Erase it and sign out",
       is_destructive: true,
     )
