@@ -38,6 +38,7 @@
 .cell-many_large { --cell: light-dark(#3f6a26, #a5d185) }
 [class*="cell-"] { --cell-tint: color-mix(in oklab, var(--cell) 10%, var(--card)) }
 .cell-badge { color: var(--cell); background: var(--cell-tint); border: 1px solid color-mix(in oklab, var(--cell) 30%, transparent) }
+.badges { display: inline-flex; flex-wrap: wrap; gap: .3rem }
 
 /* Linking names */
 .scrolling { max-height: 19rem; overflow-y: auto }

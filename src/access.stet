@@ -111,6 +111,7 @@ pub data Report {
   seed_donor: Text?,  // The household's name.
   plots: List<Plot>,  // At its latest visit.
   earlier_plots: List<Plot>,  // At all the visits before that.
+  first_plots: List<Plot>?,  // At its first visit, if it has had another.
 }
 
 // Gives the key of each plot's name, from every visit.
@@ -141,6 +142,7 @@ pub spec fn allowed_report(stored: Private<History>, crop_id: Str) -> Report? {
     plots,
     earlier_plots: saved.visits[..saved.visits.size - 1]
       .flat_map(visit => visit.plots.filter(plot => plot.crop_id == crop_id)),
+    first_plots: if saved.visits.size > 1 { saved.visits[0].plots.filter(plot => plot.crop_id == crop_id) } else { none },
   }
 }
 
@@ -200,6 +202,7 @@ fn report_of(officer_id: Str, saved: History, crop_id: Str) -> Report {
     seed_donor: if is_donor { saved.household } else { none },
     plots,
     earlier_plots: saved.visits[..saved.visits.size - 1].flat_map(visit => plots_of(visit, crop_id)),
+    first_plots: if saved.visits.size > 1 { plots_of(saved.visits[0], crop_id) } else { none },
   }
 }
 

@@ -155,7 +155,7 @@ pub fn CropSurvey.households(self) -> Int { @reports.count(report => not report.
 pub fn CropSurvey.tallies(self, names: Grouping) -> Map<Text, Tally> {
   claim are_tallies_of(result, @reports, names)
 
-  farms = @reports.map(farm_of)
+  farms = @reports.map(report => farm_of(report.plots))
   proof tally_counts_reports(farms, @reports, names)
   tally(farms, names)
 }
@@ -232,7 +232,7 @@ fn farms_by_village(reports: [Report]) -> Map<Text, List<Farm>> {
       are_farms_of(listed_under(farms, id), in_village(reports[..at], id))
     }
 
-    farms.get_or_insert(report.village_id, []).push(farm_of(report))
+    farms.get_or_insert(report.village_id, []).push(farm_of(report.plots))
   }
 
   farms
@@ -276,10 +276,10 @@ fn put_commonest_first(edit shares: Map<Text, List<VillageShare>>) {
   for _, edit listed in shares { listed.sort_by(share => -share.grown.households) }
 }
 
-fn farm_of(report: Report) -> Farm {
-  claim is_farm_of(result.plantings, report.plots)
+pub fn farm_of(plots: [Plot]) -> Farm {
+  claim is_farm_of(result.plantings, plots)
 
-  Farm { plantings: report.plots.map(planting_of) }
+  Farm { plantings: plots.map(planting_of) }
 }
 
 fn planting_of(plot: Plot) -> Planting {

@@ -125,8 +125,10 @@ test "a sample in doubt is labelled wherever it's shown, and collects nothing on
       "2 | Seto | Rice | Collect first | 1 | 200 m² | Begnas (1)",
     ]
     tab.click("Download")
-    expect tab.downloads()[0].text().lines()[1..]
-      == ["1,Kalo,Rice,Collect first,1,100,Jungu (1)", "2,Seto,Rice,Collect first,1,200,Begnas (1)"]
+    expect tab.downloads()[0].text().lines()[1..] == [
+      "1,Kalo,Rice,Collect first,1,100,Jungu (1),0,0,No",
+      "2,Seto,Rice,Collect first,1,200,Begnas (1),0,0,No",
+    ]
 
     tab.click("Villages")
     expect tab.texts(css("[aria-label=Jungu] a")) == ["Kalo"]

@@ -7,6 +7,7 @@ import ./access { Report }
 import ./crop_survey { VillageShare }
 import ./grouping { Grouping }
 import ./state { Sample }
+import ./trends { Trend }
 import ./villages { Village }
 
 spec fn is_under(plot: Plot, names: Grouping, variety: Str) -> Bool {
@@ -56,6 +57,26 @@ pub spec fn box_of(grown: Tally, lines: Lines) -> Cell {
     (false, true) => :many_small
     (false, false) => :many_large
   }
+}
+
+// Of the households with several visits, those that grew it at the first.
+pub spec fn growers_then(reports: [Report], names: Grouping, variety: Str) -> Int {
+  reports.count(report => report.first_plots is some(first) and grows(first, names, variety))
+}
+
+// Of the same households, those that grow it at the latest.
+pub spec fn growers_now(reports: [Report], names: Grouping, variety: Str) -> Int {
+  reports.count(report => report.first_plots is not none and grows(report.plots, names, variety))
+}
+
+pub spec fn is_trend_of(trend: Trend, reports: [Report], names: Grouping, variety: Str) -> Bool {
+  trend.then == growers_then(reports, names, variety) and trend.now == growers_now(reports, names, variety)
+}
+
+// Someone still grows it, its then is above zero, and its now is at most two thirds of that.
+pub spec fn is_slipping(reports: [Report], names: Grouping, variety: Str) -> Bool {
+  (then, now) = (growers_then(reports, names, variety), growers_now(reports, names, variety))
+  growers(reports, names, variety) > 0 and then > 0 and now <= then * 2 / 3
 }
 
 pub spec fn in_village(reports: [Report], village_id: Str) -> [Report] {

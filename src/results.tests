@@ -116,7 +116,7 @@ test "the curator starts at the rare varieties, with their villages, and can dow
     wait(1s)
     tab.click("Download")
     expect tab.downloads()[0].text().lines()[1..]
-      == [`3,Aanadi,Rice,Collect first,3,150,"Jungu (2), Begnas (1)"`]
+      == [`3,Aanadi,Rice,Collect first,3,150,"Jungu (2), Begnas (1)",0,0,No`]
   })
 }
 

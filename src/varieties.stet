@@ -13,8 +13,10 @@ import ./figures {
 }
 import ./grouping { Grouping }
 import ./state { State }
+import ./trends { Trend, Trends }
 import ./villages { Village }
 
+// One that someone grows now.
 pub data Variety {
   crop: Crop,
   name_key: Text,
@@ -23,10 +25,12 @@ pub data Variety {
   grown: Tally,
   cell: Cell,
   villages: List<VillageShare>,
+  trend: Trend,
+  is_slipping: Bool,
   is_collected: Bool,
 }
 
-// Its figures, box and villages are the ones that the reports call for.
+// Its figures, box, villages and trend are the ones that the reports call for.
 pub spec fn is_right(variety: Variety, survey: CropSurvey, names: Grouping) -> Bool {
   Variety { crop, name_key, grown, cell, villages: shares, is_collected, .. } = variety
   crop == survey.crop
@@ -34,6 +38,8 @@ pub spec fn is_right(variety: Variety, survey: CropSurvey, names: Grouping) -> B
     and cell == box_of(grown, crop.lines)
     and are_shares_of(shares, survey.villages, survey.reports, names, name_key)
     and has_commonest_first(shares)
+    and figures.is_trend_of(variety.trend, survey.reports, names, name_key)
+    and variety.is_slipping == figures.is_slipping(survey.reports, names, name_key)
     and is_collected == survey.samples.any(it => {
       not it.is_in_doubt and names.variety_of(key_of(it.sample.name)) == name_key
     })
@@ -83,6 +89,7 @@ pub fn of_crop(survey: CropSurvey, names: Grouping) -> List<Variety> {
   trusted = survey.samples.filter(it => not it.is_in_doubt)
   collected = Set.of(trusted.map(it => names.variety_of(key_of(it.sample.name))))
   shares = survey.village_shares(names)
+  changes = Trends(survey.reports, names)
   found = survey.tallies(names).map((name_key, grown) => Variety {
     crop: survey.crop,
     name_key,
@@ -91,6 +98,8 @@ pub fn of_crop(survey: CropSurvey, names: Grouping) -> List<Variety> {
     grown,
     cell: survey.crop.lines.cell_for(grown.households, grown.land),
     villages: shares.get(name_key) else [],
+    trend: changes.of(name_key),
+    is_slipping: changes.of(name_key).has_lost_a_third(),
     is_collected: collected.has(name_key),
   })
 

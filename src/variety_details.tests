@@ -12,8 +12,16 @@ test "a variety's screen says where it grows, and names only those who offer see
     _ = link_rice(us, "Kalo", "Ekle")
     tab = us.curator.open_tab("/boxes/{us.rice}/variety?name=Aanadi")
     expect tab.texts(css("h1")) == ["Anadi"] and tab.is_visible("Keep watch")
-    expect tab.texts(css(".stats dd"))
-      == ["5 of 6", "Many is 5 or more", "290 m²", "Large is 1,000 m² or more", "1,450 m²", "2"]
+    expect tab.texts(css(".stats dd")) == [
+      "5 of 6",
+      "Many is 5 or more",
+      "290 m²",
+      "Large is 1,000 m² or more",
+      "1,450 m²",
+      "2",
+      "0 → 0",
+      "Revisited households growing it",
+    ]
     expect rows_of(tab)
       == ["Jungu | 3 | 750 m² | Nobody yet | bo", "Begnas | 2 | 700 m² | Gurung | ann"]
     expect tab.texts(css("#names li > span"))

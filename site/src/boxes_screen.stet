@@ -7,7 +7,7 @@ import ../../src/results { CropResults }
 import ../../src/varieties { Variety }
 import ./crop_setup { CropDialog }
 import ./layout { CuratorShell }
-import ./result_parts { CropTabs, NoCropsYet, VarietyName, households_text }
+import ./result_parts { CropTabs, NoCropsYet, SlippingBadge, VarietyName, households_text }
 
 const max_dots = 20
 
@@ -77,6 +77,7 @@ view BoxRow(variety: Variety) {
 
   <li>
     <VarietyName variety={variety}/>
+    if variety.is_slipping { <SlippingBadge/> }
     if variety.is_collected { <span class="badge success">"Collected"</span> }
     <span class="figures">
       <span class="dots" aria-hidden="true">

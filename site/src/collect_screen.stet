@@ -1,4 +1,4 @@
-// The curator's first screen: the rare varieties of every crop, in the order to collect them.
+// The curator's first screen: every crop's rare and slipping varieties, in the order to collect.
 import browser
 import csv
 import fields
@@ -11,7 +11,7 @@ import ../../src/suggestions
 import ../../src/varieties { Variety }
 import ./doubt_list { DoubtList }
 import ./layout { CuratorShell, Stat }
-import ./result_parts { CellBadge, VarietyName, is_wanted }
+import ./result_parts { BoxBadges, VarietyName, is_wanted }
 import ./sample_parts { SampleList }
 
 view CollectScreen() at "/collect" in CuratorShell {
@@ -23,7 +23,7 @@ view CollectScreen() at "/collect" in CuratorShell {
   <header>
     <hgroup>
       <h1>"To collect"</h1>
-      <p>"The varieties that few households still grow, with the most at risk first."</p>
+      <p>"The varieties that few households still grow or that are slipping, with the most at risk first."</p>
     </hgroup>
   </header>
   <DoubtList listed={@collected.filter(sample => sample.is_in_doubt)}/>
@@ -31,10 +31,10 @@ view CollectScreen() at "/collect" in CuratorShell {
     <FirstSteps/>
   } else {
     wanted = @overview.varieties.filter(is_wanted)
-    rare = @overview.varieties.count(variety => variety.cell.is_rare())
+    rare = @overview.varieties.filter(variety => variety.cell.is_rare())
     <dl class="stats">
       <Stat label="To collect first" value="{wanted.count(it => it.cell is :few_small)}"/>
-      <Stat label="Rare ones collected" value="{rare - wanted.size} of {rare}"/>
+      <Stat label="Rare ones collected" value="{rare.count(it => it.is_collected)} of {rare.size}"/>
       <Stat label="Varieties found" value="{@overview.varieties.size}"/>
       <Stat label="Households interviewed" value={@overview.households.with_commas()}/>
     </dl>
@@ -76,6 +76,9 @@ data Row {
   households: Int,
   average_plot: Int,
   villages: Text,
+  then: Int,
+  now: Int,
+  is_slipping: Bool,
 }
 
 Row is fields.Fields
@@ -90,6 +93,9 @@ fn Row.new(rank: Int, variety: Variety) -> Row {
     households: variety.grown.households,
     average_plot: whole_square_meters(variety.grown.average_plot()),
     villages: variety.villages.map(it => "{it.name} ({it.grown.households})").join(", "),
+    then: variety.trend.then,
+    now: variety.trend.now,
+    is_slipping: variety.is_slipping,
   }
 }
 
@@ -106,12 +112,12 @@ view WantedTable(wanted: [Variety]) {
   live rows = List.filled_by(wanted.size, i => Row(i + 1, wanted[i]))
   live table = data_table.table(@rows, row => row.id, @columns)
 
-  <DataTable table={@table} label="To collect" empty="No rare variety is waiting to be collected.">
+  <DataTable table={@table} label="To collect" empty="No rare or slipping variety is waiting to be collected.">
     view cell(row, field) {
       variety = wanted.get(row.rank - 1) else return
       match field {
         "names" => <VarietyName variety={variety}/>
-        "advice" => <CellBadge cell={variety.cell}/>
+        "advice" => <BoxBadges variety={variety}/>
         "average_plot" => "{land_text(variety.grown.average_plot())}"
         else => "{@table.cell_text(row, field)}"
       }
@@ -126,7 +132,7 @@ view WantedTable(wanted: [Variety]) {
 
 fn download(rows: [Row]) {
   var sheet = csv.Writer.for_people(',', [:general, :words, :words])
-  sheet.write_row(["Rank", "Variety", "Crop", "Box", "Households", "Average plot (m²)", "Villages"])
+  sheet.write_row(["Rank", "Variety", "Crop", "Box", "Households", "Average plot (m²)", "Villages", "Then", "Now", "Slipping"])
   for row in rows {
     sheet.write_row([
       "{row.rank}",
@@ -136,6 +142,9 @@ fn download(rows: [Row]) {
       "{row.households}",
       "{row.average_plot}",
       row.villages,
+      "{row.then}",
+      "{row.now}",
+      if row.is_slipping { "Yes" } else { "No" },
     ])
   }
 

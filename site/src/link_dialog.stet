@@ -11,7 +11,7 @@ import ../../src/links { Pair, Preview }
 import ../../src/local_names { NameBook }
 import ../../src/varieties { Variety }
 import ./layout { Field }
-import ./result_parts { CellBadge, households_text }
+import ./result_parts { BoxBadges, households_text }
 
 pub view LinkDialog(book: NameBook, first: Text, second: Text, on.close) {
   var name = first
@@ -97,7 +97,7 @@ fn overlap_text(apart: [Variety], together: Variety) -> Text {
 
 view Summary(title: Str, variety: Variety, remark: Str) {
   <div class="summary cell-{variety.cell.name}">
-    <div class="row"><h3>{title}</h3><CellBadge cell={variety.cell}/></div>
+    <div class="row"><h3>{title}</h3><BoxBadges variety={variety}/></div>
     if not variety.other_names.is_empty() { <p>"Also called {variety.other_names.join(", ")}"</p> }
     <p>
       "{households_text(variety.grown.households)} on {land_text(variety.grown.land)}"

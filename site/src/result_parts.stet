@@ -1,15 +1,14 @@
 // The pieces that several of the curator's screens have.
 import widgets/tabs
-import ../../share/boxes { Cell }
 import ../../src/crops { Crop }
 import ../../src/varieties { Variety }
 
 pub fn households_text(count: Int) -> Text { count.with_noun("household", "households") }
 
 pub fn is_wanted(variety: Variety) -> Bool {
-  claim result == (variety.cell is :few_small | :few_large and not variety.is_collected)
+  claim result == ((variety.cell is :few_small | :few_large or variety.is_slipping) and not variety.is_collected)
 
-  variety.cell.is_rare() and not variety.is_collected
+  (variety.cell.is_rare() or variety.is_slipping) and not variety.is_collected
 }
 
 pub view VarietyLink(variety: Variety) {
@@ -25,9 +24,14 @@ pub view VarietyName(variety: Variety) {
   </div>
 }
 
-pub view CellBadge(cell: Cell) {
-  <span class="badge cell-badge cell-{cell.name}">{cell.advice}</span>
+pub view BoxBadges(variety: Variety) {
+  <span class="badges">
+    <span class="badge cell-badge cell-{variety.cell.name}">{variety.cell.advice}</span>
+    if variety.is_slipping { " " <SlippingBadge/> }
+  </span>
 }
+
+pub view SlippingBadge() { <span class="badge danger">"Slipping"</span> }
 
 // `children` is what's shown for the selected crop.
 pub view CropTabs(listed: [Crop], selected: Crop, on.select: Crop, children: view()) {

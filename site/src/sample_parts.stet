@@ -33,7 +33,7 @@ pub view SampleRow(sample: ShownSample, children: view()) {
           if sample.is_in_doubt {
             "It's in doubt, so the list to collect won't change."
           } else {
-            "A rare variety goes back on the list to collect, unless it has another sample that isn't in doubt."
+            "A rare or slipping variety goes back on the list to collect, unless it has another sample that isn't in doubt."
           }
         }
         on.remove={await Server.samples.remove(sample.crop_id, sample.id)}

@@ -3,10 +3,11 @@ import fields
 import extra/data_table { column }
 import ../../share/area { land_text, square_meter, whole_square_meters }
 import ../../src/local_names { LocalName }
+import ../../src/trends { Trend }
 import ../../src/variety_details { Contacts, VarietyDetails }
 import ./layout { CuratorShell, Stat }
 import ./link_list { LinkList }
-import ./result_parts { CellBadge, households_text }
+import ./result_parts { BoxBadges, households_text }
 import ./sample_parts { SampleDialog, SampleList }
 
 // The name isn't in the path, since it may be any text, even "..".
@@ -20,7 +21,7 @@ view VarietyScreen(crop_id: Text, name: Text = "") at "/boxes/{crop_id}/variety"
     <hgroup>
       <h1>{@variety.name}</h1>
       <p class="row">
-        <CellBadge cell={@variety.cell}/>
+        <BoxBadges variety={@variety}/>
         <span>
           "{@variety.cell.meaning} · " <a href="/boxes?crop={crop_id}">{@variety.crop.name}</a>
         </span>
@@ -71,7 +72,12 @@ view Figures(details: VarietyDetails) {
     />
     <Stat label="All its land" value={land_text(grown.land)}/>
     <Stat label="Villages" value="{details.variety.villages.size}"/>
+    <TrendStat trend={details.variety.trend}/>
   </dl>
+}
+
+view TrendStat(trend: Trend) {
+  <Stat label="Then and now" value="{trend.then} → {trend.now}" remark="Revisited households growing it"/>
 }
 
 data Row { village: Text, households: Int, square_meters: Int, seed_donors: Text, officers: Text }

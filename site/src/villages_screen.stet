@@ -3,7 +3,7 @@ import ../../src/crop_survey { VillageShare }
 import ../../src/results
 import ../../src/varieties { Variety }
 import ./layout { CuratorShell }
-import ./result_parts { CellBadge, VarietyLink, households_text, is_wanted }
+import ./result_parts { BoxBadges, VarietyLink, households_text, is_wanted }
 
 data Find { variety: Variety, households: Int }
 data Stop { key id: Text, village: Text, finds: List<Find> = [] }
@@ -35,7 +35,7 @@ view VillagesScreen() at "/villages" in CuratorShell {
     </hgroup>
   </header>
   if @stops.is_empty() {
-    <p class="empty">"No village has a rare variety that's waiting to be collected."</p>
+    <p class="empty">"No village has a rare or slipping variety that's waiting to be collected."</p>
   }
   <div class="stops">
     for stop in @stops { <StopCard stop={stop}/> }
@@ -59,7 +59,7 @@ view StopCard(stop: Stop) {
               if variety.villages.size == 1 { " · " <strong>"only here"</strong> }
             </small>
           </div>
-          <CellBadge cell={variety.cell}/>
+          <BoxBadges variety={variety}/>
         </li>
       }
     </ul>
