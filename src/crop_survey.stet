@@ -149,6 +149,24 @@ pub fn CropSurvey.spelling(self, name_key: Str) -> Text {
 // Returns the key of the variety that a name is counted as, however it's written.
 pub fn CropSurvey.variety_called(self, name: Str) -> Text { @names.variety_of(key_of(name)) }
 
+// Gives each variety's names, apart from its main one.
+pub fn CropSurvey.other_names(self, names: Grouping) -> Map<Text, List<Text>> {
+  var found = Map<Text, List<Text>>()
+  for name_key in @spellings.keys().sorted() {
+    main = names.variety_of(name_key)
+    if main != name_key { found.get_or_insert(main, []).push(@spelling(name_key)) }
+  }
+
+  found
+}
+
+pub fn CropSurvey.collected(self, names: Grouping) -> Set<Text> {
+  claim every variety: Text { result.has(variety) == figures.is_collected(@samples, names, variety) }
+
+  trusted = @samples.filter(it => not it.is_in_doubt)
+  Set.of(trusted.map(it => names.variety_of(key_of(it.sample.name))))
+}
+
 // How many households grow the crop now.
 pub fn CropSurvey.households(self) -> Int { @reports.count(report => not report.plots.is_empty()) }
 

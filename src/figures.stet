@@ -5,6 +5,7 @@ import ../share/interview { Plot }
 import ../share/naming { key_of }
 import ./access { Report }
 import ./crop_survey { VillageShare }
+import ./doubt { CheckedSample }
 import ./grouping { Grouping }
 import ./state { Sample }
 import ./trends { Trend }
@@ -79,6 +80,19 @@ pub spec fn is_slipping(reports: [Report], names: Grouping, variety: Str) -> Boo
   growers(reports, names, variety) > 0 and then > 0 and now <= then * 2 / 3
 }
 
+// Whether any of the household's visits has the variety.
+pub spec fn has_grown(report: Report, names: Grouping, variety: Str) -> Bool {
+  grows(report.plots, names, variety) or grows(report.earlier_plots, names, variety)
+}
+
+pub spec fn is_in_any_visit(reports: [Report], names: Grouping, variety: Str) -> Bool {
+  reports.any(report => has_grown(report, names, variety))
+}
+
+pub spec fn is_no_longer_grown(reports: [Report], names: Grouping, variety: Str) -> Bool {
+  is_in_any_visit(reports, names, variety) and growers(reports, names, variety) == 0
+}
+
 pub spec fn in_village(reports: [Report], village_id: Str) -> [Report] {
   reports.filter(report => report.village_id == village_id)
 }
@@ -94,6 +108,10 @@ pub spec fn is_in_doubt(sample: Sample, reports: [Report]) -> Bool {
   not sample.is_confirmed and not reports.any(report => {
     report.village_id == sample.village_id and has_name(report, key_of(sample.name))
   })
+}
+
+pub spec fn is_collected(samples: [CheckedSample], names: Grouping, variety: Str) -> Bool {
+  samples.any(it => not it.is_in_doubt and names.variety_of(key_of(it.sample.name)) == variety)
 }
 
 // There's one share for each of these villages that grows the variety, with its own households'

@@ -5,6 +5,7 @@ import server/backend { Staff, Tx }
 import ../share/interview { Remark }
 import ../share/naming { Name, key_of }
 import ./crop_survey { CropSurvey }
+import ./lost { LostVariety }
 import ./state { Link, State }
 import ./varieties { Variety }
 
@@ -14,8 +15,9 @@ pub data Pair { crop_id: Text, name: Name, same_as: Name }
 // What a curator decides on. Either name may bring others with it, so `name_keys` has them all.
 pub data Proposal { pair: Pair, name_keys: List<Text> }
 
-// `together` is none if every household that reported these names has withdrawn.
-pub data Preview { proposal: Proposal, apart: List<Variety>, together: Variety? }
+// Each of the two varieties is in `apart` or in `lost`, unless every household that reported it has
+// withdrawn. `together` is none if nobody grows either.
+pub data Preview { proposal: Proposal, apart: List<Variety>, lost: List<LostVariety>, together: Variety? }
 
 // Shows what linking would do, and saves nothing.
 export query preview(curator: Staff, db: State, pair: Pair) -> Preview {
@@ -27,7 +29,8 @@ export query preview(curator: Staff, db: State, pair: Pair) -> Preview {
   apart = varieties.of_crop(survey, survey.names).filter(it => proposal.name_keys.has(it.name_key))
   together =
     copy varieties.of_crop(survey, joined).first_where(it => proposal.name_keys.has(it.name_key))
-  Preview { proposal, apart, together }
+  given_up = lost.of_crop(survey, survey.names).filter(it => proposal.name_keys.has(it.name_key))
+  Preview { proposal, apart, lost: given_up, together }
 }
 
 export mutation link(

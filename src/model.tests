@@ -290,7 +290,7 @@ fn Survey.expect_same_details(self, grain: Grain, word: Word) {
   }
 
   details = @us.curator.send(asking)
-  expect entry_of(details.variety) == modeled
+  expect details.standing is :grown(variety) and entry_of(variety) == modeled
   words = @model.same_as(grain, word)
   seeds = @model.seeds.filter(it => it.1.grain == grain and words.has(it.1.word))
   @expect_same_samples(details.samples, seeds)

@@ -3,7 +3,6 @@ part proofs/varieties
 
 import server/backend { Staff }
 import ../share/boxes { Cell, Tally }
-import ../share/naming { key_of }
 import ./access { Report }
 import ./crop_survey { CropSurvey, VillageShare }
 import ./crops { Crop }
@@ -40,9 +39,7 @@ pub spec fn is_right(variety: Variety, survey: CropSurvey, names: Grouping) -> B
     and has_commonest_first(shares)
     and figures.is_trend_of(variety.trend, survey.reports, names, name_key)
     and variety.is_slipping == figures.is_slipping(survey.reports, names, name_key)
-    and is_collected == survey.samples.any(it => {
-      not it.is_in_doubt and names.variety_of(key_of(it.sample.name)) == name_key
-    })
+    and is_collected == figures.is_collected(survey.samples, names, name_key)
 }
 
 // Of this crop, it has each variety that someone grows exactly once, and no other.
@@ -78,16 +75,7 @@ pub fn of_crop(survey: CropSurvey, names: Grouping) -> List<Variety> {
   claim is_in_collecting_order(result)
   claim if has_each_village_once(survey.villages, survey.reports) { villages_add_up(result) }
 
-  var other_names = Map<Text, List<Text>>()
-  for name_key in survey.spellings.keys().sorted() {
-    main = names.variety_of(name_key)
-    if main != name_key {
-      other_names.get_or_insert(main, []).push(survey.spelling(name_key))
-    }
-  }
-
-  trusted = survey.samples.filter(it => not it.is_in_doubt)
-  collected = Set.of(trusted.map(it => names.variety_of(key_of(it.sample.name))))
+  (other_names, collected) = (survey.other_names(names), survey.collected(names))
   shares = survey.village_shares(names)
   changes = Trends(survey.reports, names)
   found = survey.tallies(names).map((name_key, grown) => Variety {

@@ -7,6 +7,7 @@ import ./account
 import ./crop_survey { CropSurvey }
 import ./figures
 import ./local_names { LocalName, ShownLink }
+import ./lost { LostVariety }
 import ./samples { ShownSample }
 import ./state { State }
 import ./varieties { Variety }
@@ -18,8 +19,11 @@ pub data Contacts { officers: List<Text> = [], seed_donors: List<Text> = [] }
 // A village that a sample can come from, with the names that any visit there has for the variety.
 pub data SeedSource { key id: Text, village: Text, names: List<Text> }
 
+pub type Standing = grown(Variety) | lost(LostVariety)
+
 pub data VarietyDetails {
-  variety: Variety,
+  name: Text,
+  standing: Standing,
   crop_households: Int,
   contacts: Map<Text, Contacts>,  // by village id
   names: List<LocalName>,
@@ -33,8 +37,7 @@ export query by_name(curator: Staff, db: State, crop_id: Text, name: Text) -> Va
   claim if succeeds {
     any saved: CropSurvey {
       saved.is_read_from(db, crop_id)
-        and result.variety.name_key == saved.names.variety_of(key_of(name))
-        and varieties.is_right(result.variety, saved, saved.names)
+        and is_standing_of(result.standing, saved, saved.names.variety_of(key_of(name)))
     }
   }
 
@@ -42,29 +45,58 @@ export query by_name(curator: Staff, db: State, crop_id: Text, name: Text) -> Va
     every shown in result.samples { samples.is_shown_rightly(db, shown) }
   }
 
-  // It's only refused if nobody grows the variety.
+  // It's only refused if no visit has the variety.
   claim if fails and db.is_valid() and db.crops.row(crop_id) is not none {
     any saved: CropSurvey {
       saved.is_read_from(db, crop_id)
-        and figures.growers(saved.reports, saved.names, saved.names.variety_of(key_of(name))) == 0
+        and not figures.is_in_any_visit(
+          saved.reports,
+          saved.names,
+          saved.names.variety_of(key_of(name)),
+        )
     }
   }
 
   survey = CropSurvey(db, curator, crop_id)
   name_key = survey.variety_called(name)
-  variety = varieties.of_crop(survey, survey.names).first_where(it => it.name_key == name_key)
-    else fail calls.not_found("No household reports that variety.")
+  standing =
+    standing_of(survey, name_key) else fail calls.not_found("No household reports that variety.")
 
+  main_name = survey.spelling(name_key)
   VarietyDetails {
-    variety,
+    name: main_name,
+    standing,
     crop_households: survey.households(),
     contacts: contacts_for(db, survey, name_key),
-    names: local_names.names_in(survey).filter(it => it.counted_as == variety.name),
+    names: local_names.names_in(survey).filter(it => it.counted_as == main_name),
     links: local_names.links_in(db, survey)
       .filter(it => survey.variety_called(it.name) == name_key),
     samples: samples.of_variety(db, survey, name_key),
     sources: sources_of(survey, name_key),
   }
+}
+
+spec fn is_standing_of(standing: Standing, survey: CropSurvey, name_key: Str) -> Bool {
+  match standing {
+    :grown(variety) => variety.name_key == name_key
+      and variety.grown.households > 0
+      and varieties.is_right(variety, survey, survey.names)
+    :lost(variety) => variety.name_key == name_key and lost.is_right(variety, survey, survey.names)
+  }
+}
+
+fn standing_of(survey: CropSurvey, name_key: Str) -> Standing? {
+  claim match result {
+    some(standing) => is_standing_of(standing, survey, name_key)
+    none => not figures.is_in_any_visit(survey.reports, survey.names, name_key)
+  }
+
+  if varieties.of_crop(survey, survey.names).first_where(it => it.name_key == name_key)
+      is some(found) {
+    return :grown(found)
+  }
+
+  :lost(try lost.of_crop(survey, survey.names).first_where(it => it.name_key == name_key))
 }
 
 fn contacts_for(db: State, survey: CropSurvey, name_key: Str) -> Map<Text, Contacts> {

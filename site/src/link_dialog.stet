@@ -9,9 +9,10 @@ import ../../share/area { land_text }
 import ../../share/naming { Name, key_of }
 import ../../src/links { Pair, Preview }
 import ../../src/local_names { NameBook }
+import ../../src/lost { LostVariety }
 import ../../src/varieties { Variety }
 import ./layout { Field }
-import ./result_parts { BoxBadges, households_text }
+import ./result_parts { BoxBadges, LostBadge, households_text }
 
 pub view LinkDialog(book: NameBook, first: Text, second: Text, on.close) {
   var name = first
@@ -68,9 +69,10 @@ view Comparison(book: NameBook, pair: Pair, on.linked) {
   if @preview is some(preview) {
     <div class="field-grid">
       for variety in preview.apart key variety.name_key {
-        described =
-          book.names.filter(it => it.counted_as == variety.name).flat_map(it => it.descriptions)
-        <Summary title={variety.name} variety={variety} remark={described.join("; ")}/>
+        <Summary title={variety.name} variety={variety} remark={described(book, variety.name)}/>
+      }
+      for variety in preview.lost key variety.name_key {
+        <LostSummary variety={variety} remark={described(book, variety.name)}/>
       }
     </div>
     if preview.together is some(together) {
@@ -79,17 +81,23 @@ view Comparison(book: NameBook, pair: Pair, on.linked) {
         variety={together}
         remark={overlap_text(preview.apart, together)}
       />
-    } else {
+    } else if preview.lost.is_empty() {
       <p class="alert">"No household reports either name any more."</p>
+    } else {
+      <p class="alert">"Together, they're still no longer grown."</p>
     }
     <LinkForm preview={preview} on.linked={await on.linked()}/>
   }
 }
 
+fn described(book: NameBook, variety: Str) -> Text {
+  book.names.filter(it => it.counted_as == variety).flat_map(it => it.descriptions).join("; ")
+}
+
 fn overlap_text(apart: [Variety], together: Variety) -> Text {
   overlap = apart.sum(it => it.grown.households) - together.grown.households
   match overlap {
-    0 => "No household reported both."
+    0 => "No household grows both now."
     1 => "1 household reported both. It counts once, with its areas added."
     else => "{overlap} households reported both. Each counts once, with its areas added."
   }
@@ -103,6 +111,15 @@ view Summary(title: Str, variety: Variety, remark: Str) {
       "{households_text(variety.grown.households)} on {land_text(variety.grown.land)}"
       " in {variety.villages.map(it => it.name).join(", ")}"
     </p>
+    if not remark.is_empty() { <p class="muted">{remark}</p> }
+  </div>
+}
+
+view LostSummary(variety: LostVariety, remark: Str) {
+  <div class="summary cell-lost">
+    <div class="row"><h3>{variety.name}</h3><LostBadge/></div>
+    if not variety.other_names.is_empty() { <p>"Also called {variety.other_names.join(", ")}"</p> }
+    <p>"Once grown in {variety.villages.map(it => it.name).join(", ")}"</p>
     if not remark.is_empty() { <p class="muted">{remark}</p> }
   </div>
 }

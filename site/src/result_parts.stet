@@ -31,6 +31,8 @@ pub view BoxBadges(variety: Variety) {
   </span>
 }
 
+pub view LostBadge() { <span class="badge warning">"No longer grown"</span> }
+
 pub view SlippingBadge() { <span class="badge danger">"Slipping"</span> }
 
 // `children` is what's shown for the selected crop.

@@ -1,30 +1,38 @@
-// One variety: why it's in its box, where it still grows, and what it's called.
+// One variety: why it's in its box, where it still grows or once did, and what it's called.
 import fields
 import extra/data_table { column }
 import ../../share/area { land_text, square_meter, whole_square_meters }
+import ../../src/crops { Crop }
 import ../../src/local_names { LocalName }
+import ../../src/lost { LostVariety }
 import ../../src/trends { Trend }
+import ../../src/varieties { Variety }
 import ../../src/variety_details { Contacts, VarietyDetails }
 import ./layout { CuratorShell, Stat }
 import ./link_list { LinkList }
-import ./result_parts { BoxBadges, households_text }
+import ./result_parts { BoxBadges, LostBadge, households_text }
 import ./sample_parts { SampleDialog, SampleList }
 
 // The name isn't in the path, since it may be any text, even "..".
 view VarietyScreen(crop_id: Text, name: Text = "") at "/boxes/{crop_id}/variety" in CuratorShell {
   live details = await Server.variety_details.by_name(crop_id, name)
-  live variety = @details.variety
   var is_recording = false
 
-  <title>{@variety.name}</title>
+  <title>{@details.name}</title>
   <header>
     <hgroup>
-      <h1>{@variety.name}</h1>
+      <h1>{@details.name}</h1>
       <p class="row">
-        <BoxBadges variety={@variety}/>
-        <span>
-          "{@variety.cell.meaning} · " <a href="/boxes?crop={crop_id}">{@variety.crop.name}</a>
-        </span>
+        match @details.standing {
+          :grown(variety) => {
+            <BoxBadges variety={variety}/>
+            <span>"{variety.cell.meaning} · " <CropLink crop={variety.crop}/></span>
+          }
+          :lost(variety) => {
+            <LostBadge/>
+            <span>"In nobody's latest visit · " <CropLink crop={variety.crop}/></span>
+          }
+        }
       </p>
     </hgroup>
     <button class="primary" on.click={@is_recording = true}>"Record collected seed"</button>
@@ -32,17 +40,25 @@ view VarietyScreen(crop_id: Text, name: Text = "") at "/boxes/{crop_id}/variety"
   if @is_recording {
     <SampleDialog crop_id={crop_id} sources={@details.sources} on.close={@is_recording = false}/>
   }
-  <Figures details={@details}/>
-  <SampleList listed={@details.samples}/>
-  <h2>"Where it still grows"</h2>
-  <VillageTable details={@details}/>
+  match @details.standing {
+    :grown(variety) => {
+      <Figures variety={variety} crop_households={@details.crop_households}/>
+      <SampleList listed={@details.samples}/>
+      <h2>"Where it still grows"</h2>
+      <VillageTable rows={rows_of(variety, @details)}/>
+    }
+    :lost(variety) => {
+      <LostFigures variety={variety}/>
+      <SampleList listed={@details.samples}/>
+    }
+  }
   <div class="columns">
     <section id="names" class="card stack">
       <h2>"What it's called"</h2>
       <ul class="list">
         for local in @details.names { <NameRow local={local}/> }
       </ul>
-      if @details.names.sum(local => local.grown.households) > @variety.grown.households {
+      if @details.standing is :grown(variety) and @details.names.sum(local => local.grown.households) > variety.grown.households {
         <p class="muted">
           "A household that gave several of these names counts once for the variety."
         </p>
@@ -56,13 +72,22 @@ view VarietyScreen(crop_id: Text, name: Text = "") at "/boxes/{crop_id}/variety"
   </div>
 }
 
-view Figures(details: VarietyDetails) {
-  (grown, lines) = (details.variety.grown, details.variety.crop.lines)
+view CropLink(crop: Crop) { <a href="/boxes?crop={crop.id}">{crop.name}</a> }
+
+view LostFigures(variety: LostVariety) {
+  <dl class="stats">
+    <TrendStat trend={variety.trend}/>
+    <Stat label="Villages that reported it" value="{variety.villages.size}" remark={variety.villages.map(it => it.name).join(", ")}/>
+  </dl>
+}
+
+view Figures(variety: Variety, crop_households: Int) {
+  (grown, lines) = (variety.grown, variety.crop.lines)
 
   <dl class="stats">
     <Stat
       label="Households"
-      value="{grown.households} of {details.crop_households}"
+      value="{grown.households} of {crop_households}"
       remark="Many is {lines.many_households} or more"
     />
     <Stat
@@ -71,8 +96,8 @@ view Figures(details: VarietyDetails) {
       remark="Large is {land_text(lines.large_plot.land())} or more"
     />
     <Stat label="All its land" value={land_text(grown.land)}/>
-    <Stat label="Villages" value="{details.variety.villages.size}"/>
-    <TrendStat trend={details.variety.trend}/>
+    <Stat label="Villages" value="{variety.villages.size}"/>
+    <TrendStat trend={variety.trend}/>
   </dl>
 }
 
@@ -84,8 +109,8 @@ data Row { village: Text, households: Int, square_meters: Int, seed_donors: Text
 
 Row is fields.Fields
 
-fn rows_of(details: VarietyDetails) -> List<Row> {
-  details.variety.villages.map(share => {
+fn rows_of(variety: Variety, details: VarietyDetails) -> List<Row> {
+  variety.villages.map(share => {
     contacts = details.contacts.get(share.id) else Contacts {}
     Row {
       village: share.name,
@@ -97,7 +122,7 @@ fn rows_of(details: VarietyDetails) -> List<Row> {
   })
 }
 
-view VillageTable(details: VarietyDetails) {
+view VillageTable(rows: List<Row>) {
   live columns = [
     column("village", "Village"),
     column("households", "Households"),
@@ -105,8 +130,7 @@ view VillageTable(details: VarietyDetails) {
     column("seed_donors", "Seed offered by", sortable: false, width: 320, cell_class: "wrap"),
     column("officers", "Officer to ask", sortable: false, cell_class: "wrap"),
   ]
-  live rows = rows_of(details)
-  live table = data_table.table(@rows, row => row.village, @columns, is_paged: false)
+  live table = data_table.table(rows, row => row.village, @columns, is_paged: false)
 
   <data_table.Table table={@table} label="Where it still grows" style.max-height="70vh">
     view cell(row, field) {
