@@ -29,7 +29,8 @@ pub data Sample {
 pub data HouseholdIndexes {
   officer: store.Index<Text>,
   village: store.Index<Text>,
-  crop: store.Index<Text>,
+  crop: store.Index<Text>,  // those of every visit
+  visits: store.Index<Int>,  // how many there are
 }
 
 pub HouseholdIndexes is store.Indexes<Text, Private<History>> {
@@ -49,7 +50,13 @@ pub HouseholdIndexes is store.Indexes<Text, Private<History>> {
       @crop.has(crop_id) == ((old self).crop.has(crop_id) or is_grown)
     }
 
+    claim every count: Int {
+      has_that_many = stored.read_for_index(@visits).visits.size == count
+      @visits.has(count) == ((old self).visits.has(count) or has_that_many)
+    }
+
     @officer.add(stored.owner)
+    @visits.add(stored.read_for_index(@visits).visits.size)
     @village.add(stored.read_for_index(@village).village_id)
     for visit in stored.read_for_index(@crop).visits {
       for plot in visit.plots { @crop.add(plot.crop_id) }

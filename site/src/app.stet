@@ -5,6 +5,7 @@ import site
 import ./layout { Layout }
 import ./account_screen
 import ./boxes_screen
+import ./changes_screen
 import ./collect_screen
 import ./home_screen
 import ./household_screen

@@ -76,7 +76,7 @@ view BoxRow(variety: Variety) {
   grown = variety.grown
 
   <li>
-    <VarietyName variety={variety}/>
+    <VarietyName crop_id={variety.crop.id} name={variety.name} other_names={variety.other_names}/>
     if variety.is_slipping { <SlippingBadge/> }
     if variety.is_collected { <span class="badge success">"Collected"</span> }
     <span class="figures">

@@ -116,7 +116,7 @@ view WantedTable(wanted: [Variety]) {
     view cell(row, field) {
       variety = wanted.get(row.rank - 1) else return
       match field {
-        "names" => <VarietyName variety={variety}/>
+        "names" => <VarietyName crop_id={variety.crop.id} name={variety.name} other_names={variety.other_names}/>
         "advice" => <BoxBadges variety={variety}/>
         "average_plot" => "{land_text(variety.grown.average_plot())}"
         else => "{@table.cell_text(row, field)}"

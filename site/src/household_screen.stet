@@ -12,8 +12,8 @@ import widgets/toasts
 import ../../share/interview { Visit, max_visits }
 import ../../src/households
 import ../../src/villages
-import ./households_screen { OfferBadge, half_done_visits, plots_text }
-import ./layout { Shell }
+import ./households_screen { half_done_visits, plots_text }
+import ./layout { Shell, YesOrNo }
 
 view HouseholdScreen(id: Text) at "/households/{id}" in Shell {
   live household = await Server.households.one(id)
@@ -98,7 +98,7 @@ view VisitTable(id: Text, visits: [Visit]) {
     view cell(row, field) {
       match field {
         "date" => <strong>"{locale.date(row.date)}"</strong>
-        "offers_seed" => <OfferBadge offers_seed={row.offers_seed}/>
+        "offers_seed" => <YesOrNo is_yes={row.offers_seed}/>
         "actions" => <a
           class="button small"
           href="/households/{id}/visits/{row.number}"

@@ -8,7 +8,7 @@ import extra/data_table { DataTable, column }
 import ../../share/interview { Plot }
 import ../../src/households { Household }
 import ../../src/villages { Village }
-import ./layout { Shell, Stat }
+import ./layout { Shell, Stat, YesOrNo }
 
 data Row {
   id: Text,
@@ -43,10 +43,6 @@ pub fn plots_text(plots: [Plot]) -> Text {
 // Those that this browser is keeping for one household.
 pub fn half_done_visits(id: Str) -> List<drafts.Summary> {
   drafts.all.filter(draft => draft.path == "/households/{id}/again")
-}
-
-pub view OfferBadge(offers_seed: Bool) {
-  if offers_seed { <span class="badge success">"Yes"</span> } else { "No" }
 }
 
 view HouseholdsScreen() at "/households" in Shell {
@@ -92,7 +88,7 @@ view HouseholdTable(rows: List<Row>) {
     view cell(row, field) {
       match field {
         "household" => <a class="row-link" href="/households/{row.id}">{row.household}</a>
-        "offers_seed" => <OfferBadge offers_seed={row.offers_seed}/>
+        "offers_seed" => <YesOrNo is_yes={row.offers_seed}/>
         "date" => "{locale.date(row.date)}"
         else => "{@table.cell_text(row, field)}"
       }

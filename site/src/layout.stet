@@ -36,6 +36,7 @@ pub view Shell(children: view()) in Layout {
         if @me.role is :curator {
           <NavLink section="collect"><Icon name={icons.sprout}/>"Collect"</NavLink>
           <NavLink section="boxes"><Icon name={icons.layout_grid}/>"Boxes"</NavLink>
+          <NavLink section="changes"><Icon name={icons.trending_down}/>"Changes"</NavLink>
           <NavLink section="villages"><Icon name={icons.map_pin}/>"Villages"</NavLink>
           <NavLink section="names"><Icon name={icons.link}/>"Names"</NavLink>
         }
@@ -109,4 +110,8 @@ pub view Stat(label: Str, value: Str, remark: Str = "") {
     <dd>{value}</dd>
     if not remark.is_empty() { <dd>{remark}</dd> }
   </div>
+}
+
+pub view YesOrNo(is_yes: Bool) {
+  if is_yes { <span class="badge success">"Yes"</span> } else { "No" }
 }

@@ -11,16 +11,14 @@ pub fn is_wanted(variety: Variety) -> Bool {
   (variety.cell.is_rare() or variety.is_slipping) and not variety.is_collected
 }
 
-pub view VarietyLink(variety: Variety) {
-  <a href="/boxes/{variety.crop.id}/variety?name={variety.name}">{variety.name}</a>
+pub view VarietyLink(crop_id: Str, name: Str) {
+  <a href="/boxes/{crop_id}/variety?name={name}">{name}</a>
 }
 
-pub view VarietyName(variety: Variety) {
+pub view VarietyName(crop_id: Str, name: Str, other_names: [Text]) {
   <div class="variety-name">
-    <VarietyLink variety={variety}/>
-    if not variety.other_names.is_empty() {
-      <small>" also {variety.other_names.join(", ")}"</small>
-    }
+    <VarietyLink crop_id={crop_id} name={name}/>
+    if not other_names.is_empty() { <small>" also {other_names.join(", ")}"</small> }
   </div>
 }
 

@@ -53,7 +53,7 @@ view StopCard(stop: Stop) {
         variety = find.variety
         <li>
           <div class="variety-name">
-            <VarietyLink variety={variety}/>
+            <VarietyLink crop_id={variety.crop.id} name={variety.name}/>
             <small>
               "{variety.crop.name} · {households_text(find.households)}"
               if variety.villages.size == 1 { " · " <strong>"only here"</strong> }

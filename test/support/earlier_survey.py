@@ -36,6 +36,17 @@ def check_survey(curator):
         "village_id": kalo["villages"][1]["id"], "plots": [plot], "notes": "By the well",
     }
 
+    bo = Client(curator.port, curator.log_path, "bo@example.com")
+    assert [it["visits"] for it in [gurung] + bo.call("households/mine")] == [1, 1, 1]
+    unchanged = {"households": 3, "revisited": 0, "slipping": [], "no_longer_grown": []}
+    assert curator.call("changes/overview") == unchanged
+
+    visit = {"has_agreed": True, "offers_seed": False, "date": "2026-11-01", "plots": []}
+    ann.call("households/revisit", id=gurung["id"], visit=visit)
+    changes = curator.call("changes/overview")
+    assert changes["revisited"] == 1
+    assert [(it["name"], it["trend"]) for it in changes["slipping"]] == [("Kalo", {"then": 1, "now": 0})]
+
 
 with new_survey(sys.argv[1], SAVED) as signed_in:
     check_survey(signed_in)

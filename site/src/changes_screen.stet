@@ -1,0 +1,138 @@
+// What the return visits show: the varieties that are slipping, and those that have gone.
+import fields
+import extra/data_table { DataTable, column }
+import ../../src/changes
+import ../../src/lost { LostVariety }
+import ../../src/varieties { Variety }
+import ./layout { CuratorShell, Stat, YesOrNo }
+import ./result_parts { BoxBadges, VarietyName }
+
+view ChangesScreen() at "/changes" in CuratorShell {
+  live found = await Server.changes.overview()
+
+  <title>"Changes"</title>
+  <header>
+    <hgroup>
+      <h1>"Changes"</h1>
+      <p>"Only the households that have been visited again can show a change."</p>
+    </hgroup>
+  </header>
+  <dl class="stats">
+    <Stat
+      label="Households revisited"
+      value="{@found.revisited.with_commas()} of {@found.households.with_commas()}"
+    />
+    <Stat label="Slipping" value={@found.slipping.size.with_commas()}/>
+    <Stat label="No longer grown" value={@found.no_longer_grown.size.with_commas()}/>
+  </dl>
+  <section id="slipping" class="stack">
+    <hgroup>
+      <h2>"Slipping"</h2>
+      <p>
+        "Then is how many of those households grew it at their first visit, and now is how many grow it at their latest. These have lost a third or more, with the greatest share first."
+      </p>
+    </hgroup>
+    <SlippingTable listed={@found.slipping}/>
+  </section>
+  <section id="lost" class="stack">
+    <hgroup>
+      <h2>"No longer grown"</h2>
+      <p>
+        "These are in nobody's latest visit. A new spelling can look like a loss, so check the "
+        <a href="/names">"local names"</a> "."
+      </p>
+    </hgroup>
+    <LostTable listed={@found.no_longer_grown}/>
+  </section>
+}
+
+data SlippingRow {
+  id: Text,
+  at: Int,
+  names: Text,
+  crop: Text,
+  then: Int,
+  now: Int,
+  households: Int,
+  advice: Text,
+  is_collected: Bool,
+}
+
+SlippingRow is fields.Fields
+
+fn SlippingRow.new(at: Int, variety: Variety) -> SlippingRow {
+  SlippingRow {
+    id: "{variety.crop.id} {variety.name_key}",
+    at,
+    names: ([variety.name] + variety.other_names).join(" / "),
+    crop: variety.crop.name,
+    then: variety.trend.then,
+    now: variety.trend.now,
+    households: variety.grown.households,
+    advice: variety.cell.advice,
+    is_collected: variety.is_collected,
+  }
+}
+
+view SlippingTable(listed: [Variety]) {
+  live columns = [
+    column("names", "Variety", cell_class: "card-top wrap"),
+    column("crop", "Crop", filter: true),
+    column("then", "Then"),
+    column("now", "Now"),
+    column("households", "All households"),
+    column("advice", "Box", filter: true),
+    column("is_collected", "Collected"),
+  ]
+  live rows = List.filled_by(listed.size, i => SlippingRow(i, listed[i]))
+  live table = data_table.table(@rows, row => row.id, @columns)
+
+  <DataTable table={@table} label="Slipping" empty="No variety is slipping.">
+    view cell(row, field) {
+      variety = listed.get(row.at) else return
+      match field {
+        "names" => <VarietyName crop_id={variety.crop.id} name={variety.name} other_names={variety.other_names}/>
+        "advice" => <BoxBadges variety={variety}/>
+        "is_collected" => <YesOrNo is_yes={row.is_collected}/>
+        else => "{@table.cell_text(row, field)}"
+      }
+    }
+  </DataTable>
+}
+
+data LostRow { id: Text, at: Int, names: Text, crop: Text, villages: Text, is_collected: Bool }
+
+LostRow is fields.Fields
+
+fn LostRow.new(at: Int, variety: LostVariety) -> LostRow {
+  LostRow {
+    id: "{variety.crop.id} {variety.name_key}",
+    at,
+    names: ([variety.name] + variety.other_names).join(" / "),
+    crop: variety.crop.name,
+    villages: variety.villages.map(it => it.name).join(", "),
+    is_collected: variety.is_collected,
+  }
+}
+
+view LostTable(listed: [LostVariety]) {
+  live columns = [
+    column("names", "Variety", cell_class: "card-top wrap"),
+    column("crop", "Crop", filter: true),
+    column("villages", "Once grown in", sortable: false, cell_class: "wrap"),
+    column("is_collected", "Collected"),
+  ]
+  live rows = List.filled_by(listed.size, i => LostRow(i, listed[i]))
+  live table = data_table.table(@rows, row => row.id, @columns)
+
+  <DataTable table={@table} label="No longer grown" empty="Every variety in the survey is still grown.">
+    view cell(row, field) {
+      variety = listed.get(row.at) else return
+      match field {
+        "names" => <VarietyName crop_id={variety.crop.id} name={variety.name} other_names={variety.other_names}/>
+        "is_collected" => <YesOrNo is_yes={row.is_collected}/>
+        else => "{@table.cell_text(row, field)}"
+      }
+    }
+  </DataTable>
+}
