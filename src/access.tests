@@ -145,7 +145,7 @@ fn try_to_withdraw(outsiders: [TestClient], officer_id: Str, village_id: Str) {
     _ = outsider.post_call(Server.leavers.find(officer_id))
     _ = outsider.post_call(Server.leavers.remove_all(Seen.of(leavers.Leaver {
       id: officer_id,
-      interviews: 1,
+      households: 1,
     })))
   }
 }

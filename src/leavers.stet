@@ -37,11 +37,11 @@ export mutation withdraw_household(
 }
 
 // All that a curator is shown before they remove everything that this person recorded.
-pub data Leaver { id: Text, interviews: Int }
+pub data Leaver { id: Text, households: Int }
 
 export query find(_: Staff, id: Text) -> Leaver {
   access.check_has_left(database.members(), id)
-  Leaver { id, interviews: database.state().households.count_by(it => it.officer, id) }
+  Leaver { id, households: database.state().households.count_by(it => it.officer, id) }
 }
 
 // This opens no interview, so it works even if there are too many for the results to load.
@@ -59,7 +59,7 @@ export mutation remove_all(_: Staff, edit db: State, edit tx: Tx, seen: Seen<Lea
   officer_id = seen.value.id
   access.check_has_left(tx.members, officer_id)
   ids = db.households.all_with_key(it => it.officer, officer_id).keys()
-  seen.check_unchanged(Leaver { id: officer_id, interviews: ids.size })
+  seen.check_unchanged(Leaver { id: officer_id, households: ids.size })
   remove_each(edit db, ids)
 }
 

@@ -2,6 +2,7 @@ import tasks
 import test_tabs { css }
 import server/scenarios { anonymous, becomes_true, wait }
 import ./account { signed_in }
+import ./changes { changes_of }
 import ./households
 import ./links { link_rice }
 import ./local_names
@@ -9,7 +10,8 @@ import ./main { play }
 import ./people { id_of, invited }
 import ./results { counts }
 import ./samples { sample_of }
-import ./team { Team }
+import ./team { Team, correct_visit, first_visits }
+import ./trends { trends_of }
 
 const no_such_household = "They have no household of that name in that village."
 const has_not_left = "That person isn't disabled, so only they can withdraw their households."
@@ -99,7 +101,7 @@ test "only a curator removes the interviews of someone who has left" with scenar
     expect us.bo.send(Server.leavers.find(ann_id)) fails e and e.kind is :forbidden
     removals = [
       Server.leavers.withdraw_household(ann_id, us.begnas, "Gurung"),
-      Server.leavers.remove_all(Seen.of(Leaver { id: ann_id, interviews: 1 })),
+      Server.leavers.remove_all(Seen.of(Leaver { id: ann_id, households: 1 })),
     ]
     for call in removals {
       expect us.bo.send(call) fails e and e.kind is :forbidden
@@ -135,7 +137,7 @@ test "a curator is shown how many interviews someone has, and removes them for g
     tab.click("Cancel")
     expect counts(us) == ["Rice Kalo 3 340 few_small"]
     tab.click("Remove all the interviews of ann@example.com")
-    expect tab.is_visible("Remove ann's 2 interviews?")
+    expect tab.is_visible("Remove ann's 2 households?")
     tab.click("Remove them all")
     expect counts(us) == ["Rice Kalo 1 100 few_small"]
     expect us.curator.send(Server.local_names.book(us.rice))?.links.size == 1
@@ -162,7 +164,7 @@ test "removing them all is refused once their officer is enabled, whatever numbe
     expect tab.is_visible(has_not_left)
 
     expect cy.send(Server.leavers.find(ann_id)) fails e and e.message == has_not_left
-    guess = Seen.of(Leaver { id: ann_id, interviews: 7 })
+    guess = Seen.of(Leaver { id: ann_id, households: 7 })
     expect cy.send(Server.leavers.remove_all(guess)) fails e and e.message == has_not_left
     expect counts(us) == ["Rice Kalo 2 300 few_small"]
   })
@@ -210,5 +212,37 @@ test "a curator whose results won't load can still get to People and remove the 
     tab.click("Remove all the interviews of ann@example.com")
     tab.click("Remove them all")
     expect counts(us) == ["Rice Kalo 1 100 few_small"]
+  })
+}
+
+test "a revisited household counts once for its officer, and goes with all its visits"
+    with scenarios, test_tabs {
+  play(() => {
+    (us, gurung, _) = first_visits()
+    us.revisit(us.ann, gurung, [("Seto", 80)], date: "2026-05-01")
+    us.revisit(us.ann, gurung, [("Kalo", 60)])
+    expect trends_of(us) == ["Kalo 2 160, 1 to 1"]
+    expect changes_of(us) == ["1 of 2", "Rice Seto (Begnas)"]
+    correct_visit(us.ann, gurung, 3, it => { it.village_id = us.jungu })
+
+    // Nobody can revisit them now, and their latest visit goes on counting.
+    ann_id = disable_ann(us)
+    expect us.revisit(us.ann, gurung, [], date: "2026-12-01") fails e and e.kind is :signed_out
+    expect us.revisit(us.curator, gurung, [], date: "2026-12-01") fails e and e.kind is :not_found
+    expect trends_of(us) == ["Kalo 2 160, 1 to 1"]
+    expect changes_of(us) == ["1 of 2", "Rice Seto (Jungu)"]
+    expect us.curator.send(Server.results.overview()).varieties[0].villages.map(it => it.name)
+      == ["Jungu"]
+
+    tab = us.curator.open_tab("/people")
+    tab.click("Remove all the interviews of ann@example.com")
+    expect tab.is_visible("Remove ann's 1 household?")
+    if each(false, true) {
+      tab.click("Remove them all")
+    } else {
+      us.curator.send(Server.leavers.withdraw_household(ann_id, us.jungu, "Gurung"))
+    }
+
+    expect trends_of(us) == ["Kalo 1 100, 0 to 0"] and changes_of(us) == ["0 of 1"]
   })
 }

@@ -127,7 +127,7 @@ fn Survey.take_step(edit self, step: Step) {
     :leave_or_return(officer) => @set_disabled(officer, not @model.disabled.has(officer))
     :remove_all(officer) => {
       theirs = @model.farms.count(it => it.1.officer == officer)
-      leaver = leavers.Leaver { id: id_of(curator, officer.name), interviews: theirs }
+      leaver = leavers.Leaver { id: id_of(curator, officer.name), households: theirs }
       if @model.disabled.has(officer) {
         expect curator.send(Server.leavers.find(leaver.id)) == leaver
         curator.send(Server.leavers.remove_all(Seen.of(leaver)))

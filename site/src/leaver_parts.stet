@@ -37,14 +37,14 @@ pub view LeaverButtons(person: Person, village_list: [Village]) {
 
 fn remove_all(person: Person) {
   leaver = await Server.leavers.find(person.id)
-  if leaver.interviews == 0 {
+  if leaver.households == 0 {
     toasts.show("{person.name} has no interviews.")
     return
   }
 
   is_sure = await dialog.confirm(
-    "Remove {person.name}'s {leaver.interviews.with_noun("interview", "interviews")}?",
-    detail: "Those households will be removed from the survey and from every count. Links and samples stay. This can't be undone, even by enabling {person.name} again.",
+    "Remove {person.name}'s {leaver.households.with_noun("household", "households")}?",
+    detail: "Every visit to them will be removed from the survey and from every count. Links and samples stay. This can't be undone, even by enabling {person.name} again.",
     accept: "Remove them all",
     is_destructive: true,
   )
@@ -68,7 +68,7 @@ view WithdrawDialog(person: Person, village_list: [Village], on.close) {
     >
       <h2>"Withdraw a household"</h2>
       <p>
-        "If {person.name} interviewed them, their answers will be removed from the survey and from every count. This can't be undone."
+        "If {person.name} interviewed them, their answers from every visit will be removed from the survey and from every count. This can't be undone."
       </p>
       <label>
         "Village"

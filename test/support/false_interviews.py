@@ -38,7 +38,7 @@ def check_removal(curator):
     curator.call("people/set_disabled", id=ann, is_disabled=True)
     timed(curator, "leavers/withdraw_household", officer_id=ann, village_id=village, household="household 7")
     shown = timed(curator, "leavers/find", id=ann)
-    assert shown["interviews"] == INTERVIEWS - 1
+    assert shown["households"] == INTERVIEWS - 1
     timed(curator, "leavers/remove_all", seen=shown)
 
     overview = curator.call("results/overview")
