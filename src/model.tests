@@ -6,34 +6,50 @@ import ../share/boxes { Lines }
 import ../share/interview { Interview, Plot }
 import ../share/naming { key_of }
 import ./account { signed_in }
+import ./changes
 import ./crops
 import ./households
 import ./leavers
 import ./links { Pair, Preview }
+import ./lost { LostVariety }
 import ./main { play }
 import ./people { id_of }
 import ./results
 import ./samples { sample_of, seen_sample }
 import ./survey_model {
-  Entry, Farm, Grain, Land, Limits, Measure, Model, Officer, Pairing, Patch, Place, Seed, Word,
-  Written,
+  Call, Entry, Farm, Grain, Land, Limits, Loss, Measure, Model, Officer, Pairing, Patch, Place,
+  Seed, Word, Written,
 }
-import ./team { Team, answers_of }
+import ./team { Team, answers_of, day }
 import ./varieties { Variety }
 import ./variety_details
 import ./villages
 
 data Answers { place: Place, offers_seed: Bool, first: Patch, second: Patch?, third: Patch? }
 
-fn Answers.farm(self, officer: Officer, name: Str) -> Farm {
+fn Answers.call(self, on_day: Int) -> Call {
   patches = [some(@first), @second, @third].filter_map(it => copy it)
-  Farm { officer, name, place: @place, offers_seed: @offers_seed, patches }
+  Call { day: on_day, offers_seed: @offers_seed, patches }
 }
+
+// How a visit's date compares with another's. Some of these put the visits out of order.
+table Gap    | days: Int {
+  same_day   | 0
+  next_day   | 1
+  soon       | 2
+  later      | 3
+  day_before | -1
+}
+
+// A return visit keeps some of the latest one's plots, as its form would, and may add another.
+data Return { gap: Gap, offers_seed: Bool, keeps: (Bool, Bool, Bool), added: Patch? }
 
 // A u8 picks one of the rows that there are.
 type Step =
   | interview(Officer, Answers)
-  | correct(u8, Answers)
+  | revisit(u8, Return)
+  | correct(u8, u8, Gap, Answers)  // The second u8 picks the visit.
+  | remove_visit(u8)
   | withdraw(u8)
   | leave_or_return(Officer)
   | remove_all(Officer)
@@ -80,10 +96,11 @@ fn area_of(land: Land) -> Area {
   }
 }
 
-fn Survey.interview_of(self, farm: Farm) -> Interview {
+fn Survey.interview_of(self, farm: Farm, call: Call) -> Interview {
   var answers = answers_of(farm.name, @village_id(farm.place), "", [])
-  answers.offers_seed = farm.offers_seed
-  for id, Patch { grain, name, land } in farm.patches {
+  answers.offers_seed = call.offers_seed
+  answers.date = day("2020-01-01").plus_days(call.day) else panic("that's a date")
+  for id, Patch { grain, name, land } in call.patches {
     answers.plots.push(Plot {
       id,
       crop_id: @crop_id(grain),
@@ -95,6 +112,10 @@ fn Survey.interview_of(self, farm: Farm) -> Interview {
   answers
 }
 
+fn Survey.household_of(self, id: Str, farm: Farm) -> households.Household {
+  households.Household { id, answers: @interview_of(farm, farm.latest()), visits: farm.calls.size }
+}
+
 fn pick<T>(rows: [T], n: u8) -> Int? {
   if rows.is_empty() { none } else { Int(n) % rows.size }
 }
@@ -104,25 +125,15 @@ fn Survey.take_step(edit self, step: Step) {
   match step {
     :interview(officer, answers) => {
       @set_disabled(officer, false)
-      farm = answers.farm(officer, @model.free_name(officer, answers.place))
-      id = @client(officer).send(Server.households.record(@interview_of(farm)))
+      name = @model.free_name(officer, answers.place)
+      farm = Farm { officer, name, place: answers.place, calls: [answers.call(0)] }
+      id = @client(officer).send(Server.households.record(@interview_of(farm, farm.latest())))
       @model.farms.push((id, farm))
     }
-    :correct(n, answers) => {
-      at = pick(@model.farms, n) else return
-      (id, was) = copy @model.farms[at]
-      @set_disabled(was.officer, false)
-      name = if answers.place == was.place {
-        copy was.name
-      } else {
-        @model.free_name(was.officer, answers.place)
-      }
-
-      farm = answers.farm(was.officer, name)
-      change = Edit.of(@interview_of(was), @interview_of(farm))
-      _ = @client(farm.officer).send(Server.households.correct(id, 1, change))
-      @model.farms[at] = (id, farm)
-    }
+    :revisit(n, again) => @revisit(pick(@model.farms, n) else return, again)
+    :correct(n, visit, gap, answers) =>
+      @correct(pick(@model.farms, n) else return, visit, gap, answers)
+    :remove_visit(n) => @remove_visit(pick(@model.farms, n) else return)
     :withdraw(n) => @withdraw(pick(@model.farms, n) else return)
     :leave_or_return(officer) => @set_disabled(officer, not @model.disabled.has(officer))
     :remove_all(officer) => {
@@ -204,6 +215,60 @@ fn Survey.take_step(edit self, step: Step) {
   }
 }
 
+fn Survey.revisit(edit self, at: Int, again: Return) {
+  (id, farm) = copy @model.farms[at]
+  @set_disabled(farm.officer, false)
+  var call = Call {
+    day: farm.latest().day + again.gap.days,
+    offers_seed: again.offers_seed,
+    patches: [],
+  }
+
+  for i, kept in farm.latest().patches {
+    if [again.keeps.0, again.keeps.1, again.keeps.2][i % 3] { call.patches.push(kept) }
+  }
+
+  if again.added is some(added) { call.patches.push(added) }
+  visiting = Server.households.revisit(id, @interview_of(farm, call).visit())
+  if again.gap.days > 0 and farm.calls.size < 30 {
+    @client(farm.officer).send(visiting)
+    @model.farms[at].1.calls.push(call)
+  } else {
+    expect @client(farm.officer).send(visiting) fails e and e.kind is :invalid
+  }
+}
+
+fn Survey.correct(edit self, at: Int, visit: u8, gap: Gap, answers: Answers) {
+  (id, was) = copy @model.farms[at]
+  @set_disabled(was.officer, false)
+  index = Int(visit) % was.calls.size
+  var farm = Farm { ..was, place: answers.place }
+  if farm.place != was.place { farm.name = @model.free_name(was.officer, farm.place) }
+  farm.calls[index] = answers.call(was.calls[index].day + gap.days)
+
+  change = Edit.of(@interview_of(was, was.calls[index]), @interview_of(farm, farm.calls[index]))
+  correcting = Server.households.correct(id, index + 1, change)
+  days = farm.calls.map(it => it.day)
+  if days == Set.of(days).keys().sorted() {
+    _ = @client(farm.officer).send(correcting)
+    @model.farms[at] = (id, farm)
+  } else {
+    expect @client(farm.officer).send(correcting) fails e and e.kind is :invalid
+  }
+}
+
+fn Survey.remove_visit(edit self, at: Int) {
+  (id, farm) = copy @model.farms[at]
+  @set_disabled(farm.officer, false)
+  removing = Server.households.remove_latest_visit(Seen.of(@household_of(id, farm)))
+  if farm.calls.size > 1 {
+    @client(farm.officer).send(removing)
+    _ = @model.farms[at].1.calls.pop()
+  } else {
+    expect @client(farm.officer).send(removing) fails e and e.kind is :invalid
+  }
+}
+
 // The curator can't disable themselves. Someone who's enabled again has to sign in afresh.
 fn Survey.set_disabled(edit self, officer: Officer, is_disabled: Bool) {
   if officer is :curator or @model.disabled.has(officer) == is_disabled { return }
@@ -223,7 +288,7 @@ fn Survey.withdraw(edit self, at: Int) {
     (officer_id, village_id) = (id_of(@us.curator, farm.officer.name), @village_id(farm.place))
     @us.curator.send(Server.leavers.withdraw_household(officer_id, village_id, farm.name))
   } else {
-    seen = Seen.of(households.Household { id, answers: @interview_of(farm), visits: 1 })
+    seen = Seen.of(@household_of(id, farm))
     @client(farm.officer).send(Server.households.withdraw(seen))
   }
 }
@@ -241,15 +306,32 @@ fn details_of(grain: Grain, limits: Limits) -> crops.Details {
   }
 }
 
+fn grain_of(crop: crops.Crop) -> Grain {
+  Grain.from_name(crop.name.lower_ascii()) else panic("that's one of the crops")
+}
+
+fn loss_of(variety: LostVariety) -> Loss {
+  Loss {
+    grain: grain_of(variety.crop),
+    name: variety.name,
+    other_names: variety.other_names.sorted(),
+    villages: variety.villages.map(it => it.name),
+    then_and_now: (variety.trend.then, variety.trend.now),
+    is_collected: variety.is_collected,
+  }
+}
+
 fn entry_of(variety: Variety) -> Entry {
   Entry {
-    grain: Grain.from_name(variety.crop.name.lower_ascii()) else panic("that's one of the crops"),
+    grain: grain_of(variety.crop),
     name: variety.name,
     other_names: variety.other_names.sorted(),
     households: variety.grown.households,
     land: Int(variety.grown.land),
     box: variety.cell.name,
     villages: variety.villages.map(it => (it.name, it.grown.households, Int(it.grown.land))),
+    then_and_now: (variety.trend.then, variety.trend.now),
+    is_slipping: variety.is_slipping,
     is_collected: variety.is_collected,
   }
 }
@@ -271,6 +353,10 @@ fn Survey.expect_same_results(self) {
     expect_same_list(served.varieties, @model.entries(grain))
   }
 
+  changed = @us.curator.send(Server.changes.overview())
+  expect (changed.revisited, changed.households) == (@model.revisited().size, @model.farms.size)
+  expect changed.slipping.map(entry_of) == @model.slipping()
+  expect changed.no_longer_grown.map(loss_of) == @model.losses()
   @expect_same_samples(@us.curator.send(Server.samples.list()), @model.seeds)
 }
 
@@ -284,20 +370,30 @@ fn Survey.expect_same_samples(self, served: [samples.ShownSample], seeds: [(Text
 // A variety's own screen, found by any of its names. It names only those who offer seed.
 fn Survey.expect_same_details(self, grain: Grain, word: Word) {
   asking = Server.variety_details.by_name(@crop_id(grain), word.capitals)
-  modeled = @model.entry(grain, word) else {
+  (entry, loss) = (@model.entry(grain, word), @model.loss(grain, word))
+  if entry is none and loss is none {
     expect @us.curator.send(asking) fails e and e.kind is :not_found
     return
   }
 
   details = @us.curator.send(asking)
-  expect details.standing is :grown(variety) and entry_of(variety) == modeled
+  match details.standing {
+    :grown(variety) => expect entry_of(variety) == entry
+    :lost(variety) => expect loss_of(variety) == loss
+  }
+
   words = @model.same_as(grain, word)
   seeds = @model.seeds.filter(it => it.1.grain == grain and words.has(it.1.word))
   @expect_same_samples(details.samples, seeds)
   for place in Place.all {
-    donors = @model.growers(grain, words).filter(it => it.place == place and it.offers_seed)
+    donors =
+      @model.growers(grain, words).filter(it => it.place == place and it.latest().offers_seed)
     named = details.contacts.get(@village_id(place))?.seed_donors else []
     expect named.sorted() == donors.map(farm => farm.name).sorted()
+
+    heard = words.filter(it => @model.is_reported(grain, it, place))
+    expect details.sources.filter(it => it.village == place.label).flat_map(it => it.names)
+      == heard.filter_map(it => @model.spelling(grain, it))
   }
 
   // Each name also keeps the figures that it would have if it were separated.
@@ -306,7 +402,7 @@ fn Survey.expect_same_details(self, grain: Grain, word: Word) {
     (
       @model.spelling(grain, it) else "",
       Int(farms.size),
-      farms.sum(farm => farm.land_under(grain, [it])),
+      farms.sum(farm => farm.latest().land_under(grain, [it])),
     )
   })
 
@@ -314,12 +410,17 @@ fn Survey.expect_same_details(self, grain: Grain, word: Word) {
     == own_figures.sorted()
 }
 
-// An officer has all of their own interviews, just as they wrote them, and no others.
+// An officer has all of their own households and visits, just as they wrote them, and no others.
 fn Survey.expect_own_households(edit self, officer: Officer) {
   @set_disabled(officer, false)
   served = @client(officer).send(Server.households.mine())
   own = @model.farms.filter(it => it.1.officer == officer)
-  expect Map.of(served, it => (it.id, it.answers)) == Map.of(own, it => (it.0, @interview_of(it.1)))
+  expect served.sorted_by(it => it.id[..])
+    == own.map(it => @household_of(it.0, it.1)).sorted_by(it => it.id[..])
+  for (id, farm) in own {
+    expect @client(officer).send(Server.households.visits_to(id))
+      == farm.calls.map(call => @interview_of(farm, call).visit())
+  }
 }
 
 fn patch(grain: Grain, word: Word, measure: Measure) -> Patch {
@@ -384,13 +485,41 @@ test "the results match the model when a sampled household changes its answers o
     var survey = Survey()
     for step in opening() { survey.take_step(step) }
     (_, farm) = copy survey.model.farms[Int(n) % survey.model.farms.size]
-    for it in farm.patches { survey.take_step(:collect(it.grain, it.name, farm.place)) }
-    change: Step = if correction is some(answers) { :correct(n, answers) } else { :withdraw(n) }
+    for it in farm.latest().patches { survey.take_step(:collect(it.grain, it.name, farm.place)) }
+    change: Step = if correction is some(answers) {
+      :correct(n, 0, :same_day, answers)
+    } else {
+      :withdraw(n)
+    }
+
     for step in [change] + steps {
       survey.take_step(step)
       survey.expect_same_results()
     }
 
-    for it in farm.patches { survey.expect_same_details(it.grain, it.name.word) }
+    for it in farm.latest().patches { survey.expect_same_details(it.grain, it.name.word) }
+  })
+}
+
+// Few of the surveys above have revisited enough households for several varieties to slip or go.
+test "the results match the model once every household has been revisited" (
+  returns: [Return; 8],
+  steps: List<Step>,
+) with scenarios {
+  set_time_limit(5m)
+  play(() => {
+    var survey = Survey()
+    for step in opening() + opening() { survey.take_step(step) }
+    for at, again in returns { survey.revisit(at, Return { ..again, gap: :soon }) }
+    survey.expect_same_results()
+    for step in steps {
+      survey.take_step(step)
+      survey.expect_same_results()
+    }
+
+    for officer in Officer.all { survey.expect_own_households(officer) }
+    for grain in Grain.all {
+      for word in Word.all { survey.expect_same_details(grain, word) }
+    }
   })
 }

@@ -11,7 +11,8 @@ pub table Place | label: Str {
   aru           | "aru khola"
 }
 
-// The last two differ only in an accent, so they're different names.
+// These are in alphabetical order. The last two differ only in an accent, so they're different
+// names.
 pub table Word | usual: Str    | capitals: Str | untidy: Str           | tidied: Str {
   anadi        | "Anadi"       | "ANADI"       | "anadi "              | "anadi"
   jetho        | "Jetho Budho" | "JETHO BUDHO" | " jetho \u{a0} budho" | "jetho budho"
@@ -60,13 +61,17 @@ fn Land.billionths(self) -> Int {
 
 pub data Patch { grain: Grain, name: Written, land: Land }
 
+// `day` counts from the first day of the survey.
+pub data Call { day: Int, offers_seed: Bool, patches: List<Patch> }
+
 pub data Farm {
   officer: Officer,
   name: Text,
   place: Place,
-  offers_seed: Bool,
-  patches: List<Patch>,
+  calls: List<Call>,  // Its visits, from the first.
 }
+
+pub fn Farm.latest(self) -> Call { @calls[@calls.size - 1] }
 
 pub data Pairing { grain: Grain, name: Written, same_as: Written }
 pub data Seed { grain: Grain, word: Word, place: Place, is_confirmed: Bool = false }
@@ -119,30 +124,43 @@ pub fn Model.same_as(self, grain: Grain, word: Word) -> List<Word> {
   reached_from(word, @links_of(grain))
 }
 
-pub fn Farm.land_under(self, grain: Grain, words: [Word]) -> Int {
+pub fn Call.land_under(self, grain: Grain, words: [Word]) -> Int {
   @patches
     .filter(it => it.grain == grain and words.has(it.name.word))
     .sum(it => it.land.billionths())
 }
 
 pub fn Model.growers(self, grain: Grain, words: [Word]) -> List<Farm> {
-  @farms.map(it => it.1).filter(farm => farm.land_under(grain, words) > 0)
+  @farms.map(it => it.1).filter(farm => farm.latest().land_under(grain, words) > 0)
+}
+
+pub fn Model.revisited(self) -> List<Farm> { @farms.map(it => it.1).filter(it => it.calls.size > 1) }
+
+fn Model.then_and_now(self, grain: Grain, words: [Word]) -> (Int, Int) {
+  (
+    @revisited().count(farm => farm.calls[0].land_under(grain, words) > 0),
+    @revisited().count(farm => farm.latest().land_under(grain, words) > 0),
+  )
 }
 
 pub fn Model.is_reported(self, grain: Grain, word: Word, place: Place) -> Bool {
-  @growers(grain, [word]).any(farm => farm.place == place)
+  @farms.any(((_, farm)) => farm.place == place and farm.calls.any(it => it.land_under(grain, [word]) > 0))
 }
 
 pub fn Model.doubts(self, seed: Seed) -> Bool {
   not seed.is_confirmed and not @is_reported(seed.grain, seed.word, seed.place)
 }
 
-// The commonest spelling, or else the one in the oldest link. It's none if the name is in neither.
+// The commonest spelling in the latest visits, or else in any, or else the one in the oldest link.
+// It's none if the name is in none of those.
 pub fn Model.spelling(self, grain: Grain, word: Word) -> Text? {
-  patches = @farms.flat_map(it => it.1.patches)
-  uses = patches.filter(it => it.grain == grain and it.name.word == word).map(it => it.name.shown())
-  commonest = uses.sorted().min_by(spelling => -uses.count(it => it == spelling))
-  if commonest is some(spelling) { return spelling }
+  for calls in [@farms.map(it => it.1.latest()), @farms.flat_map(it => it.1.calls)] {
+    patches = calls.flat_map(it => it.patches)
+    uses = patches.filter(it => it.grain == grain and it.name.word == word).map(it => it.name.shown())
+    commonest = uses.sorted().min_by(spelling => -uses.count(it => it == spelling))
+    if commonest is some(spelling) { return spelling }
+  }
+
   @links_of(grain).flat_map(it => [it.name, it.same_as]).first_where(it => it.word == word)?.shown()
 }
 
@@ -155,6 +173,8 @@ pub data Entry {
   land: Int,
   box: Text,
   villages: List<(Text, Int, Int)>,  // Each one's name, households and land.
+  then_and_now: (Int, Int),
+  is_slipping: Bool,
   is_collected: Bool,
 }
 
@@ -165,15 +185,16 @@ pub fn Model.entry(self, grain: Grain, word: Word) -> Entry? {
   if farms.is_empty() { return none }
 
   main = main_name(word, @links_of(grain))
-  land = farms.sum(farm => farm.land_under(grain, words))
+  land = farms.sum(farm => farm.latest().land_under(grain, words))
   limits = @limits[Int(grain)]
   number = if farms.size < limits.many { "few" } else { "many" }
   size = if land < farms.size * limits.large.billionths() { "small" } else { "large" }
   villages = Place.all.map(place => {
     there = farms.filter(farm => farm.place == place)
-    (Text(place.label), Int(there.size), there.sum(farm => farm.land_under(grain, words)))
+    (Text(place.label), Int(there.size), there.sum(farm => farm.latest().land_under(grain, words)))
   })
 
+  (then, now) = @then_and_now(grain, words)
   Entry {
     grain,
     name: try @spelling(grain, main),
@@ -182,10 +203,60 @@ pub fn Model.entry(self, grain: Grain, word: Word) -> Entry? {
     land,
     box: "{number}_{size}",
     villages: villages.filter(it => it.1 > 0).sorted_by(it => (-it.1, it.0.lower_ascii())),
-    is_collected: @seeds.any(
-      it => it.1.grain == grain and words.has(it.1.word) and not @doubts(it.1)
-    ),
+    then_and_now: (then, now),
+    is_slipping: then > 0 and (then - now) * 3 >= then,
+    is_collected: @is_collected(grain, words),
   }
+}
+
+fn Model.is_collected(self, grain: Grain, words: [Word]) -> Bool {
+  @seeds.any(it => it.1.grain == grain and words.has(it.1.word) and not @doubts(it.1))
+}
+
+// One that's no longer grown.
+pub data Loss {
+  grain: Grain,
+  name: Text,
+  other_names: List<Text>,
+  villages: List<Text>,
+  then_and_now: (Int, Int),
+  is_collected: Bool,
+}
+
+pub fn Model.loss(self, grain: Grain, word: Word) -> Loss? {
+  words = @same_as(grain, word)
+  places = Place.all.filter(place => words.any(it => @is_reported(grain, it, place)))
+  if places.is_empty() or not @growers(grain, words).is_empty() { return none }
+
+  main = main_name(word, @links_of(grain))
+  Loss {
+    grain,
+    name: try @spelling(grain, main),
+    other_names: words.filter(it => it != main).filter_map(it => @spelling(grain, it)).sorted(),
+    villages: places.map(it => Text(it.label)).sorted_by(it => it.lower_ascii()),
+    then_and_now: @then_and_now(grain, words),
+    is_collected: @is_collected(grain, words),
+  }
+}
+
+// Each variety by its main name, alphabetically by crop and name.
+fn Model.alphabetical(self) -> List<(Grain, Word)> {
+  [Grain.beans, :rice].flat_map(grain => {
+    Word.all.filter(word => main_name(word, @links_of(grain)) == word).map(word => (grain, word))
+  })
+}
+
+pub fn Model.losses(self) -> List<Loss> {
+  @alphabetical().filter_map(((grain, word)) => @loss(grain, word))
+}
+
+// A billionth is finer than any two shares here differ by.
+pub fn Model.slipping(self) -> List<Entry> {
+  entries = @alphabetical().filter_map(((grain, word)) => @entry(grain, word))
+  entries.filter(it => it.is_slipping).sorted_by(it => {
+    (then, now) = it.then_and_now
+    (-((then - now) * 1_000_000_000 / then), it.households)
+  })
 }
 
 // NOTES.md leaves open the order of two varieties that have the same one of these.
