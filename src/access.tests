@@ -12,7 +12,7 @@ import ./links { Pair, Proposal, link_rice, seen_proposal }
 import ./main { play }
 import ./people { id_of, invited }
 import ./samples { sample_of, seen_sample }
-import ./team { Team, answers_of, day, seen_household }
+import ./team { Team, answers_of, day, first_visits, seen_household }
 import ./variety_details
 import ./villages
 import ./crops
@@ -43,6 +43,7 @@ test "only a curator can tell what someone's email address is" with scenarios {
     )
     try_to_link(bo, curator.send(Server.crops.add("Rice")))
     try_to_withdraw([bo, anonymous()], id_of(curator, "curator"), "nowhere")
+    try_to_visit([bo, anonymous()], "nobody", answers_of("Gurung", "nowhere", "nothing", []))
   })
 }
 
@@ -124,6 +125,62 @@ test "an officer can't tell whether another has corrected a household or withdra
     try_to_withdraw([us.bo, anonymous()], id_of(us.curator, "ann"), us.jungu)
     _ = us.bo.send(Server.households.record(moved))
   })
+}
+
+test "an officer can't tell that another has revisited a household" with scenarios {
+  set_time_limit(5m)
+  two_worlds.run(play, worlds => {
+    (us, gurung, rai) = first_visits()
+    _ = worlds.secretly(
+      owner: us.ann,
+      outsiders: [us.bo, anonymous()],
+      () => us.ann.post_call(Server.households.revisit(gurung, us.return_visit([("Anadi", 20)]))),
+    )
+    try_to_link(us.bo, us.rice)
+    try_to_withdraw([us.bo, anonymous()], id_of(us.curator, "ann"), us.begnas)
+    try_to_visit([us.bo, anonymous()], gurung, us.gurungs())
+    us.revisit(us.bo, rai, [("Anadi", 20)])
+  })
+}
+
+test "a curator can't tell the name or the notes of a household that no longer offers seed"
+    with scenarios {
+  set_time_limit(5m)
+  two_worlds.run(play, worlds => {
+    (us, gurung, _) = first_visits()
+    us.revisit(us.ann, gurung, [("Anadi", 300), ("Aanadi", 200)])
+    offer = us.ann.send(Server.households.one_visit(gurung, 1))
+    renamed = Interview { ..offer, household: "Thapa", notes: "By the well" }
+    _ = worlds.secretly_either(
+      owner: us.ann,
+      outsiders: [us.curator],
+      () => us.ann.post_call(Server.households.correct(gurung, 1, Edit.of(offer, offer))),
+      () => us.ann.post_call(Server.households.correct(gurung, 1, Edit.of(offer, renamed))),
+    )
+    try_to_withdraw([us.curator], id_of(us.curator, "ann"), us.begnas)
+    try_to_visit([us.curator], gurung, offer)
+    _ = us.curator.send(Server.variety_details.by_name(us.rice, "Kalo"))
+    clear_up_after_bo(us)
+    collect_anadi(us)
+    _ = us.curator.send(Server.variety_details.by_name(us.rice, "Kalo"))  // Nobody grows it now.
+    _ = link_rice(us, "Aanadi", "Anadi")
+  })
+}
+
+// If these got as far as the visits, a refusal would say how many there are, or when they were.
+fn try_to_visit(outsiders: [TestClient], id: Str, answers: Interview) {
+  for outsider in outsiders {
+    _ = outsider.post_call(Server.households.visits_to(id))
+    _ = outsider.post_call(Server.households.one_visit(id, 2))
+    _ = outsider.post_call(Server.households.correct(id, 2, Edit.of(answers, answers)))
+    _ = outsider.post_call(Server.households.revisit(id, Visit {
+      ..answers.visit(),
+      date: day("2026-11-01"),
+    }))
+
+    seen = Seen.of(households.Household { id, answers, visits: 2 })
+    _ = outsider.post_call(Server.households.remove_latest_visit(seen))
+  }
 }
 
 // If these got as far as the names, the refusal would say whether anyone has reported Anadi.
