@@ -2,9 +2,8 @@
 import calls
 import server/backend { Staff }
 import ../share/naming { key_of }
-import ./access { Report }
 import ./account
-import ./crop_survey { CropSurvey }
+import ./crop_survey { CropSurvey, VillageShare }
 import ./figures
 import ./local_names { LocalName, ShownLink }
 import ./lost { LostVariety }
@@ -72,7 +71,7 @@ export query by_name(curator: Staff, db: State, crop_id: Text, name: Text) -> Va
     links: local_names.links_in(db, survey)
       .filter(it => survey.variety_called(it.name) == name_key),
     samples: samples.of_variety(db, survey, name_key),
-    sources: sources_of(survey, name_key),
+    sources: sources_of(survey, name_key, if standing is :grown(variety) { variety.villages } else { [] }),
   }
 }
 
@@ -102,7 +101,7 @@ fn standing_of(survey: CropSurvey, name_key: Str) -> Standing? {
 fn contacts_for(db: State, survey: CropSurvey, name_key: Str) -> Map<Text, Contacts> {
   var found = Map<Text, Contacts>()
   for report in survey.reports {
-    if not grows_now(survey, report, name_key) { continue }
+    if not report.plots.any(plot => survey.variety_called(plot.name) == name_key) { continue }
     edit contacts = found.get_or_insert(report.village_id, Contacts {})
     officer = account.name_of(db, report.officer_id)
     if not contacts.officers.has(officer) { contacts.officers.push(officer) }
@@ -113,10 +112,9 @@ fn contacts_for(db: State, survey: CropSurvey, name_key: Str) -> Map<Text, Conta
 }
 
 // Begins with the village where the most households still grow it.
-fn sources_of(survey: CropSurvey, name_key: Str) -> List<SeedSource> {
-  var heard = Map<Text, Set<Text>>(), growers = Map<Text, Int>()  // by village id
+fn sources_of(survey: CropSurvey, name_key: Str, shares: [VillageShare]) -> List<SeedSource> {
+  var heard = Map<Text, Set<Text>>()  // by village id
   for report in survey.reports {
-    if grows_now(survey, report, name_key) { growers.get_or_insert(report.village_id, 0) += 1 }
     for local in report.name_keys() {
       if survey.names.variety_of(local) == name_key {
         _ = heard.get_or_insert(report.village_id, Set<Text>()).add(local)
@@ -124,12 +122,9 @@ fn sources_of(survey: CropSurvey, name_key: Str) -> List<SeedSource> {
     }
   }
 
+  growers = Map.of(shares, share => (share.id, share.grown.households))
   survey.villages.sorted_by(village => -(growers.get(village.id) else 0)).filter_map(village => {
     names = (try heard.get(village.id)).keys().sorted().map(it => survey.spelling(it))
     SeedSource { id: village.id, village: village.name, names }
   })
-}
-
-fn grows_now(survey: CropSurvey, report: Report, name_key: Str) -> Bool {
-  report.plots.any(plot => survey.variety_called(plot.name) == name_key)
 }
