@@ -1,6 +1,5 @@
 """Checks that a curator can remove an officer's interviews once they've stopped the results."""
 import sys
-import time
 
 from served import new_survey
 
@@ -18,13 +17,6 @@ def results_load(curator):
     return True
 
 
-def timed(curator, export, **arguments):
-    started = time.monotonic()
-    reply = curator.call(export, **arguments)
-    print(f"{export} took {time.monotonic() - started:.2f} s")
-    return reply
-
-
 def check_removal(curator):
     crop, village = curator.call("crops/add", name="Rice"), curator.call("villages/add", name="Hill")
     curator.record("Rai", village, crop, [("Kalo", 100)])
@@ -36,10 +28,10 @@ def check_removal(curator):
 
     ann = next(it["id"] for it in curator.call("people/list") if it["email"] == "ann@example.com")
     curator.call("people/set_disabled", id=ann, is_disabled=True)
-    timed(curator, "leavers/withdraw_household", officer_id=ann, village_id=village, household="household 7")
-    shown = timed(curator, "leavers/find", id=ann)
+    curator.timed("leavers/withdraw_household", officer_id=ann, village_id=village, household="household 7")
+    shown = curator.timed("leavers/find", id=ann)
     assert shown["households"] == INTERVIEWS - 1
-    timed(curator, "leavers/remove_all", seen=shown)
+    curator.timed("leavers/remove_all", seen=shown)
 
     overview = curator.call("results/overview")
     assert overview["households"] == 1 and [it["name"] for it in overview["varieties"]] == ["Kalo"]

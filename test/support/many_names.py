@@ -24,15 +24,24 @@ KINDS = {
 def problems_with(curator, name_at):
     crop, village = curator.call("crops/add", name="Rice"), curator.call("villages/add", name="Jungu")
     names = [name_at(n) for n in range(INTERVIEWS * PLOTS)]
+    households = []
     for number in range(INTERVIEWS):
         grown = [(name, 10) for name in names[number::INTERVIEWS]]
-        curator.record(f"Household {number}", village, crop, grown)
+        households.append(curator.record(f"Household {number}", village, crop, grown))
 
     for name in names[-20:]:
         sample = {"name": name, "village_id": village, "date": "2020-01-01", "label": ""}
         curator.call("samples/record", crop_id=crop, sample=sample)
 
+    yield from problems_asking(curator, crop, village, names)
+    for household in households:
+        curator.revisit(household, 1, crop, [])
+    yield from (f"once they're no longer grown, {it}" for it in problems_asking(curator, crop, village, names))
+
+
+def problems_asking(curator, crop, village, names):
     queries = {
+        "changes/overview": {},
         "results/overview": {},
         "results/of_crop": {"crop_id": crop},
         "suggestions/crops_to_review": {},

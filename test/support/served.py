@@ -42,18 +42,29 @@ class Client:
         sys.exit("the invitation wasn't sent")
 
     def record(self, household, village, crop, grown, description=""):
-        """`grown` has each local name with its square meters."""
-        plots = [
-            {
-                "id": i, "crop_id": crop, "name": name, "description": description,
-                "area": {"amount": land, "unit": "square_meters"},
-            }
-            for i, (name, land) in enumerate(grown)
-        ]
-        self.call("households/record", answers={
-            "has_agreed": True, "offers_seed": False, "household": household,
-            "village_id": village, "date": "2020-01-01", "plots": plots,
-        })
+        """`grown` has each local name with its square meters. Returns the household's id."""
+        answers = visit_of(0, crop, grown, description) | {"household": household, "village_id": village}
+        return self.call("households/record", answers=answers)
+
+    def revisit(self, household_id, years_later, crop, grown, description=""):
+        self.call("households/revisit", id=household_id, visit=visit_of(years_later, crop, grown, description))
+
+    def timed(self, export, **arguments):
+        started = time.monotonic()
+        reply = self.call(export, **arguments)
+        print(f"{export} took {time.monotonic() - started:.2f} s")
+        return reply
+
+
+def visit_of(years_later, crop, grown, description):
+    plots = [
+        {
+            "id": i, "crop_id": crop, "name": name, "description": description,
+            "area": {"amount": land, "unit": "square_meters"},
+        }
+        for i, (name, land) in enumerate(grown)
+    ]
+    return {"has_agreed": True, "offers_seed": False, "date": f"{1990 + years_later}-01-01", "plots": plots}
 
 
 def connect(port):
