@@ -108,17 +108,18 @@ pub fn leavers_households_called(
 pub data Report {
   officer_id: Text,
   village_id: Text,
-  seed_donor: Text?,          // The household's name.
-  plots: List<Plot>,          // At its latest visit.
-  earlier_plots: List<Plot>,  // At all the visits before that.
-  first_plots: List<Plot>?,   // At its first visit, if it has had another.
+  seed_donor: Text?,  // The household's name.
+  plots: List<Plot>,  // At its latest visit.
+  earlier: List<List<Plot>>,  // At each visit before that, from the first.
 }
 
 // Gives the key of each plot's name, from every visit.
 pub fn Report.name_keys(self) -> List<Text> {
   claim every name_key: Text { result.has(name_key) == figures.has_name(self, name_key) }
 
-  @plots.map(plot => key_of(plot.name)) + @earlier_plots.map(plot => key_of(plot.name))
+  var found = @plots.map(plot => key_of(plot.name))
+  for plots in @earlier { found.append(plots.map(plot => key_of(plot.name))) }
+  found
 }
 
 pub spec fn has_crop(stored: Private<History>, crop_id: Str) -> Bool {
@@ -140,14 +141,7 @@ pub spec fn allowed_report(stored: Private<History>, crop_id: Str) -> Report? {
     village_id: saved.village_id,
     seed_donor: if latest.offers_seed and plots.size > 0 { saved.household } else { none },
     plots,
-    earlier_plots: saved.visits[..saved.visits.size - 1].flat_map(
-      visit => visit.plots.filter(plot => plot.crop_id == crop_id)
-    ),
-    first_plots: if saved.visits.size > 1 {
-      saved.visits[0].plots.filter(plot => plot.crop_id == crop_id)
-    } else {
-      none
-    },
+    earlier: saved.visits[..saved.visits.size - 1].map(visit => visit.plots.filter(plot => plot.crop_id == crop_id)),
   }
 }
 
@@ -206,10 +200,7 @@ fn report_of(officer_id: Str, saved: History, crop_id: Str) -> Report {
     village_id: saved.village_id,
     seed_donor: if is_donor { saved.household } else { none },
     plots,
-    earlier_plots: saved.visits[..saved.visits.size - 1].flat_map(
-      visit => plots_of(visit, crop_id)
-    ),
-    first_plots: if saved.visits.size > 1 { plots_of(saved.visits[0], crop_id) } else { none },
+    earlier: saved.visits[..saved.visits.size - 1].map(visit => plots_of(visit, crop_id)),
   }
 }
 

@@ -117,10 +117,16 @@ fn grouped_by(links: [Link]) -> Grouping {
 }
 
 fn spellings_in(reports: [Report], links: [Link]) -> Map<Text, Text> {
+  var latest = Map<Text, Int>(), earlier = Map<Text, Int>()
+  for report in reports {
+    count_spellings(edit latest, report.plots)
+    for plots in report.earlier { count_spellings(edit earlier, plots) }
+  }
+
   // Earlier visits only spell the names that have gone, so being revisited gives no more say.
   var spellings = Map<Text, Text>()
-  add_usual_spellings(edit spellings, reports, report => report.plots)
-  add_usual_spellings(edit spellings, reports, report => report.earlier_plots)
+  add_commonest(edit spellings, latest)
+  add_commonest(edit spellings, earlier)
 
   // A link outlasts the households that reported its names.
   for link in links {
@@ -130,13 +136,12 @@ fn spellings_in(reports: [Report], links: [Link]) -> Map<Text, Text> {
   spellings
 }
 
-// Adds the commonest spelling of each name that has none yet. A tie goes to the one that sorts first.
-fn add_usual_spellings(edit spellings: Map<Text, Text>, reports: [Report], plots_in: fn(Report) -> [Plot]) {
-  var uses = Map<Text, Int>()
-  for report in reports {
-    for plot in plots_in(report) { uses.get_or_insert(tidy(plot.name), 0) += 1 }
-  }
+fn count_spellings(edit uses: Map<Text, Int>, plots: [Plot]) {
+  for plot in plots { uses.get_or_insert(tidy(plot.name), 0) += 1 }
+}
 
+// Spells each name that has no spelling yet. A tie goes to the one that sorts first.
+fn add_commonest(edit spellings: Map<Text, Text>, uses: Map<Text, Int>) {
   for (_, spelling) in uses.map((spelling, count) => (-count, spelling)).sorted() {
     _ = spellings.get_or_insert(key_of(spelling), spelling)
   }

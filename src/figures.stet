@@ -62,12 +62,12 @@ pub spec fn box_of(grown: Tally, lines: Lines) -> Cell {
 
 // Of the households with several visits, those that grew it at the first.
 pub spec fn growers_then(reports: [Report], names: Grouping, variety: Str) -> Int {
-  reports.count(report => report.first_plots is some(first) and grows(first, names, variety))
+  reports.count(report => report.earlier.size > 0 and grows(report.earlier[0], names, variety))
 }
 
 // Of the same households, those that grow it at the latest.
 pub spec fn growers_now(reports: [Report], names: Grouping, variety: Str) -> Int {
-  reports.count(report => report.first_plots is not none and grows(report.plots, names, variety))
+  reports.count(report => report.earlier.size > 0 and grows(report.plots, names, variety))
 }
 
 pub spec fn is_trend_of(trend: Trend, reports: [Report], names: Grouping, variety: Str) -> Bool {
@@ -82,7 +82,7 @@ pub spec fn is_slipping(reports: [Report], names: Grouping, variety: Str) -> Boo
 
 // Whether any of the household's visits has the variety.
 pub spec fn has_grown(report: Report, names: Grouping, variety: Str) -> Bool {
-  grows(report.plots, names, variety) or grows(report.earlier_plots, names, variety)
+  grows(report.plots, names, variety) or report.earlier.any(plots => grows(plots, names, variety))
 }
 
 pub spec fn is_in_any_visit(reports: [Report], names: Grouping, variety: Str) -> Bool {
@@ -100,7 +100,7 @@ pub spec fn in_village(reports: [Report], village_id: Str) -> [Report] {
 // Whether any of the household's visits has this local name.
 pub spec fn has_name(report: Report, name_key: Str) -> Bool {
   report.plots.any(plot => key_of(plot.name) == name_key)
-    or report.earlier_plots.any(plot => key_of(plot.name) == name_key)
+    or report.earlier.any(plots => plots.any(plot => key_of(plot.name) == name_key))
 }
 
 // It's unconfirmed, and no visit in its village has its own name. Links don't come into it.

@@ -67,7 +67,10 @@ pub fn names_in(survey: CropSurvey) -> List<LocalName> {
 fn descriptions_in(survey: CropSurvey) -> Map<Text, List<Text>> {
   var found = Map<Text, List<Text>>()
   for report in survey.reports { add_descriptions(edit found, report.plots) }
-  for report in survey.reports { add_descriptions(edit found, report.earlier_plots) }
+  for report in survey.reports {
+    for plots in report.earlier { add_descriptions(edit found, plots) }
+  }
+
   found
 }
 

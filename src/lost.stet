@@ -68,8 +68,10 @@ pub fn of_crop(survey: CropSurvey, names: Grouping) -> List<LostVariety> {
 fn earlier_villages(reports: [Report], names: Grouping) -> Map<Text, Set<Text>> {
   var found = Map<Text, Set<Text>>()
   for report in reports {
-    for plot in report.earlier_plots {
-      _ = found.get_or_insert(names.variety_of(key_of(plot.name)), Set()).add(report.village_id)
+    for plots in report.earlier {
+      for plot in plots {
+        _ = found.get_or_insert(names.variety_of(key_of(plot.name)), Set()).add(report.village_id)
+      }
     }
   }
 

@@ -19,7 +19,7 @@ pub fn Trends.new(reports: [Report], names: Grouping) -> Trends {
 
   var first = List<Farm>(), latest = List<Farm>()
   for report in reports {
-    first_plots = report.first_plots else continue
+    first_plots = report.earlier.first() else continue
     first.push(farm_of(first_plots))
     latest.push(farm_of(report.plots))
   }
