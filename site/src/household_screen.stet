@@ -39,7 +39,7 @@ view HouseholdScreen(id: Text) at "/households/{id}" in Shell {
   fn remove_latest() {
     is_sure = await dialog.confirm(
       "Remove the visit of {locale.date(@latest.date)}?",
-      detail: "The visit before it will count again. This can't be undone.",
+      detail: "The visit before it will count again, with any offer of seed that it had. This can't be undone.",
       accept: "Remove it",
       is_destructive: true,
     )
@@ -68,7 +68,7 @@ view HouseholdScreen(id: Text) at "/households/{id}" in Shell {
   <VisitTable id={id} visits={@visits}/>
   <div class="row">
     if @household.visits > 1 {
-      <button class="ghost" on.click={await remove_latest()}>"Remove the latest visit"</button>
+      <button on.click={await remove_latest()}>"Remove the latest visit"</button>
     }
     <button class="ghost danger end" on.click={await withdraw()}>"Withdraw from the survey"</button>
   </div>
