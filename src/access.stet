@@ -108,8 +108,8 @@ pub fn leavers_households_called(
 pub data Report {
   officer_id: Text,
   village_id: Text,
-  seed_donor: Text?,  // The household's name.
-  plots: List<Plot>,  // At its latest visit.
+  seed_donor: Text?,          // The household's name.
+  plots: List<Plot>,          // At its latest visit.
   earlier: List<List<Plot>>,  // At each visit before that, from the first.
 }
 
@@ -141,7 +141,9 @@ pub spec fn allowed_report(stored: Private<History>, crop_id: Str) -> Report? {
     village_id: saved.village_id,
     seed_donor: if latest.offers_seed and plots.size > 0 { saved.household } else { none },
     plots,
-    earlier: saved.visits[..saved.visits.size - 1].map(visit => visit.plots.filter(plot => plot.crop_id == crop_id)),
+    earlier: saved.visits[..saved.visits.size - 1].map(
+      visit => visit.plots.filter(plot => plot.crop_id == crop_id)
+    ),
   }
 }
 

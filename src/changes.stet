@@ -1,8 +1,11 @@
 // What the return visits show, over every crop.
+part proofs/changes
+
 import server/backend { Staff }
 import ../share/naming { key_of }
 import ./crop_survey { CropSurvey }
 import ./crops
+import ./figures
 import ./lost { LostVariety }
 import ./state { State }
 import ./varieties { Variety }
@@ -14,26 +17,99 @@ pub data Changes {
   no_longer_grown: List<LostVariety>,
 }
 
+// Of this crop, it has each variety that's slipping exactly once, and no other.
+spec fn is_slipping_list(listed: [Variety], survey: CropSurvey) -> Bool {
+  has_each_once = every name_key: Text {
+    times = listed.count(it => it.crop.id == survey.crop.id and it.name_key == name_key)
+    times == if figures.is_slipping(survey.reports, survey.names, name_key) { 1 } else { 0 }
+  }
+
+  has_each_once and every variety in listed {
+    if variety.crop.id == survey.crop.id { varieties.is_right(variety, survey, survey.names) }
+  }
+}
+
+// Both lists are right for the visits, links and samples that are saved for this crop.
+spec fn are_saved_lists_for(
+  slipping: [Variety],
+  gone: [LostVariety],
+  db: State,
+  crop_id: Str,
+) -> Bool {
+  any survey: CropSurvey {
+    survey.is_read_from(db, crop_id)
+      and is_slipping_list(slipping, survey)
+      and lost.is_list_for(gone, survey, survey.names)
+  }
+}
+
 export query overview(curator: Staff, db: State) -> Changes {
+  claim succeeds and every id: Text {
+    if db.crops.row(id) is not none {
+      are_saved_lists_for(result.slipping, result.no_longer_grown, db, id)
+    }
+  }
+
+  claim succeeds
+    and result.slipping.all(it => db.crops.row(it.crop.id) is not none)
+    and result.no_longer_grown.all(it => db.crops.row(it.crop.id) is not none)
+
+  listed = crops.all(db)
   var slipping = List<Variety>(), gone = List<LostVariety>()
-  for crop in crops.all(db) {
+  for at, crop in listed {
+    invariant every i in 0..at { are_saved_lists_for(slipping, gone, db, listed[i].id) }
+    invariant every variety in slipping { listed[..at].any(it => it.id == variety.crop.id) }
+    invariant every variety in gone { listed[..at].any(it => it.id == variety.crop.id) }
+
     found = of_crop(db, curator, crop.id)
+    proof other_crops_dont_matter(
+      found.slipping, found.no_longer_grown, slipping, gone, db, crop.id,
+    )
+    prove every i in 0..at {
+      are_saved_lists_for(slipping + found.slipping, gone + found.no_longer_grown, db, listed[i].id)
+    } by {
+      other_crops_dont_matter(
+        slipping,
+        gone,
+        found.slipping,
+        found.no_longer_grown,
+        db,
+        listed[i].id,
+      )
+    }
+
     slipping.append(found.slipping)
     gone.append(found.no_longer_grown)
   }
 
+  spec unsorted_gone = gone
   households = db.households.size()
-  Changes {
+  shown = Changes {
     households,
     revisited: households - db.households.count_by(it => it.visits, 1),
     slipping: greatest_loss_first(slipping),
     no_longer_grown: gone.sorted_by(it => (key_of(it.crop.name), it.name_key[..])),
   }
+
+  prove every crop in listed {
+    are_saved_lists_for(shown.slipping, shown.no_longer_grown, db, crop.id)
+  } by {
+    order_doesnt_matter(shown.slipping, shown.no_longer_grown, slipping, unsorted_gone, db, crop.id)
+  }
+
+  shown
 }
 
 pub data CropChanges { slipping: List<Variety>, no_longer_grown: List<LostVariety> }
 
 pub fn of_crop(db: State, curator: Staff, crop_id: Str) -> CropChanges {
+  claim succeeds == (db.crops.row(crop_id) is not none)
+  claim if succeeds {
+    are_saved_lists_for(result.slipping, result.no_longer_grown, db, crop_id)
+      and result.slipping.all(it => it.crop.id == crop_id)
+      and result.no_longer_grown.all(it => it.crop.id == crop_id)
+  }
+
   survey = CropSurvey(db, curator, crop_id)
   CropChanges {
     slipping: varieties.of_crop(survey, survey.names).filter(it => it.is_slipping),

@@ -166,7 +166,9 @@ pub fn CropSurvey.other_names(self, names: Grouping) -> Map<Text, List<Text>> {
 }
 
 pub fn CropSurvey.collected(self, names: Grouping) -> Set<Text> {
-  claim every variety: Text { result.has(variety) == figures.is_collected(@samples, names, variety) }
+  claim every variety: Text {
+    result.has(variety) == figures.is_collected(@samples, names, variety)
+  }
 
   trusted = @samples.filter(it => not it.is_in_doubt)
   Set.of(trusted.map(it => names.variety_of(key_of(it.sample.name))))
@@ -301,6 +303,11 @@ fn put_commonest_first(edit shares: Map<Text, List<VillageShare>>) {
 
 pub fn farm_of(plots: [Plot]) -> Farm {
   claim is_farm_of(result.plantings, plots)
+  claim every names: Grouping {
+    every variety: Text {
+      counting.grows(result.plantings, names, variety) == figures.grows(plots, names, variety)
+    }
+  }
 
   Farm { plantings: plots.map(planting_of) }
 }

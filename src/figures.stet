@@ -71,7 +71,8 @@ pub spec fn growers_now(reports: [Report], names: Grouping, variety: Str) -> Int
 }
 
 pub spec fn is_trend_of(trend: Trend, reports: [Report], names: Grouping, variety: Str) -> Bool {
-  trend.then == growers_then(reports, names, variety) and trend.now == growers_now(reports, names, variety)
+  trend.then == growers_then(reports, names, variety)
+    and trend.now == growers_now(reports, names, variety)
 }
 
 // Someone still grows it, its then is above zero, and its now is at most two thirds of that.
@@ -93,14 +94,30 @@ pub spec fn is_no_longer_grown(reports: [Report], names: Grouping, variety: Str)
   is_in_any_visit(reports, names, variety) and growers(reports, names, variety) == 0
 }
 
+// Those of these villages where any visit has the variety.
+pub spec fn villages_reporting(
+  villages: [Village],
+  reports: [Report],
+  names: Grouping,
+  variety: Str,
+) -> [Village] {
+  villages.filter(
+    village => reports.any(it => it.village_id == village.id and has_grown(it, names, variety))
+  )
+}
+
 pub spec fn in_village(reports: [Report], village_id: Str) -> [Report] {
   reports.filter(report => report.village_id == village_id)
 }
 
+pub spec fn are_any_called(plots: [Plot], name_key: Str) -> Bool {
+  plots.any(plot => key_of(plot.name) == name_key)
+}
+
 // Whether any of the household's visits has this local name.
 pub spec fn has_name(report: Report, name_key: Str) -> Bool {
-  report.plots.any(plot => key_of(plot.name) == name_key)
-    or report.earlier.any(plots => plots.any(plot => key_of(plot.name) == name_key))
+  are_any_called(report.plots, name_key)
+    or report.earlier.any(plots => are_any_called(plots, name_key))
 }
 
 // It's unconfirmed, and no visit in its village has its own name. Links don't come into it.

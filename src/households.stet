@@ -16,16 +16,21 @@ import ./visible_names
 pub data Household { key id: Text, answers: Interview, visits: Int }
 
 fn Household.new(id: Str, saved: History) -> Household {
+  claim result.id == id and result.shows(saved)
+
   Household { id, answers: saved.interview_at(saved.visits.size - 1), visits: saved.visits.size }
+}
+
+spec fn Household.shows(self, saved: History) -> Bool {
+  @answers.household == saved.household
+    and @answers.village_id == saved.village_id
+    and identical(@answers.visit(), saved.visits[saved.visits.size - 1])
+    and @visits == saved.visits.size
 }
 
 // It's one of this officer's households, as it's saved.
 spec fn is_own(db: State, user: User, shown: Household) -> Bool {
-  held_by(db, user, shown.id) is some(saved)
-    and shown.answers.household == saved.household
-    and shown.answers.village_id == saved.village_id
-    and identical(some(shown.answers.visit()), saved.visits.last())
-    and shown.visits == saved.visits.size
+  held_by(db, user, shown.id) is some(saved) and shown.shows(saved)
 }
 
 // Gives the latest visited first.
@@ -37,6 +42,7 @@ export query mine(user: User, db: State) -> List<Household> {
   }
 
   var listed = access.own_households(db, user).map((id, saved) => Household(id, saved))
+  prove every shown in listed { is_own(db, user, shown) }
   listed.sort_by(household => (household.answers.date, key_of(household.answers.household)))
   listed.reversed()
 }

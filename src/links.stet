@@ -17,7 +17,12 @@ pub data Proposal { pair: Pair, name_keys: List<Text> }
 
 // Each of the two varieties is in `apart` or in `lost`, unless every household that reported it has
 // withdrawn. `together` is none if nobody grows either.
-pub data Preview { proposal: Proposal, apart: List<Variety>, lost: List<LostVariety>, together: Variety? }
+pub data Preview {
+  proposal: Proposal,
+  apart: List<Variety>,
+  lost: List<LostVariety>,
+  together: Variety?,
+}
 
 // Shows what linking would do, and saves nothing.
 export query preview(curator: Staff, db: State, pair: Pair) -> Preview {

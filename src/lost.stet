@@ -1,4 +1,6 @@
 // The varieties that are no longer grown, which are in some visit but in nobody's latest.
+part proofs/lost
+
 import ../share/naming { key_of }
 import ./access { Report }
 import ./crop_survey { CropSurvey }
@@ -6,6 +8,7 @@ import ./crops { Crop }
 import ./figures { has_grown, is_no_longer_grown }
 import ./grouping { Grouping }
 import ./trends { Trend, Trends }
+import ./varieties { Variety }
 import ./villages { Village }
 
 pub data LostVariety {
@@ -20,13 +23,12 @@ pub data LostVariety {
 
 pub spec fn is_right(variety: LostVariety, survey: CropSurvey, names: Grouping) -> Bool {
   LostVariety { crop, name_key, villages: listed, trend, is_collected, .. } = variety
-  reporting = survey.villages.filter(village => {
-    survey.reports.any(it => it.village_id == village.id and has_grown(it, names, name_key))
-  })
-
   crop == survey.crop
     and is_no_longer_grown(survey.reports, names, name_key)
-    and identical(listed[..], reporting)
+    and identical(
+      listed[..],
+      figures.villages_reporting(survey.villages, survey.reports, names, name_key),
+    )
     and figures.is_trend_of(trend, survey.reports, names, name_key)
     and is_collected == figures.is_collected(survey.samples, names, name_key)
 }
@@ -53,27 +55,107 @@ pub fn of_crop(survey: CropSurvey, names: Grouping) -> List<LostVariety> {
 
   (other_names, collected) = (survey.other_names(names), survey.collected(names))
   changes = Trends(survey.reports, names)
-  homes.map((name_key, village_ids) => LostVariety {
+  found = homes.map((name_key, village_ids) => LostVariety {
     crop: survey.crop,
     name_key,
     name: survey.spelling(name_key),
     other_names: other_names.get(name_key) else [],
-    villages: survey.villages.filter(village => village_ids.has(village.id)),
+    villages: villages_with_ids(survey.villages, village_ids),
     trend: changes.of(name_key),
     is_collected: collected.has(name_key),
   })
-}
 
-// For each variety that's in an earlier visit, gives the ids of those visits' villages.
-fn earlier_villages(reports: [Report], names: Grouping) -> Map<Text, Set<Text>> {
-  var found = Map<Text, Set<Text>>()
-  for report in reports {
-    for plots in report.earlier {
-      for plot in plots {
-        _ = found.get_or_insert(names.variety_of(key_of(plot.name)), Set()).add(report.village_id)
+  prove every name_key: Text {
+    homes.has(name_key) == is_no_longer_grown(survey.reports, names, name_key)
+  }
+
+  prove every name_key: Text {
+    if homes.has(name_key) {
+      every report in survey.reports { not figures.grows(report.plots, names, name_key) }
+    }
+  }
+
+  prove found.all_distinct(it => it.name_key)
+  prove every name_key: Text {
+    found.any(it => it.name_key == name_key) == homes.has(name_key)
+  }
+
+  prove every name_key: Text { found.count(it => it.name_key == name_key) <= 1 }
+  prove every name_key: Text {
+    every id: Text {
+      if homes.has(name_key) {
+        has_village(homes, name_key, id)
+          == survey.reports.any(it => it.village_id == id and has_grown(it, names, name_key))
       }
     }
   }
 
+  prove every variety in found {
+    identical(
+      variety.villages[..],
+      figures.villages_reporting(survey.villages, survey.reports, names, variety.name_key),
+    )
+  } by {
+    spec ids = homes.get(variety.name_key) else Set()
+    prove identical(variety.villages[..], among(survey.villages, ids))
+    same_villages(survey.villages, ids, survey.reports, names, variety.name_key)
+  }
+
+  prove every variety in found { is_right(variety, survey, names) }
+  prove every name_key: Text {
+    found.count(it => it.crop.id == survey.crop.id and it.name_key == name_key)
+      == found.count(it => it.name_key == name_key)
+  }
+
   found
+}
+
+fn villages_with_ids(listed: [Village], ids: Set<Text>) -> List<Village> {
+  claim identical(result[..], among(listed, ids))
+
+  listed.filter(village => ids.has(village.id))
+}
+
+// For each variety that's in an earlier visit, gives the ids of those visits' villages.
+fn earlier_villages(reports: [Report], names: Grouping) -> Map<Text, Set<Text>> {
+  claim are_earlier_villages(result, reports, names)
+
+  var found = Map<Text, Set<Text>>()
+  for at, report in reports {
+    invariant are_earlier_villages(found, reports[..at], names)
+
+    add_village(edit found, earlier_varieties(report, names), report.village_id)
+  }
+
+  found
+}
+
+fn earlier_varieties(report: Report, names: Grouping) -> List<Text> {
+  claim every variety: Text { result.has(variety) == grew_earlier(report, names, variety) }
+
+  report.earlier.flat_map(plots => plots.map(plot => names.variety_of(key_of(plot.name))))
+}
+
+fn add_village(edit found: Map<Text, Set<Text>>, grown: [Text], village_id: Str) {
+  claim have_gained(old found, found, grown, village_id)
+
+  for at, variety in grown {
+    invariant have_gained(old found, found, grown[..at], village_id)
+
+    _ = found.get_or_insert(variety, Set()).add(village_id)
+  }
+}
+
+// No variety can vanish from a curator's screens, or be shown as both grown and gone.
+pub proof fn is_in_one_box_or_lost(
+  boxed: [Variety],
+  gone: [LostVariety],
+  survey: CropSurvey,
+  name_key: Str,
+) {
+  require varieties.is_list_for(boxed, survey, survey.names),
+    is_list_for(gone, survey, survey.names)
+  claim boxed.count(it => it.crop.id == survey.crop.id and it.name_key == name_key)
+      + gone.count(it => it.crop.id == survey.crop.id and it.name_key == name_key)
+    == if figures.is_in_any_visit(survey.reports, survey.names, name_key) { 1 } else { 0 }
 }

@@ -18,6 +18,7 @@ import ./people
 import ./privacy_proofs
 import ./routes
 import ./state { database }
+import ./visit_proofs
 
 // No other code can look inside a saved interview.
 claim never uses private_rows.read_as except [

@@ -4,7 +4,8 @@ import server/backend { Staff, User }
 import server/private_rows { Private }
 import ../share/interview { Remark }
 import ../share/naming { Name }
-import ./access { Report, allowed_report, saved_reports }
+import ./access { Report, allowed_report, history_in, saved_reports }
+import ./changes
 import ./crop_survey { CropSurvey }
 import ./history { History }
 import ./links
@@ -15,12 +16,13 @@ import ./state { State }
 import ./variety_details
 
 // What a curator can ask about one crop, with its arguments. Add a case for each new query. Those
-// that go over every crop, which are `overview`, `crops_to_review` and `samples.list`, are worked
-// out from each one's reports.
+// that go over every crop, which are the two `overview`s, `crops_to_review` and `samples.list`, are
+// worked out from each one's reports.
 pub type Question =
   | reports(crop_id: Text)
   | survey(crop_id: Text)
   | boxes(crop_id: Text)
+  | changes(crop_id: Text)
   | variety(crop_id: Text, name: Text)
   | names(crop_id: Text)
   | preview(links.Pair)
@@ -30,6 +32,7 @@ type Reply =
   | reports(List<Report>)
   | survey(CropSurvey)
   | boxes(results.CropResults?)
+  | changes(changes.CropChanges)
   | variety(variety_details.VarietyDetails)
   | names(local_names.NameBook?)
   | preview(links.Preview)
@@ -40,6 +43,7 @@ fn reply_to(db: State, curator: Staff, question: Question) -> Reply {
     :reports(crop_id) => :reports(access.reports(db, curator, crop_id))
     :survey(crop_id) => :survey(CropSurvey(db, curator, crop_id))
     :boxes(crop_id) => :boxes(results.of_crop(curator, db, crop_id))
+    :changes(crop_id) => :changes(changes.of_crop(db, curator, crop_id))
     :variety(crop_id, name) => :variety(variety_details.by_name(curator, db, crop_id, name))
     :names(crop_id) => :names(local_names.book(curator, db, crop_id))
     :preview(pair) => :preview(links.preview(curator, db, pair))
@@ -76,12 +80,15 @@ pub fn name_and_notes_change_no_reply(
 
   before = copy db
   spec rows = db.households.entries()
-  rewritten = Private(stored.owner, History { ..saved, household, visits })
+  changed = History { ..saved, household, visits }
+  rewritten = Private(stored.owner, copy changed)
   db.households.put(id, copy rewritten)
   spec new_rows = db.households.entries()
 
   prove every crop_id: Text {
     identical(allowed_report(stored, crop_id), allowed_report(rewritten, crop_id))
+  } by {
+    same_report(stored, rewritten, saved, changed, crop_id)
   }
 
   prove every crop_id: Text {
@@ -105,6 +112,27 @@ fn get_same_reply(a: State, b: State, curator: Staff, question: Question) -> Pro
   second = outcome(() => reply_to(b, curator, question))
   prove identical(first, second) by { cases question }
   proof_only(identical(first, second))
+}
+
+// A report goes by each visit's plots, and only by the latest one's offer of seed.
+proof fn same_report(
+  a: Private<History>,
+  b: Private<History>,
+  one: History,
+  other: History,
+  crop_id: Str,
+) {
+  require identical(history_in(a), some(one)), identical(history_in(b), some(other))
+  require a.owner == b.owner,
+    one.village_id == other.village_id,
+    one.visits.size == other.visits.size
+  require every i in 0..one.visits.size { identical(one.visits[i].plots, other.visits[i].plots) }
+  require one.latest().offers_seed == other.latest().offers_seed
+  require one.household == other.household or not one.latest().offers_seed
+
+  claim identical(allowed_report(a, crop_id), allowed_report(b, crop_id))
+
+  prove one.has_crop(crop_id) == other.has_crop(crop_id)
 }
 
 proof fn same_reports(a: [(Text, Private<History>)], b: [(Text, Private<History>)], crop_id: Str) {

@@ -200,6 +200,11 @@ fn check_is_grown_in(survey: CropSurvey, name: Str, village: villages.Village) {
 // Gives the key of each plot's name. Earlier visits count, since giving a variety up doesn't change
 // what's in the bag.
 fn names_reported_in(survey: CropSurvey, village_id: Str) -> List<Text> {
+  claim every name_key: Text {
+    result.has(name_key)
+      == survey.reports.any(it => it.village_id == village_id and figures.has_name(it, name_key))
+  }
+
   survey.reports.flat_map(report => {
     if report.village_id == village_id { report.name_keys() } else { [] }
   })

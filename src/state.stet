@@ -29,7 +29,7 @@ pub data Sample {
 pub data HouseholdIndexes {
   officer: store.Index<Text>,
   village: store.Index<Text>,
-  crop: store.Index<Text>,  // those of every visit
+  crop: store.Index<Text>,   // those of every visit
   visits: store.Index<Int>,  // how many there are
 }
 

@@ -134,7 +134,9 @@ pub fn Model.growers(self, grain: Grain, words: [Word]) -> List<Farm> {
   @farms.map(it => it.1).filter(farm => farm.latest().land_under(grain, words) > 0)
 }
 
-pub fn Model.revisited(self) -> List<Farm> { @farms.map(it => it.1).filter(it => it.calls.size > 1) }
+pub fn Model.revisited(self) -> List<Farm> {
+  @farms.map(it => it.1).filter(it => it.calls.size > 1)
+}
 
 fn Model.then_and_now(self, grain: Grain, words: [Word]) -> (Int, Int) {
   (
@@ -144,7 +146,9 @@ fn Model.then_and_now(self, grain: Grain, words: [Word]) -> (Int, Int) {
 }
 
 pub fn Model.is_reported(self, grain: Grain, word: Word, place: Place) -> Bool {
-  @farms.any(((_, farm)) => farm.place == place and farm.calls.any(it => it.land_under(grain, [word]) > 0))
+  @farms.any(
+    ((_, farm)) => farm.place == place and farm.calls.any(it => it.land_under(grain, [word]) > 0)
+  )
 }
 
 pub fn Model.doubts(self, seed: Seed) -> Bool {
@@ -156,7 +160,8 @@ pub fn Model.doubts(self, seed: Seed) -> Bool {
 pub fn Model.spelling(self, grain: Grain, word: Word) -> Text? {
   for calls in [@farms.map(it => it.1.latest()), @farms.flat_map(it => it.1.calls)] {
     patches = calls.flat_map(it => it.patches)
-    uses = patches.filter(it => it.grain == grain and it.name.word == word).map(it => it.name.shown())
+    uses =
+      patches.filter(it => it.grain == grain and it.name.word == word).map(it => it.name.shown())
     commonest = uses.sorted().min_by(spelling => -uses.count(it => it == spelling))
     if commonest is some(spelling) { return spelling }
   }

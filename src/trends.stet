@@ -4,7 +4,7 @@ import ../share/boxes { Tally }
 import ./access { Report }
 import ./counting { Farm, tally }
 import ./crop_survey { farm_of }
-import ./figures { is_trend_of }
+import ./figures { growers_now, growers_then, is_trend_of }
 import ./grouping { Grouping }
 
 // How many of them grew a variety at their first visit, and how many grow it at their latest.
@@ -18,7 +18,14 @@ pub fn Trends.new(reports: [Report], names: Grouping) -> Trends {
   claim every variety: Text { is_trend_of(result.of(variety), reports, names, variety) }
 
   var first = List<Farm>(), latest = List<Farm>()
-  for report in reports {
+  for at, report in reports {
+    invariant every variety: Text {
+      first.count(it => counting.grows(it.plantings, names, variety))
+          == growers_then(reports[..at], names, variety)
+        and latest.count(it => counting.grows(it.plantings, names, variety))
+          == growers_now(reports[..at], names, variety)
+    }
+
     first_plots = report.earlier.first() else continue
     first.push(farm_of(first_plots))
     latest.push(farm_of(report.plots))

@@ -71,7 +71,11 @@ export query by_name(curator: Staff, db: State, crop_id: Text, name: Text) -> Va
     links: local_names.links_in(db, survey)
       .filter(it => survey.variety_called(it.name) == name_key),
     samples: samples.of_variety(db, survey, name_key),
-    sources: sources_of(survey, name_key, if standing is :grown(variety) { variety.villages } else { [] }),
+    sources: sources_of(
+      survey,
+      name_key,
+      if standing is :grown(variety) { variety.villages } else { [] },
+    ),
   }
 }
 

@@ -91,7 +91,11 @@ view SlippingTable(listed: [Variety]) {
     view cell(row, field) {
       variety = listed.get(row.at) else return
       match field {
-        "names" => <VarietyName crop_id={variety.crop.id} name={variety.name} other_names={variety.other_names}/>
+        "names" => <VarietyName
+          crop_id={variety.crop.id}
+          name={variety.name}
+          other_names={variety.other_names}
+        />
         "advice" => <BoxBadges variety={variety}/>
         "is_collected" => <YesOrNo is_yes={row.is_collected}/>
         else => "{@table.cell_text(row, field)}"
@@ -125,11 +129,19 @@ view LostTable(listed: [LostVariety]) {
   live rows = List.filled_by(listed.size, i => LostRow(i, listed[i]))
   live table = data_table.table(@rows, row => row.id, @columns)
 
-  <DataTable table={@table} label="No longer grown" empty="Every variety in the survey is still grown.">
+  <DataTable
+    table={@table}
+    label="No longer grown"
+    empty="Every variety in the survey is still grown."
+  >
     view cell(row, field) {
       variety = listed.get(row.at) else return
       match field {
-        "names" => <VarietyName crop_id={variety.crop.id} name={variety.name} other_names={variety.other_names}/>
+        "names" => <VarietyName
+          crop_id={variety.crop.id}
+          name={variety.name}
+          other_names={variety.other_names}
+        />
         "is_collected" => <YesOrNo is_yes={row.is_collected}/>
         else => "{@table.cell_text(row, field)}"
       }

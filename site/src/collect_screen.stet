@@ -23,7 +23,9 @@ view CollectScreen() at "/collect" in CuratorShell {
   <header>
     <hgroup>
       <h1>"To collect"</h1>
-      <p>"The varieties that few households still grow or that are slipping, with the most at risk first."</p>
+      <p>
+        "The varieties that few households still grow or that are slipping, with the most at risk first."
+      </p>
     </hgroup>
   </header>
   <DoubtList listed={@collected.filter(sample => sample.is_in_doubt)}/>
@@ -112,11 +114,19 @@ view WantedTable(wanted: [Variety]) {
   live rows = List.filled_by(wanted.size, i => Row(i + 1, wanted[i]))
   live table = data_table.table(@rows, row => row.id, @columns)
 
-  <DataTable table={@table} label="To collect" empty="No rare or slipping variety is waiting to be collected.">
+  <DataTable
+    table={@table}
+    label="To collect"
+    empty="No rare or slipping variety is waiting to be collected."
+  >
     view cell(row, field) {
       variety = wanted.get(row.rank - 1) else return
       match field {
-        "names" => <VarietyName crop_id={variety.crop.id} name={variety.name} other_names={variety.other_names}/>
+        "names" => <VarietyName
+          crop_id={variety.crop.id}
+          name={variety.name}
+          other_names={variety.other_names}
+        />
         "advice" => <BoxBadges variety={variety}/>
         "average_plot" => "{land_text(variety.grown.average_plot())}"
         else => "{@table.cell_text(row, field)}"
@@ -132,7 +142,10 @@ view WantedTable(wanted: [Variety]) {
 
 fn download(rows: [Row]) {
   var sheet = csv.Writer.for_people(',', [:general, :words, :words])
-  sheet.write_row(["Rank", "Variety", "Crop", "Box", "Households", "Average plot (m²)", "Villages", "Then", "Now", "Slipping"])
+  sheet.write_row([
+    "Rank", "Variety", "Crop", "Box", "Households", "Average plot (m²)", "Villages", "Then", "Now",
+    "Slipping",
+  ])
   for row in rows {
     sheet.write_row([
       "{row.rank}",

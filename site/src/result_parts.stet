@@ -6,7 +6,9 @@ import ../../src/varieties { Variety }
 pub fn households_text(count: Int) -> Text { count.with_noun("household", "households") }
 
 pub fn is_wanted(variety: Variety) -> Bool {
-  claim result == ((variety.cell is :few_small | :few_large or variety.is_slipping) and not variety.is_collected)
+  claim result
+    == ((variety.cell is :few_small | :few_large or variety.is_slipping)
+      and not variety.is_collected)
 
   (variety.cell.is_rare() or variety.is_slipping) and not variety.is_collected
 }

@@ -58,7 +58,8 @@ view VarietyScreen(crop_id: Text, name: Text = "") at "/boxes/{crop_id}/variety"
       <ul class="list">
         for local in @details.names { <NameRow local={local}/> }
       </ul>
-      if @details.standing is :grown(variety) and @details.names.sum(local => local.grown.households) > variety.grown.households {
+      if @details.standing is :grown(variety)
+          and @details.names.sum(local => local.grown.households) > variety.grown.households {
         <p class="muted">
           "A household that gave several of these names counts once for the variety."
         </p>
@@ -77,7 +78,11 @@ view CropLink(crop: Crop) { <a href="/boxes?crop={crop.id}">{crop.name}</a> }
 view LostFigures(variety: LostVariety) {
   <dl class="stats">
     <TrendStat trend={variety.trend}/>
-    <Stat label="Villages that reported it" value="{variety.villages.size}" remark={variety.villages.map(it => it.name).join(", ")}/>
+    <Stat
+      label="Villages that reported it"
+      value="{variety.villages.size}"
+      remark={variety.villages.map(it => it.name).join(", ")}
+    />
   </dl>
 }
 
@@ -102,7 +107,11 @@ view Figures(variety: Variety, crop_households: Int) {
 }
 
 view TrendStat(trend: Trend) {
-  <Stat label="Then and now" value="{trend.then} → {trend.now}" remark="Revisited households growing it"/>
+  <Stat
+    label="Then and now"
+    value="{trend.then} → {trend.now}"
+    remark="Revisited households growing it"
+  />
 }
 
 data Row { village: Text, households: Int, square_meters: Int, seed_donors: Text, officers: Text }
