@@ -54,11 +54,14 @@ export query overview(curator: Staff, db: State) -> Changes {
     and result.slipping.all(it => db.crops.row(it.crop.id) is not none)
     and result.no_longer_grown.all(it => db.crops.row(it.crop.id) is not none)
 
+  claim succeeds and has_greatest_loss_first(result.slipping)
+
   listed = crops.all(db)
   var slipping = List<Variety>(), gone = List<LostVariety>()
   for at, crop in listed {
     invariant every i in 0..at { are_saved_lists_for(slipping, gone, db, listed[i].id) }
     invariant every variety in slipping { listed[..at].any(it => it.id == variety.crop.id) }
+    invariant every variety in slipping { variety.trend.then > 0 }
     invariant every variety in gone { listed[..at].any(it => it.id == variety.crop.id) }
 
     found = of_crop(db, curator, crop.id)
@@ -106,7 +109,7 @@ pub fn of_crop(db: State, curator: Staff, crop_id: Str) -> CropChanges {
   claim succeeds == (db.crops.row(crop_id) is not none)
   claim if succeeds {
     are_saved_lists_for(result.slipping, result.no_longer_grown, db, crop_id)
-      and result.slipping.all(it => it.crop.id == crop_id)
+      and result.slipping.all(it => it.crop.id == crop_id and it.trend.then > 0)
       and result.no_longer_grown.all(it => it.crop.id == crop_id)
   }
 
@@ -117,11 +120,41 @@ pub fn of_crop(db: State, curator: Staff, crop_id: Str) -> CropChanges {
   }
 }
 
-fn greatest_loss_first(found: [Variety]) -> List<Variety> {
-  claim is_permutation(result, found)
+// Those that have lost the same share go by how many households grow them.
+spec fn may_come_before(a: Variety, b: Variety) -> Bool {
+  a_lost = (a.trend.then - a.trend.now) * b.trend.then
+  b_lost = (b.trend.then - b.trend.now) * a.trend.then
+  if a_lost != b_lost { a_lost > b_lost } else { a.grown.households <= b.grown.households }
+}
 
-  // The second sort keeps this order for equal shares, which it compares without rounding.
-  var ordered = found.sorted_by(it => (it.grown.households, key_of(it.crop.name), it.name_key[..]))
-  ordered.sort_with((a, b) => a.trend.now * b.trend.then < b.trend.now * a.trend.then)
+spec fn has_greatest_loss_first(listed: [Variety]) -> Bool {
+  every later in 0..listed.size {
+    every earlier in 0..later { may_come_before(listed[earlier], listed[later]) }
+  }
+}
+
+fn greatest_loss_first(found: [Variety]) -> List<Variety> {
+  proved require every variety in found { variety.trend.then > 0 }
+  claim is_permutation(result, found) and has_greatest_loss_first(result)
+
+  // The second sort keeps this order for those that tie.
+  var ordered = found.sorted_by(it => (key_of(it.crop.name), it.name_key[..]))
+  prove every a in ordered {
+    every b in ordered {
+      every c in ordered {
+        not is_worse_off(a, c) or is_worse_off(a, b) or is_worse_off(b, c)
+      }
+    }
+  } by {
+    is_an_order(a, b, c)
+  }
+
+  ordered.sort_with(is_worse_off)
   ordered
+}
+
+// This compares the shares that are left, without rounding them.
+fn is_worse_off(a: Variety, b: Variety) -> Bool {
+  (i128(a.trend.now) * b.trend.then, a.grown.households)
+    < (i128(b.trend.now) * a.trend.then, b.grown.households)
 }
