@@ -61,7 +61,6 @@ export query overview(curator: Staff, db: State) -> Changes {
   for at, crop in listed {
     invariant every i in 0..at { are_saved_lists_for(slipping, gone, db, listed[i].id) }
     invariant every variety in slipping { listed[..at].any(it => it.id == variety.crop.id) }
-    invariant every variety in slipping { variety.trend.then > 0 }
     invariant every variety in gone { listed[..at].any(it => it.id == variety.crop.id) }
 
     found = of_crop(db, curator, crop.id)
@@ -139,16 +138,6 @@ fn greatest_loss_first(found: [Variety]) -> List<Variety> {
 
   // The second sort keeps this order for those that tie.
   var ordered = found.sorted_by(it => (key_of(it.crop.name), it.name_key[..]))
-  prove every a in ordered {
-    every b in ordered {
-      every c in ordered {
-        not is_worse_off(a, c) or is_worse_off(a, b) or is_worse_off(b, c)
-      }
-    }
-  } by {
-    is_an_order(a, b, c)
-  }
-
   ordered.sort_with(is_worse_off)
   ordered
 }

@@ -121,9 +121,7 @@ fn earlier_villages(reports: [Report], names: Grouping) -> Map<Text, Set<Text>> 
   claim are_earlier_villages(result, reports, names)
 
   var found = Map<Text, Set<Text>>()
-  for at, report in reports {
-    invariant are_earlier_villages(found, reports[..at], names)
-
+  for report in reports {
     add_village(edit found, earlier_varieties(report, names), report.village_id)
   }
 

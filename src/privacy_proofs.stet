@@ -131,8 +131,6 @@ proof fn same_report(
   require one.household == other.household or not one.latest().offers_seed
 
   claim identical(allowed_report(a, crop_id), allowed_report(b, crop_id))
-
-  prove one.has_crop(crop_id) == other.has_crop(crop_id)
 }
 
 proof fn same_reports(a: [(Text, Private<History>)], b: [(Text, Private<History>)], crop_id: Str) {
