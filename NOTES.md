@@ -38,6 +38,7 @@ There are none.
 - There's no limit on what one officer records.
 - An officer can't record two households with the same name in one village. A household that two officers interview counts twice, and neither is warned.
 - Signing out erases a half-done interview or return visit, after asking. It's also lost, with no question, if the session ends and the page is then reloaded, or if someone else signs in.
+- An officer's list reminds them of each half-done return visit in that browser. Withdrawing the household there erases it.
 - A household that withdraws is removed with all its visits, and stops counting at once.
 - A disabled officer's households can't be revisited, and their latest visits go on counting.
 - To withdraw a disabled person's household, a curator gives its village and its name. Each of that person's interviews with that name there is removed. If there's none, the curator is told just that.

@@ -1,6 +1,6 @@
 # Varieties Slipping Away
 
-A farm survey for a seed bank. Field officers record which varieties each household grows, and on how much land. A curator links the local names that mean the same variety. The app puts each variety in one of four boxes, and shows which to collect first, which villages still have them, and whom to ask there. NOTES.md has the rules.
+A farm survey for a seed bank. Field officers record which varieties each household grows, and on how much land. A curator links the local names that mean the same variety. The app puts each variety in one of four boxes, and shows which to collect first, which villages still have them, and whom to ask there. Officers visit households again, and Changes shows which varieties are slipping or no longer grown. NOTES.md has the rules.
 
     ADMIN_EMAIL=you@example.org ADMIN_PASSWORD=a-long-password stet run --watch
 
@@ -9,61 +9,68 @@ That needs Node 22.15 or later. Open http://127.0.0.1:8081 and sign in with thos
 ## What's proved
 `stet prove` shows these for every input. The proofs end at what the server's queries return, and say nothing of a call that crashes. They take Stet's store and sign-in on trust, and take as given which spellings are the same name.
 
-**The curator's lists,** of all crops and of one, from the saved interviews, links and samples:
-- Each variety that someone grows is listed exactly once, and nothing else is listed.
+**The curator's lists,** of all crops and of one, from the saved visits, links and samples:
+- Each variety in someone's latest visit is listed exactly once, and nothing else is listed.
 - Two names are one variety just when a chain of that crop's links joins them.
-- A household counts once for a variety, and its areas are converted and added, with no rounding.
+- A household counts once for a variety, and only its latest visit's areas are converted and added, with no rounding.
 - A variety is in the box that its crop's lines call for, and is marked as collected just when one of its names has a sample that isn't in doubt.
-- A sample is in doubt just when it isn't confirmed, and no saved interview in its village has its crop under its own name. The list of samples has every one, and both it and a variety's screen are sent the right answer for each that they have.
+- A sample is in doubt just when it isn't confirmed, and no saved visit in its village has its crop under its own name. The list of samples has every one, and both it and a variety's screen are sent the right answer for each that they have.
 - It has each village that grows it once, with that village's own figures, and with the most households first. They add up to its totals.
 - The four boxes come in the order to collect them. Within a box, fewer households come first, and then less land.
-- A variety's own screen is sent the same figures, box and villages, and is only refused if its crop has gone or nobody grows it.
+- Its then and now count the revisited households that grew it at their first visit and at their latest. It's slipping just when its then is above zero, and its now is at most two thirds of that.
+- Changes is sent each slipping variety once, with the greatest share lost first, and then the fewest households. It's also sent each variety that's no longer grown once, with just the villages that reported it, and whether it's collected.
+- Every variety in any visit is either in exactly one box or no longer grown, never both.
+- A variety's own screen is sent the same figures, box and villages, or that it's no longer grown. It's only refused if its crop has gone or no visit has it.
 
-**Changes:**
-- Linking saves one link, between two names that weren't one variety yet. Separating removes one, and neither ever changes an interview. The counts depend only on the interviews and the links that are saved now, so separating restores them, whatever has happened in between.
-- An officer's recording, correcting or withdrawing a household changes no other.
-- Only its own officer records or corrects a household. Nobody else can remove it but a curator, and only while that officer is disabled.
+**What's saved:**
+- Linking saves one link, between two names that weren't one variety yet. Separating removes one, and neither ever changes a visit. The counts depend only on the visits and the links that are saved now, so separating restores them, whatever has happened in between.
+- An officer's recording, revisiting, correcting or withdrawing a household changes no other.
+- A return visit changes no earlier one, and removing it leaves the survey just as it was, which restores the counts. A correction changes only that visit, and the household's name and village.
+- A household has from 1 to 30 visits, each dated later than the one before. That's checked whenever one is made or read.
+- Only its own officer records or changes a household's visits. Nobody else can remove the household but a curator, and only while that officer is disabled.
 - A curator can withdraw any household of a disabled person's. That removes just that person's interviews with that name in that village, and is refused if there's none. Removing all of someone's interviews removes just theirs. Neither changes a link or a sample.
 - Only a curator changes links, crops, villages or seed samples.
 - Only a sample that's in doubt can be moved or confirmed. That lifts its doubt, and changes no other sample. A sample always keeps its village, date and label, and a confirmed one can only be removed.
-- Every interview has its household's agreement.
-- No change leaves an interview or a sample without its village or its crops. That's also checked on every save, and it's only checked for the rows that a new release starts with.
+- Every visit has its household's agreement.
+- No change leaves a visit or a sample without its village or its crops. That's also checked on every save, and it's only checked for the rows that a new release starts with.
 
 **Privacy:**
-- Only four functions can open a saved interview: one for its officer, one for curators' reports, one that finds a disabled person's households by village and name, and one that says whether its village and crops exist. The code that fills the table's indexes can too, and they hold its village and crops. Other code could only compare a whole interview with a guess.
-- An officer's list has all of their own households and no others, and they can open just those. The names that they're offered while typing come only from their own interviews.
-- A curator's report has only the officer, the village, that crop's plots, and the household's name if it offered seed.
-- Changing an interview's notes, or the name of a household that offered no seed, makes no difference to those reports. Nor does it change what the server sends or refuses for a crop's boxes, its names, a variety's screen, a link's preview or the names that a sample can be moved to.
+- Only four functions can open a saved household: one for its officer, one for curators' reports, one that finds a disabled person's households by village and name, and one that says whether its village and crops exist. The code that fills the table's indexes can too, and they hold its village, crops and number of visits. Other code could only compare a whole household with a guess.
+- An officer's list has all of their own households and no others, with each one's latest visit and number of visits. They can open just those, and are sent every visit. The names that they're offered while typing come only from their own visits.
+- A curator's report has only the officer, the village, that crop's plots at each visit, and the household's name if its latest visit offered seed and has that crop.
+- Changing any visit's notes, or the name of a household whose latest visit offered no seed, makes no difference to those reports. Nor does it change what the server sends or refuses for a crop's boxes, its part of Changes, its names, a variety's screen, a link's preview or the names that a sample can be moved to.
 
 ## What's only tested
 `stet test --scripts` runs the real page and server, with lost replies, crashes and people acting at once.
 - Which spellings are the same name, which spelling and other names are shown, and which names are suggested as alike.
-- The figures in a link's preview and for each local name, the numbers of households interviewed, whom to ask for seed, and which samples a variety's screen lists.
-- The number of a disabled person's interviews that a curator is shown, and that removing them is refused if it has changed.
-- That no other reply or refusal tells an officer anything of another's households, or tells a curator any notes or the name of a household that offered no seed. That includes the three queries that go over every crop. The one exception is withdrawing a disabled person's household (see Good to know). Nothing checks how long a reply takes.
-- That a valid change is accepted, that a correction saves what was typed, and that an interview is saved only once.
-- Generated surveys match a plain model after each interview, correction, withdrawal, link, separation, moved line and crash, and as officers leave and samples are recorded, moved and confirmed. They have two crops, three villages, three interviewers, every unit and several spellings.
-- A survey of 3,000 households is counted correctly by the built server, and 12,000 awkward names don't stop any of a curator's queries. A curator can remove 1,000 of the largest interviews once they've stopped the results. Those scripts need Python 3.9 or later.
+- The figures in a link's preview and for each local name, the numbers of households interviewed and revisited, the alphabetical orders on Changes, which samples a variety's screen lists, and the villages and names that it offers for a new one.
+- Whom to ask for seed, and that a household is only named for the varieties that it grows now.
+- The number of a disabled person's households that a curator is shown, and that removing them is refused if it has changed.
+- That no other reply or refusal tells an officer anything of another's households, or tells a curator any notes or the name of a household that offered no seed. That includes the four queries that go over every crop. The one exception is withdrawing a disabled person's household (see Good to know). Nothing checks how long a reply takes.
+- That a valid change is accepted, that a correction saves what was typed, that a first visit keeps a plot, and that an interview or a return visit is saved only once.
+- Generated surveys match a plain model after each interview, return visit, removed visit, correction, withdrawal, link, separation, moved line and crash, and as officers leave and samples are recorded, moved and confirmed. They have two crops, three villages, three interviewers, every unit and several spellings.
+- A survey of 3,000 households, most of them revisited, is counted correctly by the built server, and 12,000 awkward names don't stop any of a curator's queries, whether they're grown or not. A household with 30 of the largest visits can be read, corrected and withdrawn. A survey that was saved before return visits opens with the same results. A curator can remove 1,000 of the largest interviews once they've stopped the results. Those scripts need Python 3.9 or later.
 - All that the page shows, including the order of the villages to visit. Its rule for which varieties are still to collect is proved, but not its use of that rule.
-- An officer who shares a browser is shown nothing of the last one's half-done interview or correction, and signing out erases the interview.
+- An officer who shares a browser is shown nothing of the last one's half-done interview, return visit or correction, and signing out erases the first two.
 
 ## Good to know
-- Saving needs a connection. A new interview that's half done is kept in the officer's browser until it's saved or canceled, or they sign out. So on a shared device, sign out.
-- A withdrawn household can stay in the server's files for a day, or for two if it had just been corrected, and in older backups.
+- Saving needs a connection. A new interview or a return visit that's half done is kept in the officer's browser until it's saved or canceled, or they sign out. So on a shared device, sign out.
+- A withdrawn household can stay in the server's files for a day, or for two if it had just been corrected or revisited, and in older backups.
+- A disabled officer's households can't be revisited, and their latest visits go on counting, however old they get. Another officer who interviews one starts a new household, which counts as well.
 - A curator who withdraws a disabled person's household learns whether the name that they typed was there, and may see from the counts what it grew. A name that's there is always removed, and they're shown no other.
-- A script run by one officer could record enough to stop the curator's results, which can take under 1,000 interviews of the largest kind. People still opens, so disable that officer there and remove all their interviews. That one request may use up to 1 GiB.
-- In a small village, a curator might guess a household from what it grows.
+- A script run by one officer could record enough to stop the curator's results, which can take under 1,000 interviews of the largest kind, or under 50 households with 30 such visits each. People still opens, so disable that officer there and remove all their interviews. That one request may use up to 1 GiB.
+- In a small village, a curator might guess a household from what it grows. One who saw a household's name while it offered seed may remember it.
 - Any curator can demote or disable any other, and can then remove their interviews.
 
 ## Reading the code
-Start at src/state.stet, which has the data and its rules, and src/access.stet, which says who sees what. The counting goes from src/crop_survey.stet through grouping and counting to varieties.stet, and src/figures.stet says what it has to come to. src/doubt.stet finds the samples in doubt, and src/leavers.stet removes a disabled person's interviews. The lemmas are in src/proofs/. The screens are in site/src/, and share/ has what both sides use.
+Start at src/state.stet, which has the data and its rules, src/history.stet, which is one household's visits, and src/access.stet, which says who sees what. The counting goes from src/crop_survey.stet through grouping and counting to varieties.stet, and src/figures.stet says what it has to come to. src/trends.stet works out then and now, src/lost.stet finds what's no longer grown, and src/changes.stet lists both. src/doubt.stet finds the samples in doubt, and src/leavers.stet removes a disabled person's interviews. The lemmas are in src/proofs/. The screens are in site/src/, and share/ has what both sides use.
 
 The page uses Stet's look, data tables, dialogs, tabs, toasts, comboboxes, avatars and icons. It leaves out menus and tooltips, since every action fits in view and officers work on phones. It leaves out MultiSelect, since names are linked two at a time so that each link can be undone by itself.
 
 ## Putting it online
 Stet's pages are experimental, and `stet doc KNOWN.pages` lists their known bugs.
 
-For a hosting service, run `stet release --verify --target x86_64-linux-gnu` and then `stet deploy docker`, which adds a Dockerfile and out/backup. Ship everything in out/, and give it these settings. `stet doc DEPLOY BACKUPS` has the rest.
+For a hosting service, run `stet release --verify --target x86_64-linux-gnu` and then `stet deploy docker`, which adds a Dockerfile and out/backup. Ship everything in out/, and give it these settings. `stet doc DEPLOY BACKUPS` has the rest. Take a backup before upgrading from a release that had no return visits, since that release can't read this one's data.
 - HOST=0.0.0.0 serves other machines, and PORT is 8080 by default. HOSTS lists the names that people call it by, separated by commas, such as notes.example.com or a router's nas.lan or nas.fritz.box. The server refuses any other, apart from an address or a local name such as localhost.
 - STET_BEHIND_PROXY=https says that a proxy in front of it handles TLS. With no proxy, as on a local network, set it to `none`. Passwords and cookies then travel unencrypted.
 - DATA is the folder that it saves in, which has to be on a disk that lasts. After the first start, set DATA_THERE=1, so that it won't start empty if that disk is missing. Back it up with `out/backup --from FOLDER --to NEW_FOLDER`, and never with cp.
