@@ -85,9 +85,9 @@ fn Row.new(number: Int, visit: Visit) -> Row {
 
 view VisitTable(id: Text, visits: [Visit]) {
   live columns = [
-    column("date", "Visited"),
+    column("date", "Visited", width: 140),
     column("names", "Varieties", sortable: false, cell_class: "wrap"),
-    column("offers_seed", "Offers seed"),
+    column("offers_seed", "Offers seed", width: 130),
     column("notes", "Notes", sortable: false, cell_class: "wrap"),
     data_table.actions_column("Correct", width: 104),
   ]
