@@ -1,7 +1,7 @@
 # Notes
 
 ## Open questions
-There are none.
+- **May a curator see the name of a household that offered seed of a variety, and has since given it up?** The ticket for "Where to find it" lists those that offered seed at their last report. Rule 4 forbids that once the last report isn't the latest visit, and the ticket doesn't mention the rule, so the rule is kept. Such a household isn't named, and a village that has given a variety up always says "Nobody yet". Its date and its officer are shown, and that officer can look the household up. To name it, rule 4 has to change. Should that include a household whose latest visit made no offer, which may have been a refusal?
 
 ## Who may do what
 - A **visitor** can sign in or ask for a new password, and nothing else. Nobody joins without an invitation.
@@ -21,6 +21,8 @@ There are none.
 10. A crop or a village can't be removed while any visit or a seed sample refers to it.
 11. A variety is marked as collected just when one of its names has a sample that isn't in doubt.
 12. Recording a return visit changes no earlier visit, and removing it restores the counts.
+13. A village's Last seen is the date of a saved visit there that has the variety, and no such visit is later.
+14. A village that has given a variety up adds nothing to its households or its land.
 
 ## Other rules
 - The curator draws both of each crop's lines, between few and many and between small and large. Plot size is the average for each household that grows the variety.
@@ -44,13 +46,17 @@ There are none.
 - To withdraw a disabled person's household, a curator gives its village and its name. Each of that person's interviews with that name there is removed. If there's none, the curator is told just that.
 - Before removing all of a disabled person's interviews, a curator is shown how many households that is. If that number has changed since, nothing is removed.
 - Whether someone is disabled is decided when the removal is saved. Links and samples stay, enabling them again brings nothing back, and a household is never handed to another officer.
-- Households, land, boxes, villages and whom to ask come from each household's latest visit alone. So do "Varieties found" and a crop's number of households. "Households interviewed" counts each household once, even one that has stopped farming.
+- Households, land, boxes and the villages that grow a variety come from each household's latest visit alone. So do "Varieties found" and a crop's number of households. "Households interviewed" counts each household once, even one that has stopped farming.
 - Among the households with several visits, a variety's **then** is how many grew it at their first visit, and its **now** is how many grow it at their latest. Both use today's links, and count a household once.
 - A variety that someone still grows is **slipping** if its then is above zero, and its now is at most two thirds of that. It's labelled wherever its box is shown. Boxes, and the counts of rare varieties, ignore slipping.
 - A variety that's in some visit, but in nobody's latest, is **no longer grown**. It has no box, and isn't on the list to collect. It keeps its screen, where seed can be recorded, and its names can be linked and suggested as alike.
-- Changes lists the slipping varieties with the greatest share lost first, then the fewest households growing it (revisited or not), then alphabetically by crop and name. It lists those no longer grown alphabetically by crop and name, with every village that reported them.
+- Changes lists the slipping varieties with the greatest share lost first, then the fewest households growing it (revisited or not), then alphabetically by crop and name. It lists those no longer grown alphabetically by crop and name, with every village that reported them, and the latest date that any did.
 - The order to collect is few and small, few and large, many and small, and then many and large. Within a box, fewer households come first, and then less land.
 - A variety's villages begin with the one where most households grow it. Those that tie are in alphabetical order.
+- Every variety's screen has **Where to find it**, with a row for each village where any visit has it. Those that still grow it come first, in that order. The rest have 0 households and 0 m², and go by the most recently seen, and then alphabetically.
+- A household's **last report** of a variety is its most recent visit that has it, under any linked name. A village's **Last seen** is the date of the most recent one there.
+- A village's row lists each officer who made a last report there once, even a disabled one. Two who have the same name are both listed.
+- It names the households that offered seed at their last report, if that's also their latest visit (rule 4). Every curator is shown the same names, even one who interviewed the household.
 - A name is shown in its commonest spelling in the latest visits, or in the earlier ones if nobody grows it now. Linked names are shown under the one that the latest link led to.
 - A name is shown with at most three of the descriptions that households gave, beginning with those from latest visits.
 - A link joins two names of one crop, along with any that either is linked to already. Separating removes that one link, and keeps the rest.
