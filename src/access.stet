@@ -3,6 +3,7 @@
 part proofs/access
 
 import calls
+import time
 import server/backend { Staff, Tx, User }
 import server/members { Members }
 import server/private_rows { Private }
@@ -108,17 +109,20 @@ pub fn leavers_households_called(
 pub data Report {
   officer_id: Text,
   village_id: Text,
-  seed_donor: Text?,          // The household's name.
-  plots: List<Plot>,          // At its latest visit.
-  earlier: List<List<Plot>>,  // At each visit before that, from the first.
+  seed_donor: Text?,  // The household's name.
+  date: time.Date,  // Of its latest visit.
+  plots: List<Plot>,  // At that visit.
+  earlier: List<EarlierVisit>,  // Each visit before that, from the first.
 }
+
+pub data EarlierVisit { date: time.Date, plots: List<Plot> }
 
 // Gives the key of each plot's name, from every visit.
 pub fn Report.name_keys(self) -> List<Text> {
   claim every name_key: Text { result.has(name_key) == figures.has_name(self, name_key) }
 
   var found = @plots.map(plot => key_of(plot.name))
-  for plots in @earlier { found.append(plots.map(plot => key_of(plot.name))) }
+  for visit in @earlier { found.append(visit.plots.map(plot => key_of(plot.name))) }
   found
 }
 
@@ -140,10 +144,12 @@ pub spec fn allowed_report(stored: Private<History>, crop_id: Str) -> Report? {
     officer_id: stored.owner,
     village_id: saved.village_id,
     seed_donor: if latest.offers_seed and plots.size > 0 { saved.household } else { none },
+    date: latest.date,
     plots,
-    earlier: saved.visits[..saved.visits.size - 1].map(
-      visit => visit.plots.filter(plot => plot.crop_id == crop_id)
-    ),
+    earlier: saved.visits[..saved.visits.size - 1].map(visit => EarlierVisit {
+      date: visit.date,
+      plots: visit.plots.filter(plot => plot.crop_id == crop_id),
+    }),
   }
 }
 
@@ -201,8 +207,11 @@ fn report_of(officer_id: Str, saved: History, crop_id: Str) -> Report {
     officer_id,
     village_id: saved.village_id,
     seed_donor: if is_donor { saved.household } else { none },
+    date: saved.latest().date,
     plots,
-    earlier: saved.visits[..saved.visits.size - 1].map(visit => plots_of(visit, crop_id)),
+    earlier: saved.visits[..saved.visits.size - 1].map(
+      visit => EarlierVisit { date: visit.date, plots: plots_of(visit, crop_id) }
+    ),
   }
 }
 

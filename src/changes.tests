@@ -73,9 +73,34 @@ test "a sample of a variety that's no longer grown counts, falls into doubt and 
     tab = us.curator.open_tab("/changes")
     expect tab.texts(css(".stats dd")) == ["2 of 2", "0", "2"]
     expect rows_of(tab, within: "#lost")
-      == ["Kalo | Rice | Jungu | No", "Seto | Rice | Begnas | Yes"]
+      == ["Kalo | Rice | Jungu | Nov 1, 2025 | No", "Seto | Rice | Begnas | Nov 1, 2025 | Yes"]
     tab.click("Seto")
     expect tab.texts(css("h1")) == ["Seto"] and tab.is_visible("A1")
+  })
+}
+
+test "those no longer grown say when they were last seen anywhere, and can be sorted by that"
+    with scenarios, test_tabs {
+  play(() => {
+    (us, gurung, rai) = first_visits()
+    us.revisit(us.ann, gurung, [("Seto", 10), ("Anadi", 10)], date: "2025-12-01")
+    us.revisit(us.ann, gurung, [("Kalo", 10), ("Seto", 10)], date: "2026-04-01")
+    us.revisit(us.bo, rai, [("Seto", 10)], date: "2026-05-01")
+    us.revisit(us.ann, gurung, [])
+    us.revisit(us.bo, rai, [])
+    tab = us.curator.open_tab("/changes")
+    rows: List<Text> = [
+      "Anadi | Rice | Begnas | Dec 1, 2025 | No",
+      "Kalo | Rice | Begnas, Jungu | Apr 1, 2026 | No",
+      "Seto | Rice | Begnas, Jungu | May 1, 2026 | No",
+    ]
+    expect rows_of(tab, within: "#lost") == rows
+    for _ in 0..2 { tab.click("Last seen") }
+    expect rows_of(tab, within: "#lost") == rows.reversed()
+
+    // The search goes by the date as it's shown.
+    tab.type(css("#lost input[type=search]"), "Apr")
+    expect rows_of(tab, within: "#lost") == [rows[1]]
   })
 }
 

@@ -120,7 +120,7 @@ fn spellings_in(reports: [Report], links: [Link]) -> Map<Text, Text> {
   var latest = Map<Text, Int>(), earlier = Map<Text, Int>()
   for report in reports {
     count_spellings(edit latest, report.plots)
-    for plots in report.earlier { count_spellings(edit earlier, plots) }
+    for visit in report.earlier { count_spellings(edit earlier, visit.plots) }
   }
 
   // Earlier visits only spell the names that have gone, so being revisited gives no more say.

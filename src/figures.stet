@@ -62,7 +62,7 @@ pub spec fn box_of(grown: Tally, lines: Lines) -> Cell {
 
 // Of the households with several visits, those that grew it at the first.
 pub spec fn growers_then(reports: [Report], names: Grouping, variety: Str) -> Int {
-  reports.count(report => report.earlier.size > 0 and grows(report.earlier[0], names, variety))
+  reports.count(report => report.earlier.size > 0 and grows(report.earlier[0].plots, names, variety))
 }
 
 // Of the same households, those that grow it at the latest.
@@ -83,7 +83,7 @@ pub spec fn is_slipping(reports: [Report], names: Grouping, variety: Str) -> Boo
 
 // Whether any of the household's visits has the variety.
 pub spec fn has_grown(report: Report, names: Grouping, variety: Str) -> Bool {
-  grows(report.plots, names, variety) or report.earlier.any(plots => grows(plots, names, variety))
+  grows(report.plots, names, variety) or report.earlier.any(it => grows(it.plots, names, variety))
 }
 
 pub spec fn is_in_any_visit(reports: [Report], names: Grouping, variety: Str) -> Bool {
@@ -117,7 +117,7 @@ pub spec fn are_any_called(plots: [Plot], name_key: Str) -> Bool {
 // Whether any of the household's visits has this local name.
 pub spec fn has_name(report: Report, name_key: Str) -> Bool {
   are_any_called(report.plots, name_key)
-    or report.earlier.any(plots => are_any_called(plots, name_key))
+    or report.earlier.any(it => are_any_called(it.plots, name_key))
 }
 
 // It's unconfirmed, and no visit in its village has its own name. Links don't come into it.

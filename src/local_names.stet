@@ -68,7 +68,7 @@ fn descriptions_in(survey: CropSurvey) -> Map<Text, List<Text>> {
   var found = Map<Text, List<Text>>()
   for report in survey.reports { add_descriptions(edit found, report.plots) }
   for report in survey.reports {
-    for plots in report.earlier { add_descriptions(edit found, plots) }
+    for visit in report.earlier { add_descriptions(edit found, visit.plots) }
   }
 
   found

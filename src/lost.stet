@@ -1,8 +1,9 @@
 // The varieties that are no longer grown, which are in some visit but in nobody's latest.
 part proofs/lost
 
+import time
 import ../share/naming { key_of }
-import ./access { Report }
+import ./access { EarlierVisit, Report }
 import ./crop_survey { CropSurvey }
 import ./crops { Crop }
 import ./figures { has_grown, is_no_longer_grown }
@@ -17,6 +18,7 @@ pub data LostVariety {
   name: Text,
   other_names: List<Text>,
   villages: List<Village>,  // All that reported it, in alphabetical order.
+  last_seen: time.Date,
   trend: Trend,
   is_collected: Bool,
 }
@@ -48,43 +50,44 @@ pub spec fn is_list_for(listed: [LostVariety], survey: CropSurvey, names: Groupi
 pub fn of_crop(survey: CropSurvey, names: Grouping) -> List<LostVariety> {
   claim is_list_for(result, survey, names) and result.all(it => it.crop == survey.crop)
 
-  var homes = earlier_villages(survey.reports, names)
-  if homes.is_empty() { return [] }
+  var gone = earlier_sightings(survey.reports, names)
+  if gone.is_empty() { return [] }
   grown = survey.tallies(names)
-  homes.retain((name_key, _) => not grown.has(name_key))
+  gone.retain((name_key, _) => not grown.has(name_key))
 
   (other_names, collected) = (survey.other_names(names), survey.collected(names))
   changes = Trends(survey.reports, names)
-  found = homes.map((name_key, village_ids) => LostVariety {
+  found = gone.map((name_key, seen) => LostVariety {
     crop: survey.crop,
     name_key,
     name: survey.spelling(name_key),
     other_names: other_names.get(name_key) else [],
-    villages: villages_with_ids(survey.villages, village_ids),
+    villages: villages_with_ids(survey.villages, seen.village_ids),
+    last_seen: seen.last_seen,
     trend: changes.of(name_key),
     is_collected: collected.has(name_key),
   })
 
   prove every name_key: Text {
-    homes.has(name_key) == is_no_longer_grown(survey.reports, names, name_key)
+    gone.has(name_key) == is_no_longer_grown(survey.reports, names, name_key)
   }
 
   prove every name_key: Text {
-    if homes.has(name_key) {
+    if gone.has(name_key) {
       every report in survey.reports { not figures.grows(report.plots, names, name_key) }
     }
   }
 
   prove found.all_distinct(it => it.name_key)
   prove every name_key: Text {
-    found.any(it => it.name_key == name_key) == homes.has(name_key)
+    found.any(it => it.name_key == name_key) == gone.has(name_key)
   }
 
   prove every name_key: Text { found.count(it => it.name_key == name_key) <= 1 }
   prove every name_key: Text {
     every id: Text {
-      if homes.has(name_key) {
-        has_village(homes, name_key, id)
+      if gone.has(name_key) {
+        has_village(gone, name_key, id)
           == survey.reports.any(it => it.village_id == id and has_grown(it, names, name_key))
       }
     }
@@ -96,7 +99,7 @@ pub fn of_crop(survey: CropSurvey, names: Grouping) -> List<LostVariety> {
       figures.villages_reporting(survey.villages, survey.reports, names, variety.name_key),
     )
   } by {
-    spec ids = homes.get(variety.name_key) else Set()
+    spec ids = gone.get(variety.name_key)?.village_ids else Set()
     prove identical(variety.villages[..], among(survey.villages, ids))
     same_villages(survey.villages, ids, survey.reports, names, variety.name_key)
   }
@@ -116,31 +119,40 @@ fn villages_with_ids(listed: [Village], ids: Set<Text>) -> List<Village> {
   listed.filter(village => ids.has(village.id))
 }
 
-// For each variety that's in an earlier visit, gives the ids of those visits' villages.
-fn earlier_villages(reports: [Report], names: Grouping) -> Map<Text, Set<Text>> {
+// The villages whose earlier visits have a variety, and the latest of those visits' dates.
+data Sightings { village_ids: Set<Text> = Set(), last_seen: time.Date }
+
+// Has each variety that's in an earlier visit.
+fn earlier_sightings(reports: [Report], names: Grouping) -> Map<Text, Sightings> {
   claim are_earlier_villages(result, reports, names)
 
-  var found = Map<Text, Set<Text>>()
+  var found = Map<Text, Sightings>()
   for report in reports {
-    add_village(edit found, earlier_varieties(report, names), report.village_id)
+    for visit in report.earlier {
+      add_visit(edit found, varieties_at(visit, names), report.village_id, visit.date)
+    }
   }
 
   found
 }
 
-fn earlier_varieties(report: Report, names: Grouping) -> List<Text> {
-  claim every variety: Text { result.has(variety) == grew_earlier(report, names, variety) }
+fn varieties_at(visit: EarlierVisit, names: Grouping) -> List<Text> {
+  claim every variety: Text {
+    result.has(variety) == figures.grows(visit.plots, names, variety)
+  }
 
-  report.earlier.flat_map(plots => plots.map(plot => names.variety_of(key_of(plot.name))))
+  visit.plots.map(plot => names.variety_of(key_of(plot.name)))
 }
 
-fn add_village(edit found: Map<Text, Set<Text>>, grown: [Text], village_id: Str) {
+fn add_visit(edit found: Map<Text, Sightings>, grown: [Text], village_id: Str, date: time.Date) {
   claim have_gained(old found, found, grown, village_id)
 
   for at, variety in grown {
     invariant have_gained(old found, found, grown[..at], village_id)
 
-    _ = found.get_or_insert(variety, Set()).add(village_id)
+    edit seen = found.get_or_insert(variety, Sightings { last_seen: date })
+    _ = seen.village_ids.add(village_id)
+    seen.last_seen = max(seen.last_seen, date)
   }
 }
 

@@ -1,5 +1,6 @@
 // Plays generated surveys on the server, and compares each result with survey_model.tests.
 import calls { Edit, Seen }
+import time
 import server/scenarios { TestClient, kill, start }
 import ../share/area { Area, Thousandths }
 import ../share/boxes { Lines }
@@ -62,6 +63,10 @@ type Step =
   | move_lines(Grain, Limits)
   | crash
 
+const first_day = day("2020-01-01")
+
+fn days_in(date: time.Date) -> Int { date.day_number() - first_day.day_number() }
+
 data Survey { us: Team, aru: Text, model: Model = Model {} }
 
 fn Survey.new() -> Survey {
@@ -99,7 +104,7 @@ fn area_of(land: Land) -> Area {
 fn Survey.interview_of(self, farm: Farm, call: Call) -> Interview {
   var answers = answers_of(farm.name, @village_id(farm.place), "", [])
   answers.offers_seed = call.offers_seed
-  answers.date = day("2020-01-01").plus_days(call.day) else panic("that's a date")
+  answers.date = first_day.plus_days(call.day) else panic("that's a date")
   for id, Patch { grain, name, land } in call.patches {
     answers.plots.push(Plot {
       id,
@@ -316,6 +321,7 @@ fn loss_of(variety: LostVariety) -> Loss {
     name: variety.name,
     other_names: variety.other_names.sorted(),
     villages: variety.villages.map(it => it.name),
+    last_seen: days_in(variety.last_seen),
     then_and_now: (variety.trend.then, variety.trend.now),
     is_collected: variety.is_collected,
   }

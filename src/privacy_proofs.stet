@@ -114,7 +114,7 @@ fn get_same_reply(a: State, b: State, curator: Staff, question: Question) -> Pro
   proof_only(identical(first, second))
 }
 
-// A report goes by each visit's plots, and only by the latest one's offer of seed.
+// A report goes by each visit's date and plots, and only by the latest one's offer of seed.
 proof fn same_report(
   a: Private<History>,
   b: Private<History>,
@@ -126,7 +126,9 @@ proof fn same_report(
   require a.owner == b.owner,
     one.village_id == other.village_id,
     one.visits.size == other.visits.size
-  require every i in 0..one.visits.size { identical(one.visits[i].plots, other.visits[i].plots) }
+  require every i in 0..one.visits.size {
+    one.visits[i].date == other.visits[i].date and identical(one.visits[i].plots, other.visits[i].plots)
+  }
   require one.latest().offers_seed == other.latest().offers_seed
   require one.household == other.household or not one.latest().offers_seed
 

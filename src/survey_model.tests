@@ -130,6 +130,10 @@ pub fn Call.land_under(self, grain: Grain, words: [Word]) -> Int {
     .sum(it => it.land.billionths())
 }
 
+fn Farm.last_report(self, grain: Grain, words: [Word]) -> Call? {
+  copy @calls.last_where(it => it.land_under(grain, words) > 0)
+}
+
 pub fn Model.growers(self, grain: Grain, words: [Word]) -> List<Farm> {
   @farms.map(it => it.1).filter(farm => farm.latest().land_under(grain, words) > 0)
 }
@@ -224,6 +228,7 @@ pub data Loss {
   name: Text,
   other_names: List<Text>,
   villages: List<Text>,
+  last_seen: Int,  // A Call's day.
   then_and_now: (Int, Int),
   is_collected: Bool,
 }
@@ -239,6 +244,7 @@ pub fn Model.loss(self, grain: Grain, word: Word) -> Loss? {
     name: try @spelling(grain, main),
     other_names: words.filter(it => it != main).filter_map(it => @spelling(grain, it)).sorted(),
     villages: places.map(it => Text(it.label)).sorted_by(it => it.lower_ascii()),
+    last_seen: try @farms.filter_map(it => it.1.last_report(grain, words)?.day).max(),
     then_and_now: @then_and_now(grain, words),
     is_collected: @is_collected(grain, words),
   }

@@ -26,8 +26,8 @@ pub fn Trends.new(reports: [Report], names: Grouping) -> Trends {
           == growers_now(reports[..at], names, variety)
     }
 
-    first_plots = report.earlier.first() else continue
-    first.push(farm_of(first_plots))
+    first_visit = report.earlier.first() else continue
+    first.push(farm_of(first_visit.plots))
     latest.push(farm_of(report.plots))
   }
 

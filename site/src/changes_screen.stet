@@ -1,5 +1,7 @@
 // What the return visits show: the varieties that are slipping, and those that have gone.
 import fields
+import locale
+import time
 import extra/data_table { DataTable, column }
 import ../../src/changes
 import ../../src/lost { LostVariety }
@@ -104,7 +106,7 @@ view SlippingTable(listed: [Variety]) {
   </DataTable>
 }
 
-data LostRow { id: Text, at: Int, names: Text, crop: Text, villages: Text, is_collected: Bool }
+data LostRow { id: Text, at: Int, names: Text, crop: Text, villages: Text, last_seen: time.Date, is_collected: Bool }
 
 LostRow is fields.Fields
 
@@ -115,6 +117,7 @@ fn LostRow.new(at: Int, variety: LostVariety) -> LostRow {
     names: ([variety.name] + variety.other_names).join(" / "),
     crop: variety.crop.name,
     villages: variety.villages.map(it => it.name).join(", "),
+    last_seen: variety.last_seen,
     is_collected: variety.is_collected,
   }
 }
@@ -124,6 +127,7 @@ view LostTable(listed: [LostVariety]) {
     column("names", "Variety", cell_class: "card-top wrap"),
     column("crop", "Crop", filter: true),
     column("villages", "Once grown in", sortable: false, cell_class: "wrap"),
+    column("last_seen", "Last seen"),
     column("is_collected", "Collected"),
   ]
   live rows = List.filled_by(listed.size, i => LostRow(i, listed[i]))
@@ -142,6 +146,7 @@ view LostTable(listed: [LostVariety]) {
           name={variety.name}
           other_names={variety.other_names}
         />
+        "last_seen" => "{locale.date(row.last_seen)}"
         "is_collected" => <YesOrNo is_yes={row.is_collected}/>
         else => "{@table.cell_text(row, field)}"
       }

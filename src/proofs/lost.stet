@@ -2,14 +2,10 @@
 part of lost
 
 spec fn grew_earlier(report: Report, names: Grouping, variety: Str) -> Bool {
-  report.earlier.any(plots => figures.grows(plots, names, variety))
+  report.earlier.any(it => figures.grows(it.plots, names, variety))
 }
 
-spec fn are_earlier_villages(
-  found: Map<Text, Set<Text>>,
-  reports: [Report],
-  names: Grouping,
-) -> Bool {
+spec fn are_earlier_villages(found: Map<Text, Sightings>, reports: [Report], names: Grouping) -> Bool {
   every variety: Text {
     found.has(variety) == reports.any(it => grew_earlier(it, names, variety)) and every id: Text {
       has_village(found, variety, id)
@@ -18,13 +14,13 @@ spec fn are_earlier_villages(
   }
 }
 
-spec fn has_village(found: Map<Text, Set<Text>>, variety: Str, id: Str) -> Bool {
-  found.get(variety) is some(ids) and ids.has(id)
+spec fn has_village(found: Map<Text, Sightings>, variety: Str, id: Str) -> Bool {
+  found.get(variety) is some(seen) and seen.village_ids.has(id)
 }
 
 spec fn have_gained(
-  before: Map<Text, Set<Text>>,
-  after: Map<Text, Set<Text>>,
+  before: Map<Text, Sightings>,
+  after: Map<Text, Sightings>,
   grown: [Text],
   village_id: Str,
 ) -> Bool {
