@@ -18,13 +18,14 @@ import ./people { id_of }
 import ./results
 import ./samples { sample_of, seen_sample }
 import ./survey_model {
-  Call, Entry, Farm, Grain, Land, Limits, Loss, Measure, Model, Officer, Pairing, Patch, Place,
-  Seed, Word, Written,
+  Call, Entry, Farm, Grain, Land, Lead, Limits, Loss, Measure, Model, Officer, Pairing, Patch,
+  Place, Seed, Word, Written,
 }
 import ./team { Team, answers_of, day }
 import ./varieties { Variety }
 import ./variety_details
 import ./villages
+import ./whereabouts { Location }
 
 data Answers { place: Place, offers_seed: Bool, first: Patch, second: Patch?, third: Patch? }
 
@@ -327,6 +328,17 @@ fn loss_of(variety: LostVariety) -> Loss {
   }
 }
 
+fn lead_of(location: Location) -> Lead {
+  Lead {
+    village: location.village,
+    households: location.grown.households,
+    land: Int(location.grown.land),
+    last_seen: days_in(location.last_seen),
+    seed_donors: location.seed_donors.sorted(),
+    officers: location.officers.sorted(),
+  }
+}
+
 fn entry_of(variety: Variety) -> Entry {
   Entry {
     grain: grain_of(variety.crop),
@@ -391,10 +403,12 @@ fn Survey.expect_same_details(self, grain: Grain, word: Word) {
   words = @model.same_as(grain, word)
   seeds = @model.seeds.filter(it => it.1.grain == grain and words.has(it.1.word))
   @expect_same_samples(details.samples, seeds)
+  expect details.locations.map(lead_of) == @model.leads(grain, word)
   for place in Place.all {
     donors =
       @model.growers(grain, words).filter(it => it.place == place and it.latest().offers_seed)
-    named = details.contacts.get(@village_id(place))?.seed_donors else []
+    named =
+      details.locations.filter(it => it.id == @village_id(place)).flat_map(it => it.seed_donors)
     expect named.sorted() == donors.map(farm => farm.name).sorted()
 
     heard = words.filter(it => @model.is_reported(grain, it, place))

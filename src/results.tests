@@ -63,7 +63,7 @@ test "the largest areas that can be entered are added up and shown" with scenari
     tab = us.curator.open_tab("/")
     expect rows_of(tab) == ["1 | Ekle | Rice | Collect next | 1 | 6,000,000 ha | Jungu (1)"]
     tab.click("Ekle")
-    expect rows_of(tab) == ["Jungu | 1 | 6,000,000 ha | Nobody yet | ann"]
+    expect rows_of(tab) == ["Jungu | 1 | 6,000,000 ha | Feb 20, 2027 | Nobody yet | ann"]
   })
 }
 

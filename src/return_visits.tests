@@ -14,7 +14,7 @@ const out_of_order = "Each visit has to be dated later than the one before."
 
 fn donors_of(us: Team, name: Str) -> List<Text> {
   details = us.curator.send(Server.variety_details.by_name(us.rice, name))
-  details.contacts.values().flat_map(it => it.seed_donors)
+  details.locations.flat_map(it => it.seed_donors)
 }
 
 test "only the latest visit counts, and removing it restores the counts" with scenarios {

@@ -250,6 +250,40 @@ pub fn Model.loss(self, grain: Grain, word: Word) -> Loss? {
   }
 }
 
+// One village in "Where to find it".
+pub data Lead {
+  village: Text,
+  households: Int,
+  land: Int,
+  last_seen: Int,
+  seed_donors: List<Text>,
+  officers: List<Text>,
+}
+
+pub fn Model.leads(self, grain: Grain, word: Word) -> List<Lead> {
+  words = @same_as(grain, word)
+  leads = Place.all.sorted_by(it => it.label.lower_ascii()).filter_map(place => {
+    reports = @farms.filter(it => it.1.place == place)
+      .filter_map(((_, farm)) => (copy farm, try farm.last_report(grain, words)))
+    growers = @growers(grain, words).filter(farm => farm.place == place)
+
+    // Rule 4 hides an offer that was made before the latest visit.
+    offers = reports.filter(((farm, call)) => call.offers_seed and call == farm.latest())
+    officers = Officer.all.filter(officer => reports.any(it => it.0.officer == officer))
+    Lead {
+      village: place.label,
+      households: growers.size,
+      land: growers.sum(farm => farm.latest().land_under(grain, words)),
+      last_seen: try reports.map(it => it.1.day).max(),
+      seed_donors: offers.map(it => it.0.name).sorted(),
+      officers: officers.map(it => Text(if it is :curator { "Seed bank" } else { it.name })).sorted(),
+    }
+  })
+
+  leads.filter(it => it.households > 0).sorted_by(it => -it.households)
+    + leads.filter(it => it.households == 0).sorted_by(it => -it.last_seen)
+}
+
 // Each variety by its main name, alphabetically by crop and name.
 fn Model.alphabetical(self) -> List<(Grain, Word)> {
   [Grain.beans, :rice].flat_map(grain => {

@@ -2,7 +2,6 @@
 import calls
 import server/backend { Staff }
 import ../share/naming { key_of }
-import ./account
 import ./crop_survey { CropSurvey, VillageShare }
 import ./figures
 import ./local_names { LocalName, ShownLink }
@@ -10,10 +9,7 @@ import ./lost { LostVariety }
 import ./samples { ShownSample }
 import ./state { State }
 import ./varieties { Variety }
-
-// Whom to ask in one village: the officers who found the variety, and the households that offer
-// seed.
-pub data Contacts { officers: List<Text> = [], seed_donors: List<Text> = [] }
+import ./whereabouts { Location }
 
 // A village that a sample can come from, with the names that any visit there has for the variety.
 pub data SeedSource { key id: Text, village: Text, names: List<Text> }
@@ -24,7 +20,7 @@ pub data VarietyDetails {
   name: Text,
   standing: Standing,
   crop_households: Int,
-  contacts: Map<Text, Contacts>,  // by village id
+  locations: List<Location>,
   names: List<LocalName>,
   links: List<ShownLink>,
   samples: List<ShownSample>,
@@ -61,21 +57,18 @@ export query by_name(curator: Staff, db: State, crop_id: Text, name: Text) -> Va
   standing =
     standing_of(survey, name_key) else fail calls.not_found("No household reports that variety.")
 
+  shares = if standing is :grown(variety) { variety.villages } else { [] }
   main_name = survey.spelling(name_key)
   VarietyDetails {
     name: main_name,
     standing,
     crop_households: survey.households(),
-    contacts: contacts_for(db, survey, name_key),
+    locations: whereabouts.of_variety(db, survey, name_key, shares),
     names: local_names.names_in(survey).filter(it => it.counted_as == main_name),
     links: local_names.links_in(db, survey)
       .filter(it => survey.variety_called(it.name) == name_key),
     samples: samples.of_variety(db, survey, name_key),
-    sources: sources_of(
-      survey,
-      name_key,
-      if standing is :grown(variety) { variety.villages } else { [] },
-    ),
+    sources: sources_of(survey, name_key, shares),
   }
 }
 
@@ -100,19 +93,6 @@ fn standing_of(survey: CropSurvey, name_key: Str) -> Standing? {
   }
 
   :lost(try lost.of_crop(survey, survey.names).first_where(it => it.name_key == name_key))
-}
-
-fn contacts_for(db: State, survey: CropSurvey, name_key: Str) -> Map<Text, Contacts> {
-  var found = Map<Text, Contacts>()
-  for report in survey.reports {
-    if not report.plots.any(plot => survey.variety_called(plot.name) == name_key) { continue }
-    edit contacts = found.get_or_insert(report.village_id, Contacts {})
-    officer = account.name_of(db, report.officer_id)
-    if not contacts.officers.has(officer) { contacts.officers.push(officer) }
-    if report.seed_donor is some(donor) { contacts.seed_donors.push(donor) }
-  }
-
-  found
 }
 
 // Begins with the village where the most households still grow it.

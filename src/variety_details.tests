@@ -22,8 +22,10 @@ test "a variety's screen says where it grows, and names only those who offer see
       "0 → 0",
       "Revisited households growing it",
     ]
-    expect rows_of(tab)
-      == ["Jungu | 3 | 750 m² | Nobody yet | bo", "Begnas | 2 | 700 m² | Gurung | ann"]
+    expect rows_of(tab) == [
+      "Jungu | 3 | 750 m² | Feb 20, 2027 | Nobody yet | bo",
+      "Begnas | 2 | 700 m² | Feb 20, 2027 | Gurung | ann",
+    ]
     expect tab.texts(css("#names li > span"))
       == ["3 households on 450 m²", "3 households on 1,000 m²"]
     expect not tab.received_text().contains("Thapa") and not tab.is_visible("Kalo is Ekle")
@@ -31,12 +33,14 @@ test "a variety's screen says where it grows, and names only those who offer see
     tab.click("Separate Aanadi from Anadi")
     tab.click("Separate them")
     expect tab.texts(css("h1")) == ["Aanadi"] and tab.is_visible("Collect first")
-    expect rows_of(tab)
-      == ["Jungu | 2 | 250 m² | Nobody yet | bo", "Begnas | 1 | 200 m² | Gurung | ann"]
+    expect rows_of(tab) == [
+      "Jungu | 2 | 250 m² | Feb 20, 2027 | Nobody yet | bo",
+      "Begnas | 1 | 200 m² | Feb 20, 2027 | Gurung | ann",
+    ]
 
     // The Gurungs live in Begnas too, but don't grow this one.
     tab.click("Rice")
     tab.click("Ekle")
-    expect rows_of(tab)[0] == "Begnas | 1 | 3,000 m² | Nobody yet | ann"
+    expect rows_of(tab)[0] == "Begnas | 1 | 3,000 m² | Feb 20, 2027 | Nobody yet | ann"
   })
 }

@@ -1,5 +1,7 @@
-// One variety: why it's in its box, where it still grows or once did, and what it's called.
+// One variety: why it's in its box, where to find it, and what it's called.
 import fields
+import locale
+import time
 import extra/data_table { column }
 import ../../share/area { land_text, square_meter, whole_square_meters }
 import ../../src/crops { Crop }
@@ -7,7 +9,8 @@ import ../../src/local_names { LocalName }
 import ../../src/lost { LostVariety }
 import ../../src/trends { Trend }
 import ../../src/varieties { Variety }
-import ../../src/variety_details { Contacts, VarietyDetails }
+import ../../src/variety_details
+import ../../src/whereabouts { Location }
 import ./layout { CuratorShell, Stat }
 import ./link_list { LinkList }
 import ./result_parts { BoxBadges, LostBadge, households_text }
@@ -41,17 +44,12 @@ view VarietyScreen(crop_id: Text, name: Text = "") at "/boxes/{crop_id}/variety"
     <SampleDialog crop_id={crop_id} sources={@details.sources} on.close={@is_recording = false}/>
   }
   match @details.standing {
-    :grown(variety) => {
-      <Figures variety={variety} crop_households={@details.crop_households}/>
-      <SampleList listed={@details.samples}/>
-      <h2>"Where it still grows"</h2>
-      <VillageTable rows={rows_of(variety, @details)}/>
-    }
-    :lost(variety) => {
-      <LostFigures variety={variety}/>
-      <SampleList listed={@details.samples}/>
-    }
+    :grown(variety) => <Figures variety={variety} crop_households={@details.crop_households}/>
+    :lost(variety) => <LostFigures variety={variety}/>
   }
+  <SampleList listed={@details.samples}/>
+  <h2>"Where to find it"</h2>
+  <VillageTable rows={@details.locations.map(it => Row(it))}/>
   <div class="columns">
     <section id="names" class="card stack">
       <h2>"What it's called"</h2>
@@ -114,21 +112,19 @@ view TrendStat(trend: Trend) {
   />
 }
 
-data Row { village: Text, households: Int, square_meters: Int, seed_donors: Text, officers: Text }
+data Row { village: Text, households: Int, square_meters: Int, last_seen: time.Date, seed_donors: Text, officers: Text }
 
 Row is fields.Fields
 
-fn rows_of(variety: Variety, details: VarietyDetails) -> List<Row> {
-  variety.villages.map(share => {
-    contacts = details.contacts.get(share.id) else Contacts {}
-    Row {
-      village: share.name,
-      households: share.grown.households,
-      square_meters: whole_square_meters(share.grown.land),
-      seed_donors: contacts.seed_donors.sorted().join(", "),
-      officers: contacts.officers.sorted().join(", "),
-    }
-  })
+fn Row.new(location: Location) -> Row {
+  Row {
+    village: location.village,
+    households: location.grown.households,
+    square_meters: whole_square_meters(location.grown.land),
+    last_seen: location.last_seen,
+    seed_donors: location.seed_donors.sorted().join(", "),
+    officers: location.officers.sorted().join(", "),
+  }
 }
 
 view VillageTable(rows: List<Row>) {
@@ -136,16 +132,18 @@ view VillageTable(rows: List<Row>) {
     column("village", "Village"),
     column("households", "Households"),
     column("square_meters", "Land"),
+    column("last_seen", "Last seen"),
     column("seed_donors", "Seed offered by", sortable: false, width: 320, cell_class: "wrap"),
     column("officers", "Officer to ask", sortable: false, cell_class: "wrap"),
   ]
   live table = data_table.table(rows, row => row.village, @columns, is_paged: false)
 
-  <data_table.Table table={@table} label="Where it still grows" style.max-height="70vh">
+  <data_table.Table table={@table} label="Where to find it" style.max-height="70vh">
     view cell(row, field) {
       match field {
         "village" => <strong>{row.village}</strong>
         "square_meters" => "{land_text(row.square_meters * square_meter)}"
+        "last_seen" => "{locale.date(row.last_seen)}"
         "seed_donors" if row.seed_donors.is_empty() => <span class="muted">"Nobody yet"</span>
         else => "{@table.cell_text(row, field)}"
       }

@@ -5,7 +5,11 @@ spec fn grew_earlier(report: Report, names: Grouping, variety: Str) -> Bool {
   report.earlier.any(it => figures.grows(it.plots, names, variety))
 }
 
-spec fn are_earlier_villages(found: Map<Text, Sightings>, reports: [Report], names: Grouping) -> Bool {
+spec fn are_earlier_villages(
+  found: Map<Text, Sightings>,
+  reports: [Report],
+  names: Grouping,
+) -> Bool {
   every variety: Text {
     found.has(variety) == reports.any(it => grew_earlier(it, names, variety)) and every id: Text {
       has_village(found, variety, id)
