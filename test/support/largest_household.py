@@ -19,6 +19,9 @@ def check_household(curator):
     assert len(curator.timed("households/earlier_names")) == 30 * 60
     assert len(curator.timed("results/overview")["varieties"]) == 60
     assert len(curator.timed("changes/overview")["no_longer_grown"]) == 29 * 60
+    for visit in [0, 28, 29]:
+        [hill] = curator.timed("variety_details/by_name", crop_id=crop, name=grown_at(visit)[-1][0])["locations"]
+        assert (hill["last_seen"], hill["grown"]["households"]) == (f"{1990 + visit}-01-01", int(visit == 29))
 
     first = curator.timed("households/one_visit", id=household, number=1)
     change = {"was": first, "now": first | {"household": "Rai"}}
