@@ -132,8 +132,8 @@ view VillageTable(rows: List<Row>) {
     column("village", "Village"),
     column("households", "Households"),
     column("square_meters", "Land"),
-    column("last_seen", "Last seen"),
-    column("seed_donors", "Seed offered by", sortable: false, width: 320, cell_class: "wrap"),
+    column("last_seen", "Last seen", width: 160),
+    column("seed_donors", "Seed offered by", sortable: false, width: 280, cell_class: "wrap"),
     column("officers", "Officer to ask", sortable: false, cell_class: "wrap"),
   ]
   live table = data_table.table(rows, row => row.village, @columns, is_paged: false)
