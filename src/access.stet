@@ -109,9 +109,9 @@ pub fn leavers_households_called(
 pub data Report {
   officer_id: Text,
   village_id: Text,
-  seed_donor: Text?,  // The household's name.
-  date: time.Date,  // Of its latest visit.
-  plots: List<Plot>,  // At that visit.
+  seed_donor: Text?,            // The household's name.
+  date: time.Date,              // Of its latest visit.
+  plots: List<Plot>,            // At that visit.
   earlier: List<EarlierVisit>,  // Each visit before that, from the first.
 }
 
@@ -209,9 +209,10 @@ fn report_of(officer_id: Str, saved: History, crop_id: Str) -> Report {
     seed_donor: if is_donor { saved.household } else { none },
     date: saved.latest().date,
     plots,
-    earlier: saved.visits[..saved.visits.size - 1].map(
-      visit => EarlierVisit { date: visit.date, plots: plots_of(visit, crop_id) }
-    ),
+    earlier: saved.visits[..saved.visits.size - 1].map(visit => EarlierVisit {
+      date: visit.date,
+      plots: plots_of(visit, crop_id),
+    }),
   }
 }
 

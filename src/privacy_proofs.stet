@@ -127,8 +127,10 @@ proof fn same_report(
     one.village_id == other.village_id,
     one.visits.size == other.visits.size
   require every i in 0..one.visits.size {
-    one.visits[i].date == other.visits[i].date and identical(one.visits[i].plots, other.visits[i].plots)
+    one.visits[i].date == other.visits[i].date
+      and identical(one.visits[i].plots, other.visits[i].plots)
   }
+
   require one.latest().offers_seed == other.latest().offers_seed
   require one.household == other.household or not one.latest().offers_seed
 

@@ -263,7 +263,8 @@ pub data Lead {
 pub fn Model.leads(self, grain: Grain, word: Word) -> List<Lead> {
   words = @same_as(grain, word)
   leads = Place.all.sorted_by(it => it.label.lower_ascii()).filter_map(place => {
-    reports = @farms.filter(it => it.1.place == place)
+    reports = @farms
+      .filter(it => it.1.place == place)
       .filter_map(((_, farm)) => (copy farm, try farm.last_report(grain, words)))
     growers = @growers(grain, words).filter(farm => farm.place == place)
 
@@ -276,7 +277,9 @@ pub fn Model.leads(self, grain: Grain, word: Word) -> List<Lead> {
       land: growers.sum(farm => farm.latest().land_under(grain, words)),
       last_seen: try reports.map(it => it.1.day).max(),
       seed_donors: offers.map(it => it.0.name).sorted(),
-      officers: officers.map(it => Text(if it is :curator { "Seed bank" } else { it.name })).sorted(),
+      officers: officers
+        .map(it => Text(if it is :curator { "Seed bank" } else { it.name }))
+        .sorted(),
     }
   })
 

@@ -106,7 +106,15 @@ view SlippingTable(listed: [Variety]) {
   </DataTable>
 }
 
-data LostRow { id: Text, at: Int, names: Text, crop: Text, villages: Text, last_seen: time.Date, is_collected: Bool }
+data LostRow {
+  id: Text,
+  at: Int,
+  names: Text,
+  crop: Text,
+  villages: Text,
+  last_seen: time.Date,
+  is_collected: Bool,
+}
 
 LostRow is fields.Fields
 

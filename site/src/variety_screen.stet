@@ -112,7 +112,14 @@ view TrendStat(trend: Trend) {
   />
 }
 
-data Row { village: Text, households: Int, square_meters: Int, last_seen: time.Date, seed_donors: Text, officers: Text }
+data Row {
+  village: Text,
+  households: Int,
+  square_meters: Int,
+  last_seen: time.Date,
+  seed_donors: Text,
+  officers: Text,
+}
 
 Row is fields.Fields
 
