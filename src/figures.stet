@@ -1,5 +1,6 @@
 // What a variety's figures have to be, given the households' reports. Only claims use these. All
 // that they share with the code is a name's key and its variety.
+import time
 import ../share/boxes { Cell, Lines, Tally }
 import ../share/interview { Plot }
 import ../share/naming { key_of }
@@ -10,6 +11,7 @@ import ./grouping { Grouping }
 import ./state { Sample }
 import ./trends { Trend }
 import ./villages { Village }
+import ./whereabouts { Location }
 
 spec fn is_under(plot: Plot, names: Grouping, variety: Str) -> Bool {
   names.variety_of(key_of(plot.name)) == variety
@@ -62,7 +64,9 @@ pub spec fn box_of(grown: Tally, lines: Lines) -> Cell {
 
 // Of the households with several visits, those that grew it at the first.
 pub spec fn growers_then(reports: [Report], names: Grouping, variety: Str) -> Int {
-  reports.count(report => report.earlier.size > 0 and grows(report.earlier[0].plots, names, variety))
+  reports.count(
+    report => report.earlier.size > 0 and grows(report.earlier[0].plots, names, variety)
+  )
 }
 
 // Of the same households, those that grow it at the latest.
@@ -92,6 +96,30 @@ pub spec fn is_in_any_visit(reports: [Report], names: Grouping, variety: Str) ->
 
 pub spec fn is_no_longer_grown(reports: [Report], names: Grouping, variety: Str) -> Bool {
   is_in_any_visit(reports, names, variety) and growers(reports, names, variety) == 0
+}
+
+// Whether the household's visit on that day has the variety.
+pub spec fn grew_on(report: Report, names: Grouping, variety: Str, day: time.Date) -> Bool {
+  opaque
+  (report.date == day and grows(report.plots, names, variety))
+    or report.earlier.any(it => it.date == day and grows(it.plots, names, variety))
+}
+
+pub spec fn is_seen_on(reports: [Report], names: Grouping, variety: Str, day: time.Date) -> Bool {
+  reports.any(report => grew_on(report, names, variety, day))
+}
+
+// A visit on that date has the variety, and no later one does.
+pub spec fn is_last_seen(
+  date: time.Date,
+  reports: [Report],
+  names: Grouping,
+  variety: Str,
+) -> Bool {
+  opaque
+  is_seen_on(reports, names, variety, date) and every day: time.Date {
+    if is_seen_on(reports, names, variety, day) { day <= date }
+  }
 }
 
 // Those of these villages where any visit has the variety.
@@ -164,6 +192,54 @@ pub spec fn are_shares_of(
 
 pub spec fn has_commonest_first(shares: [VillageShare]) -> Bool {
   every i in 1..shares.size { shares[i - 1].grown.households >= shares[i].grown.households }
+}
+
+// `there` has the reports from its own village. It names just those who offer seed and grow the
+// variety now.
+pub spec fn is_location_of(
+  location: Location,
+  there: [Report],
+  names: Grouping,
+  variety: Str,
+) -> Bool {
+  is_tally_of(location.grown, there, names, variety)
+    and is_last_seen(location.last_seen, there, names, variety)
+    and every name: Text {
+      location.seed_donors.has(name)
+        == there.any(it => it.seed_donor == name and grows(it.plots, names, variety))
+    }
+}
+
+// There's one for each of these villages where any visit has the variety, and no other.
+pub spec fn are_locations_of(
+  listed: [Location],
+  villages: [Village],
+  reports: [Report],
+  names: Grouping,
+  variety: Str,
+) -> Bool {
+  are_right = every location in listed {
+    villages.any(it => it.id == location.id and it.name == location.village)
+      and is_location_of(location, in_village(reports, location.id), names, variety)
+  }
+
+  are_right and every id: Text {
+    listed.count(it => it.id == id)
+      == if is_in_any_visit(in_village(reports, id), names, variety) {
+        villages.count(it => it.id == id)
+      } else {
+        0
+      }
+  }
+}
+
+// The most households come first, and the villages that have none go by the most recently seen.
+pub spec fn has_likeliest_first(listed: [Location]) -> Bool {
+  every i in 1..listed.size {
+    (before, after) = (listed[i - 1], listed[i])
+    before.grown.households >= after.grown.households
+      and (before.grown.households > 0 or before.last_seen >= after.last_seen)
+  }
 }
 
 // A survey that's read from a valid State has this, and it's why the villages add up.

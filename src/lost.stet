@@ -24,13 +24,14 @@ pub data LostVariety {
 }
 
 pub spec fn is_right(variety: LostVariety, survey: CropSurvey, names: Grouping) -> Bool {
-  LostVariety { crop, name_key, villages: listed, trend, is_collected, .. } = variety
+  LostVariety { crop, name_key, villages: listed, last_seen, trend, is_collected, .. } = variety
   crop == survey.crop
     and is_no_longer_grown(survey.reports, names, name_key)
     and identical(
       listed[..],
       figures.villages_reporting(survey.villages, survey.reports, names, name_key),
     )
+    and figures.is_last_seen(last_seen, survey.reports, names, name_key)
     and figures.is_trend_of(trend, survey.reports, names, name_key)
     and is_collected == figures.is_collected(survey.samples, names, name_key)
 }
@@ -104,6 +105,12 @@ pub fn of_crop(survey: CropSurvey, names: Grouping) -> List<LostVariety> {
     same_villages(survey.villages, ids, survey.reports, names, variety.name_key)
   }
 
+  prove every variety in found {
+    figures.is_last_seen(variety.last_seen, survey.reports, names, variety.name_key)
+  } by {
+    earlier_date_is_last(variety.last_seen, survey.reports, names, variety.name_key)
+  }
+
   prove every variety in found { is_right(variety, survey, names) }
   prove every name_key: Text {
     found.count(it => it.crop.id == survey.crop.id and it.name_key == name_key)
@@ -124,16 +131,29 @@ data Sightings { village_ids: Set<Text> = Set(), last_seen: time.Date }
 
 // Has each variety that's in an earlier visit.
 fn earlier_sightings(reports: [Report], names: Grouping) -> Map<Text, Sightings> {
-  claim are_earlier_villages(result, reports, names)
+  claim are_earlier_villages(result, reports, names) and are_earlier_dates(result, reports, names)
 
   var found = Map<Text, Sightings>()
-  for report in reports {
-    for visit in report.earlier {
-      add_visit(edit found, varieties_at(visit, names), report.village_id, visit.date)
-    }
+  for at, report in reports {
+    invariant are_earlier_villages(found, reports[..at], names)
+    invariant are_earlier_dates(found, reports[..at], names)
+
+    add_household(edit found, report, names)
   }
 
   found
+}
+
+fn add_household(edit found: Map<Text, Sightings>, report: Report, names: Grouping) {
+  claim have_villages(old found, found, report.earlier, report.village_id, names)
+  claim have_dates(old found, found, report.earlier, names)
+
+  for at, visit in report.earlier {
+    invariant have_villages(old found, found, report.earlier[..at], report.village_id, names)
+    invariant have_dates(old found, found, report.earlier[..at], names)
+
+    add_visit(edit found, varieties_at(visit, names), report.village_id, visit.date)
+  }
 }
 
 fn varieties_at(visit: EarlierVisit, names: Grouping) -> List<Text> {
@@ -146,9 +166,11 @@ fn varieties_at(visit: EarlierVisit, names: Grouping) -> List<Text> {
 
 fn add_visit(edit found: Map<Text, Sightings>, grown: [Text], village_id: Str, date: time.Date) {
   claim have_gained(old found, found, grown, village_id)
+  claim are_seen_on(old found, found, grown, date)
 
   for at, variety in grown {
     invariant have_gained(old found, found, grown[..at], village_id)
+    invariant are_seen_on(old found, found, grown[..at], date)
 
     edit seen = found.get_or_insert(variety, Sightings { last_seen: date })
     _ = seen.village_ids.add(village_id)

@@ -33,8 +33,17 @@ export query by_name(curator: Staff, db: State, crop_id: Text, name: Text) -> Va
     any saved: CropSurvey {
       saved.is_read_from(db, crop_id)
         and is_standing_of(result.standing, saved, saved.names.variety_of(key_of(name)))
+        and figures.are_locations_of(
+          result.locations,
+          saved.villages,
+          saved.reports,
+          saved.names,
+          saved.names.variety_of(key_of(name)),
+        )
     }
   }
+
+  claim if succeeds { figures.has_likeliest_first(result.locations) }
 
   claim if succeeds {
     every shown in result.samples { samples.is_shown_rightly(db, shown) }
@@ -58,6 +67,7 @@ export query by_name(curator: Staff, db: State, crop_id: Text, name: Text) -> Va
     standing_of(survey, name_key) else fail calls.not_found("No household reports that variety.")
 
   shares = if standing is :grown(variety) { variety.villages } else { [] }
+  proof whereabouts.shares_are_growing_villages(shares, survey, name_key)
   main_name = survey.spelling(name_key)
   VarietyDetails {
     name: main_name,

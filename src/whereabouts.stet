@@ -1,4 +1,6 @@
 // Where to find one variety, even in the villages that have given it up, and whom to ask there.
+part proofs/whereabouts
+
 import time
 import ../share/boxes { Tally }
 import ../share/interview { Plot }
@@ -6,6 +8,10 @@ import ../share/naming { key_of }
 import ./access { Report }
 import ./account
 import ./crop_survey { CropSurvey, VillageShare }
+import ./figures {
+  are_locations_of, grew_on, growers, grows, has_grown, has_likeliest_first, in_village,
+  is_in_any_visit, is_last_seen, is_tally_of,
+}
 import ./grouping { Grouping }
 import ./state { State }
 
@@ -26,11 +32,21 @@ pub fn of_variety(
   variety: Str,
   shares: [VillageShare],
 ) -> List<Location> {
+  proved require are_growing_villages(shares, survey, variety)
+  claim are_locations_of(result, survey.villages, survey.reports, survey.names, variety)
+  claim has_likeliest_first(result)
+
   leads = leads_by_village(survey.reports, survey.names, variety)
   tallies = Map.of(shares, share => (share.id, share.grown))
-  found = survey.villages.filter_map(village => {
-    there = try leads.get(village.id)
-    Location {
+  var found = List<Location>()
+  for at, village in survey.villages {
+    invariant are_locations_of(found, survey.villages[..at], survey.reports, survey.names, variety)
+
+    spec reported = in_village(survey.reports, village.id)
+    prove are_leads_of(leads.get(village.id), reported, survey.names, variety)
+    prove leads.has(village.id) == is_in_any_visit(reported, survey.names, variety)
+    there = leads.get(village.id) else continue
+    location = Location {
       id: village.id,
       village: village.name,
       grown: tallies.get(village.id) else Tally {},
@@ -38,13 +54,23 @@ pub fn of_variety(
       seed_donors: there.seed_donors,
       officers: there.officer_ids.keys().map(id => account.name_of(db, id)),
     }
-  })
+
+    prove is_tally_of(location.grown, reported, survey.names, variety) by {
+      if not tallies.has(village.id) { no_growers_tally(reported, survey.names, variety) }
+    }
+
+    prove figures.is_location_of(location, reported, survey.names, variety)
+    found.push(location)
+  }
 
   likeliest_first(found)
 }
 
 // Those that tie keep their order, which is alphabetical.
 fn likeliest_first(found: [Location]) -> List<Location> {
+  proved require every location in found { location.grown.households >= 0 }
+  claim is_permutation(result, found) and has_likeliest_first(result)
+
   found.sorted_by(it => {
     if it.grown.households > 0 {
       (-it.grown.households, 0)
@@ -58,24 +84,70 @@ fn likeliest_first(found: [Location]) -> List<Location> {
 data Leads { last_seen: time.Date, seed_donors: List<Text> = [], officer_ids: Set<Text> = Set() }
 
 fn leads_by_village(reports: [Report], names: Grouping, variety: Str) -> Map<Text, Leads> {
-  var found = Map<Text, Leads>()
-  for report in reports {
-    date = last_reported(report, names, variety) else continue
-    edit leads = found.get_or_insert(report.village_id, Leads { last_seen: date })
-    leads.last_seen = max(leads.last_seen, date)
-    _ = leads.officer_ids.add(report.officer_id)
+  claim every id: Text {
+    are_leads_of(result.get(id), in_village(reports, id), names, variety)
+  }
 
-    // A household is only named for what it grows now, whatever it offered before (NOTES.md, rule
-    // 4).
-    if report.seed_donor is some(donor) and has_variety(report.plots, names, variety) {
-      leads.seed_donors.push(donor)
+  var found = Map<Text, Leads>()
+  for at, report in reports {
+    invariant every id: Text {
+      are_leads_of(found.get(id), in_village(reports[..at], id), names, variety)
+    }
+
+    spec before = found
+    last = last_reported(report, names, variety)
+    if last is some(date) { add_household(edit found, date, report, names, variety) }
+    proof one_more_household(
+      before.get(report.village_id),
+      found.get(report.village_id),
+      last,
+      in_village(reports[..at], report.village_id),
+      report,
+      names,
+      variety,
+    )
+    prove every id: Text {
+      identical(
+        in_village(reports[..at + 1], id),
+        if id == report.village_id {
+          in_village(reports[..at], id) + [report]
+        } else {
+          in_village(reports[..at], id)
+        },
+      )
     }
   }
 
   found
 }
 
+// `date` is that of its last report.
+fn add_household(
+  edit found: Map<Text, Leads>,
+  date: time.Date,
+  report: Report,
+  names: Grouping,
+  variety: Str,
+) {
+  spec id = report.village_id
+  claim have_gained((old found).get(id), found.get(id), date, report, names, variety)
+  claim every other: Text {
+    other == id or identical(found.get(other), (old found).get(other))
+  }
+
+  edit leads = found.get_or_insert(report.village_id, Leads { last_seen: date })
+  leads.last_seen = max(leads.last_seen, date)
+  _ = leads.officer_ids.add(report.officer_id)
+
+  // By rule 4 in NOTES.md, it's only named for what it grows now, whatever it offered before.
+  if report.seed_donor is some(donor) and has_variety(report.plots, names, variety) {
+    leads.seed_donors.push(donor)
+  }
+}
+
 fn last_reported(report: Report, names: Grouping, variety: Str) -> time.Date? {
+  claim is_last_report(result, report, names, variety)
+
   var dates = report.earlier.filter(it => has_variety(it.plots, names, variety)).map(it => it.date)
   if has_variety(report.plots, names, variety) { dates.push(report.date) }
   dates.max()
@@ -83,4 +155,19 @@ fn last_reported(report: Report, names: Grouping, variety: Str) -> time.Date? {
 
 fn has_variety(plots: [Plot], names: Grouping, variety: Str) -> Bool {
   plots.any(plot => names.variety_of(key_of(plot.name)) == variety)
+}
+
+// Nobody is sent for a crop that isn't there, or to a household that may no longer want to be
+// asked.
+pub proof fn a_village_that_gave_it_up_has_nothing(
+  location: Location,
+  there: [Report],
+  names: Grouping,
+  variety: Str,
+) {
+  require figures.is_location_of(location, there, names, variety)
+  require every report in there { not grows(report.plots, names, variety) }
+  claim location.grown.households == 0
+    and location.grown.land == 0
+    and location.seed_donors.is_empty()
 }

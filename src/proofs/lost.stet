@@ -36,6 +36,88 @@ spec fn have_gained(
   }
 }
 
+// Each of `grown` was now last seen on this date, unless it had a later one.
+spec fn are_seen_on(
+  before: Map<Text, Sightings>,
+  after: Map<Text, Sightings>,
+  grown: [Text],
+  date: time.Date,
+) -> Bool {
+  every variety: Text {
+    was = before.get(variety)?.last_seen
+    after.get(variety)?.last_seen
+      == if grown.has(variety) { some(max(was else date, date)) } else { was }
+  }
+}
+
+spec fn have_villages(
+  before: Map<Text, Sightings>,
+  after: Map<Text, Sightings>,
+  visits: [EarlierVisit],
+  village_id: Str,
+  names: Grouping,
+) -> Bool {
+  every variety: Text {
+    is_there = visits.any(it => figures.grows(it.plots, names, variety))
+    after.has(variety) == (before.has(variety) or is_there) and every id: Text {
+      has_village(after, variety, id)
+        == (has_village(before, variety, id) or (id == village_id and is_there))
+    }
+  }
+}
+
+spec fn is_on(visits: [EarlierVisit], names: Grouping, variety: Str, day: time.Date) -> Bool {
+  visits.any(it => it.date == day and figures.grows(it.plots, names, variety))
+}
+
+spec fn have_dates(
+  before: Map<Text, Sightings>,
+  after: Map<Text, Sightings>,
+  visits: [EarlierVisit],
+  names: Grouping,
+) -> Bool {
+  every variety: Text {
+    (was, now) = (before.get(variety)?.last_seen, after.get(variety)?.last_seen)
+    (now == was or (now is some(date) and is_on(visits, names, variety, date)))
+      and every day: time.Date {
+        if was == day or is_on(visits, names, variety, day) { now is some(date) and day <= date }
+      }
+  }
+}
+
+spec fn is_last_earlier(
+  last: time.Date?,
+  reports: [Report],
+  names: Grouping,
+  variety: Str,
+) -> Bool {
+  (if last is some(date) { reports.any(it => is_on(it.earlier, names, variety, date)) })
+    and every day: time.Date {
+      if reports.any(it => is_on(it.earlier, names, variety, day)) {
+        last is some(date) and day <= date
+      }
+    }
+}
+
+spec fn are_earlier_dates(found: Map<Text, Sightings>, reports: [Report], names: Grouping) -> Bool {
+  every variety: Text {
+    is_last_earlier(found.get(variety)?.last_seen, reports, names, variety)
+  }
+}
+
+// Once nobody grows a variety, only earlier visits have it.
+proof fn earlier_date_is_last(date: time.Date, reports: [Report], names: Grouping, variety: Str) {
+  require is_last_earlier(date, reports, names, variety)
+  require every report in reports { not figures.grows(report.plots, names, variety) }
+  claim figures.is_last_seen(date, reports, names, variety)
+
+  prove every day: time.Date {
+    every report in reports {
+      figures.grew_on(report, names, variety, day) == is_on(report.earlier, names, variety, day)
+    }
+  }
+}
+
 spec fn among(listed: [Village], ids: Set<Text>) -> [Village] {
   opaque
   listed.filter(village => ids.has(village.id))
