@@ -74,8 +74,6 @@ pub proof fn each_sighting_is_a_saved_visit(
 
   prove is_seen_on(in_village(reports, village_id), names, variety, day)
     == reports.any(it => it.village_id == village_id and grew_on(it, names, variety, day))
-  prove reports.any(it => it.village_id == village_id and grew_on(it, names, variety, day))
-    == rows.any(row => was_seen(row.1, crop_id, village_id, names, variety, day))
 }
 
 proof fn report_has_the_same_visits(

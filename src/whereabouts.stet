@@ -106,16 +106,6 @@ fn leads_by_village(reports: [Report], names: Grouping, variety: Str) -> Map<Tex
       names,
       variety,
     )
-    prove every id: Text {
-      identical(
-        in_village(reports[..at + 1], id),
-        if id == report.village_id {
-          in_village(reports[..at], id) + [report]
-        } else {
-          in_village(reports[..at], id)
-        },
-      )
-    }
   }
 
   found

@@ -110,12 +110,6 @@ proof fn earlier_date_is_last(date: time.Date, reports: [Report], names: Groupin
   require is_last_earlier(date, reports, names, variety)
   require every report in reports { not figures.grows(report.plots, names, variety) }
   claim figures.is_last_seen(date, reports, names, variety)
-
-  prove every day: time.Date {
-    every report in reports {
-      figures.grew_on(report, names, variety, day) == is_on(report.earlier, names, variety, day)
-    }
-  }
 }
 
 spec fn among(listed: [Village], ids: Set<Text>) -> [Village] {

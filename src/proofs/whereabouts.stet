@@ -18,10 +18,6 @@ pub proof fn shares_are_growing_villages(shares: [VillageShare], survey: CropSur
   claim are_growing_villages(shares, survey, variety)
 
   prove every village in survey.villages { survey.villages.count(it => it.id == village.id) > 0 }
-  prove every village in survey.villages {
-    shares.count(it => it.id == village.id) > 0
-      or growers(in_village(survey.reports, village.id), survey.names, variety) == 0
-  }
 }
 
 proof fn no_growers_tally(there: [Report], names: Grouping, variety: Str) {
@@ -84,19 +80,6 @@ proof fn one_more_household(
   require are_leads_of(before, there, names, variety), is_last_report(last, report, names, variety)
   require have_gained(before, after, last, report, names, variety)
   claim are_leads_of(after, there + [report], names, variety)
-
-  prove every day: time.Date {
-    figures.is_seen_on(there + [report], names, variety, day)
-      == (figures.is_seen_on(there, names, variety, day) or grew_on(report, names, variety, day))
-  }
-
-  prove every day: time.Date {
-    if grew_on(report, names, variety, day) { has_grown(report, names, variety) }
-  }
-
-  prove every day: time.Date {
-    if figures.is_seen_on(there, names, variety, day) { is_in_any_visit(there, names, variety) }
-  }
 
   prove every name: Text {
     if offers(report, names, variety, name) { has_grown(report, names, variety) }
