@@ -1,6 +1,6 @@
 # Varieties Slipping Away
 
-A farm survey for a seed bank. Field officers record which varieties each household grows, and on how much land. A curator links the local names that mean the same variety. The app puts each variety in one of four boxes, and shows which to collect first, which villages still have them, and whom to ask there. Officers visit households again, and Changes shows which varieties are slipping or no longer grown. NOTES.md has the rules.
+A farm survey for a seed bank. Field officers record which varieties each household grows, and on how much land. A curator links the local names that mean the same variety. The app puts each variety in one of four boxes, and shows which to collect first, which villages still have them or last did, and whom to ask there. Officers visit households again, and Changes shows which varieties are slipping or no longer grown. NOTES.md has the rules.
 
     ADMIN_EMAIL=you@example.org ADMIN_PASSWORD=a-long-password stet run --watch
 
@@ -18,9 +18,12 @@ That needs Node 22.15 or later. Open http://127.0.0.1:8081 and sign in with thos
 - It has each village that grows it once, with that village's own figures, and with the most households first. They add up to its totals.
 - The four boxes come in the order to collect them. Within a box, fewer households come first, and then less land.
 - Its then and now count the revisited households that grew it at their first visit and at their latest. It's slipping just when its then is above zero, and its now is at most two thirds of that.
-- Changes is sent each slipping variety once, with the greatest share lost first, and then the fewest households. It's also sent each variety that's no longer grown once, with just the villages that reported it, and whether it's collected.
+- Changes is sent each slipping variety once, with the greatest share lost first, and then the fewest households. It's also sent each variety that's no longer grown once, with just the villages that reported it, the date of the latest visit that has it, and whether it's collected.
 - Every variety in any visit is either in exactly one box or no longer grown, never both.
 - A variety's own screen is sent the same figures, box and villages, or that it's no longer grown. It's only refused if its crop has gone or no visit has it.
+- Where to find it is sent one row for each village where any visit has the variety, and no other. Its Last seen is the date of a saved visit there that has the variety, and no such visit is later.
+- A row's households and land come from latest visits alone, so a village that has given the variety up has none. The rows with the most households come first, and those with none go by the most recently seen.
+- A row names just the households there whose latest visit has the variety and offered seed.
 
 **What's saved:**
 - Linking saves one link, between two names that weren't one variety yet. Separating removes one, and neither ever changes a visit. The counts depend only on the visits and the links that are saved now, so separating restores them, whatever has happened in between.
@@ -37,14 +40,14 @@ That needs Node 22.15 or later. Open http://127.0.0.1:8081 and sign in with thos
 **Privacy:**
 - Only four functions can open a saved household: one for its officer, one for curators' reports, one that finds a disabled person's households by village and name, and one that says whether its village and crops exist. The code that fills the table's indexes can too, and they hold its village, crops and number of visits. Other code could only compare a whole household with a guess.
 - An officer's list has all of their own households and no others, with each one's latest visit and number of visits. They can open just those, and are sent every visit. The names that they're offered while typing come only from their own visits.
-- A curator's report has only the officer, the village, that crop's plots at each visit, and the household's name if its latest visit offered seed and has that crop.
+- A curator's report has only the officer, the village, each visit's date and its plots of that crop, and the household's name if its latest visit offered seed and has that crop.
 - Changing any visit's notes, or the name of a household whose latest visit offered no seed, makes no difference to those reports. Nor does it change what the server sends or refuses for a crop's boxes, its part of Changes, its names, a variety's screen, a link's preview or the names that a sample can be moved to.
 
 ## What's only tested
 `stet test --scripts` runs the real page and server, with lost replies, crashes and people acting at once.
 - Which spellings are the same name, which spelling and other names are shown, and which names are suggested as alike.
-- The figures in a link's preview and for each local name, the numbers of households interviewed and revisited, the alphabetical orders on Changes, which samples a variety's screen lists, and the villages and names that it offers for a new one.
-- Whom to ask for seed, and that a household is only named for the varieties that it grows now.
+- The figures in a link's preview and for each local name, the numbers of households interviewed and revisited, the alphabetical orders on Changes and in Where to find it, which samples a variety's screen lists, and the villages and names that it offers for a new one.
+- Which officers are listed to ask in each village.
 - The number of a disabled person's households that a curator is shown, and that removing them is refused if it has changed.
 - That no other reply or refusal tells an officer anything of another's households, or tells a curator any notes or the name of a household that offered no seed. That includes the four queries that go over every crop. The one exception is withdrawing a disabled person's household (see Good to know). Nothing checks how long a reply takes.
 - That a valid change is accepted, that a correction saves what was typed, that a first visit keeps a plot, and that an interview or a return visit is saved only once.
@@ -59,11 +62,12 @@ That needs Node 22.15 or later. Open http://127.0.0.1:8081 and sign in with thos
 - A disabled officer's households can't be revisited, and their latest visits go on counting, however old they get. Another officer who interviews one starts a new household, which counts as well.
 - A curator who withdraws a disabled person's household learns whether the name that they typed was there, and may see from the counts what it grew. A name that's there is always removed, and they're shown no other.
 - A script run by one officer could record enough to stop the curator's results, which can take under 1,000 interviews of the largest kind, or under 50 households with 30 such visits each. People still opens, so disable that officer there and remove all their interviews. That one request may use up to 1 GiB.
-- In a small village, a curator might guess a household from what it grows. One who saw a household's name while it offered seed may remember it.
+- A household that has given a variety up isn't named for it, even if it once offered seed, so ask the officer in that row. NOTES.md has the open question about that.
+- In a small village, a curator might guess a household from what it grows, or from when it was visited. One who saw a household's name while it offered seed may remember it.
 - Any curator can demote or disable any other, and can then remove their interviews.
 
 ## Reading the code
-Start at src/state.stet, which has the data and its rules, src/history.stet, which is one household's visits, and src/access.stet, which says who sees what. The counting goes from src/crop_survey.stet through grouping and counting to varieties.stet, and src/figures.stet says what it has to come to. src/trends.stet works out then and now, src/lost.stet finds what's no longer grown, and src/changes.stet lists both. src/doubt.stet finds the samples in doubt, and src/leavers.stet removes a disabled person's interviews. The lemmas are in src/proofs/. The screens are in site/src/, and share/ has what both sides use.
+Start at src/state.stet, which has the data and its rules, src/history.stet, which is one household's visits, and src/access.stet, which says who sees what. The counting goes from src/crop_survey.stet through grouping and counting to varieties.stet, and src/figures.stet says what it has to come to. src/trends.stet works out then and now, src/lost.stet finds what's no longer grown, and src/changes.stet lists both. src/whereabouts.stet says where to find one variety. src/doubt.stet finds the samples in doubt, and src/leavers.stet removes a disabled person's interviews. The lemmas are in src/proofs/. The screens are in site/src/, and share/ has what both sides use.
 
 The page uses Stet's look, data tables, dialogs, tabs, toasts, comboboxes, avatars and icons. It leaves out menus and tooltips, since every action fits in view and officers work on phones. It leaves out MultiSelect, since names are linked two at a time so that each link can be undone by itself.
 
