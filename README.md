@@ -7,47 +7,58 @@ A farm survey for a seed bank. Field officers record which varieties each househ
 That needs Node 22.15 or later. Open http://127.0.0.1:8081 and sign in with those details, as the first curator. Add crops and villages under Set-up, and invite officers under People. With no mail settings, each invitation's link is printed in the terminal.
 
 ## What's proved
-`stet prove` shows these for every input. The proofs end at what the server's queries return, and say nothing of a call that crashes. They take Stet's store and sign-in on trust, and take as given which spellings are the same name.
+`stet prove` shows these for every input. They're about what the server saves and sends, and not what the page does with it. They say nothing of a call that crashes or runs out of memory (see Good to know). They take on trust Stet's store and sign-in, who is a curator, and which spellings are the same name.
 
-**The curator's lists,** of all crops and of one, from the saved visits, links and samples:
+**The results,** for all crops and for one:
 - Each variety in someone's latest visit is listed exactly once, and nothing else is listed.
-- Two names are one variety just when a chain of that crop's links joins them.
-- A household counts once for a variety, and only its latest visit's areas are converted and added, with no rounding.
-- A variety is in the box that its crop's lines call for, and is marked as collected just when one of its names has a sample that isn't in doubt.
-- A sample is in doubt just when it isn't confirmed, and no saved visit in its village has its crop under its own name. The list of samples has every one, and both it and a variety's screen are sent the right answer for each that they have.
-- It has each village that grows it once, with that village's own figures, and with the most households first. They add up to its totals.
-- The four boxes come in the order to collect them. Within a box, fewer households come first, and then less land.
-- Its then and now count the revisited households that grew it at their first visit and at their latest. It's slipping just when its then is above zero, and its now is at most two thirds of that.
-- Changes is sent each slipping variety once, with the greatest share lost first, and then the fewest households. It's also sent each variety that's no longer grown once, with just the villages that reported it, the date of the latest visit that has it, and whether it's collected.
+- Two names are one variety just when that crop's links join them, directly or through other names.
+- A household counts once for a variety. Only the areas in its latest visit count, and they're converted and added with no rounding.
+- Each variety is in the box that its crop's lines call for. The boxes come in the order to collect them. Within a box, fewer households come first, and then less land.
+- A variety lists each village that grows it once, with the most households first. Each village's figures are its own, and they add up to the variety's.
+- A variety is marked as collected just when one of its names has a seed sample that isn't in doubt.
+- A sample is in doubt just when no curator has confirmed it, and no visit in its village has that crop under the sample's own name. The list of samples has every one, and a sample is rightly marked as in doubt or not wherever it's listed.
+
+**Changes:**
+- Among the revisited households, a variety's "then" is how many grew it at their first visit, and its "now" is how many grow it at their latest.
+- A variety that's still grown is slipping just when its "then" is above zero, and its "now" is at most two thirds of that. Each is listed once, with the greatest share lost first, and then the fewest households.
+- Each variety that's no longer grown is listed once, with just the villages that reported it, the date of the latest visit that has it, and whether it's collected.
 - Every variety in any visit is either in exactly one box or no longer grown, never both.
-- A variety's own screen is sent the same figures, box and villages, or that it's no longer grown. It's only refused if its crop has gone or no visit has it.
-- Where to find it is sent one row for each village where any visit has the variety, and no other. Its Last seen is the date of a saved visit there that has the variety, and no such visit is later.
-- A row's households and land come from latest visits alone, so a village that has given the variety up has none. The rows with the most households come first, and those with none go by the most recently seen.
-- A row names just the households there whose latest visit has the variety and offered seed.
+
+**A variety's screen:**
+- It has the same figures, box and villages as the results, or says that the variety is no longer grown. It's only refused if the crop has gone or no visit has the variety.
+- Where to find it has one row for each village where any visit has the variety, and no other row.
+- A row's Last seen is the date of a saved visit in that village that has the variety, and no such visit is later.
+- A row's households and land come from latest visits alone, so a village that has given the variety up has none.
+- The rows with the most households come first. Those with none go by the most recently seen.
+- Seed offered by names just the households in that village whose latest visit has the variety and offered seed.
 
 **What's saved:**
-- Linking saves one link, between two names that weren't one variety yet. Separating removes one, and neither ever changes a visit. The counts depend only on the visits and the links that are saved now, so separating restores them, whatever has happened in between.
-- An officer's recording, revisiting, correcting or withdrawing a household changes no other.
-- A return visit changes no earlier one, and removing it leaves the survey just as it was, which restores the counts. A correction changes only that visit, and the household's name and village.
-- A household has from 1 to 30 visits, each dated later than the one before. That's checked whenever one is made or read.
-- Only its own officer records or changes a household's visits. Nobody else can remove the household but a curator, and only while that officer is disabled.
-- A curator can withdraw any household of a disabled person's. That removes just that person's interviews with that name in that village, and is refused if there's none. Removing all of someone's interviews removes just theirs. Neither changes a link or a sample.
+- Linking saves one link, between two names that weren't one variety yet, and separating removes one. Neither changes a visit, so after separating, the counts are as if that link had never been made.
+- Recording, revisiting, correcting or withdrawing a household changes no other household.
+- A return visit changes no earlier visit, and removing it restores the counts. A correction changes only that visit, and the household's name and village.
+- A household has from 1 to 30 visits, each dated later than the one before. That's checked whenever one is saved or read.
+- No visit is saved unless its officer has ticked that the household agrees.
+- Only a household's own officer records or changes its visits. Nobody else can remove the household but a curator, and only while that officer is disabled.
+- A curator can withdraw any household of a disabled person's, by its village and name, or remove all of that person's households. Nothing else is removed or changed. A name that isn't there is refused.
 - Only a curator changes links, crops, villages or seed samples.
-- Only a sample that's in doubt can be moved or confirmed. That lifts its doubt, and changes no other sample. A sample always keeps its village, date and label, and a confirmed one can only be removed.
-- Every visit has its household's agreement.
-- No change leaves a visit or a sample without its village or its crops. That's also checked on every save, and it's only checked for the rows that a new release starts with.
+- Only a sample that's in doubt can be moved or confirmed. That lifts its doubt, and changes no other sample.
+- A sample always keeps its village, date and label, and a confirmed one can only be removed.
+- No change leaves a visit or a sample without its village or its crops. For data from an earlier release, that's only checked when the server starts.
 
 **Privacy:**
-- Only four functions can open a saved household: one for its officer, one for curators' reports, one that finds a disabled person's households by village and name, and one that says whether its village and crops exist. The code that fills the table's indexes can too, and they hold its village, crops and number of visits. Other code could only compare a whole household with a guess.
-- An officer's list has all of their own households and no others, with each one's latest visit and number of visits. They can open just those, and are sent every visit. The names that they're offered while typing come only from their own visits.
-- A curator's report has only the officer, the village, each visit's date and its plots of that crop, and the household's name if its latest visit offered seed and has that crop.
-- Changing any visit's notes, or the name of a household whose latest visit offered no seed, makes no difference to those reports. Nor does it change what the server sends or refuses for a crop's boxes, its part of Changes, its names, a variety's screen, a link's preview or the names that a sample can be moved to.
+- An officer's list has all of their own households and no others, each with its latest visit and its number of visits. They can open just those, with every visit. The variety names that they're offered while typing come only from their own visits.
+- A crop's results are worked out from only this much of a household: its officer, its village, and each visit's date and plots of that crop, with their descriptions. Its name is included only if its latest visit has that crop and offered seed.
+- What a curator is sent doesn't depend on any visit's notes, or on the name of a household whose latest visit offered no seed. That's proved for a crop's boxes, its part of Changes, its local names, a variety's screen, a link's preview and the names that a sample can be moved to. Elsewhere it's only tested.
+- Only four functions can open a saved household. One is for its officer, one is for the results, one finds a disabled person's household by village and name, and one checks that its village and crops exist. Other code can look households up by officer, village, crop or number of visits, or compare a whole household with a guess.
 
 ## What's only tested
 `stet test --scripts` runs the real page and server, with lost replies, crashes and people acting at once.
 - Which spellings are the same name, which spelling and other names are shown, and which names are suggested as alike.
-- The figures in a link's preview and for each local name, the numbers of households interviewed and revisited, the alphabetical orders on Changes and in Where to find it, which samples a variety's screen lists, and the villages and names that it offers for a new one.
-- Which officers are listed to ask in each village.
+- The figures in a link's preview and for each local name, the numbers of households that were interviewed, were revisited or grow a crop, the alphabetical orders on Changes and in Where to find it, which samples a variety's screen lists, and the villages and names that it offers for a new one.
+- Which officers are listed to ask in each village, and the village, date and label that a sample is listed with.
+- That only a curator can invite, promote or disable someone.
+- That recording or removing a sample, or changing a crop's lines, saves just what was asked, and that a new sample's village has to report its name.
+- That a household that offers seed isn't named anywhere on the screen of a variety that it has given up. Nothing checks that its name stays off a curator's other screens.
 - The number of a disabled person's households that a curator is shown, and that removing them is refused if it has changed.
 - That no other reply or refusal tells an officer anything of another's households, or tells a curator any notes or the name of a household that offered no seed. That includes the four queries that go over every crop. The one exception is withdrawing a disabled person's household (see Good to know). Nothing checks how long a reply takes.
 - That a valid change is accepted, that a correction saves what was typed, that a first visit keeps a plot, and that an interview or a return visit is saved only once.
@@ -61,6 +72,7 @@ That needs Node 22.15 or later. Open http://127.0.0.1:8081 and sign in with thos
 - A withdrawn household can stay in the server's files for a day, or for two if it had just been corrected or revisited, and in older backups.
 - A disabled officer's households can't be revisited, and their latest visits go on counting, however old they get. Another officer who interviews one starts a new household, which counts as well.
 - A curator who withdraws a disabled person's household learns whether the name that they typed was there, and may see from the counts what it grew. A name that's there is always removed, and they're shown no other.
+- The curator's results stop opening once a survey is too large for one request's memory. With 4 visits of 10 plots to each household, half of them of one crop, that was between 15,000 and 20,000 households.
 - A script run by one officer could record enough to stop the curator's results, which can take under 1,000 interviews of the largest kind, or under 50 households with 30 such visits each. People still opens, so disable that officer there and remove all their interviews. That one request may use up to 1 GiB.
 - A household that has given a variety up isn't named for it, even if it once offered seed, so ask the officer in that row. NOTES.md has the open question about that.
 - In a small village, a curator might guess a household from what it grows, or from when it was visited. One who saw a household's name while it offered seed may remember it.
