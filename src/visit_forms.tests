@@ -1,7 +1,8 @@
 // What the forms for a new interview and a return visit have in common, through the page.
-import test_tabs { BrowserTab }
+import test_tabs { BrowserTab, open_blank_tab }
 import time
 import server/scenarios { wait }
+import ./account { sign_in_by_form }
 import ./households
 import ./main { play }
 import ./team { Team, day, first_visits }
@@ -64,5 +65,85 @@ test "a visit that's saved days later keeps the day of its agreement, or the dat
     tab.click(agreement)
     tab.click(form.save_button)
     expect ekle_last_seen(us) == [day(if is_typed { "2027-02-14" } else { "2027-03-01" })]
+  })
+}
+
+// A scene starts at 09:00 UTC, when it's an hour before midnight in the last two.
+table Zone | id: Str              | hours_ahead: Int {
+  utc      | "UTC"                | 0
+  west     | "Pacific/Honolulu"   | -10
+  east     | "Pacific/Kiritimati" | 14
+}
+
+type Step = tick_or_untick | type_date | clear_date | sleep | reload | leave_and_return
+type Steps = List<Step> where it.size <= 10
+
+// Ann's form, beside what it should hold.
+data Sitting {
+  tab: BrowserTab,
+  address: Text,
+  hours_ahead: Int,
+  is_ticked: Bool = false,
+  date: Text? = none,  // It's none until she first ticks the agreement.
+}
+
+fn Sitting.new(address: Str, zone: Zone) -> Sitting {
+  tab = open_blank_tab()
+  tab.set_time_zone(zone.id)
+  tab.visit(address)
+  sign_in_by_form(tab, "ann", "a-password")
+  Sitting { tab, address, hours_ahead: zone.hours_ahead }
+}
+
+fn Sitting.take_step(edit self, step: Step) {
+  match step {
+    :tick_or_untick => {
+      @tab.click(agreement)
+      @is_ticked = not @is_ticked
+      if @date is none { @date = "{time.date(Clock.now() + 1h * @hours_ahead)}" }
+    }
+    :type_date | :clear_date => if @is_ticked {
+      typed = if step is :type_date { "2027-02-14" } else { "" }
+      @tab.type("Date", typed)
+      @date = typed
+    }
+    :sleep => wait(20h)
+    :reload => @tab.reload()
+    :leave_and_return => {
+      @tab.click("Your account")
+      @tab.visit(@address)
+    }
+  }
+
+  expect @tab.is_checked(agreement) == @is_ticked
+  if @is_ticked { expect @tab.value("Date") == @date }
+}
+
+test "a visit's date is the one that was entered, or else the device's day at the first tick" (
+  form: Form,
+  zone: Zone,
+  steps: Steps,
+) with scenarios, test_tabs {
+  set_time_limit(5m)
+  play(() => {
+    (us, gurung, _) = first_visits()
+    var ann = Sitting(form.address(gurung), zone)
+    for step in [Step.sleep] + steps + [:sleep] { ann.take_step(step) }
+    if not ann.is_ticked { ann.take_step(:tick_or_untick) }
+    if ann.date == "" { ann.take_step(:type_date) }
+    form.fill_in(ann.tab)
+    ann.tab.click(form.save_button)
+    expect ekle_last_seen(us).map(it => "{it}") == [ann.date else ""]
+  })
+}
+
+test "a date that was cleared isn't filled in again" with scenarios, test_tabs {
+  play(() => {
+    (_, gurung, _) = first_visits()
+    var ann = Sitting(each(Form.all).address(gurung), :utc)
+    steps: [Step] = [
+      :tick_or_untick, :clear_date, :tick_or_untick, :sleep, :reload, :tick_or_untick,
+    ]
+    for step in steps { ann.take_step(step) }
   })
 }
