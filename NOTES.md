@@ -23,6 +23,7 @@
 12. Recording a return visit changes no earlier visit, and removing it restores the counts.
 13. A village's Last seen is the date of a saved visit there that has the variety, and no such visit is later.
 14. A village that has given a variety up adds nothing to its households or its land.
+15. A new visit's date is the one that its officer entered, or else the day when they first ticked the agreement.
 
 ## Other rules
 - The curator draws both of each crop's lines, between few and many and between small and large. Plot size is the average for each household that grows the variety.
@@ -33,7 +34,8 @@
 - A name has to have something in it that can be seen.
 - A first visit has from 1 to 60 plots, and a return visit may have none. No visit can be dated a day that hasn't begun anywhere yet.
 - A household has at most 30 visits, each dated later than the one before, also after a correction.
-- A return visit's form starts with today's date and the latest visit's plots. Agreement, the offer of seed and notes start blank.
+- The day of the first tick is the one on the officer's device. After that only they change the date, and one that they've cleared stays blank.
+- A return visit's form starts with the latest visit's plots. Agreement, the offer of seed and notes start blank.
 - The name and village belong to the household, so correcting them in any visit covers all its visits.
 - An officer sees every visit to their households, can correct any, and can remove the latest unless it's the only one. Their list has each household once, with its latest visit and its number of visits.
 - Removing a visit or withdrawing a household is refused if its latest visit or its number of visits has changed since it was shown.

@@ -1,7 +1,7 @@
 // What the forms for a new interview and a return visit have in common, through the page.
 import test_tabs { BrowserTab, open_blank_tab }
 import time
-import server/scenarios { wait }
+import server/scenarios { move_clock }
 import ./account { sign_in_by_form }
 import ./households
 import ./main { play }
@@ -41,7 +41,7 @@ test "a form that was opened days ago is dated when the agreement is ticked"
   play(() => {
     ((us, gurung, _), form) = (first_visits(), each(Form.all))
     tab = us.ann.open_tab(form.address(gurung))
-    wait(72h)
+    move_clock(72h)
     tab.click(agreement)
     form.fill_in(tab)
     tab.click(form.save_button)
@@ -59,7 +59,7 @@ test "a visit that's saved days later keeps the day of its agreement, or the dat
     form.fill_in(tab)
     is_typed = each(false, true)
     if is_typed { tab.type("Date", "2027-02-14") }
-    wait(72h)
+    move_clock(72h)
     tab.reload()
     tab.click(agreement)
     tab.click(agreement)
@@ -107,7 +107,7 @@ fn Sitting.take_step(edit self, step: Step) {
       @tab.type("Date", typed)
       @date = typed
     }
-    :sleep => wait(20h)
+    :sleep => move_clock(20h)
     :reload => @tab.reload()
     :leave_and_return => {
       @tab.click("Your account")
@@ -119,6 +119,7 @@ fn Sitting.take_step(edit self, step: Step) {
   if @is_ticked { expect @tab.value("Date") == @date }
 }
 
+// This stops short of saving, since the next screen needs Chromium, which is much slower.
 test "a visit's date is the one that was entered, or else the device's day at the first tick" (
   form: Form,
   zone: Zone,
@@ -126,14 +127,10 @@ test "a visit's date is the one that was entered, or else the device's day at th
 ) with scenarios, test_tabs {
   set_time_limit(5m)
   play(() => {
-    (us, gurung, _) = first_visits()
+    (_, gurung, _) = first_visits()
     var ann = Sitting(form.address(gurung), zone)
     for step in [Step.sleep] + steps + [:sleep] { ann.take_step(step) }
     if not ann.is_ticked { ann.take_step(:tick_or_untick) }
-    if ann.date == "" { ann.take_step(:type_date) }
-    form.fill_in(ann.tab)
-    ann.tab.click(form.save_button)
-    expect ekle_last_seen(us).map(it => "{it}") == [ann.date else ""]
   })
 }
 

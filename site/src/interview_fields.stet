@@ -2,6 +2,7 @@
 import editing { Draft }
 import icons { Icon }
 import text_search
+import time
 import widgets/combobox
 import ../../share/area { square_meter }
 import ../../share/interview { Agreement, Interview, Plot, Remark, Visit, max_plots }
@@ -10,6 +11,7 @@ import ../../src/households { CropName }
 import ../../src/villages { Village }
 import ./form_parts { AreaFields }
 import ./layout { Field }
+import ./visit_date
 
 // Square meters that are entered as hectares would hide a rare variety among the large plots.
 const surprising_land = 100_000 * square_meter
@@ -17,7 +19,7 @@ const surprising_land = 100_000 * square_meter
 pub data Choices { crops: List<Crop>, villages: List<Village>, earlier_names: List<CropName> }
 
 pub view InterviewFields(edit answers: Draft<Interview>, choices: Choices) {
-  <AgreementFields has_agreed={edit @answers.has_agreed}/>
+  <AgreementFields has_agreed={edit @answers.has_agreed} date={edit @answers.date}/>
 
   // Nothing about a household can be typed until it has agreed.
   if @answers.has_agreed.value() == true {
@@ -28,7 +30,7 @@ pub view InterviewFields(edit answers: Draft<Interview>, choices: Choices) {
 
 // The same, for a household whose name and village are known.
 pub view ReturnVisitFields(edit visit: Draft<Visit>, choices: Choices) {
-  <AgreementFields has_agreed={edit @visit.has_agreed}/>
+  <AgreementFields has_agreed={edit @visit.has_agreed} date={edit @visit.date}/>
   if @visit.has_agreed.value() == true {
     <div class="card stack">
       <h2>"2. This visit"</h2>
@@ -43,7 +45,7 @@ pub view ReturnVisitFields(edit visit: Draft<Visit>, choices: Choices) {
   }
 }
 
-view AgreementFields(edit has_agreed: Draft<Agreement>) {
+view AgreementFields(edit has_agreed: Draft<Agreement>, edit date: Draft<time.Date>) {
   <div class="card stack">
     <h2>"1. Ask for their agreement"</h2>
     <blockquote>
@@ -51,7 +53,7 @@ view AgreementFields(edit has_agreed: Draft<Agreement>) {
     </blockquote>
     <div>
       <label>
-        <input type="checkbox" checked={edit @has_agreed}/>
+        <input type="checkbox" checked={edit @has_agreed} on.change={visit_date.start_if_waiting(edit @date)}/>
         "The household agrees to take part"
       </label>
     </div>

@@ -10,6 +10,7 @@ import ../../src/households
 import ../../src/villages
 import ./interview_fields { Choices, InterviewFields, ReturnVisitFields }
 import ./layout { Shell }
+import ./visit_date
 
 view NewInterviewScreen() at "/households/new" in Shell {
   live crop_list = await Server.crops.list()
@@ -27,9 +28,8 @@ view NewInterviewScreen() at "/households/new" in Shell {
 }
 
 view NewInterviewForm(choices: Choices) {
-  var today = locale.local_date(Clock.now())
   var draft = Draft<Interview>.blank().preset((edit new) => {
-    if @today is some(date) { new.date.set(date) }
+    visit_date.wait_for_agreement(edit new.date)
     new.plots.add().id.set(0)
   })
 
@@ -67,9 +67,8 @@ view ReturnVisitScreen(id: Text) at "/households/{id}/again" in Shell {
   live names = await Server.households.earlier_names()
   live choices = Choices { crops: @crop_list, villages: @village_list, earlier_names: @names }
   live latest = @household.answers
-  var today = locale.local_date(Clock.now())
   var draft = Draft<Visit>.blank().preset((edit new) => {
-    if @today is some(date) { new.date.set(date) }
+    visit_date.wait_for_agreement(edit new.date)
     new.plots.set(@latest.plots)
   })
 
