@@ -1,5 +1,5 @@
 // A small survey for the scenes to start from.
-import calls { Edit, ExportCall, Seen }
+import calls { CallError, Edit, ExportCall, Seen }
 import test_tabs { BrowserTab, css }
 import time
 import server/scenarios { TestClient }
@@ -143,3 +143,12 @@ pub fn rows_of(tab: BrowserTab, within: Str = "main") -> List<Text> {
   cells = tab.texts(css("{within} tbody tr > *"))
   cells.chunks(max(1, width)).map(row => row.join(" | "))
 }
+
+// Gives the field that a call is refused at, with the reason. It's empty if the call is accepted.
+pub fn refusal_of(call: fn() fails CallError) -> Text {
+  call() catch e { return "{e.field else "no field"}: {e.message}" }
+  ""
+}
+
+// Gives the label of the one field that's marked as wrong.
+pub fn invalid_field(tab: BrowserTab) -> Text { tab.name_of(css("[aria-invalid=true]")) }

@@ -5,7 +5,7 @@ import server/scenarios { move_clock }
 import ./account { sign_in_by_form }
 import ./households
 import ./main { play }
-import ./team { Team, day, first_visits }
+import ./team { Team, day, first_visits, invalid_field }
 import ./variety_details
 
 const agreement = "The household agrees to take part"
@@ -65,6 +65,24 @@ test "a visit that's saved days later keeps the day of its agreement, or the dat
     tab.click(agreement)
     tab.click(form.save_button)
     expect ekle_last_seen(us) == [day(if is_typed { "2027-02-14" } else { "2027-03-01" })]
+  })
+}
+
+test "a mistyped year is refused at the date, and the rest is kept" with scenarios, test_tabs {
+  play(() => {
+    ((us, gurung, _), form) = (first_visits(), each(Form.all))
+    tab = us.ann.open_tab(form.address(gurung))
+    tab.click(agreement)
+    form.fill_in(tab)
+    for mistyped in ["0026-11-01", "1899-12-31"] {
+      tab.type("Date", mistyped)
+      tab.click(form.save_button)
+      expect invalid_field(tab) == "Date" and tab.is_visible("Check the year.")
+    }
+
+    tab.type("Date", "2026-11-01")
+    tab.click(form.save_button)
+    expect ekle_last_seen(us) == [day("2026-11-01")]
   })
 }
 
