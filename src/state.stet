@@ -167,6 +167,7 @@ pub State is saved_state.Stored {
     // `invariants` checks the same on every save, and on the rows that a new release starts with.
     if not tx.skips_proof {
       proved require if before.is_valid() { after.is_valid() }
+      proved require adds_no_date_before_1900(before, after)
     }
   }
 
@@ -224,6 +225,29 @@ pub spec fn State.covers(self, saved: History) -> Bool {
 
 pub spec fn State.has_crops_of(self, visit: Visit) -> Bool {
   every plot in visit.plots { @crops.row(plot.crop_id) is not none }
+}
+
+// A visit or a sample that an earlier release saved with such a date may stay as it is.
+spec fn adds_no_date_before_1900(before: State, after: State) -> Bool {
+  visits_fit = every id: Text {
+    every visit in after.visits_to(id) {
+      visit.date.year >= 1900 or before.visits_to(id).any(it => identical(it, visit))
+    }
+  }
+
+  visits_fit and every key: (Text, Text) {
+    if after.samples.row(key) is some(sample) {
+      sample.date.year >= 1900 or before.samples.row(key)?.date == sample.date
+    }
+  }
+}
+
+spec fn State.visits_to(self, id: Str) -> [Visit] {
+  if @households.row(id) is some(stored) and history_in(stored) is some(saved) {
+    saved.visits
+  } else {
+    []
+  }
 }
 
 pub proof fn new_state_is_valid() { claim State {}.is_valid() }

@@ -3,7 +3,6 @@ import test_tabs { BrowserTab, open_blank_tab }
 import time
 import server/scenarios { move_clock }
 import ./account { sign_in_by_form }
-import ./households
 import ./main { play }
 import ./team { Team, day, first_visits, invalid_field }
 import ./variety_details

@@ -53,7 +53,11 @@ view AgreementFields(edit has_agreed: Draft<Agreement>, edit date: Draft<time.Da
     </blockquote>
     <div>
       <label>
-        <input type="checkbox" checked={edit @has_agreed} on.change={visit_date.start_if_waiting(edit @date)}/>
+        <input
+          type="checkbox"
+          checked={edit @has_agreed}
+          on.change={visit_date.start_if_waiting(edit @date)}
+        />
         "The household agrees to take part"
       </label>
     </div>
