@@ -32,7 +32,8 @@
 - Within a crop, one name is one variety in every village. An officer who knows better has to write it differently, as in "Kalo (upland)".
 - Names that differ only in capitals, extra spaces, or invisible marks for line breaks and direction are the same name. An accent, a missing space or Turkish ı for I makes a different one, which may be suggested as alike.
 - A name has to have something in it that can be seen.
-- A first visit has from 1 to 60 plots, and a return visit may have none. No visit can be dated a day that hasn't begun anywhere yet.
+- A first visit has from 1 to 60 plots, and a return visit may have none.
+- No visit or sample can be dated before 1900, or a day that hasn't begun anywhere yet. One that an earlier release saved with such a year still counts, but a correction of that visit has to mend the year too.
 - A household has at most 30 visits, each dated later than the one before, also after a correction.
 - The day of the first tick is the one on the officer's device. After that only they change the date, and one that they've cleared stays blank.
 - A return visit's form starts with the latest visit's plots. Agreement, the offer of seed and notes start blank.

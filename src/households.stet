@@ -263,7 +263,7 @@ fn check_visit(db: State, visit: Visit, now: Moment, is_first: Bool) {
     db.has_crops_of(visit) and Int(is_first) <= visit.plots.size <= 60
   }
 
-  dates.check_has_come(visit.date, now)
+  dates.check(visit.date, now)
   fewest = if is_first { 1 } else { 0 }
   if not (fewest <= visit.plots.size <= max_plots) {
     fail calls.invalid("Record from {fewest} to {max_plots} varieties.")

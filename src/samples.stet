@@ -111,7 +111,7 @@ export mutation record(
 ) -> Text {
   NewSample { name, village_id, date, label } = sample
   check_is_grown_in(CropSurvey(db, curator, crop_id), name, villages.find(db, village_id))
-  dates.check_has_come(date, tx.now)
+  dates.check(date, tx.now)
   id = tx.new_id()
   db.samples.insert((crop_id, id), Sample { name, village_id, date, label })
   id

@@ -6,6 +6,12 @@ import ../../share/area { Area, Unit }
 import ../../share/naming { Name }
 import ./layout { Field }
 
+// The server says what's wrong with a year. With no `min`, the page would stop one such as 0026
+// first, in other words.
+pub view DateField(label: Str, ...input) {
+  <Field label={label} type="date" min="0001-01-01" required .../>
+}
+
 pub view AreaFields(label: Str, edit land: Draft<Area>) {
   <div class="pair">
     <Field label={label} inputmode="decimal" value={edit @land.amount} required/>

@@ -9,7 +9,7 @@ import ../../share/interview { Agreement, Interview, Plot, Remark, Visit, max_pl
 import ../../src/crops { Crop }
 import ../../src/households { CropName }
 import ../../src/villages { Village }
-import ./form_parts { AreaFields }
+import ./form_parts { AreaFields, DateField }
 import ./layout { Field }
 import ./visit_date
 
@@ -35,7 +35,7 @@ pub view ReturnVisitFields(edit visit: Draft<Visit>, choices: Choices) {
     <div class="card stack">
       <h2>"2. This visit"</h2>
       <div class="field-grid">
-        <Field label="Date" type="date" value={edit @visit.date} required/>
+        <DateField label="Date" value={edit @visit.date}/>
       </div>
       <NotesAndOffer notes={edit @visit.notes} offers_seed={edit @visit.offers_seed}/>
     </div>
@@ -119,7 +119,7 @@ view HouseholdFields(edit answers: Draft<Interview>, choices: Choices) {
           </select>
         </label>
       </div>
-      <Field label="Date" type="date" value={edit @answers.date} required/>
+      <DateField label="Date" value={edit @answers.date}/>
     </div>
     <NotesAndOffer notes={edit @answers.notes} offers_seed={edit @answers.offers_seed}/>
   </div>

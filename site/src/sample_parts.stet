@@ -3,7 +3,7 @@ import locale
 import widgets/dialog
 import ../../src/samples { ShownSample }
 import ../../src/variety_details { SeedSource }
-import ./form_parts { RemoveButton }
+import ./form_parts { DateField, RemoveButton }
 import ./layout { Field }
 
 pub view SampleList(listed: [ShownSample]) {
@@ -68,7 +68,7 @@ pub view SampleDialog(crop_id: Text, sources: [SeedSource], on.close) {
           for name in @names { <option value={name}>{name}</option> }
         </select>
       </label>
-      <Field label="Collected on" name="date" type="date" value={@today} required/>
+      <DateField label="Collected on" name="date" value={@today}/>
       <Field label="Accession number" name="label" placeholder="Optional"/>
       <footer>
         <button type="button" on.click={on.close()}>"Cancel"</button>
