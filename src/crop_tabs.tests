@@ -1,6 +1,6 @@
 // Boxes and Names, which each show one crop, while other curators change the crops.
 import calls { Edit, Seen }
-import test_tabs { BrowserTab, css }
+import test_tabs { BrowserTab, css, role }
 import server/scenarios { wait }
 import ./crops { Crop, Details }
 import ./main { play }
@@ -87,4 +87,100 @@ fn rename(us: Team, id: Str, name: Str) {
   Crop { name: was, lines, .. } = saved_crop(us, id)
   change = Edit.of(Details { name: was, lines }, Details { name, lines })
   _ = us.curator.send(Server.crops.update(id, change))
+}
+
+type CropName = adzuki | barley | maize | wheat
+
+// The first four are another curator's. A u8 picks one of the crops that there are.
+type Step =
+  | add(CropName)
+  | rename(u8, CropName)
+  | remove(u8)
+  | remove_shown
+  | pick_tab(u8)
+  | open_from_menu
+  | reload
+  | open_dialog
+  | save_dialog
+
+type Steps = List<Step> where it.size <= 12
+
+// A curator's screen, beside the crop that it should be on.
+data Sitting { us: Team, screen: Text, tab: BrowserTab, crop_id: Text, has_dialog: Bool = false }
+
+fn Sitting.new(screen: Str) -> Sitting {
+  us = Team()
+  Sitting { screen, tab: us.curator.open_tab("/{screen.lower_ascii()}"), crop_id: us.beans, us }
+}
+
+fn Sitting.take_step(edit self, step: Step) {
+  curator = copy @us.curator
+  before = curator.send(Server.crops.list())
+  match step {
+    :add(name) => if not before.any(it => it.name == name.name) {
+      _ = curator.send(Server.crops.add(name.name))
+    }
+    :rename(n, name) => if not before.any(it => it.name == name.name) {
+      rename(@us, before[n % before.size].id, name.name)
+    }
+    :remove(n) => @remove(before[n % before.size].id)
+    :remove_shown => @remove(copy @crop_id)
+    :pick_tab(n) => if not @has_dialog {
+      @tab.click(role(:tab, name: before[n % before.size].name))
+      @crop_id = before[n % before.size].id
+    }
+    :open_from_menu => if not @has_dialog {
+      @tab.click(@screen)
+      @crop_id = before[0].id
+    }
+    :reload => {
+      @tab.reload()
+      @has_dialog = false
+    }
+    :open_dialog => if not @has_dialog {
+      @tab.click("Move the lines")
+      @has_dialog = true
+    }
+    :save_dialog => if @has_dialog {
+      @tab.type(many_field, "{saved_crop(@us, @crop_id).lines.many_households + 1}")
+      @tab.click("Save")
+      @has_dialog = false
+      expect saved_lines(@us)
+        == before.map(it => "{it.name} {it.lines.many_households + Int(it.id == @crop_id)}")
+    }
+  }
+
+  let_it_follow()
+  expect shown_crop(@tab) == saved_crop(@us, @crop_id).name
+  expect @tab.count(css("dialog[open]")) == Int(@has_dialog)
+}
+
+// This leaves the last crop. A screen whose crop has gone shows the first, with no dialog.
+fn Sitting.remove(edit self, id: Str) {
+  others = @us.curator.send(Server.crops.list()).filter(it => it.id != id)
+  first = others.first() else return
+  @us.curator.send(Server.crops.remove(Seen.of(saved_crop(@us, id))))
+  if id == @crop_id { (@crop_id, @has_dialog) = (copy first.id, false) }
+}
+
+test "Boxes and its dialog keep their crop, however the crops change" (steps: Steps)
+    with scenarios, test_tabs {
+  set_time_limit(5m)
+  play(() => {
+    var curator = Sitting("Boxes")
+    for step in steps + [:open_dialog, :add(:adzuki), :save_dialog] { curator.take_step(step) }
+  })
+}
+
+// Names needs Chromium, which is too slow for drawn steps.
+test "a screen keeps its crop, however it came to be on it" with scenarios, test_tabs {
+  set_time_limit(5m)
+  play(() => {
+    var curator = Sitting(each("Boxes", "Names"))
+    steps: [Step] = [
+      :open_from_menu, :add(:barley), :reload, :remove_shown, :add(:adzuki), :pick_tab(2),
+      :rename(2, :wheat), :open_from_menu, :rename(0, :maize),
+    ]
+    for step in steps { curator.take_step(step) }
+  })
 }
