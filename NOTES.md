@@ -24,9 +24,11 @@
 13. A village's Last seen is the date of a saved visit there that has the variety, and no such visit is later.
 14. A village that has given a variety up adds nothing to its households or its land.
 15. A new visit's date is the one that its officer entered, or else the day when they first ticked the agreement.
+16. A dialog changes only the crop that it was opened for.
 
 ## Other rules
 - The curator draws both of each crop's lines, between few and many and between small and large. Plot size is the average for each household that grows the variety.
+- From the menu, Boxes and Names open on the first crop. Each stays on its crop, with any open dialog, until the curator picks another, whatever is added or renamed. If that crop is removed, the dialog closes and saves nothing, and the screen goes to the first crop.
 - A variety that's exactly on a line counts as "many", or as "large".
 - Areas are added exactly, with 4,046.856422 m² to the acre. They're shown rounded down, but as at least 1 m².
 - Within a crop, one name is one variety in every village. An officer who knows better has to write it differently, as in "Kalo (upland)".

@@ -2,7 +2,7 @@
 import icons { Icon }
 import ../../share/area { land_text }
 import ../../share/boxes { Cell }
-import ../../src/crops
+import ../../src/crops { Crop }
 import ../../src/results { CropResults }
 import ../../src/varieties { Variety }
 import ./crop_setup { CropDialog }
@@ -14,7 +14,6 @@ const max_dots = 20
 view BoxesScreen(edit crop: Text = "") at "/boxes" in CuratorShell {
   live crop_list = await Server.crops.list()
   live found = await Server.results.of_crop(@crop)
-  var is_moving_lines = false
 
   <title>"The four boxes"</title>
   <header>
@@ -22,20 +21,25 @@ view BoxesScreen(edit crop: Text = "") at "/boxes" in CuratorShell {
       <h1>"The four boxes"</h1>
       <p>"Each variety is placed by how many households grow it, and by their average plot."</p>
     </hgroup>
-    <button disabled={@found is none} on.click={@is_moving_lines = true}>
-      <Icon name={icons.sliders_horizontal}/>"Move the lines"
-    </button>
+    <LinesButton crop={@found?.crop} key={@found?.crop.id}/>
   </header>
   if @found is some(found) {
-    <CropTabs listed={@crop_list} selected={found.crop} on.select={@crop = value.id}>
+    <CropTabs listed={@crop_list} chosen={edit @crop} selected={found.crop}>
       <Boxes found={found}/>
     </CropTabs>
-    if @is_moving_lines {
-      <CropDialog crop={found.crop} on.close={@is_moving_lines = false}/>
-    }
   } else {
     <NoCropsYet/>
   }
+}
+
+// Give this its crop's id as a key, so that its dialog closes rather than become another crop's.
+view LinesButton(crop: Crop?) {
+  var is_open = false
+
+  <button disabled={crop is none} on.click={@is_open = true}>
+    <Icon name={icons.sliders_horizontal}/>"Move the lines"
+  </button>
+  if @is_open and crop is some(shown) { <CropDialog crop={shown} on.close={@is_open = false}/> }
 }
 
 view Boxes(found: CropResults) {

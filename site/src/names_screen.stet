@@ -22,7 +22,7 @@ view NamesScreen(edit crop: Text = "") at "/names" in CuratorShell {
     </hgroup>
   </header>
   if @book is some(book) {
-    <CropTabs listed={@crop_list} selected={book.crop} on.select={@crop = value.id}>
+    <CropTabs listed={@crop_list} chosen={edit @crop} selected={book.crop}>
       <CropNames book={book} key={book.crop.id}/>
     </CropTabs>
   } else {

@@ -35,14 +35,24 @@ pub view LostBadge() { <span class="badge warning">"No longer grown"</span> }
 
 pub view SlippingBadge() { <span class="badge danger">"Slipping"</span> }
 
-// `children` is what's shown for the selected crop.
-pub view CropTabs(listed: [Crop], selected: Crop, on.select: Crop, children: view()) {
+// `chosen` is the id that the screen asks the server for, `selected` is the crop that came back, and
+// `children` is what's shown for it.
+pub view CropTabs(listed: [Crop], edit chosen: Text, selected: Crop, children: view()) {
+  // Until a crop that's there has been chosen, the server sends the first, which could be another
+  // one at any refresh.
+  task stay_on_selected {
+    run while not listed.any(crop => crop.id == @chosen)
+    restart on selected.id
+
+    @chosen = selected.id
+  }
+
   <tabs.Tabs
     id="crops"
     aria-label="Crops"
     items={listed}
     selected={selected}
-    on.select={on.select(value)}
+    on.select={@chosen = value.id}
   >
     view label(crop) { "{crop.name}" }
   </tabs.Tabs>
