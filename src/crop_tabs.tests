@@ -184,3 +184,33 @@ test "a screen keeps its crop, however it came to be on it" with scenarios, test
     for step in steps { curator.take_step(step) }
   })
 }
+
+const more_crops: List<Text> = [
+  "Amaranth", "Barley", "Buckwheat", "Cucumber", "Finger millet", "Foxtail millet", "Maize",
+  "Pigeon pea", "Proso millet", "Sponge gourd", "Taro", "Wheat",
+]
+
+// The crop's name has to be wholly in the window, and above what's listed for it.
+fn expect_named(tab: BrowserTab, screen: Str, crop: Crop, width: Int) {
+  tab.resize(width, 640)
+  tab.visit("/{screen}?crop={crop.id}")
+  listing = tab.bounding_box(css(if screen == "boxes" { ".boxes" } else { "#suggestions" }))
+  expect tab.bounding_boxes(css("main *", text: crop.name)).any(it => {
+    it.x >= 0
+      and it.x + it.width <= F64(width)
+      and it.y >= 0
+      and it.y + it.height <= min(listing.y, 640)
+  })
+}
+
+test "with 14 crops, a screen still names its own" with scenarios, test_tabs {
+  play(() => {
+    us = Team.with_kalo()
+    ids = more_crops.map(name => us.curator.send(Server.crops.add(name)))
+    tab = us.curator.open_tab("/account")
+    for screen in ["names", "boxes"] {
+      expect_named(tab, screen, saved_crop(us, us.rice), 390)
+      expect_named(tab, screen, saved_crop(us, ids[11]), 1_280)
+    }
+  })
+}
