@@ -214,3 +214,17 @@ test "with 14 crops, a screen still names its own" with scenarios, test_tabs {
     }
   })
 }
+
+test "a screen names its crop at any width, wherever its tab is and however long its name"
+    with scenarios, test_tabs {
+  set_time_limit(5m)
+  play(() => {
+    us = Team.with_kalo()
+    names = more_crops + ["W".repeat(80)]
+    ids = names.map(name => us.curator.send(Server.crops.add(name)))
+    (tab, screen) = (us.curator.open_tab("/account"), each("names", "boxes"))
+    for width in [320, 390, 800, 1_280, 2_560] {
+      for id in [ids[0], ids[6], ids[12]] { expect_named(tab, screen, saved_crop(us, id), width) }
+    }
+  })
+}
