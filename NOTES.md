@@ -28,7 +28,7 @@
 
 ## Other rules
 - The curator draws both of each crop's lines, between few and many and between small and large. Plot size is the average for each household that grows the variety.
-- From the menu, Boxes and Names open on the first crop. Each stays on its crop, with any open dialog, until the curator picks another, whatever is added or renamed. If that crop is removed, the dialog closes and saves nothing, and the screen goes to the first crop.
+- Boxes and Names name their crop above its boxes or names, at any width. From the menu they open on the first crop. Each stays on its crop, with any open dialog, until the curator picks another, whatever is added or renamed. If that crop is removed, the dialog closes and saves nothing, and the screen goes to the first crop.
 - A variety that's exactly on a line counts as "many", or as "large".
 - Areas are added exactly, with 4,046.856422 m² to the acre. They're shown rounded down, but as at least 1 m².
 - Within a crop, one name is one variety in every village. An officer who knows better has to write it differently, as in "Kalo (upland)".

@@ -16,6 +16,7 @@
 .steps { display: grid; gap: .6rem }
 .stops { display: grid; gap: 1rem; align-items: start; grid-template-columns: repeat(auto-fill, minmax(min(100%, 22rem), 1fr)) }
 .columns { align-items: start }
+.crop-name { font-size: 1.5rem; overflow-wrap: anywhere }
 
 .signed-out { visibility: hidden }
 .sign-in-again { width: 26rem; border: 0; background: none; box-shadow: none }

@@ -56,7 +56,11 @@ pub view CropTabs(listed: [Crop], edit chosen: Text, selected: Crop, children: v
   >
     view label(crop) { "{crop.name}" }
   </tabs.Tabs>
-  <tabs.Panel id="crops" class="stack">children()</tabs.Panel>
+  <tabs.Panel id="crops" class="stack">
+    // The selected tab may be scrolled out of sight.
+    <h2 class="crop-name">{selected.name}</h2>
+    children()
+  </tabs.Panel>
 }
 
 pub view NoCropsYet() {
