@@ -1,7 +1,7 @@
 // What the forms for a new interview and a return visit have in common, through the page.
-import test_tabs { BrowserTab, open_blank_tab }
+import test_tabs { BrowserTab, css, open_blank_tab }
 import time
-import server/scenarios { move_clock }
+import server/scenarios { move_clock, wait }
 import ./account { sign_in_by_form }
 import ./main { play }
 import ./team { Team, day, first_visits, invalid_field }
@@ -82,6 +82,64 @@ test "a mistyped year is refused at the date, and the rest is kept" with scenari
     tab.type("Date", "2026-11-01")
     tab.click(form.save_button)
     expect ekle_last_seen(us) == [day("2026-11-01")]
+  })
+}
+
+fn is_asking(tab: BrowserTab) -> Bool { tab.count(css("dialog[open]")) == 1 }
+
+// Ann fills the form in, loses her signal, may try to save, and presses Cancel.
+fn cancel_with_no_signal(us: Team, form: Form, gurung: Str) -> BrowserTab {
+  tab = us.ann.open_tab(form.address(gurung))
+  tab.click(agreement)
+  form.fill_in(tab)
+  tab.set_network(:offline)
+  if each(false, true) {
+    tab.click(form.save_button)
+    wait(1m)
+  }
+
+  tab.click("Cancel")
+  expect is_asking(tab)
+  tab
+}
+
+test "Cancel asks first, and declining keeps everything" with scenarios, test_tabs {
+  set_time_limit(5m)
+  play(() => {
+    ((us, gurung, _), form) = (first_visits(), each(Form.all))
+    tab = cancel_with_no_signal(us, form, gurung)
+    tab.click("Keep it")
+    expect tab.value("Local name") == "Ekle" and tab.value("Area") == "50"
+    tab.set_network(:ok)
+    tab.click(form.save_button)
+    expect ekle_last_seen(us) == [day("2027-03-01")]
+  })
+}
+
+test "accepting erases the form, and nothing is saved" with scenarios, test_tabs {
+  set_time_limit(5m)
+  play(() => {
+    ((us, gurung, _), form) = (first_visits(), each(Form.all))
+    tab = cancel_with_no_signal(us, form, gurung)
+    tab.click("Erase it")
+    tab.set_network(:ok)
+    wait(1m)
+    tab.visit(form.address(gurung))
+    expect not tab.is_checked(agreement)
+    tab.click(agreement)
+    expect tab.value("Local name") == if form is :new_interview { "" } else { "Kalo" }
+    expect ekle_last_seen(us) fails e and e.kind is :not_found
+  })
+}
+
+test "an untouched form is left at once" with scenarios, test_tabs {
+  play(() => {
+    ((us, gurung, _), form) = (first_visits(), each(Form.all))
+    tab = us.ann.open_tab(form.address(gurung))
+    tab.click("Cancel")
+    expect not is_asking(tab)
+    expect tab.address()
+      == if form is :new_interview { "/households" } else { "/households/{gurung}" }
   })
 }
 
