@@ -150,7 +150,7 @@ table Zone | id: Str              | hours_ahead: Int {
   east     | "Pacific/Kiritimati" | 14
 }
 
-type Step = tick_or_untick | type_date | clear_date | sleep | reload | leave_and_return
+type Step = tick_or_untick | type_date | clear_date | sleep | reload | leave_and_return | cancel
 type Steps = List<Step> where it.size <= 10
 
 // Ann's form, beside what it should hold.
@@ -188,6 +188,14 @@ fn Sitting.take_step(edit self, step: Step) {
       @tab.click("Your account")
       @tab.visit(@address)
     }
+    // Any form that has ever been ticked is half done, even if it looks blank again.
+    :cancel => if @date is not none {
+      before = @tab.screen()
+      @tab.click("Cancel")
+      expect is_asking(@tab)
+      @tab.click("Keep it")
+      expect @tab.screen() == before
+    }
   }
 
   expect @tab.is_checked(agreement) == @is_ticked
@@ -195,7 +203,7 @@ fn Sitting.take_step(edit self, step: Step) {
 }
 
 // This stops short of saving, since the next screen needs Chromium, which is much slower.
-test "a visit's date is the one that was entered, or else the device's day at the first tick" (
+test "a form keeps its date and is never canceled unasked, whatever is done with it" (
   form: Form,
   zone: Zone,
   steps: Steps,
@@ -204,17 +212,19 @@ test "a visit's date is the one that was entered, or else the device's day at th
   play(() => {
     (_, gurung, _) = first_visits()
     var ann = Sitting(form.address(gurung), zone)
-    for step in [Step.sleep] + steps + [:sleep] { ann.take_step(step) }
+    for step in [Step.sleep] + steps + [:cancel, :sleep] { ann.take_step(step) }
     if not ann.is_ticked { ann.take_step(:tick_or_untick) }
+    ann.take_step(:cancel)
   })
 }
 
-test "a date that was cleared isn't filled in again" with scenarios, test_tabs {
+test "a form that's cleared and unticked still counts as begun" with scenarios, test_tabs {
   play(() => {
     (_, gurung, _) = first_visits()
     var ann = Sitting(each(Form.all).address(gurung), :utc)
     steps: [Step] = [
-      :tick_or_untick, :clear_date, :tick_or_untick, :sleep, :reload, :tick_or_untick,
+      :tick_or_untick, :clear_date, :tick_or_untick, :cancel, :sleep, :reload, :cancel,
+      :tick_or_untick,
     ]
     for step in steps { ann.take_step(step) }
   })
