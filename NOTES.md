@@ -25,6 +25,7 @@
 14. A village that has given a variety up adds nothing to its households or its land.
 15. A new visit's date is the one that its officer entered, or else the day when they first ticked the agreement.
 16. A dialog changes only the crop that it was opened for.
+17. Cancel never erases a half-done interview or return visit without asking.
 
 ## Other rules
 - The curator draws both of each crop's lines, between few and many and between small and large. Plot size is the average for each household that grows the variety.
@@ -44,6 +45,7 @@
 - Removing a visit or withdrawing a household is refused if its latest visit or its number of visits has changed since it was shown.
 - There's no limit on what one officer records.
 - An officer can't record two households with the same name in one village. A household that two officers interview counts twice, and neither is warned.
+- A new interview or a return visit is half done from the first tick, even if that's then undone. Cancel then asks, even with no signal, and declining keeps everything. An untouched form is left at once.
 - Signing out erases a half-done interview or return visit, after asking. It's also lost, with no question, if the session ends and the page is then reloaded, or if someone else signs in.
 - An officer's list reminds them of each half-done return visit in that browser. Withdrawing the household there erases it.
 - A household that withdraws is removed with all its visits, and stops counting at once.

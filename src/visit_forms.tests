@@ -4,7 +4,7 @@ import time
 import server/scenarios { move_clock, wait }
 import ./account { sign_in_by_form }
 import ./main { play }
-import ./team { Team, day, first_visits, invalid_field }
+import ./team { Team, correct_visit, day, first_visits, invalid_field }
 import ./variety_details
 
 const agreement = "The household agrees to take part"
@@ -140,6 +140,31 @@ test "an untouched form is left at once" with scenarios, test_tabs {
     expect not is_asking(tab)
     expect tab.address()
       == if form is :new_interview { "/households" } else { "/households/{gurung}" }
+  })
+}
+
+test "Cancel on an untouched form erases nothing that's waiting to be continued"
+    with scenarios, test_tabs {
+  play(() => {
+    (us, gurung, _) = first_visits()
+    address = Form.return_visit.address(gurung)
+    first = us.ann.open_tab(address)
+    first.click(agreement)
+    Form.return_visit.fill_in(first)
+    wait(5s)
+    second = us.ann.open_tab(address)
+    second.click("Cancel")
+    first.close()
+
+    // A draft that began with other plots isn't put back until she asks.
+    correct_visit(us.ann, gurung, 1, it => { it.plots[0].name = "Seto" })
+    second.visit(address)
+    second.click("Cancel")
+    second.visit(address)
+    second.click("Continue here")
+    expect second.value("Local name") == "Ekle"
+    second.click("Cancel")
+    expect is_asking(second)
   })
 }
 

@@ -1,8 +1,10 @@
 // Recording an interview or a return visit, and correcting any visit.
 import drafts
 import editing { Draft }
+import form_state
 import locale
 import router
+import widgets/dialog
 import widgets/toasts
 import ../../share/interview { Interview, Visit }
 import ../../src/crops
@@ -34,6 +36,7 @@ view NewInterviewForm(choices: Choices) {
   })
 
   <form
+    id="new-interview"
     class="interview"
     edits={edit @draft}
     key={1}
@@ -49,8 +52,10 @@ view NewInterviewForm(choices: Choices) {
       <button
         type="button"
         on.click={
-          form.reset()
-          router.push("/households")
+          if await may_erase("new-interview", "interview") {
+            form.reset()
+            router.push("/households")
+          }
         }
       >
         "Cancel"
@@ -80,6 +85,7 @@ view ReturnVisitScreen(id: Text) at "/households/{id}/again" in Shell {
     </hgroup>
   </header>
   <form
+    id="return-visit"
     class="interview"
     edits={edit @draft}
     key={id}
@@ -95,8 +101,10 @@ view ReturnVisitScreen(id: Text) at "/households/{id}/again" in Shell {
       <button
         type="button"
         on.click={
-          form.reset()
-          router.push("/households/{id}")
+          if await may_erase("return-visit", "visit") {
+            form.reset()
+            router.push("/households/{id}")
+          }
         }
       >
         "Cancel"
@@ -138,6 +146,18 @@ view CorrectionScreen(id: Text, number: Int) at "/households/{id}/visits/{number
       <button class="primary">"Save corrections"</button>
     </footer>
   </form>
+}
+
+// Asks, unless the form is untouched.
+fn may_erase(form_id: Str, what: Str) -> Bool {
+  if not form_state.is_dirty(form_id) { return true }
+  await dialog.confirm(
+    "Erase this {what}?",
+    detail: "All that you've entered in this form will be lost.",
+    accept: "Erase it",
+    decline: "Keep it",
+    is_destructive: true,
+  )
 }
 
 fn finish(message: Str) {

@@ -35,8 +35,8 @@ pub view LostBadge() { <span class="badge warning">"No longer grown"</span> }
 
 pub view SlippingBadge() { <span class="badge danger">"Slipping"</span> }
 
-// `chosen` is the id that the screen asks the server for, `selected` is the crop that came back, and
-// `children` is what's shown for it.
+// `chosen` is the id that the screen asks the server for, `selected` is the crop that came back,
+// and `children` is what's shown for it.
 pub view CropTabs(listed: [Crop], edit chosen: Text, selected: Crop, children: view()) {
   // Until a crop that's there has been chosen, the server sends the first, which could be another
   // one at any refresh.
