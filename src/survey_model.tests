@@ -5,16 +5,19 @@ import ../share/area { Unit }
 pub type Officer = ann | bo | curator
 pub type Grain = rice | beans
 
-pub table Place | label: Str {
-  begnas        | "Begnas"
-  jungu         | "Jungu"
-  aru           | "aru khola"
+// `plain` has no capitals or accents, and so gives the alphabetical order.
+pub table Place | label: Str  | plain: Str {
+  begnas        | "Begnas"    | "begnas"
+  jungu         | "Jungu"     | "jungu"
+  aru           | "áru khola" | "aru khola"
 }
+
+fn places_in_order() -> List<Place> { Place.all.sorted_by(it => it.plain) }
 
 // These are in alphabetical order. The last two differ only in an accent, so they're different
 // names.
 pub table Word | usual: Str    | capitals: Str | untidy: Str           | tidied: Str {
-  anadi        | "Anadi"       | "ANADI"       | "anadi "              | "anadi"
+  anadi        | "Ánadi"       | "ÁNADI"       | "ánadi "              | "ánadi"
   jetho        | "Jetho Budho" | "JETHO BUDHO" | " jetho \u{a0} budho" | "jetho budho"
   nep          | "Nep"         | "NEP"         | "\tnep"               | "nep"
   nep_accented | "Nếp"         | "NẾP"         | " ne\u{302}\u{301}p " | "ne\u{302}\u{301}p"
@@ -198,7 +201,7 @@ pub fn Model.entry(self, grain: Grain, word: Word) -> Entry? {
   limits = @limits[Int(grain)]
   number = if farms.size < limits.many { "few" } else { "many" }
   size = if land < farms.size * limits.large.billionths() { "small" } else { "large" }
-  villages = Place.all.map(place => {
+  villages = places_in_order().map(place => {
     there = farms.filter(farm => farm.place == place)
     (Text(place.label), Int(there.size), there.sum(farm => farm.latest().land_under(grain, words)))
   })
@@ -211,7 +214,7 @@ pub fn Model.entry(self, grain: Grain, word: Word) -> Entry? {
     households: farms.size,
     land,
     box: "{number}_{size}",
-    villages: villages.filter(it => it.1 > 0).sorted_by(it => (-it.1, it.0.lower_ascii())),
+    villages: villages.filter(it => it.1 > 0).sorted_by(it => -it.1),
     then_and_now: (then, now),
     is_slipping: then > 0 and (then - now) * 3 >= then,
     is_collected: @is_collected(grain, words),
@@ -235,7 +238,7 @@ pub data Loss {
 
 pub fn Model.loss(self, grain: Grain, word: Word) -> Loss? {
   words = @same_as(grain, word)
-  places = Place.all.filter(place => words.any(it => @is_reported(grain, it, place)))
+  places = places_in_order().filter(place => words.any(it => @is_reported(grain, it, place)))
   if places.is_empty() or not @growers(grain, words).is_empty() { return none }
 
   main = main_name(word, @links_of(grain))
@@ -243,7 +246,7 @@ pub fn Model.loss(self, grain: Grain, word: Word) -> Loss? {
     grain,
     name: try @spelling(grain, main),
     other_names: words.filter(it => it != main).filter_map(it => @spelling(grain, it)).sorted(),
-    villages: places.map(it => Text(it.label)).sorted_by(it => it.lower_ascii()),
+    villages: places.map(it => Text(it.label)),
     last_seen: try @farms.filter_map(it => it.1.last_report(grain, words)?.day).max(),
     then_and_now: @then_and_now(grain, words),
     is_collected: @is_collected(grain, words),
@@ -262,7 +265,7 @@ pub data Lead {
 
 pub fn Model.leads(self, grain: Grain, word: Word) -> List<Lead> {
   words = @same_as(grain, word)
-  leads = Place.all.sorted_by(it => it.label.lower_ascii()).filter_map(place => {
+  leads = places_in_order().filter_map(place => {
     reports = @farms
       .filter(it => it.1.place == place)
       .filter_map(((_, farm)) => (copy farm, try farm.last_report(grain, words)))
