@@ -34,6 +34,7 @@
 - Areas are added exactly, with 4,046.856422 m² to the acre. They're shown rounded down, but as at least 1 m².
 - Within a crop, one name is one variety in every village. An officer who knows better has to write it differently, as in "Kalo (upland)".
 - Names that differ only in capitals, extra spaces, or invisible marks for line breaks and direction are the same name. An accent, a missing space or Turkish ı for I makes a different one, which may be suggested as alike.
+- Wherever villages, crops, varieties, households or officers are listed by name, or a tie goes by name, the order is alphabetical, ignoring capitals and accents. So Ñata comes before Nep, and Nep comes just before Nếp. Digits go one at a time, so Ward 10 is before Ward 2.
 - A name has to have something in it that can be seen.
 - A first visit has from 1 to 60 plots, and a return visit may have none.
 - No visit or sample can be dated before 1900, or a day that hasn't begun anywhere yet. One that an earlier release saved with such a year still counts, but a correction of that visit has to mend the year too.
@@ -41,7 +42,7 @@
 - The day of the first tick is the one on the officer's device. After that only they change the date, and one that they've cleared stays blank.
 - A return visit's form starts with the latest visit's plots. Agreement, the offer of seed and notes start blank.
 - The name and village belong to the household, so correcting them in any visit covers all its visits.
-- An officer sees every visit to their households, can correct any, and can remove the latest unless it's the only one. Their list has each household once, with its latest visit and its number of visits.
+- An officer sees every visit to their households, can correct any, and can remove the latest unless it's the only one. Their list has each household once, with its latest visit and its number of visits. The latest visited come first, and those of one day are alphabetical.
 - Removing a visit or withdrawing a household is refused if its latest visit or its number of visits has changed since it was shown.
 - There's no limit on what one officer records.
 - An officer can't record two households with the same name in one village. A household that two officers interview counts twice, and neither is warned.
@@ -58,7 +59,7 @@
 - A variety that someone still grows is **slipping** if its then is above zero, and its now is at most two thirds of that. It's labelled wherever its box is shown. Boxes, and the counts of rare varieties, ignore slipping.
 - A variety that's in some visit, but in nobody's latest, is **no longer grown**. It has no box, and isn't on the list to collect. It keeps its screen, where seed can be recorded, and its names can be linked and suggested as alike.
 - Changes lists the slipping varieties with the greatest share lost first, then the fewest households growing it (revisited or not), then alphabetically by crop and name. It lists those no longer grown alphabetically by crop and name, with every village that reported them, and the latest date that any did.
-- The order to collect is few and small, few and large, many and small, and then many and large. Within a box, fewer households come first, and then less land.
+- The order to collect is few and small, few and large, many and small, and then many and large. Within a box, fewer households come first, then less land, and then the name.
 - A variety's villages begin with the one where most households grow it. Those that tie are in alphabetical order.
 - Every variety's screen has **Where to find it**, with a row for each village where any visit has it. Those that still grow it come first, in that order. The rest have 0 households and 0 m², and go by the most recently seen, and then alphabetically.
 - A household's **last report** of a variety is its most recent visit that has it, under any linked name. A village's **Last seen** is the date of the most recent one there.

@@ -1,4 +1,5 @@
 // The names that people type, whether of a person, a village, a crop or a variety.
+import text_search
 import unicode
 
 pub type Name = Text
@@ -23,6 +24,15 @@ pub fn tidy(name: Str) -> Text {
 // Two spellings are the same name if they have the same key. Capitals, extra spaces and invisible
 // marks make no difference, but accents do, since in many languages they make another word.
 pub fn key_of(name: Str) -> Text { unicode.name_key(tidy(without_layout_marks(name))) }
+
+// Sorting by this is alphabetical, ignoring capitals and accents. Accents only break a tie, so a
+// name and its key have the same place.
+pub fn sort_key(name: Str) -> (Text, Text) {
+  name_key = key_of(name)
+  (text_search.fold(name_key), name_key)
+}
+
+pub fn alphabetical(names: [Text]) -> List<Text> { names.sorted_by(name => sort_key(name)) }
 
 fn without_layout_marks(name: Str) -> Text {
   var seen = ""

@@ -2,7 +2,7 @@
 part proofs/changes
 
 import server/backend { Staff }
-import ../share/naming { key_of }
+import ../share/naming { sort_key }
 import ./crop_survey { CropSurvey }
 import ./crops
 import ./figures
@@ -90,7 +90,7 @@ export query overview(curator: Staff, db: State) -> Changes {
     households,
     revisited: households - db.households.count_by(it => it.visits, 1),
     slipping: greatest_loss_first(slipping),
-    no_longer_grown: gone.sorted_by(it => (key_of(it.crop.name), it.name_key[..])),
+    no_longer_grown: gone.sorted_by(it => (sort_key(it.crop.name), sort_key(it.name_key))),
   }
 
   prove every crop in listed {
@@ -137,7 +137,7 @@ fn greatest_loss_first(found: [Variety]) -> List<Variety> {
   claim is_permutation(result, found) and has_greatest_loss_first(result)
 
   // The second sort keeps this order for those that tie.
-  var ordered = found.sorted_by(it => (key_of(it.crop.name), it.name_key[..]))
+  var ordered = found.sorted_by(it => (sort_key(it.crop.name), sort_key(it.name_key)))
   ordered.sort_with(is_worse_off)
   ordered
 }

@@ -5,7 +5,7 @@ part proofs/crop_survey
 import server/backend { Staff }
 import ../share/boxes { Tally }
 import ../share/interview { Plot }
-import ../share/naming { key_of, tidy }
+import ../share/naming { alphabetical, key_of, tidy }
 import ./access { Report }
 import ./counting { Farm, Planting, tally }
 import ./crops { Crop }
@@ -157,9 +157,8 @@ pub fn CropSurvey.variety_called(self, name: Str) -> Text { @names.variety_of(ke
 // Gives each variety's names, apart from its main one.
 pub fn CropSurvey.other_names(self, names: Grouping) -> Map<Text, List<Text>> {
   var found = Map<Text, List<Text>>()
-  for name_key in @spellings.keys().sorted() {
-    main = names.variety_of(name_key)
-    if main != name_key { found.get_or_insert(main, []).push(@spelling(name_key)) }
+  for name_key in alphabetical(@spellings.keys().filter(it => names.variety_of(it) != it)) {
+    found.get_or_insert(names.variety_of(name_key), []).push(@spelling(name_key))
   }
 
   found

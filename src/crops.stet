@@ -2,7 +2,7 @@
 import calls { Edit, Seen }
 import server/backend { Staff, Tx, User }
 import ../share/boxes { Lines }
-import ../share/naming { Name, key_of }
+import ../share/naming { Name, key_of, sort_key }
 import ./state { State }
 import ./visible_names
 
@@ -29,7 +29,7 @@ pub fn all(db: State) -> List<Crop> {
   }
 
   listed = db.crops.all().keys().map(id => find(db, id))
-  listed.sorted_by(crop => key_of(crop.name))
+  listed.sorted_by(crop => sort_key(crop.name))
 }
 
 // For a screen that has a tab for each crop, where none may have been chosen yet.

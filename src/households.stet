@@ -5,7 +5,7 @@ import codec
 import server/backend { After, Tx, User }
 import server/private_rows { Private }
 import ../share/interview { Interview, Plot, Visit, max_plots, max_visits }
-import ../share/naming { key_of, tidy }
+import ../share/naming { key_of, sort_key, tidy }
 import ./access { held_by }
 import ./dates
 import ./history { History }
@@ -33,7 +33,7 @@ spec fn is_own(db: State, user: User, shown: Household) -> Bool {
   held_by(db, user, shown.id) is some(saved) and shown.shows(saved)
 }
 
-// Gives the latest visited first.
+// Gives the latest visited first, and then goes alphabetically.
 export query mine(user: User, db: State) -> List<Household> {
   // An officer is shown all of their own households, and nobody else's.
   claim succeeds and every shown in result { is_own(db, user, shown) }
@@ -43,8 +43,8 @@ export query mine(user: User, db: State) -> List<Household> {
 
   var listed = access.own_households(db, user).map((id, saved) => Household(id, saved))
   prove every shown in listed { is_own(db, user, shown) }
-  listed.sort_by(household => (household.answers.date, key_of(household.answers.household)))
-  listed.reversed()
+  listed.sort_by(it => (-it.answers.date.day_number(), sort_key(it.answers.household)))
+  listed
 }
 
 export query one(user: User, db: State, id: Text) -> Household {
@@ -99,7 +99,7 @@ export query earlier_names(user: User, db: State) -> List<CropName> {
     }
   }
 
-  names.values().sorted_by(earlier => key_of(earlier.name))
+  names.values().sorted_by(earlier => sort_key(earlier.name))
 }
 
 spec fn was_written_by(db: State, user: User, shown: CropName) -> Bool {

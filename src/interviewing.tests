@@ -38,8 +38,8 @@ test "an officer records an interview, and finds it among their own" with scenar
     expect tab.texts(css(".stats dd")) == ["3", "2", "1"]
     expect rows_of(tab) == [
       "Gurung | Begnas | Anadi (0.25 ac), Ekle (2 ac) | Yes | Mar 1, 2027 | 1",
-      "Thapa | Jungu | Ekle (90 m²) | No | Feb 20, 2027 | 1",
       "Rai | Jungu | Ekle (90 m²) | No | Feb 20, 2027 | 1",
+      "Thapa | Jungu | Ekle (90 m²) | No | Feb 20, 2027 | 1",
     ]
   })
 }

@@ -2,7 +2,7 @@
 import server/backend { Staff }
 import ../share/boxes { Tally }
 import ../share/interview { Plot }
-import ../share/naming { key_of }
+import ../share/naming { alphabetical, key_of }
 import ./account
 import ./crop_survey { CropSurvey }
 import ./crops { Crop }
@@ -54,7 +54,7 @@ export query book(curator: Staff, db: State, crop_id: Text) -> NameBook? {
 pub fn names_in(survey: CropSurvey) -> List<LocalName> {
   (tallies, shares) = (survey.tallies(Grouping()), survey.village_shares(Grouping()))
   descriptions = descriptions_in(survey)
-  survey.spellings.keys().sorted().map(name_key => LocalName {
+  alphabetical(survey.spellings.keys()).map(name_key => LocalName {
     name: survey.spelling(name_key),
     counted_as: survey.spelling(survey.names.variety_of(name_key)),
     grown: tallies.get(name_key) else Tally {},

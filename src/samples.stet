@@ -4,7 +4,7 @@ import calls { Seen }
 import time
 import server/backend { Staff, Tx }
 import ../share/interview { Remark }
-import ../share/naming { Name, key_of }
+import ../share/naming { Name, alphabetical, key_of }
 import ./access
 import ./crop_survey { CropSurvey }
 import ./crops
@@ -126,7 +126,8 @@ export query names_in_village(
 ) -> List<Text> {
   survey = CropSurvey(db, curator, crop_id)
   name_keys = Set.of(names_reported_in(survey, village_id))
-  survey.spellings.keys().filter(it => name_keys.has(it)).sorted().map(it => survey.spelling(it))
+  alphabetical(survey.spellings.keys().filter(it => name_keys.has(it)))
+    .map(it => survey.spelling(it))
 }
 
 // Gives a sample in doubt another of its village's names.

@@ -3,6 +3,7 @@ part proofs/varieties
 
 import server/backend { Staff }
 import ../share/boxes { Cell, Tally }
+import ../share/naming { sort_key }
 import ./access { Report }
 import ./crop_survey { CropSurvey, VillageShare }
 import ./crops { Crop }
@@ -185,5 +186,5 @@ fn in_collecting_order(found: [Variety]) -> List<Variety> {
     }
   }
 
-  found.sorted_by(it => (Int(it.cell), it.grown.households, it.grown.land, it.name_key[..]))
+  found.sorted_by(it => (Int(it.cell), it.grown.households, it.grown.land, sort_key(it.name_key)))
 }

@@ -1,7 +1,7 @@
 // All that a curator needs to go and collect one variety.
 import calls
 import server/backend { Staff }
-import ../share/naming { key_of }
+import ../share/naming { alphabetical, key_of }
 import ./crop_survey { CropSurvey, VillageShare }
 import ./figures
 import ./local_names { LocalName, ShownLink }
@@ -118,7 +118,7 @@ fn sources_of(survey: CropSurvey, name_key: Str, shares: [VillageShare]) -> List
 
   growers = Map.of(shares, share => (share.id, share.grown.households))
   survey.villages.sorted_by(village => -(growers.get(village.id) else 0)).filter_map(village => {
-    names = (try heard.get(village.id)).keys().sorted().map(it => survey.spelling(it))
+    names = alphabetical((try heard.get(village.id)).keys()).map(it => survey.spelling(it))
     SeedSource { id: village.id, village: village.name, names }
   })
 }

@@ -1,7 +1,7 @@
 // The villages that the survey covers.
 import calls { Edit, Seen }
 import server/backend { Staff, Tx, User }
-import ../share/naming { Name, key_of }
+import ../share/naming { Name, key_of, sort_key }
 import ./state { State }
 import ./visible_names
 
@@ -24,7 +24,7 @@ pub fn all(db: State) -> List<Village> {
 
   listed = db.villages.all().to_list().map(((id, name)) => Village { id, name })
   prove listed.all_distinct(it => it.id)
-  listed.sorted_by(village => key_of(village.name))
+  listed.sorted_by(village => sort_key(village.name))
 }
 
 export query list(_: User, db: State) -> List<Village> { all(db) }

@@ -4,6 +4,7 @@ import locale
 import time
 import extra/data_table { column }
 import ../../share/area { land_text, square_meter, whole_square_meters }
+import ../../share/naming { alphabetical }
 import ../../src/crops { Crop }
 import ../../src/local_names { LocalName }
 import ../../src/lost { LostVariety }
@@ -129,8 +130,8 @@ fn Row.new(location: Location) -> Row {
     households: location.grown.households,
     square_meters: whole_square_meters(location.grown.land),
     last_seen: location.last_seen,
-    seed_donors: location.seed_donors.sorted().join(", "),
-    officers: location.officers.sorted().join(", "),
+    seed_donors: alphabetical(location.seed_donors).join(", "),
+    officers: alphabetical(location.officers).join(", "),
   }
 }
 

@@ -1,4 +1,5 @@
 // The list to collect, turned around for planning a trip: what each village still has.
+import ../../share/naming { sort_key }
 import ../../src/crop_survey { VillageShare }
 import ../../src/results
 import ../../src/varieties { Variety }
@@ -19,7 +20,8 @@ fn stops_for(wanted: [Variety]) -> List<Stop> {
   }
 
   stops.values().sorted_by(stop => {
-    (-stop.finds.count(find => find.variety.cell is :few_small), -stop.finds.size, stop.village[..])
+    most_urgent = stop.finds.count(find => find.variety.cell is :few_small)
+    (-most_urgent, -stop.finds.size, sort_key(stop.village))
   })
 }
 
