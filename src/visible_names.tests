@@ -1,4 +1,5 @@
 import calls { Edit }
+import test_tabs
 import server/scenarios
 import ../share/boxes { Lines }
 import ./account
@@ -6,7 +7,8 @@ import ./crops { Details }
 import ./households
 import ./main { play }
 import ./people
-import ./team { Team, answers_of }
+import ./results { counts }
+import ./team { Team, answers_of, invalid_field, refusal_of }
 import ./villages
 
 test "a name with nothing to see is refused, wherever it's entered" with scenarios {
@@ -36,5 +38,41 @@ test "a name with nothing to see is refused, wherever it's entered" with scenari
     }
 
     expect replies == List.filled(10, 400)
+  })
+}
+
+const hidden = "This name has a hidden character. Type it again."
+
+test "a hidden character doesn't make a second variety" with scenarios {
+  play(() => {
+    us = Team.with_kalo()
+    for name in ["Ka\u{0}lo", "Ka\u{7}lo", "Ka\u{7f}lo", "\u{0}"] {
+      expect refusal_of(() => us.record_rice(us.ann, "Thapa", us.jungu, name, 50))
+        == "plots[0].name: {hidden}"
+    }
+
+    expect counts(us) == ["Rice Kalo 2 300 few_small"]
+  })
+}
+
+test "a tab in a name is still a space" with scenarios {
+  play(() => {
+    us = Team()
+    us.record_rice(us.ann, "Gurung", us.begnas, "Jetho Budho", 200)
+    us.record_rice(us.bo, "Rai", us.jungu, "Jetho\tBudho", 100)
+    expect counts(us) == ["Rice Jetho Budho 2 300 few_small"]
+  })
+}
+
+test "the form says which name has a hidden character" with scenarios, test_tabs {
+  play(() => {
+    us = Team()
+    tab = us.ann.open_tab(
+      "/households/{us.ann.send(Server.households.record(us.gurungs()))}/visits/1"
+    )
+    field = each("Household", "Local name")
+    tab.type(field, "Ka\u{7}lo")
+    tab.click("Save corrections")
+    expect invalid_field(tab) == field and tab.is_visible(hidden)
   })
 }
