@@ -168,6 +168,7 @@ pub State is saved_state.Stored {
     if not tx.skips_proof {
       proved require if before.is_valid() { after.is_valid() }
       proved require adds_no_date_before_1900(before, after)
+      proved require adds_no_hidden_character(before, after)
     }
   }
 
@@ -242,12 +243,36 @@ spec fn adds_no_date_before_1900(before: State, after: State) -> Bool {
   }
 }
 
-spec fn State.visits_to(self, id: Str) -> [Visit] {
-  if @households.row(id) is some(stored) and history_in(stored) is some(saved) {
-    saved.visits
-  } else {
-    []
+// A name that an earlier release saved with one may stay as it is. Links and samples are left out,
+// since they only repeat names that are already in the survey.
+spec fn adds_no_hidden_character(before: State, after: State) -> Bool {
+  every id: Text {
+    is_plain_or_kept(after.names.row(id), before.names.row(id))
+      and is_plain_or_kept(after.villages.row(id), before.villages.row(id))
+      and is_plain_or_kept(after.crops.row(id)?.name, before.crops.row(id)?.name)
+      and is_plain_or_kept(after.history_of(id)?.household, before.history_of(id)?.household)
+      and every visit in after.visits_to(id) {
+        visit.plots.all(plot => is_plain(plot.name))
+          or before.visits_to(id).any(it => identical(it, visit))
+      }
   }
+}
+
+spec fn is_plain_or_kept(now: Name?, was: Name?) -> Bool {
+  if now is some(name) { is_plain(name) or now == was } else { true }
+}
+
+// Its only control characters are those that count as spaces.
+pub spec fn is_plain(name: Str) -> Bool {
+  every letter in name.chars {
+    letter.is_space() or letter is not '\u{0}'..='\u{1f}' | '\u{7f}'..='\u{9f}'
+  }
+}
+
+spec fn State.history_of(self, id: Str) -> History? { history_in(try @households.row(id)) }
+
+spec fn State.visits_to(self, id: Str) -> [Visit] {
+  if @history_of(id) is some(saved) { saved.visits } else { [] }
 }
 
 pub proof fn new_state_is_valid() { claim State {}.is_valid() }
