@@ -263,6 +263,10 @@ fn check_visit(db: State, visit: Visit, now: Moment, is_first: Bool) {
     db.has_crops_of(visit) and Int(is_first) <= visit.plots.size <= 60
   }
 
+  claim if succeeds {
+    visit.plots.all(plot => not visible_names.has_hidden_character(plot.name))
+  }
+
   dates.check(visit.date, now)
   fewest = if is_first { 1 } else { 0 }
   if not (fewest <= visit.plots.size <= max_plots) {

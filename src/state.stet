@@ -11,6 +11,7 @@ import ../share/naming { Name }
 import ./access { history_in, has_crop }
 import ./history { History }
 import ./roles { Role }
+import ./visible_names { has_hidden_character }
 
 pub data Crop { name: Name, lines: Lines }
 
@@ -252,21 +253,14 @@ spec fn adds_no_hidden_character(before: State, after: State) -> Bool {
       and is_plain_or_kept(after.crops.row(id)?.name, before.crops.row(id)?.name)
       and is_plain_or_kept(after.history_of(id)?.household, before.history_of(id)?.household)
       and every visit in after.visits_to(id) {
-        visit.plots.all(plot => is_plain(plot.name))
+        visit.plots.all(plot => not has_hidden_character(plot.name))
           or before.visits_to(id).any(it => identical(it, visit))
       }
   }
 }
 
 spec fn is_plain_or_kept(now: Name?, was: Name?) -> Bool {
-  if now is some(name) { is_plain(name) or now == was } else { true }
-}
-
-// Its only control characters are those that count as spaces.
-pub spec fn is_plain(name: Str) -> Bool {
-  every letter in name.chars {
-    letter.is_space() or letter is not '\u{0}'..='\u{1f}' | '\u{7f}'..='\u{9f}'
-  }
+  if now is some(name) { not has_hidden_character(name) or now == was } else { true }
 }
 
 spec fn State.history_of(self, id: Str) -> History? { history_in(try @households.row(id)) }
