@@ -1,7 +1,7 @@
 # Notes
 
 ## Open questions
-- **May a curator see the name of a household that offered seed of a variety, and has since given it up?** The ticket for "Where to find it" lists those that offered seed at their last report. Rule 4 forbids that once the last report isn't the latest visit, and the ticket doesn't mention the rule, so the rule is kept. Such a household isn't named, and a village that has given a variety up always says "Nobody yet". Its date and its officer are shown, and that officer can look the household up. To name it, rule 4 has to change. Should that include a household whose latest visit made no offer, which may have been a refusal?
+There are none.
 
 ## Who may do what
 - A **visitor** can sign in or ask for a new password, and nothing else. Nobody joins without an invitation.
@@ -65,6 +65,7 @@
 - A household's **last report** of a variety is its most recent visit that has it, under any linked name. A village's **Last seen** is the date of the most recent one there.
 - A village's row lists each officer who made a last report there once, even a disabled one. Two who have the same name are both listed.
 - It names the households that offered seed at their last report, if that's also their latest visit (rule 4). Every curator is shown the same names, even one who interviewed the household.
+- In a row with 0 households, Seed offered by says "Ask the officer", whether anyone offered or not. Any other row that names nobody says "Nobody yet".
 - A name is shown in its commonest spelling in the latest visits, or in the earlier ones if nobody grows it now. Linked names are shown under the one that the latest link led to.
 - A name is shown with at most three of the descriptions that households gave, beginning with those from latest visits.
 - A link joins two names of one crop, along with any that either is linked to already. Separating removes that one link, and keeps the rest.

@@ -74,7 +74,7 @@ That needs Node 22.15 or later. Open http://127.0.0.1:8081 and sign in with thos
 - A curator who withdraws a disabled person's household learns whether the name that they typed was there, and may see from the counts what it grew. A name that's there is always removed, and they're shown no other.
 - The curator's results stop opening once a survey is too large for one request's memory. With 4 visits of 10 plots to each household, half of them of one crop, that was between 15,000 and 20,000 households.
 - A script run by one officer could record enough to stop the curator's results, which can take under 1,000 interviews of the largest kind, or under 50 households with 30 such visits each. People still opens, so disable that officer there and remove all their interviews. That one request may use up to 1 GiB.
-- A household that has given a variety up isn't named for it, even if it once offered seed, so ask the officer in that row. NOTES.md has the open question about that.
+- A household that has given a variety up isn't named for it, even if it once offered seed, so its village's row says to ask the officer once nobody there grows it.
 - In a small village, a curator might guess a household from what it grows, or from when it was visited. One who saw a household's name while it offered seed may remember it.
 - Any curator can demote or disable any other, and can then remove their interviews.
 

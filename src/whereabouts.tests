@@ -46,7 +46,7 @@ test "a village that has given a variety up keeps its row, and counts nowhere el
     (us, gurung, _, _) = three_villages()
     us.revisit(us.ann, gurung, [("Kalo", 80)], date: "2026-05-01")
     us.revisit(us.ann, gurung, [])
-    expect kalo_rows(us) == [jungu_row, "Begnas | 0 | 0 m² | May 1, 2026 | Nobody yet | ann"]
+    expect kalo_rows(us) == [jungu_row, "Begnas | 0 | 0 m² | May 1, 2026 | Ask the officer | ann"]
 
     tab = us.curator.open_tab("/collect")
     expect rows_of(tab) == ["1 | Kalo | Rice | Collect first Slipping | 1 | 100 m² | Jungu (1)"]
@@ -72,9 +72,9 @@ test "a variety that's no longer grown has its most recently seen village first"
     us.revisit(us.ann, gurung, [])
     for id in [rai, magar] { us.revisit(us.bo, id, []) }
     rows: List<Text> = [
-      "Jungu | 0 | 0 m² | May 1, 2026 | Nobody yet | bo",
-      "Aru | 0 | 0 m² | Nov 1, 2025 | Nobody yet | bo",
-      "Begnas | 0 | 0 m² | Nov 1, 2025 | Nobody yet | ann",
+      "Jungu | 0 | 0 m² | May 1, 2026 | Ask the officer | bo",
+      "Aru | 0 | 0 m² | Nov 1, 2025 | Ask the officer | bo",
+      "Begnas | 0 | 0 m² | Nov 1, 2025 | Ask the officer | ann",
     ]
     expect kalo_rows(us) == rows
     tab = us.curator.open_tab("/changes")
@@ -91,7 +91,7 @@ test "a last report may be under any linked name" with scenarios, test_tabs {
   play(() => {
     (us, gurung, _, _) = three_villages()
     us.revisit(us.ann, gurung, [("Kaalo", 120)])
-    apart: List<Text> = [jungu_row, "Begnas | 0 | 0 m² | Nov 1, 2025 | Nobody yet | ann"]
+    apart: List<Text> = [jungu_row, "Begnas | 0 | 0 m² | Nov 1, 2025 | Ask the officer | ann"]
     expect kalo_rows(us) == apart
     id = link_rice(us, "Kaalo", "Kalo")
     expect kalo_rows(us) == ["Begnas | 1 | 120 m² | Nov 1, 2026 | Nobody yet | ann", jungu_row]
@@ -124,13 +124,24 @@ test "a row follows a corrected date and village, and is only for curators"
       it.village_id = aru
     })
 
-    expect kalo_rows(us) == [jungu_row, "Aru | 0 | 0 m² | Oct 15, 2025 | Nobody yet | ann"]
+    expect kalo_rows(us) == [jungu_row, "Aru | 0 | 0 m² | Oct 15, 2025 | Ask the officer | ann"]
     expect us.bo.send(Server.variety_details.by_name(us.rice, "Kalo")) fails e
       and e.kind is :forbidden
   })
 }
 
-// The ticket would name the Gurungs here, but rule 4 in NOTES.md outranks it.
+test "a village that has given a variety up says to ask the officer, whether or not anyone offered"
+    with scenarios, test_tabs {
+  play(() => {
+    (us, gurung, rai) = first_visits()
+    us.revisit(us.ann, gurung, [])
+    begnas_row = "Begnas | 0 | 0 m² | Nov 1, 2025 | Ask the officer | ann"
+    expect kalo_rows(us) == [jungu_row, begnas_row]
+    us.revisit(us.bo, rai, [])
+    expect kalo_rows(us) == [begnas_row, "Jungu | 0 | 0 m² | Nov 1, 2025 | Ask the officer | bo"]
+  })
+}
+
 test "a household that offered seed isn't named for a variety that it has given up" (
   offers_again: Bool,
   grows_other_rice: Bool,
@@ -140,7 +151,7 @@ test "a household that offered seed isn't named for a variety that it has given 
     again = us.return_visit(if grows_other_rice { [("Seto", 10)] } else { [] })
     us.ann.send(Server.households.revisit(gurung, Visit { ..again, offers_seed: offers_again }))
     tab = us.curator.open_tab("/boxes/{us.rice}/variety?name=Kalo")
-    expect rows_of(tab) == [jungu_row, "Begnas | 0 | 0 m² | Nov 1, 2025 | Nobody yet | ann"]
+    expect rows_of(tab) == [jungu_row, "Begnas | 0 | 0 m² | Nov 1, 2025 | Ask the officer | ann"]
     expect not tab.received_text().contains("Gurung")
   })
 }

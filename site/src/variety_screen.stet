@@ -152,6 +152,8 @@ view VillageTable(rows: List<Row>) {
         "village" => <strong>{row.village}</strong>
         "square_meters" => "{land_text(row.square_meters * square_meter)}"
         "last_seen" => "{locale.date(row.last_seen)}"
+        // Somebody may have offered, but isn't named for a variety that they've given up.
+        "seed_donors" if row.households == 0 => <span class="muted">"Ask the officer"</span>
         "seed_donors" if row.seed_donors.is_empty() => <span class="muted">"Nobody yet"</span>
         else => "{@table.cell_text(row, field)}"
       }
