@@ -38,6 +38,8 @@ That needs Node 22.15 or later. Open http://127.0.0.1:8081 and sign in with thos
 - A return visit changes no earlier visit, and removing it restores the counts. A correction changes only that visit, and the household's name and village.
 - A household has from 1 to 30 visits, each dated later than the one before. That's checked whenever one is saved or read.
 - No visit is saved unless its officer has ticked that the household agrees.
+- No visit or sample is recorded, and no visit is changed, with a date before 1900.
+- No person, village, crop, household or plot is given a name with a hidden character. Which characters those are is only tested, and so is that a link or a sample can't bring such a name in.
 - Only a household's own officer records or changes its visits. Nobody else can remove the household but a curator, and only while that officer is disabled.
 - A curator can withdraw any household of a disabled person's, by its village and name, or remove all of that person's households. Nothing else is removed or changed. A name that isn't there is refused.
 - Only a curator changes links, crops, villages or seed samples.
@@ -54,7 +56,8 @@ That needs Node 22.15 or later. Open http://127.0.0.1:8081 and sign in with thos
 ## What's only tested
 `stet test --scripts` runs the real page and server, with lost replies, crashes and people acting at once.
 - Which spellings are the same name, which spelling and other names are shown, and which names are suggested as alike.
-- The figures in a link's preview and for each local name, the numbers of households that were interviewed, were revisited or grow a crop, the alphabetical orders on Changes and in Where to find it, which samples a variety's screen lists, and the villages and names that it offers for a new one.
+- The figures in a link's preview and for each local name, the numbers of households that were interviewed, were revisited or grow a crop, which samples a variety's screen lists, and the villages and names that it offers for a new one.
+- Every alphabetical order, with generated names that have accents and capitals.
 - Which officers are listed to ask in each village, and the village, date and label that a sample is listed with.
 - That only a curator can invite, promote or disable someone.
 - That recording or removing a sample, or changing a crop's lines, saves just what was asked, and that a new sample's village has to report its name.
@@ -63,8 +66,10 @@ That needs Node 22.15 or later. Open http://127.0.0.1:8081 and sign in with thos
 - That no other reply or refusal tells an officer anything of another's households, or tells a curator any notes or the name of a household that offered no seed. That includes the four queries that go over every crop. The one exception is withdrawing a disabled person's household (see Good to know). Nothing checks how long a reply takes.
 - That a valid change is accepted, that a correction saves what was typed, that a first visit keeps a plot, and that an interview or a return visit is saved only once.
 - Generated surveys match a plain model after each interview, return visit, removed visit, correction, withdrawal, link, separation, moved line and crash, and as officers leave and samples are recorded, moved and confirmed. They have two crops, three villages, three interviewers, every unit and several spellings.
-- A survey of 3,000 households, most of them revisited, is counted correctly by the built server, and 12,000 awkward names don't stop any of a curator's queries, whether they're grown or not. A household with 30 of the largest visits can be read, corrected and withdrawn. A survey that was saved before return visits opens with the same results. A curator can remove 1,000 of the largest interviews once they've stopped the results. Those scripts need Python 3.9 or later.
+- A survey of 3,000 households, most of them revisited, is counted correctly by the built server, and 12,000 awkward names don't stop any of a curator's queries, whether they're grown or not. A household with 30 of the largest visits can be read, corrected and withdrawn. A survey that was saved before return visits opens with the same results, and one with dates before 1900 and hidden characters still counts and can be mended. A curator can remove 1,000 of the largest interviews once they've stopped the results. Those scripts need Python 3.9 or later.
 - All that the page shows, including the order of the villages to visit. Its rule for which varieties are still to collect is proved, but not its use of that rule.
+- The date that a new visit starts with, and that Cancel asks before erasing a half-done one, over generated ticks, reloads and nights in three time zones.
+- That Boxes and Names stay on their crop while crops are added, renamed and removed, that a dialog saves only its own crop, and that the crop's name is in view from 320 to 2,560 px wide.
 - An officer who shares a browser is shown nothing of the last one's half-done interview, return visit or correction, and signing out erases the first two.
 
 ## Good to know
@@ -81,7 +86,7 @@ That needs Node 22.15 or later. Open http://127.0.0.1:8081 and sign in with thos
 ## Reading the code
 Start at src/state.stet, which has the data and its rules, src/history.stet, which is one household's visits, and src/access.stet, which says who sees what. The counting goes from src/crop_survey.stet through grouping and counting to varieties.stet, and src/figures.stet says what it has to come to. src/trends.stet works out then and now, src/lost.stet finds what's no longer grown, and src/changes.stet lists both. src/whereabouts.stet says where to find one variety. src/doubt.stet finds the samples in doubt, and src/leavers.stet removes a disabled person's interviews. The lemmas are in src/proofs/. The screens are in site/src/, and share/ has what both sides use.
 
-The page uses Stet's look, data tables, dialogs, tabs, toasts, comboboxes, avatars and icons. It leaves out menus and tooltips, since every action fits in view and officers work on phones. It leaves out MultiSelect, since names are linked two at a time so that each link can be undone by itself.
+The page uses Stet's look, data tables, dialogs, tabs, toasts, comboboxes, avatars and icons. It leaves out menus and tooltips, since every action fits in view and officers work on phones. It leaves out text_order, which would also reorder the numbers in names. It leaves out MultiSelect, since names are linked two at a time so that each link can be undone by itself.
 
 ## Putting it online
 Stet's pages are experimental, and `stet doc KNOWN.pages` lists their known bugs.
