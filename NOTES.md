@@ -34,7 +34,7 @@ There are none.
 - Areas are added exactly, with 4,046.856422 m² to the acre. They're shown rounded down, but as at least 1 m².
 - Within a crop, one name is one variety in every village. An officer who knows better has to write it differently, as in "Kalo (upland)".
 - Names that differ only in capitals, extra spaces, or invisible marks for line breaks and direction are the same name. An accent, a missing space or Turkish ı for I makes a different one, which may be suggested as alike.
-- Wherever villages, crops, varieties, households or officers are listed by name, or a tie goes by name, the order is alphabetical, ignoring capitals and accents. So Ñata comes before Nep, and Nep comes just before Nếp. Digits go one at a time, so Ward 10 is before Ward 2.
+- Wherever villages, crops, varieties, households or officers are listed by name, or a tie goes by name, the order is alphabetical, ignoring capitals and accents. So Ñata comes before Nep, and Nep comes just before Nếp. Digits go one at a time, so Ward 10 is before Ward 2. People doesn't go by name, but by when each joined.
 - A name has to have something in it that can be seen, and no control character but those that count as spaces, such as a tab. One that an earlier release saved with such a character still counts, and can be linked, sampled and removed. Any form that has it in a field asks for it to be typed again, even a return visit's.
 - A first visit has from 1 to 60 plots, and a return visit may have none.
 - No visit or sample can be dated before 1900, or a day that hasn't begun anywhere yet. One that an earlier release saved with such a year still counts, but a correction of that visit has to mend the year too.

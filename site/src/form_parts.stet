@@ -7,7 +7,7 @@ import ../../share/naming { Name }
 import ./layout { Field }
 
 // The server says what's wrong with a year. With no `min`, the page would stop one such as 0026
-// first, in other words.
+// itself, with a different message.
 pub view DateField(label: Str, ...input) {
   <Field label={label} type="date" min="0001-01-01" required .../>
 }
