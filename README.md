@@ -6,8 +6,13 @@ A farm survey for a seed bank. Field officers record which varieties each househ
 
 That needs Node 22.15 or later. Open http://127.0.0.1:8081 and sign in with those details, as the first curator. Add crops and villages under Set-up, and invite officers under People. With no mail settings, each invitation's link is printed in the terminal.
 
+## Who may do what
+- A **field officer** sees the survey's crops and villages. They record interviews, and read, correct, revisit and withdraw their own households.
+- A **curator** sets up crops and villages, links and separates names, sees the results, records collected seed, and invites and disables people. They can remove a disabled person's interviews, unread. A curator may interview too, and is then an officer like any other.
+- Anyone else can only sign in or ask for a new password. Nobody joins without an invitation.
+
 ## What's proved
-`stet prove` shows these for every input. They're about what the server saves and sends, and not what the page does with it. They say nothing of a call that crashes or runs out of memory (see Good to know). They take on trust Stet's store and sign-in, who is a curator, and which spellings are the same name.
+`stet prove` shows these for every input. They're about what the server saves and sends, and not what the page does with it. They say nothing of a call that crashes or runs out of memory (see Known limits). They take on trust Stet's store and sign-in, who is a curator, and which spellings are the same name.
 
 **The results,** for all crops and for one:
 - Each variety in someone's latest visit is listed exactly once, and nothing else is listed.
@@ -63,7 +68,7 @@ That needs Node 22.15 or later. Open http://127.0.0.1:8081 and sign in with thos
 - That recording or removing a sample, or changing a crop's lines, saves just what was asked, and that a new sample's village has to report its name.
 - That a household that offers seed isn't named anywhere on the screen of a variety that it has given up. Nothing checks that its name stays off a curator's other screens.
 - The number of a disabled person's households that a curator is shown, and that removing them is refused if it has changed.
-- That no other reply or refusal tells an officer anything of another's households, or tells a curator any notes or the name of a household that offered no seed. That includes the four queries that go over every crop. The one exception is withdrawing a disabled person's household (see Good to know). Nothing checks how long a reply takes.
+- That no other reply or refusal tells an officer anything of another's households, or tells a curator any notes or the name of a household that offered no seed. That includes the four queries that go over every crop. The one exception is withdrawing a disabled person's household (see Known limits). Nothing checks how long a reply takes.
 - That a valid change is accepted, that a correction saves what was typed, that a first visit keeps a plot, and that an interview or a return visit is saved only once.
 - Generated surveys match a plain model after each interview, return visit, removed visit, correction, withdrawal, link, separation, moved line and crash, and as officers leave and samples are recorded, moved and confirmed. They have two crops, three villages, three interviewers, every unit and several spellings.
 - A survey of 3,000 households, most of them revisited, is counted correctly by the built server, and 12,000 awkward names don't stop any of a curator's queries, whether they're grown or not. A household with 30 of the largest visits can be read, corrected and withdrawn. A survey that was saved before return visits opens with the same results, and one with dates before 1900 and hidden characters still counts and can be mended. A curator can remove 1,000 of the largest interviews once they've stopped the results. Those scripts need Python 3.9 or later.
@@ -72,16 +77,27 @@ That needs Node 22.15 or later. Open http://127.0.0.1:8081 and sign in with thos
 - That Boxes and Names stay on their crop while crops are added, renamed and removed, that a dialog saves only its own crop, and that the crop's name is in view from 320 to 2,560 px wide.
 - An officer who shares a browser is shown nothing of the last one's half-done interview, return visit or correction, and signing out erases the first two.
 
-## Good to know
-- Saving needs a connection. A new interview or a return visit that's half done is kept in the officer's browser until it's saved or canceled, or they sign out. So on a shared device, sign out.
+## Known limits
+**In the field**
+- Opening a form and saving it both need a connection, so an officer with no signal can keep only one new interview.
+- A half-done form stays in the browser, so sign out on a shared device. It's lost with no question if someone else signs in, or if the page is reloaded after the session has ended, which is 30 days after signing in.
+- Discard, on the notice of a restored form, erases it without asking.
+- Cancel does nothing while a save is being retried, which can take about 30 seconds.
+- After a lost reply and a closed tab, an officer's list can say that a saved return visit "hasn't been saved".
+
+**In the results**
+- A household that two officers interview counts twice, and neither is warned.
+- A disabled officer's households can't be revisited or handed to another officer, and their latest visits go on counting, however old they get.
+- "Heard in" on Names has only the villages that use a name now.
+- The results stop opening once a survey is too large for one request's memory. With 4 visits of 10 plots to each household, half of them of one crop, that was between 15,000 and 20,000 households.
+- One officer's script could do the same with under 1,000 of the largest interviews, or under 50 households with 30 such visits each. People still opens, so disable that officer there and remove all their interviews. That one request may use up to 1 GiB.
+
+**Privacy and trust**
+- Any curator can demote or disable any other, and can disable everyone and remove all their interviews. Only a backup brings those back.
+- A curator can test a guess at a household's name, by disabling its officer and withdrawing that name. A right guess erases the household, the counts may show what it grew, and the officer isn't told.
+- In a small village, a curator might guess a household from what it grows, or from when it was visited. One who saw its name while it offered seed may remember it.
+- Removing a return visit brings back any offer of seed from the visit before. The officer is warned, but the household isn't asked.
 - A withdrawn household can stay in the server's files for a day, or for two if it had just been corrected or revisited, and in older backups.
-- A disabled officer's households can't be revisited, and their latest visits go on counting, however old they get. Another officer who interviews one starts a new household, which counts as well.
-- A curator who withdraws a disabled person's household learns whether the name that they typed was there, and may see from the counts what it grew. A name that's there is always removed, and they're shown no other.
-- The curator's results stop opening once a survey is too large for one request's memory. With 4 visits of 10 plots to each household, half of them of one crop, that was between 15,000 and 20,000 households.
-- A script run by one officer could record enough to stop the curator's results, which can take under 1,000 interviews of the largest kind, or under 50 households with 30 such visits each. People still opens, so disable that officer there and remove all their interviews. That one request may use up to 1 GiB.
-- A household that has given a variety up isn't named for it, even if it once offered seed, so its village's row says to ask the officer once nobody there grows it.
-- In a small village, a curator might guess a household from what it grows, or from when it was visited. One who saw a household's name while it offered seed may remember it.
-- Any curator can demote or disable any other, and can then remove their interviews.
 
 ## Reading the code
 Start at src/state.stet, which has the data and its rules, src/history.stet, which is one household's visits, and src/access.stet, which says who sees what. The counting goes from src/crop_survey.stet through grouping and counting to varieties.stet, and src/figures.stet says what it has to come to. src/trends.stet works out then and now, src/lost.stet finds what's no longer grown, and src/changes.stet lists both. src/whereabouts.stet says where to find one variety. src/doubt.stet finds the samples in doubt, and src/leavers.stet removes a disabled person's interviews. The lemmas are in src/proofs/. The screens are in site/src/, and share/ has what both sides use.
