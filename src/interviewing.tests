@@ -218,3 +218,17 @@ test "a household with 30 visits isn't offered another" with scenarios, test_tab
       and not tab.is_visible("Visit again")
   })
 }
+
+test "a correction keeps its date through a new tick, and Cancel leaves it without asking"
+    with scenarios, test_tabs {
+  play(() => {
+    (us, gurung, _) = first_visits()
+    tab = us.ann.open_tab("/households/{gurung}/visits/1")
+    for _ in 0..2 { tab.click("The household agrees to take part") }
+    expect tab.value("Date") == "2025-11-01"
+    tab.type("Area", "250")
+    tab.click("Cancel")
+    expect tab.count(css("dialog[open]")) == 0 and tab.address() == "/households/{gurung}"
+    expect rows_of(tab) == ["Nov 1, 2025 | Kalo (200 m²) | Yes |  | Correct"]
+  })
+}

@@ -114,3 +114,29 @@ test "a name keeps its spelling and description from earlier visits, but the lat
       == ["Kalo |  | 1 | Jungu |  | Link…", "seto |  | 0 |  | White | Link…"]
   })
 }
+
+test "a name has three different descriptions, beginning with those from latest visits"
+    with scenarios, test_tabs {
+  play(() => {
+    (us, gurung, _) = first_visits()
+    correct_visit(us.ann, gurung, 1, it => { it.plots[0].description = "Old" })
+    var again = us.return_visit(List.filled(3, ("Kalo", 10)))
+    for i, text in ["Black", "Black", "Tall"] { again.plots[i].description = text }
+    us.ann.send(Server.households.revisit(gurung, again))
+    tab = us.curator.open_tab("/names?crop={us.rice}")
+    expect rows_of(tab) == ["Kalo |  | 2 | Begnas, Jungu | Black; Tall; Old | Link…"]
+
+    correct_visit(us.ann, gurung, 2, it => { it.plots[1].description = "Early" })
+    tab.reload()
+    expect rows_of(tab) == ["Kalo |  | 2 | Begnas, Jungu | Black; Early; Tall | Link…"]
+  })
+}
+
+test "a name is only heard in the villages that use it now" with scenarios, test_tabs {
+  play(() => {
+    (us, gurung, _) = first_visits()
+    us.revisit(us.ann, gurung, [("Kaalo", 120)])
+    expect rows_of(us.curator.open_tab("/names?crop={us.rice}"))
+      == ["Kaalo |  | 1 | Begnas |  | Link…", "Kalo |  | 1 | Jungu |  | Link…"]
+  })
+}

@@ -9,7 +9,8 @@ import ./households
 import ./links { link_rice }
 import ./main { play }
 import ./samples { sample_of }
-import ./team { Team, answers_of, rows_of }
+import ./team { Team, answers_of, first_visits, rows_of }
+import ./villages
 
 // Gives a line for each variety, with its households, square meters and box.
 pub fn counts(us: Team) -> List<Text> {
@@ -142,5 +143,45 @@ test "each village lists the rare varieties that it has" with scenarios, test_ta
     // Both then have three, but one of those in Begnas is less urgent.
     _ = us.curator.send(Server.samples.record(us.beans, sample_of("Kalo", us.begnas)))
     expect becomes_true(15s, () => tab.texts(css(".stops h2")) == ["Jungu", "Begnas"])
+  })
+}
+
+test "the villages go by their varieties to collect first, and only then by all that they have"
+    with scenarios, test_tabs {
+  play(() => {
+    (us, _, _) = first_visits()
+    aru = us.curator.send(Server.villages.add("Aru"))
+    grown = ["Seto", "Rato", "Ekle"].map(name => (name, 2_000))
+    _ = us.ann.send(Server.households.record(answers_of("Magar", aru, us.rice, grown)))
+    us.record_rice(us.bo, "Thapa", us.jungu, "Seto", 2_000)
+    tab = us.curator.open_tab("/villages")
+    expect tab.texts(css(".stops h2")) == ["Jungu", "Begnas", "Aru"]
+    expect tab.texts(css(".stops .end")) == ["2 to collect", "1 to collect", "3 to collect"]
+  })
+}
+
+test "odd names are downloaded safely, and sorted rows keep their numbers and links"
+    with scenarios, test_tabs {
+  play(() => {
+    (us, _, _) = first_visits()
+    us.record_rice(us.ann, "Thapa", us.jungu, "=1+1", 50)
+    us.record_rice(us.ann, "Ale", us.jungu, "Nếp", 60)
+    tab = us.curator.open_tab("/collect")
+    rows: List<Text> = [
+      "1 | =1+1 | Rice | Collect first | 1 | 50 m² | Jungu (1)",
+      "2 | Nếp | Rice | Collect first | 1 | 60 m² | Jungu (1)",
+      "3 | Kalo | Rice | Collect first | 2 | 150 m² | Begnas (1), Jungu (1)",
+    ]
+    expect rows_of(tab) == rows
+    tab.click("Download")
+    expect tab.downloads()[0].text().lines()[1..3] == [
+      `"1","'=1+1","Rice","Collect first","1","50","Jungu (1)","0","0","No"`,
+      "2,Nếp,Rice,Collect first,1,60,Jungu (1),0,0,No",
+    ]
+
+    for _ in 0..2 { tab.click("Average plot") }
+    expect rows_of(tab) == rows.reversed()
+    tab.click(css("tbody tr:first-child a"))
+    expect tab.texts(css("h1")) == ["Kalo"]
   })
 }

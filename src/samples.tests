@@ -106,3 +106,24 @@ test "seed can be recorded from a village that has given the variety up" with sc
     expect collected(us) == ["Rice Kalo"]
   })
 }
+
+test "the latest samples are listed first, and of one day's, the last recorded"
+    with scenarios, test_tabs {
+  play(() => {
+    (us, _, _) = first_visits()
+    recorded: List<(Text, Text, Text)> = [
+      ("A1", us.begnas, "2026-12-01"),
+      ("A2", us.jungu, "2026-12-01"),
+      ("A3", us.jungu, "2026-11-01"),
+    ]
+    for (label, village_id, date) in recorded {
+      sample = NewSample { name: "Kalo", village_id, date: day(date), label }
+      _ = us.curator.send(Server.samples.record(us.rice, sample))
+    }
+
+    tab = us.curator.open_tab("/collect")
+    expect tab.texts(css("#samples li > .muted")) == ["A2", "A1", "A3"]
+    tab.visit("/boxes/{us.rice}/variety?name=Kalo")
+    expect tab.texts(css("#samples li > .muted")) == ["A2", "A1", "A3"]
+  })
+}

@@ -168,6 +168,23 @@ test "Cancel on an untouched form erases nothing that's waiting to be continued"
   })
 }
 
+test "Discard erases a restored form without asking, and the next tick dates it afresh"
+    with scenarios, test_tabs {
+  play(() => {
+    (us, _, _) = first_visits()
+    tab = us.ann.open_tab("/households/new")
+    tab.click(agreement)
+    tab.type("Household", "Thapa")
+    wait(5s)
+    tab.reload()
+    tab.click("Discard")
+    expect not is_asking(tab) and not tab.is_checked(agreement)
+    move_clock(48h)
+    tab.click(agreement)
+    expect tab.value("Household") == "" and tab.value("Date") == "2027-03-03"
+  })
+}
+
 // A scene starts at 09:00 UTC, when it's an hour before midnight in the last two.
 table Zone | id: Str              | hours_ahead: Int {
   utc      | "UTC"                | 0
