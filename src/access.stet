@@ -7,7 +7,7 @@ import time
 import server/backend { Staff, Tx, User }
 import server/members { Members }
 import server/private_rows { Private }
-import ../share/interview { Plot, Visit }
+import ../share/interview { Plot }
 import ../share/naming { key_of }
 import ./figures
 import ./history { History }
@@ -110,20 +110,22 @@ pub data Report {
   officer_id: Text,
   village_id: Text,
   seed_donor: Text?,            // The household's name.
-  date: time.Date,              // Of its latest visit.
-  plots: List<Plot>,            // At that visit.
-  earlier: List<EarlierVisit>,  // Each visit before that, from the first.
-}
+  visits: List<ReportedVisit>,  // From the first, with only that crop's plots.
+} where visits.size >= 1
 
-pub data EarlierVisit { date: time.Date, plots: List<Plot> }
+pub data ReportedVisit { date: time.Date, plots: List<Plot> }
+
+pub fn Report.latest(self) -> read ReportedVisit { @visits[@visits.size - 1] }
+
+pub fn Report.earlier(self) -> [ReportedVisit] { @visits[..@visits.size - 1] }
+
+pub fn Report.is_revisited(self) -> Bool { @visits.size > 1 }
 
 // Gives the key of each plot's name, from every visit.
 pub fn Report.name_keys(self) -> List<Text> {
   claim every name_key: Text { result.has(name_key) == figures.has_name(self, name_key) }
 
-  var found = @plots.map(plot => key_of(plot.name))
-  for visit in @earlier { found.append(visit.plots.map(plot => key_of(plot.name))) }
-  found
+  @visits.flat_map(visit => visit.plots.map(plot => key_of(plot.name)))
 }
 
 pub spec fn has_crop(stored: Private<History>, crop_id: Str) -> Bool {
@@ -144,9 +146,7 @@ pub spec fn allowed_report(stored: Private<History>, crop_id: Str) -> Report? {
     officer_id: stored.owner,
     village_id: saved.village_id,
     seed_donor: if latest.offers_seed and plots.size > 0 { saved.household } else { none },
-    date: latest.date,
-    plots,
-    earlier: saved.visits[..saved.visits.size - 1].map(visit => EarlierVisit {
+    visits: saved.visits.map(visit => ReportedVisit {
       date: visit.date,
       plots: visit.plots.filter(plot => plot.crop_id == crop_id),
     }),
@@ -199,23 +199,19 @@ fn households_with_crop(db: State, crop_id: Str) -> List<(Text, Private<History>
 }
 
 fn report_of(officer_id: Str, saved: History, crop_id: Str) -> Report {
-  claim (result.seed_donor is not none) == (saved.latest().offers_seed and result.plots.size > 0)
+  claim (result.seed_donor is not none)
+    == (saved.latest().offers_seed and result.latest().plots.size > 0)
 
-  plots = plots_of(saved.latest(), crop_id)
-  is_donor = saved.latest().offers_seed and not plots.is_empty()
+  visits = saved.visits.map(visit => ReportedVisit {
+    date: visit.date,
+    plots: visit.plots.filter(plot => plot.crop_id == crop_id),
+  })
+
+  is_donor = saved.latest().offers_seed and not visits[visits.size - 1].plots.is_empty()
   Report {
     officer_id,
     village_id: saved.village_id,
     seed_donor: if is_donor { saved.household } else { none },
-    date: saved.latest().date,
-    plots,
-    earlier: saved.visits[..saved.visits.size - 1].map(visit => EarlierVisit {
-      date: visit.date,
-      plots: plots_of(visit, crop_id),
-    }),
+    visits,
   }
-}
-
-fn plots_of(visit: Visit, crop_id: Str) -> List<Plot> {
-  visit.plots.filter(plot => plot.crop_id == crop_id)
 }

@@ -117,16 +117,19 @@ fn grouped_by(links: [Link]) -> Grouping {
 }
 
 fn spellings_in(reports: [Report], links: [Link]) -> Map<Text, Text> {
-  var latest = Map<Text, Int>(), earlier = Map<Text, Int>()
+  var uses = Map<(Bool, Text), Int>()
   for report in reports {
-    count_spellings(edit latest, report.plots)
-    for visit in report.earlier { count_spellings(edit earlier, visit.plots) }
+    for at, visit in report.visits {
+      is_earlier = at < report.visits.size - 1
+      for plot in visit.plots { uses.get_or_insert((is_earlier, tidy(plot.name)), 0) += 1 }
+    }
   }
 
-  // Earlier visits only spell the names that have gone, so being revisited gives no more say.
+  // The commonest wins, and a tie goes to the one that sorts first. Earlier visits only spell the
+  // names that nobody uses now, so being revisited gives no more say.
+  ranked = uses.map(((is_earlier, spelling), count) => (is_earlier, -count, spelling)).sorted()
   var spellings = Map<Text, Text>()
-  add_commonest(edit spellings, latest)
-  add_commonest(edit spellings, earlier)
+  for (_, _, spelling) in ranked { _ = spellings.get_or_insert(key_of(spelling), spelling) }
 
   // A link outlasts the households that reported its names.
   for link in links {
@@ -134,17 +137,6 @@ fn spellings_in(reports: [Report], links: [Link]) -> Map<Text, Text> {
   }
 
   spellings
-}
-
-fn count_spellings(edit uses: Map<Text, Int>, plots: [Plot]) {
-  for plot in plots { uses.get_or_insert(tidy(plot.name), 0) += 1 }
-}
-
-// Spells each name that has no spelling yet. A tie goes to the one that sorts first.
-fn add_commonest(edit spellings: Map<Text, Text>, uses: Map<Text, Int>) {
-  for (_, spelling) in uses.map((spelling, count) => (-count, spelling)).sorted() {
-    _ = spellings.get_or_insert(key_of(spelling), spelling)
-  }
 }
 
 pub fn CropSurvey.spelling(self, name_key: Str) -> Text {
@@ -174,12 +166,14 @@ pub fn CropSurvey.collected(self, names: Grouping) -> Set<Text> {
 }
 
 // How many households grow the crop now.
-pub fn CropSurvey.households(self) -> Int { @reports.count(report => not report.plots.is_empty()) }
+pub fn CropSurvey.households(self) -> Int {
+  @reports.count(report => not report.latest().plots.is_empty())
+}
 
 pub fn CropSurvey.tallies(self, names: Grouping) -> Map<Text, Tally> {
   claim are_tallies_of(result, @reports, names)
 
-  farms = @reports.map(report => farm_of(report.plots))
+  farms = @reports.map(report => farm_of(report.latest().plots))
   proof tally_counts_reports(farms, @reports, names)
   tally(farms, names)
 }
@@ -256,7 +250,7 @@ fn farms_by_village(reports: [Report]) -> Map<Text, List<Farm>> {
       are_farms_of(listed_under(farms, id), in_village(reports[..at], id))
     }
 
-    farms.get_or_insert(report.village_id, []).push(farm_of(report.plots))
+    farms.get_or_insert(report.village_id, []).push(farm_of(report.latest().plots))
   }
 
   farms

@@ -25,12 +25,15 @@ pub spec fn land_under(plots: [Plot], names: Grouping, variety: Str) -> Int {
   plots.sum(plot => if is_under(plot, names, variety) { plot.area.billionths() } else { 0 })
 }
 
+// What the household had at its latest visit.
+pub spec fn plots_now(report: Report) -> [Plot] { report.visits[report.visits.size - 1].plots }
+
 pub spec fn growers(reports: [Report], names: Grouping, variety: Str) -> Int {
-  reports.count(report => grows(report.plots, names, variety))
+  reports.count(report => grows(plots_now(report), names, variety))
 }
 
 pub spec fn land(reports: [Report], names: Grouping, variety: Str) -> Int {
-  reports.sum(report => land_under(report.plots, names, variety))
+  reports.sum(report => land_under(plots_now(report), names, variety))
 }
 
 // A household counts once, however many of the variety's names it reported, and its areas are
@@ -64,14 +67,12 @@ pub spec fn box_of(grown: Tally, lines: Lines) -> Cell {
 
 // Of the households with several visits, those that grew it at the first.
 pub spec fn growers_then(reports: [Report], names: Grouping, variety: Str) -> Int {
-  reports.count(
-    report => report.earlier.size > 0 and grows(report.earlier[0].plots, names, variety)
-  )
+  reports.count(report => report.visits.size > 1 and grows(report.visits[0].plots, names, variety))
 }
 
 // Of the same households, those that grow it at the latest.
 pub spec fn growers_now(reports: [Report], names: Grouping, variety: Str) -> Int {
-  reports.count(report => report.earlier.size > 0 and grows(report.plots, names, variety))
+  reports.count(report => report.visits.size > 1 and grows(plots_now(report), names, variety))
 }
 
 pub spec fn is_trend_of(trend: Trend, reports: [Report], names: Grouping, variety: Str) -> Bool {
@@ -87,7 +88,7 @@ pub spec fn is_slipping(reports: [Report], names: Grouping, variety: Str) -> Boo
 
 // Whether any of the household's visits has the variety.
 pub spec fn has_grown(report: Report, names: Grouping, variety: Str) -> Bool {
-  grows(report.plots, names, variety) or report.earlier.any(it => grows(it.plots, names, variety))
+  report.visits.any(visit => grows(visit.plots, names, variety))
 }
 
 pub spec fn is_in_any_visit(reports: [Report], names: Grouping, variety: Str) -> Bool {
@@ -101,8 +102,7 @@ pub spec fn is_no_longer_grown(reports: [Report], names: Grouping, variety: Str)
 // Whether the household's visit on that day has the variety.
 pub spec fn grew_on(report: Report, names: Grouping, variety: Str, day: time.Date) -> Bool {
   opaque
-  (report.date == day and grows(report.plots, names, variety))
-    or report.earlier.any(it => it.date == day and grows(it.plots, names, variety))
+  report.visits.any(visit => visit.date == day and grows(visit.plots, names, variety))
 }
 
 pub spec fn is_seen_on(reports: [Report], names: Grouping, variety: Str, day: time.Date) -> Bool {
@@ -144,8 +144,7 @@ pub spec fn are_any_called(plots: [Plot], name_key: Str) -> Bool {
 
 // Whether any of the household's visits has this local name.
 pub spec fn has_name(report: Report, name_key: Str) -> Bool {
-  are_any_called(report.plots, name_key)
-    or report.earlier.any(it => are_any_called(it.plots, name_key))
+  report.visits.any(visit => are_any_called(visit.plots, name_key))
 }
 
 // It's unconfirmed, and no visit in its village has its own name. Links don't come into it.
@@ -206,7 +205,7 @@ pub spec fn is_location_of(
     and is_last_seen(location.last_seen, there, names, variety)
     and every name: Text {
       location.seed_donors.has(name)
-        == there.any(it => it.seed_donor == name and grows(it.plots, names, variety))
+        == there.any(it => it.seed_donor == name and grows(plots_now(it), names, variety))
     }
 }
 

@@ -66,9 +66,9 @@ pub fn names_in(survey: CropSurvey) -> List<LocalName> {
 // Gives a few different descriptions of each name, beginning with those from the latest visits.
 fn descriptions_in(survey: CropSurvey) -> Map<Text, List<Text>> {
   var found = Map<Text, List<Text>>()
-  for report in survey.reports { add_descriptions(edit found, report.plots) }
+  for report in survey.reports { add_descriptions(edit found, report.latest().plots) }
   for report in survey.reports {
-    for visit in report.earlier { add_descriptions(edit found, visit.plots) }
+    for visit in report.earlier() { add_descriptions(edit found, visit.plots) }
   }
 
   found

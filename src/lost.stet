@@ -3,7 +3,7 @@ part proofs/lost
 
 import time
 import ../share/naming { key_of }
-import ./access { EarlierVisit, Report }
+import ./access { Report, ReportedVisit }
 import ./crop_survey { CropSurvey }
 import ./crops { Crop }
 import ./figures { has_grown, is_no_longer_grown }
@@ -75,7 +75,9 @@ pub fn of_crop(survey: CropSurvey, names: Grouping) -> List<LostVariety> {
 
   prove every name_key: Text {
     if gone.has(name_key) {
-      every report in survey.reports { not figures.grows(report.plots, names, name_key) }
+      every report in survey.reports {
+        not figures.grows(figures.plots_now(report), names, name_key)
+      }
     }
   }
 
@@ -145,18 +147,18 @@ fn earlier_sightings(reports: [Report], names: Grouping) -> Map<Text, Sightings>
 }
 
 fn add_household(edit found: Map<Text, Sightings>, report: Report, names: Grouping) {
-  claim have_villages(old found, found, report.earlier, report.village_id, names)
-  claim have_dates(old found, found, report.earlier, names)
+  claim have_villages(old found, found, report.earlier(), report.village_id, names)
+  claim have_dates(old found, found, report.earlier(), names)
 
-  for at, visit in report.earlier {
-    invariant have_villages(old found, found, report.earlier[..at], report.village_id, names)
-    invariant have_dates(old found, found, report.earlier[..at], names)
+  for at, visit in report.earlier() {
+    invariant have_villages(old found, found, report.earlier()[..at], report.village_id, names)
+    invariant have_dates(old found, found, report.earlier()[..at], names)
 
     add_visit(edit found, varieties_at(visit, names), report.village_id, visit.date)
   }
 }
 
-fn varieties_at(visit: EarlierVisit, names: Grouping) -> List<Text> {
+fn varieties_at(visit: ReportedVisit, names: Grouping) -> List<Text> {
   claim every variety: Text {
     result.has(variety) == figures.grows(visit.plots, names, variety)
   }

@@ -26,9 +26,9 @@ pub fn Trends.new(reports: [Report], names: Grouping) -> Trends {
           == growers_now(reports[..at], names, variety)
     }
 
-    first_visit = report.earlier.first() else continue
-    first.push(farm_of(first_visit.plots))
-    latest.push(farm_of(report.plots))
+    if not report.is_revisited() { continue }
+    first.push(farm_of(report.visits[0].plots))
+    latest.push(farm_of(report.latest().plots))
   }
 
   Trends { then: tally(first, names), now: tally(latest, names) }

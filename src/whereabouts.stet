@@ -130,7 +130,7 @@ fn add_household(
   _ = leads.officer_ids.add(report.officer_id)
 
   // By rule 4 in NOTES.md, it's only named for what it grows now, whatever it offered before.
-  if report.seed_donor is some(donor) and has_variety(report.plots, names, variety) {
+  if report.seed_donor is some(donor) and has_variety(report.latest().plots, names, variety) {
     leads.seed_donors.push(donor)
   }
 }
@@ -138,9 +138,7 @@ fn add_household(
 fn last_reported(report: Report, names: Grouping, variety: Str) -> time.Date? {
   claim is_last_report(result, report, names, variety)
 
-  var dates = report.earlier.filter(it => has_variety(it.plots, names, variety)).map(it => it.date)
-  if has_variety(report.plots, names, variety) { dates.push(report.date) }
-  dates.max()
+  report.visits.filter(it => has_variety(it.plots, names, variety)).map(it => it.date).max()
 }
 
 fn has_variety(plots: [Plot], names: Grouping, variety: Str) -> Bool {
@@ -156,7 +154,7 @@ pub proof fn a_village_that_gave_it_up_has_nothing(
   variety: Str,
 ) {
   require figures.is_location_of(location, there, names, variety)
-  require every report in there { not grows(report.plots, names, variety) }
+  require every report in there { not grows(figures.plots_now(report), names, variety) }
   claim location.grown.households == 0
     and location.grown.land == 0
     and location.seed_donors.is_empty()

@@ -10,7 +10,7 @@ spec fn is_farm_of(plantings: [Planting], plots: [Plot]) -> Bool {
 
 spec fn are_farms_of(farms: [Farm], reports: [Report]) -> Bool {
   farms.size == reports.size
-    and every i, report in reports { is_farm_of(farms[i].plantings, report.plots) }
+    and every i, report in reports { is_farm_of(farms[i].plantings, figures.plots_now(report)) }
 }
 
 proof fn farm_has_same_land(plantings: [Planting], plots: [Plot], names: Grouping, variety: Str) {
@@ -33,7 +33,7 @@ proof fn farms_have_same_figures(farms: [Farm], reports: [Report], names: Groupi
   if reports.size > 0 {
     last = reports.size - 1
     farms_have_same_figures(farms[..last], reports[..last], names, variety)
-    farm_has_same_land(farms[last].plantings, reports[last].plots, names, variety)
+    farm_has_same_land(farms[last].plantings, figures.plots_now(reports[last]), names, variety)
   }
 }
 

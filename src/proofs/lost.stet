@@ -2,7 +2,7 @@
 part of lost
 
 spec fn grew_earlier(report: Report, names: Grouping, variety: Str) -> Bool {
-  report.earlier.any(it => figures.grows(it.plots, names, variety))
+  report.earlier().any(it => figures.grows(it.plots, names, variety))
 }
 
 spec fn are_earlier_villages(
@@ -53,7 +53,7 @@ spec fn are_seen_on(
 spec fn have_villages(
   before: Map<Text, Sightings>,
   after: Map<Text, Sightings>,
-  visits: [EarlierVisit],
+  visits: [ReportedVisit],
   village_id: Str,
   names: Grouping,
 ) -> Bool {
@@ -66,14 +66,14 @@ spec fn have_villages(
   }
 }
 
-spec fn is_on(visits: [EarlierVisit], names: Grouping, variety: Str, day: time.Date) -> Bool {
+spec fn is_on(visits: [ReportedVisit], names: Grouping, variety: Str, day: time.Date) -> Bool {
   visits.any(it => it.date == day and figures.grows(it.plots, names, variety))
 }
 
 spec fn have_dates(
   before: Map<Text, Sightings>,
   after: Map<Text, Sightings>,
-  visits: [EarlierVisit],
+  visits: [ReportedVisit],
   names: Grouping,
 ) -> Bool {
   every variety: Text {
@@ -91,9 +91,9 @@ spec fn is_last_earlier(
   names: Grouping,
   variety: Str,
 ) -> Bool {
-  (if last is some(date) { reports.any(it => is_on(it.earlier, names, variety, date)) })
+  (if last is some(date) { reports.any(it => is_on(it.earlier(), names, variety, date)) })
     and every day: time.Date {
-      if reports.any(it => is_on(it.earlier, names, variety, day)) {
+      if reports.any(it => is_on(it.earlier(), names, variety, day)) {
         last is some(date) and day <= date
       }
     }
@@ -108,7 +108,7 @@ spec fn are_earlier_dates(found: Map<Text, Sightings>, reports: [Report], names:
 // Once nobody grows a variety, only earlier visits have it.
 proof fn earlier_date_is_last(date: time.Date, reports: [Report], names: Grouping, variety: Str) {
   require is_last_earlier(date, reports, names, variety)
-  require every report in reports { not figures.grows(report.plots, names, variety) }
+  require every report in reports { not figures.grows(figures.plots_now(report), names, variety) }
   claim figures.is_last_seen(date, reports, names, variety)
 }
 

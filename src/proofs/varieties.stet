@@ -49,10 +49,10 @@ proof fn one_more_report(villages: [Village], reports: [Report], names: Grouping
   spec times = villages.count(it => it.id == last.village_id)
   claim villages.sum(it => growers(in_village(reports, it.id), names, variety))
     == villages.sum(it => growers(in_village(earlier, it.id), names, variety))
-      + times * Int(figures.grows(last.plots, names, variety))
+      + times * Int(figures.grows(figures.plots_now(last), names, variety))
   claim villages.sum(it => land(in_village(reports, it.id), names, variety))
     == villages.sum(it => land(in_village(earlier, it.id), names, variety))
-      + times * figures.land_under(last.plots, names, variety)
+      + times * figures.land_under(figures.plots_now(last), names, variety)
 
   if villages.size > 0 {
     one_more_report(villages[..villages.size - 1], reports, names, variety)

@@ -27,7 +27,7 @@ proof fn no_growers_tally(there: [Report], names: Grouping, variety: Str) {
 
 spec fn offers(report: Report, names: Grouping, variety: Str, name: Str) -> Bool {
   opaque
-  report.seed_donor == name and grows(report.plots, names, variety)
+  report.seed_donor == name and grows(figures.plots_now(report), names, variety)
 }
 
 spec fn are_leads_of(found: Leads?, there: [Report], names: Grouping, variety: Str) -> Bool {
