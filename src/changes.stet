@@ -113,9 +113,10 @@ pub fn of_crop(db: State, curator: Staff, crop_id: Str) -> CropChanges {
   }
 
   survey = CropSurvey(db, curator, crop_id)
+  grown = varieties.of_crop(survey, survey.names)
   CropChanges {
-    slipping: varieties.of_crop(survey, survey.names).filter(it => it.is_slipping),
-    no_longer_grown: lost.of_crop(survey, survey.names),
+    slipping: grown.filter(it => it.is_slipping),
+    no_longer_grown: lost.of_crop(survey, survey.names, grown),
   }
 }
 

@@ -52,12 +52,25 @@ fn unreported(take sources: Set<Source>, reports: [Report]) -> Set<Source> {
     result.has(source) == ((old sources).has(source) and not is_reported(source, reports))
   }
 
-  for report in reports {
+  for at, report in reports {
+    invariant every source: Source {
+      sources.has(source) == ((old sources).has(source) and not is_reported(source, reports[..at]))
+    }
+
     if sources.is_empty() { break }
-    for name_key in report.name_keys() { _ = sources.swap_remove((report.village_id, name_key)) }
+    remove_reported(edit sources, report)
   }
 
   sources
+}
+
+fn remove_reported(edit sources: Set<Source>, report: Report) {
+  claim every source: Source {
+    is_its = report.village_id == source.0 and figures.has_name(report, source.1)
+    sources.has(source) == ((old sources).has(source) and not is_its)
+  }
+
+  for name_key in report.name_keys() { _ = sources.swap_remove((report.village_id, name_key)) }
 }
 
 spec fn is_reported(source: Source, reports: [Report]) -> Bool {

@@ -31,10 +31,11 @@ export query preview(curator: Staff, db: State, pair: Pair) -> Preview {
   var joined = copy survey.names
   joined.join(key_of(pair.name), key_of(pair.same_as))
 
-  apart = varieties.of_crop(survey, survey.names).filter(it => proposal.name_keys.has(it.name_key))
-  together =
-    copy varieties.of_crop(survey, joined).first_where(it => proposal.name_keys.has(it.name_key))
-  given_up = lost.of_crop(survey, survey.names).filter(it => proposal.name_keys.has(it.name_key))
+  both = [survey.variety_called(pair.name), survey.variety_called(pair.same_as)]
+  together = copy varieties.of_crop(survey, joined).first_where(it => both.has(it.name_key))
+  grown = varieties.of_crop(survey, survey.names)
+  apart = grown.filter(it => both.has(it.name_key))
+  given_up = lost.among(survey, survey.names, grown, name_key => both.has(name_key))
   Preview { proposal, apart, lost: given_up, together }
 }
 

@@ -2,12 +2,12 @@
 part proofs/lost
 
 import time
-import ../share/naming { key_of }
-import ./access { Report, ReportedVisit }
+import ./access { Report }
 import ./crop_survey { CropSurvey }
 import ./crops { Crop }
-import ./figures { has_grown, is_no_longer_grown }
+import ./figures { has_grown, in_village, is_last_seen, is_no_longer_grown, is_seen_on }
 import ./grouping { Grouping }
+import ./sightings { LastSeen }
 import ./trends { Trend, Trends }
 import ./varieties { Variety }
 import ./villages { Village }
@@ -48,136 +48,65 @@ pub spec fn is_list_for(listed: [LostVariety], survey: CropSurvey, names: Groupi
   }
 }
 
-pub fn of_crop(survey: CropSurvey, names: Grouping) -> List<LostVariety> {
+// It's the list of this crop's varieties that are still grown.
+pub spec fn are_all_grown(grown: [Variety], survey: CropSurvey, names: Grouping) -> Bool {
+  varieties.is_list_for(grown, survey, names) and grown.all(it => it.crop == survey.crop)
+}
+
+pub fn of_crop(survey: CropSurvey, names: Grouping, grown: [Variety]) -> List<LostVariety> {
+  proved require are_all_grown(grown, survey, names)
   claim is_list_for(result, survey, names) and result.all(it => it.crop == survey.crop)
 
-  var gone = earlier_sightings(survey.reports, names)
-  if gone.is_empty() { return [] }
-  grown = survey.tallies(names)
-  gone.retain((name_key, _) => not grown.has(name_key))
+  found = among(survey, names, grown, _ => true)
+  proof right_and_distinct_is_list(found, survey, names)
+  found
+}
 
+// The same, for just the varieties whose keys are wanted.
+pub fn among(
+  survey: CropSurvey,
+  names: Grouping,
+  grown: [Variety],
+  is_wanted: pure fn(Str) -> Bool,
+) -> List<LostVariety> {
+  proved require are_all_grown(grown, survey, names)
+  claim result.all(it => is_right(it, survey, names)) and result.all_distinct(it => it.name_key)
+  claim every name_key: Text {
+    result.any(it => it.name_key == name_key)
+      == (is_wanted(name_key) and is_no_longer_grown(survey.reports, names, name_key))
+  }
+
+  // With no return visits, nothing can have been given up.
+  if not survey.reports.any(report => report.is_revisited()) {
+    proof one_visit_loses_nothing(survey.reports, names)
+    return []
+  }
+
+  grown_keys = Set.of(grown.map(it => it.name_key))
+  proof listed_just_if_grown(grown, survey, names)
+  reported =
+    sightings.by_variety(survey.reports, names, it => is_wanted(it) and not grown_keys.has(it))
   (other_names, collected) = (survey.other_names(names), survey.collected(names))
   changes = Trends(survey.reports, names)
-  found = gone.map((name_key, seen) => LostVariety {
+  found = reported.map((name_key, seen) => LostVariety {
     crop: survey.crop,
     name_key,
     name: survey.spelling(name_key),
     other_names: other_names.get(name_key) else [],
-    villages: villages_with_ids(survey.villages, seen.village_ids),
-    last_seen: seen.last_seen,
+    villages: villages_in(seen, survey.villages),
+    last_seen: sightings.last_seen_anywhere(seen),
     trend: changes.of(name_key),
     is_collected: collected.has(name_key),
   })
 
-  prove every name_key: Text {
-    gone.has(name_key) == is_no_longer_grown(survey.reports, names, name_key)
-  }
-
-  prove every name_key: Text {
-    if gone.has(name_key) {
-      every report in survey.reports {
-        not figures.grows(figures.plots_now(report), names, name_key)
-      }
-    }
-  }
-
-  prove found.all_distinct(it => it.name_key)
-  prove every name_key: Text {
-    found.any(it => it.name_key == name_key) == gone.has(name_key)
-  }
-
-  prove every name_key: Text { found.count(it => it.name_key == name_key) <= 1 }
-  prove every name_key: Text {
-    every id: Text {
-      if gone.has(name_key) {
-        has_village(gone, name_key, id)
-          == survey.reports.any(it => it.village_id == id and has_grown(it, names, name_key))
-      }
-    }
-  }
-
-  prove every variety in found {
-    identical(
-      variety.villages[..],
-      figures.villages_reporting(survey.villages, survey.reports, names, variety.name_key),
-    )
-  } by {
-    spec ids = gone.get(variety.name_key)?.village_ids else Set()
-    prove identical(variety.villages[..], among(survey.villages, ids))
-    same_villages(survey.villages, ids, survey.reports, names, variety.name_key)
-  }
-
-  prove every variety in found {
-    figures.is_last_seen(variety.last_seen, survey.reports, names, variety.name_key)
-  } by {
-    earlier_date_is_last(variety.last_seen, survey.reports, names, variety.name_key)
-  }
-
-  prove every variety in found { is_right(variety, survey, names) }
-  prove every name_key: Text {
-    found.count(it => it.crop.id == survey.crop.id and it.name_key == name_key)
-      == found.count(it => it.name_key == name_key)
-  }
-
+  proof sightings_give_villages_and_dates(found, reported, survey, names)
   found
 }
 
-fn villages_with_ids(listed: [Village], ids: Set<Text>) -> List<Village> {
-  claim identical(result[..], among(listed, ids))
+fn villages_in(seen: LastSeen, listed: [Village]) -> List<Village> {
+  claim identical(result[..], seen_villages(seen, listed))
 
-  listed.filter(village => ids.has(village.id))
-}
-
-// The villages whose earlier visits have a variety, and the latest of those visits' dates.
-data Sightings { village_ids: Set<Text> = Set(), last_seen: time.Date }
-
-// Has each variety that's in an earlier visit.
-fn earlier_sightings(reports: [Report], names: Grouping) -> Map<Text, Sightings> {
-  claim are_earlier_villages(result, reports, names) and are_earlier_dates(result, reports, names)
-
-  var found = Map<Text, Sightings>()
-  for at, report in reports {
-    invariant are_earlier_villages(found, reports[..at], names)
-    invariant are_earlier_dates(found, reports[..at], names)
-
-    add_household(edit found, report, names)
-  }
-
-  found
-}
-
-fn add_household(edit found: Map<Text, Sightings>, report: Report, names: Grouping) {
-  claim have_villages(old found, found, report.earlier(), report.village_id, names)
-  claim have_dates(old found, found, report.earlier(), names)
-
-  for at, visit in report.earlier() {
-    invariant have_villages(old found, found, report.earlier()[..at], report.village_id, names)
-    invariant have_dates(old found, found, report.earlier()[..at], names)
-
-    add_visit(edit found, varieties_at(visit, names), report.village_id, visit.date)
-  }
-}
-
-fn varieties_at(visit: ReportedVisit, names: Grouping) -> List<Text> {
-  claim every variety: Text {
-    result.has(variety) == figures.grows(visit.plots, names, variety)
-  }
-
-  visit.plots.map(plot => names.variety_of(key_of(plot.name)))
-}
-
-fn add_visit(edit found: Map<Text, Sightings>, grown: [Text], village_id: Str, date: time.Date) {
-  claim have_gained(old found, found, grown, village_id)
-  claim are_seen_on(old found, found, grown, date)
-
-  for at, variety in grown {
-    invariant have_gained(old found, found, grown[..at], village_id)
-    invariant are_seen_on(old found, found, grown[..at], date)
-
-    edit seen = found.get_or_insert(variety, Sightings { last_seen: date })
-    _ = seen.village_ids.add(village_id)
-    seen.last_seen = max(seen.last_seen, date)
-  }
+  listed.filter(village => seen.has(village.id))
 }
 
 // No variety can vanish from a curator's screens, or be shown as both grown and gone.

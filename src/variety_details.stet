@@ -7,6 +7,7 @@ import ./figures
 import ./local_names { LocalName, ShownLink }
 import ./lost { LostVariety }
 import ./samples { ShownSample }
+import ./sightings { Sighting }
 import ./state { State }
 import ./varieties { Variety }
 import ./whereabouts { Location }
@@ -68,17 +69,18 @@ export query by_name(curator: Staff, db: State, crop_id: Text, name: Text) -> Va
 
   shares = if standing is :grown(variety) { variety.villages } else { [] }
   proof whereabouts.shares_are_growing_villages(shares, survey, name_key)
+  seen = sightings.of_variety(survey, name_key)
   main_name = survey.spelling(name_key)
   VarietyDetails {
     name: main_name,
     standing,
     crop_households: survey.households(),
-    locations: whereabouts.of_variety(db, survey, name_key, shares),
+    locations: whereabouts.of_variety(db, survey, name_key, seen, shares),
     names: local_names.names_in(survey).filter(it => it.counted_as == main_name),
     links: local_names.links_in(db, survey)
       .filter(it => survey.variety_called(it.name) == name_key),
     samples: samples.of_variety(db, survey, name_key),
-    sources: sources_of(survey, name_key, shares),
+    sources: sources_of(survey, seen, shares),
   }
 }
 
@@ -97,28 +99,21 @@ fn standing_of(survey: CropSurvey, name_key: Str) -> Standing? {
     none => not figures.is_in_any_visit(survey.reports, survey.names, name_key)
   }
 
-  if varieties.of_crop(survey, survey.names).first_where(it => it.name_key == name_key)
-      is some(found) {
-    return :grown(found)
-  }
-
-  :lost(try lost.of_crop(survey, survey.names).first_where(it => it.name_key == name_key))
+  grown = varieties.of_crop(survey, survey.names)
+  if grown.first_where(it => it.name_key == name_key) is some(found) { return :grown(found) }
+  :lost(try lost.among(survey, survey.names, grown, it => it == name_key).first())
 }
 
-// Begins with the village where the most households still grow it.
-fn sources_of(survey: CropSurvey, name_key: Str, shares: [VillageShare]) -> List<SeedSource> {
-  var heard = Map<Text, Set<Text>>()  // by village id
-  for report in survey.reports {
-    for local in report.name_keys() {
-      if survey.names.variety_of(local) == name_key {
-        _ = heard.get_or_insert(report.village_id, Set<Text>()).add(local)
-      }
-    }
-  }
-
+// Begins with the village where the most households still grow it. Those that tie go by name, even
+// the ones that have given it up, so this isn't the order of Where to find it.
+fn sources_of(
+  survey: CropSurvey,
+  seen: Map<Text, Sighting>,
+  shares: [VillageShare],
+) -> List<SeedSource> {
   growers = Map.of(shares, share => (share.id, share.grown.households))
   survey.villages.sorted_by(village => -(growers.get(village.id) else 0)).filter_map(village => {
-    names = alphabetical((try heard.get(village.id)).keys()).map(it => survey.spelling(it))
+    names = alphabetical((try seen.get(village.id)).name_keys.keys()).map(it => survey.spelling(it))
     SeedSource { id: village.id, village: village.name, names }
   })
 }

@@ -9,10 +9,10 @@ import ./access { Report }
 import ./account
 import ./crop_survey { CropSurvey, VillageShare }
 import ./figures {
-  are_locations_of, grew_on, growers, grows, has_grown, has_likeliest_first, in_village,
-  is_in_any_visit, is_last_seen, is_tally_of,
+  are_locations_of, growers, grows, has_likeliest_first, in_village, is_in_any_visit, is_tally_of,
 }
 import ./grouping { Grouping }
+import ./sightings { Sighting }
 import ./state { State }
 
 // A village where some visit has the variety.
@@ -30,28 +30,37 @@ pub fn of_variety(
   db: State,
   survey: CropSurvey,
   variety: Str,
+  seen: Map<Text, Sighting>,
   shares: [VillageShare],
 ) -> List<Location> {
+  proved require every id: Text {
+    sightings.is_right(
+      seen.get(id)?.last_seen,
+      in_village(survey.reports, id),
+      survey.names,
+      variety,
+    )
+  }
+
   proved require are_growing_villages(shares, survey, variety)
   claim are_locations_of(result, survey.villages, survey.reports, survey.names, variety)
   claim has_likeliest_first(result)
 
-  leads = leads_by_village(survey.reports, survey.names, variety)
+  donors = donors_by_village(survey.reports, survey.names, variety)
   tallies = Map.of(shares, share => (share.id, share.grown))
   var found = List<Location>()
   for at, village in survey.villages {
     invariant are_locations_of(found, survey.villages[..at], survey.reports, survey.names, variety)
 
     spec reported = in_village(survey.reports, village.id)
-    prove are_leads_of(leads.get(village.id), reported, survey.names, variety)
-    prove leads.has(village.id) == is_in_any_visit(reported, survey.names, variety)
-    there = leads.get(village.id) else continue
+    prove seen.has(village.id) == is_in_any_visit(reported, survey.names, variety)
+    there = seen.get(village.id) else continue
     location = Location {
       id: village.id,
       village: village.name,
       grown: tallies.get(village.id) else Tally {},
       last_seen: there.last_seen,
-      seed_donors: there.seed_donors,
+      seed_donors: donors.get(village.id) else [],
       officers: there.officer_ids.keys().map(id => account.name_of(db, id)),
     }
 
@@ -80,65 +89,25 @@ fn likeliest_first(found: [Location]) -> List<Location> {
   })
 }
 
-// What one village's last reports say.
-data Leads { last_seen: time.Date, seed_donors: List<Text> = [], officer_ids: Set<Text> = Set() }
-
-fn leads_by_village(reports: [Report], names: Grouping, variety: Str) -> Map<Text, Leads> {
+// By rule 4 in NOTES.md, a household is only named for what it grows now, whatever it offered
+// before.
+fn donors_by_village(reports: [Report], names: Grouping, variety: Str) -> Map<Text, List<Text>> {
   claim every id: Text {
-    are_leads_of(result.get(id), in_village(reports, id), names, variety)
+    are_donors_of(result.get(id) else [], in_village(reports, id), names, variety)
   }
 
-  var found = Map<Text, Leads>()
+  var found = Map<Text, List<Text>>()
   for at, report in reports {
     invariant every id: Text {
-      are_leads_of(found.get(id), in_village(reports[..at], id), names, variety)
+      are_donors_of(found.get(id) else [], in_village(reports[..at], id), names, variety)
     }
 
-    spec before = found
-    last = last_reported(report, names, variety)
-    if last is some(date) { add_household(edit found, date, report, names, variety) }
-    proof one_more_household(
-      before.get(report.village_id),
-      found.get(report.village_id),
-      last,
-      in_village(reports[..at], report.village_id),
-      report,
-      names,
-      variety,
-    )
+    if report.seed_donor is some(donor) and has_variety(report.latest().plots, names, variety) {
+      found.get_or_insert(report.village_id, []).push(donor)
+    }
   }
 
   found
-}
-
-// `date` is that of its last report.
-fn add_household(
-  edit found: Map<Text, Leads>,
-  date: time.Date,
-  report: Report,
-  names: Grouping,
-  variety: Str,
-) {
-  spec id = report.village_id
-  claim have_gained((old found).get(id), found.get(id), date, report, names, variety)
-  claim every other: Text {
-    other == id or identical(found.get(other), (old found).get(other))
-  }
-
-  edit leads = found.get_or_insert(report.village_id, Leads { last_seen: date })
-  leads.last_seen = max(leads.last_seen, date)
-  _ = leads.officer_ids.add(report.officer_id)
-
-  // By rule 4 in NOTES.md, it's only named for what it grows now, whatever it offered before.
-  if report.seed_donor is some(donor) and has_variety(report.latest().plots, names, variety) {
-    leads.seed_donors.push(donor)
-  }
-}
-
-fn last_reported(report: Report, names: Grouping, variety: Str) -> time.Date? {
-  claim is_last_report(result, report, names, variety)
-
-  report.visits.filter(it => has_variety(it.plots, names, variety)).map(it => it.date).max()
 }
 
 fn has_variety(plots: [Plot], names: Grouping, variety: Str) -> Bool {

@@ -1,136 +1,114 @@
 // The lemmas that lost.stet's claims need.
 part of lost
 
-spec fn grew_earlier(report: Report, names: Grouping, variety: Str) -> Bool {
-  report.earlier().any(it => figures.grows(it.plots, names, variety))
+proof fn one_visit_loses_nothing(reports: [Report], names: Grouping) {
+  require every report in reports { report.visits.size == 1 }
+  claim every name_key: Text { not is_no_longer_grown(reports, names, name_key) }
 }
 
-spec fn are_earlier_villages(
-  found: Map<Text, Sightings>,
-  reports: [Report],
-  names: Grouping,
-) -> Bool {
-  every variety: Text {
-    found.has(variety) == reports.any(it => grew_earlier(it, names, variety)) and every id: Text {
-      has_village(found, variety, id)
-        == reports.any(it => it.village_id == id and grew_earlier(it, names, variety))
-    }
-  }
-}
-
-spec fn has_village(found: Map<Text, Sightings>, variety: Str, id: Str) -> Bool {
-  found.get(variety) is some(seen) and seen.village_ids.has(id)
-}
-
-spec fn have_gained(
-  before: Map<Text, Sightings>,
-  after: Map<Text, Sightings>,
-  grown: [Text],
-  village_id: Str,
-) -> Bool {
-  every variety: Text {
-    after.has(variety) == (before.has(variety) or grown.has(variety)) and every id: Text {
-      has_village(after, variety, id)
-        == (has_village(before, variety, id) or (id == village_id and grown.has(variety)))
-    }
-  }
-}
-
-// Each of `grown` was now last seen on this date, unless it had a later one.
-spec fn are_seen_on(
-  before: Map<Text, Sightings>,
-  after: Map<Text, Sightings>,
-  grown: [Text],
-  date: time.Date,
-) -> Bool {
-  every variety: Text {
-    was = before.get(variety)?.last_seen
-    after.get(variety)?.last_seen
-      == if grown.has(variety) { some(max(was else date, date)) } else { was }
-  }
-}
-
-spec fn have_villages(
-  before: Map<Text, Sightings>,
-  after: Map<Text, Sightings>,
-  visits: [ReportedVisit],
-  village_id: Str,
-  names: Grouping,
-) -> Bool {
-  every variety: Text {
-    is_there = visits.any(it => figures.grows(it.plots, names, variety))
-    after.has(variety) == (before.has(variety) or is_there) and every id: Text {
-      has_village(after, variety, id)
-        == (has_village(before, variety, id) or (id == village_id and is_there))
-    }
-  }
-}
-
-spec fn is_on(visits: [ReportedVisit], names: Grouping, variety: Str, day: time.Date) -> Bool {
-  visits.any(it => it.date == day and figures.grows(it.plots, names, variety))
-}
-
-spec fn have_dates(
-  before: Map<Text, Sightings>,
-  after: Map<Text, Sightings>,
-  visits: [ReportedVisit],
-  names: Grouping,
-) -> Bool {
-  every variety: Text {
-    (was, now) = (before.get(variety)?.last_seen, after.get(variety)?.last_seen)
-    (now == was or (now is some(date) and is_on(visits, names, variety, date)))
-      and every day: time.Date {
-        if was == day or is_on(visits, names, variety, day) { now is some(date) and day <= date }
-      }
-  }
-}
-
-spec fn is_last_earlier(
-  last: time.Date?,
-  reports: [Report],
-  names: Grouping,
-  variety: Str,
-) -> Bool {
-  (if last is some(date) { reports.any(it => is_on(it.earlier(), names, variety, date)) })
-    and every day: time.Date {
-      if reports.any(it => is_on(it.earlier(), names, variety, day)) {
-        last is some(date) and day <= date
-      }
-    }
-}
-
-spec fn are_earlier_dates(found: Map<Text, Sightings>, reports: [Report], names: Grouping) -> Bool {
-  every variety: Text {
-    is_last_earlier(found.get(variety)?.last_seen, reports, names, variety)
-  }
-}
-
-// Once nobody grows a variety, only earlier visits have it.
-proof fn earlier_date_is_last(date: time.Date, reports: [Report], names: Grouping, variety: Str) {
-  require is_last_earlier(date, reports, names, variety)
-  require every report in reports { not figures.grows(figures.plots_now(report), names, variety) }
-  claim figures.is_last_seen(date, reports, names, variety)
-}
-
-spec fn among(listed: [Village], ids: Set<Text>) -> [Village] {
+spec fn seen_villages(seen: LastSeen, listed: [Village]) -> [Village] {
   opaque
-  listed.filter(village => ids.has(village.id))
+  listed.filter(village => seen.has(village.id))
+}
+
+spec fn is_latest(last: time.Date, seen: LastSeen) -> Bool {
+  seen.any((_, date) => date == last) and seen.all((_, date) => date <= last)
+}
+
+proof fn sightings_give_villages_and_dates(
+  found: [LostVariety],
+  reported: Map<Text, LastSeen>,
+  survey: CropSurvey,
+  names: Grouping,
+) {
+  require every variety in found {
+    reported.get(variety.name_key) is some(seen)
+      and sightings.are_right(seen, survey.reports, names, variety.name_key)
+      and identical(variety.villages[..], seen_villages(seen, survey.villages))
+      and is_latest(variety.last_seen, seen)
+  }
+
+  claim every variety in found {
+    identical(
+      variety.villages[..],
+      figures.villages_reporting(survey.villages, survey.reports, names, variety.name_key),
+    ) and is_last_seen(variety.last_seen, survey.reports, names, variety.name_key)
+  } by {
+    spec seen = reported.get(variety.name_key) else Map()
+    same_villages(survey.villages, seen, survey.reports, names, variety.name_key)
+    latest_is_last_seen(variety.last_seen, seen, survey.reports, names, variety.name_key)
+  }
 }
 
 proof fn same_villages(
   listed: [Village],
-  ids: Set<Text>,
+  seen: LastSeen,
   reports: [Report],
   names: Grouping,
   variety: Str,
 ) {
-  require every id: Text {
-    ids.has(id) == reports.any(it => it.village_id == id and has_grown(it, names, variety))
+  require sightings.are_right(seen, reports, names, variety)
+  claim identical(
+    seen_villages(seen, listed),
+    figures.villages_reporting(listed, reports, names, variety),
+  )
+
+  if listed.last() is some(village) {
+    prove seen.has(village.id)
+      == figures.is_in_any_visit(in_village(reports, village.id), names, variety)
+    prove seen.has(village.id)
+      == reports.any(it => it.village_id == village.id and has_grown(it, names, variety))
+    same_villages(listed[..listed.size - 1], seen, reports, names, variety)
+  }
+}
+
+// The latest of the villages' dates is the latest of any visit.
+proof fn latest_is_last_seen(
+  last: time.Date,
+  seen: LastSeen,
+  reports: [Report],
+  names: Grouping,
+  variety: Str,
+) {
+  require sightings.are_right(seen, reports, names, variety), is_latest(last, seen)
+  claim is_last_seen(last, reports, names, variety)
+
+  prove every id, date in seen { is_seen_on(reports, names, variety, date) } by {
+    prove is_last_seen(date, in_village(reports, id), names, variety)
   }
 
-  claim identical(among(listed, ids), figures.villages_reporting(listed, reports, names, variety))
+  prove every report in reports {
+    every day: time.Date {
+      if figures.grew_on(report, names, variety, day) { day <= last }
+    }
+  } by {
+    spec there = in_village(reports, report.village_id)
+    prove has_grown(report, names, variety)
+    prove is_seen_on(there, names, variety, day)
+    prove figures.is_in_any_visit(there, names, variety)
+    prove seen.get(report.village_id) is some(date) and is_last_seen(date, there, names, variety)
+  }
+}
 
-  if listed.size > 0 {
-    same_villages(listed[..listed.size - 1], ids, reports, names, variety)
+proof fn right_and_distinct_is_list(found: [LostVariety], survey: CropSurvey, names: Grouping) {
+  require found.all(it => is_right(it, survey, names)), found.all_distinct(it => it.name_key)
+  require every name_key: Text {
+    found.any(it => it.name_key == name_key) == is_no_longer_grown(survey.reports, names, name_key)
+  }
+
+  claim is_list_for(found, survey, names)
+
+  prove every name_key: Text { found.count(it => it.name_key == name_key) <= 1 }
+  prove every name_key: Text {
+    found.count(it => it.crop.id == survey.crop.id and it.name_key == name_key)
+      == found.count(it => it.name_key == name_key)
+  }
+}
+
+proof fn listed_just_if_grown(grown: [Variety], survey: CropSurvey, names: Grouping) {
+  require are_all_grown(grown, survey, names)
+  claim every name_key: Text {
+    grown.any(it => it.name_key == name_key)
+      == (figures.growers(survey.reports, names, name_key) > 0)
   }
 }
