@@ -191,49 +191,17 @@ pub fn CropSurvey.village_shares(self, names: Grouping) -> Map<Text, List<Villag
   farms = farms_by_village(@reports)
   var shares = Map<Text, List<VillageShare>>()
   for at, village in @villages {
-    invariant every variety: Text {
-      are_shares_of(listed_under(shares, variety), @villages[..at], @reports, names, variety)
-    }
+    invariant has_shares(shares, @villages[..at], @reports, names)
 
     spec before = shares
-    proof tally_counts_reports(
-      listed_under(farms, village.id),
-      in_village(@reports, village.id),
-      names,
-    )
     tallies = tally(farms.get(village.id) else [], names)
-    prove are_tallies_of(tallies, in_village(@reports, village.id), names)
     add_village(edit shares, village, tallies)
-    prove every variety: Text {
-      are_shares_of(listed_under(shares, variety), @villages[..at + 1], @reports, names, variety)
-    } by {
-      one_more_village(
-        listed_under(before, variety),
-        listed_under(shares, variety),
-        tallies.get(variety),
-        @villages[..at + 1],
-        @reports,
-        names,
-        variety,
-      )
-    }
+    proof village_is_added(before, shares, tallies, farms, self, at, names)
   }
 
   spec unsorted = shares
   put_commonest_first(edit shares)
-  prove every variety: Text {
-    are_shares_of(listed_under(shares, variety), @villages, @reports, names, variety)
-  } by {
-    order_is_ignored(
-      listed_under(shares, variety),
-      listed_under(unsorted, variety),
-      @villages,
-      @reports,
-      names,
-      variety,
-    )
-  }
-
+  proof sorting_keeps_shares(unsorted, shares, self, names)
   shares
 }
 

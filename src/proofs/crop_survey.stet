@@ -93,6 +93,94 @@ proof fn one_more_village(
   if counted is none { no_growers_no_land(there, names, variety) }
 }
 
+spec fn has_shares(
+  shares: Map<Text, List<VillageShare>>,
+  villages: [Village],
+  reports: [Report],
+  names: Grouping,
+) -> Bool {
+  every variety: Text {
+    are_shares_of(listed_under(shares, variety), villages, reports, names, variety)
+  }
+}
+
+// One pass of `village_shares`, for the village at that position.
+proof fn village_is_added(
+  before: Map<Text, List<VillageShare>>,
+  after: Map<Text, List<VillageShare>>,
+  tallies: Map<Text, Tally>,
+  farms: Map<Text, List<Farm>>,
+  survey: CropSurvey,
+  at: Int,
+  names: Grouping,
+) {
+  require 0 <= at < survey.villages.size
+
+  spec village = survey.villages[at]
+  spec there = in_village(survey.reports, village.id)
+
+  require has_shares(before, survey.villages[..at], survey.reports, names)
+  require are_farms_of(listed_under(farms, village.id), there)
+  require identical(tallies, tally(farms.get(village.id) else [], names))
+  require every variety: Text {
+    has_gained(
+      listed_under(before, variety),
+      listed_under(after, variety),
+      village,
+      tallies.get(variety),
+    )
+  }
+
+  claim has_shares(after, survey.villages[..at + 1], survey.reports, names)
+
+  tally_counts_reports(listed_under(farms, village.id), there, names)
+  prove are_tallies_of(tallies, there, names)
+  prove every variety: Text {
+    are_shares_of(
+      listed_under(after, variety),
+      survey.villages[..at + 1],
+      survey.reports,
+      names,
+      variety,
+    )
+  } by {
+    one_more_village(
+      listed_under(before, variety),
+      listed_under(after, variety),
+      tallies.get(variety),
+      survey.villages[..at + 1],
+      survey.reports,
+      names,
+      variety,
+    )
+  }
+}
+
+proof fn sorting_keeps_shares(
+  unsorted: Map<Text, List<VillageShare>>,
+  sorted: Map<Text, List<VillageShare>>,
+  survey: CropSurvey,
+  names: Grouping,
+) {
+  require has_shares(unsorted, survey.villages, survey.reports, names)
+  require every variety: Text {
+    is_permutation(listed_under(sorted, variety), listed_under(unsorted, variety))
+  }
+
+  claim every variety: Text {
+    are_shares_of(listed_under(sorted, variety), survey.villages, survey.reports, names, variety)
+  } by {
+    order_is_ignored(
+      listed_under(sorted, variety),
+      listed_under(unsorted, variety),
+      survey.villages,
+      survey.reports,
+      names,
+      variety,
+    )
+  }
+}
+
 proof fn order_is_ignored(
   a: [VillageShare],
   b: [VillageShare],
