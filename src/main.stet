@@ -10,12 +10,14 @@ import server/compression
 import server/config
 import server/earlier_pages
 import server/http
+import server/members
 import server/private_rows
 import server/saved_state
 import ./access
 import ./link_proofs
 import ./people
 import ./privacy_proofs
+import ./roles { Role }
 import ./routes
 import ./state { database }
 import ./visit_proofs
@@ -30,13 +32,23 @@ claim never uses private_rows.read_as except [
 
 claim never uses private_rows.Private.read_for_index except [state.HouseholdIndexes.add_keys]
 
+// Users sign in with an email address that they've shown is theirs. Their session is in a cookie.
+const store_options: saved_state.Options = saved_state.Options {
+  members: members.Options {
+    token_transport: :cookie,
+    names: :confirmed_emails,
+    // So that a curator who leaves can be removed by another.
+    top_role: Role.curator.rank(),
+  },
+}
+
 fn main() {
   system.private_file_modes()  // so that this machine's other users can't read what it saves
   host = settings.host("HOST") else "127.0.0.1"
   port = settings.port("PORT") else 8080
   routes.config().validate(host)  // so that a bad setting stops it before it upgrades the data
   var page = built_page.load()
-  with saved_state.Store = database.open(state.store_options) {
+  with saved_state.Store = database.open(store_options) {
     // After a deploy, a returning visitor then downloads only what has changed in the scripts.
     earlier_pages.remember(edit page, database.upload_folder().path)
     people.add_first_curator()
