@@ -42,6 +42,3 @@ pub fn Interview.visit(self) -> Visit {
   Interview { has_agreed, offers_seed, date, plots, notes, .. } = self
   Visit { has_agreed, offers_seed, date, plots, notes }
 }
-
-// This stops being proved if Agreement ever loses its `where`.
-pub proof fn is_always_agreed_to(visit: Visit) { claim visit.has_agreed }

@@ -1,4 +1,6 @@
 // All that's saved about one household.
+part proofs/history
+
 import server/store
 import ../share/interview { Interview, Visit, max_visits }
 import ../share/naming { Name }
@@ -48,10 +50,4 @@ pub fn History.latest(self) -> read Visit { @visits[@visits.size - 1] }
 // Whether any visit has this crop.
 pub spec fn History.has_crop(self, crop_id: Str) -> Bool {
   @visits.any(visit => visit.plots.any(plot => plot.crop_id == crop_id))
-}
-
-// This stops being proved if History ever loses its `where`.
-pub proof fn visits_are_always_in_order(saved: History) {
-  claim 1 <= saved.visits.size <= 30
-  claim every at in 1..saved.visits.size { saved.visits[at - 1].date < saved.visits[at].date }
 }

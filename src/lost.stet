@@ -108,17 +108,3 @@ fn villages_in(seen: LastSeen, listed: [Village]) -> List<Village> {
 
   listed.filter(village => seen.has(village.id))
 }
-
-// No variety can vanish from a curator's screens, or be shown as both grown and gone.
-pub proof fn is_in_one_box_or_lost(
-  boxed: [Variety],
-  gone: [LostVariety],
-  survey: CropSurvey,
-  name_key: Str,
-) {
-  require varieties.is_list_for(boxed, survey, survey.names),
-    is_list_for(gone, survey, survey.names)
-  claim boxed.count(it => it.crop.id == survey.crop.id and it.name_key == name_key)
-      + gone.count(it => it.crop.id == survey.crop.id and it.name_key == name_key)
-    == if figures.is_in_any_visit(survey.reports, survey.names, name_key) { 1 } else { 0 }
-}

@@ -14,13 +14,16 @@ import server/members
 import server/private_rows
 import server/saved_state
 import ./access
-import ./link_proofs
 import ./people
-import ./privacy_proofs
 import ./roles { Role }
 import ./routes
 import ./state { database }
-import ./visit_proofs
+
+// These span several modules, and are only imported so that they're proved. Each other file in
+// proofs/ is a part of the module that it's named after.
+import ./proofs/linking
+import ./proofs/privacy
+import ./proofs/visits
 
 // No other code can look inside a saved interview.
 claim never uses private_rows.read_as except [

@@ -113,18 +113,3 @@ fn donors_by_village(reports: [Report], names: Grouping, variety: Str) -> Map<Te
 fn has_variety(plots: [Plot], names: Grouping, variety: Str) -> Bool {
   plots.any(plot => names.variety_of(key_of(plot.name)) == variety)
 }
-
-// Nobody is sent for a crop that isn't there, or to a household that may no longer want to be
-// asked.
-pub proof fn a_village_that_gave_it_up_has_nothing(
-  location: Location,
-  there: [Report],
-  names: Grouping,
-  variety: Str,
-) {
-  require figures.is_location_of(location, there, names, variety)
-  require every report in there { not grows(figures.plots_now(report), names, variety) }
-  claim location.grown.households == 0
-    and location.grown.land == 0
-    and location.seed_donors.is_empty()
-}

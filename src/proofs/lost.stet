@@ -1,4 +1,4 @@
-// The lemmas that lost.stet's claims need.
+// The lemmas that lost.stet's claims need, and what follows from them.
 part of lost
 
 proof fn one_visit_loses_nothing(reports: [Report], names: Grouping) {
@@ -111,4 +111,18 @@ proof fn listed_just_if_grown(grown: [Variety], survey: CropSurvey, names: Group
     grown.any(it => it.name_key == name_key)
       == (figures.growers(survey.reports, names, name_key) > 0)
   }
+}
+
+// No variety can vanish from a curator's screens, or be shown as both grown and gone.
+pub proof fn is_in_one_box_or_lost(
+  boxed: [Variety],
+  gone: [LostVariety],
+  survey: CropSurvey,
+  name_key: Str,
+) {
+  require varieties.is_list_for(boxed, survey, survey.names),
+    is_list_for(gone, survey, survey.names)
+  claim boxed.count(it => it.crop.id == survey.crop.id and it.name_key == name_key)
+      + gone.count(it => it.crop.id == survey.crop.id and it.name_key == name_key)
+    == if figures.is_in_any_visit(survey.reports, survey.names, name_key) { 1 } else { 0 }
 }

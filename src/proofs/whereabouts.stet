@@ -1,4 +1,4 @@
-// The lemmas that whereabouts.stet's claims need.
+// The lemmas that whereabouts.stet's claims need, and what follows from them.
 part of whereabouts
 
 // Each share has its village's figures, and a village that has no share has no growers.
@@ -30,4 +30,19 @@ spec fn are_donors_of(donors: [Text], there: [Report], names: Grouping, variety:
     donors.has(name)
       == there.any(it => it.seed_donor == name and grows(figures.plots_now(it), names, variety))
   }
+}
+
+// Nobody is sent for a crop that isn't there, or to a household that may no longer want to be
+// asked.
+pub proof fn a_village_that_gave_it_up_has_nothing(
+  location: Location,
+  there: [Report],
+  names: Grouping,
+  variety: Str,
+) {
+  require figures.is_location_of(location, there, names, variety)
+  require every report in there { not grows(figures.plots_now(report), names, variety) }
+  claim location.grown.households == 0
+    and location.grown.land == 0
+    and location.seed_donors.is_empty()
 }

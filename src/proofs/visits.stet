@@ -3,14 +3,14 @@ import calls { Seen }
 import time
 import server/backend { Tx, User }
 import server/private_rows { Private }
-import ../share/interview { Visit }
-import ../share/naming { key_of }
-import ./access { allowed_report, history_in, saved_reports }
-import ./figures { grew_on, in_village, is_in_any_visit, is_seen_on }
-import ./grouping { Grouping }
-import ./history { History }
-import ./households { Household }
-import ./state { State }
+import ../../share/interview { Visit }
+import ../../share/naming { key_of }
+import ../access { allowed_report, history_in, saved_reports }
+import ../figures { grew_on, in_village, is_in_any_visit, is_seen_on }
+import ../grouping { Grouping }
+import ../history { History }
+import ../households { Household }
+import ../state { State }
 
 // Recording a visit and removing it leaves all that the counts are worked out from as it was.
 pub fn revisit_and_remove(

@@ -2,18 +2,18 @@
 // offered no seed. Nothing calls these functions. They're here so that their claims are proved.
 import server/backend { Staff, User }
 import server/private_rows { Private }
-import ../share/interview { Remark }
-import ../share/naming { Name }
-import ./access { Report, allowed_report, history_in, saved_reports }
-import ./changes
-import ./crop_survey { CropSurvey }
-import ./history { History }
-import ./links
-import ./local_names
-import ./results
-import ./samples
-import ./state { State }
-import ./variety_details
+import ../../share/interview { Remark }
+import ../../share/naming { Name }
+import ../access { Report, allowed_report, history_in, saved_reports }
+import ../changes
+import ../crop_survey { CropSurvey }
+import ../history { History }
+import ../links
+import ../local_names
+import ../results
+import ../samples
+import ../state { State }
+import ../variety_details
 
 // What a curator can ask about one crop, with its arguments. Add a case for each new query. Those
 // that go over every crop, which are the two `overview`s, `crops_to_review` and `samples.list`, are

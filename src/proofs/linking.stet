@@ -1,9 +1,9 @@
 // Nothing calls this function. It's here so that its claim is proved.
 import calls { Seen }
 import server/backend { Staff, Tx }
-import ../share/interview { Remark }
-import ./links { Proposal }
-import ./state { State }
+import ../../share/interview { Remark }
+import ../links { Proposal }
+import ../state { State }
 
 // Linking two names and separating them leaves all that the counts are worked out from as it was.
 pub fn link_and_separate(
