@@ -8,11 +8,14 @@ import ../share/interview { Interview, Visit }
 import ./account { signed_in }
 import ./households
 import ./leavers
-import ./links { Pair, Proposal, link_rice, seen_proposal }
+import ./links { Pair, Proposal }
 import ./main { play }
 import ./people { id_of, invited }
-import ./samples { sample_of, seen_sample }
-import ./team { Team, answers_of, day, first_visits, seen_household }
+import ./samples
+import ./team {
+  Team, answers_of, day, first_visits, link_rice, sample_of, seen_household, seen_proposal,
+  seen_sample,
+}
 import ./variety_details
 import ./villages
 import ./crops

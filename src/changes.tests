@@ -1,27 +1,12 @@
 import test_tabs { css }
 import server/scenarios { anonymous }
 import ./households
-import ./links { link_rice }
+import ./links
 import ./main { play }
-import ./samples { NewSample, sample_of, seen_sample }
-import ./team { Team, correct_visit, first_visits, rows_of, seen_household }
-
-// Gives the number revisited, and then a line for each variety in either list.
-pub fn changes_of(us: Team) -> List<Text> {
-  found = us.curator.send(Server.changes.overview())
-  var lines: List<Text> = ["{found.revisited} of {found.households}"]
-  for it in found.slipping {
-    lines.push("{it.crop.name} {it.name} {it.trend.then} to {it.trend.now}")
-  }
-
-  for it in found.no_longer_grown {
-    places = it.villages.map(village => village.name).join(", ")
-    lines.push(
-      "{it.crop.name} {it.name} ({places}){if it.is_collected { " collected" } else { "" }}"
-    )
-  }
-
-  lines
+import ./readings { changes_of, rows_of }
+import ./samples { NewSample }
+import ./team {
+  Team, correct_visit, first_visits, link_rice, sample_of, seen_household, seen_sample,
 }
 
 test "a revisit is counted, and Changes names nobody" with scenarios, test_tabs {

@@ -3,10 +3,10 @@ import test_tabs { css }
 import server/scenarios
 import ./account { signed_in }
 import ./households
-import ./links { link_rice }
+import ./links
 import ./main { play }
-import ./samples { sample_of }
-import ./team { Team, answers_of }
+import ./samples
+import ./team { Team, answers_of, link_rice, sample_of }
 import ./villages
 
 test "a curator adds a crop once, moves its lines and removes it" with scenarios, test_tabs {

@@ -3,8 +3,9 @@ import server/scenarios
 import ../share/interview { Interview }
 import ./households
 import ./main { play }
-import ./samples { NewSample, sample_of }
-import ./team { correct_visit, day, first_visits, invalid_field, refusal_of }
+import ./readings { invalid_field, refusal_of }
+import ./samples { NewSample }
+import ./team { correct_visit, day, first_visits, sample_of }
 
 test "a visit or a sample from before 1900 is refused at its date" with scenarios {
   play(() => {

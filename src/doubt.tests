@@ -2,16 +2,14 @@ import calls { Edit, ExportCall, Seen }
 import tasks
 import test_tabs { BrowserTab, css }
 import server/scenarios { anonymous, kill, start }
-import ../share/area { whole_square_meters }
 import ../share/interview { Interview, Plot }
 import ./households
 import ./leavers
-import ./links { link_rice }
 import ./main { play }
 import ./people { id_of, invited }
-import ./results
-import ./samples { NewSample, ShownSample, sample_of }
-import ./team { Team, correct_visit, first_visits, rows_of }
+import ./readings { rows_of, uncollected }
+import ./samples { NewSample, ShownSample }
+import ./team { Team, correct_visit, first_visits, link_rice, sample_of }
 
 // A curator has recorded a sample of Kalo from Begnas, labelled A1.
 fn with_a1() -> Team {
@@ -44,19 +42,13 @@ fn settlements(seen: Seen<ShownSample>) -> List<ExportCall<()>> {
   [Server.samples.confirm(seen), Server.samples.move(seen, "Seto")]
 }
 
-// Gives each variety that isn't collected, with its households and square meters.
-fn to_collect(us: Team) -> List<Text> {
-  found = us.curator.send(Server.results.overview()).varieties.filter(it => not it.is_collected)
-  found.map(it => "{it.name} {it.grown.households} {whole_square_meters(it.grown.land)}")
-}
-
 test "a sample whose name is corrected doesn't mark another village's variety as collected"
     with scenarios {
   play(() => {
     us = with_a1()
-    expect to_collect(us).is_empty()
+    expect uncollected(us).is_empty()
     correct_gurungs_rice(us, "Seto")
-    expect to_collect(us) == ["Kalo 1 100", "Seto 1 200"]
+    expect uncollected(us) == ["Rice Kalo 1 100 few_small", "Rice Seto 1 200 few_small"]
   })
 }
 
@@ -68,7 +60,7 @@ test "a sample stops counting however its village comes to lose its name" with s
     (cause, ann_id) = (each(Cause.all), id_of(us.curator, "ann"))
     if cause is :withdrawn_by_curator | :all_removed {
       us.curator.send(Server.people.set_disabled(ann_id, true))
-      expect to_collect(us).is_empty()
+      expect uncollected(us).is_empty()
     }
 
     match cause {
@@ -84,7 +76,12 @@ test "a sample stops counting however its village comes to lose its name" with s
       }
     }
 
-    expect to_collect(us)[0] == if cause is :other_village { "Kalo 2 300" } else { "Kalo 1 100" }
+    expect uncollected(us)[0]
+      == if cause is :other_village {
+        "Rice Kalo 2 300 few_small"
+      } else {
+        "Rice Kalo 1 100 few_small"
+      }
   })
 }
 
@@ -93,9 +90,9 @@ test "a linked name doesn't lift the doubt, but a new report of the name does" w
     us = with_a1()
     correct_gurungs_rice(us, "Seto")
     _ = link_rice(us, "Seto", "Kalo")
-    expect to_collect(us) == ["Kalo 2 300"]
+    expect uncollected(us) == ["Rice Kalo 2 300 few_small"]
     us.record_rice(us.bo, "Thapa", us.begnas, "KALO", 10)
-    expect to_collect(us).is_empty()
+    expect uncollected(us).is_empty()
   })
 }
 
@@ -158,7 +155,7 @@ test "a confirmed sample counts for good" with scenarios, test_tabs {
     us = with_a1()
     withdraw_gurungs(us)
     doubted = a1_of(us)
-    expect doubted.value.is_in_doubt and to_collect(us) == ["Kalo 1 100"]
+    expect doubted.value.is_in_doubt and uncollected(us) == ["Rice Kalo 1 100 few_small"]
 
     tab = us.curator.open_tab("/")
     tab.click("Confirm the Kalo sample from Begnas")
@@ -168,7 +165,7 @@ test "a confirmed sample counts for good" with scenarios, test_tabs {
     expect samples_in(tab, "#samples") == "Kalo | Rice from Begnas, Feb 25, 2027 | A1"
     kill()
     start([])
-    expect to_collect(us).is_empty()
+    expect uncollected(us).is_empty()
 
     us.record_rice(us.bo, "Thapa", us.begnas, "Seto", 10)
     for call in settlements(doubted) + settlements(a1_of(us)) {
@@ -176,7 +173,7 @@ test "a confirmed sample counts for good" with scenarios, test_tabs {
     }
 
     us.curator.send(Server.samples.remove(us.rice, doubted.value.id))
-    expect to_collect(us) == ["Seto 1 10", "Kalo 1 100"]
+    expect uncollected(us) == ["Rice Seto 1 10 few_small", "Rice Kalo 1 100 few_small"]
   })
 }
 
@@ -221,7 +218,7 @@ test "a sample in doubt moves to another of its village's names, and can fall in
     expect tab.is_visible("The sample has been moved to Seto.")
       and not tab.is_visible("Samples in doubt")
     expect samples_in(tab, "#samples") == "Seto | Rice from Begnas, Feb 25, 2027 | A1"
-    expect to_collect(us) == ["Kalo 1 100", "Rato 1 500"]
+    expect uncollected(us) == ["Rice Kalo 1 100 few_small", "Rice Rato 1 500 few_small"]
 
     withdraw_gurungs(us)
     tab.reload()
@@ -263,8 +260,12 @@ test "of two curators who move and confirm a sample at once, one succeeds" with 
     (curators, sent) = ([copy us.curator, invited("cy", :curator).0], settlements(a1_of(us)))
     replies = tasks.map_index(2, i => curators[i].post_call(sent[i]))
     expect replies.count(reply => reply.status() == 200) == 1
-    expect to_collect(us)
-      == if replies[0].status() == 200 { ["Seto 1 200"] } else { ["Kalo 1 100"] }
+    expect uncollected(us)
+      == if replies[0].status() == 200 {
+        ["Rice Seto 1 200 few_small"]
+      } else {
+        ["Rice Kalo 1 100 few_small"]
+      }
   })
 }
 
@@ -274,10 +275,10 @@ test "giving a variety up leaves its sample in no doubt, but correcting that vis
     (us, gurung, _) = first_visits()
     _ = us.curator.send(Server.samples.record(us.rice, sample_of("Kalo", us.begnas)))
     us.revisit(us.ann, gurung, [])
-    expect not a1_of(us).value.is_in_doubt and to_collect(us).is_empty()
+    expect not a1_of(us).value.is_in_doubt and uncollected(us).is_empty()
 
     correct_visit(us.ann, gurung, 1, it => { it.plots[0].name = "Seto" })
-    expect a1_of(us).value.is_in_doubt and to_collect(us) == ["Kalo 1 100"]
+    expect a1_of(us).value.is_in_doubt and uncollected(us) == ["Rice Kalo 1 100 few_small"]
     expect us.curator.send(Server.samples.names_in_village(us.rice, us.begnas)) == ["Seto"]
     us.curator.send(Server.samples.move(a1_of(us), "Seto"))
     expect not a1_of(us).value.is_in_doubt

@@ -2,7 +2,7 @@ import tasks
 import server/scenarios { anonymous, kill, start, wait }
 import ./crops
 import ./main { play }
-import ./results { counts }
+import ./readings { counts }
 import ./team { Team, answers_of, day }
 import ./villages
 

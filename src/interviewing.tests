@@ -3,7 +3,8 @@ import test_tabs { BrowserTab, css }
 import server/scenarios { wait }
 import ./households
 import ./main { play }
-import ./team { Team, answers_of, first_visits, rows_of }
+import ./readings { rows_of }
+import ./team { Team, answers_of, first_visits }
 
 fn fill_in(tab: BrowserTab) {
   tab.click("The household agrees to take part")

@@ -2,16 +2,14 @@ import tasks
 import test_tabs { css }
 import server/scenarios { anonymous, becomes_true, wait }
 import ./account { signed_in }
-import ./changes { changes_of }
 import ./households
-import ./links { link_rice }
 import ./local_names
 import ./main { play }
 import ./people { id_of, invited }
-import ./results { counts }
-import ./samples { sample_of }
-import ./team { Team, correct_visit, first_visits }
-import ./trends { trends_of }
+import ./readings { changes_of, counts, trends_of }
+import ./results
+import ./samples
+import ./team { Team, correct_visit, first_visits, link_rice, sample_of }
 
 const no_such_household = "They have no household of that name in that village."
 const has_not_left = "That person isn't disabled, so only they can withdraw their households."
@@ -221,7 +219,7 @@ test "a revisited household counts once for its officer, and goes with all its v
     (us, gurung, _) = first_visits()
     us.revisit(us.ann, gurung, [("Seto", 80)], date: "2026-05-01")
     us.revisit(us.ann, gurung, [("Kalo", 60)])
-    expect trends_of(us) == ["Kalo 2 160, 1 to 1"]
+    expect trends_of(us) == ["Rice Kalo 2 160 few_small, 1 to 1"]
     expect changes_of(us) == ["1 of 2", "Rice Seto (Begnas)"]
     correct_visit(us.ann, gurung, 3, it => { it.village_id = us.jungu })
 
@@ -229,7 +227,7 @@ test "a revisited household counts once for its officer, and goes with all its v
     ann_id = disable_ann(us)
     expect us.revisit(us.ann, gurung, [], date: "2026-12-01") fails e and e.kind is :signed_out
     expect us.revisit(us.curator, gurung, [], date: "2026-12-01") fails e and e.kind is :not_found
-    expect trends_of(us) == ["Kalo 2 160, 1 to 1"]
+    expect trends_of(us) == ["Rice Kalo 2 160 few_small, 1 to 1"]
     expect changes_of(us) == ["1 of 2", "Rice Seto (Jungu)"]
     expect us.curator.send(Server.results.overview()).varieties[0].villages.map(it => it.name)
       == ["Jungu"]
@@ -243,6 +241,6 @@ test "a revisited household counts once for its officer, and goes with all its v
       us.curator.send(Server.leavers.withdraw_household(ann_id, us.jungu, "Gurung"))
     }
 
-    expect trends_of(us) == ["Kalo 1 100, 0 to 0"] and changes_of(us) == ["0 of 1"]
+    expect trends_of(us) == ["Rice Kalo 1 100 few_small, 0 to 0"] and changes_of(us) == ["0 of 1"]
   })
 }

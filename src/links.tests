@@ -3,19 +3,10 @@ import server/scenarios { TestClient, anonymous, kill, start }
 import ./households
 import ./main { play }
 import ./people { invited }
-import ./results { counts }
 import ./local_names
+import ./readings { counts }
 import ./suggestions
-import ./team { Team, answers_of }
-
-pub fn seen_proposal(curator: TestClient, crop_id: Str, name: Str, same_as: Str) -> Seen<Proposal> {
-  Seen.of(curator.send(Server.links.preview(Pair { crop_id, name, same_as })).proposal)
-}
-
-// Returns the link's id.
-pub fn link_rice(us: Team, name: Str, same_as: Str) -> Text {
-  us.curator.send(Server.links.link(seen_proposal(us.curator, us.rice, name, same_as), ""))
-}
+import ./team { Team, answers_of, link_rice, seen_proposal }
 
 test "linked names count each household once, and separating them restores the counts"
     with scenarios {

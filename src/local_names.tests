@@ -2,9 +2,9 @@
 import test_tabs { BrowserTab, css, role }
 import server/scenarios { becomes_true }
 import ./households
-import ./links { link_rice }
 import ./main { play }
-import ./team { Team, answers_of, correct_visit, first_visits, rows_of }
+import ./readings { rows_of }
+import ./team { Team, answers_of, correct_visit, first_visits, link_rice }
 
 fn compare(tab: BrowserTab, name: Str, same_as: Str) {
   tab.click("Link {name}")

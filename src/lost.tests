@@ -1,9 +1,8 @@
 import test_tabs { css }
 import server/scenarios
 import ./main { play }
-import ./results { counts }
-import ./team { first_visits, rows_of }
-import ./trends { trends_of }
+import ./readings { counts, rows_of, trends_of }
+import ./team { first_visits }
 
 test "a variety that's no longer grown has no box, but has a screen where seed can be recorded"
     with scenarios, test_tabs {
@@ -34,14 +33,15 @@ test "a new spelling that looks like a loss is suggested, and linking it undoes 
   play(() => {
     (us, gurung, rai) = first_visits()
     us.revisit(us.ann, gurung, [("Kaalo", 120)])
-    expect trends_of(us) == ["Kalo 1 100, 1 to 0, slipping", "Kaalo 1 120, 0 to 1"]
+    expect trends_of(us)
+      == ["Rice Kalo 1 100 few_small, 1 to 0, slipping", "Rice Kaalo 1 120 few_small, 0 to 1"]
     tab = us.curator.open_tab("/names?crop={us.rice}")
     tab.click("Compare Kaalo and Kalo")
     expect tab.texts(css(".summary .badge"))
       == ["Collect first", "Slipping", "Collect first", "Collect first"]
 
     us.revisit(us.bo, rai, [("Kaalo", 30)])
-    expect trends_of(us) == ["Kaalo 2 150, 0 to 2"]
+    expect trends_of(us) == ["Rice Kaalo 2 150 few_small, 0 to 2"]
     tab.visit("/collect")
     tab.click("Review Rice")
     tab.click("Compare Kalo and Kaalo")
@@ -51,7 +51,7 @@ test "a new spelling that looks like a loss is suggested, and linking it undoes 
       == ["Collect first", "No longer grown", "Collect first"]
     expect tab.is_visible("Once grown in Begnas, Jungu")
     tab.click("Link these names")
-    expect trends_of(us) == ["Kalo 2 150, 2 to 2"]
+    expect trends_of(us) == ["Rice Kalo 2 150 few_small, 2 to 2"]
 
     tab.visit("/boxes/{us.rice}/variety?name=Kalo")
     expect rows_of(tab).size == 2

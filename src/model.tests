@@ -16,12 +16,12 @@ import ./lost { LostVariety }
 import ./main { play }
 import ./people { id_of }
 import ./results
-import ./samples { sample_of, seen_sample }
+import ./samples
 import ./survey_model {
   Call, Entry, Farm, Grain, Land, Lead, Limits, Loss, Measure, Model, Officer, Pairing, Patch,
   Place, Seed, Word, Written,
 }
-import ./team { Team, answers_of, day }
+import ./team { Team, answers_of, day, sample_of, seen_sample }
 import ./varieties { Variety }
 import ./variety_details
 import ./villages

@@ -4,10 +4,10 @@ import test_tabs { css }
 import server/scenarios
 import ../share/interview { Interview, Plot }
 import ./households
-import ./links { link_rice }
 import ./main { play }
 import ./people { invited }
-import ./team { Team, first_visits, rows_of, seen_household }
+import ./readings { rows_of }
+import ./team { Team, first_visits, link_rice, seen_household }
 import ./villages
 import ./crops
 import ./results

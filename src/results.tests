@@ -6,18 +6,11 @@ import ../share/boxes { Lines }
 import ./account { signed_in }
 import ./crops
 import ./households
-import ./links { link_rice }
 import ./main { play }
-import ./samples { sample_of }
-import ./team { Team, answers_of, first_visits, rows_of }
+import ./readings { counts, rows_of }
+import ./samples
+import ./team { Team, answers_of, first_visits, link_rice, sample_of }
 import ./villages
-
-// Gives a line for each variety, with its households, square meters and box.
-pub fn counts(us: Team) -> List<Text> {
-  us.curator.send(Server.results.overview()).varieties.map(it => {
-    "{it.crop.name} {it.name} {it.grown.households} {whole_square_meters(it.grown.land)} {it.cell.name}"
-  })
-}
 
 test "each variety is counted across officers, and the rarest come first" with scenarios {
   play(() => {

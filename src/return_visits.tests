@@ -6,7 +6,8 @@ import ../share/interview { Visit }
 import ./crops
 import ./households
 import ./main { play }
-import ./results { counts }
+import ./readings { counts }
+import ./results
 import ./team { Team, correct_visit, day, first_visits, seen_household }
 import ./variety_details
 

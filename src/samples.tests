@@ -1,23 +1,9 @@
 import test_tabs { css }
 import server/scenarios { TestClient }
-import ./links { link_rice }
+import ./links
 import ./main { play }
-import ./results
-import ./team { Team, day, first_visits }
-
-pub fn sample_of(name: Str, village_id: Str) -> NewSample {
-  NewSample { name, village_id, date: day("2027-02-25") }
-}
-
-pub fn seen_sample(curator: TestClient, id: Str) -> Seen<ShownSample> {
-  listed = curator.send(Server.samples.list())
-  Seen.of(listed.first_where(it => it.id == id) else panic("it isn't listed"))
-}
-
-fn collected(us: Team) -> List<Text> {
-  found = us.curator.send(Server.results.overview()).varieties
-  found.filter(it => it.is_collected).map(it => "{it.crop.name} {it.name}")
-}
+import ./readings { collected }
+import ./team { Team, day, first_visits, link_rice, sample_of }
 
 test "collected seed takes a variety off the list, until the sample is removed"
     with scenarios, test_tabs {
@@ -49,9 +35,9 @@ test "a sample stays with its own name and crop when names are separated"
     tab.click("Record collected seed")
     tab.type("Collected in", "Jungu")  // It's only called Kalo there.
     tab.click("Save")
-    expect collected(us) == ["Rice Ekle"]
+    expect collected(us) == ["Rice Ekle 2 3150 few_large"]
     us.curator.send(Server.links.separate(us.rice, id))
-    expect collected(us) == ["Rice Kalo"]
+    expect collected(us) == ["Rice Kalo 1 150 few_small"]
   })
 }
 
@@ -103,7 +89,7 @@ test "seed can be recorded from a village that has given the variety up" with sc
     tab.type("Its name there", "Seto")
     tab.click("Save")
     expect tab.texts(css("#samples small")) == ["Rice from Begnas, Mar 1, 2027"]
-    expect collected(us) == ["Rice Kalo"]
+    expect collected(us) == ["Rice Kalo 1 100 few_small"]
   })
 }
 

@@ -4,7 +4,8 @@ import server/scenarios { wait }
 import ./account { sign_in_by_form }
 import ./households
 import ./main { play }
-import ./team { Team, rows_of }
+import ./readings { rows_of }
+import ./team { Team }
 
 const notes_field = "Notes that only you can see"
 

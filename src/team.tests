@@ -1,15 +1,17 @@
-// A small survey for the scenes to start from.
-import calls { CallError, Edit, ExportCall, Seen }
-import test_tabs { BrowserTab, css }
+// Small surveys for the scenes to start from, and the changes that they make to them. For reading
+// the outcome, see readings.tests.
+import calls { Edit, Seen }
 import time
 import server/scenarios { TestClient }
 import ../share/area { Area, Thousandths }
 import ../share/interview { Interview, Plot, Visit }
 import ./account { signed_in }
 import ./crops
-import ./people { invited }
-import ./villages
 import ./households { Household }
+import ./links { Pair, Proposal }
+import ./people { invited }
+import ./samples { NewSample, ShownSample }
+import ./villages
 
 // A curator, two officers, and the ids of two crops and two villages.
 pub data Team {
@@ -137,18 +139,20 @@ pub fn correct_visit(officer: TestClient, id: Str, number: Int, correct: fn(edit
   _ = officer.send(Server.households.correct(id, number, Edit.of(saved, answers)))
 }
 
-// Reads each row of the table that's `within` an element, as in "Anadi | 3 | 250 m²".
-pub fn rows_of(tab: BrowserTab, within: Str = "main") -> List<Text> {
-  width = tab.count(css("{within} thead th"))
-  cells = tab.texts(css("{within} tbody tr > *"))
-  cells.chunks(max(1, width)).map(row => row.join(" | "))
+pub fn seen_proposal(curator: TestClient, crop_id: Str, name: Str, same_as: Str) -> Seen<Proposal> {
+  Seen.of(curator.send(Server.links.preview(Pair { crop_id, name, same_as })).proposal)
 }
 
-// Gives the field that a call is refused at, with the reason. It's empty if the call is accepted.
-pub fn refusal_of(call: fn() fails CallError) -> Text {
-  call() catch e { return "{e.field else "no field"}: {e.message}" }
-  ""
+// Returns the link's id.
+pub fn link_rice(us: Team, name: Str, same_as: Str) -> Text {
+  us.curator.send(Server.links.link(seen_proposal(us.curator, us.rice, name, same_as), ""))
 }
 
-// Gives the label of the one field that's marked as wrong.
-pub fn invalid_field(tab: BrowserTab) -> Text { tab.name_of(css("[aria-invalid=true]")) }
+pub fn sample_of(name: Str, village_id: Str) -> NewSample {
+  NewSample { name, village_id, date: day("2027-02-25") }
+}
+
+pub fn seen_sample(curator: TestClient, id: Str) -> Seen<ShownSample> {
+  listed = curator.send(Server.samples.list())
+  Seen.of(listed.first_where(it => it.id == id) else panic("it isn't listed"))
+}

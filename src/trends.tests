@@ -1,27 +1,18 @@
 import test_tabs { css }
 import server/scenarios
-import ../share/area { whole_square_meters }
 import ./households
-import ./links { link_rice }
 import ./main { play }
-import ./results
-import ./team { Team, first_visits, rows_of, seen_household }
-
-// Gives a line for each variety that's grown, with its households, square meters, then and now.
-pub fn trends_of(us: Team) -> List<Text> {
-  us.curator.send(Server.results.overview()).varieties.map(it => {
-    figures = "{it.grown.households} {whole_square_meters(it.grown.land)}"
-    "{it.name} {figures}, {it.trend.then} to {it.trend.now}{if it.is_slipping { ", slipping" } else { "" }}"
-  })
-}
+import ./readings { rows_of, trends_of }
+import ./team { Team, first_visits, link_rice, seen_household }
 
 test "only revisited households show change, and removing the visit undoes it" with scenarios {
   play(() => {
     (us, gurung, _) = first_visits()
     us.revisit(us.ann, gurung, [("Kalo", 50), ("Seto", 400)])
-    expect trends_of(us) == ["Seto 1 400, 0 to 1", "Kalo 2 150, 1 to 1"]
+    expect trends_of(us)
+      == ["Rice Seto 1 400 few_small, 0 to 1", "Rice Kalo 2 150 few_small, 1 to 1"]
     us.ann.send(Server.households.remove_latest_visit(seen_household(us.ann, gurung)))
-    expect trends_of(us) == ["Kalo 2 300, 0 to 0"]
+    expect trends_of(us) == ["Rice Kalo 2 300 few_small, 0 to 0"]
   })
 }
 
@@ -31,10 +22,13 @@ test "new households don't look like a recovery, and linked names count a househ
     (us, gurung, _) = first_visits()
     us.revisit(us.ann, gurung, [("Kaalo", 10), ("Kaalo", 20), ("Seto", 1)])
     us.record_rice(us.ann, "Thapa", us.begnas, "Kalo", 5)
-    expect trends_of(us)
-      == ["Seto 1 1, 0 to 1", "Kaalo 1 30, 0 to 1", "Kalo 2 105, 1 to 0, slipping"]
+    expect trends_of(us) == [
+      "Rice Seto 1 1 few_small, 0 to 1",
+      "Rice Kaalo 1 30 few_small, 0 to 1",
+      "Rice Kalo 2 105 few_small, 1 to 0, slipping",
+    ]
     _ = (link_rice(us, "Kaalo", "Kalo"), link_rice(us, "Seto", "Kalo"))
-    expect trends_of(us) == ["Kalo 3 136, 1 to 1"]
+    expect trends_of(us) == ["Rice Kalo 3 136 few_small, 1 to 1"]
   })
 }
 
@@ -50,7 +44,8 @@ test "a common variety that's slipping is labelled and listed to collect, but is
 
     for id in ids[..2] { us.revisit(us.ann, id, [("Anadi", 1_500)]) }
     us.revisit(us.ann, ids[2], [])
-    expect trends_of(us) == ["Kalo 2 300, 0 to 0", "Anadi 8 12000, 3 to 2, slipping"]
+    expect trends_of(us)
+      == ["Rice Kalo 2 300 few_small, 0 to 0", "Rice Anadi 8 12000 many_large, 3 to 2, slipping"]
 
     tab = us.curator.open_tab("/")
     expect tab.texts(css(".stats dd")) == ["1", "0 of 1", "2", "11"]
@@ -77,7 +72,7 @@ test "a common variety that's slipping is labelled and listed to collect, but is
     expect tab.is_visible("3 → 2") and tab.is_visible("8 of 10")
 
     us.revisit(us.ann, ids[3], [("Anadi", 1_500)])
-    expect trends_of(us)[1] == "Anadi 8 12000, 4 to 3"
+    expect trends_of(us)[1] == "Rice Anadi 8 12000 many_large, 4 to 3"
     tab.visit("/collect")
     expect rows_of(tab) == [kalo] and tab.texts(css(".stats dd")) == ["1", "0 of 1", "2", "11"]
   })

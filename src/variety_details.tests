@@ -1,9 +1,10 @@
 import test_tabs { css }
 import server/scenarios
 import ./households
-import ./links { link_rice }
+import ./links
 import ./main { play }
-import ./team { Team, first_visits, rows_of }
+import ./readings { rows_of }
+import ./team { Team, first_visits, link_rice }
 import ./villages
 
 test "a variety's screen says where it grows, and names only those who offer seed"

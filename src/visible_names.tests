@@ -5,12 +5,11 @@ import ../share/boxes { Lines }
 import ./account
 import ./crops { Details }
 import ./households
-import ./links { link_rice }
 import ./main { play }
 import ./people
-import ./results { counts }
-import ./samples { sample_of }
-import ./team { Team, answers_of, invalid_field, refusal_of }
+import ./readings { counts, invalid_field, refusal_of }
+import ./samples
+import ./team { Team, answers_of, link_rice, sample_of }
 import ./villages
 
 const unseen = "Enter a name that can be seen."

@@ -4,7 +4,8 @@ import time
 import server/scenarios { move_clock, wait }
 import ./account { sign_in_by_form }
 import ./main { play }
-import ./team { Team, correct_visit, day, first_visits, invalid_field }
+import ./readings { invalid_field }
+import ./team { Team, correct_visit, day, first_visits }
 import ./variety_details
 
 const agreement = "The household agrees to take part"

@@ -3,10 +3,11 @@ import calls { Edit, Seen }
 import test_tabs { css }
 import server/scenarios
 import ../share/interview { Interview, Visit }
-import ./links { link_rice }
+import ./links
 import ./main { play }
 import ./people { id_of }
-import ./team { Team, correct_visit, day, first_visits, rows_of, seen_household }
+import ./readings { rows_of }
+import ./team { Team, correct_visit, day, first_visits, link_rice, seen_household }
 import ./variety_details
 import ./villages
 import ./households
