@@ -4,7 +4,7 @@ import test_tabs { BrowserTab, css, role }
 import server/scenarios { wait }
 import ./crops { Crop, Details }
 import ./main { play }
-import ./team { Team, answers_of }
+import ./team { Team, answers_of, first_visits }
 import ./households
 
 const many_field = "Many households is at least"
@@ -67,7 +67,7 @@ test "the dialog closes if its crop is removed" with scenarios, test_tabs {
 test "a link dialog stays open, on its crop, when another crop is added or renamed"
     with scenarios, test_tabs {
   play(() => {
-    us = Team.with_kalo()
+    (us, _, _) = first_visits(offers_seed: false)
     beans = answers_of("Thapa", us.jungu, us.beans, [("Simi", 10), ("Simmi", 10)])
     _ = us.ann.send(Server.households.record(beans))
     tab = us.curator.open_tab("/names")
@@ -205,7 +205,7 @@ fn expect_named(tab: BrowserTab, screen: Str, crop: Crop, width: Int) {
 
 test "with 14 crops, a screen still names its own" with scenarios, test_tabs {
   play(() => {
-    us = Team.with_kalo()
+    (us, _, _) = first_visits(offers_seed: false)
     ids = more_crops.map(name => us.curator.send(Server.crops.add(name)))
     tab = us.curator.open_tab("/account")
     for screen in ["names", "boxes"] {
@@ -219,7 +219,7 @@ test "a screen names its crop at any width, wherever its tab is and however long
     with scenarios, test_tabs {
   set_time_limit(5m)
   play(() => {
-    us = Team.with_kalo()
+    (us, _, _) = first_visits(offers_seed: false)
     names = more_crops + ["W".repeat(80)]
     ids = names.map(name => us.curator.send(Server.crops.add(name)))
     (tab, screen) = (us.curator.open_tab("/account"), each("names", "boxes"))

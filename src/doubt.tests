@@ -1,37 +1,30 @@
-import calls { Edit, ExportCall, Seen }
+import calls { ExportCall, Seen }
 import tasks
 import test_tabs { BrowserTab, css }
 import server/scenarios { anonymous, kill, start }
-import ../share/interview { Interview, Plot }
+import ../share/interview { Plot }
 import ./households
 import ./leavers
 import ./main { play }
 import ./people { id_of, invited }
 import ./readings { rows_of, uncollected }
 import ./samples { NewSample, ShownSample }
-import ./team { Team, correct_visit, first_visits, link_rice, sample_of }
+import ./team { Team, correct_visit, first_visits, link_rice, sample_of, seen_household }
 
-// A curator has recorded a sample of Kalo from Begnas, labelled A1.
-fn with_a1() -> Team {
-  us = Team.with_kalo()
+// A curator has recorded a sample of Kalo from Begnas, labelled A1. It also gives the Gurungs' id.
+fn with_a1() -> (Team, Text) {
+  (us, gurung, _) = first_visits(offers_seed: false)
   a1 = NewSample { ..sample_of("Kalo", us.begnas), label: "A1" }
   _ = us.curator.send(Server.samples.record(us.rice, a1))
-  us
+  (us, gurung)
 }
 
-fn correct_gurungs(us: Team, correct: fn(edit Interview)) {
-  gurungs = copy us.ann.send(Server.households.mine())[0]
-  var answers = copy gurungs.answers
-  correct(edit answers)
-  _ = us.ann.send(Server.households.correct(gurungs.id, 1, Edit.of(gurungs.answers, answers)))
+fn rename_rice(us: Team, gurung: Str, name: Str) {
+  correct_visit(us.ann, gurung, 1, it => { it.plots[0].name = name })
 }
 
-fn correct_gurungs_rice(us: Team, name: Str) {
-  correct_gurungs(us, answers => { answers.plots[0].name = name })
-}
-
-fn withdraw_gurungs(us: Team) {
-  us.ann.send(Server.households.withdraw(Seen.of(us.ann.send(Server.households.mine())[0])))
+fn withdraw(us: Team, gurung: Str) {
+  us.ann.send(Server.households.withdraw(seen_household(us.ann, gurung)))
 }
 
 // A1, as a curator is shown it now.
@@ -45,9 +38,9 @@ fn settlements(seen: Seen<ShownSample>) -> List<ExportCall<()>> {
 test "a sample whose name is corrected doesn't mark another village's variety as collected"
     with scenarios {
   play(() => {
-    us = with_a1()
+    (us, gurung) = with_a1()
     expect uncollected(us).is_empty()
-    correct_gurungs_rice(us, "Seto")
+    rename_rice(us, gurung, "Seto")
     expect uncollected(us) == ["Rice Kalo 1 100 few_small", "Rice Seto 1 200 few_small"]
   })
 }
@@ -56,7 +49,7 @@ type Cause = other_village | other_crop | withdrawn | withdrawn_by_curator | all
 
 test "a sample stops counting however its village comes to lose its name" with scenarios {
   play(() => {
-    us = with_a1()
+    (us, gurung) = with_a1()
     (cause, ann_id) = (each(Cause.all), id_of(us.curator, "ann"))
     if cause is :withdrawn_by_curator | :all_removed {
       us.curator.send(Server.people.set_disabled(ann_id, true))
@@ -64,9 +57,11 @@ test "a sample stops counting however its village comes to lose its name" with s
     }
 
     match cause {
-      :other_village => correct_gurungs(us, answers => { answers.village_id = us.jungu })
-      :other_crop => correct_gurungs(us, answers => { answers.plots[0].crop_id = us.beans })
-      :withdrawn => withdraw_gurungs(us)
+      :other_village =>
+        correct_visit(us.ann, gurung, 1, answers => { answers.village_id = us.jungu })
+      :other_crop =>
+        correct_visit(us.ann, gurung, 1, answers => { answers.plots[0].crop_id = us.beans })
+      :withdrawn => withdraw(us, gurung)
       :withdrawn_by_curator =>
         us.curator.send(Server.leavers.withdraw_household(ann_id, us.begnas, "Gurung"))
       :all_removed => {
@@ -87,8 +82,8 @@ test "a sample stops counting however its village comes to lose its name" with s
 
 test "a linked name doesn't lift the doubt, but a new report of the name does" with scenarios {
   play(() => {
-    us = with_a1()
-    correct_gurungs_rice(us, "Seto")
+    (us, gurung) = with_a1()
+    rename_rice(us, gurung, "Seto")
     _ = link_rice(us, "Seto", "Kalo")
     expect uncollected(us) == ["Rice Kalo 2 300 few_small"]
     us.record_rice(us.bo, "Thapa", us.begnas, "KALO", 10)
@@ -105,13 +100,13 @@ fn samples_in(tab: BrowserTab, list: Str) -> Text {
 test "a sample in doubt is labelled wherever it's shown, and collects nothing on any screen"
     with scenarios, test_tabs {
   play(() => {
-    us = with_a1()
+    (us, gurung) = with_a1()
     us.record_rice(us.bo, "Jirel", us.jungu, "Ekle", 5)
     _ = us.curator.send(Server.samples.record(us.rice, sample_of("Ekle", us.jungu)))
     tab = us.curator.open_tab("/")
     expect not tab.is_visible("Samples in doubt") and not tab.is_visible("In doubt")
 
-    correct_gurungs_rice(us, "Seto")
+    rename_rice(us, gurung, "Seto")
     tab.reload()
     a1 = "Kalo | Rice from Begnas, Feb 25, 2027 | A1 | In doubt"
     expect samples_in(tab, "#doubts") == a1
@@ -139,8 +134,8 @@ test "a sample in doubt is labelled wherever it's shown, and collects nothing on
 test "a sample in doubt is listed even when no interview is left, and can be removed"
     with scenarios, test_tabs {
   play(() => {
-    us = with_a1()
-    withdraw_gurungs(us)
+    (us, gurung) = with_a1()
+    withdraw(us, gurung)
     us.bo.send(Server.households.withdraw(Seen.of(us.bo.send(Server.households.mine())[0])))
     tab = us.curator.open_tab("/")
     expect tab.is_visible("Start the survey") and tab.count(css("#doubts li")) == 1
@@ -152,8 +147,8 @@ test "a sample in doubt is listed even when no interview is left, and can be rem
 
 test "a confirmed sample counts for good" with scenarios, test_tabs {
   play(() => {
-    us = with_a1()
-    withdraw_gurungs(us)
+    (us, gurung) = with_a1()
+    withdraw(us, gurung)
     doubted = a1_of(us)
     expect doubted.value.is_in_doubt and uncollected(us) == ["Rice Kalo 1 100 few_small"]
 
@@ -179,8 +174,8 @@ test "a confirmed sample counts for good" with scenarios, test_tabs {
 
 test "only a curator settles a doubt, and only while there is one" with scenarios {
   play(() => {
-    us = with_a1()
-    correct_gurungs_rice(us, "Seto")
+    (us, gurung) = with_a1()
+    rename_rice(us, gurung, "Seto")
     doubted = a1_of(us)
     for call in settlements(doubted) {
       expect us.ann.send(call) fails e and e.kind is :forbidden
@@ -202,8 +197,8 @@ test "only a curator settles a doubt, and only while there is one" with scenario
 test "a sample in doubt moves to another of its village's names, and can fall into doubt again"
     with scenarios, test_tabs {
   play(() => {
-    us = with_a1()
-    correct_gurungs_rice(us, "Seto")
+    (us, gurung) = with_a1()
+    rename_rice(us, gurung, "Seto")
     us.record_rice(us.bo, "Jirel", us.jungu, "Rato", 500)
     for name in ["Rato", "Kalo"] {
       expect us.curator.send(Server.samples.move(a1_of(us), name)) fails e
@@ -220,7 +215,7 @@ test "a sample in doubt moves to another of its village's names, and can fall in
     expect samples_in(tab, "#samples") == "Seto | Rice from Begnas, Feb 25, 2027 | A1"
     expect uncollected(us) == ["Rice Kalo 1 100 few_small", "Rice Rato 1 500 few_small"]
 
-    withdraw_gurungs(us)
+    withdraw(us, gurung)
     tab.reload()
     tab.click("Move the Seto sample from Begnas")
     expect tab.is_visible("Begnas reports no Rice now, so there's no name to move it to.")
@@ -231,8 +226,8 @@ test "a sample in doubt moves to another of its village's names, and can fall in
 test "a sample can't be moved to a name that its village only reports for another crop"
     with scenarios {
   play(() => {
-    us = with_a1()
-    correct_gurungs(us, answers => {
+    (us, gurung) = with_a1()
+    correct_visit(us.ann, gurung, 1, answers => {
       answers.plots[0] = Plot { ..answers.plots[0], crop_id: us.beans, name: "Seto" }
     })
 
@@ -242,11 +237,11 @@ test "a sample can't be moved to a name that its village only reports for anothe
 
 test "a curator can't settle a sample under a name that they weren't shown" with scenarios {
   play(() => {
-    us = with_a1()
-    correct_gurungs_rice(us, "Rato")
+    (us, gurung) = with_a1()
+    rename_rice(us, gurung, "Rato")
     as_kalo = a1_of(us)
     us.curator.send(Server.samples.move(as_kalo, "Rato"))
-    correct_gurungs_rice(us, "Seto")
+    rename_rice(us, gurung, "Seto")
     for call in settlements(as_kalo) {
       expect us.curator.send(call) fails e and e.code == "changed_elsewhere"
     }
@@ -255,8 +250,8 @@ test "a curator can't settle a sample under a name that they weren't shown" with
 
 test "of two curators who move and confirm a sample at once, one succeeds" with scenarios {
   play(() => {
-    us = with_a1()
-    correct_gurungs_rice(us, "Seto")
+    (us, gurung) = with_a1()
+    rename_rice(us, gurung, "Seto")
     (curators, sent) = ([copy us.curator, invited("cy", :curator).0], settlements(a1_of(us)))
     replies = tasks.map_index(2, i => curators[i].post_call(sent[i]))
     expect replies.count(reply => reply.status() == 200) == 1
@@ -277,7 +272,7 @@ test "giving a variety up leaves its sample in no doubt, but correcting that vis
     us.revisit(us.ann, gurung, [])
     expect not a1_of(us).value.is_in_doubt and uncollected(us).is_empty()
 
-    correct_visit(us.ann, gurung, 1, it => { it.plots[0].name = "Seto" })
+    rename_rice(us, gurung, "Seto")
     expect a1_of(us).value.is_in_doubt and uncollected(us) == ["Rice Kalo 1 100 few_small"]
     expect us.curator.send(Server.samples.names_in_village(us.rice, us.begnas)) == ["Seto"]
     us.curator.send(Server.samples.move(a1_of(us), "Seto"))

@@ -23,7 +23,7 @@ fn disable_ann(us: Team) -> Text {
 
 test "a curator withdraws a household whose officer has left" with scenarios, test_tabs {
   play(() => {
-    us = Team.with_kalo()
+    (us, _, _) = first_visits(offers_seed: false)
     us.record_rice(us.bo, "Gurung", us.begnas, "Kalo", 50)
     us.record_rice(us.ann, "Gurung", us.jungu, "Kalo", 30)
     expect counts(us) == ["Rice Kalo 4 380 few_small"]
@@ -44,7 +44,7 @@ test "a curator withdraws a household whose officer has left" with scenarios, te
 test "a near miss, another village and another officer's household all get the same answer"
     with scenarios {
   play(() => {
-    us = Team.with_kalo()
+    (us, _, _) = first_visits(offers_seed: false)
     ann_id = disable_ann(us)
     misses: List<(Text, Text)> = [("Gurun", us.begnas), ("Gurung", us.jungu), ("Rai", us.jungu)]
     for (name, village_id) in misses {
@@ -59,7 +59,7 @@ test "a near miss, another village and another officer's household all get the s
 test "the form shows no household's name, and says when there's no such household"
     with scenarios, test_tabs {
   play(() => {
-    us = Team.with_kalo()
+    (us, _, _) = first_visits(offers_seed: false)
     _ = disable_ann(us)
     tab = us.curator.open_tab("/people")
     tab.click("Withdraw a household of ann@example.com")
@@ -77,7 +77,7 @@ test "the form shows no household's name, and says when there's no such househol
 test "an open form is refused once its officer is enabled, whether the name is there or not"
     with scenarios, test_tabs {
   play(() => {
-    us = Team.with_kalo()
+    (us, _, _) = first_visits(offers_seed: false)
     ((cy, _), ann_id) = (invited("cy", :curator), disable_ann(us))
     tab = us.curator.open_tab("/people")
     tab.click("Withdraw a household of ann@example.com")
@@ -94,7 +94,7 @@ test "an open form is refused once its officer is enabled, whether the name is t
 
 test "only a curator removes the interviews of someone who has left" with scenarios {
   play(() => {
-    us = Team.with_kalo()
+    (us, _, _) = first_visits(offers_seed: false)
     ann_id = disable_ann(us)
     expect us.bo.send(Server.leavers.find(ann_id)) fails e and e.kind is :forbidden
     removals = [
@@ -112,7 +112,7 @@ test "only a curator removes the interviews of someone who has left" with scenar
 
 test "of two curators who withdraw the same household at once, one succeeds" with scenarios {
   play(() => {
-    us = Team.with_kalo()
+    (us, _, _) = first_visits(offers_seed: false)
     curators = [copy us.curator, invited("cy", :curator).0]
     withdrawing = Server.leavers.withdraw_household(disable_ann(us), us.begnas, "Gurung")
     replies = tasks.map_index(2, i => curators[i].post_call(withdrawing))
@@ -124,7 +124,7 @@ test "of two curators who withdraw the same household at once, one succeeds" wit
 test "a curator is shown how many interviews someone has, and removes them for good"
     with scenarios, test_tabs {
   play(() => {
-    us = Team.with_kalo()
+    (us, _, _) = first_visits(offers_seed: false)
     us.record_rice(us.ann, "Magar", us.begnas, "Seto", 40)
     _ = link_rice(us, "Seto", "Kalo")
     _ = us.curator.send(Server.samples.record(us.rice, sample_of("Seto", us.begnas)))
@@ -151,7 +151,7 @@ test "a curator is shown how many interviews someone has, and removes them for g
 test "removing them all is refused once their officer is enabled, whatever number is sent"
     with scenarios, test_tabs {
   play(() => {
-    us = Team.with_kalo()
+    (us, _, _) = first_visits(offers_seed: false)
     ((cy, _), ann_id) = (invited("cy", :curator), disable_ann(us))
     tab = us.curator.open_tab("/people")
     tab.click("Remove all the interviews of ann@example.com")
@@ -170,7 +170,7 @@ test "removing them all is refused once their officer is enabled, whatever numbe
 
 test "removing them all is refused if there are more than the curator was shown" with scenarios {
   play(() => {
-    us = Team.with_kalo()
+    (us, _, _) = first_visits(offers_seed: false)
     shown = us.curator.send(Server.leavers.find(disable_ann(us)))
     us.curator.send(Server.people.set_disabled(shown.id, false))
     us.record_rice(signed_in("ann"), "Magar", us.begnas, "Kalo", 40)
@@ -184,7 +184,7 @@ test "removing them all is refused if there are more than the curator was shown"
 test "if one curator enables someone as another removes their interviews, all go or none do"
     with scenarios {
   play(() => {
-    us = Team.with_kalo()
+    (us, _, _) = first_visits(offers_seed: false)
     us.record_rice(us.ann, "Magar", us.begnas, "Kalo", 40)
     curators = [copy us.curator, invited("cy", :curator).0]
     shown = us.curator.send(Server.leavers.find(disable_ann(us)))
@@ -200,7 +200,7 @@ test "if one curator enables someone as another removes their interviews, all go
 test "a curator whose results won't load can still get to People and remove the interviews"
     with scenarios, test_tabs {
   play(() => {
-    us = Team.with_kalo()
+    (us, _, _) = first_visits(offers_seed: false)
     _ = disable_ann(us)
     tab = us.curator.open_tab("/account")
     tab.set_network(:lost_request(1_000), only: "results/overview")

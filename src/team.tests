@@ -54,14 +54,6 @@ pub fn answers_of(household: Str, village_id: Str, crop_id: Str, grown: [(Str, I
 // The Gurungs of Begnas, who grow one rice.
 pub fn Team.gurungs(self) -> Interview { answers_of("Gurung", @begnas, @rice, [("Anadi", 300)]) }
 
-// Ann's Gurungs in Begnas and Bo's Rais in Jungu each grow the rice Kalo, on 200 m² and 100 m².
-pub fn Team.with_kalo() -> Team {
-  us = Team()
-  us.record_rice(us.ann, "Gurung", us.begnas, "Kalo", 200)
-  us.record_rice(us.bo, "Rai", us.jungu, "Kalo", 100)
-  us
-}
-
 pub fn Team.record_rice(
   self,
   officer: TestClient,
@@ -104,11 +96,11 @@ pub fn seen_household(officer: TestClient, id: Str) -> Seen<Household> {
   Seen.of(officer.send(Server.households.one(id)))
 }
 
-// Like `with_kalo`, but on 2025-11-01, and the Gurungs offer seed. It also gives the ids of the
-// Gurungs and the Rais.
-pub fn first_visits() -> (Team, Text, Text) {
+// On 2025-11-01, Ann's Gurungs in Begnas and Bo's Rais in Jungu each grow the rice Kalo, on 200 m²
+// and 100 m². Only the Gurungs may offer seed. It also gives the ids of the Gurungs and the Rais.
+pub fn first_visits(offers_seed: Bool = true) -> (Team, Text, Text) {
   us = Team()
-  gurungs = Interview { ..us.first_visit("Gurung", us.begnas, [("Kalo", 200)]), offers_seed: true }
+  gurungs = Interview { ..us.first_visit("Gurung", us.begnas, [("Kalo", 200)]), offers_seed }
   gurung = us.ann.send(Server.households.record(gurungs))
   rai = us.bo.send(Server.households.record(us.first_visit("Rai", us.jungu, [("Kalo", 100)])))
   (us, gurung, rai)

@@ -9,7 +9,7 @@ import ./main { play }
 import ./people
 import ./readings { counts, invalid_field, refusal_of }
 import ./samples
-import ./team { Team, answers_of, link_rice, sample_of }
+import ./team { Team, answers_of, first_visits, link_rice, sample_of }
 import ./villages
 
 const unseen = "Enter a name that can be seen."
@@ -58,7 +58,7 @@ test "a name with nothing to see or a hidden character is refused, wherever it's
 
 test "a hidden character doesn't make a second variety" with scenarios {
   play(() => {
-    us = Team.with_kalo()
+    (us, _, _) = first_visits(offers_seed: false)
     for name in ["Ka\u{0}lo", "Ka\u{7}lo", "Ka\u{7f}lo", "\u{0}"] {
       expect refusal_of(() => us.record_rice(us.ann, "Thapa", us.jungu, name, 50))
         == "plots[0].name: {hidden}"
@@ -103,7 +103,7 @@ test "just the control characters that aren't spaces are hidden, wherever they a
 
 test "a link or a sample can't bring in a name with a hidden character" with scenarios {
   play(() => {
-    us = Team.with_kalo()
+    (us, _, _) = first_visits(offers_seed: false)
     expect link_rice(us, "Ka\u{0}lo", "Kalo") fails e and e.kind is :invalid
     expect us.curator.send(
       Server.samples.record(us.rice, sample_of("Ka\u{0}lo", us.begnas))

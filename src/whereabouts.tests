@@ -14,8 +14,7 @@ import ./households
 
 // Like `first_visits`, but nobody offers seed. It also gives the id of a third village, Aru.
 fn three_villages() -> (Team, Text, Text, Text) {
-  (us, gurung, rai) = first_visits()
-  correct_visit(us.ann, gurung, 1, it => { it.offers_seed = false })
+  (us, gurung, rai) = first_visits(offers_seed: false)
   aru = us.curator.send(Server.villages.add("Aru"))
   (us, gurung, rai, aru)
 }
