@@ -1,20 +1,11 @@
 // An officer's day, through the page.
-import test_tabs { BrowserTab, css }
+import test_tabs { css }
 import server/scenarios { wait }
 import ./households
+import ./interview_form { agreement, fill_in }
 import ./main { play }
 import ./readings { rows_of }
 import ./team { Team, answers_of, first_visits }
-
-fn fill_in(tab: BrowserTab) {
-  tab.click("The household agrees to take part")
-  tab.type("Household", "Gurung")
-  tab.type("Village", "Begnas")
-  tab.type("Crop", "Rice")
-  tab.type("Local name", "Anadi")
-  tab.type("Area", "0.25")
-  tab.type("Unit", "Acres")
-}
 
 test "an officer records an interview, and finds it among their own" with scenarios, test_tabs {
   play(() => {
@@ -27,7 +18,7 @@ test "an officer records an interview, and finds it among their own" with scenar
     }
 
     tab.click("New interview")
-    fill_in(tab)
+    fill_in(tab, "Gurung", "Begnas", "Anadi", "0.25", unit: "Acres")
     tab.click("They offer seed, and the curator may see their name")
     tab.click("Add another variety")
     tab.type(css("[aria-label='Variety 2'] [role=combobox]"), "ek")
@@ -52,7 +43,7 @@ test "the form waits for agreement, and explains each mistake" with scenarios, t
     tab.click("Save interview")
     expect tab.is_visible("A household can only be recorded with its agreement.")
 
-    fill_in(tab)
+    fill_in(tab, "Gurung", "Begnas", "Anadi", "0.25", unit: "Acres")
     tab.type("Area", "0")
     tab.type("Local name", " ")
     tab.click("Save interview")
@@ -75,7 +66,7 @@ test "an interview outlasts a lost signal and a reload, and is saved once"
   play(() => {
     us = Team()
     tab = us.ann.open_tab("/households/new")
-    fill_in(tab)
+    fill_in(tab, "Gurung", "Begnas", "Anadi", "0.25", unit: "Acres")
     tab.set_network(:offline)
     tab.click("Save interview")
     wait(1m)
@@ -166,7 +157,7 @@ test "a return visit starts with today's date and the latest plots, and asks the
     expect tab.is_visible("A household can only be recorded with its agreement.")
     expect not tab.is_visible("Variety 1")
 
-    tab.click("The household agrees to take part")
+    tab.click(agreement)
     expect tab.value("Date") == "2027-03-01" and tab.value("Notes that only you can see") == ""
     expect not tab.is_checked("They offer seed, and the curator may see their name")
     tab.click("Remove variety 1")
@@ -191,7 +182,7 @@ test "a return visit outlasts a lost signal and a reload, and is saved once"
   play(() => {
     (us, gurung, _) = first_visits()
     tab = us.ann.open_tab("/households/{gurung}/again")
-    tab.click("The household agrees to take part")
+    tab.click(agreement)
     tab.type("Area", "50")
     tab.set_network(:offline)
     tab.click("Save visit")
@@ -225,7 +216,7 @@ test "a correction keeps its date through a new tick, and Cancel leaves it witho
   play(() => {
     (us, gurung, _) = first_visits()
     tab = us.ann.open_tab("/households/{gurung}/visits/1")
-    for _ in 0..2 { tab.click("The household agrees to take part") }
+    for _ in 0..2 { tab.click(agreement) }
     expect tab.value("Date") == "2025-11-01"
     tab.type("Area", "250")
     tab.click("Cancel")

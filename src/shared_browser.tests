@@ -3,6 +3,7 @@ import test_tabs { BrowserTab, TabStorageArea, open_tab }
 import server/scenarios { wait }
 import ./account { sign_in_by_form }
 import ./households
+import ./interview_form { agreement, fill_in }
 import ./main { play }
 import ./readings { rows_of }
 import ./team { Team }
@@ -14,12 +15,7 @@ fn anns_half_done_interview() -> BrowserTab {
   tab = open_tab("/")
   sign_in_by_form(tab, "ann", "a-password")
   tab.click("New interview")
-  tab.click("The household agrees to take part")
-  tab.type("Household", "Thapa")
-  tab.type("Village", "Jungu")
-  tab.type("Crop", "Rice")
-  tab.type("Local name", "Ekle")
-  tab.type("Area", "0.25")
+  fill_in(tab, "Thapa", "Jungu", "Ekle", "0.25")
   tab.type(notes_field, "By the well")
   wait(5s)
   tab
@@ -58,10 +54,10 @@ test "the next officer sees none of a half-done interview" with scenarios, test_
     sign_in_by_form(tab, each("bo", "curator"), "a-password")
     expect_nothing_of_anns(tab)
     tab.visit("/households/new")
-    expect not tab.is_checked("The household agrees to take part")
+    expect not tab.is_checked(agreement)
 
     // The other fields are only drawn once this is ticked.
-    tab.click("The household agrees to take part")
+    tab.click(agreement)
     expect_nothing_of_anns(tab)
     expect tab.value("Household") == "" and tab.value("Area") == ""
     left_open.reload()
@@ -155,7 +151,7 @@ test "an interview is hidden when its officer's session ends, and from whoever s
     expect_nothing_of_anns(tab)
 
     sign_in_by_form(tab, "bo", "a-password")
-    tab.click("The household agrees to take part")
+    tab.click(agreement)
     expect_nothing_of_anns(tab)
     expect us.bo.send(Server.households.mine()).is_empty()
   })
@@ -187,7 +183,7 @@ fn anns_half_done_visit(us: Team) -> (BrowserTab, Text) {
   sign_in_by_form(tab, "ann", "a-password")
   tab.click("Gurung")
   tab.click("Visit again")
-  tab.click("The household agrees to take part")
+  tab.click(agreement)
   tab.type(notes_field, "By the well")
   wait(5s)
   tab.click("Interviews")

@@ -3,12 +3,11 @@ import test_tabs { BrowserTab, css, open_blank_tab }
 import time
 import server/scenarios { move_clock, wait }
 import ./account { sign_in_by_form }
+import ./interview_form { agreement, fill_in }
 import ./main { play }
 import ./readings { invalid_field }
 import ./team { Team, correct_visit, day, first_visits }
 import ./variety_details
-
-const agreement = "The household agrees to take part"
 
 table Form      | save_button: Str {
   new_interview | "Save interview"
@@ -19,17 +18,16 @@ fn Form.address(self, gurung: Str) -> Text {
   if self is :new_interview { "/households/new" } else { "/households/{gurung}/again" }
 }
 
-// Enters 50 m² of the rice Ekle, once the agreement is ticked.
-fn Form.fill_in(self, tab: BrowserTab) {
-  if self is :new_interview {
-    tab.type("Household", "Thapa")
-    tab.type("Village", "Jungu")
-    tab.type("Crop", "Rice")
-    tab.type("Unit", "Square meters")
+// Ticks the agreement, and enters 50 m² of the rice Ekle.
+fn Form.enter_ekle(self, tab: BrowserTab) {
+  match self {
+    :new_interview => fill_in(tab, "Thapa", "Jungu", "Ekle", "50", unit: "Square meters")
+    :return_visit => {
+      tab.click(agreement)
+      tab.type("Local name", "Ekle")
+      tab.type("Area", "50")
+    }
   }
-
-  tab.type("Local name", "Ekle")
-  tab.type("Area", "50")
 }
 
 fn ekle_last_seen(us: Team) -> List<time.Date> {
@@ -42,8 +40,7 @@ test "a form that was opened days ago is dated when the agreement is ticked"
     ((us, gurung, _), form) = (first_visits(), each(Form.all))
     tab = us.ann.open_tab(form.address(gurung))
     move_clock(72h)
-    tab.click(agreement)
-    form.fill_in(tab)
+    form.enter_ekle(tab)
     tab.click(form.save_button)
     expect ekle_last_seen(us) == [day("2027-03-04")]
   })
@@ -55,8 +52,7 @@ test "a visit that's saved days later keeps the day of its agreement, or the dat
   play(() => {
     ((us, gurung, _), form) = (first_visits(), each(Form.all))
     tab = us.ann.open_tab(form.address(gurung))
-    tab.click(agreement)
-    form.fill_in(tab)
+    form.enter_ekle(tab)
     is_typed = each(false, true)
     if is_typed { tab.type("Date", "2027-02-14") }
     move_clock(72h)
@@ -72,8 +68,7 @@ test "a mistyped year is refused at the date, and the rest is kept" with scenari
   play(() => {
     ((us, gurung, _), form) = (first_visits(), each(Form.all))
     tab = us.ann.open_tab(form.address(gurung))
-    tab.click(agreement)
-    form.fill_in(tab)
+    form.enter_ekle(tab)
     for mistyped in ["0026-11-01", "1899-12-31"] {
       tab.type("Date", mistyped)
       tab.click(form.save_button)
@@ -91,8 +86,7 @@ fn is_asking(tab: BrowserTab) -> Bool { tab.count(css("dialog[open]")) == 1 }
 // Ann fills the form in, loses her signal, may try to save, and presses Cancel.
 fn cancel_with_no_signal(us: Team, form: Form, gurung: Str) -> BrowserTab {
   tab = us.ann.open_tab(form.address(gurung))
-  tab.click(agreement)
-  form.fill_in(tab)
+  form.enter_ekle(tab)
   tab.set_network(:offline)
   if each(false, true) {
     tab.click(form.save_button)
@@ -150,8 +144,7 @@ test "Cancel on an untouched form erases nothing that's waiting to be continued"
     (us, gurung, _) = first_visits()
     address = Form.return_visit.address(gurung)
     first = us.ann.open_tab(address)
-    first.click(agreement)
-    Form.return_visit.fill_in(first)
+    Form.return_visit.enter_ekle(first)
     wait(5s)
     second = us.ann.open_tab(address)
     second.click("Cancel")
