@@ -127,98 +127,32 @@ fn pick<T>(rows: [T], n: u8) -> Int? {
 }
 
 fn Survey.take_step(edit self, step: Step) {
-  curator = copy @us.curator
   match step {
-    :interview(officer, answers) => {
-      @set_disabled(officer, false)
-      name = @model.free_name(officer, answers.place)
-      farm = Farm { officer, name, place: answers.place, calls: [answers.call(0)] }
-      id = @client(officer).send(Server.households.record(@interview_of(farm, farm.latest())))
-      @model.farms.push((id, farm))
-    }
+    :interview(officer, answers) => @interview(officer, answers)
     :revisit(n, again) => @revisit(pick(@model.farms, n) else return, again)
     :correct(n, visit, gap, answers) =>
       @correct(pick(@model.farms, n) else return, visit, gap, answers)
     :remove_visit(n) => @remove_visit(pick(@model.farms, n) else return)
     :withdraw(n) => @withdraw(pick(@model.farms, n) else return)
     :leave_or_return(officer) => @set_disabled(officer, not @model.disabled.has(officer))
-    :remove_all(officer) => {
-      theirs = @model.farms.count(it => it.1.officer == officer)
-      leaver = leavers.Leaver { id: id_of(curator, officer.name), households: theirs }
-      if @model.disabled.has(officer) {
-        expect curator.send(Server.leavers.find(leaver.id)) == leaver
-        curator.send(Server.leavers.remove_all(Seen.of(leaver)))
-        @model.farms.retain(it => it.1.officer != officer)
-      } else {
-        expect curator.send(Server.leavers.remove_all(Seen.of(leaver))) fails e
-          and e.kind is :invalid
-      }
-    }
-    :link(pairing) => {
-      Pairing { grain, name, same_as } = pairing
-      is_known = [name, same_as].all(it => @model.spelling(grain, it.word) is not none)
-      if is_known and not @model.same_as(grain, name.word).has(same_as.word) {
-        preview = @preview(pairing)
-        id = curator.send(Server.links.link(Seen.of(preview.proposal), ""))
-        @model.pairings.push((id, pairing))
-        expect preview.together.map(entry_of) == @model.entry(grain, name.word)
-      } else {
-        expect @preview(pairing) fails e and e.kind is :invalid
-      }
-    }
-    :separate(n) => {
-      (id, pairing) = @model.pairings.remove(pick(@model.pairings, n) else return)
-      curator.send(Server.links.separate(@crop_id(pairing.grain), id))
-    }
-    :collect(grain, name, place) => {
-      recording =
-        Server.samples.record(@crop_id(grain), sample_of(name.typed(), @village_id(place)))
-      if @model.is_reported(grain, name.word, place) {
-        @model.seeds.push((curator.send(recording), Seed { grain, word: name.word, place }))
-      } else {
-        expect curator.send(recording) fails e and e.kind is :invalid
-      }
-    }
-    :move(n, name) => {
-      at = pick(@model.seeds, n) else return
-      (id, seed) = copy @model.seeds[at]
-      reported = Word.all.filter(word => @model.is_reported(seed.grain, word, seed.place))
-      offered =
-        curator.send(Server.samples.names_in_village(@crop_id(seed.grain), @village_id(seed.place)))
-      expect offered.sorted() == reported.filter_map(it => @model.spelling(seed.grain, it)).sorted()
-
-      moving = Server.samples.move(seen_sample(curator, id), name.typed())
-      if @model.doubts(seed) and reported.has(name.word) {
-        curator.send(moving)
-        @model.seeds[at].1.word = name.word
-      } else {
-        expect curator.send(moving) fails e and e.kind is :invalid
-      }
-    }
-    :confirm(n) => {
-      at = pick(@model.seeds, n) else return
-      confirming = Server.samples.confirm(seen_sample(curator, @model.seeds[at].0))
-      if @model.doubts(@model.seeds[at].1) {
-        curator.send(confirming)
-        @model.seeds[at].1.is_confirmed = true
-      } else {
-        expect curator.send(confirming) fails e and e.kind is :invalid
-      }
-    }
-    :discard(n) => {
-      (id, seed) = @model.seeds.remove(pick(@model.seeds, n) else return)
-      curator.send(Server.samples.remove(@crop_id(seed.grain), id))
-    }
-    :move_lines(grain, limits) => {
-      change = Edit.of(details_of(grain, @model.limits[Int(grain)]), details_of(grain, limits))
-      _ = curator.send(Server.crops.update(@crop_id(grain), change))
-      @model.limits[Int(grain)] = limits
-    }
-    :crash => {
-      kill()
-      start([])
-    }
+    :remove_all(officer) => @remove_all(officer)
+    :link(pairing) => @link(pairing)
+    :separate(n) => @separate(pick(@model.pairings, n) else return)
+    :collect(grain, name, place) => @collect(grain, name, place)
+    :move(n, name) => @move(pick(@model.seeds, n) else return, name)
+    :confirm(n) => @confirm(pick(@model.seeds, n) else return)
+    :discard(n) => @discard(pick(@model.seeds, n) else return)
+    :move_lines(grain, limits) => @move_lines(grain, limits)
+    :crash => crash()
   }
+}
+
+fn Survey.interview(edit self, officer: Officer, answers: Answers) {
+  @set_disabled(officer, false)
+  name = @model.free_name(officer, answers.place)
+  farm = Farm { officer, name, place: answers.place, calls: [answers.call(0)] }
+  id = @client(officer).send(Server.households.record(@interview_of(farm, farm.latest())))
+  @model.farms.push((id, farm))
 }
 
 fn Survey.revisit(edit self, at: Int, again: Return) {
@@ -299,10 +233,92 @@ fn Survey.withdraw(edit self, at: Int) {
   }
 }
 
+fn Survey.remove_all(edit self, officer: Officer) {
+  theirs = @model.farms.count(it => it.1.officer == officer)
+  leaver = leavers.Leaver { id: id_of(@us.curator, officer.name), households: theirs }
+  removing = Server.leavers.remove_all(Seen.of(leaver))
+  if @model.disabled.has(officer) {
+    expect @us.curator.send(Server.leavers.find(leaver.id)) == leaver
+    @us.curator.send(removing)
+    @model.farms.retain(it => it.1.officer != officer)
+  } else {
+    expect @us.curator.send(removing) fails e and e.kind is :invalid
+  }
+}
+
+fn Survey.link(edit self, pairing: Pairing) {
+  Pairing { grain, name, same_as } = pairing
+  is_known = [name, same_as].all(it => @model.spelling(grain, it.word) is not none)
+  if is_known and not @model.same_as(grain, name.word).has(same_as.word) {
+    preview = @preview(pairing)
+    id = @us.curator.send(Server.links.link(Seen.of(preview.proposal), ""))
+    @model.pairings.push((id, pairing))
+    expect preview.together.map(entry_of) == @model.entry(grain, name.word)
+  } else {
+    expect @preview(pairing) fails e and e.kind is :invalid
+  }
+}
+
 fn Survey.preview(self, pairing: Pairing) -> Preview {
   Pairing { grain, name, same_as } = pairing
   pair = Pair { crop_id: @crop_id(grain), name: name.typed(), same_as: same_as.typed() }
   @us.curator.send(Server.links.preview(pair))
+}
+
+fn Survey.separate(edit self, at: Int) {
+  (id, pairing) = @model.pairings.remove(at)
+  @us.curator.send(Server.links.separate(@crop_id(pairing.grain), id))
+}
+
+fn Survey.collect(edit self, grain: Grain, name: Written, place: Place) {
+  recording = Server.samples.record(@crop_id(grain), sample_of(name.typed(), @village_id(place)))
+  if @model.is_reported(grain, name.word, place) {
+    @model.seeds.push((@us.curator.send(recording), Seed { grain, word: name.word, place }))
+  } else {
+    expect @us.curator.send(recording) fails e and e.kind is :invalid
+  }
+}
+
+fn Survey.move(edit self, at: Int, name: Written) {
+  (id, seed) = copy @model.seeds[at]
+  reported = Word.all.filter(word => @model.is_reported(seed.grain, word, seed.place))
+  offered =
+    @us.curator.send(Server.samples.names_in_village(@crop_id(seed.grain), @village_id(seed.place)))
+  expect offered.sorted() == reported.filter_map(it => @model.spelling(seed.grain, it)).sorted()
+
+  moving = Server.samples.move(seen_sample(@us.curator, id), name.typed())
+  if @model.doubts(seed) and reported.has(name.word) {
+    @us.curator.send(moving)
+    @model.seeds[at].1.word = name.word
+  } else {
+    expect @us.curator.send(moving) fails e and e.kind is :invalid
+  }
+}
+
+fn Survey.confirm(edit self, at: Int) {
+  confirming = Server.samples.confirm(seen_sample(@us.curator, @model.seeds[at].0))
+  if @model.doubts(@model.seeds[at].1) {
+    @us.curator.send(confirming)
+    @model.seeds[at].1.is_confirmed = true
+  } else {
+    expect @us.curator.send(confirming) fails e and e.kind is :invalid
+  }
+}
+
+fn Survey.discard(edit self, at: Int) {
+  (id, seed) = @model.seeds.remove(at)
+  @us.curator.send(Server.samples.remove(@crop_id(seed.grain), id))
+}
+
+fn Survey.move_lines(edit self, grain: Grain, limits: Limits) {
+  change = Edit.of(details_of(grain, @model.limits[Int(grain)]), details_of(grain, limits))
+  _ = @us.curator.send(Server.crops.update(@crop_id(grain), change))
+  @model.limits[Int(grain)] = limits
+}
+
+fn crash() {
+  kill()
+  start([])
 }
 
 fn details_of(grain: Grain, limits: Limits) -> crops.Details {
