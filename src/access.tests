@@ -27,6 +27,8 @@ test "each route keeps users apart" with scenarios {
   access_test.run(play, set_up_users, [
     :shared("/_calls/reset/*"),
     :shared_reply("/_calls/crops/list /_calls/villages/list"),
+    // It only joins those two lists to `earlier_names`, which is checked here by itself.
+    :shared_reply("/_calls/households/choices"),
     :shared_input("/_calls/households/*", "village_id"),
     :shared_input("/_calls/households/*", "crop_id"),
   ])

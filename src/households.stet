@@ -7,9 +7,11 @@ import server/private_rows { Private }
 import ../share/interview { Interview, Plot, Visit, max_plots, max_visits }
 import ../share/naming { key_of, sort_key, tidy }
 import ./access { held_by }
+import ./crops { Crop }
 import ./dates
 import ./history { History }
 import ./state { State }
+import ./villages { Village }
 import ./visible_names
 
 // `answers` are from its latest visit.
@@ -107,6 +109,19 @@ spec fn was_written_by(db: State, user: User, shown: CropName) -> Bool {
     held_by(db, user, id) is some(saved) and any visit in saved.visits {
       visit.plots.any(plot => plot.crop_id == shown.crop_id and tidy(plot.name) == shown.name)
     }
+  }
+}
+
+// What an interview's form offers to choose from.
+pub data Choices { crops: List<Crop>, villages: List<Village>, earlier_names: List<CropName> }
+
+export query choices(user: User, db: State) -> Choices {
+  claim succeeds and every shown in result.earlier_names { was_written_by(db, user, shown) }
+
+  Choices {
+    crops: crops.all(db),
+    villages: villages.all(db),
+    earlier_names: earlier_names(user, db),
   }
 }
 

@@ -3,7 +3,7 @@ import server/scenarios { anonymous, kill, start, wait }
 import ./crops
 import ./main { play }
 import ./readings { counts }
-import ./team { Team, answers_of, day }
+import ./team { Team, answers_of, day, first_visits }
 import ./villages
 
 test "an officer sees, corrects and withdraws only their own households" with scenarios {
@@ -145,5 +145,18 @@ test "a crop or a village stays while an interview refers to it" with scenarios 
       and e.message == "That crop can't be removed, since the survey has records of it."
     expect us.curator.send(Server.villages.remove(begnas)) fails e
       and e.message == "That village can't be removed, since the survey has records from it."
+  })
+}
+
+test "a form offers every crop and village, but only its own officer's names" with scenarios {
+  play(() => {
+    (us, _, _) = first_visits()
+    us.record_rice(us.bo, "Thapa", us.jungu, "Seto", 10)
+    offered = us.ann.send(Server.households.choices())
+    expect offered.crops.map(it => Text(it.name)) == ["Beans", "Rice"]
+    expect offered.villages.map(it => Text(it.name)) == ["Begnas", "Jungu"]
+    expect offered.earlier_names == [CropName { crop_id: us.rice, name: "Kalo" }]
+    expect us.curator.send(Server.households.choices()).earlier_names.is_empty()
+    expect anonymous().send(Server.households.choices()) fails e and e.kind is :signed_out
   })
 }

@@ -6,17 +6,13 @@ import time
 import widgets/combobox
 import ../../share/area { square_meter }
 import ../../share/interview { Agreement, Interview, Plot, Remark, Visit, max_plots }
-import ../../src/crops { Crop }
-import ../../src/households { CropName }
-import ../../src/villages { Village }
+import ../../src/households { Choices }
 import ./form_parts { AreaFields, DateField }
 import ./layout { Field }
 import ./visit_date
 
 // Square meters that are entered as hectares would hide a rare variety among the large plots.
 const surprising_land = 100_000 * square_meter
-
-pub data Choices { crops: List<Crop>, villages: List<Village>, earlier_names: List<CropName> }
 
 pub view InterviewFields(edit answers: Draft<Interview>, choices: Choices) {
   <AgreementFields has_agreed={edit @answers.has_agreed} date={edit @answers.date}/>

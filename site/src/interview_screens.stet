@@ -7,18 +7,13 @@ import router
 import widgets/dialog
 import widgets/toasts
 import ../../share/interview { Interview, Visit }
-import ../../src/crops
-import ../../src/households
-import ../../src/villages
-import ./interview_fields { Choices, InterviewFields, ReturnVisitFields }
+import ../../src/households { Choices }
+import ./interview_fields { InterviewFields, ReturnVisitFields }
 import ./layout { Shell }
 import ./visit_date
 
 view NewInterviewScreen() at "/households/new" in Shell {
-  live crop_list = await Server.crops.list()
-  live village_list = await Server.villages.list()
-  live names = await Server.households.earlier_names()
-  live choices = Choices { crops: @crop_list, villages: @village_list, earlier_names: @names }
+  live choices = await Server.households.choices()
 
   <title>"New interview"</title>
   <h1>"New interview"</h1>
@@ -67,10 +62,7 @@ view NewInterviewForm(choices: Choices) {
 
 view ReturnVisitScreen(id: Text) at "/households/{id}/again" in Shell {
   live household = await Server.households.one(id)
-  live crop_list = await Server.crops.list()
-  live village_list = await Server.villages.list()
-  live names = await Server.households.earlier_names()
-  live choices = Choices { crops: @crop_list, villages: @village_list, earlier_names: @names }
+  live choices = await Server.households.choices()
   live latest = @household.answers
   var draft = Draft<Visit>.blank().preset((edit new) => {
     visit_date.wait_for_agreement(edit new.date)
@@ -116,10 +108,7 @@ view ReturnVisitScreen(id: Text) at "/households/{id}/again" in Shell {
 
 view CorrectionScreen(id: Text, number: Int) at "/households/{id}/visits/{number}" in Shell {
   live answers = await Server.households.one_visit(id, number)
-  live crop_list = await Server.crops.list()
-  live village_list = await Server.villages.list()
-  live names = await Server.households.earlier_names()
-  live choices = Choices { crops: @crop_list, villages: @village_list, earlier_names: @names }
+  live choices = await Server.households.choices()
   var draft = Draft.of(@answers)
 
   <title>{@answers.household}</title>
