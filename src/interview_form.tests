@@ -5,7 +5,14 @@ pub const agreement = "The household agrees to take part"
 
 // Ticks the agreement, and enters a household with one plot of rice. With no `unit`, the form keeps
 // the one that it starts with.
-pub fn fill_in(tab: BrowserTab, household: Str, village: Str, name: Str, area: Str, unit: Str? = none) {
+pub fn fill_in(
+  tab: BrowserTab,
+  household: Str,
+  village: Str,
+  name: Str,
+  area: Str,
+  unit: Str? = none,
+) {
   tab.click(agreement)
   tab.type("Household", household)
   tab.type("Village", village)

@@ -8,8 +8,10 @@ import ./layout { Field }
 
 // The server says what's wrong with a year. With no `min`, the page would stop one such as 0026
 // itself, with a different message.
+const earliest_typed_date = "0001-01-01"
+
 pub view DateField(label: Str, ...input) {
-  <Field label={label} type="date" min="0001-01-01" required .../>
+  <Field label={label} type="date" min={earliest_typed_date} required .../>
 }
 
 pub view AreaFields(label: Str, edit land: Draft<Area>) {

@@ -12,6 +12,12 @@ import ./interview_fields { InterviewFields, ReturnVisitFields }
 import ./layout { Shell }
 import ./visit_date
 
+// The forms that the browser keeps while they're half done.
+table KeptForm | id: Literal     | noun: Str {
+  interview    | "new-interview" | "interview"
+  visit        | "return-visit"  | "visit"
+}
+
 view NewInterviewScreen() at "/households/new" in Shell {
   live choices = await Server.households.choices()
 
@@ -31,7 +37,7 @@ view NewInterviewForm(choices: Choices) {
   })
 
   <form
-    id="new-interview"
+    id={KeptForm.interview.id}
     class="interview"
     edits={edit @draft}
     key={1}
@@ -44,17 +50,7 @@ view NewInterviewForm(choices: Choices) {
     <InterviewFields answers={edit @draft} choices={choices}/>
     <drafts.Autosave name="new interview"/>
     <footer>
-      <button
-        type="button"
-        on.click={
-          if await may_erase("new-interview", "interview") {
-            form.reset()
-            router.push("/households")
-          }
-        }
-      >
-        "Cancel"
-      </button>
+      <CancelButton kind={:interview} back_to="/households"/>
       <button class="primary">"Save interview"</button>
     </footer>
   </form>
@@ -77,7 +73,7 @@ view ReturnVisitScreen(id: Text) at "/households/{id}/again" in Shell {
     </hgroup>
   </header>
   <form
-    id="return-visit"
+    id={KeptForm.visit.id}
     class="interview"
     edits={edit @draft}
     key={id}
@@ -90,17 +86,7 @@ view ReturnVisitScreen(id: Text) at "/households/{id}/again" in Shell {
     <ReturnVisitFields visit={edit @draft} choices={@choices}/>
     <drafts.Autosave name="return visit"/>
     <footer>
-      <button
-        type="button"
-        on.click={
-          if await may_erase("return-visit", "visit") {
-            form.reset()
-            router.push("/households/{id}")
-          }
-        }
-      >
-        "Cancel"
-      </button>
+      <CancelButton kind={:visit} back_to="/households/{id}"/>
       <button class="primary">"Save visit"</button>
     </footer>
   </form>
@@ -137,11 +123,26 @@ view CorrectionScreen(id: Text, number: Int) at "/households/{id}/visits/{number
   </form>
 }
 
+// Erases the form that it's in, and leaves.
+view CancelButton(kind: KeptForm, back_to: Href) {
+  <button
+    type="button"
+    on.click={
+      if await may_erase(kind) {
+        form.reset()
+        router.push(back_to)
+      }
+    }
+  >
+    "Cancel"
+  </button>
+}
+
 // Asks, unless the form is untouched.
-fn may_erase(form_id: Str, what: Str) -> Bool {
-  if not form_state.is_dirty(form_id) { return true }
+fn may_erase(kind: KeptForm) -> Bool {
+  if not form_state.is_dirty(kind.id) { return true }
   await dialog.confirm(
-    "Erase this {what}?",
+    "Erase this {kind.noun}?",
     detail: "All that you've entered in this form will be lost.",
     accept: "Erase it",
     decline: "Keep it",

@@ -4,10 +4,13 @@ import editing { Draft }
 import locale
 import time
 
-// For a form's preset. Nobody can enter a date that shows nothing, so this isn't taken for one that
-// the officer has typed or cleared. The server would refuse its year.
+// This is held but shown as blank. Nobody can enter a date that shows nothing, so it isn't taken
+// for one that the officer has typed or cleared. The server would refuse its year.
+const not_dated_yet = "0001-01-01"
+
+// For a form's preset.
 pub fn wait_for_agreement(edit date: Draft<time.Date>) {
-  editing.enter(edit date, "0001-01-01", shown: "")
+  editing.enter(edit date, not_dated_yet, shown: "")
 }
 
 pub fn start_if_waiting(edit date: Draft<time.Date>) {
