@@ -9,9 +9,9 @@ import ./changes_screen
 import ./collect_screen
 import ./home_screen
 import ./household_screen
-import ./households_screen
 import ./interview_screens
 import ./names_screen
+import ./own_households_screen
 import ./people_screen
 import ./reset_screens
 import ./setup_screen

@@ -4,8 +4,7 @@ import editing { Draft }
 import icons { Icon }
 import widgets/dialog
 import ../../src/crops { Crop, Details }
-import ./form_parts { AreaFields, NewNameForm, RemoveButton }
-import ./layout { Field }
+import ./form_parts { AreaFields, Field, NewNameForm, RemoveButton }
 
 pub view CropSetup(listed: [Crop]) {
   <section id="crops" class="card stack">

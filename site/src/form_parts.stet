@@ -4,7 +4,18 @@ import icons { Icon }
 import widgets/dialog
 import ../../share/area { Area, Unit }
 import ../../share/naming { Name }
-import ./layout { Field }
+
+// An input and its label. If what's typed is refused, Stet puts the reason after the label, inside
+// the div.
+pub view Field(label: Str, hint: Str = "", ...input) {
+  <div>
+    <label>
+      {label}
+      <input .../>
+      if not hint.is_empty() { <small>{hint}</small> }
+    </label>
+  </div>
+}
 
 // The server says what's wrong with a year. With no `min`, the page would stop one such as 0026
 // itself, with a different message.

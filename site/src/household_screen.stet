@@ -12,8 +12,8 @@ import widgets/toasts
 import ../../share/interview { Visit, max_visits }
 import ../../src/households
 import ../../src/villages
-import ./households_screen { half_done_visits, plots_text }
 import ./layout { Shell, YesOrNo }
+import ./visit_parts { half_done_visits, plots_text }
 
 view HouseholdScreen(id: Text) at "/households/{id}" in Shell {
   live household = await Server.households.one(id)

@@ -7,8 +7,7 @@ import widgets/combobox
 import ../../share/area { square_meter }
 import ../../share/interview { Agreement, Interview, Plot, Remark, Visit, max_plots }
 import ../../src/households { Choices }
-import ./form_parts { AreaFields, DateField }
-import ./layout { Field }
+import ./form_parts { AreaFields, DateField, Field }
 import ./visit_date
 
 // Square meters that are entered as hectares would hide a rare variety among the large plots.

@@ -92,18 +92,6 @@ view NavLink(section: Str, children: view()) {
   </a>
 }
 
-// An input and its label. If what's typed is refused, Stet puts the reason after the label, inside
-// the div.
-pub view Field(label: Str, hint: Str = "", ...input) {
-  <div>
-    <label>
-      {label}
-      <input .../>
-      if not hint.is_empty() { <small>{hint}</small> }
-    </label>
-  </div>
-}
-
 pub view Stat(label: Str, value: Str, remark: Str = "") {
   <div>
     <dt>{label}</dt>

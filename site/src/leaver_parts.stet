@@ -5,7 +5,7 @@ import widgets/toasts
 import ../../src/leavers
 import ../../src/people { Person }
 import ../../src/villages { Village }
-import ./layout { Field }
+import ./form_parts { Field }
 
 pub view LeaverButtons(person: Person, village_list: [Village]) {
   var is_withdrawing = false

@@ -11,7 +11,7 @@ import ../../src/links { Pair, Preview }
 import ../../src/local_names { NameBook }
 import ../../src/lost { LostVariety }
 import ../../src/varieties { Variety }
-import ./layout { Field }
+import ./form_parts { Field }
 import ./result_parts { BoxBadges, LostBadge, households_text }
 
 pub view LinkDialog(book: NameBook, first: Text, second: Text, on.close) {

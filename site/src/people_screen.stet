@@ -4,7 +4,8 @@ import widgets/toasts
 import ../../src/people { Person }
 import ../../src/roles { Role }
 import ../../src/villages { Village }
-import ./layout { CuratorShell, Field }
+import ./form_parts { Field }
+import ./layout { CuratorShell }
 import ./leaver_parts { LeaverButtons }
 
 view PeopleScreen() at "/people" in CuratorShell {

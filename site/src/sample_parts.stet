@@ -3,8 +3,7 @@ import locale
 import widgets/dialog
 import ../../src/samples { ShownSample }
 import ../../src/variety_details { SeedSource }
-import ./form_parts { DateField, RemoveButton }
-import ./layout { Field }
+import ./form_parts { DateField, Field, RemoveButton }
 
 pub view SampleList(listed: [ShownSample]) {
   if listed.is_empty() { return }

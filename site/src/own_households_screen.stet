@@ -1,14 +1,13 @@
 // The households that the user has interviewed.
-import drafts
 import fields
 import icons { Icon }
 import locale
 import time
 import extra/data_table { DataTable, column }
-import ../../share/interview { Plot }
 import ../../src/households { Household }
 import ../../src/villages { Village }
 import ./layout { Shell, Stat, YesOrNo }
+import ./visit_parts { half_done_visits, plots_text }
 
 data Row {
   id: Text,
@@ -35,17 +34,7 @@ fn Row.new(listed: Household, places: [Village]) -> Row {
   }
 }
 
-pub fn plots_text(plots: [Plot]) -> Text {
-  if plots.is_empty() { return "None" }
-  plots.map(plot => "{plot.name} ({plot.area.label()})").join(", ")
-}
-
-// Those that this browser is keeping for one household.
-pub fn half_done_visits(id: Str) -> List<drafts.Summary> {
-  drafts.all.filter(draft => draft.path == "/households/{id}/again")
-}
-
-view HouseholdsScreen() at "/households" in Shell {
+view OwnHouseholdsScreen() at "/households" in Shell {
   live mine = await Server.households.mine()
   live places = await Server.villages.list()
   live rows = @mine.map(listed => Row(listed, @places))
