@@ -178,3 +178,20 @@ test "odd names are downloaded safely, and sorted rows keep their numbers and li
     expect tab.texts(css("h1")) == ["Kalo"]
   })
 }
+
+test "the list to collect is sorted and searched by every name, and filtered by crop"
+    with scenarios, test_tabs {
+  play(() => {
+    us = Team.after_survey()
+    _ = link_rice(us, "Kalo", "Ekle")
+    tab = us.curator.open_tab("/collect")
+    tab.click("Variety")
+    expect tab.texts(css("tbody .variety-name")) == ["Aanadi", "Anadi", "Ekle also Kalo", "Kalo"]
+    tab.type(css("input[type=search]"), "kalo")
+    wait(1s)
+    expect tab.texts(css("tbody .variety-name")) == ["Ekle also Kalo", "Kalo"]
+    tab.click("Filter by Crop")
+    tab.click(css("label, [role=option]", showing: "Beans"))
+    expect rows_of(tab) == ["1 | Kalo | Beans | Collect first | 1 | 20 m² | Begnas (1)"]
+  })
+}

@@ -3,11 +3,13 @@ import fields
 import locale
 import time
 import extra/data_table { DataTable, column }
+import ../../share/boxes { Cell }
 import ../../src/changes
 import ../../src/lost { LostVariety }
 import ../../src/varieties { Variety }
 import ./layout { CuratorShell, Stat, YesOrNo }
-import ./result_parts { BoxBadges, VarietyName }
+import ./result_parts { BoxBadges }
+import ./variety_rows { NamesCell, RowVariety, crop_column, names_column }
 
 view ChangesScreen() at "/changes" in CuratorShell {
   live found = await Server.changes.overview()
@@ -49,28 +51,24 @@ view ChangesScreen() at "/changes" in CuratorShell {
 }
 
 data SlippingRow {
-  id: Text,
-  at: Int,
-  names: Text,
-  crop: Text,
+  variety: RowVariety,
   then: Int,
   now: Int,
   households: Int,
+  cell: Cell,
   advice: Text,
   is_collected: Bool,
 }
 
 SlippingRow is fields.Fields
 
-fn SlippingRow.new(at: Int, variety: Variety) -> SlippingRow {
+fn SlippingRow.new(variety: Variety) -> SlippingRow {
   SlippingRow {
-    id: "{variety.crop.id} {variety.name_key}",
-    at,
-    names: ([variety.name] + variety.other_names).join(" / "),
-    crop: variety.crop.name,
+    variety: RowVariety(variety.crop, variety.name_key, variety.name, variety.other_names),
     then: variety.trend.then,
     now: variety.trend.now,
     households: variety.grown.households,
+    cell: variety.cell,
     advice: variety.cell.advice,
     is_collected: variety.is_collected,
   }
@@ -78,27 +76,22 @@ fn SlippingRow.new(at: Int, variety: Variety) -> SlippingRow {
 
 view SlippingTable(listed: [Variety]) {
   live columns = [
-    column("names", "Variety", cell_class: "card-top wrap"),
-    column("crop", "Crop", filter: true),
+    names_column(),
+    crop_column(),
     column("then", "Then"),
     column("now", "Now"),
     column("households", "All households"),
     column("advice", "Box", filter: true),
     column("is_collected", "Collected"),
   ]
-  live rows = List.filled_by(listed.size, i => SlippingRow(i, listed[i]))
-  live table = data_table.table(@rows, row => row.id, @columns)
+  live rows = listed.map(variety => SlippingRow(variety))
+  live table = data_table.table(@rows, row => row.variety.id, @columns)
 
   <DataTable table={@table} label="Slipping" empty="No variety is slipping.">
     view cell(row, field) {
-      variety = listed.get(row.at) else return
       match field {
-        "names" => <VarietyName
-          crop_id={variety.crop.id}
-          name={variety.name}
-          other_names={variety.other_names}
-        />
-        "advice" => <BoxBadges variety={variety}/>
+        variety_rows.names_field => <NamesCell variety={row.variety}/>
+        "advice" => <BoxBadges cell={row.cell} is_slipping={true}/>
         "is_collected" => <YesOrNo is_yes={row.is_collected}/>
         else => "{@table.cell_text(row, field)}"
       }
@@ -106,24 +99,13 @@ view SlippingTable(listed: [Variety]) {
   </DataTable>
 }
 
-data LostRow {
-  id: Text,
-  at: Int,
-  names: Text,
-  crop: Text,
-  villages: Text,
-  last_seen: time.Date,
-  is_collected: Bool,
-}
+data LostRow { variety: RowVariety, villages: Text, last_seen: time.Date, is_collected: Bool }
 
 LostRow is fields.Fields
 
-fn LostRow.new(at: Int, variety: LostVariety) -> LostRow {
+fn LostRow.new(variety: LostVariety) -> LostRow {
   LostRow {
-    id: "{variety.crop.id} {variety.name_key}",
-    at,
-    names: ([variety.name] + variety.other_names).join(" / "),
-    crop: variety.crop.name,
+    variety: RowVariety(variety.crop, variety.name_key, variety.name, variety.other_names),
     villages: variety.villages.map(it => it.name).join(", "),
     last_seen: variety.last_seen,
     is_collected: variety.is_collected,
@@ -132,14 +114,14 @@ fn LostRow.new(at: Int, variety: LostVariety) -> LostRow {
 
 view LostTable(listed: [LostVariety]) {
   live columns = [
-    column("names", "Variety", cell_class: "card-top wrap"),
-    column("crop", "Crop", filter: true),
+    names_column(),
+    crop_column(),
     column("villages", "Once grown in", sortable: false, cell_class: "wrap"),
     column("last_seen", "Last seen"),
     column("is_collected", "Collected"),
   ]
-  live rows = List.filled_by(listed.size, i => LostRow(i, listed[i]))
-  live table = data_table.table(@rows, row => row.id, @columns)
+  live rows = listed.map(variety => LostRow(variety))
+  live table = data_table.table(@rows, row => row.variety.id, @columns)
 
   <DataTable
     table={@table}
@@ -147,13 +129,8 @@ view LostTable(listed: [LostVariety]) {
     empty="Every variety in the survey is still grown."
   >
     view cell(row, field) {
-      variety = listed.get(row.at) else return
       match field {
-        "names" => <VarietyName
-          crop_id={variety.crop.id}
-          name={variety.name}
-          other_names={variety.other_names}
-        />
+        variety_rows.names_field => <NamesCell variety={row.variety}/>
         "last_seen" => "{locale.date(row.last_seen)}"
         "is_collected" => <YesOrNo is_yes={row.is_collected}/>
         else => "{@table.cell_text(row, field)}"

@@ -4,15 +4,17 @@ import csv
 import fields
 import icons { Icon }
 import extra/data_table { DataTable, column }
-import ../../share/area { land_text, whole_square_meters }
+import ../../share/area { land_text, square_meter, whole_square_meters }
+import ../../share/boxes { Cell }
 import ../../src/results
 import ../../src/samples
 import ../../src/suggestions
 import ../../src/varieties { Variety }
 import ./doubt_list { DoubtList }
 import ./layout { CuratorShell, Stat }
-import ./result_parts { BoxBadges, VarietyName, is_wanted }
+import ./result_parts { BoxBadges, is_wanted }
 import ./sample_parts { SampleList }
+import ./variety_rows { NamesCell, RowVariety, crop_column, names_column }
 
 view CollectScreen() at "/collect" in CuratorShell {
   live overview = await Server.results.overview()
@@ -70,10 +72,9 @@ view FirstSteps() {
 }
 
 data Row {
-  id: Text,
   rank: Int,
-  names: Text,
-  crop: Text,
+  variety: RowVariety,
+  cell: Cell,
   advice: Text,
   households: Int,
   average_plot: Int,
@@ -87,10 +88,9 @@ Row is fields.Fields
 
 fn Row.new(rank: Int, variety: Variety) -> Row {
   Row {
-    id: "{variety.crop.id} {variety.name_key}",
     rank,
-    names: ([variety.name] + variety.other_names).join(" / "),
-    crop: variety.crop.name,
+    variety: RowVariety(variety.crop, variety.name_key, variety.name, variety.other_names),
+    cell: variety.cell,
     advice: variety.cell.advice,
     households: variety.grown.households,
     average_plot: whole_square_meters(variety.grown.average_plot()),
@@ -104,15 +104,15 @@ fn Row.new(rank: Int, variety: Variety) -> Row {
 view WantedTable(wanted: [Variety]) {
   live columns = [
     column("rank", "#", cell_class: "wide-only", searchable: false),
-    column("names", "Variety", cell_class: "card-top wrap"),
-    column("crop", "Crop", filter: true),
+    names_column(),
+    crop_column(),
     column("advice", "Box", filter: true),
     column("households", "Households"),
     column("average_plot", "Average plot"),
     column("villages", "Still grown in", sortable: false, cell_class: "wrap"),
   ]
   live rows = List.filled_by(wanted.size, i => Row(i + 1, wanted[i]))
-  live table = data_table.table(@rows, row => row.id, @columns)
+  live table = data_table.table(@rows, row => row.variety.id, @columns)
 
   <DataTable
     table={@table}
@@ -120,15 +120,10 @@ view WantedTable(wanted: [Variety]) {
     empty="No rare or slipping variety is waiting to be collected."
   >
     view cell(row, field) {
-      variety = wanted.get(row.rank - 1) else return
       match field {
-        "names" => <VarietyName
-          crop_id={variety.crop.id}
-          name={variety.name}
-          other_names={variety.other_names}
-        />
-        "advice" => <BoxBadges variety={variety}/>
-        "average_plot" => "{land_text(variety.grown.average_plot())}"
+        variety_rows.names_field => <NamesCell variety={row.variety}/>
+        "advice" => <BoxBadges cell={row.cell} is_slipping={row.is_slipping}/>
+        "average_plot" => "{land_text(row.average_plot * square_meter)}"
         else => "{@table.cell_text(row, field)}"
       }
     }
@@ -149,8 +144,8 @@ fn download(rows: [Row]) {
   for row in rows {
     sheet.write_row([
       "{row.rank}",
-      row.names,
-      row.crop,
+      row.variety.all_names,
+      row.variety.crop,
       row.advice,
       "{row.households}",
       "{row.average_plot}",

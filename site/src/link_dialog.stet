@@ -105,7 +105,9 @@ fn overlap_text(apart: [Variety], together: Variety) -> Text {
 
 view Summary(title: Str, variety: Variety, remark: Str) {
   <div class="summary cell-{variety.cell.name}">
-    <div class="row"><h3>{title}</h3><BoxBadges variety={variety}/></div>
+    <div class="row">
+      <h3>{title}</h3><BoxBadges cell={variety.cell} is_slipping={variety.is_slipping}/>
+    </div>
     if not variety.other_names.is_empty() { <p>"Also called {variety.other_names.join(", ")}"</p> }
     <p>
       "{households_text(variety.grown.households)} on {land_text(variety.grown.land)}"

@@ -1,5 +1,6 @@
 // The pieces that several of the curator's screens have.
 import widgets/tabs
+import ../../share/boxes { Cell }
 import ../../src/crops { Crop }
 import ../../src/varieties { Variety }
 
@@ -24,10 +25,10 @@ pub view VarietyName(crop_id: Str, name: Str, other_names: [Text]) {
   </div>
 }
 
-pub view BoxBadges(variety: Variety) {
+pub view BoxBadges(cell: Cell, is_slipping: Bool) {
   <span class="badges">
-    <span class="badge cell-badge cell-{variety.cell.name}">{variety.cell.advice}</span>
-    if variety.is_slipping { " " <SlippingBadge/> }
+    <span class="badge cell-badge cell-{cell.name}">{cell.advice}</span>
+    if is_slipping { " " <SlippingBadge/> }
   </span>
 }
 

@@ -29,7 +29,7 @@ view VarietyScreen(crop_id: Text, name: Text = "") at "/boxes/{crop_id}/variety"
       <p class="row">
         match @details.standing {
           :grown(variety) => {
-            <BoxBadges variety={variety}/>
+            <BoxBadges cell={variety.cell} is_slipping={variety.is_slipping}/>
             <span>"{variety.cell.meaning} · " <CropLink crop={variety.crop}/></span>
           }
           :lost(variety) => {

@@ -61,7 +61,7 @@ view StopCard(stop: Stop) {
               if variety.villages.size == 1 { " · " <strong>"only here"</strong> }
             </small>
           </div>
-          <BoxBadges variety={variety}/>
+          <BoxBadges cell={variety.cell} is_slipping={variety.is_slipping}/>
         </li>
       }
     </ul>
