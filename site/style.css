@@ -37,7 +37,7 @@
 .cell-few_large { --cell: light-dark(#8a5a00, #eec16a) }
 .cell-many_small { --cell: light-dark(#2b6387, #8fc4e6) }
 .cell-many_large { --cell: light-dark(#3f6a26, #a5d185) }
-.cell-lost { --cell: var(--muted-foreground) }
+.cell-no_longer_grown { --cell: var(--muted-foreground) }
 [class*="cell-"] { --cell-tint: color-mix(in oklab, var(--cell) 10%, var(--card)) }
 .cell-badge { color: var(--cell); background: var(--cell-tint); border: 1px solid color-mix(in oklab, var(--cell) 30%, transparent) }
 .badges { display: inline-flex; flex-wrap: wrap; gap: .3rem }

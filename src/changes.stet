@@ -6,7 +6,7 @@ import ../share/naming { sort_key }
 import ./crop_survey { CropSurvey }
 import ./crops
 import ./figures
-import ./lost { LostVariety }
+import ./no_longer_grown { NoLongerGrown, is_list_for }
 import ./state { State }
 import ./varieties { Variety }
 
@@ -14,7 +14,7 @@ pub data Changes {
   households: Int,
   revisited: Int,
   slipping: List<Variety>,
-  no_longer_grown: List<LostVariety>,
+  no_longer_grown: List<NoLongerGrown>,
 }
 
 // Of this crop, it has each variety that's slipping exactly once, and no other.
@@ -32,14 +32,14 @@ spec fn is_slipping_list(listed: [Variety], survey: CropSurvey) -> Bool {
 // Both lists are right for the visits, links and samples that are saved for this crop.
 spec fn are_saved_lists_for(
   slipping: [Variety],
-  gone: [LostVariety],
+  no_longer_grown: [NoLongerGrown],
   db: State,
   crop_id: Str,
 ) -> Bool {
   any survey: CropSurvey {
     survey.is_read_from(db, crop_id)
       and is_slipping_list(slipping, survey)
-      and lost.is_list_for(gone, survey, survey.names)
+      and is_list_for(no_longer_grown, survey, survey.names)
   }
 }
 
@@ -57,22 +57,30 @@ export query overview(curator: Staff, db: State) -> Changes {
   claim succeeds and has_greatest_loss_first(result.slipping)
 
   listed = crops.all(db)
-  var slipping = List<Variety>(), gone = List<LostVariety>()
+  var slipping = List<Variety>(), no_longer_grown = List<NoLongerGrown>()
   for at, crop in listed {
-    invariant every i in 0..at { are_saved_lists_for(slipping, gone, db, listed[i].id) }
+    invariant every i in 0..at {
+      are_saved_lists_for(slipping, no_longer_grown, db, listed[i].id)
+    }
+
     invariant every variety in slipping { listed[..at].any(it => it.id == variety.crop.id) }
-    invariant every variety in gone { listed[..at].any(it => it.id == variety.crop.id) }
+    invariant every variety in no_longer_grown { listed[..at].any(it => it.id == variety.crop.id) }
 
     found = of_crop(db, curator, crop.id)
     proof other_crops_dont_matter(
-      found.slipping, found.no_longer_grown, slipping, gone, db, crop.id,
+      found.slipping, found.no_longer_grown, slipping, no_longer_grown, db, crop.id,
     )
     prove every i in 0..at {
-      are_saved_lists_for(slipping + found.slipping, gone + found.no_longer_grown, db, listed[i].id)
+      are_saved_lists_for(
+        slipping + found.slipping,
+        no_longer_grown + found.no_longer_grown,
+        db,
+        listed[i].id,
+      )
     } by {
       other_crops_dont_matter(
         slipping,
-        gone,
+        no_longer_grown,
         found.slipping,
         found.no_longer_grown,
         db,
@@ -81,28 +89,30 @@ export query overview(curator: Staff, db: State) -> Changes {
     }
 
     slipping.append(found.slipping)
-    gone.append(found.no_longer_grown)
+    no_longer_grown.append(found.no_longer_grown)
   }
 
-  spec unsorted_gone = gone
+  spec unsorted = no_longer_grown
   households = db.households.size()
   shown = Changes {
     households,
     revisited: households - db.households.count_by(it => it.visits, 1),
     slipping: greatest_loss_first(slipping),
-    no_longer_grown: gone.sorted_by(it => (sort_key(it.crop.name), sort_key(it.name_key))),
+    no_longer_grown: no_longer_grown.sorted_by(
+      it => (sort_key(it.crop.name), sort_key(it.name_key))
+    ),
   }
 
   prove every crop in listed {
     are_saved_lists_for(shown.slipping, shown.no_longer_grown, db, crop.id)
   } by {
-    order_doesnt_matter(shown.slipping, shown.no_longer_grown, slipping, unsorted_gone, db, crop.id)
+    order_doesnt_matter(shown.slipping, shown.no_longer_grown, slipping, unsorted, db, crop.id)
   }
 
   shown
 }
 
-pub data CropChanges { slipping: List<Variety>, no_longer_grown: List<LostVariety> }
+pub data CropChanges { slipping: List<Variety>, no_longer_grown: List<NoLongerGrown> }
 
 pub fn of_crop(db: State, curator: Staff, crop_id: Str) -> CropChanges {
   claim succeeds == (db.crops.row(crop_id) is not none)
@@ -116,7 +126,7 @@ pub fn of_crop(db: State, curator: Staff, crop_id: Str) -> CropChanges {
   grown = varieties.of_crop(survey, survey.names)
   CropChanges {
     slipping: grown.filter(it => it.is_slipping),
-    no_longer_grown: lost.of_crop(survey, survey.names, grown),
+    no_longer_grown: no_longer_grown.of_crop(survey, survey.names, grown),
   }
 }
 

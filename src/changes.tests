@@ -117,7 +117,7 @@ test "the greatest share lost comes first, and a collected one isn't on the list
   })
 }
 
-test "equal shares go by households, and then by crop and name, as lost varieties do"
+test "equal shares go by households, and then by crop and name, as those no longer grown do"
     with scenarios {
   play(() => {
     us = Team()

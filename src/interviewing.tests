@@ -144,7 +144,7 @@ test "an officer sees every visit, corrects the first and removes the latest"
   })
 }
 
-test "a return visit starts with today's date and the latest plots, and asks the rest afresh"
+test "a return visit starts with the latest plots and the day of its first tick, and no other answer"
     with scenarios, test_tabs {
   play(() => {
     (us, gurung, _) = first_visits()

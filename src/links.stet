@@ -1,11 +1,12 @@
 // Linking local names, and separating them again. A link is a row of its own, and changes no
 // interview, so removing it leaves the survey as if it had never been made.
 import calls { Seen }
+import json { Json }
 import server/backend { Staff, Tx }
 import ../share/interview { Remark }
 import ../share/naming { Name, key_of }
 import ./crop_survey { CropSurvey }
-import ./lost { LostVariety }
+import ./no_longer_grown { NoLongerGrown }
 import ./state { Link, State }
 import ./varieties { Variety }
 
@@ -15,14 +16,17 @@ pub data Pair { crop_id: Text, name: Name, same_as: Name }
 // What a curator decides on. Either name may bring others with it, so `name_keys` has them all.
 pub data Proposal { pair: Pair, name_keys: List<Text> }
 
-// Each of the two varieties is in `apart` or in `lost`, unless every household that reported it has
-// withdrawn. `together` is none if nobody grows either.
+// Each of the two varieties is in `apart` or in `no_longer_grown`, unless every household that
+// reported it has withdrawn. `together` is none if nobody grows either.
 pub data Preview {
   proposal: Proposal,
   apart: List<Variety>,
-  lost: List<LostVariety>,
+  no_longer_grown: List<NoLongerGrown>,
   together: Variety?,
 }
+
+// Callers already know the field by this name.
+pub Preview is Json { no_longer_grown as "lost" }
 
 // Shows what linking would do, and saves nothing.
 export query preview(curator: Staff, db: State, pair: Pair) -> Preview {
@@ -35,8 +39,12 @@ export query preview(curator: Staff, db: State, pair: Pair) -> Preview {
   together = copy varieties.of_crop(survey, joined).first_where(it => both.has(it.name_key))
   grown = varieties.of_crop(survey, survey.names)
   apart = grown.filter(it => both.has(it.name_key))
-  given_up = lost.among(survey, survey.names, grown, name_key => both.has(name_key))
-  Preview { proposal, apart, lost: given_up, together }
+  Preview {
+    proposal,
+    apart,
+    no_longer_grown: no_longer_grown.among(survey, survey.names, grown, it => both.has(it)),
+    together,
+  }
 }
 
 export mutation link(

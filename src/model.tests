@@ -12,7 +12,7 @@ import ./crops
 import ./households
 import ./leavers
 import ./links { Pair, Preview }
-import ./lost { LostVariety }
+import ./no_longer_grown { NoLongerGrown }
 import ./main { play }
 import ./people { id_of }
 import ./results
@@ -332,7 +332,7 @@ fn grain_of(crop: crops.Crop) -> Grain {
   Grain.from_name(crop.name.lower_ascii()) else panic("that's one of the crops")
 }
 
-fn loss_of(variety: LostVariety) -> Loss {
+fn loss_of(variety: NoLongerGrown) -> Loss {
   Loss {
     grain: grain_of(variety.crop),
     name: variety.name,
@@ -413,7 +413,7 @@ fn Survey.expect_same_details(self, grain: Grain, word: Word) {
   details = @us.curator.send(asking)
   match details.standing {
     :grown(variety) => expect entry_of(variety) == entry
-    :lost(variety) => expect loss_of(variety) == loss
+    :no_longer_grown(variety) => expect loss_of(variety) == loss
   }
 
   words = @model.same_as(grain, word)

@@ -135,14 +135,14 @@ fn expect_every_list_in_order(names: [Text], ordered: [Text]) {
   lists.push(("slipping crops", slipping.map(it => Text(it.crop.name))))
 
   us.revisit(us.bo, magar, [])
-  gone = curator.send(Server.changes.overview()).no_longer_grown
-  lists.push(("lost", gone.map(it => it.name)))
-  lists.push(("lost crops", gone.map(it => Text(it.crop.name))))
-  lists.push(("once grown in", gone[0].villages.map(it => Text(it.name))))
+  no_longer_grown = curator.send(Server.changes.overview()).no_longer_grown
+  lists.push(("no longer grown", no_longer_grown.map(it => it.name)))
+  lists.push(("their crops, no longer grown", no_longer_grown.map(it => Text(it.crop.name))))
+  lists.push(("once grown in", no_longer_grown[0].villages.map(it => Text(it.name))))
 
   for name in names { _ = link_rice(us, name, "Seto") }
   linked = curator.send(Server.variety_details.by_name(us.rice, "Seto"))
-  :lost(variety) = linked.standing else panic("nobody grows it")
+  :no_longer_grown(variety) = linked.standing else panic("nobody grows it")
   lists.push(("other names", variety.other_names))
   lists.push(("what it's called", linked.names.map(it => it.name)))
   lists.push(("names there", linked.sources[0].names))

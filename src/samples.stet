@@ -110,7 +110,7 @@ export mutation record(
   sample: NewSample,
 ) -> Text {
   NewSample { name, village_id, date, label } = sample
-  check_is_grown_in(CropSurvey(db, curator, crop_id), name, villages.find(db, village_id))
+  check_is_reported_in(CropSurvey(db, curator, crop_id), name, villages.find(db, village_id))
   dates.check(date, tx.now)
   id = tx.new_id()
   db.samples.insert((crop_id, id), Sample { name, village_id, date, label })
@@ -141,7 +141,7 @@ export mutation move(curator: Staff, edit db: State, seen: Seen<ShownSample>, na
   (crop_id, id) = (seen.value.crop_id, seen.value.id)
   survey = CropSurvey(db, curator, crop_id)
   sample = find_in_doubt(db, survey, seen)
-  check_is_grown_in(survey, name, villages.find(db, sample.village_id))
+  check_is_reported_in(survey, name, villages.find(db, sample.village_id))
   db.samples.put((crop_id, id), Sample { ..sample, name })
 }
 
@@ -192,7 +192,7 @@ export mutation remove(_: Staff, edit db: State, crop_id: Text, id: Text) {
 
 // If a sample had another village's name for the variety, separating the two names would mark the
 // wrong one as collected.
-fn check_is_grown_in(survey: CropSurvey, name: Str, village: villages.Village) {
+fn check_is_reported_in(survey: CropSurvey, name: Str, village: villages.Village) {
   if not names_reported_in(survey, village.id).has(key_of(name)) {
     fail calls.invalid("No household in {village.name} reports the name {name}.")
   }

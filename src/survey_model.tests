@@ -310,7 +310,8 @@ pub fn Model.slipping(self) -> List<Entry> {
   })
 }
 
-// NOTES.md leaves open the order of two varieties that have the same one of these.
+// Its place in the order to collect. Those that tie on this go by name, which name_order.tests
+// checks.
 pub fn Entry.rank(self) -> (Int, Int, Int) {
   boxes = ["few_small", "few_large", "many_small", "many_large"]
   (boxes.find(@box) else panic("that's a box"), @households, @land)

@@ -1,11 +1,12 @@
 // All that a curator needs to go and collect one variety.
 import calls
+import json { Json }
 import server/backend { Staff }
 import ../share/naming { alphabetical, key_of }
 import ./crop_survey { CropSurvey, VillageShare }
 import ./figures
 import ./local_names { LocalName, ShownLink }
-import ./lost { LostVariety }
+import ./no_longer_grown { NoLongerGrown }
 import ./samples { ShownSample }
 import ./sightings { Sighting }
 import ./state { State }
@@ -15,7 +16,10 @@ import ./whereabouts { Location }
 // A village that a sample can come from, with the names that any visit there has for the variety.
 pub data SeedSource { key id: Text, village: Text, names: List<Text> }
 
-pub type Standing = grown(Variety) | lost(LostVariety)
+pub type Standing = grown(Variety) | no_longer_grown(NoLongerGrown)
+
+// Callers already know the case by this name.
+pub Standing is Json { no_longer_grown as "lost" }
 
 pub data VarietyDetails {
   name: Text,
@@ -89,7 +93,8 @@ spec fn is_standing_of(standing: Standing, survey: CropSurvey, name_key: Str) ->
     :grown(variety) => variety.name_key == name_key
       and variety.grown.households > 0
       and varieties.is_right(variety, survey, survey.names)
-    :lost(variety) => variety.name_key == name_key and lost.is_right(variety, survey, survey.names)
+    :no_longer_grown(variety) =>
+      variety.name_key == name_key and no_longer_grown.is_right(variety, survey, survey.names)
   }
 }
 
@@ -101,7 +106,9 @@ fn standing_of(survey: CropSurvey, name_key: Str) -> Standing? {
 
   grown = varieties.of_crop(survey, survey.names)
   if grown.first_where(it => it.name_key == name_key) is some(found) { return :grown(found) }
-  :lost(try lost.among(survey, survey.names, grown, it => it == name_key).first())
+  :no_longer_grown(
+    try no_longer_grown.among(survey, survey.names, grown, it => it == name_key).first()
+  )
 }
 
 // Begins with the village where the most households still grow it. Those that tie go by name, even

@@ -1,4 +1,4 @@
-// In the ticket's cases, Hill is Begnas, Low is Jungu, and Far is Aru.
+// Where to find it, on a variety's screen.
 import calls { Edit, Seen }
 import test_tabs { css }
 import server/scenarios

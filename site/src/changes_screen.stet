@@ -1,11 +1,11 @@
-// What the return visits show: the varieties that are slipping, and those that have gone.
+// What the return visits show: the varieties that are slipping, and those no longer grown.
 import fields
 import locale
 import time
 import extra/data_table { DataTable, column }
 import ../../share/boxes { Cell }
 import ../../src/changes
-import ../../src/lost { LostVariety }
+import ../../src/no_longer_grown { NoLongerGrown }
 import ../../src/varieties { Variety }
 import ./layout { CuratorShell, Stat, YesOrNo }
 import ./result_parts { BoxBadges }
@@ -46,7 +46,7 @@ view ChangesScreen() at "/changes" in CuratorShell {
         <a href="/names">"local names"</a> "."
       </p>
     </hgroup>
-    <LostTable listed={@found.no_longer_grown}/>
+    <NoLongerGrownTable listed={@found.no_longer_grown}/>
   </section>
 }
 
@@ -99,12 +99,17 @@ view SlippingTable(listed: [Variety]) {
   </DataTable>
 }
 
-data LostRow { variety: RowVariety, villages: Text, last_seen: time.Date, is_collected: Bool }
+data NoLongerGrownRow {
+  variety: RowVariety,
+  villages: Text,
+  last_seen: time.Date,
+  is_collected: Bool,
+}
 
-LostRow is fields.Fields
+NoLongerGrownRow is fields.Fields
 
-fn LostRow.new(variety: LostVariety) -> LostRow {
-  LostRow {
+fn NoLongerGrownRow.new(variety: NoLongerGrown) -> NoLongerGrownRow {
+  NoLongerGrownRow {
     variety: RowVariety(variety.crop, variety.name_key, variety.name, variety.other_names),
     villages: variety.villages.map(it => it.name).join(", "),
     last_seen: variety.last_seen,
@@ -112,7 +117,7 @@ fn LostRow.new(variety: LostVariety) -> LostRow {
   }
 }
 
-view LostTable(listed: [LostVariety]) {
+view NoLongerGrownTable(listed: [NoLongerGrown]) {
   live columns = [
     names_column(),
     crop_column(),
@@ -120,7 +125,7 @@ view LostTable(listed: [LostVariety]) {
     column("last_seen", "Last seen"),
     column("is_collected", "Collected"),
   ]
-  live rows = listed.map(variety => LostRow(variety))
+  live rows = listed.map(variety => NoLongerGrownRow(variety))
   live table = data_table.table(@rows, row => row.variety.id, @columns)
 
   <DataTable

@@ -18,7 +18,7 @@ import ./variety_rows { NamesCell, RowVariety, crop_column, names_column }
 
 view CollectScreen() at "/collect" in CuratorShell {
   live overview = await Server.results.overview()
-  live collected = await Server.samples.list()
+  live all_samples = await Server.samples.list()
   live to_review = await Server.suggestions.crops_to_review()
 
   <title>"To collect"</title>
@@ -30,7 +30,7 @@ view CollectScreen() at "/collect" in CuratorShell {
       </p>
     </hgroup>
   </header>
-  <DoubtList listed={@collected.filter(sample => sample.is_in_doubt)}/>
+  <DoubtList listed={@all_samples.filter(sample => sample.is_in_doubt)}/>
   if @overview.households == 0 {
     <FirstSteps/>
   } else {
@@ -50,7 +50,7 @@ view CollectScreen() at "/collect" in CuratorShell {
     }
     <WantedTable wanted={wanted}/>
   }
-  <SampleList listed={@collected}/>
+  <SampleList listed={@all_samples}/>
 }
 
 view FirstSteps() {

@@ -9,10 +9,10 @@ import ../../share/area { land_text }
 import ../../share/naming { Name, key_of }
 import ../../src/links { Pair, Preview }
 import ../../src/local_names { NameBook }
-import ../../src/lost { LostVariety }
+import ../../src/no_longer_grown { NoLongerGrown }
 import ../../src/varieties { Variety }
 import ./form_parts { Field }
-import ./result_parts { BoxBadges, LostBadge, households_text }
+import ./result_parts { BoxBadges, NoLongerGrownBadge, households_text }
 
 pub view LinkDialog(book: NameBook, first: Text, second: Text, on.close) {
   var name = first
@@ -71,8 +71,8 @@ view Comparison(book: NameBook, pair: Pair, on.linked) {
       for variety in preview.apart key variety.name_key {
         <Summary title={variety.name} variety={variety} remark={described(book, variety.name)}/>
       }
-      for variety in preview.lost key variety.name_key {
-        <LostSummary variety={variety} remark={described(book, variety.name)}/>
+      for variety in preview.no_longer_grown key variety.name_key {
+        <NoLongerGrownSummary variety={variety} remark={described(book, variety.name)}/>
       }
     </div>
     if preview.together is some(together) {
@@ -81,7 +81,7 @@ view Comparison(book: NameBook, pair: Pair, on.linked) {
         variety={together}
         remark={overlap_text(preview.apart, together)}
       />
-    } else if preview.lost.is_empty() {
+    } else if preview.no_longer_grown.is_empty() {
       <p class="alert">"No household reports either name any more."</p>
     } else {
       <p class="alert">"Together, they're still no longer grown."</p>
@@ -117,9 +117,9 @@ view Summary(title: Str, variety: Variety, remark: Str) {
   </div>
 }
 
-view LostSummary(variety: LostVariety, remark: Str) {
-  <div class="summary cell-lost">
-    <div class="row"><h3>{variety.name}</h3><LostBadge/></div>
+view NoLongerGrownSummary(variety: NoLongerGrown, remark: Str) {
+  <div class="summary cell-no_longer_grown">
+    <div class="row"><h3>{variety.name}</h3><NoLongerGrownBadge/></div>
     if not variety.other_names.is_empty() { <p>"Also called {variety.other_names.join(", ")}"</p> }
     <p>"Once grown in {variety.villages.map(it => it.name).join(", ")}"</p>
     if not remark.is_empty() { <p class="muted">{remark}</p> }

@@ -32,7 +32,7 @@ pub view BoxBadges(cell: Cell, is_slipping: Bool) {
   </span>
 }
 
-pub view LostBadge() { <span class="badge warning">"No longer grown"</span> }
+pub view NoLongerGrownBadge() { <span class="badge warning">"No longer grown"</span> }
 
 pub view SlippingBadge() { <span class="badge danger">"Slipping"</span> }
 

@@ -7,14 +7,14 @@ import ../../share/area { land_text, square_meter, whole_square_meters }
 import ../../share/naming { alphabetical }
 import ../../src/crops { Crop }
 import ../../src/local_names { LocalName }
-import ../../src/lost { LostVariety }
+import ../../src/no_longer_grown { NoLongerGrown }
 import ../../src/trends { Trend }
 import ../../src/varieties { Variety }
 import ../../src/variety_details
 import ../../src/whereabouts { Location }
 import ./layout { CuratorShell, Stat }
 import ./link_list { LinkList }
-import ./result_parts { BoxBadges, LostBadge, households_text }
+import ./result_parts { BoxBadges, NoLongerGrownBadge, households_text }
 import ./sample_parts { SampleDialog, SampleList }
 
 // The name isn't in the path, since it may be any text, even "..".
@@ -32,8 +32,8 @@ view VarietyScreen(crop_id: Text, name: Text = "") at "/boxes/{crop_id}/variety"
             <BoxBadges cell={variety.cell} is_slipping={variety.is_slipping}/>
             <span>"{variety.cell.meaning} · " <CropLink crop={variety.crop}/></span>
           }
-          :lost(variety) => {
-            <LostBadge/>
+          :no_longer_grown(variety) => {
+            <NoLongerGrownBadge/>
             <span>"In nobody's latest visit · " <CropLink crop={variety.crop}/></span>
           }
         }
@@ -46,7 +46,7 @@ view VarietyScreen(crop_id: Text, name: Text = "") at "/boxes/{crop_id}/variety"
   }
   match @details.standing {
     :grown(variety) => <Figures variety={variety} crop_households={@details.crop_households}/>
-    :lost(variety) => <LostFigures variety={variety}/>
+    :no_longer_grown(variety) => <NoLongerGrownFigures variety={variety}/>
   }
   <SampleList listed={@details.samples}/>
   <h2>"Where to find it"</h2>
@@ -74,7 +74,7 @@ view VarietyScreen(crop_id: Text, name: Text = "") at "/boxes/{crop_id}/variety"
 
 view CropLink(crop: Crop) { <a href="/boxes?crop={crop.id}">{crop.name}</a> }
 
-view LostFigures(variety: LostVariety) {
+view NoLongerGrownFigures(variety: NoLongerGrown) {
   <dl class="stats">
     <TrendStat trend={variety.trend}/>
     <Stat

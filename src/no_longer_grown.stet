@@ -1,5 +1,5 @@
 // The varieties that are no longer grown, which are in some visit but in nobody's latest.
-part proofs/lost
+part proofs/no_longer_grown
 
 import time
 import ./access { Report }
@@ -12,7 +12,7 @@ import ./trends { Trend, Trends }
 import ./varieties { Variety }
 import ./villages { Village }
 
-pub data LostVariety {
+pub data NoLongerGrown {
   crop: Crop,
   name_key: Text,
   name: Text,
@@ -23,8 +23,8 @@ pub data LostVariety {
   is_collected: Bool,
 }
 
-pub spec fn is_right(variety: LostVariety, survey: CropSurvey, names: Grouping) -> Bool {
-  LostVariety { crop, name_key, villages: listed, last_seen, trend, is_collected, .. } = variety
+pub spec fn is_right(variety: NoLongerGrown, survey: CropSurvey, names: Grouping) -> Bool {
+  NoLongerGrown { crop, name_key, villages: listed, last_seen, trend, is_collected, .. } = variety
   crop == survey.crop
     and is_no_longer_grown(survey.reports, names, name_key)
     and identical(
@@ -37,7 +37,7 @@ pub spec fn is_right(variety: LostVariety, survey: CropSurvey, names: Grouping) 
 }
 
 // Of this crop, it has each variety that's no longer grown exactly once, and no other.
-pub spec fn is_list_for(listed: [LostVariety], survey: CropSurvey, names: Grouping) -> Bool {
+pub spec fn is_list_for(listed: [NoLongerGrown], survey: CropSurvey, names: Grouping) -> Bool {
   has_each_once = every name_key: Text {
     times = listed.count(it => it.crop.id == survey.crop.id and it.name_key == name_key)
     times == if is_no_longer_grown(survey.reports, names, name_key) { 1 } else { 0 }
@@ -53,7 +53,7 @@ pub spec fn are_all_grown(grown: [Variety], survey: CropSurvey, names: Grouping)
   varieties.is_list_for(grown, survey, names) and grown.all(it => it.crop == survey.crop)
 }
 
-pub fn of_crop(survey: CropSurvey, names: Grouping, grown: [Variety]) -> List<LostVariety> {
+pub fn of_crop(survey: CropSurvey, names: Grouping, grown: [Variety]) -> List<NoLongerGrown> {
   proved require are_all_grown(grown, survey, names)
   claim is_list_for(result, survey, names) and result.all(it => it.crop == survey.crop)
 
@@ -68,7 +68,7 @@ pub fn among(
   names: Grouping,
   grown: [Variety],
   is_wanted: pure fn(Str) -> Bool,
-) -> List<LostVariety> {
+) -> List<NoLongerGrown> {
   proved require are_all_grown(grown, survey, names)
   claim result.all(it => is_right(it, survey, names)) and result.all_distinct(it => it.name_key)
   claim every name_key: Text {
@@ -76,9 +76,9 @@ pub fn among(
       == (is_wanted(name_key) and is_no_longer_grown(survey.reports, names, name_key))
   }
 
-  // With no return visits, nothing can have been given up.
+  // With no return visits, every variety is still grown.
   if not survey.reports.any(report => report.is_revisited()) {
-    proof one_visit_loses_nothing(survey.reports, names)
+    proof first_visits_are_all_grown(survey.reports, names)
     return []
   }
 
@@ -88,7 +88,7 @@ pub fn among(
     sightings.by_variety(survey.reports, names, it => is_wanted(it) and not grown_keys.has(it))
   (other_names, collected) = (survey.other_names(names), survey.collected(names))
   changes = Trends(survey.reports, names)
-  found = reported.map((name_key, seen) => LostVariety {
+  found = reported.map((name_key, seen) => NoLongerGrown {
     crop: survey.crop,
     name_key,
     name: survey.spelling(name_key),

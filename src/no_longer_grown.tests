@@ -1,8 +1,10 @@
 import test_tabs { css }
 import server/scenarios
+import ./links { Pair }
 import ./main { play }
 import ./readings { counts, rows_of, trends_of }
 import ./team { first_visits }
+import ./variety_details
 
 test "a variety that's no longer grown has no box, but has a screen where seed can be recorded"
     with scenarios, test_tabs {
@@ -73,5 +75,17 @@ test "two names that are no longer grown can be linked" with scenarios, test_tab
     tab.click("Link these names")
     tab.visit("/boxes/{us.rice}/variety?name=Kaalo")
     expect tab.texts(css("h1")) == ["Kalo"] and tab.texts(css("#names strong")) == ["Kaalo", "Kalo"]
+  })
+}
+
+test "two replies keep their older word for such a variety" with scenarios {
+  play(() => {
+    (us, gurung, _) = first_visits()
+    us.revisit(us.ann, gurung, [("Seto", 10)], date: "2026-05-01")
+    us.revisit(us.ann, gurung, [])
+    pair = Pair { crop_id: us.rice, name: "Seto", same_as: "Kalo" }
+    expect us.curator.post_call(Server.links.preview(pair)).body.contains(`"lost":[{`)
+    details = us.curator.post_call(Server.variety_details.by_name(us.rice, "Seto"))
+    expect details.body.contains(`"standing":{"lost":`)
   })
 }

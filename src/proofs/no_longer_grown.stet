@@ -1,7 +1,7 @@
-// The lemmas that lost.stet's claims need, and what follows from them.
-part of lost
+// The lemmas that no_longer_grown.stet's claims need, and what follows from them.
+part of no_longer_grown
 
-proof fn one_visit_loses_nothing(reports: [Report], names: Grouping) {
+proof fn first_visits_are_all_grown(reports: [Report], names: Grouping) {
   require every report in reports { report.visits.size == 1 }
   claim every name_key: Text { not is_no_longer_grown(reports, names, name_key) }
 }
@@ -16,7 +16,7 @@ spec fn is_latest(last: time.Date, seen: LastSeen) -> Bool {
 }
 
 proof fn sightings_give_villages_and_dates(
-  found: [LostVariety],
+  found: [NoLongerGrown],
   reported: Map<Text, LastSeen>,
   survey: CropSurvey,
   names: Grouping,
@@ -90,7 +90,7 @@ proof fn latest_is_last_seen(
   }
 }
 
-proof fn right_and_distinct_is_list(found: [LostVariety], survey: CropSurvey, names: Grouping) {
+proof fn right_and_distinct_is_list(found: [NoLongerGrown], survey: CropSurvey, names: Grouping) {
   require found.all(it => is_right(it, survey, names)), found.all_distinct(it => it.name_key)
   require every name_key: Text {
     found.any(it => it.name_key == name_key) == is_no_longer_grown(survey.reports, names, name_key)
@@ -113,16 +113,16 @@ proof fn listed_just_if_grown(grown: [Variety], survey: CropSurvey, names: Group
   }
 }
 
-// No variety can vanish from a curator's screens, or be shown as both grown and gone.
-pub proof fn is_in_one_box_or_lost(
+// No variety can vanish from a curator's screens, or be shown as both grown and no longer grown.
+pub proof fn is_in_one_box_or_no_longer_grown(
   boxed: [Variety],
-  gone: [LostVariety],
+  unboxed: [NoLongerGrown],
   survey: CropSurvey,
   name_key: Str,
 ) {
   require varieties.is_list_for(boxed, survey, survey.names),
-    is_list_for(gone, survey, survey.names)
+    is_list_for(unboxed, survey, survey.names)
   claim boxed.count(it => it.crop.id == survey.crop.id and it.name_key == name_key)
-      + gone.count(it => it.crop.id == survey.crop.id and it.name_key == name_key)
+      + unboxed.count(it => it.crop.id == survey.crop.id and it.name_key == name_key)
     == if figures.is_in_any_visit(survey.reports, survey.names, name_key) { 1 } else { 0 }
 }
