@@ -271,7 +271,7 @@ pub fn Model.leads(self, grain: Grain, word: Word) -> List<Lead> {
       .filter_map(((_, farm)) => (copy farm, try farm.last_report(grain, words)))
     growers = @growers(grain, words).filter(farm => farm.place == place)
 
-    // Rule 4 hides an offer that was made before the latest visit.
+    // Rule 4 in NOTES.md hides an offer that was made before the latest visit.
     offers = reports.filter(((farm, call)) => call.offers_seed and call == farm.latest())
     officers = Officer.all.filter(officer => reports.any(it => it.0.officer == officer))
     Lead {
