@@ -10,11 +10,12 @@ pub data RowVariety {
   crop_id: Text,
   crop: Text,
   name: Text,
-  other_names: List<Text>,
+  other_names: List<Text> = [],
   all_names: Text,  // What's sorted, searched and downloaded.
 }
 
-pub RowVariety is fields.Fields
+// No column reads the list, and leaving it out keeps the page smaller.
+pub RowVariety is fields.Fields { skip other_names }
 
 pub fn RowVariety.new(crop: Crop, name_key: Str, name: Str, other_names: [Text]) -> RowVariety {
   RowVariety {
